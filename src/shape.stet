@@ -1,0 +1,78 @@
+// Solid shapes as stacks of bit masks. Prizes and fingers are both shapes, so all contact comes
+// down to shifting two rows into line and ANDing them, which tests up to 64 cells at once.
+import ./space { Bounds, Vector }
+
+// A row of cells has to fit in one mask.
+pub const max_cells_across = 64
+
+// `bounds` is the smallest box around the filled cells. The masks are stored a layer at a time from
+// the bottom, and within a layer from the front. Bit 0 of a mask is the box's leftmost cell.
+pub type Shape { pub readonly bounds: Bounds, masks: List<u64> }
+
+// The cells may repeat.
+pub fn Shape.of(cells: [Vector]) -> Shape {
+  require not cells.is_empty()
+
+  var bounds = Bounds.of_cell(cells[0])
+  for cell in cells { bounds = bounds.around(Bounds.of_cell(cell)) }
+  size = bounds.size()
+  if size.x > max_cells_across { panic("a shape is too wide for its masks") }
+
+  var masks = List.filled(size.y * size.z, u64(0))
+  for cell in cells {
+    inside = cell.minus(bounds.low)
+    masks[inside.z * size.y + inside.y] |= u64(1) << inside.x
+  }
+
+  Shape { bounds, masks }
+}
+
+pub fn Shape.has(self, cell: Vector) -> Bool { @meets_box(Vector {}, Bounds.of_cell(cell)) }
+
+pub fn Shape.cells(self) -> List<Vector> { @bounds.cells_where(cell => @has(cell)) }
+
+// Returns true if this shape, moved by `at`, shares a cell with the other, moved by `other_at`.
+pub fn Shape.meets(self, at: Vector, other: Shape, other_at: Vector) -> Bool {
+  mine = @bounds.moved(at)
+  theirs = other.bounds.moved(other_at)
+  common = mine.common(theirs)
+  if common.is_empty() { return false }
+
+  size = common.size()
+  my_start = common.low.minus(mine.low)
+  their_start = common.low.minus(theirs.low)
+  for layer in 0..size.z {
+    my_rows = @rows(my_start.raised(layer), size.y)
+    their_rows = other.rows(their_start.raised(layer), size.y)
+    var shared: u64 = 0
+    for row in 0..size.y {
+      shared |= (my_rows[row] >> my_start.x) & (their_rows[row] >> their_start.x)
+    }
+
+    if shared != 0 { return true }
+  }
+
+  false
+}
+
+// Returns true if this shape, moved by `at`, has a cell in the box.
+pub fn Shape.meets_box(self, at: Vector, box: Bounds) -> Bool {
+  mine = @bounds.moved(at)
+  common = mine.common(box)
+  if common.is_empty() { return false }
+
+  size = common.size()
+  start = common.low.minus(mine.low)
+  columns = (u64.max_value() >> (max_cells_across - size.x)) << start.x
+  for layer in 0..size.z {
+    if @rows(start.raised(layer), size.y).any(row => row & columns != 0) { return true }
+  }
+
+  false
+}
+
+// Returns some neighboring rows of one layer. `start` is counted from the corner of the bounds.
+inline fn Shape.rows(self, start: Vector, count: Int) -> [u64] {
+  first = start.z * (@bounds.high.y - @bounds.low.y) + start.y
+  @masks[first..first + count]
+}

@@ -1,0 +1,44 @@
+// The masks are compared with plain lists of cells.
+
+// Few coordinates, so that shapes often meet, and among them both ends of a full mask.
+type Column = Int where 0 <= it <= 5
+type Near = Int where -1 <= it <= 1
+type Shift = Int where -64 <= it <= 64
+data Dot { column: Column, y: Near, z: Near }
+type Dots = List<Dot> where it.size > 0
+
+fn cells_of(dots: [Dot]) -> List<Vector> {
+  dots.map(dot => Vector { x: [0, 1, 2, 31, 62, 63][dot.column], y: dot.y, z: dot.z })
+}
+
+test "a shape has just the cells that it was made of" (dots: Dots) {
+  expect Set.of(Shape.of(cells_of(dots)).cells()) == Set.of(cells_of(dots))
+}
+
+test "two shapes meet when they share a cell" (first: Dots, second: Dots, y: Near, z: Near) {
+  (a, b) = (cells_of(first), cells_of(second))
+  (shape_a, shape_b) = (Shape.of(a), Shape.of(b))
+  origin = Vector { x: -7, y: 3, z: 11 }
+  for x in -65..=65 {
+    shift = Vector { x, y, z }
+    expect shape_a.meets(origin, shape_b, origin.plus(shift)) == b.any(it => a.has(it.plus(shift)))
+  }
+}
+
+test "a shape meets a box that holds one of its cells" (dots: Dots, x: Shift, y: Near, z: Near) {
+  cells = cells_of(dots)
+  shape = Shape.of(cells)
+  for width in [0, 1, 2, 63, 64, 200] {
+    box = Bounds { low: Vector { x, y, z }, high: Vector { x: x + width, y: y + 2, z: z + 1 } }
+    expect shape.meets_box(Vector { x: 1 }, box)
+      == cells.any(cell => x <= cell.x + 1 < x + width and y <= cell.y < y + 2 and cell.z == z)
+  }
+}
+
+test "a peg inside a ring doesn't meet it" {
+  square = Bounds { low: Vector {}, high: Vector { x: 3, y: 3, z: 1 } }
+  ring = Shape.of(square.cells_where(cell => cell != Vector { x: 1, y: 1 }))
+  peg = Shape.of([Vector {}])
+  expect not ring.meets(Vector {}, peg, Vector { x: 1, y: 1 })
+  expect ring.meets(Vector {}, peg, Vector { x: 2, y: 1 })
+}

@@ -1,0 +1,80 @@
+// The units of the simulation, and boxes on its grid.
+//
+// Motion is in fixed point: a length is a whole number of nanometers, and time passes in ticks.
+// Contact is tested on a coarser grid of cells. The origin is the front left corner of the floor,
+// x runs to the right, y to the back and z up.
+
+pub const mm = 1_000_000
+pub const cell_mm = 5
+pub const cell_size = cell_mm * mm
+
+pub const tick_ms = 10
+
+// One mm/s in nanometers per tick, and one mm/s² in nanometers per tick per tick. Both are exact.
+pub const mm_per_second = 10_000
+pub const mm_per_second_squared = 100
+
+pub const gravity = 9810 * mm_per_second_squared
+
+pub data Vector { x: Int = 0, y: Int = 0, z: Int = 0 }
+
+pub fn Vector.plus(self, other: Vector) -> Vector {
+  Vector { x: @x + other.x, y: @y + other.y, z: @z + other.z }
+}
+
+pub fn Vector.minus(self, other: Vector) -> Vector {
+  Vector { x: @x - other.x, y: @y - other.y, z: @z - other.z }
+}
+
+pub fn Vector.times(self, factor: Int) -> Vector {
+  Vector { x: @x * factor, y: @y * factor, z: @z * factor }
+}
+
+pub fn Vector.raised(self, by: Int) -> Vector { Vector { ..self, z: @z + by } }
+
+// The cells from `low` up to, but not including, `high`.
+pub data Bounds { low: Vector, high: Vector }
+
+pub fn Bounds.of_cell(cell: Vector) -> Bounds {
+  Bounds { low: cell, high: cell.plus(Vector { x: 1, y: 1, z: 1 }) }
+}
+
+pub fn Bounds.size(self) -> Vector { @high.minus(@low) }
+
+pub fn Bounds.moved(self, by: Vector) -> Bounds {
+  Bounds { low: @low.plus(by), high: @high.plus(by) }
+}
+
+pub fn Bounds.is_empty(self) -> Bool { @high.z <= @low.z or @high.x <= @low.x or @high.y <= @low.y }
+
+pub fn Bounds.meets(self, other: Bounds) -> Bool { not @common(other).is_empty() }
+
+pub fn Bounds.common(self, other: Bounds) -> Bounds {
+  Bounds { low: highest(@low, other.low), high: lowest(@high, other.high) }
+}
+
+// Returns the smallest box that holds both.
+pub fn Bounds.around(self, other: Bounds) -> Bounds {
+  Bounds { low: lowest(@low, other.low), high: highest(@high, other.high) }
+}
+
+pub fn Bounds.cells_where(self, is_wanted: fn(Vector) -> Bool) -> List<Vector> {
+  var cells = List<Vector>()
+  for z in @low.z..@high.z {
+    for y in @low.y..@high.y {
+      for x in @low.x..@high.x {
+        if is_wanted(Vector { x, y, z }) { cells.push(Vector { x, y, z }) }
+      }
+    }
+  }
+
+  cells
+}
+
+fn lowest(a: Vector, b: Vector) -> Vector {
+  Vector { x: min(a.x, b.x), y: min(a.y, b.y), z: min(a.z, b.z) }
+}
+
+fn highest(a: Vector, b: Vector) -> Vector {
+  Vector { x: max(a.x, b.x), y: max(a.y, b.y), z: max(a.z, b.z) }
+}
