@@ -16,6 +16,9 @@ pub const mm_per_second_squared = 100
 
 pub const gravity = 9810 * mm_per_second_squared
 
+// Rounds a length to a whole number of cells.
+pub fn nearest_cell(length: Int) -> Int { (length + cell_size / 2).floor_div(cell_size) }
+
 pub data Vector { x: Int = 0, y: Int = 0, z: Int = 0 }
 
 pub fn Vector.plus(self, other: Vector) -> Vector {
