@@ -1,0 +1,30 @@
+// What cabinet files and recordings have in common: lines of words, with comments after a #.
+
+// `line` is none if the mistake isn't on any one line.
+pub data Mistake { line: Int?, message: Text }
+
+pub data Line { number: Int, words: List<Text> }
+
+// Leaves out the lines that have no words.
+pub fn split(text: Str) -> List<Line> {
+  var found = List<Line>()
+  for index, line in text.trim_prefix("\u{feff}").lines() {
+    (content, _) = line.cut('#')
+    words: List<Text> = content.words().map(word => "{word}")
+    if not words.is_empty() { found.push(Line { number: index + 1, words }) }
+  }
+
+  found
+}
+
+pub fn Line.mistake(self, message: Str) -> Mistake { Mistake { line: @number, message } }
+
+// Reads one of this line's words as a number. `what` names it in the message if it's refused.
+pub fn Line.read_number(self, word: Str, what: Str, low: Int, high: Int, multiple: Int = 1) -> Int {
+  require multiple > 0
+  claim if succeeds { low <= result <= high and result % multiple == 0 }
+
+  if word.to_int() is some(n) and low <= n <= high and n % multiple == 0 { return n }
+  kind = if multiple == 1 { "a whole number" } else { "a multiple of {multiple}" }
+  fail @mistake("{what} has to be {kind} from {low} to {high}")
+}
