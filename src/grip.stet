@@ -1,0 +1,132 @@
+// How much the fingers can bear, and how much a prize asks of them. Forces are in millinewtons.
+//
+// Nothing here has any memory. A grip comes from the finger motors' force, the prize, and where
+// the two touch.
+import ./claw { Claw, finger_count }
+import ./prize { Friction, Prize }
+import ./space { Vector, cell_size, gravity, mm, mm_per_second_squared }
+
+// A slope is measured over this many cells of height.
+const slope_run = 4
+
+// For each of these that its center of mass is off the middle of the grip, a prize twists the
+// fingers as hard as its own weight pulls them.
+const lever = 40 * mm
+
+// The cable's extra tension for each cell that the winch takes in while the claw can't rise.
+const tension_per_cell = 1000
+
+// How many cells a finger would have to open to slide `slope_run` cells up a prize. It's positive
+// for a finger that's hooked under it, 0 on a straight side, and negative on a shoulder.
+pub type Slope = Int where -slope_run <= it <= slope_run
+
+// A finger's slope is none if it isn't touching the prize. `off_center` is in nanometers.
+pub data Grip { slopes: [Slope?; finger_count], off_center: Size }
+
+pub const no_contact = Grip { slopes: [none, none, none], off_center: 0 }
+
+// What the claw's motion adds to a prize's weight. `upward` and `sideways` are accelerations, and
+// `stretch` is how many cells the claw lags behind the winch.
+pub data Pull { upward: Int = 0, sideways: Size = 0, stretch: Size = 0 } where upward > -gravity
+
+// A finger bears what friction gives it, plus what it takes to wedge it open. A lone finger has
+// nothing to squeeze against.
+pub fn Grip.support(self, force: Size, friction: Friction) -> Int {
+  claim result >= 0
+  claim if @touching() < 2 { result == 0 }
+  claim if @touching() >= 2 {
+    result
+      == share(@slopes[0], force, friction)
+        + share(@slopes[1], force, friction)
+        + share(@slopes[2], force, friction)
+  }
+
+  // No grip is stronger than three fingers that are fully hooked under the prize.
+  claim 100 * result <= 3 * force * (friction + 100)
+
+  if @touching() < 2 { return 0 }
+  var total = 0
+  for contact in @slopes {
+    if contact is some(slope) {
+      total += force * max(friction + 100 * slope / slope_run, 0) / 100
+    }
+  }
+
+  total
+}
+
+spec fn share(contact: Slope?, force: Int, friction: Int) -> Int {
+  if contact is some(slope) and friction + 25 * slope > 0 {
+    force * (friction + 25 * slope) / 100
+  } else {
+    0
+  }
+}
+
+pub fn Grip.touching(self) -> Int { @slopes.count(contact => contact is not none) }
+
+pub fn Grip.load(self, grams: Int, pull: Pull) -> Int {
+  require grams > 0
+
+  // Nothing is weightless, so open fingers always let go.
+  claim result > 0
+
+  micronewtons = (grams * (gravity + pull.upward + pull.sideways)).ceil_div(mm_per_second_squared)
+  (micronewtons * (lever + @off_center)).ceil_div(lever * 1000) + pull.stretch * tension_per_cell
+}
+
+// Works out the grip on a prize whose origin is `offset` cells from the claw's.
+pub fn feel(grabber: Claw, openings: [Int; finger_count], prize: Prize, offset: Vector) -> Grip {
+  var grip = no_contact, tips = Vector {}
+  for finger, opening in openings {
+    grip.slopes[finger] = slope_at(grabber, finger, opening, prize, offset)
+    if grip.slopes[finger] is not none { tips = tips.plus(claw.tip(finger, opening)) }
+  }
+
+  touching = grip.touching()
+  if touching > 0 {
+    center = prize.center_of_mass.plus(offset.times(cell_size))
+    (x, y) = (center.x - tips.x / touching, center.y - tips.y / touching)
+    grip.off_center = (x * x + y * y).isqrt()
+  }
+
+  grip
+}
+
+// A finger touches a prize if the prize keeps it from closing or from rising.
+fn slope_at(grabber: Claw, finger: Int, opening: Int, prize: Prize, offset: Vector) -> Slope? {
+  stops_closing = opening > claw.closed
+    and grabber.finger(finger, opening - 1).meets(Vector {}, prize.shape, offset)
+  if not stops_closing
+      and not grabber.finger(finger, opening).meets(Vector { z: 1 }, prize.shape, offset) {
+    return none
+  }
+
+  overhang = opening_to_slide(grabber, finger, opening, prize, offset, 1)
+  if overhang > 0 {
+    overhang
+  } else {
+    -opening_to_slide(grabber, finger, opening, prize, offset, -1)
+  }
+}
+
+// Returns how far the finger would be pushed open by sliding up (1) or down (-1) along the prize.
+fn opening_to_slide(
+  grabber: Claw,
+  finger: Int,
+  opening: Int,
+  prize: Prize,
+  offset: Vector,
+  direction: Int,
+) -> Slope {
+  var extra = 0
+  for distance in 1..=slope_run {
+    at = Vector { z: direction * distance }
+    while grabber.finger(finger, opening + extra).meets(at, prize.shape, offset) {
+      extra += 1
+      if extra == slope_run or opening + extra > grabber.open { return slope_run }
+    }
+  }
+
+  extra
+}
