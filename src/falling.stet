@@ -1,0 +1,71 @@
+// How a prize moves when nothing holds it. It doesn't bounce or turn. It falls until it's stopped,
+// and slides off whatever it has landed on if that isn't under its center of mass.
+//
+// Every prize comes to rest. It can only slide one way, until it's stopped or drops a cell, and
+// one that's lying still only starts again by dropping a cell.
+import ./prize { Prize, Side }
+import ./shape { Shape }
+import ./space { Vector, cell_size, gravity }
+
+// `travel` is how far the prize has gone since it entered its cell, in nanometers.
+pub data Fall { speed: Vector = Vector {}, travel: Vector = Vector {} }
+
+pub type Motion = lying | falling(Fall) | sliding(Side)
+
+// Returns a prize's cell and motion after one tick.
+pub fn advance(
+  prize: Prize,
+  at: Vector,
+  motion: Motion,
+  is_blocked: fn(Shape, Vector) -> Bool,
+) -> (Vector, Motion) {
+  if not is_blocked(prize.shape, at.raised(-1)) {
+    :falling(fall) = motion else return (at.raised(-1), :falling(Fall {}))
+    return fly(at, fall, cell => is_blocked(prize.shape, cell))
+  }
+
+  for side in Side.all {
+    may_slide = match motion {
+      :lying => false
+      :falling(_) => true
+      :sliding(way) => way == side
+    }
+
+    // On the floor, a prize that's off balance would only lean.
+    if may_slide
+        and at.z != 0
+        and not is_blocked(prize.half(side), at.raised(-1))
+        and not is_blocked(prize.shape, at.plus(side.step)) {
+      return (at.plus(side.step), :sliding(side))
+    }
+  }
+
+  (at, :lying)
+}
+
+// The prize goes a cell at a time, so that it can't jump over anything however fast it is.
+fn fly(start: Vector, fall: Fall, is_blocked: fn(Vector) -> Bool) -> (Vector, Motion) {
+  var at = start, speed = fall.speed.raised(-gravity), travel = fall.travel.plus(speed)
+  drift(edit at, Vector { z: 1 }, edit speed.z, edit travel.z, is_blocked)
+  drift(edit at, Vector { x: 1 }, edit speed.x, edit travel.x, is_blocked)
+  drift(edit at, Vector { y: 1 }, edit speed.y, edit travel.y, is_blocked)
+  (at, :falling(Fall { speed, travel }))
+}
+
+fn drift(
+  edit at: Vector,
+  axis: Vector,
+  edit speed: Int,
+  edit travel: Int,
+  is_blocked: fn(Vector) -> Bool,
+) {
+  while travel.abs() >= cell_size {
+    next = at.plus(axis.times(travel.sign()))
+    if is_blocked(next) {
+      (speed, travel) = (0, 0)
+    } else {
+      at = next
+      travel -= travel.sign() * cell_size
+    }
+  }
+}
