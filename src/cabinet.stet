@@ -32,8 +32,8 @@ pub type Cabinet {
   pub readonly winch: Limits,
   pub readonly shortest_cable: Int,  // in nanometers
   pub readonly swing_half_life_ms: Int,
-  pub readonly finger_speed: Int,  // in nanometers per tick
-  pub readonly finger_force: Int,  // in millinewtons
+  pub readonly finger_speed: Int,   // in nanometers per tick
+  pub readonly finger_force: Size,  // in millinewtons
   pub readonly release_delay_ticks: Int,
   pub readonly stock: List<Stocked>,
   solids: [Bounds; 4],

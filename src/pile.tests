@@ -1,0 +1,62 @@
+import ./cabinet_file
+
+// Three fingers on straight sides, which bear 900 mN of a cube in the standard cabinet.
+const pinch = Grip { slopes: [0, 0, 0], off_center: 0 }
+
+fn cube(name: Str, x: Int, y: Int, grams: Int = 50) -> Text {
+  "prize {name}\ngrams {grams}\nfriction 50\nat {x} {y}\nbox 50 50 50\n"
+}
+
+fn Pile.carry_by(edit self, built: Cabinet, step: Vector, cells: Int) {
+  for _ in 0..cells { expect @carry(built, step) }
+}
+
+// Lets go of any held prize, and returns the prizes that stopped, in order.
+fn Pile.drop_and_wait(edit self, built: Cabinet) -> List<Int> {
+  @open_fingers()
+  expect @bear(built, Pull {}, Vector {}) is some(forces) and forces.support == 0
+  var stopped = List<Int>()
+  while not @is_still { @settle(built, edit stopped) }
+  stopped
+}
+
+test "a prize is held while its load equals its support, and slips just above that" {
+  built = cabinet_file.parse(cube("a", 300, 300, grams: 90))
+  var pile = Pile.new(built)
+  pile.grab(Hold { prize: 0, grip: pinch })
+  expect pile.bear(built, Pull { upward: 19_000 }, Vector {}) is none
+  expect pile.bear(built, Pull { upward: 19_001 }, Vector {}) == Forces { load: 901, support: 900 }
+  expect pile.hold is none and pile.spots[0].place is :loose(:falling(_))
+}
+
+test "a prize can't be raised through another, and what it held up falls when it's pulled out" {
+  built = cabinet_file.parse(cube("under", 300, 300) + cube("over", 300, 300))
+  var pile = Pile.new(built)
+  pile.grab(Hold { prize: 0, grip: pinch })
+  expect not pile.carry(built, Vector { z: 1 })
+  pile.carry_by(built, Vector { x: 1 }, 10)
+  expect pile.drop_and_wait(built) == [0, 1]
+  expect pile.spots.map(spot => spot.bounds.low)
+    == [Vector { x: 65, y: 55 }, Vector { x: 55, y: 55 }]
+}
+
+test "a prize is won only if it goes all the way down the chute" {
+  built = cabinet_file.parse(
+    cube("a", 300, 100)
+      + "prize plank\ngrams 9\nfriction 50\nat 300 300\nbox 10 100 10\nbox 10 320 5 at 0 0 10"
+  )
+  var pile = Pile.new(built)
+  pile.grab(Hold { prize: 0, grip: pinch })
+  pile.carry_by(built, Vector { z: 1 }, 30)
+  pile.carry_by(built, Vector { x: -1 }, 40)
+  expect pile.spots[0].place is :held
+  expect pile.drop_and_wait(built) == [0] and pile.spots[0].place is :won
+
+  // The plank is longer than the chute, so it's left lying across the guard.
+  pile.grab(Hold { prize: 1, grip: pinch })
+  pile.carry_by(built, Vector { z: 1 }, 30)
+  pile.carry_by(built, Vector { x: -1 }, 40)
+  pile.carry_by(built, Vector { y: -1 }, 28)
+  expect pile.drop_and_wait(built) == [1] and pile.spots[1].place is :loose(:lying)
+  expect pile.spots[1].bounds.low.z == 20
+}
