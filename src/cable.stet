@@ -1,0 +1,42 @@
+// The claw as a damped pendulum below the gantry. The angles are taken to be small, so each
+// direction swings by itself, and the claw's height doesn't depend on its swing.
+import ./motor { Motor }
+import ./space { gravity, tick_ms }
+
+// The fixed-point 1, for factors.
+const one = 1 << 24
+
+// The factors that turn an offset and a speed into an acceleration.
+pub type Cable { stiffness: Int, damping: Int }
+
+// `length` is in nanometers. A swing's size halves in each `half_life_ms`.
+pub fn Cable.new(length: Int, half_life_ms: Int) -> Cable {
+  require length > 0, half_life_ms > 0
+
+  twice_ln_2 = one * 1_386_294 / 1_000_000
+  damping = twice_ln_2 * tick_ms / half_life_ms
+
+  // Dividing by this damps the mean of the speeds before and after a tick. Damping the earlier one
+  // alone would make the swing too quick.
+  centering = one + damping / 2
+  Cable { stiffness: gravity * one / length * one / centering, damping: damping * one / centering }
+}
+
+// Returns how many ticks a swing takes to go there and back.
+pub fn period(length: Int) -> Int {
+  four_pi_squared_thousandths = 39_478
+  (length * four_pi_squared_thousandths / (1000 * gravity)).isqrt()
+}
+
+// The claw's place and speed in one direction, measured against the cabinet.
+pub data Swing { position: Int, speed: Int = 0 }
+
+// Runs for one tick, and returns the acceleration. Changing the speed before the position keeps a
+// swing from gaining energy.
+pub fn Swing.advance(edit self, gantry: Motor, cable: Cable) -> Int {
+  offset = gantry.position - @position
+  acceleration = (offset * cable.stiffness + (gantry.speed - @speed) * cable.damping) / one
+  @speed += acceleration
+  @position += @speed
+  acceleration
+}

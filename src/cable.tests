@@ -1,0 +1,35 @@
+import math { tau }
+import ./space { mm }
+
+type Length = Int where 100 <= it <= 2000
+type HalfLife = Int where 500 <= it <= 20_000
+
+test "the swing follows the formula for a damped pendulum" (
+  length_mm: Length,
+  half_life: HalfLife,
+) {
+  cable = Cable.new(length_mm * mm, half_life)
+  decay = F64(2).ln() / (F64(half_life) / 1000.0)
+  frequency = (9810.0 / F64(length_mm) - decay * decay).sqrt()
+  var swing = Swing { position: 100 * mm }
+  for tick in 1..=300 {
+    _ = swing.advance(Motor.at_rest(0), cable)
+
+    // A tick's speed is that of its middle, so the steps run half a tick ahead of the formula.
+    time = (F64(tick) + 0.5) / 100.0
+    angle = frequency * time
+    expected = 100.0 * (-decay * time).exp() * (angle.cos() + decay / frequency * angle.sin())
+    expect (F64(swing.position) / F64(mm) - expected).abs() < 2.0
+  }
+
+  expect (F64(period(length_mm * mm)) - 100.0 * tau * (F64(length_mm) / 9810.0).sqrt()).abs() < 1.01
+}
+
+test "a swing dies away" {
+  var swing = Swing { position: 100 * mm }
+  for _ in 0..6000 {
+    _ = swing.advance(Motor.at_rest(0), Cable.new(250 * mm, 3000))
+  }
+
+  expect swing.position.abs() < mm / 100
+}
