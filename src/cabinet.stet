@@ -122,7 +122,7 @@ pub fn Cabinet.blocks(self, shape: Shape, at: Vector) -> Bool {
   bounds.low.z < @guard_height and @solids.any(solid => shape.meets_box(at, solid))
 }
 
-fn Cabinet.is_within_walls(self, bounds: Bounds) -> Bool {
+pub fn Cabinet.is_within_walls(self, bounds: Bounds) -> Bool {
   bounds.low.x >= 0 and bounds.low.y >= 0 and bounds.high.x <= @size.x and bounds.high.y <= @size.y
 }
 

@@ -15,6 +15,11 @@ pub data Hold { prize: Int, grip: Grip }
 // In millinewtons.
 pub data Forces { load: Int, support: Int }
 
+// Compares the shares of their loads that two grips can bear.
+pub fn Forces.is_better_than(self, other: Forces) -> Bool {
+  @support * other.load > other.support * @load
+}
+
 // A prize's id is its position in `spots`, and in the cabinet's stock.
 pub type Pile {
   pub readonly spots: List<Spot>,
