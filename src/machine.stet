@@ -47,6 +47,7 @@ pub type Machine {
   has_gripped: Bool = false,
   has_lifted: Bool = false,
   best_miss: (Hold, Forces)? = none,
+  landings: List<Int> = [],  // those that haven't been reported yet
   pub readonly pile: Pile,
   pub readonly events: List<Event> = [],
 }
@@ -88,8 +89,8 @@ pub fn Machine.step(edit self, built: Cabinet, stick: Stick = Stick {}) {
     :aiming | :opening | :finished => {}
   }
 
-  if @pile.hold is some(hold) {
-    @weigh(built, hold, Pull { upward, sideways, stretch: @stretch() })
+  if @pile.hold is not none {
+    @weigh(built, Pull { upward, sideways, stretch: @stretch() })
   }
 
   if not @pile.is_still { @settle_prizes(built) }
@@ -160,18 +161,15 @@ fn Machine.shift(edit self, built: Cabinet, axis: Vector, cells: Int) -> Bool {
   true
 }
 
-// Returns true if the claw would be in something other than the prize that it holds.
+// Returns true if the claw would be in something other than what it carries.
 fn Machine.is_blocked(self, built: Cabinet, at: Vector) -> Bool {
-  held = @pile.hold?.prize
-  if at.z >= built.guard_height and not @pile.is_near(built.claw.bounds.moved(at), held) {
-    return false
-  }
+  if at.z >= built.guard_height and not @pile.is_near(built.claw.bounds.moved(at)) { return false }
 
   for finger, opening in @openings {
-    if @pile.blocks(built, built.claw.finger(finger, opening), at, held) { return true }
+    if @pile.blocks(built, built.claw.finger(finger, opening), at) { return true }
   }
 
-  @pile.blocks(built, built.claw.hub, at, held)
+  @pile.blocks(built, built.claw.hub, at)
 }
 
 fn Machine.lower(edit self, built: Cabinet) {
@@ -254,6 +252,7 @@ fn Machine.stretch(self) -> Int { @winch.position / cell_size - @at.z }
 // Raises the claw by one cell, or returns false if it holds a prize that's snagged.
 fn Machine.rise(edit self, built: Cabinet, pull: Pull) -> Bool {
   if not @has_gripped { @try_to_grip(built, pull) }
+  if @pile.take_on_riders(built) { @weigh(built, pull) }
   hold = @pile.hold else {
     @at.z += 1
     @pry_fingers(built)
@@ -291,7 +290,8 @@ fn Machine.try_to_grip(edit self, built: Cabinet, pull: Pull) {
   }
 }
 
-fn Machine.weigh(edit self, built: Cabinet, hold: Hold, pull: Pull) {
+fn Machine.weigh(edit self, built: Cabinet, pull: Pull) {
+  hold = @pile.hold else panic("only a held prize is weighed")
   speed = Vector {
     x: @swing_x.speed,
     y: @swing_y.speed,
@@ -304,11 +304,20 @@ fn Machine.weigh(edit self, built: Cabinet, hold: Hold, pull: Pull) {
   )
 }
 
+// A prize may stop on one that's still falling, so a landing isn't reported until all is still.
 fn Machine.settle_prizes(edit self, built: Cabinet) {
   var stopped = List<Int>()
   @pile.settle(built, edit stopped)
   for id in stopped {
-    @events.push(if @pile.spots[id].place is :won { :won(id) } else { :landed(id) })
+    if @pile.spots[id].place is :won { @events.push(:won(id)) } else { @landings.push_unique(id) }
+  }
+
+  if @pile.is_still {
+    for id in @landings {
+      if @pile.spots[id].place is :loose(_) { @events.push(:landed(id)) }
+    }
+
+    @landings.clear()
   }
 
   if @pile.hold is none { @pry_fingers(built) }

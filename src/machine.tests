@@ -39,11 +39,19 @@ test "the fingers slide off a heavy ball, and leave it where it was" {
   expect run.pile.spots == Pile.new(built).spots
 }
 
-test "a prize that's pinned under another is gripped but never lifted" {
-  tray = "prize tray\ngrams 20\nfriction 50\nat 400 300\ncan 20 20 10\n"
-  expect events_of(ball() + tray)
-      is [:touched_down, :gripped(_, _), :slipped(0, forces), :landed(0)]
-    and forces.load > forces.support > 0
+fn lid(grams: Int) -> Text {
+  "prize lid\ngrams {grams}\nfriction 50\nat 400 300\ncan 20 20 10\n"
+}
+
+test "a light prize on top rides along, and is won too" {
+  expect events_of(ball() + lid(20))
+    is [_, :gripped(_, _), :lifted(0), :released(0), :won(0), :won(1)]
+}
+
+test "a prize that's pinned under a heavy one is gripped but never lifted" {
+  expect events_of(ball() + lid(900))
+      is [_, :gripped(_, _), :slipped(0, forces), :landed(0), :landed(1)]
+    and forces.load > 9400 > forces.support > 0
 }
 
 test "a hard stop on the way home shakes a heavy prize loose" {

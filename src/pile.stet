@@ -5,12 +5,15 @@ import ./grip { Grip, Pull }
 import ./shape { Shape }
 import ./space { Bounds, Vector }
 
-pub type Place = loose(Motion) | held | won
+// A prize is `riding` if it's on top of the held one, or of another rider, and goes along with it.
+pub type Place = loose(Motion) | held | riding | won
+
+pub fn Place.is_carried(self) -> Bool { self is :held | :riding }
 
 // A prize that's won keeps the bounds that it had as it left the chute.
 pub data Spot { bounds: Bounds, place: Place }
 
-pub data Hold { prize: Int, grip: Grip }
+pub data Hold { prize: Int, grip: Grip, rider_grams: Size = 0 }
 
 // In millinewtons.
 pub data Forces { load: Int, support: Int }
@@ -30,6 +33,9 @@ pub type Pile {
   // The claw holds just the prize that's marked as held.
   claim every id in 0..@spots.size { (@spots[id].place is :held) == is_holding(@hold, id) }
   claim if @hold is some(hold) { 0 <= hold.prize < @spots.size }
+  claim if @hold is none {
+    every spot in @spots { spot.place is not :riding }
+  }
 
   // A prize that's won is wholly inside the chute's opening, and 100 mm or more below the floor.
   claim every spot in @spots {
@@ -69,18 +75,14 @@ pub fn Pile.new(built: Cabinet) -> Pile {
   Pile { spots, hold: none, is_still: true, chute_width: built.chute_width }
 }
 
-// Returns true if the shape would be in the cabinet's structure, or in a prize other than `except`.
-pub fn Pile.blocks(self, built: Cabinet, shape: Shape, at: Vector, except: Int? = none) -> Bool {
-  is_blocked(built, @spots, shape, at, except)
+// Returns true if the shape would be in the cabinet's structure, or in a prize that isn't carried.
+pub fn Pile.blocks(self, built: Cabinet, shape: Shape, at: Vector) -> Bool {
+  is_blocked(built, @spots, shape, at, id => @spots[id].place is :loose(_))
 }
 
-// Returns true if these bounds meet those of a prize other than `except`.
-pub fn Pile.is_near(self, bounds: Bounds, except: Int? = none) -> Bool {
-  for id, spot in @spots {
-    if spot.bounds.meets(bounds) and id != except { return true }
-  }
-
-  false
+// Returns true if these bounds meet those of a loose prize.
+pub fn Pile.is_near(self, bounds: Bounds) -> Bool {
+  @spots.any(spot => spot.bounds.meets(bounds) and spot.place is :loose(_))
 }
 
 pub fn Pile.grab(edit self, hold: Hold) {
@@ -91,14 +93,51 @@ pub fn Pile.grab(edit self, hold: Hold) {
   @hold = hold
 }
 
-// Moves the held prize by one cell, or returns false if something is in its way.
+// Makes a rider of each prize that would be pushed up if the held one rose. Returns true if there
+// are new ones.
+pub fn Pile.take_on_riders(edit self, built: Cabinet) -> Bool {
+  claim if old @hold is some(before) { @hold is some(after) and after.grip == before.grip }
+
+  hold = @hold else return false
+  var grams = hold.rider_grams
+  while next_rider(built, @spots) is some(id) {
+    @spots[id].place = :riding
+    grams += built.prize(id).grams
+  }
+
+  @hold = Hold { ..hold, rider_grams: grams }
+  grams != hold.rider_grams
+}
+
+fn next_rider(built: Cabinet, spots: [Spot]) -> Int? {
+  claim if result is some(id) { 0 <= id < spots.size and spots[id].place is :loose(_) }
+
+  for carrier, below in spots {
+    if not below.place.is_carried() { continue }
+    (shape, at) = (built.prize(carrier).shape, below.bounds.low.raised(1))
+    if prize_in_the_way(built, spots, shape, at, id => spots[id].place is :loose(_)) is some(id) {
+      return id
+    }
+  }
+
+  none
+}
+
+// Moves the held prize and its riders by one cell, or returns false if something is in their way.
 pub fn Pile.carry(edit self, built: Cabinet, step: Vector) -> Bool {
   claim @hold == old @hold
 
-  hold = @hold else panic("only a held prize is carried")
-  bounds = @spots[hold.prize].bounds.moved(step)
-  if @blocks(built, built.prize(hold.prize).shape, bounds.low, hold.prize) { return false }
-  @spots[hold.prize].bounds = bounds
+  for id, spot in @spots {
+    if spot.place.is_carried()
+        and @blocks(built, built.prize(id).shape, spot.bounds.low.plus(step)) {
+      return false
+    }
+  }
+
+  for edit spot in @spots {
+    if spot.place.is_carried() { spot.bounds = spot.bounds.moved(step) }
+  }
+
   @is_still = false
   true
 }
@@ -107,7 +146,7 @@ pub fn Pile.carry(edit self, built: Cabinet, step: Vector) -> Bool {
 pub fn Pile.open_fingers(edit self) {
   claim if @hold is some(hold) { hold.grip.touching() == 0 }
 
-  if @hold is some(hold) { @hold = Hold { prize: hold.prize, grip: grip.no_contact } }
+  if @hold is some(hold) { @hold = Hold { ..hold, grip: grip.no_contact } }
 }
 
 // Weighs the held prize against its grip. If it slips, it falls with the claw's speed, and this
@@ -123,21 +162,24 @@ pub fn Pile.bear(edit self, built: Cabinet, pull: Pull, speed: Vector) -> Forces
   hold = try @hold
   now = hold.forces(built, pull)
   if now.load <= now.support { return none }
-  @spots[hold.prize].place = :loose(:falling(Fall { speed }))
+  for edit spot in @spots {
+    if spot.place.is_carried() { spot.place = :loose(:falling(Fall { speed })) }
+  }
+
   @hold = none
   @is_still = false
   now
 }
 
 spec fn is_overloaded(built: Cabinet, hold: Hold, pull: Pull) -> Bool {
-  hold.grip.load(built.stock[hold.prize].prize.grams, pull)
+  hold.grip.load(built.stock[hold.prize].prize.grams + hold.rider_grams, pull)
     > hold.grip.support(built.finger_force, built.stock[hold.prize].prize.friction)
 }
 
 pub fn Hold.forces(self, built: Cabinet, pull: Pull) -> Forces {
   prize = built.prize(@prize)
   Forces {
-    load: @grip.load(prize.grams, pull),
+    load: @grip.load(prize.grams + @rider_grams, pull),
     support: @grip.support(built.finger_force, prize.friction),
   }
 }
@@ -155,7 +197,13 @@ pub fn Pile.settle(edit self, built: Cabinet, edit stopped: List<Int>) {
       built.prize(id),
       spot.bounds.low,
       motion,
-      (shape, cell) => is_blocked(built, @spots, shape, cell, id),
+      (shape, cell) => is_blocked(
+        built,
+        @spots,
+        shape,
+        cell,
+        other => other != id and @spots[other].place is not :won,
+      ),
     )
     if motion is :lying and next is :lying { continue }
 
@@ -167,13 +215,32 @@ pub fn Pile.settle(edit self, built: Cabinet, edit stopped: List<Int>) {
   }
 }
 
-fn is_blocked(built: Cabinet, spots: [Spot], shape: Shape, at: Vector, except: Int?) -> Bool {
-  if built.blocks(shape, at) { return true }
+fn is_blocked(
+  built: Cabinet,
+  spots: [Spot],
+  shape: Shape,
+  at: Vector,
+  is_solid: fn(Int) -> Bool,
+) -> Bool {
+  built.blocks(shape, at) or prize_in_the_way(built, spots, shape, at, is_solid) is not none
+}
+
+// `is_solid` says which prizes count, by their ids.
+fn prize_in_the_way(
+  built: Cabinet,
+  spots: [Spot],
+  shape: Shape,
+  at: Vector,
+  is_solid: fn(Int) -> Bool,
+) -> Int? {
   bounds = shape.bounds.moved(at)
   for id, spot in spots {
-    if not spot.bounds.meets(bounds) or id == except or spot.place is :won { continue }
-    if shape.meets(at, built.prize(id).shape, spot.bounds.low) { return true }
+    if spot.bounds.meets(bounds)
+        and is_solid(id)
+        and shape.meets(at, built.prize(id).shape, spot.bounds.low) {
+      return id
+    }
   }
 
-  false
+  none
 }

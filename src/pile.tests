@@ -40,6 +40,19 @@ test "a prize can't be raised through another, and what it held up falls when it
     == [Vector { x: 65, y: 55 }, Vector { x: 55, y: 55 }]
 }
 
+test "a whole stack rides on the held prize, and adds to its load" {
+  built = cabinet_file.parse(
+    ["a", "b", "c"].map(name => cube(name, 300, 300, 30)).join("") + cube("beside", 350, 300)
+  )
+  var pile = Pile.new(built)
+  pile.grab(Hold { prize: 0, grip: pinch })
+  expect pile.take_on_riders(built) and not pile.take_on_riders(built)
+  expect pile.hold?.forces(built, Pull {}) == Forces { load: 883, support: 900 }
+  pile.carry_by(built, Vector { z: 1 }, 5)
+  expect pile.spots.map(spot => spot.bounds.low.z) == [5, 15, 25, 0]
+  expect not pile.carry(built, Vector { x: 1 })
+}
+
 test "a prize is won only if it goes all the way down the chute" {
   built = cabinet_file.parse(
     cube("a", 300, 100)
