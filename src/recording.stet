@@ -1,0 +1,81 @@
+// Joystick recordings. Each line is one attempt, such as `right:1500 left+back:400 wait:250 drop`.
+import ./cabinet { Cabinet }
+import ./lines { Line }
+import ./machine { Machine, Stick }
+import ./pile { Pile }
+import ./space { tick_ms }
+
+const an_hour_ms = 3_600_000
+
+pub type Milliseconds = Int where 0 <= it <= an_hour_ms
+
+// The stick is held one way for a time.
+pub data Move { stick: Stick, ms: Milliseconds }
+
+// The button is pressed as the last move ends.
+pub data Attempt { moves: List<Move> }
+
+table stick_name(x: machine.Lean, y: machine.Lean) -> Str {
+  0  | 0  => "wait"
+  -1 | 0  => "left"
+  1  | 0  => "right"
+  0  | -1 => "front"
+  0  | 1  => "back"
+  -1 | -1 => "left+front"
+  -1 | 1  => "left+back"
+  1  | -1 => "right+front"
+  1  | 1  => "right+back"
+}
+
+pub fn parse(text: Str) -> List<Attempt> { lines.split(text).map(line => parse_attempt(line)) }
+
+fn parse_attempt(line: Line) -> Attempt {
+  last = line.words.size - 1
+  if line.words[last] != "drop" { fail line.mistake("an attempt has to end with `drop`") }
+  Attempt { moves: line.words[..last].map(word => parse_move(line, word)) }
+}
+
+fn parse_move(line: Line, word: Str) -> Move {
+  (name, time) = word.cut(':')
+  for x in -1..=1 {
+    for y in -1..=1 {
+      if stick_name(x, y) == name and time is some(ms) {
+        return Move { stick: Stick { x, y }, ms: line.read_number(ms, "a time", 0, an_hour_ms) }
+      }
+    }
+  }
+
+  fail line.mistake(
+    "expected a move such as right:500, left+back:200 or wait:100, but found `{word}`"
+  )
+}
+
+pub fn Attempt.text(self) -> Text {
+  var line = ""
+  for move in @moves {
+    line.add("{stick_name(move.stick.x, move.stick.y)}:{move.ms} ")
+  }
+
+  line + "drop"
+}
+
+// Plays the attempt to its end, and shows the machine to `watch` after each tick.
+pub fn Attempt.play(self, built: Cabinet, take prizes: Pile, watch: fn(Machine)) -> Machine {
+  var run = Machine.new(built, prizes), move_ends_ms = 0
+  for move in @moves {
+    // The stick is read at the start of each tick, so times that fall between ticks don't drift.
+    move_ends_ms += move.ms
+    while run.ticks * tick_ms < move_ends_ms {
+      run.step(built, move.stick)
+      watch(run)
+    }
+  }
+
+  run.press_button()
+  while run.phase is not :finished {
+    run.step(built)
+    watch(run)
+  }
+
+  run
+}
