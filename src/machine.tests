@@ -1,4 +1,5 @@
 import ./cabinet_file
+import ./worlds { Offset, World }
 
 fn ball(grams: Int = 60) -> Text {
   "prize ball\ngrams {grams}\nfriction 50\nat 400 300\nball 80 80 80\n"
@@ -88,4 +89,107 @@ test "the grip is the same after any number of wins and losses" (plays: List<Boo
   }
 
   expect attempt(built, prizes).events == attempt(built, Pile.new(built)).events
+}
+
+// The rest of this file watches whole attempts for a broken rule, at every tick.
+
+type Wait = Int where 0 <= it <= 100
+data Aim { x: Offset, y: Offset, wait: Wait }
+type Aims = List<Aim> where 1 <= it.size <= 3
+
+fn expect_within_limits(before: Motor, after: Motor, limits: Limits) {
+  expect after.speed.abs() <= limits.speed
+  expect (after.speed - before.speed).abs() <= limits.acceleration
+  expect after.position == before.position + after.speed
+}
+
+fn expect_apart(built: Cabinet, prizes: Pile) {
+  for id, spot in prizes.spots {
+    if spot.place is :won { continue }
+    expect not built.blocks(built.prize(id).shape, spot.bounds.low)
+    for other, earlier in prizes.spots[..id] {
+      expect earlier.place is :won
+        or not built.prize(id).shape
+          .meets(spot.bounds.low, built.prize(other).shape, earlier.bounds.low)
+    }
+  }
+}
+
+fn Machine.checked_step(edit self, built: Cabinet, stick: Stick = Stick {}) {
+  before = copy self
+  @step(built, stick)
+  news = @events[before.events.size..]
+  expect_within_limits(before.gantry_x, @gantry_x, built.gantry)
+  expect_within_limits(before.gantry_y, @gantry_y, built.gantry)
+  if not news.has(:touched_down) { expect_within_limits(before.winch, @winch, built.winch) }
+  expect built.is_within_walls(built.claw.bounds.moved(@at)) and 0 <= @at.z <= built.home.z
+  if @pile.spots != before.pile.spots { expect_apart(built, @pile) }
+
+  // A prize that's held really is in the fingers that are said to bear it.
+  if @pile.hold is some(hold) and @at != before.at {
+    offset = @pile.spots[hold.prize].bounds.low.minus(@at)
+    expect grip.feel(built.claw, @openings, built.prize(hold.prize), offset) == hold.grip
+    expect hold.grip.touching() >= 2
+  }
+
+  if before.pile.hold is some(hold) and @pile.hold is none {
+    support = hold.forces(built, Pull {}).support
+    expect (before.phase is :opening and news.has(:released(hold.prize)))
+      or news.any(
+        event => event is :slipped(_, forces)
+          and forces.load > support
+          and forces.support == support
+      )
+  }
+
+  for id, spot in @pile.spots {
+    is_new_win = spot.place is :won and before.pile.spots[id].place is not :won
+    expect news.count(event => event == :won(id)) == Int(is_new_win)
+  }
+}
+
+// Returns the machine at the end of the attempt.
+fn checked_attempt(built: Cabinet, take prizes: Pile, aim: Aim) -> Machine {
+  var run = Machine.new(built, prizes)
+  for _ in 0..4000 {
+    stick = Stick {
+      x: Int(run.gantry_x.position < (worlds.middle_x + aim.x / 2 - 10) * space.mm),
+      y: Int(run.gantry_y.position < (worlds.middle_y + aim.y / 2 - 10) * space.mm),
+    }
+
+    if stick == Stick {} { break }
+    run.checked_step(built, stick)
+  }
+
+  for _ in 0..aim.wait { run.checked_step(built) }
+  run.press_button()
+  while run.phase is not :finished {
+    run.checked_step(built)
+    expect run.ticks < 60_000
+  }
+
+  // Nothing is left in the claw or in the air.
+  for id, spot in run.pile.spots {
+    if spot.place is :won { continue }
+    expect spot.place == :loose(:lying)
+    below = spot.bounds.low.raised(-1)
+    var is_supported = built.blocks(built.prize(id).shape, below)
+    for other, under in run.pile.spots {
+      if other != id
+          and built.prize(id).shape.meets(below, built.prize(other).shape, under.bounds.low) {
+        is_supported = true
+      }
+    }
+
+    expect is_supported
+  }
+
+  run
+}
+
+test "no attempt breaks a rule" (world: World, aims: Aims) {
+  set_time_limit(300s)
+  built = world.build()
+  var prizes = Pile.new(built)
+  for aim in aims { prizes = checked_attempt(built, prizes, aim).pile }
 }

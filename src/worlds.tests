@@ -1,0 +1,61 @@
+// Generated cabinets, for tests of the whole machine. The prizes are put close together, so that
+// they stack, snag and fall on one another.
+import ./cabinet { Cabinet }
+import ./cabinet_file
+import ./prize { Prize }
+import ./setup { Setting, Settings }
+
+pub table Toy | parts: Str {
+  ball        | "ball 60 60 60"
+  pea         | "ball 15 15 15"
+  brick       | "box 70 40 40"
+  mushroom    | "can 20 20 50\ncan 90 90 10 at 0 0 50"
+  dumbbell    | "box 150 10 10 at 0 0 20\nball 40 40 40 at -70 0 0\nball 40 40 40 at 70 0 0"
+  clamp       | "box 60 30 5\nbox 5 30 60 at -30 0 0\nbox 60 30 5 at 0 0 55"
+  pole        | "box 10 10 200"
+  cup         | "box 50 50 5\nlayer 10 40\nooooo\no...o\no...o\no...o\nooooo"
+}
+
+pub table Heft | grams: Int {
+  feather      | 1
+  light        | 30
+  middle       | 110
+  heavy        | 100_000
+}
+
+pub type Offset = Int where -60 <= it <= 60
+pub data Placed { toy: Toy, heft: Heft, x: Offset, y: Offset }
+pub type Extreme = lowest | highest
+
+pub type Tweaks = List<(Setting, Extreme)> where it.size <= 3
+pub type Toys = List<Placed> where 1 <= it.size <= 6
+pub data World { tweaks: Tweaks, toys: Toys }
+
+// In millimeters. Prizes go around this point, which is near enough for some to be on the guard.
+pub const middle_x = 270
+pub const middle_y = 160
+
+// A setting or a prize that the program would refuse is left out, and the rest are kept.
+pub fn World.build(self) -> Cabinet {
+  var chosen = Settings.standard()
+  for (setting, extreme) in @tweaks {
+    var next = chosen
+    next.set(setting, if extreme is :lowest { setting.low } else { setting.high })
+    _ = Cabinet.new(next) catch _ { continue }
+    chosen = next
+  }
+
+  var built = Cabinet.new(chosen)
+  for id, placed in @toys {
+    cells = cabinet_file.parse("prize toy\ngrams 1\nfriction 0\nat 400 300\n{placed.toy.parts}")
+      .prize(0).shape
+      .cells()
+    _ = built.add_prize(
+      Prize.new("toy{id}", placed.heft.grams, 60, cells),
+      middle_x + placed.x,
+      middle_y + placed.y,
+    ) catch _ {}
+  }
+
+  built
+}
