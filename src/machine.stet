@@ -45,7 +45,6 @@ pub type Machine {
   pub readonly openings: [Int; finger_count],
   finger_travel: Int = 0,  // how far the finger motors are toward their next cell
   has_gripped: Bool = false,
-  has_lifted: Bool = false,
   best_miss: (Hold, Forces)? = none,
   landings: List<Int> = [],  // those that haven't been reported yet
   pub readonly pile: Pile,
@@ -70,6 +69,12 @@ pub fn Machine.press_button(edit self) {
   require @phase is :aiming
 
   @phase = :dropping
+}
+
+// Returns true once no prize can move again in this attempt.
+pub fn Machine.is_decided(self) -> Bool {
+  if @pile.hold is not none or not @pile.is_still { return false }
+  @has_gripped or @phase is not :aiming | :dropping | :closing | :lifting
 }
 
 // Runs for one tick. The stick only counts until the button is pressed.
@@ -253,15 +258,17 @@ fn Machine.stretch(self) -> Int { @winch.position / cell_size - @at.z }
 fn Machine.rise(edit self, built: Cabinet, pull: Pull) -> Bool {
   if not @has_gripped { @try_to_grip(built, pull) }
   if @pile.take_on_riders(built) { @weigh(built, pull) }
-  hold = @pile.hold else {
+  if @pile.hold is none {
     @at.z += 1
     @pry_fingers(built)
     return true
   }
 
   if not @shift(built, Vector { z: 1 }, 1) { return false }
-  if not @has_lifted { @events.push(:lifted(hold.prize)) }
-  @has_lifted = true
+  for id, spot in @pile.spots {
+    if spot.place.is_carried() { @events.push_unique(:lifted(id)) }
+  }
+
   true
 }
 

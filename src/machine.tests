@@ -1,5 +1,6 @@
+import random
 import ./cabinet_file
-import ./worlds { Offset, World }
+import ./worlds { Heft, Placed, Toy, World }
 
 fn ball(grams: Int = 60) -> Text {
   "prize ball\ngrams {grams}\nfriction 50\nat 400 300\nball 80 80 80\n"
@@ -46,7 +47,7 @@ fn lid(grams: Int) -> Text {
 
 test "a light prize on top rides along, and is won too" {
   expect events_of(ball() + lid(20))
-    is [_, :gripped(_, _), :lifted(0), :released(0), :won(0), :won(1)]
+    is [_, :gripped(_, _), :lifted(0), :lifted(1), :released(0), :won(0), :won(1)]
 }
 
 test "a prize that's pinned under a heavy one is gripped but never lifted" {
@@ -94,7 +95,10 @@ test "the grip is the same after any number of wins and losses" (plays: List<Boo
 // The rest of this file watches whole attempts for a broken rule, at every tick.
 
 type Wait = Int where 0 <= it <= 100
-data Aim { x: Offset, y: Offset, wait: Wait }
+type Miss = Int where -25 <= it <= 25
+
+// An attempt at one of the prizes, which is off by x and y millimeters.
+data Aim { target: u8, x: Miss, y: Miss, wait: Wait }
 type Aims = List<Aim> where 1 <= it.size <= 3
 
 fn expect_within_limits(before: Motor, after: Motor, limits: Limits) {
@@ -151,10 +155,13 @@ fn Machine.checked_step(edit self, built: Cabinet, stick: Stick = Stick {}) {
 // Returns the machine at the end of the attempt.
 fn checked_attempt(built: Cabinet, take prizes: Pile, aim: Aim) -> Machine {
   var run = Machine.new(built, prizes)
+  target = run.pile.spots.get(Int(aim.target) % max(run.pile.spots.size, 1))?.bounds
+  middle = (target.map(it => it.low.plus(it.high)) else Vector {}).times(cell_size / 2)
+  coast = 12  // how far the standard gantry goes after the stick is let go, in millimeters
   for _ in 0..4000 {
     stick = Stick {
-      x: Int(run.gantry_x.position < (worlds.middle_x + aim.x / 2 - 10) * space.mm),
-      y: Int(run.gantry_y.position < (worlds.middle_y + aim.y / 2 - 10) * space.mm),
+      x: Int(run.gantry_x.position < middle.x + (aim.x - coast) * space.mm),
+      y: Int(run.gantry_y.position < middle.y + (aim.y - coast) * space.mm),
     }
 
     if stick == Stick {} { break }
@@ -192,4 +199,37 @@ test "no attempt breaks a rule" (world: World, aims: Aims) {
   built = world.build()
   var prizes = Pile.new(built)
   for aim in aims { prizes = checked_attempt(built, prizes, aim).pile }
+}
+
+// Generated values lean toward extremes, where little is won. These are spread evenly.
+test "a busy evening breaks no rule, and has every kind of event" {
+  set_time_limit(300s)
+  var rng = random.new(1), events = List<Event>()
+  for _ in 0..150 {
+    toys = List.filled_by(5, _ => Placed {
+      toy: Toy.all[rng.below(Toy.all.size)],
+      heft: Heft.all[rng.below(Heft.all.size)],
+      x: rng.below(121) - 60,
+      y: rng.below(121) - 60,
+    })
+
+    built = World { tweaks: [], toys }.build()
+    var prizes = Pile.new(built)
+    for target in 0..6 {
+      aim = Aim {
+        target: u8(target),
+        x: rng.below(31) - 15,
+        y: rng.below(31) - 15,
+        wait: rng.below(101),
+      }
+
+      run = checked_attempt(built, prizes, aim)
+      events.extend(run.events)
+      prizes = run.pile
+    }
+  }
+
+  expect events.count(event => event is :won(_)) >= 20
+  expect events.count(event => event is :slipped(_, _)) >= 20
+  expect events.count(event => event is :too_weak(_, _)) >= 20
 }

@@ -32,8 +32,8 @@ pub type Toys = List<Placed> where 1 <= it.size <= 6
 pub data World { tweaks: Tweaks, toys: Toys }
 
 // In millimeters. Prizes go around this point, which is near enough for some to be on the guard.
-pub const middle_x = 270
-pub const middle_y = 160
+const middle_x = 270
+const middle_y = 160
 
 // A setting or a prize that the program would refuse is left out, and the rest are kept.
 pub fn World.build(self) -> Cabinet {
