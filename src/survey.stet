@@ -7,7 +7,7 @@ import ./machine { Event, Lean, Machine, Stick }
 import ./motor { Limits, Motor }
 import ./pile { Pile }
 import ./recording { Attempt, Move }
-import ./space { cell_size, mm, tick_ms }
+import ./space { Vector, cell_size, mm, tick_ms }
 
 // The rushed drops are spread over the first swing after the gantry stops. The last drop is the
 // patient one, which waits until the swing has shrunk to 1/256 of its size.
@@ -92,6 +92,16 @@ pub fn Survey.attempt(self, point: Point, drop: Int) -> Attempt {
   ]
 
   Attempt { moves: moves.filter(move => move.ms > 0) }
+}
+
+// Returns where the gantry stops for a point, in nanometers.
+pub fn Survey.position(self, point: Point) -> Vector {
+  Vector { x: @columns[point.column].position, y: @rows[point.row].position }
+}
+
+pub fn Survey.distance(self, first: Point, second: Point) -> Int {
+  gap = @position(first).minus(@position(second))
+  (gap.x * gap.x + gap.y * gap.y).isqrt()
 }
 
 pub fn Survey.attempt_count(self) -> Int { @points.size * drops_per_point }

@@ -1,0 +1,51 @@
+import ./cabinet_file
+import ./space { mm }
+
+fn toy(name: Str, grams: Int, place: Str, parts: Str) -> Text {
+  "prize {name}\ngrams {grams}\nfriction 50\nat {place}\n{parts}\n"
+}
+
+fn ball(grams: Int) -> Text { toy("ball", grams, "400 300", "ball 80 80 80") }
+
+fn verdict_on(file: Str) -> Verdict { judge(Survey.run(cabinet_file.parse(file), 20), 0) }
+
+test "the margin is the distance to the nearest losing point, and no winning point has more" {
+  found = Survey.run(cabinet_file.parse(ball(60)), 10)
+  winners =
+    found.points.filter(point => point.findings.has(survey.Finding { drop: 8, event: :won(0) }))
+  losers = found.points.filter(point => not winners.has(point))
+  margins = winners.map(winner => losers.map(loser => found.distance(winner, loser)).min() else 0)
+
+  verdict = judge(found, 0)
+  spot = verdict.sweet_spot else panic("the ball can be won")
+  expect spot.margin == margins.max() and spot.drop == patient and verdict.flag is none
+  expect (found.position(spot.point).x - 400 * mm).abs() <= 20 * mm
+  expect (found.position(spot.point).y - 300 * mm).abs() <= 20 * mm
+  expect verdict.patient_wins == winners.size
+  expect verdict.wins == found.points.sum(point => point.findings.count(it => it.event is :won(_)))
+  expect verdict.rushed_wins_there
+    == winners.sum(point => point.findings.count(it => it.event is :won(_) and it.drop < 8))
+}
+
+test "a heavier ball needs better aim" {
+  expect verdict_on(ball(30)).patient_wins > verdict_on(ball(120)).patient_wins > 0
+}
+
+test "timing matters less if the swing dies away sooner" {
+  lively = verdict_on("swing_half_life 20000\n" + ball(60))
+  steady = verdict_on("swing_half_life 100\n" + ball(60))
+  expect lively.rushed_wins_there < 6 * lively.patient_wins
+  expect steady.rushed_wins_there == 8 * steady.patient_wins > 0
+}
+
+test "a prize that can't be won is flagged with the reason" {
+  expect verdict_on(ball(500)).flag is some(:never_lifted(:too_heavy(forces)))
+    and forces.load > 4905
+  expect verdict_on(ball(60) + toy("lid", 900, "400 300", "can 20 20 10")).flag
+    == :never_lifted(:pinned)
+  expect verdict_on(toy("pea", 5, "590 490", "ball 20 20 20")).flag == :never_lifted(:out_of_reach)
+
+  // It's longer than the chute is wide.
+  oar = verdict_on(toy("oar", 20, "400 300", "ball 60 60 60\nbox 300 10 10 at 0 0 25"))
+  expect oar.flag == :never_won and oar.wins == 0 and oar.sweet_spot is none
+}
