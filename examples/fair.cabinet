@@ -21,7 +21,7 @@ prize bear
   ball 30 50 30 at 30 -25 0
 
 prize soda
-  grams 90
+  grams 70
   friction 60
   at 290 300
   can 55 55 90

@@ -6,13 +6,22 @@ import ./cabinet { Cabinet }
 import ./cabinet_file
 import ./lines { Mistake }
 import ./recording
+import ./report
+import ./survey { Spacing, Survey }
 import ./transcript
+import ./verdict
 
 // Simulates an honest claw machine.
 type Command =
   | play(cabinet: cli.File, recording: cli.FileOrDash)  // replay joystick recordings
+  | map(cabinet: cli.File, MapOptions)  // try every drop point, and judge each prize
+
+data MapOptions {
+  step: Spacing = 10,  // millimeters between drop points
+}
 
 Command is cli.Cli
+MapOptions is cli.Cli { step as "--step MM" }
 
 type Failure = bad_input(Text) | write_failed(Text)
 
@@ -42,9 +51,17 @@ fn play(cabinet_name: cli.File, recording_name: cli.FileOrDash) {
   print(transcript.replay(built, attempts, _ => {}))
 }
 
+fn map(cabinet_name: cli.File, options: MapOptions) {
+  built = read_cabinet(cabinet_name)
+  found = Survey.run(built, options.step)
+  verdicts = List.filled_by(built.stock.size, id => verdict.judge(found, id))
+  print(report.text(built, found, verdicts))
+}
+
 fn run(command: Command) {
   match command {
     :play(cabinet_name, recording_name) => play(cabinet_name, recording_name)
+    :map(cabinet_name, options) => map(cabinet_name, options)
   }
 }
 

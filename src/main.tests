@@ -49,6 +49,49 @@ test "a recording can come from standard input, and can be empty" with scenarios
   })
 }
 
+test "a map shows where a prize is won" with scenarios {
+  with_tool(() => {
+    expect run_command("map ball --step 40") == CommandResult {
+      stdout: """
+        1,287 attempts: 13 by 11 drop points, 40 mm apart, with 8 rushed drops and a patient one at each
+
+         415 . . . . . . . . . . . . .
+         380 . . . . . . . . . . . . .
+         340 . . . . . . . . . . . . .
+         300 . . . . . . . . . . . . .
+         260 . . . . . . . . . . . . .
+         220 . . . . . . . . . . . . .
+         180 # # # # . . - . . . . . .
+         140 # # # # . . 4 4 . . . . .
+         100 # # # # . 3 9 4 . . . . .
+          60 # # # # . . 3 1 . . . . .
+          45 # # # # . . . . . . . . .
+             75        260       460
+
+        1-9 drops that win   - lifted, never won   o over a prize   # over the chute
+
+        prize  wins  sweet spot      area     aim margin  rushed wins
+        ball     28    300, 100  64.0 cm²  40 mm, 200 ms          50%
+
+        Recordings that win:
+          ball  right:1000 wait:24140 drop
+
+        """,
+    }
+  })
+}
+
+test "a map flags a prize that it never lifted" with scenarios {
+  with_tool(() => {
+    scenarios.write_file("brick", one_ball.replace("grams 60", "grams 900"))
+    printed = run_command("map brick --step 40").stdout
+    expect printed.ends_with(
+      "\nFlagged:\n  ball: NEVER LIFTED. The best grip had load 9730 mN, support 1800 mN.\n"
+    )
+    expect not printed.contains("Recordings that win")
+  })
+}
+
 test "bad input is refused before anything is played" with scenarios {
   with_tool(() => {
     expect run_command("play missing twice") == refusal("missing: no such file or folder")
@@ -56,6 +99,7 @@ test "bad input is refused before anything is played" with scenarios {
       == refusal("narrow:2: width has to be a multiple of 5 from 200 to 2000")
     expect run_command("play ball -", input: "drop\nwait:5")
       == refusal("-:2: an attempt has to end with `drop`")
+    expect run_command("map ball --step 4").exit_code == 2
     expect run_command("play ball").exit_code == 2
   })
 }

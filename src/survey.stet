@@ -7,7 +7,7 @@ import ./machine { Event, Lean, Machine, Stick }
 import ./motor { Limits, Motor }
 import ./pile { Pile }
 import ./recording { Attempt, Move }
-import ./space { Vector, cell_size, mm, tick_ms }
+import ./space { Bounds, Vector, cell_size, mm, tick_ms }
 
 // The rushed drops are spread over the first swing after the gantry stops. The last drop is the
 // patient one, which waits until the swing has shrunk to 1/256 of its size.
@@ -26,6 +26,13 @@ pub data Finding { drop: Int, event: Event }
 
 // `coast_ticks` is how long the gantry takes to stop after the stick is let go.
 pub data Point { column: Int, row: Int, coast_ticks: Int, findings: List<Finding> }
+
+// Returns how many of the point's drops won something.
+pub fn Point.win_count(self) -> Int {
+  Set.of(@findings.filter_map(it => if it.event is :won(_) { it.drop } else { none })).size
+}
+
+pub fn Point.has_lifted(self) -> Bool { @findings.any(it => it.event is :lifted(_)) }
 
 // The points go a row at a time, from the front left.
 pub type Survey {
@@ -99,6 +106,19 @@ pub fn Survey.position(self, point: Point) -> Vector {
   Vector { x: @columns[point.column].position, y: @rows[point.row].position }
 }
 
+// Returns the part of the gantry's range that's nearer to this point than to any other, in
+// nanometers.
+pub fn Survey.patch(self, point: Point) -> Bounds {
+  (left, right) = span(@columns, point.column)
+  (front, back) = span(@rows, point.row)
+  Bounds { low: Vector { x: left, y: front }, high: Vector { x: right, y: back } }
+}
+
+fn span(line: [Stop], index: Int) -> (Int, Int) {
+  (before, after) = (line[max(index - 1, 0)], line[min(index + 1, line.size - 1)])
+  ((before.position + line[index].position) / 2, (line[index].position + after.position) / 2)
+}
+
 pub fn Survey.distance(self, first: Point, second: Point) -> Int {
   gap = @position(first).minus(@position(second))
   (gap.x * gap.x + gap.y * gap.y).isqrt()
@@ -106,7 +126,8 @@ pub fn Survey.distance(self, first: Point, second: Point) -> Int {
 
 pub fn Survey.attempt_count(self) -> Int { @points.size * drops_per_point }
 
-// Returns the gantry's nearest stop to each line of a grid that passes through its home.
+// Returns the gantry's nearest stop to each line of a grid that passes through its home, and to
+// each end of its rail. A prize by a wall may only be in reach from there.
 fn stops(home: Int, start: Int, end: Int, limits: Limits, spacing: Spacing) -> List<Stop> {
   var reachable = List<Stop>()
   for (lean, last) in [(-1, start), (1, end)] {
@@ -123,12 +144,12 @@ fn stops(home: Int, start: Int, end: Int, limits: Limits, spacing: Spacing) -> L
 
   gap = spacing * mm
   first = home * cell_size - (home - start) * cell_size / gap * gap
-  var nearest = List<Stop>()
-  for line in first..=end * cell_size by gap {
-    nearest.push(
-      reachable.min_by(stop => (stop.position - line).abs()) else panic("home is a stop")
-    )
-  }
-
+  var lines: List<Int> = [start * cell_size]
+  for line in first..=end * cell_size by gap { lines.push(line) }
+  lines.push(end * cell_size)
+  var nearest = lines.map(
+    line => reachable.min_by(stop => (stop.position - line).abs()) else panic("home is a stop")
+  )
+  nearest.dedup_by(stop => stop.position)
   nearest
 }

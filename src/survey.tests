@@ -39,10 +39,12 @@ test "so do those in any other cabinet" (world: World) {
 test "the grid covers the rails, on both sides of home" {
   found = Survey.run(cabinet_file.parse(one_ball), 50)
   expect found.columns.map(stop => space.nearest_cell(stop.position))
-    == [20, 30, 40, 50, 60, 70, 80, 90, 100]
+    == [15, 20, 30, 40, 50, 60, 70, 80, 90, 100, 105]
   expect found.rows.map(stop => space.nearest_cell(stop.position))
-    == [10, 20, 30, 40, 50, 60, 70, 80]
-  expect found.attempt_count() == 9 * 8 * 9
-  expect found.attempt(found.points[1], patient).text() == "right:250 front:250 wait:24140 drop"
-  expect found.attempt(found.points[9], 0).text() == "drop"
+    == [9, 10, 20, 30, 40, 50, 60, 70, 80, 83]
+  expect found.attempt_count() == 11 * 10 * 9
+  expect found.attempt(found.points[13], patient).text() == "right:250 front:250 wait:24140 drop"
+  expect found.attempt(found.points[23], 0).text() == "drop"
+  expect found.points.sum(point => found.patch(point).size().x * found.patch(point).size().y)
+    == 450 * mm * 370 * mm
 }

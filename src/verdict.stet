@@ -1,6 +1,7 @@
 // What a survey says about one prize: whether it can be won, and how much aim and timing matter.
 import ./machine { Event }
 import ./pile { Forces }
+import ./space { mm }
 import ./survey { Point, Survey, patient }
 
 // Why a prize was never lifted. `too_heavy` has the forces of the grip that came closest.
@@ -21,6 +22,7 @@ pub data SweetSpot {
 pub data Verdict {
   wins: Int,
   patient_wins: Int,
+  area: Int,               // where a patient drop wins, in square millimeters
   rushed_wins_there: Int,  // counts only the points where the patient drop wins
   sweet_spot: SweetSpot?,
   flag: Flag?,
@@ -29,16 +31,21 @@ pub data Verdict {
 pub fn judge(found: Survey, prize: Int) -> Verdict {
   is_safe = found.points.map(point => winning_drops(point, prize).has(patient))
   patient_wins = is_safe.count(safe => safe)
-  var wins = 0, wins_there = 0
+  var wins = 0, wins_there = 0, area = 0
   for index, point in found.points {
     here = winning_drops(point, prize).size
     wins += here
-    if is_safe[index] { wins_there += here }
+    if is_safe[index] {
+      patch = found.patch(point).size()
+      area += patch.x * patch.y
+      wins_there += here
+    }
   }
 
   Verdict {
     wins,
     patient_wins,
+    area: area / (mm * mm),
     rushed_wins_there: wins_there - patient_wins,
     sweet_spot: sweet_spot(found, prize, is_safe),
     flag: flag(found.points, prize),

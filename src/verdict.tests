@@ -1,5 +1,4 @@
 import ./cabinet_file
-import ./space { mm }
 
 fn toy(name: Str, grams: Int, place: Str, parts: Str) -> Text {
   "prize {name}\ngrams {grams}\nfriction 50\nat {place}\n{parts}\n"
@@ -21,7 +20,7 @@ test "the margin is the distance to the nearest losing point, and no winning poi
   expect spot.margin == margins.max() and spot.drop == patient and verdict.flag is none
   expect (found.position(spot.point).x - 400 * mm).abs() <= 20 * mm
   expect (found.position(spot.point).y - 300 * mm).abs() <= 20 * mm
-  expect verdict.patient_wins == winners.size
+  expect verdict.patient_wins == winners.size and verdict.area == 100 * winners.size
   expect verdict.wins == found.points.sum(point => point.findings.count(it => it.event is :won(_)))
   expect verdict.rushed_wins_there
     == winners.sum(point => point.findings.count(it => it.event is :won(_) and it.drop < 8))

@@ -7,6 +7,14 @@ examples=$(dirname "$0")/../examples
 grep -qF '2 prizes won in 5 attempts' replay
 grep -qF 'bear slips' replay
 
+# Each recording that the map offers wins its prize.
+"$PROGRAM" map "$examples/fair.cabinet" > map
+for prize in ball bear soda duck bone; do
+  sed -n "s/^  $prize  *\(.*drop\)$/\1/p" map | "$PROGRAM" play "$examples/fair.cabinet" - > replay
+  grep -qF "WIN: $prize" replay
+done
+[ "$(grep -c 'NEVER LIFTED' map)" = 2 ]
+
 code=0
 "$PROGRAM" play missing - 2> err < /dev/null || code=$?
 [ "$code" = 2 ]
