@@ -5,6 +5,7 @@ import system
 import ./cabinet { Cabinet }
 import ./cabinet_file
 import ./lines { Mistake }
+import ./map_picture
 import ./recording
 import ./report
 import ./survey { Spacing, Survey }
@@ -18,10 +19,11 @@ type Command =
 
 data MapOptions {
   step: Spacing = 10,  // millimeters between drop points
+  svg: cli.File?,      // also draw the map in this file
 }
 
 Command is cli.Cli
-MapOptions is cli.Cli { step as "--step MM" }
+MapOptions is cli.Cli { step as "--step MM", svg as "--svg FILE" }
 
 type Failure = bad_input(Text) | write_failed(Text)
 
@@ -44,6 +46,20 @@ fn print(text: Str) {
   io.with_stdout(add => add(text)) catch e { fail Failure.write_failed("output was lost: {e}") }
 }
 
+fn refuse_to_overwrite(picture: cli.File?, input: Path?) {
+  (some(file), some(path)) = (picture, input) else return
+  is_input = io.is_same_file(file.path(), path) catch e { fail Failure.bad_input("{e.unquoted()}") }
+  if is_input {
+    fail Failure.bad_input("--svg would overwrite the input {file.text()}")
+  }
+}
+
+fn save(file: cli.File, picture: Str) {
+  io.save_or_print(file.path(), add => add(picture)) catch e {
+    fail Failure.write_failed("{e.unquoted()}")
+  }
+}
+
 fn play(cabinet_name: cli.File, recording_name: cli.FileOrDash) {
   built = read_cabinet(cabinet_name)
   text = read_text(recording_name.path())
@@ -53,8 +69,10 @@ fn play(cabinet_name: cli.File, recording_name: cli.FileOrDash) {
 
 fn map(cabinet_name: cli.File, options: MapOptions) {
   built = read_cabinet(cabinet_name)
+  refuse_to_overwrite(options.svg, cabinet_name.path())
   found = Survey.run(built, options.step)
   verdicts = List.filled_by(built.stock.size, id => verdict.judge(found, id))
+  if options.svg is some(file) { save(file, map_picture.draw(built, found, verdicts)) }
   print(report.text(built, found, verdicts))
 }
 

@@ -92,6 +92,27 @@ test "a map flags a prize that it never lifted" with scenarios {
   })
 }
 
+test "a map can be drawn, with a patch for each winning point" with scenarios {
+  with_tool(() => {
+    scenarios.write_file("odd", one_ball.replace("prize ball", "prize <b>&"))
+    expect run_command("map odd --step 40 --svg map.svg") == run_command("map odd --step 40")
+    picture = scenarios.read_file("map.svg") else panic("the map wasn't saved")
+    expect picture.starts_with("<svg")
+      and picture.contains("&lt;b&gt;&amp;")
+      and not picture.contains("<b>")
+    expect picture.contains(`<rect x="280" y="-120" width="40" height="40" fill="#005532"`)
+    expect picture.count(`opacity="0.8"`) == 8
+  })
+}
+
+test "a picture never replaces an input, and one that can't be saved is an error" with scenarios {
+  with_tool(() => {
+    expect run_command("map ball --svg ball") == refusal("--svg would overwrite the input ball")
+    expect scenarios.read_file("ball") == one_ball
+    expect run_command("map ball --step 500 --svg nowhere/map.svg").exit_code == 3
+  })
+}
+
 test "bad input is refused before anything is played" with scenarios {
   with_tool(() => {
     expect run_command("play missing twice") == refusal("missing: no such file or folder")

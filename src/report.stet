@@ -83,6 +83,14 @@ fn measures(built: Cabinet, found: Survey, verdicts: [Verdict]) -> Text {
   unicode.format_table(rows, [:left, :right, :right, :right, :right, :right])
 }
 
+// Returns a verdict as one sentence.
+pub fn summary(built: Cabinet, judged: Verdict) -> Text {
+  if judged.flag is some(flag) { return flag_text(flag) }
+  if judged.patient_wins == 0 { return "only won by a swinging claw" }
+  margin = margin_text(built, judged.sweet_spot?.margin)
+  "won over {area_text(judged.area)}; aim margin {margin}; {rushed_text(judged)} of rushed drops win there"
+}
+
 fn area_text(square_mm: Int) -> Text { "{square_mm / 100}.{square_mm / 10 % 10} cm²" }
 
 // Gives the margin as a distance, and as the time that the gantry takes to cover it at full speed.
@@ -97,7 +105,7 @@ fn rushed_text(judged: Verdict) -> Text {
   "{100 * judged.rushed_wins_there / (rushed_drops * judged.patient_wins)}%"
 }
 
-pub fn flag_text(flag: Flag) -> Text {
+fn flag_text(flag: Flag) -> Text {
   match flag {
     :never_lifted(:out_of_reach) => "NEVER LIFTED. The fingers never got a grip on it."
     :never_lifted(:too_heavy(forces)) =>

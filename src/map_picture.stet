@@ -1,0 +1,97 @@
+// A survey as an SVG picture: the cabinet from above, shaded by how many drops win at each point.
+import markup
+import ./cabinet { Cabinet }
+import ./drawing { margin }
+import ./report
+import ./space { cell_mm, mm }
+import ./survey { Point, Survey, drops_per_point }
+import ./verdict { Verdict }
+
+// From one win to all of them.
+const greens: [Str; drops_per_point] = [
+  "#e2f4c8", "#c7e9ad", "#a6dc92", "#80cb7b", "#59b76a", "#37a05b", "#1c884d", "#0b6f40", "#005532",
+]
+
+const lifted_only = "#f6c9a0"
+const line_height = 24
+
+pub fn draw(built: Cabinet, found: Survey, verdicts: [Verdict]) -> Text {
+  var floor = List<Html>()
+  for stocked in built.stock {
+    floor.push(
+      "<path transform=\"translate({drawing.corner(stocked.start, :top)})\" d=\"{drawing.silhouette(stocked.prize.shape, :top)}\" fill=\"#a8a39a\"/>\n"
+    )
+  }
+
+  for point in found.points {
+    if shade(point) is some(fill) { floor.push(patch(found, point, fill)) }
+  }
+
+  for id, judged in verdicts { floor.push(marks(built, found, id, judged)) }
+
+  bottom = 2 * margin + built.size.y * cell_mm
+  var content: List<Html> = [
+    "<text x=\"{margin}\" y=\"{margin + 10}\" font-size=\"22\">Winning drop points, from {found.attempt_count().with_commas()} attempts</text>\n",
+    drawing.scene(built, :top, margin, bottom, floor),
+    legend(bottom + margin),
+  ]
+
+  for id, judged in verdicts {
+    y = bottom + 2 * margin + (id + 1) * line_height
+    content.push(
+      "<text x=\"{margin}\" y=\"{y}\" font-size=\"14\"><tspan font-weight=\"bold\">{built.prize(id).name}</tspan>: {report.summary(built, judged)}</text>\n"
+    )
+  }
+
+  width = max(built.size.x * cell_mm, 720) + 2 * margin
+  drawing.picture(width, bottom + 3 * margin + verdicts.size * line_height, content)
+}
+
+fn shade(point: Point) -> Str? {
+  wins = point.win_count()
+  if wins > 0 { greens[wins - 1] } else if point.has_lifted() { lifted_only } else { none }
+}
+
+fn patch(found: Survey, point: Point, fill: Str) -> Html {
+  area = found.patch(point)
+  (left, right, front, back) =
+    (area.low.x / mm, area.high.x / mm, area.low.y / mm, area.high.y / mm)
+  "<rect x=\"{left}\" y=\"{-back}\" width=\"{right - left}\" height=\"{back - front}\" fill=\"{fill}\" opacity=\"0.8\"/>\n"
+}
+
+// Returns a prize's name, which is red if it's flagged, and a ring on its sweet spot.
+fn marks(built: Cabinet, found: Survey, id: Int, judged: Verdict) -> Html {
+  bounds = built.prize(id).shape.bounds.moved(built.stock[id].start)
+  x = (bounds.low.x + bounds.high.x) * cell_mm / 2
+  fill = if judged.flag is none { "#222" } else { "#c1121f" }
+  var html: Html = """
+    <text x="{x}" y="{18 - bounds.low.y * cell_mm}" text-anchor="middle" fill="{fill}" stroke="#fff" stroke-width="3" paint-order="stroke">{built.prize(id).name}</text>
+
+    """
+  if judged.sweet_spot is some(spot) {
+    at = found.position(spot.point)
+    html.add(
+      "<circle cx=\"{at.x / mm}\" cy=\"{-at.y / mm}\" r=\"4\" fill=\"#fff\" stroke=\"#222\" stroke-width=\"2\"/>\n"
+    )
+  }
+
+  html
+}
+
+fn legend(y: Int) -> Html {
+  var swatches = List<Html>()
+  for index, fill in greens {
+    swatches.push(
+      "<rect x=\"{20 + 14 * index}\" y=\"-14\" width=\"14\" height=\"16\" fill=\"{fill}\"/>"
+    )
+  }
+
+  """
+    <g transform="translate({margin} {y})">
+    <text>1</text>{swatches}<text x="154">{drops_per_point} drops win</text>
+    <rect x="280" y="-14" width="16" height="16" fill="{lifted_only}"/><text x="304">lifted, never won</text>
+    <circle cx="476" cy="-6" r="4" fill="#fff" stroke="#222" stroke-width="2"/><text x="490">sweet spot</text>
+    </g>
+
+    """
+}
