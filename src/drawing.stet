@@ -43,7 +43,8 @@ pub fn scene(built: Cabinet, view: View, x: Int, y: Int, content: [Html]) -> Htm
       """
     :front => """
       <rect y="{-size.z}" width="{size.x}" height="{size.z}" fill="#f6f3ec" stroke="#666" stroke-width="2"/>
-      <rect y="{-guard}" width="{chute}" height="{guard + shaft}" fill="#d5d9de"/>
+      <rect y="{-guard}" width="{chute}" height="{guard}" fill="#7fa6c4" opacity="0.15"/>
+      <rect width="{chute}" height="{shaft}" fill="#d5d9de"/>
       <rect x="{chute}" width="{size.x - chute}" height="{shaft}" fill="#8d8578"/>
       <rect x="{chute}" y="{-guard}" width="5" height="{guard}" fill="#7fa6c4"/>
       """

@@ -4,6 +4,7 @@ import io
 import system
 import ./cabinet { Cabinet }
 import ./cabinet_file
+import ./film { Film }
 import ./lines { Mistake }
 import ./map_picture
 import ./recording
@@ -14,8 +15,12 @@ import ./verdict
 
 // Simulates an honest claw machine.
 type Command =
-  | play(cabinet: cli.File, recording: cli.FileOrDash)  // replay joystick recordings
+  | play(cabinet: cli.File, recording: cli.FileOrDash, PlayOptions)  // replay joystick recordings
   | map(cabinet: cli.File, MapOptions)  // try every drop point, and judge each prize
+
+data PlayOptions {
+  svg: cli.File?,  // also draw an animated replay in this file
+}
 
 data MapOptions {
   step: Spacing = 10,  // millimeters between drop points
@@ -23,6 +28,7 @@ data MapOptions {
 }
 
 Command is cli.Cli
+PlayOptions is cli.Cli { svg as "--svg FILE" }
 MapOptions is cli.Cli { step as "--step MM", svg as "--svg FILE" }
 
 type Failure = bad_input(Text) | write_failed(Text)
@@ -60,11 +66,18 @@ fn save(file: cli.File, picture: Str) {
   }
 }
 
-fn play(cabinet_name: cli.File, recording_name: cli.FileOrDash) {
+fn play(cabinet_name: cli.File, recording_name: cli.FileOrDash, options: PlayOptions) {
   built = read_cabinet(cabinet_name)
   text = read_text(recording_name.path())
   attempts = recording.parse(text) catch mistake { fail bad_file(recording_name.text(), mistake) }
-  print(transcript.replay(built, attempts, _ => {}))
+  refuse_to_overwrite(options.svg, cabinet_name.path())
+  refuse_to_overwrite(options.svg, recording_name.path())
+  file = options.svg else return print(transcript.replay(built, attempts, _ => {}))
+
+  var movie = Film.new(built)
+  told = transcript.replay(built, attempts, now => movie.watch(built, now))
+  save(file, movie.draw(built))
+  print(told)
 }
 
 fn map(cabinet_name: cli.File, options: MapOptions) {
@@ -78,7 +91,7 @@ fn map(cabinet_name: cli.File, options: MapOptions) {
 
 fn run(command: Command) {
   match command {
-    :play(cabinet_name, recording_name) => play(cabinet_name, recording_name)
+    :play(cabinet_name, recording_name, options) => play(cabinet_name, recording_name, options)
     :map(cabinet_name, options) => map(cabinet_name, options)
   }
 }

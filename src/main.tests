@@ -105,9 +105,26 @@ test "a map can be drawn, with a patch for each winning point" with scenarios {
   })
 }
 
+test "a replay can be drawn, and a prize's name can't add markup" with scenarios {
+  with_tool(() => {
+    scenarios.write_file("odd", one_ball.replace("prize ball", "prize <b>&"))
+    expect run_command("play odd twice --svg play.svg") == run_command("play odd twice")
+    picture = scenarios.read_file("play.svg") else panic("the replay wasn't saved")
+    expect picture.contains("Attempt 1: &lt;b&gt;&amp; clears the chute")
+      and not picture.contains("<b>")
+
+    // The ball vanishes in the frame after it's won, at 18.43 s of 18.56 + 19.18 + 2.
+    expect picture.count(`values="visible;hidden" keyTimes="0.00000000;0.46401610" dur="39740ms"`)
+      == 2
+    expect run_command("play ball - --svg empty.svg", input: "").exit_code == 0
+  })
+}
+
 test "a picture never replaces an input, and one that can't be saved is an error" with scenarios {
   with_tool(() => {
     expect run_command("map ball --svg ball") == refusal("--svg would overwrite the input ball")
+    expect run_command("play ball twice --svg twice")
+      == refusal("--svg would overwrite the input twice")
     expect scenarios.read_file("ball") == one_ball
     expect run_command("map ball --step 500 --svg nowhere/map.svg").exit_code == 3
   })

@@ -44,7 +44,7 @@ pub fn replay(built: Cabinet, attempts: [Attempt], watch: fn(Machine)) -> Text {
   text
 }
 
-fn describe(built: Cabinet, now: Machine, event: Event) -> Text {
+pub fn describe(built: Cabinet, now: Machine, event: Event) -> Text {
   match event {
     :touched_down => {
       "the claw stops at {now.at.x * cell_mm}, {now.at.y * cell_mm}, {height(now.at.z)}"
