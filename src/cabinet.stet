@@ -119,7 +119,11 @@ pub fn Cabinet.prize(self, id: Int) -> read Prize { @stock[id].prize }
 pub fn Cabinet.blocks(self, shape: Shape, at: Vector) -> Bool {
   bounds = shape.bounds.moved(at)
   if not @is_within_walls(bounds) { return true }
-  bounds.low.z < @guard_height and @solids.any(solid => shape.meets_box(at, solid))
+  (bounds.low.z < 0 or @is_near_guard(bounds)) and @solids.any(solid => shape.meets_box(at, solid))
+}
+
+pub fn Cabinet.is_near_guard(self, bounds: Bounds) -> Bool {
+  bounds.low.z < @guard_height and bounds.low.x <= @chute_width and bounds.low.y <= @chute_width
 }
 
 pub fn Cabinet.is_within_walls(self, bounds: Bounds) -> Bool {

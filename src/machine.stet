@@ -39,6 +39,7 @@ pub type Machine {
   pub readonly gantry_x: Motor,
   pub readonly gantry_y: Motor,
   pub readonly winch: Motor,  // its position is the height of the fingertips
+  rope: Cable,
   swing_x: Swing,
   swing_y: Swing,
   pub readonly at: Vector,  // the claw's cell
@@ -57,6 +58,7 @@ pub fn Machine.new(built: Cabinet, take prizes: Pile) -> Machine {
     gantry_x: Motor.at_rest(home.x),
     gantry_y: Motor.at_rest(home.y),
     winch: Motor.at_rest(home.z),
+    rope: Cable.new(built.shortest_cable, built.swing_half_life_ms),
     swing_x: Swing { position: home.x },
     swing_y: Swing { position: home.y },
     at: built.home,
@@ -73,7 +75,7 @@ pub fn Machine.press_button(edit self) {
 
 // Returns true once no prize can move again in this attempt.
 pub fn Machine.is_decided(self) -> Bool {
-  if @pile.hold is not none or not @pile.is_still { return false }
+  if @pile.hold is not none or not @pile.is_still() { return false }
   @has_gripped or @phase is not :aiming | :dropping | :closing | :lifting
 }
 
@@ -98,7 +100,7 @@ pub fn Machine.step(edit self, built: Cabinet, stick: Stick = Stick {}) {
     @weigh(built, Pull { upward, sideways, stretch: @stretch() })
   }
 
-  if not @pile.is_still { @settle_prizes(built) }
+  if not @pile.is_still() { @settle_prizes(built) }
 }
 
 fn Machine.drive_gantry(edit self, built: Cabinet, stick: Stick) {
@@ -134,10 +136,13 @@ fn Machine.drive_winch(edit self, built: Cabinet) -> Int {
 // something to close, and it stops dead at whatever it hits.
 fn Machine.swing(edit self, built: Cabinet) -> Int {
   if @phase is :closing { return 0 }
-  length = built.shortest_cable + built.home.z * cell_size - @winch.position
-  rope = Cable.new(length, built.swing_half_life_ms)
-  x = @swing_x.advance(@gantry_x, rope)
-  y = @swing_y.advance(@gantry_y, rope)
+  if @phase is :dropping | :lifting {
+    length = built.shortest_cable + built.home.z * cell_size - @winch.position
+    @rope = Cable.new(length, built.swing_half_life_ms)
+  }
+
+  x = @swing_x.advance(@gantry_x, @rope)
+  y = @swing_y.advance(@gantry_y, @rope)
   if not @shift(built, Vector { x: 1 }, space.nearest_cell(@swing_x.position) - @at.x) {
     @swing_x = Swing { position: @at.x * cell_size }
   }
@@ -147,34 +152,48 @@ fn Machine.swing(edit self, built: Cabinet) -> Int {
   }
 
   // Only a prize in the claw, or about to be, feels this, so the square root can often be saved.
-  if @phase is :aiming | :dropping { 0 } else { (x * x + y * y).isqrt() }
+  if @pile.hold is not none or (@phase is :lifting and @stretch() > 0) {
+    (x * x + y * y).isqrt()
+  } else {
+    0
+  }
 }
 
 // Moves the claw and what it holds along an axis, a cell at a time. Returns false if it's stopped.
-fn Machine.shift(edit self, built: Cabinet, axis: Vector, cells: Int) -> Bool {
-  step = axis.times(cells.sign())
+inline fn Machine.shift(edit self, built: Cabinet, axis: Vector, cells: Int) -> Bool {
   for _ in 0..cells.abs() {
-    next = @at.plus(step)
-    if not built.is_within_walls(built.claw.bounds.moved(next)) { return false }
-
-    // A claw that a prize has fallen into can still get out sideways.
-    if @is_blocked(built, next) and (step.z != 0 or not @is_blocked(built, @at)) { return false }
-    if @pile.hold is not none and not @pile.carry(built, step) { return false }
-    @at = next
+    if not @move_one_cell(built, axis.times(cells.sign())) { return false }
   }
 
   true
 }
 
+fn Machine.move_one_cell(edit self, built: Cabinet, step: Vector) -> Bool {
+  next = @at.plus(step)
+  if not built.is_within_walls(built.claw.bounds.moved(next)) { return false }
+
+  // A claw that a prize has fallen into can still get out sideways.
+  if @is_blocked(built, next) and (step.z != 0 or not @is_blocked(built, @at)) { return false }
+  if @pile.hold is not none and not @pile.carry(built, step) { return false }
+  @at = next
+  true
+}
+
 // Returns true if the claw would be in something other than what it carries.
 fn Machine.is_blocked(self, built: Cabinet, at: Vector) -> Bool {
-  if at.z >= built.guard_height and not @pile.is_near(built.claw.bounds.moved(at)) { return false }
+  if @is_in_the_clear(built, at) { return false }
 
   for finger, opening in @openings {
     if @pile.blocks(built, built.claw.finger(finger, opening), at) { return true }
   }
 
   @pile.blocks(built, built.claw.hub, at)
+}
+
+// A quick test for the usual case, in which the claw is near nothing that it could touch.
+fn Machine.is_in_the_clear(self, built: Cabinet, at: Vector) -> Bool {
+  bounds = built.claw.bounds.moved(at)
+  not built.is_near_guard(bounds) and not @pile.is_near(bounds)
 }
 
 fn Machine.lower(edit self, built: Cabinet) {
@@ -213,6 +232,7 @@ fn Machine.close_fingers(edit self, built: Cabinet) -> Bool {
 
 // A prize that the fingers can't hold forces them open as it slides past.
 fn Machine.pry_fingers(edit self, built: Cabinet) {
+  if @is_in_the_clear(built, @at) { return }
   for finger in 0..finger_count {
     while @openings[finger] < built.claw.open
         and @pile.blocks(built, built.claw.finger(finger, @openings[finger]), @at) {
@@ -224,7 +244,7 @@ fn Machine.pry_fingers(edit self, built: Cabinet) {
 fn Machine.open_fingers(edit self, built: Cabinet) {
   if not @fingers_are_due(built) { return }
   @pile.open_fingers()
-  if @pile.is_still and @pile.hold is none and @openings.all(it => it == built.claw.open) {
+  if @pile.is_still() and @pile.hold is none and @openings.all(it => it == built.claw.open) {
     @phase = :finished
   }
 
@@ -264,7 +284,7 @@ fn Machine.rise(edit self, built: Cabinet, pull: Pull) -> Bool {
     return true
   }
 
-  if not @shift(built, Vector { z: 1 }, 1) { return false }
+  if not @move_one_cell(built, Vector { z: 1 }) { return false }
   for id, spot in @pile.spots {
     if spot.place.is_carried() { @events.push_unique(:lifted(id)) }
   }
@@ -275,6 +295,7 @@ fn Machine.rise(edit self, built: Cabinet, pull: Pull) -> Bool {
 // The rising fingers slide along a prize until they reach a place where they can bear it.
 fn Machine.try_to_grip(edit self, built: Cabinet, pull: Pull) {
   reach = built.claw.bounds.moved(@at)
+  if not @pile.is_near(reach) { return }
   for id in 0..@pile.spots.size {
     spot = @pile.spots[id]
     if spot.place is not :loose(:lying) or not spot.bounds.meets(reach) { continue }
@@ -319,7 +340,7 @@ fn Machine.settle_prizes(edit self, built: Cabinet) {
     if @pile.spots[id].place is :won { @events.push(:won(id)) } else { @landings.push_unique(id) }
   }
 
-  if @pile.is_still {
+  if @pile.is_still() {
     for id in @landings {
       if @pile.spots[id].place is :loose(_) { @events.push(:landed(id)) }
     }

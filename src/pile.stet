@@ -27,7 +27,8 @@ pub fn Forces.is_better_than(self, other: Forces) -> Bool {
 pub type Pile {
   pub readonly spots: List<Spot>,
   pub readonly hold: Hold?,
-  pub readonly is_still: Bool,  // no loose prize is moving, or has had its support moved
+  stirred: Bounds?,  // holds each place where a prize has moved since the last `settle`
+  ceiling: Int,      // no loose prize reaches above this
   chute_width: Int,
 }
   // The claw holds just the prize that's marked as held.
@@ -72,17 +73,25 @@ pub fn Pile.new(built: Cabinet) -> Pile {
     place: :loose(:lying),
   })
 
-  Pile { spots, hold: none, is_still: true, chute_width: built.chute_width }
+  ceiling = spots.map(spot => spot.bounds.high.z).max() else 0
+  Pile { spots, hold: none, stirred: none, ceiling, chute_width: built.chute_width }
 }
+
+// Returns true if no loose prize is moving, or has had what's under it moved.
+pub fn Pile.is_still(self) -> Bool { @stirred is none }
+
+fn stir(edit stirred: Bounds?, place: Bounds) { stirred = place.around(stirred else place) }
 
 // Returns true if the shape would be in the cabinet's structure, or in a prize that isn't carried.
 pub fn Pile.blocks(self, built: Cabinet, shape: Shape, at: Vector) -> Bool {
+  if shape.bounds.low.z + at.z >= @ceiling { return built.blocks(shape, at) }
   is_blocked(built, @spots, shape, at, id => @spots[id].place is :loose(_))
 }
 
 // Returns true if these bounds meet those of a loose prize.
 pub fn Pile.is_near(self, bounds: Bounds) -> Bool {
-  @spots.any(spot => spot.bounds.meets(bounds) and spot.place is :loose(_))
+  bounds.low.z < @ceiling
+    and @spots.any(spot => spot.bounds.meets(bounds) and spot.place is :loose(_))
 }
 
 pub fn Pile.grab(edit self, hold: Hold) {
@@ -135,10 +144,11 @@ pub fn Pile.carry(edit self, built: Cabinet, step: Vector) -> Bool {
   }
 
   for edit spot in @spots {
-    if spot.place.is_carried() { spot.bounds = spot.bounds.moved(step) }
+    if not spot.place.is_carried() { continue }
+    if spot.bounds.low.z < @ceiling { stir(edit @stirred, spot.bounds) }
+    spot.bounds = spot.bounds.moved(step)
   }
 
-  @is_still = false
   true
 }
 
@@ -163,11 +173,13 @@ pub fn Pile.bear(edit self, built: Cabinet, pull: Pull, speed: Vector) -> Forces
   now = hold.forces(built, pull)
   if now.load <= now.support { return none }
   for edit spot in @spots {
-    if spot.place.is_carried() { spot.place = :loose(:falling(Fall { speed })) }
+    if not spot.place.is_carried() { continue }
+    spot.place = :loose(:falling(Fall { speed }))
+    stir(edit @stirred, spot.bounds)
+    @ceiling = max(@ceiling, spot.bounds.high.z)
   }
 
   @hold = none
-  @is_still = false
   now
 }
 
@@ -188,11 +200,12 @@ pub fn Hold.forces(self, built: Cabinet, pull: Pull) -> Forces {
 pub fn Pile.settle(edit self, built: Cabinet, edit stopped: List<Int>) {
   claim @hold == old @hold
 
-  if @is_still { return }
-  @is_still = true
+  stirred = @stirred.take() else return
+  touched = stirred.moved(Vector { z: 1 })
   for id in 0..@spots.size {
     spot = @spots[id]
     :loose(motion) = spot.place else continue
+    if motion is :lying and not spot.bounds.meets(touched) { continue }
     (at, next) = falling.advance(
       built.prize(id),
       spot.bounds.low,
@@ -210,7 +223,8 @@ pub fn Pile.settle(edit self, built: Cabinet, edit stopped: List<Int>) {
     bounds = spot.bounds.moved(at.minus(spot.bounds.low))
     has_cleared = bounds.high.z <= -chute_depth and cabinet.is_over_chute(bounds, @chute_width)
     @spots[id] = Spot { bounds, place: if has_cleared { :won } else { :loose(next) } }
-    @is_still = false
+    stir(edit @stirred, spot.bounds)
+    @ceiling = max(@ceiling, bounds.high.z)
     if has_cleared or next is :lying { stopped.push(id) }
   }
 }

@@ -16,7 +16,7 @@ fn Pile.drop_and_wait(edit self, built: Cabinet) -> List<Int> {
   @open_fingers()
   expect @bear(built, Pull {}, Vector {}) is some(forces) and forces.support == 0
   var stopped = List<Int>()
-  while not @is_still { @settle(built, edit stopped) }
+  while not @is_still() { @settle(built, edit stopped) }
   stopped
 }
 

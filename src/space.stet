@@ -50,7 +50,15 @@ pub fn Bounds.moved(self, by: Vector) -> Bounds {
 
 pub fn Bounds.is_empty(self) -> Bool { @high.z <= @low.z or @high.x <= @low.x or @high.y <= @low.y }
 
-pub fn Bounds.meets(self, other: Bounds) -> Bool { not @common(other).is_empty() }
+// Neither may be empty. Heights are compared first, since the claw is usually above everything.
+pub fn Bounds.meets(self, other: Bounds) -> Bool {
+  @low.z < other.high.z
+    and other.low.z < @high.z
+    and (@low.x < other.high.x)
+      & (other.low.x < @high.x)
+      & (@low.y < other.high.y)
+      & (other.low.y < @high.y)
+}
 
 pub fn Bounds.common(self, other: Bounds) -> Bounds {
   Bounds { low: highest(@low, other.low), high: lowest(@high, other.high) }
