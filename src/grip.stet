@@ -71,8 +71,10 @@ pub fn Grip.load(self, grams: Int, pull: Pull) -> Int {
   // Nothing is weightless, so open fingers always let go.
   claim result > 0
 
-  micronewtons = (grams * (gravity + pull.upward + pull.sideways)).ceil_div(mm_per_second_squared)
-  (micronewtons * (lever + @off_center)).ceil_div(lever * 1000) + pull.stretch * tension_per_cell
+  // Dividing early keeps the products in range, even for a heavy stack.
+  force = (grams * (gravity + pull.upward + pull.sideways)).ceil_div(mm_per_second_squared * 1000)
+  twisted = (force * ((lever + @off_center) / 1000)).ceil_div(lever / 1000)
+  twisted + pull.stretch * tension_per_cell
 }
 
 // Works out the grip on a prize whose origin is `offset` cells from the claw's.

@@ -44,3 +44,8 @@ test "load comes from weight, acceleration, twist and a stretched cable" {
   expect Grip { ..no_contact, off_center: 80 * mm }.load(100, Pull {}) == 2943
   expect no_contact.load(100, Pull { stretch: 3 }) == 3981
 }
+
+test "ten thousand of the heaviest prizes can be weighed at the wildest swing" {
+  askew = Grip { ..no_contact, off_center: 440 * mm }
+  expect askew.load(10_000 * 100_000, Pull { sideways: 29 * gravity }) == 9_810_000_000 * 30 * 12
+}
