@@ -5,13 +5,41 @@
   are plausible, but nobody has calibrated them. Should they be fitted to the fair's machine?
 - SPEC.md doesn't say whether prizes can turn. Here they can't, since a turned prize would need new
   bit masks. One that's off balance slides off its perch instead.
+- SPEC.md doesn't say whether the claw can push prizes. Here it can't: a finger stalls at what it
+  touches, and never nudges a prize to the middle. So aim may matter more than in a real cabinet.
+- "Never managed to lift" is taken to mean in the map's attempts. A finer grid, another route or
+  winning a neighbor first might still lift a flagged prize.
 
 ## Rules that must always hold
 1. The grip is the same every time. Earlier wins and takings never change it.
 2. A prize slips only when its load exceeds the support of the touching fingers.
 3. Each prize is in exactly one place: it's never lost, doubled or inside something else.
 4. A win counts only when the prize has cleared the chute, and it counts once.
-5. No motor goes faster, or changes speed faster, than its limits allow.
+5. No motor goes faster, or changes speed faster, than its limits allow. The winch's cable going
+   slack as the claw lands doesn't count.
 6. The map tells the truth: replaying any of its attempts gives the same result, and a prize is
    flagged only if no attempt lifted it.
 7. Every attempt ends.
+
+## Other rules
+- The machine takes no money and keeps no score, so there's nothing that could change the grip.
+- The claw starts each attempt open and still, above the middle of the chute.
+- The stick is read every 10 ms, and is ignored once the button is pressed. The gantry brakes by
+  itself at the ends of its rails.
+- The claw drops until any part of it touches something, or its fingertips reach floor level.
+- The claw stops dead at what it swings into. It swings no nearer to a wall than it could when open.
+- An empty claw always rises. It scrapes past anything that opening its fingers can't get around.
+- The rising fingers take the first grip that bears the prize, even if a better one is higher up.
+  An attempt has one grip, so a prize that slips isn't caught again.
+- A prize on top of the held one rides along and adds to its load. It counts as lifted, and can be
+  won in the same attempt.
+- A prize counts as lifted once it has risen 5 mm.
+- If a held prize is snagged, each 5 mm that the winch takes in adds 1 N to its load.
+- A prize doesn't bounce, and the claw doesn't stop it from falling. If it lands with nothing under
+  its center of mass, it slides off, unless it's on the floor.
+- A prize that's stuck in the chute or on the guard stays there for the next attempt.
+- Prizes are stocked in the file's order, each lowered straight down, and stay as they're put even
+  if they're off balance. One that would go down the chute or reach the parked claw is refused.
+- The map's attempts move right or left first, and then back or front. Its grid passes through the
+  claw's home and includes the rails' ends, and each point is the nearest that the stick can reach.
+- A flagged prize isn't an error, so `map` still exits with 0.

@@ -49,6 +49,8 @@ pub type Pile {
     }
   }
 
+  claim every method { @chute_width == old @chute_width }
+
   // No prize appears or disappears, and one that's won stays won.
   claim every method { @spots.size == old @spots.size }
   claim every method {
