@@ -59,3 +59,10 @@ pub fn World.build(self) -> Cabinet {
 
   built
 }
+
+const heap_file: Str = embed "../examples/heap.cabinet"
+pub const day: Str = embed "../examples/day.moves"
+
+pub fn heap(finger_force: Int) -> Cabinet {
+  cabinet_file.parse("finger_force {finger_force}\n{heap_file}")
+}

@@ -1,0 +1,23 @@
+#!/bin/sh
+# Runs the built program, $PROGRAM, on the full cabinet. The checksums are of what the program wrote
+# before it was tuned, when it stepped every attempt as src/plain_machine.tests does.
+set -eu
+examples=$(dirname "$0")/../examples
+
+set_force() { { echo "finger_force $1"; cat "$examples/heap.cabinet"; } > cabinet; }
+
+expect_map() {
+  set_force "$1"
+  "$PROGRAM" map cabinet --step 5 --svg picture > text
+  [ "$(cat text picture | cksum)" = "$2" ]
+}
+
+expect_map 400 '115388134 192988'
+expect_map 700 '1097661662 301664'
+expect_map 1000 '2853609693 400333'
+expect_map 1500 '1252443260 489815'
+
+set_force 1000
+"$PROGRAM" play cabinet "$examples/day.moves" --svg picture > text
+[ "$(cat text picture | cksum)" = '738281577 28383499' ]
+"$PROGRAM" play cabinet "$examples/day.moves" | cmp - text
