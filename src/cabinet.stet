@@ -19,6 +19,8 @@ const far = 1 << 20
 // `start` is the cell where the prize's origin is before the first attempt.
 pub data Stocked { prize: Prize, start: Vector }
 
+pub fn Stocked.bounds(self) -> Bounds { @prize.shape.bounds.moved(@start) }
+
 // Lengths are in cells, unless they say otherwise.
 pub type Cabinet {
   pub readonly size: Vector,  // its height is the gantry's
@@ -100,11 +102,23 @@ pub fn Cabinet.add_prize(edit self, take prize: Prize, x: Int, y: Int) {
     z: @home.z,
   }
 
-  if not @is_within_walls(prize.shape.bounds.moved(at)) { fail Misfit.prize_outside }
+  bounds = prize.shape.bounds.moved(at)
+  if not @is_within_walls(bounds) { fail Misfit.prize_outside }
+
+  // Nothing can stop the prize until it's level with the top of something under it.
+  shaft = Bounds { ..bounds, low: Vector { ..at, z: -far } }
+  var under = List<Int>(), top = if @is_near_guard(shaft) { @guard_height } else { 0 }
+  for id, other in @stock {
+    if not other.bounds().meets(shaft) { continue }
+    under.push(id)
+    top = max(top, other.bounds().high.z)
+  }
+
+  at.z = top
   loop {
     below = at.raised(-1)
     if @blocks(prize.shape, below) { break }
-    if @stock.any(other => prize.shape.meets(below, other.prize.shape, other.start)) { break }
+    if under.any(id => prize.shape.meets(below, @prize(id).shape, @stock[id].start)) { break }
     if below.z + size.z <= 0 { fail Misfit.prize_in_chute }
     at = below
   }

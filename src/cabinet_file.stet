@@ -3,7 +3,7 @@ import ./cabinet { Cabinet }
 import ./lines { Line, Mistake }
 import ./prize { Friction, Grams, Prize }
 import ./setup { Setting, Settings }
-import ./shape { max_cells_across }
+import ./shape { Shape, max_cells_across }
 import ./space { Bounds, Vector, cell_mm }
 
 const max_prize_mm = max_cells_across * cell_mm
@@ -15,8 +15,8 @@ type Draft {
   grams: Grams? = none,
   friction: Friction? = none,
   place: (Int, Int)? = none,
-  cells: Set<Vector> = Set(),
-  bounds: Bounds? = none,
+  body: Shape? = none,
+  bounds: Bounds? = none,  // includes the blank squares of its layers
 }
 
 type Solid = box | ball | can
@@ -96,7 +96,7 @@ fn Draft.read_solid(edit self, line: Line) {
   }
 
   size = read_vector(line, line.words[1..4], "a size", cell_mm)
-  @add_part(line, size, base, cell => solid.has(size, cell))
+  @add_part(line, size, base, (y, z) => solid.row(size, y, z))
 }
 
 // Each row is drawn as it looks from above, so the first is at the back.
@@ -115,23 +115,21 @@ fn Draft.read_layer(edit self, line: Line, rows: [Line]) {
 
   size = Vector { x: width * scale, y: rows.size * scale, z: height }
   base = Vector { z: @bounds?.high.z else 0 }
-  @add_part(
-    line,
-    size,
-    base,
-    cell => rows[rows.size - 1 - cell.y / scale].words[0][cell.x / scale] == 'o',
-  )
+  @add_part(line, size, base, (y, _) => drawn_row(rows[rows.size - 1 - y / scale].words[0], scale))
 }
 
-// `base` is where the middle of the part's underside goes. `is_filled` is asked about each cell of
-// the part, counted from its corner.
-fn Draft.add_part(
-  edit self,
-  line: Line,
-  size: Vector,
-  base: Vector,
-  is_filled: fn(Vector) -> Bool,
-) {
+fn drawn_row(squares: Str, scale: Int) -> u64 {
+  var mask: u64 = 0
+  for index, square in squares.bytes {
+    if square == 'o' { mask |= shape.run_of_cells(index * scale, scale) }
+  }
+
+  mask
+}
+
+// `base` is where the middle of the part's underside goes. `row` is asked for the mask at each y
+// and z of the part, counted from its corner.
+fn Draft.add_part(edit self, line: Line, size: Vector, base: Vector, row: fn(Int, Int) -> u64) {
   part = Bounds { low: Vector {}, high: size }
   corner = base.minus(Vector { x: size.x / 2, y: size.y / 2 })
   whole = part.moved(corner).around(@bounds else part.moved(corner))
@@ -141,33 +139,34 @@ fn Draft.add_part(
   }
 
   @bounds = whole
-  for cell in part.cells_where(is_filled) { @cells.add(cell.plus(corner)) }
+  piece = Shape.of_rows(part, row).moved(corner)
+  @body = if @body is some(earlier) { earlier.joined(piece) } else { piece }
 }
 
 fn Draft.add_to(self, edit built: Cabinet) {
   grams = @grams else fail @heading.mistake("this prize needs `grams N`")
   friction = @friction else fail @heading.mistake("this prize needs `friction N`")
   (x, y) = @place else fail @heading.mistake("this prize needs `at X Y`")
-  if @cells.is_empty() {
-    fail @heading.mistake("this prize needs a box, ball, can or layer")
-  }
-
-  built.add_prize(Prize.new(@name, grams, friction, @cells.keys()), x, y) catch misfit {
+  body = @body else fail @heading.mistake("this prize needs a box, ball, can or layer")
+  built.add_prize(Prize.new(@name, grams, friction, body), x, y) catch misfit {
     fail @heading.mistake("this prize can't go there: {misfit.message}")
   }
 }
 
 // A round solid has the cells whose centers are inside it.
-fn Solid.has(self, size: Vector, cell: Vector) -> Bool {
+fn Solid.row(self, size: Vector, row: Int, layer: Int) -> u64 {
   radius = size.x * size.y * size.z
-  x = (2 * cell.x + 1 - size.x) * size.y * size.z
-  y = (2 * cell.y + 1 - size.y) * size.x * size.z
-  z = (2 * cell.z + 1 - size.z) * size.x * size.y
-  match self {
-    :box => true
-    :ball => x * x + y * y + z * z <= radius * radius
-    :can => x * x + y * y <= radius * radius
+  y = (2 * row + 1 - size.y) * size.x * size.z
+  z = (2 * layer + 1 - size.z) * size.x * size.y
+  x_squared = match self {
+    :box => radius * radius
+    :ball => radius * radius - y * y - z * z
+    :can => radius * radius - y * y
   }
+
+  if x_squared < 0 { return 0 }
+  gap = (size.x - x_squared.isqrt() / (size.y * size.z)) / 2
+  shape.run_of_cells(gap, size.x - 2 * gap)
 }
 
 fn rows_at_start(rest: [Line]) -> [Line] {

@@ -63,3 +63,25 @@ test "a damaged file is read or refused, and never panics" (position: u8, new_by
   if new_byte is some(byte) { bytes[index] = byte } else { bytes.truncate(index) }
   _ = complaint(bytes.utf8_lossy())
 }
+
+// A round solid has the cells whose centers are inside it.
+fn Solid.has(self, size: Vector, cell: Vector) -> Bool {
+  radius = size.x * size.y * size.z
+  x = (2 * cell.x + 1 - size.x) * size.y * size.z
+  y = (2 * cell.y + 1 - size.y) * size.x * size.z
+  z = (2 * cell.z + 1 - size.z) * size.x * size.y
+  match self {
+    :box => true
+    :ball => x * x + y * y + z * z <= radius * radius
+    :can => x * x + y * y <= radius * radius
+  }
+}
+
+type Span = Int where 1 <= it <= max_cells_across
+
+test "a solid's masks hold the cells that are inside it" (solid: Solid, x: Span, y: Span, z: Span) {
+  size = Vector { x, y, z }
+  box = Bounds { low: Vector {}, high: size }
+  expect Shape.of_rows(box, (row, layer) => solid.row(size, row, layer))
+    == Shape.of(box.cells_where(cell => solid.has(size, cell)))
+}

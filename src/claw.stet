@@ -70,7 +70,7 @@ fn along(finger: Int, distance: Int) -> Vector {
 // A finger is two cells thick, so that a thin prize can't pass through it on a diagonal.
 fn draw_finger(joints: [Vector; 3]) -> Shape {
   samples = 256  // Even the longest finger gets several in each cell.
-  var cells = List<Vector>()
+  var cells = List<Vector>(), previous: Vector? = none
   for bone in 0..2 {
     for sample in 0..=samples {
       sum = joints[bone].times(samples - sample).plus(joints[bone + 1].times(sample))
@@ -80,6 +80,8 @@ fn draw_finger(joints: [Vector; 3]) -> Shape {
         z: sum.z / samples / cell_size,
       }
 
+      if corner == previous { continue }
+      previous = corner
       for (x, y) in [(0, 0), (0, 1), (1, 0), (1, 1)] { cells.push(corner.minus(Vector { x, y })) }
     }
   }

@@ -1,6 +1,6 @@
 // What never changes about a prize: its shape, its weight and its surface.
 import ./shape { Shape }
-import ./space { Vector, cell_size }
+import ./space { Bounds, Vector, cell_size }
 
 pub type Grams = Int where 1 <= it <= 100_000
 
@@ -24,35 +24,50 @@ pub type Prize {
   halves: List<Shape>,
 }
 
-// The cells may be anywhere, since only their arrangement matters. The weight is spread evenly
-// among them.
-pub fn Prize.new(name: Str, grams: Grams, friction: Friction, drawn: [Vector]) -> Prize {
-  outline = Shape.of(drawn)
-  cells = outline.cells().map(cell => cell.minus(outline.bounds.low))
-  center_of_mass = Vector {
-    x: mean_position(cells, cell => cell.x),
-    y: mean_position(cells, cell => cell.y),
-    z: mean_position(cells, cell => cell.z),
-  }
-
-  halves = Side.all.map(side => Shape.of(cells.filter(cell => is_on(side, cell, center_of_mass))))
-  Prize { name, grams, friction, shape: Shape.of(cells), center_of_mass, halves }
+// The shape may be anywhere. The weight is spread evenly among its cells.
+pub fn Prize.new(name: Str, grams: Grams, friction: Friction, take drawn: Shape) -> Prize {
+  to_origin = drawn.bounds.low.times(-1)
+  body = drawn.moved(to_origin)
+  center_of_mass = mean_position(body)
+  halves = Side.all.map(side => body.part_in(half_of(body.bounds, side, center_of_mass)))
+  Prize { name, grams, friction, shape: body, center_of_mass, halves }
 }
 
 // Returns the part of the prize on one side of its center of mass. The prize tips to that side if
 // nothing holds the part up.
 pub fn Prize.half(self, side: Side) -> read Shape { @halves[Int(side)] }
 
-fn mean_position(cells: [Vector], coordinate: fn(Vector) -> Int) -> Int {
-  cells.sum(cell => coordinate(cell)) * cell_size / cells.size + cell_size / 2
+fn mean_position(body: Shape) -> Vector {
+  var sum = Vector {}, count = 0
+  for z in 0..body.bounds.high.z {
+    for y in 0..body.bounds.high.y {
+      var row = body.row(y, z)
+      while row != 0 {
+        first = row.trailing_zeros()
+        run = (~(row >> first)).trailing_zeros()
+        sum = sum.plus(Vector { x: run * (2 * first + run - 1) / 2, y: run * y, z: run * z })
+        count += run
+        row ^= shape.run_of_cells(first, run)
+      }
+    }
+  }
+
+  Vector {
+    x: sum.x * cell_size / count + cell_size / 2,
+    y: sum.y * cell_size / count + cell_size / 2,
+    z: sum.z * cell_size / count + cell_size / 2,
+  }
 }
 
 // A cell that the center of mass passes through or touches is on both sides.
-fn is_on(side: Side, cell: Vector, center: Vector) -> Bool {
+fn half_of(whole: Bounds, side: Side, center: Vector) -> Bounds {
+  var half = whole
   match side {
-    :left => cell.x * cell_size <= center.x
-    :right => (cell.x + 1) * cell_size >= center.x
-    :front => cell.y * cell_size <= center.y
-    :back => (cell.y + 1) * cell_size >= center.y
+    :left => half.high.x = center.x / cell_size + 1
+    :right => half.low.x = (center.x - 1) / cell_size
+    :front => half.high.y = center.y / cell_size + 1
+    :back => half.low.y = (center.y - 1) / cell_size
   }
+
+  half
 }

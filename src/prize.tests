@@ -3,14 +3,46 @@ import ./space { mm }
 fn row(xs: [Int]) -> List<Vector> { xs.map(x => Vector { x }) }
 
 test "a prize is moved to its origin, and a repeated cell counts once" {
-  prize = Prize.new("rod", 10, 50, row([-9, -8, -8, -8, -7, -6]))
+  prize = Prize.new("rod", 10, 50, Shape.of(row([-9, -8, -8, -8, -7, -6])))
   expect prize.shape.cells() == row([0, 1, 2, 3])
   expect prize.center_of_mass == Vector { x: 10 * mm, y: cell_size / 2, z: cell_size / 2 }
 }
 
 test "a lopsided prize is split at its center of mass" {
-  prize = Prize.new("club", 10, 50, row([0, 1, 2, 3, 4, 8]))
+  prize = Prize.new("club", 10, 50, Shape.of(row([0, 1, 2, 3, 4, 8])))
   expect prize.half(:left).cells() == row([0, 1, 2, 3])
   expect prize.half(:right).cells() == row([3, 4, 8])
   expect prize.half(:front).cells() == prize.shape.cells()
+}
+
+fn plain_mean(cells: [Vector], coordinate: fn(Vector) -> Int) -> Int {
+  cells.sum(cell => coordinate(cell)) * cell_size / cells.size + cell_size / 2
+}
+
+fn is_on(side: Side, cell: Vector, center: Vector) -> Bool {
+  match side {
+    :left => cell.x * cell_size <= center.x
+    :right => (cell.x + 1) * cell_size >= center.x
+    :front => cell.y * cell_size <= center.y
+    :back => (cell.y + 1) * cell_size >= center.y
+  }
+}
+
+type Across = Int where -32 <= it < 32
+type Near = Int where -2 <= it <= 2
+type Dots = List<(Across, Near, Near)> where it.size > 0
+
+test "a prize's center and halves are those of its cells" (dots: Dots) {
+  prize = Prize.new("toy", 10, 50, Shape.of(dots.map(((x, y, z)) => Vector { x, y, z })))
+  cells = prize.shape.cells()
+  expect prize.center_of_mass == Vector {
+    x: plain_mean(cells, cell => cell.x),
+    y: plain_mean(cells, cell => cell.y),
+    z: plain_mean(cells, cell => cell.z),
+  }
+
+  for side in Side.all {
+    expect prize.half(side)
+      == Shape.of(cells.filter(cell => is_on(side, cell, prize.center_of_mass)))
+  }
 }

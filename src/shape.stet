@@ -27,6 +27,69 @@ pub fn Shape.of(cells: [Vector]) -> Shape {
   Shape { bounds, masks }
 }
 
+// `row` is given a y and a z in the box, and bit 0 of its answer is the box's leftmost cell. At
+// least one cell has to be filled.
+pub fn Shape.of_rows(box: Bounds, row: fn(Int, Int) -> u64) -> Shape {
+  size = box.size()
+  var masks = List.filled(size.y * size.z, u64(0)), columns: u64 = 0
+  var filled = Bounds { low: box.high, high: box.low }
+  for z in box.low.z..box.high.z {
+    for y in box.low.y..box.high.y {
+      mask = row(y, z)
+      if mask == 0 { continue }
+      masks[(z - box.low.z) * size.y + y - box.low.y] = mask
+      columns |= mask
+      filled = filled.around(Bounds.of_cell(Vector { y, z }))
+    }
+  }
+
+  if columns == 0 { panic("a shape has no cells") }
+  filled.low.x = box.low.x + columns.trailing_zeros()
+  filled.high.x = box.low.x + columns.bit_width()
+  if filled == box { return Shape { bounds: box, masks } }
+
+  start = filled.low.minus(box.low)
+  var kept = 0
+  for z in start.z..filled.high.z - box.low.z {
+    for y in start.y..filled.high.y - box.low.y {
+      masks[kept] = masks[z * size.y + y] >> start.x
+      kept += 1
+    }
+  }
+
+  masks.truncate(kept)
+  Shape { bounds: filled, masks }
+}
+
+// Returns the mask of `count` cells in a row, from the one at `first`.
+pub fn run_of_cells(first: Int, count: Int) -> u64 {
+  if count == 0 { 0 } else { (u64.max_value() >> (max_cells_across - count)) << first }
+}
+
+// Bit 0 is the leftmost cell of the bounds.
+pub fn Shape.row(self, y: Int, z: Int) -> u64 {
+  if not (@bounds.low.y <= y < @bounds.high.y and @bounds.low.z <= z < @bounds.high.z) { return 0 }
+  @rows(Vector { y, z }.minus(@bounds.low), 1)[0]
+}
+
+pub fn Shape.moved(take self, by: Vector) -> Shape {
+  Shape { bounds: @bounds.moved(by), masks: @masks }
+}
+
+// Together they have to fit in a mask.
+pub fn Shape.joined(self, other: Shape) -> Shape {
+  both = @bounds.around(other.bounds)
+  (mine, theirs) = (@bounds.low.x - both.low.x, other.bounds.low.x - both.low.x)
+  Shape.of_rows(both, (y, z) => (@row(y, z) << mine) | (other.row(y, z) << theirs))
+}
+
+// The box has to hold one of the cells.
+pub fn Shape.part_in(self, box: Bounds) -> Shape {
+  common = @bounds.common(box)
+  columns = run_of_cells(0, common.size().x)
+  Shape.of_rows(common, (y, z) => (@row(y, z) >> (common.low.x - @bounds.low.x)) & columns)
+}
+
 pub fn Shape.has(self, cell: Vector) -> Bool { @meets_box(Vector {}, Bounds.of_cell(cell)) }
 
 pub fn Shape.cells(self) -> List<Vector> { @bounds.cells_where(cell => @has(cell)) }
@@ -63,7 +126,7 @@ pub fn Shape.meets_box(self, at: Vector, box: Bounds) -> Bool {
 
   size = common.size()
   start = common.low.minus(mine.low)
-  columns = (u64.max_value() >> (max_cells_across - size.x)) << start.x
+  columns = run_of_cells(start.x, size.x)
   for layer in 0..size.z {
     if @rows(start.raised(layer), size.y).any(row => row & columns != 0) { return true }
   }

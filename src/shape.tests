@@ -35,6 +35,11 @@ test "a shape meets a box that holds one of its cells" (dots: Dots, x: Shift, y:
   }
 }
 
+test "joined shapes have the cells of both" (first: Dots, second: Dots) {
+  (a, b) = (cells_of(first), cells_of(second))
+  expect Shape.of(a).joined(Shape.of(b)) == Shape.of(a + b)
+}
+
 test "a peg inside a ring doesn't meet it" {
   square = Bounds { low: Vector {}, high: Vector { x: 3, y: 3, z: 1 } }
   ring = Shape.of(square.cells_where(cell => cell != Vector { x: 1, y: 1 }))

@@ -47,11 +47,10 @@ pub fn World.build(self) -> Cabinet {
 
   var built = Cabinet.new(chosen)
   for id, placed in @toys {
-    cells = cabinet_file.parse("prize toy\ngrams 1\nfriction 0\nat 400 300\n{placed.toy.parts}")
+    body = cabinet_file.parse("prize toy\ngrams 1\nfriction 0\nat 400 300\n{placed.toy.parts}")
       .prize(0).shape
-      .cells()
     _ = built.add_prize(
-      Prize.new("toy{id}", placed.heft.grams, 60, cells),
+      Prize.new("toy{id}", placed.heft.grams, 60, body),
       middle_x + placed.x,
       middle_y + placed.y,
     ) catch _ {}
