@@ -132,8 +132,14 @@ pub fn Cabinet.prize(self, id: Int) -> read Prize { @stock[id].prize }
 // Returns true if the shape would be in a wall, the floor or the guard.
 pub fn Cabinet.blocks(self, shape: Shape, at: Vector) -> Bool {
   bounds = shape.bounds.moved(at)
-  if not @is_within_walls(bounds) { return true }
-  (bounds.low.z < 0 or @is_near_guard(bounds)) and @solids.any(solid => shape.meets_box(at, solid))
+  if @is_open(bounds) { return false }
+  not @is_within_walls(bounds) or @solids.any(solid => shape.meets_box(at, solid))
+}
+
+// Returns true if the box is clear of the walls, the floor and the guard.
+pub inline fn Cabinet.is_open(self, bounds: Bounds) -> Bool {
+  (@is_within_walls(bounds) and bounds.low.z >= 0 and not @is_near_guard(bounds))
+    or is_over_chute(bounds, @chute_width)
 }
 
 pub fn Cabinet.is_near_guard(self, bounds: Bounds) -> Bool {

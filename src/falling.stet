@@ -12,6 +12,14 @@ pub data Fall { speed: Vector = Vector {}, travel: Vector = Vector {} }
 
 pub type Motion = lying | falling(Fall) | sliding(Side)
 
+// Returns how many cells a prize goes in a tick if nothing is in its way, and its fall after that.
+pub fn Fall.unhindered(self) -> (Vector, Fall) {
+  speed = @speed.raised(-gravity)
+  travel = @travel.plus(speed)
+  step = Vector { x: travel.x / cell_size, y: travel.y / cell_size, z: travel.z / cell_size }
+  (step, Fall { speed, travel: travel.minus(step.times(cell_size)) })
+}
+
 // Returns a prize's cell and motion after one tick.
 pub fn advance(
   prize: Prize,

@@ -53,6 +53,7 @@ pub type Machine {
 }
 
 pub fn Machine.new(built: Cabinet, take prizes: Pile) -> Machine {
+  prizes.tidy()
   home = built.home.times(cell_size)
   Machine {
     gantry_x: Motor.at_rest(home.x),
@@ -307,7 +308,7 @@ fn Machine.try_to_grip(edit self, built: Cabinet, pull: Pull) {
     if hold.grip.touching() == 0 or @is_blocked(built, @at) { continue }
     forces = hold.forces(built, pull)
     if forces.load <= forces.support {
-      @pile.grab(hold)
+      @pile.grab(built, hold)
       @has_gripped = true
       @events.push(:gripped(hold, forces))
       return

@@ -2,6 +2,7 @@
 import ./cabinet { Cabinet, chute_depth }
 import ./falling { Fall, Motion }
 import ./grip { Grip, Pull }
+import ./locator { Locator }
 import ./shape { Shape }
 import ./space { Bounds, Vector }
 
@@ -30,6 +31,11 @@ pub type Pile {
   stirred: Bounds?,  // holds each place where a prize has moved since the last `settle`
   ceiling: Int,      // no loose prize reaches above this
   chute_width: Int,
+  locator: Locator,
+
+  // The prizes that were carried since the last `tidy`, and all that rested on them, in order. The
+  // others only rest on one another and the cabinet, so they can't move.
+  disturbed: List<Int> = [],
 }
   // The claw holds just the prize that's marked as held.
   claim every id in 0..@spots.size { (@spots[id].place is :held) == is_holding(@hold, id) }
@@ -70,13 +76,23 @@ pub fn Pile.new(built: Cabinet) -> Pile {
   claim result.spots.size == built.stock.size and result.chute_width == built.chute_width
   claim every spot in result.spots { spot.place == :loose(:lying) }
 
-  spots = built.stock.map(stocked => Spot {
-    bounds: stocked.prize.shape.bounds.moved(stocked.start),
-    place: :loose(:lying),
-  })
+  spots = built.stock.map(stocked => Spot { bounds: stocked.bounds(), place: :loose(:lying) })
 
   ceiling = spots.map(spot => spot.bounds.high.z).max() else 0
-  Pile { spots, hold: none, stirred: none, ceiling, chute_width: built.chute_width }
+  var filed = Locator.new(spots.size)
+  for id, spot in spots { filed.file(id, spot.bounds) }
+  Pile { spots, hold: none, stirred: none, ceiling, chute_width: built.chute_width, locator: filed }
+}
+
+// Notes where the prizes have come to rest, so that later attempts can pass over them again.
+pub fn Pile.tidy(edit self) {
+  require @is_still(), @hold is none
+
+  for id in @disturbed {
+    @locator.file(id, if @spots[id].place is :won { none } else { @spots[id].bounds })
+  }
+
+  @disturbed.clear()
 }
 
 // Returns true if no loose prize is moving, or has had what's under it moved.
@@ -86,22 +102,60 @@ fn stir(edit stirred: Bounds?, place: Bounds) { stirred = place.around(stirred e
 
 // Returns true if the shape would be in the cabinet's structure, or in a prize that isn't carried.
 pub fn Pile.blocks(self, built: Cabinet, shape: Shape, at: Vector) -> Bool {
-  if shape.bounds.low.z + at.z >= @ceiling { return built.blocks(shape, at) }
-  is_blocked(built, @spots, shape, at, id => @spots[id].place is :loose(_))
+  built.blocks(shape, at) or @prize_in_the_way(built, shape, at, id => @is_loose(id)) is not none
 }
 
 // Returns true if these bounds meet those of a loose prize.
 pub fn Pile.is_near(self, bounds: Bounds) -> Bool {
-  bounds.low.z < @ceiling
-    and @spots.any(spot => spot.bounds.meets(bounds) and spot.place is :loose(_))
+  bounds.low.z < @ceiling and @find_near(bounds, id => @is_loose(id)) is not none
 }
 
-pub fn Pile.grab(edit self, hold: Hold) {
+inline fn Pile.is_loose(self, id: Int) -> Bool { @spots[id].place is :loose(_) }
+
+// Returns the first prize that's wanted, of those whose bounds meet these.
+pub inline fn Pile.find_near(self, bounds: Bounds, is_wanted: fn(Int) -> Bool) -> Int? {
+  @locator.find(bounds, id => @spots[id].bounds.meets(bounds) and is_wanted(id))
+}
+
+// `is_solid` says which prizes count, by their ids.
+inline fn Pile.prize_in_the_way(
+  self,
+  built: Cabinet,
+  shape: Shape,
+  at: Vector,
+  is_solid: fn(Int) -> Bool,
+) -> Int? {
+  @find_near(
+    shape.bounds.moved(at),
+    id => is_solid(id) and shape.meets(at, built.prize(id).shape, @spots[id].bounds.low),
+  )
+}
+
+pub fn Pile.grab(edit self, built: Cabinet, hold: Hold) {
   require @hold is none, 0 <= hold.prize < @spots.size, @spots[hold.prize].place is :loose(:lying)
   claim @hold == hold
 
   @spots[hold.prize].place = :held
   @hold = hold
+  for id in @stack_on(built, hold.prize) { @disturb(id) }
+}
+
+fn Pile.disturb(edit self, id: Int) {
+  if @disturbed.has(id) { return }
+  @disturbed.insert(@disturbed.count(other => other < id), id)
+  @locator.let_roam(id)
+}
+
+// Returns a prize, and all the loose ones that it would push up if it rose.
+fn Pile.stack_on(self, built: Cabinet, bottom: Int) -> List<Int> {
+  var stack: List<Int> = [bottom], next = 0
+  while next < stack.size {
+    (shape, at) = (built.prize(stack[next]).shape, @spots[stack[next]].bounds.low.raised(1))
+    above = @prize_in_the_way(built, shape, at, id => @is_loose(id) and not stack.has(id))
+    if above is some(id) { stack.push(id) } else { next += 1 }
+  }
+
+  stack
 }
 
 // Makes a rider of each prize that would be pushed up if the held one rose. Returns true if there
@@ -111,8 +165,9 @@ pub fn Pile.take_on_riders(edit self, built: Cabinet) -> Bool {
 
   hold = @hold else return false
   var grams = hold.rider_grams
-  while next_rider(built, @spots) is some(id) {
+  while @next_rider(built) is some(id) {
     @spots[id].place = :riding
+    @disturb(id)
     grams += built.prize(id).grams
   }
 
@@ -120,15 +175,13 @@ pub fn Pile.take_on_riders(edit self, built: Cabinet) -> Bool {
   grams != hold.rider_grams
 }
 
-fn next_rider(built: Cabinet, spots: [Spot]) -> Int? {
-  claim if result is some(id) { 0 <= id < spots.size and spots[id].place is :loose(_) }
+fn Pile.next_rider(self, built: Cabinet) -> Int? {
+  claim if result is some(id) { 0 <= id < @spots.size and @spots[id].place is :loose(_) }
 
-  for carrier, below in spots {
-    if not below.place.is_carried() { continue }
-    (shape, at) = (built.prize(carrier).shape, below.bounds.low.raised(1))
-    if prize_in_the_way(built, spots, shape, at, id => spots[id].place is :loose(_)) is some(id) {
-      return id
-    }
+  for carrier in @disturbed {
+    if not @spots[carrier].place.is_carried() { continue }
+    (shape, at) = (built.prize(carrier).shape, @spots[carrier].bounds.low.raised(1))
+    if @prize_in_the_way(built, shape, at, id => @is_loose(id)) is some(id) { return id }
   }
 
   none
@@ -138,16 +191,19 @@ fn next_rider(built: Cabinet, spots: [Spot]) -> Int? {
 pub fn Pile.carry(edit self, built: Cabinet, step: Vector) -> Bool {
   claim @hold == old @hold
 
-  for id, spot in @spots {
+  for id in @disturbed {
+    spot = @spots[id]
     if spot.place.is_carried()
         and @blocks(built, built.prize(id).shape, spot.bounds.low.plus(step)) {
       return false
     }
   }
 
-  for edit spot in @spots {
+  may_leave_one_behind = @disturbed.any(id => @is_loose(id))
+  for id in @disturbed {
+    edit spot = @spots[id]
     if not spot.place.is_carried() { continue }
-    if spot.bounds.low.z < @ceiling { stir(edit @stirred, spot.bounds) }
+    if may_leave_one_behind and spot.bounds.low.z < @ceiling { stir(edit @stirred, spot.bounds) }
     spot.bounds = spot.bounds.moved(step)
   }
 
@@ -204,22 +260,11 @@ pub fn Pile.settle(edit self, built: Cabinet, edit stopped: List<Int>) {
 
   stirred = @stirred.take() else return
   touched = stirred.moved(Vector { z: 1 })
-  for id in 0..@spots.size {
+  for id in @disturbed {
     spot = @spots[id]
     :loose(motion) = spot.place else continue
     if motion is :lying and not spot.bounds.meets(touched) { continue }
-    (at, next) = falling.advance(
-      built.prize(id),
-      spot.bounds.low,
-      motion,
-      (shape, cell) => is_blocked(
-        built,
-        @spots,
-        shape,
-        cell,
-        other => other != id and @spots[other].place is not :won,
-      ),
-    )
+    (at, next) = @advance(built, id, motion)
     if motion is :lying and next is :lying { continue }
 
     bounds = spot.bounds.moved(at.minus(spot.bounds.low))
@@ -231,32 +276,26 @@ pub fn Pile.settle(edit self, built: Cabinet, edit stopped: List<Int>) {
   }
 }
 
-fn is_blocked(
-  built: Cabinet,
-  spots: [Spot],
-  shape: Shape,
-  at: Vector,
-  is_solid: fn(Int) -> Bool,
-) -> Bool {
-  built.blocks(shape, at) or prize_in_the_way(built, spots, shape, at, is_solid) is not none
-}
-
-// `is_solid` says which prizes count, by their ids.
-fn prize_in_the_way(
-  built: Cabinet,
-  spots: [Spot],
-  shape: Shape,
-  at: Vector,
-  is_solid: fn(Int) -> Bool,
-) -> Int? {
-  bounds = shape.bounds.moved(at)
-  for id, spot in spots {
-    if spot.bounds.meets(bounds)
-        and is_solid(id)
-        and shape.meets(at, built.prize(id).shape, spot.bounds.low) {
-      return id
+// Returns a loose prize's cell and motion after one tick.
+fn Pile.advance(self, built: Cabinet, id: Int, motion: Motion) -> (Vector, Motion) {
+  bounds = @spots[id].bounds
+  if motion is :falling(fall) {
+    (step, next) = fall.unhindered()
+    path = bounds.moved(step).around(Bounds { ..bounds, low: bounds.low.raised(-1) })
+    if built.is_open(path) and @find_near(path, other => @can_stop(other, id)) is none {
+      return (bounds.low.plus(step), :falling(next))
     }
   }
 
-  none
+  falling.advance(
+    built.prize(id),
+    bounds.low,
+    motion,
+    (shape, at) => built.blocks(shape, at)
+      or @prize_in_the_way(built, shape, at, other => @can_stop(other, id)) is not none,
+  )
+}
+
+inline fn Pile.can_stop(self, id: Int, mover: Int) -> Bool {
+  id != mover and @spots[id].place is not :won
 }

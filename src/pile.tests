@@ -23,7 +23,7 @@ fn Pile.drop_and_wait(edit self, built: Cabinet) -> List<Int> {
 test "a prize is held while its load equals its support, and slips just above that" {
   built = cabinet_file.parse(cube("a", 300, 300, grams: 90))
   var pile = Pile.new(built)
-  pile.grab(Hold { prize: 0, grip: pinch })
+  pile.grab(built, Hold { prize: 0, grip: pinch })
   expect pile.bear(built, Pull { upward: 19_000 }, Vector {}) is none
   expect pile.bear(built, Pull { upward: 19_001 }, Vector {}) == Forces { load: 901, support: 900 }
   expect pile.hold is none and pile.spots[0].place is :loose(:falling(_))
@@ -32,7 +32,7 @@ test "a prize is held while its load equals its support, and slips just above th
 test "a prize can't be raised through another, and what it held up falls when it's pulled out" {
   built = cabinet_file.parse(cube("under", 300, 300) + cube("over", 300, 300))
   var pile = Pile.new(built)
-  pile.grab(Hold { prize: 0, grip: pinch })
+  pile.grab(built, Hold { prize: 0, grip: pinch })
   expect not pile.carry(built, Vector { z: 1 })
   pile.carry_by(built, Vector { x: 1 }, 10)
   expect pile.drop_and_wait(built) == [0, 1]
@@ -45,7 +45,7 @@ test "a whole stack rides on the held prize, and adds to its load" {
     ["a", "b", "c"].map(name => cube(name, 300, 300, 30)).join("") + cube("beside", 350, 300)
   )
   var pile = Pile.new(built)
-  pile.grab(Hold { prize: 0, grip: pinch })
+  pile.grab(built, Hold { prize: 0, grip: pinch })
   expect pile.take_on_riders(built) and not pile.take_on_riders(built)
   expect pile.hold?.forces(built, Pull {}) == Forces { load: 883, support: 900 }
   pile.carry_by(built, Vector { z: 1 }, 5)
@@ -59,14 +59,14 @@ test "a prize is won only if it goes all the way down the chute" {
       + "prize plank\ngrams 9\nfriction 50\nat 300 300\nbox 10 100 10\nbox 10 320 5 at 0 0 10"
   )
   var pile = Pile.new(built)
-  pile.grab(Hold { prize: 0, grip: pinch })
+  pile.grab(built, Hold { prize: 0, grip: pinch })
   pile.carry_by(built, Vector { z: 1 }, 30)
   pile.carry_by(built, Vector { x: -1 }, 40)
   expect pile.spots[0].place is :held
   expect pile.drop_and_wait(built) == [0] and pile.spots[0].place is :won
 
   // The plank is longer than the chute, so it's left lying across the guard.
-  pile.grab(Hold { prize: 1, grip: pinch })
+  pile.grab(built, Hold { prize: 1, grip: pinch })
   pile.carry_by(built, Vector { z: 1 }, 30)
   pile.carry_by(built, Vector { x: -1 }, 40)
   pile.carry_by(built, Vector { y: -1 }, 28)
