@@ -5,11 +5,12 @@ import system
 import ./cabinet { Cabinet }
 import ./cabinet_file
 import ./film { Film }
+import ./grid { Spacing }
 import ./lines { Mistake }
 import ./map_picture
 import ./recording
 import ./report
-import ./survey { Spacing, Survey }
+import ./survey { Survey }
 import ./transcript
 import ./verdict
 

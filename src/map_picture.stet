@@ -2,9 +2,10 @@
 import markup
 import ./cabinet { Cabinet }
 import ./drawing { margin }
+import ./grid { Point, drops_per_point }
 import ./report
 import ./space { cell_mm, mm }
-import ./survey { Point, Survey, drops_per_point }
+import ./survey { Outcome, Survey }
 import ./verdict { Verdict }
 
 // From one win to all of them.
@@ -23,15 +24,16 @@ pub fn draw(built: Cabinet, found: Survey, verdicts: [Verdict]) -> Text {
     )
   }
 
-  for point in found.points {
-    if shade(point) is some(fill) { floor.push(patch(found, point, fill)) }
+  for number in 0..found.grid.point_count() {
+    point = found.grid.point(number)
+    if shade(found.outcome(point)) is some(fill) { floor.push(patch(found, point, fill)) }
   }
 
   for id, judged in verdicts { floor.push(marks(built, found, id, judged)) }
 
   bottom = 2 * margin + built.size.y * cell_mm
   var content: List<Html> = [
-    "<text x=\"{margin}\" y=\"{margin + 10}\" font-size=\"22\">Winning drop points, from {found.attempt_count().with_commas()} attempts</text>\n",
+    "<text x=\"{margin}\" y=\"{margin + 10}\" font-size=\"22\">Winning drop points, from {found.grid.attempt_count().with_commas()} attempts</text>\n",
     drawing.scene(built, :top, margin, bottom, floor),
     legend(bottom + margin),
   ]
@@ -47,13 +49,13 @@ pub fn draw(built: Cabinet, found: Survey, verdicts: [Verdict]) -> Text {
   drawing.picture(width, bottom + 3 * margin + verdicts.size * line_height, content)
 }
 
-fn shade(point: Point) -> Str? {
-  wins = point.win_count()
-  if wins > 0 { greens[wins - 1] } else if point.has_lifted() { lifted_only } else { none }
+fn shade(outcome: Outcome) -> Str? {
+  wins = outcome.win_count()
+  if wins > 0 { greens[wins - 1] } else if outcome.has_lifted { lifted_only } else { none }
 }
 
 fn patch(found: Survey, point: Point, fill: Str) -> Html {
-  area = found.patch(point)
+  area = found.grid.patch(point)
   (left, right, front, back) =
     (area.low.x / mm, area.high.x / mm, area.low.y / mm, area.high.y / mm)
   "<rect x=\"{left}\" y=\"{-back}\" width=\"{right - left}\" height=\"{back - front}\" fill=\"{fill}\" opacity=\"0.8\"/>\n"
@@ -69,7 +71,7 @@ fn marks(built: Cabinet, found: Survey, id: Int, judged: Verdict) -> Html {
 
     """
   if judged.sweet_spot is some(spot) {
-    at = found.position(spot.point)
+    at = found.grid.position(spot.point)
     html.add(
       "<circle cx=\"{at.x / mm}\" cy=\"{-at.y / mm}\" r=\"4\" fill=\"#fff\" stroke=\"#222\" stroke-width=\"2\"/>\n"
     )

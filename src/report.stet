@@ -1,14 +1,15 @@
 // A survey as text: the map of drop points, and the verdict on each prize.
 import unicode
 import ./cabinet { Cabinet }
-import ./space { Bounds, Vector, cell_size, mm }
-import ./survey { Point, Survey, drops_per_point, rushed_drops }
+import ./grid { Point, rushed_drops }
+import ./space { cell_size, mm }
+import ./survey { Outcome, Survey }
 import ./transcript
 import ./verdict { Flag, Verdict }
 
 // `verdicts` has one for each prize, in order.
 pub fn text(built: Cabinet, found: Survey, verdicts: [Verdict]) -> Text {
-  var out = "{found.attempt_count().with_commas()} attempts: {found.columns.size} by {found.rows.size} drop points, {found.spacing} mm apart, "
+  var out = "{found.grid.attempt_count().with_commas()} attempts: {found.grid.columns.size} by {found.grid.rows.size} drop points, {found.grid.spacing} mm apart, "
   out.add("with {rushed_drops} rushed drops and a patient one at each\n\n")
   out.add(drawn_map(built, found))
   out.add("\n1-9 drops that win   - lifted, never won   o over a prize   # over the chute\n\n")
@@ -17,7 +18,7 @@ pub fn text(built: Cabinet, found: Survey, verdicts: [Verdict]) -> Text {
   var tries = List<List<Text>>()
   for id, judged in verdicts {
     spot = judged.sweet_spot else continue
-    tries.push(["  " + built.prize(id).name, found.attempt(spot.point, spot.drop).text()])
+    tries.push(["  " + built.prize(id).name, found.grid.attempt(spot.point, spot.drop).text()])
   }
 
   if not tries.is_empty() {
@@ -34,33 +35,51 @@ pub fn text(built: Cabinet, found: Survey, verdicts: [Verdict]) -> Text {
 
 // The back of the cabinet is at the top.
 fn drawn_map(built: Cabinet, found: Survey) -> Text {
+  (plan, scenery) = (found.grid, seen_from_above(built))
   var out = ""
-  for row in reverse 0..found.rows.size {
-    out.add("{millimeters(found.rows[row].position)}".pad_start(4))
-    for column in 0..found.columns.size {
-      out.add(" {symbol(built, found, found.points[row * found.columns.size + column])}")
+  for row, y in reverse plan.rows {
+    out.add("{millimeters(y.position)}".pad_start(4))
+    for column, x in plan.columns {
+      below = scenery[y.position / cell_size * built.size.x + x.position / cell_size]
+      out.push(' ')
+      out.push(symbol(found.outcome(Point { column, row })) else below)
     }
 
     out.add("\n")
   }
 
   var scale = "    "
-  for column in 0..found.columns.size by 5 {
-    scale.add(" {millimeters(found.columns[column].position)}".pad_end(10))
+  for column in 0..plan.columns.size by 5 {
+    scale.add(" {millimeters(plan.columns[column].position)}".pad_end(10))
   }
 
   out + scale.trim_end() + "\n"
 }
 
-fn symbol(built: Cabinet, found: Survey, point: Point) -> Text {
-  if point.win_count() > 0 { return "{point.win_count()}" }
-  if point.has_lifted() { return "-" }
+fn symbol(outcome: Outcome) -> u8? {
+  if outcome.win_count() > 0 { return '0' + u8(outcome.win_count()) }
+  if outcome.has_lifted { '-' } else { none }
+}
 
-  position = found.position(point)
-  (x, y) = (position.x / cell_size, position.y / cell_size)
-  column = Bounds { low: Vector { x, y }, high: Vector { x: x + 1, y: y + 1, z: built.size.z } }
-  if built.stock.any(stocked => stocked.prize.shape.meets_box(stocked.start, column)) { return "o" }
-  if cabinet.is_over_chute(column, built.chute_width) { "#" } else { "." }
+// Returns a symbol for each cell of the floor, a row at a time.
+fn seen_from_above(built: Cabinet) -> List<u8> {
+  var symbols = List<u8>.filled(built.size.x * built.size.y, '.')
+  for y in 0..built.chute_width {
+    symbols.chunk(y, built.size.x)[..built.chute_width].fill('#')
+  }
+
+  for stocked in built.stock {
+    for y in 0..stocked.prize.shape.bounds.high.y {
+      var cells = stocked.prize.shape.row_from_above(y)
+      while cells != 0 {
+        symbols[(stocked.start.y + y) * built.size.x + stocked.start.x + cells.trailing_zeros()] =
+          'o'
+        cells &= cells - 1
+      }
+    }
+  }
+
+  symbols
 }
 
 fn measures(built: Cabinet, found: Survey, verdicts: [Verdict]) -> Text {
@@ -70,7 +89,7 @@ fn measures(built: Cabinet, found: Survey, verdicts: [Verdict]) -> Text {
   for id, judged in verdicts {
     var row: List<Text> = [built.prize(id).name, judged.wins.with_commas()]
     if judged.sweet_spot is some(spot) {
-      position = found.position(spot.point)
+      position = found.grid.position(spot.point)
       row.push("{millimeters(position.x)}, {millimeters(position.y)}")
       row.push(area_text(judged.area))
       row.push(margin_text(built, spot.margin))

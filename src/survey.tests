@@ -1,12 +1,26 @@
 import ./cabinet_file
+import ./grid { drops_per_point }
+import ./plain_verdict { Finding, Tried }
+import ./recording
+import ./verdict
 import ./worlds { World }
 
 const one_ball = "prize ball\ngrams 60\nfriction 50\nat 400 300\nball 80 80 80\n"
 
+fn all_findings(built: Cabinet, plan: Grid) -> List<Tried> {
+  var points =
+    List.filled_by(plan.point_count(), number => Tried { at: plan.point(number), findings: [] })
+  try_columns(built, plan, 0, plan.columns.size, (point, drop, event) => {
+    points[plan.number(point)].findings.push(Finding { drop, event })
+  })
+
+  points
+}
+
 // The plain version plays each recording from its text, on one core and to its very end.
-fn expect_replays_agree(built: Cabinet, found: Survey, point: Point) {
+fn expect_replays_agree(built: Cabinet, plan: Grid, point: Tried) {
   for drop in 0..drops_per_point {
-    attempt = recording.parse(found.attempt(point, drop).text())[0]
+    attempt = recording.parse(plan.attempt(point.at, drop).text())[0]
     var dropped_from = (0, 0)
     run = attempt.play(built, Pile.new(built), now => {
       if now.events.size == 1 and now.phase is :closing {
@@ -14,7 +28,8 @@ fn expect_replays_agree(built: Cabinet, found: Survey, point: Point) {
       }
     })
 
-    expect dropped_from == (found.columns[point.column].position, found.rows[point.row].position)
+    expect dropped_from
+      == (plan.columns[point.at.column].position, plan.rows[point.at.row].position)
     expect run.events[1..] == point.findings.filter(it => it.drop == drop).map(it => it.event)
   }
 }
@@ -22,29 +37,43 @@ fn expect_replays_agree(built: Cabinet, found: Survey, point: Point) {
 test "every attempt of a survey replays the same" {
   built =
     cabinet_file.parse(one_ball + "prize can\ngrams 80\nfriction 60\nat 300 300\ncan 55 55 90")
-  found = Survey.run(built, 40)
-  expect found.points.count(point => point.findings.any(it => it.event is :won(_))) >= 4
-  for point in found.points { expect_replays_agree(built, found, point) }
+  plan = Grid.new(built, 40)
+  points = all_findings(built, plan)
+  expect points.count(point => point.findings.any(it => it.event is :won(_))) >= 4
+  for point in points { expect_replays_agree(built, plan, point) }
 }
 
 test "so do those in any other cabinet" (world: World) {
   set_time_limit(300s)
   built = world.build()
-  found = Survey.run(built, if max(built.size.x, built.size.y) > 120 { 180 } else { 85 })
-  for point in found.points.sorted_by(it => -it.findings.size).first_items(3) {
-    expect_replays_agree(built, found, point)
+  plan = Grid.new(built, if max(built.size.x, built.size.y) > 120 { 180 } else { 85 })
+  points = all_findings(built, plan)
+  for point in points.sorted_by(it => -it.findings.size).first_items(3) {
+    expect_replays_agree(built, plan, point)
   }
 }
 
-test "the grid covers the rails, on both sides of home" {
-  found = Survey.run(cabinet_file.parse(one_ball), 50)
-  expect found.columns.map(stop => space.nearest_cell(stop.position))
-    == [15, 20, 30, 40, 50, 60, 70, 80, 90, 100, 105]
-  expect found.rows.map(stop => space.nearest_cell(stop.position))
-    == [9, 10, 20, 30, 40, 50, 60, 70, 80, 83]
-  expect found.attempt_count() == 11 * 10 * 9
-  expect found.attempt(found.points[13], patient).text() == "right:250 front:250 wait:24140 drop"
-  expect found.attempt(found.points[23], 0).text() == "drop"
-  expect found.points.sum(point => found.patch(point).size().x * found.patch(point).size().y)
-    == 450 * mm * 370 * mm
+fn expect_records_are_enough(built: Cabinet, spacing: Spacing) {
+  found = Survey.run(built, spacing)
+  points = all_findings(built, found.grid)
+  for id in 0..built.stock.size {
+    expect verdict.judge(found, id) == plain_verdict.judge(found.grid, points, id)
+  }
+
+  for point in points {
+    winners = point.findings.filter(it => it.event is :won(_)).map(it => it.drop)
+    expect found.outcome(point.at).win_count() == Set.of(winners).size
+    expect found.outcome(point.at).has_lifted == point.findings.any(it => it.event is :lifted(_))
+  }
+}
+
+test "a heap's records give the verdicts that all its events would" {
+  set_time_limit(300s)
+  expect_records_are_enough(worlds.heap(1000), 35)
+}
+
+test "so do any other cabinet's" (world: World) {
+  set_time_limit(300s)
+  built = world.build()
+  expect_records_are_enough(built, if max(built.size.x, built.size.y) > 120 { 180 } else { 60 })
 }

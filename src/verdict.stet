@@ -1,8 +1,9 @@
 // What a survey says about one prize: whether it can be won, and how much aim and timing matter.
-import ./machine { Event }
+import ./grid { Grid, Point, drops_per_point, patient }
+import ./ledger { Record }
 import ./pile { Forces }
-import ./space { mm }
-import ./survey { Point, Survey, patient }
+import ./space { Vector, mm }
+import ./survey { Survey }
 
 // Why a prize was never lifted. `too_heavy` has the forces of the grip that came closest.
 pub type Obstacle = out_of_reach | too_heavy(Forces) | pinned
@@ -28,111 +29,94 @@ pub data Verdict {
   flag: Flag?,
 }
 
+// The drops that won a prize at one point.
+data Wins { number: Int, count: Int, last_drop: Int }
+
 pub fn judge(found: Survey, prize: Int) -> Verdict {
-  is_safe = found.points.map(point => winning_drops(point, prize).has(patient))
-  patient_wins = is_safe.count(safe => safe)
-  var wins = 0, wins_there = 0, area = 0
-  for index, point in found.points {
-    here = winning_drops(point, prize).size
-    wins += here
-    if is_safe[index] {
-      patch = found.patch(point).size()
-      area += patch.x * patch.y
-      wins_there += here
-    }
+  (plan, record) = (found.grid, found.records[prize])
+  var by_point = List<Wins>()
+  for attempts in record.wins.chunks_by(attempt => attempt / drops_per_point) {
+    last = Int(attempts[attempts.size - 1])
+    by_point.push(Wins {
+      number: last / drops_per_point,
+      count: attempts.size,
+      last_drop: last % drops_per_point,
+    })
   }
+
+  safe = by_point.filter(wins => wins.last_drop == patient)
+  area = safe.sum(wins => {
+    patch = plan.patch(plan.point(wins.number)).size()
+    patch.x * patch.y
+  })
 
   Verdict {
-    wins,
-    patient_wins,
+    wins: record.wins.size,
+    patient_wins: safe.size,
     area: area / (mm * mm),
-    rushed_wins_there: wins_there - patient_wins,
-    sweet_spot: sweet_spot(found, prize, is_safe),
-    flag: flag(found.points, prize),
+    rushed_wins_there: safe.sum(wins => wins.count - 1),
+    sweet_spot: sweet_spot(plan, by_point, losing_edge(plan, safe)),
+    flag: flag(record),
   }
 }
 
-fn winning_drops(point: Point, prize: Int) -> List<Int> {
-  point.findings.filter_map(finding => if finding.event == :won(prize) {
-    finding.drop
-  } else {
-    none
-  })
+fn flag(record: Record) -> Flag? {
+  claim (result is some(:never_lifted(_))) == not record.was_lifted
+  claim (result is none) == (record.was_lifted and record.wins.size > 0)
+
+  if not record.was_lifted { return :never_lifted(obstacle(record)) }
+  if record.wins.is_empty() { :never_won } else { none }
 }
 
-fn flag(points: [Point], prize: Int) -> Flag? {
-  claim (result is some(:never_lifted(_))) == not has_happened(points, :lifted(prize))
-  claim (result is none)
-    == (has_happened(points, :lifted(prize)) and has_happened(points, :won(prize)))
-
-  if not points.any(point => point.findings.any(it => it.event == :lifted(prize))) {
-    return :never_lifted(obstacle(points, prize))
-  }
-
-  if points.any(point => point.findings.any(it => it.event == :won(prize))) {
-    none
-  } else {
-    :never_won
-  }
+fn obstacle(record: Record) -> Obstacle {
+  if record.was_gripped { return :pinned }
+  if record.closest is some(miss) { :too_heavy(miss.forces) } else { :out_of_reach }
 }
 
-spec fn has_happened(points: [Point], event: Event) -> Bool {
-  any point in points {
-    any finding in point.findings { finding.event == event }
-  }
-}
-
-fn obstacle(points: [Point], prize: Int) -> Obstacle {
-  var best: Forces? = none
-  for point in points {
-    for finding in point.findings {
-      if finding.event is :gripped(hold, _) and hold.prize == prize { return :pinned }
-      if finding.event is :too_weak(hold, forces) and hold.prize == prize {
-        if best is some(earlier) and not forces.is_better_than(earlier) { continue }
-        best = forces
-      }
-    }
-  }
-
-  if best is some(forces) and forces.support > 0 { :too_heavy(forces) } else { :out_of_reach }
-}
-
-// `is_safe` says for each point whether its patient drop wins.
-fn sweet_spot(found: Survey, prize: Int, is_safe: [Bool]) -> SweetSpot? {
-  edge = losing_edge(found, is_safe)
-  var spots = List<SweetSpot>()
-  for index, point in found.points {
-    drop = winning_drops(point, prize).max() else continue
-    margin: Int? = if is_safe[index] {
-      edge.map(loser => found.distance(point, found.points[loser])).min()
+fn sweet_spot(plan: Grid, by_point: [Wins], edge: [Vector]) -> SweetSpot? {
+  spots = by_point.map(wins => {
+    point = plan.point(wins.number)
+    margin: Int? = if wins.last_drop == patient {
+      distance_to(edge, plan.position(point))
     } else {
       0
     }
 
-    spots.push(SweetSpot { point, drop, margin })
-  }
+    (SweetSpot { point, drop: wins.last_drop, margin }, wins.count)
+  })
 
-  spots.max_by(
-    spot => (
-      spot.margin else Int.max_value(),
-      spot.drop == patient,
-      winning_drops(spot.point, prize).size,
-    )
+  best = try spots.max_by(
+    ((spot, count)) => (spot.margin else Int.max_value(), spot.drop == patient, count)
   )
+  best.0
 }
 
-// Returns the losing points that are next to a winning one. The nearest losing point to any winning
-// one is among them.
-fn losing_edge(found: Survey, is_safe: [Bool]) -> List<Int> {
-  width = found.columns.size
-  var edge = List<Int>()
-  for index, point in found.points {
-    if is_safe[index] { continue }
-    if (point.column > 0 and is_safe[index - 1])
-        or (point.column + 1 < width and is_safe[index + 1])
-        or (point.row > 0 and is_safe[index - width])
-        or (point.row + 1 < found.rows.size and is_safe[index + width]) {
-      edge.push(index)
+fn distance_to(edge: [Vector], from: Vector) -> Int? {
+  if edge.is_empty() { return none }
+  var nearest = Int.max_value()
+  for loser in edge {
+    gap = loser.minus(from)
+    nearest = min(nearest, gap.x * gap.x + gap.y * gap.y)
+  }
+
+  nearest.isqrt()
+}
+
+// Returns where the losing points are that are next to a safe one, whose patient drop wins. The
+// nearest losing point to any safe one is among them.
+fn losing_edge(plan: Grid, safe: [Wins]) -> List<Vector> {
+  var edge = List<Vector>(), is_seen = List.filled(plan.point_count(), false)
+  for wins in safe { is_seen[wins.number] = true }
+  for wins in safe {
+    middle = plan.point(wins.number)
+    for (right, back) in [(-1, 0), (1, 0), (0, -1), (0, 1)] {
+      point = Point { column: middle.column + right, row: middle.row + back }
+      if 0 <= point.column < plan.columns.size
+          and 0 <= point.row < plan.rows.size
+          and not is_seen[plan.number(point)] {
+        is_seen[plan.number(point)] = true
+        edge.push(plan.position(point))
+      }
     }
   }
 

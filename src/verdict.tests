@@ -1,4 +1,5 @@
 import ./cabinet_file
+import ./plain_verdict { distance }
 
 fn toy(name: Str, grams: Int, place: Str, parts: Str) -> Text {
   "prize {name}\ngrams {grams}\nfriction 50\nat {place}\n{parts}\n"
@@ -10,20 +11,21 @@ fn verdict_on(file: Str) -> Verdict { judge(Survey.run(cabinet_file.parse(file),
 
 test "the margin is the distance to the nearest losing point, and no winning point has more" {
   found = Survey.run(cabinet_file.parse(ball(60)), 10)
-  winners =
-    found.points.filter(point => point.findings.has(survey.Finding { drop: 8, event: :won(0) }))
-  losers = found.points.filter(point => not winners.has(point))
-  margins = winners.map(winner => losers.map(loser => found.distance(winner, loser)).min() else 0)
+  (plan, wins) = (found.grid, found.records[0].wins.map(attempt => Int(attempt)))
+  points = List.filled_by(plan.point_count(), number => plan.point(number))
+  winners = points.filter(point => wins.has(9 * plan.number(point) + 8))
+  losers = points.filter(point => not winners.has(point))
+  margins = winners.map(winner => losers.map(loser => distance(plan, winner, loser)).min() else 0)
 
   verdict = judge(found, 0)
   spot = verdict.sweet_spot else panic("the ball can be won")
   expect spot.margin == margins.max() and spot.drop == patient and verdict.flag is none
-  expect (found.position(spot.point).x - 400 * mm).abs() <= 20 * mm
-  expect (found.position(spot.point).y - 300 * mm).abs() <= 20 * mm
+  expect (plan.position(spot.point).x - 400 * mm).abs() <= 20 * mm
+  expect (plan.position(spot.point).y - 300 * mm).abs() <= 20 * mm
   expect verdict.patient_wins == winners.size and verdict.area == 100 * winners.size
-  expect verdict.wins == found.points.sum(point => point.findings.count(it => it.event is :won(_)))
+  expect verdict.wins == points.sum(point => found.outcome(point).win_count())
   expect verdict.rushed_wins_there
-    == winners.sum(point => point.findings.count(it => it.event is :won(_) and it.drop < 8))
+    == wins.count(attempt => attempt % 9 < 8 and winners.has(plan.point(attempt / 9)))
 }
 
 test "a heavier ball needs better aim" {

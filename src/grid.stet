@@ -1,0 +1,121 @@
+// Where and when a survey drops the claw. Every attempt is one that a player could make with the
+// joystick: right or left, then back or front, then a wait.
+import ./cabinet { Cabinet }
+import ./cable
+import ./machine { Lean, Stick }
+import ./motor { Limits, Motor }
+import ./recording { Attempt, Move }
+import ./space { Bounds, Vector, cell_size, mm, tick_ms }
+
+// The rushed drops are spread over the first swing after the gantry stops. The last drop is the
+// patient one, which waits until the swing has shrunk to 1/256 of its size.
+pub const rushed_drops = 8
+pub const patient = rushed_drops
+pub const drops_per_point = rushed_drops + 1
+const patient_half_lives = 8
+
+pub type Spacing = Int where 5 <= it <= 500
+
+// Holding the stick one way for `ticks` brings the gantry to rest at `position`, `coast_ticks`
+// after the stick is let go.
+pub data Stop { position: Int, lean: Lean, ticks: Int, coast_ticks: Int }
+
+pub data Point { column: Int, row: Int }
+
+pub type Grid {
+  pub readonly spacing: Spacing,  // in millimeters
+  pub readonly columns: List<Stop>,
+  pub readonly rows: List<Stop>,
+  pub readonly waits: [Int; drops_per_point],  // the ticks from the gantry's stop to each drop
+}
+
+pub fn Grid.new(built: Cabinet, spacing: Spacing) -> Grid {
+  columns = stops(built.home.x, built.rail_start.x, built.rail_end.x, built.gantry, spacing)
+  rows = stops(built.home.y, built.rail_start.y, built.rail_end.y, built.gantry, spacing)
+  var waits = [0; drops_per_point]
+  for drop in 0..rushed_drops {
+    waits[drop] = drop * cable.period(built.shortest_cable) / rushed_drops
+  }
+
+  waits[patient] = max(patient_half_lives * built.swing_half_life_ms / tick_ms, waits[patient - 1])
+  Grid { spacing, columns, rows, waits }
+}
+
+pub fn Grid.point_count(self) -> Int { @columns.size * @rows.size }
+
+// The points are numbered a row at a time, from the front left.
+pub fn Grid.number(self, point: Point) -> Int { point.row * @columns.size + point.column }
+
+pub fn Grid.point(self, number: Int) -> Point {
+  Point { column: number % @columns.size, row: number / @columns.size }
+}
+
+// Returns the ticks from the start of the second move until the gantry is at rest.
+pub fn Grid.ticks_to_rest(self, point: Point) -> Int {
+  row = @rows[point.row]
+  max(row.ticks + row.coast_ticks, @columns[point.column].coast_ticks)
+}
+
+// Returns the joystick recording of one of the attempts.
+pub fn Grid.attempt(self, point: Point, drop: Int) -> Attempt {
+  (column, row) = (@columns[point.column], @rows[point.row])
+  moves: List<Move> = [
+    Move { stick: Stick { x: column.lean }, ms: column.ticks * tick_ms },
+    Move { stick: Stick { y: row.lean }, ms: row.ticks * tick_ms },
+    Move { stick: Stick {}, ms: (@ticks_to_rest(point) - row.ticks + @waits[drop]) * tick_ms },
+  ]
+
+  Attempt { moves: moves.filter(move => move.ms > 0) }
+}
+
+// Returns where the gantry stops for a point, in nanometers.
+pub fn Grid.position(self, point: Point) -> Vector {
+  Vector { x: @columns[point.column].position, y: @rows[point.row].position }
+}
+
+// Returns the part of the gantry's range that's nearer to this point than to any other, in
+// nanometers.
+pub fn Grid.patch(self, point: Point) -> Bounds {
+  (left, right) = span(@columns, point.column)
+  (front, back) = span(@rows, point.row)
+  Bounds { low: Vector { x: left, y: front }, high: Vector { x: right, y: back } }
+}
+
+fn span(line: [Stop], index: Int) -> (Int, Int) {
+  (before, after) = (line[max(index - 1, 0)], line[min(index + 1, line.size - 1)])
+  ((before.position + line[index].position) / 2, (line[index].position + after.position) / 2)
+}
+
+pub fn Grid.attempt_count(self) -> Int { @point_count() * drops_per_point }
+
+// Returns the gantry's nearest stop to each line of a grid that passes through its home, and to
+// each end of its rail. A prize by a wall may only be in reach from there.
+fn stops(home: Int, start: Int, end: Int, limits: Limits, spacing: Spacing) -> List<Stop> {
+  var reachable = List<Stop>()
+  for (lean, last) in [(-1, start), (1, end)] {
+    var gantry = Motor.at_rest(home * cell_size), ticks = 0
+    loop {
+      var coasting = copy gantry, coast_ticks = 0
+      while coasting.speed != 0 {
+        coasting.brake(limits)
+        coast_ticks += 1
+      }
+
+      reachable.push(Stop { position: coasting.position, lean, ticks, coast_ticks })
+      if coasting.position == last * cell_size { break }
+      machine.steer(edit gantry, lean, start, end, limits)
+      ticks += 1
+    }
+  }
+
+  gap = spacing * mm
+  first = home * cell_size - (home - start) * cell_size / gap * gap
+  var lines: List<Int> = [start * cell_size]
+  for line in first..=end * cell_size by gap { lines.push(line) }
+  lines.push(end * cell_size)
+  var nearest = lines.map(
+    line => reachable.min_by(stop => (stop.position - line).abs()) else panic("home is a stop")
+  )
+  nearest.dedup_by(stop => stop.position)
+  nearest
+}
