@@ -17,29 +17,38 @@ pub const hub_height = 4
 // thousandths.
 const directions = [Vector { y: 1000 }, Vector { x: -866, y: -500 }, Vector { x: 866, y: -500 }]
 
+// The four columns of cells around a corner, from `foot` up to but not including the height `top`.
+pub data Post { foot: Vector, top: Int }
+
 pub type Claw {
   pub readonly length: Int,     // from the fingertips up to the hub, in cells
   pub readonly open: Int,       // the widest opening
   pub readonly bounds: Bounds,  // holds the claw at every opening
   pub readonly hub: Shape,
-  poses: List<Shape>,
+  pub readonly hub_posts: List<Post>,
+  poses: List<Shape> = [],
+  posts: List<List<Post>> = [],  // for each pose
 }
 
 pub fn Claw.new(length: Int, open: Int) -> Claw {
   require length > 0, open > hub_radius
 
-  hub = Shape.of(
-    Bounds {
-      low: Vector { x: -hub_radius, y: -hub_radius, z: length },
-      high: Vector { x: hub_radius, y: hub_radius, z: length + hub_height },
-    }.cells_where(_ => true)
-  )
-  var claw = Claw { length, open, bounds: hub.bounds, hub, poses: [] }
+  var hub_posts = List<Post>()
+  for y in 1 - hub_radius..hub_radius by 2 {
+    for x in 1 - hub_radius..hub_radius by 2 {
+      hub_posts.push(Post { foot: Vector { x, y, z: length }, top: length + hub_height })
+    }
+  }
+
+  hub = shape_of(hub_posts)
+  var claw = Claw { length, open, bounds: hub.bounds, hub, hub_posts }
   for opening in closed..=open {
     for finger in 0..finger_count {
-      pose = draw_finger(claw.joints(finger, opening))
+      posts = draw_finger(claw.joints(finger, opening))
+      pose = shape_of(posts)
       claw.bounds = claw.bounds.around(pose.bounds)
       claw.poses.push(pose)
+      claw.posts.push(posts)
     }
   }
 
@@ -48,6 +57,10 @@ pub fn Claw.new(length: Int, open: Int) -> Claw {
 
 pub fn Claw.finger(self, finger: Int, opening: Int) -> read Shape {
   @poses[(opening - closed) * finger_count + finger]
+}
+
+pub fn Claw.finger_posts(self, finger: Int, opening: Int) -> [Post] {
+  @posts[(opening - closed) * finger_count + finger]
 }
 
 // Returns a finger's hinge, knuckle and tip, in nanometers.
@@ -68,9 +81,9 @@ fn along(finger: Int, distance: Int) -> Vector {
 }
 
 // A finger is two cells thick, so that a thin prize can't pass through it on a diagonal.
-fn draw_finger(joints: [Vector; 3]) -> Shape {
+fn draw_finger(joints: [Vector; 3]) -> List<Post> {
   samples = 256  // Even the longest finger gets several in each cell.
-  var cells = List<Vector>(), previous: Vector? = none
+  var posts = List<Post>()
   for bone in 0..2 {
     for sample in 0..=samples {
       sum = joints[bone].times(samples - sample).plus(joints[bone + 1].times(sample))
@@ -80,9 +93,25 @@ fn draw_finger(joints: [Vector; 3]) -> Shape {
         z: sum.z / samples / cell_size,
       }
 
-      if corner == previous { continue }
-      previous = corner
-      for (x, y) in [(0, 0), (0, 1), (1, 0), (1, 1)] { cells.push(corner.minus(Vector { x, y })) }
+      // A finger only ever goes down.
+      if posts.last() is some(last) and last.foot.x == corner.x and last.foot.y == corner.y {
+        posts[posts.size - 1].foot = corner
+      } else {
+        posts.push(Post { foot: corner, top: corner.z + 1 })
+      }
+    }
+  }
+
+  posts
+}
+
+fn shape_of(posts: [Post]) -> Shape {
+  var cells = List<Vector>()
+  for post in posts {
+    for z in post.foot.z..post.top {
+      for (x, y) in [(0, 0), (0, 1), (1, 0), (1, 1)] {
+        cells.push(Vector { x: post.foot.x - x, y: post.foot.y - y, z })
+      }
     }
   }
 

@@ -32,3 +32,31 @@ test "the bounds hold the open claw" {
   expect Claw.new(22, 16).bounds
     == Bounds { low: Vector { x: -15, y: -9 }, high: Vector { x: 15, y: 17, z: 26 } }
 }
+
+fn plain_finger(joints: [Vector; 3]) -> Shape {
+  samples = 256  // Even the longest finger gets several in each cell.
+  var cells = List<Vector>()
+  for bone in 0..2 {
+    for sample in 0..=samples {
+      sum = joints[bone].times(samples - sample).plus(joints[bone + 1].times(sample))
+      corner = Vector {
+        x: space.nearest_cell(sum.x / samples),
+        y: space.nearest_cell(sum.y / samples),
+        z: sum.z / samples / cell_size,
+      }
+
+      for (x, y) in [(0, 0), (0, 1), (1, 0), (1, 1)] { cells.push(corner.minus(Vector { x, y })) }
+    }
+  }
+
+  Shape.of(cells)
+}
+
+test "a finger's posts hold the cells along its bones" (length: Length, open: Reach) {
+  claw = Claw.new(length, open)
+  for finger in 0..finger_count {
+    for opening in [closed, open / 2, open] {
+      expect claw.finger(finger, opening) == plain_finger(claw.joints(finger, opening))
+    }
+  }
+}

@@ -7,7 +7,7 @@ import ./prize { Friction, Prize }
 import ./space { Vector, cell_size, gravity, mm, mm_per_second_squared }
 
 // A slope is measured over this many cells of height.
-const slope_run = 4
+pub const slope_run = 4
 
 // For each of these that its center of mass is off the middle of the grip, a prize twists the
 // fingers as hard as its own weight pulls them.
@@ -79,9 +79,28 @@ pub fn Grip.load(self, grams: Int, pull: Pull) -> Int {
 
 // Works out the grip on a prize whose origin is `offset` cells from the claw's.
 pub fn feel(grabber: Claw, openings: [Int; finger_count], prize: Prize, offset: Vector) -> Grip {
+  feel_by(
+    grabber,
+    openings,
+    prize,
+    offset,
+    (finger, opening, rise) => grabber.finger(finger, opening)
+      .meets(Vector { z: rise }, prize.shape, offset),
+  )
+}
+
+// `meets` says whether a finger would be in the prize, at an opening and after rising some cells.
+pub fn feel_by(
+  grabber: Claw,
+  openings: [Int; finger_count],
+  prize: Prize,
+  offset: Vector,
+  meets: fn(Int, Int, Int) -> Bool,
+) -> Grip {
   var grip = no_contact, tips = Vector {}
   for finger, opening in openings {
-    grip.slopes[finger] = slope_at(grabber, finger, opening, prize, offset)
+    grip.slopes[finger] =
+      slope_at(opening, grabber.open, (tried, rise) => meets(finger, tried, rise))
     if grip.slopes[finger] is not none { tips = tips.plus(claw.tip(finger, opening)) }
   }
 
@@ -96,37 +115,26 @@ pub fn feel(grabber: Claw, openings: [Int; finger_count], prize: Prize, offset: 
 }
 
 // A finger touches a prize if the prize keeps it from closing or from rising.
-fn slope_at(grabber: Claw, finger: Int, opening: Int, prize: Prize, offset: Vector) -> Slope? {
-  stops_closing = opening > claw.closed
-    and grabber.finger(finger, opening - 1).meets(Vector {}, prize.shape, offset)
-  if not stops_closing
-      and not grabber.finger(finger, opening).meets(Vector { z: 1 }, prize.shape, offset) {
-    return none
-  }
+fn slope_at(opening: Int, widest: Int, meets: fn(Int, Int) -> Bool) -> Slope? {
+  stops_closing = opening > claw.closed and meets(opening - 1, 0)
+  if not stops_closing and not meets(opening, 1) { return none }
 
-  overhang = opening_to_slide(grabber, finger, opening, prize, offset, 1)
-  if overhang > 0 {
-    overhang
-  } else {
-    -opening_to_slide(grabber, finger, opening, prize, offset, -1)
-  }
+  overhang = opening_to_slide(opening, widest, 1, meets)
+  if overhang > 0 { overhang } else { -opening_to_slide(opening, widest, -1, meets) }
 }
 
 // Returns how far the finger would be pushed open by sliding up (1) or down (-1) along the prize.
 fn opening_to_slide(
-  grabber: Claw,
-  finger: Int,
   opening: Int,
-  prize: Prize,
-  offset: Vector,
+  widest: Int,
   direction: Int,
+  meets: fn(Int, Int) -> Bool,
 ) -> Slope {
   var extra = 0
   for distance in 1..=slope_run {
-    at = Vector { z: direction * distance }
-    while grabber.finger(finger, opening + extra).meets(at, prize.shape, offset) {
+    while meets(opening + extra, direction * distance) {
       extra += 1
-      if extra == slope_run or opening + extra > grabber.open { return slope_run }
+      if extra == slope_run or opening + extra > widest { return slope_run }
     }
   }
 
