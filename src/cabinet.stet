@@ -4,7 +4,7 @@
 // The chute is a square hole in the front left corner of the floor. A guard runs along its other
 // two sides.
 import ./claw { Claw }
-import ./motor { Limits }
+import ./motor { Limits, Motor }
 import ./prize { Prize }
 import ./setup { Settings }
 import ./shape { Shape }
@@ -148,6 +148,16 @@ pub fn Cabinet.is_near_guard(self, bounds: Bounds) -> Bool {
 
 pub fn Cabinet.is_within_walls(self, bounds: Bounds) -> Bool {
   bounds.low.x >= 0 and bounds.low.y >= 0 and bounds.high.x <= @size.x and bounds.high.y <= @size.y
+}
+
+// Returns true if the open claw is within the walls at this cell.
+pub fn Cabinet.is_on_rails(self, at: Vector) -> Bool {
+  @rail_start.x <= at.x <= @rail_end.x and @rail_start.y <= at.y <= @rail_end.y
+}
+
+// In nanometers. The winch's position is the height of the fingertips.
+pub fn Cabinet.cable_length(self, winch: Motor) -> Int {
+  @shortest_cable + @home.z * cell_size - winch.position
 }
 
 pub fn is_over_chute(bounds: Bounds, chute_width: Int) -> Bool {

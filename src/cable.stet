@@ -7,7 +7,7 @@ import ./space { gravity, tick_ms }
 const one = 1 << 24
 
 // The factors that turn an offset and a speed into an acceleration.
-pub type Cable { stiffness: Int, damping: Int }
+pub type Cable { stiffness: Int, damping: Int, centering: Int }
 
 // `length` is in nanometers. A swing's size halves in each `half_life_ms`.
 pub fn Cable.new(length: Int, half_life_ms: Int) -> Cable {
@@ -19,8 +19,20 @@ pub fn Cable.new(length: Int, half_life_ms: Int) -> Cable {
   // Dividing by this damps the mean of the speeds before and after a tick. Damping the earlier one
   // alone would make the swing too quick.
   centering = one + damping / 2
-  Cable { stiffness: gravity * one / length * one / centering, damping: damping * one / centering }
+  Cable { stiffness: 0, damping: damping * one / centering, centering }.with_length(length)
 }
+
+pub fn Cable.with_length(self, length: Int) -> Cable {
+  Cable { ..self, stiffness: gravity * one / length * one / @centering }
+}
+
+// Returns the farthest that a claw can swing from under a still gantry in some ticks, if it starts
+// at rest and its cable never gets longer.
+//
+// With an offset x, a speed v, a stiffness k and a damping d, a tick can only lower the energy
+// (1 - d/2)v²/k + x(x - v), and so can a rise in k. The settings keep k from 0.00045 to 0.01. So x
+// is at most 1.0014 times the energy's root, and a tick's rounding adds under 50 nm to that root.
+pub fn widest_swing(offset: Int, ticks: Int) -> Int { offset + offset / 512 + 50 * ticks }
 
 // Returns how many ticks a swing takes to go there and back.
 pub fn period(length: Int) -> Int {

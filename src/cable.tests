@@ -33,3 +33,21 @@ test "a swing dies away" {
 
   expect swing.position.abs() < mm / 100
 }
+
+type Offset = Int where -1_000_000_000 <= it <= 1_000_000_000
+type AnyHalfLife = Int where 100 <= it <= 20_000
+type WinchSpeed = Int where 0 <= it <= 1000
+
+test "a rising claw stays within its widest swing" (
+  offset: Offset,
+  length_mm: Length,
+  half_life: AnyHalfLife,
+  speed: WinchSpeed,
+) {
+  var swing = Swing { position: offset }
+  for tick in 1..=600 {
+    length = max(length_mm * mm - tick * speed * space.mm_per_second, 100 * mm)
+    _ = swing.advance(Motor.at_rest(0), Cable.new(length, half_life))
+    expect swing.position.abs() <= widest_swing(offset.abs(), tick)
+  }
+}

@@ -33,6 +33,20 @@ pub type Event =
   | landed(Int)
   | won(Int)
 
+// An attempt at the moment that its rising fingers first bear a prize, which is partway through a
+// tick. The gantry is at rest.
+pub data Catch {
+  gantry: Vector,
+  winch: Motor,
+  swing_x: Swing,
+  swing_y: Swing,
+  at: Vector,
+  openings: [Int; finger_count],
+  finger_travel: Int,
+  hold: Hold,
+  pull: Pull,
+}
+
 pub type Machine {
   pub readonly phase: Phase = :aiming,
   pub readonly ticks: Int = 0,
@@ -68,6 +82,27 @@ pub fn Machine.new(built: Cabinet, take prizes: Pile) -> Machine {
   }
 }
 
+// Takes over an attempt, and finishes its tick. The ticks and events are counted from there.
+pub fn Machine.after(built: Cabinet, take prizes: Pile, caught: Catch) -> Machine {
+  var run = Machine {
+    phase: :lifting,
+    gantry_x: Motor.at_rest(caught.gantry.x),
+    gantry_y: Motor.at_rest(caught.gantry.y),
+    winch: caught.winch,
+    rope: Cable.new(built.cable_length(caught.winch), built.swing_half_life_ms),
+    swing_x: caught.swing_x,
+    swing_y: caught.swing_y,
+    at: caught.at,
+    openings: caught.openings,
+    finger_travel: caught.finger_travel,
+    pile: prizes,
+  }
+
+  run.grab(built, caught.hold, caught.hold.forces(built, caught.pull))
+  run.finish_tick(built, caught.pull)
+  run
+}
+
 pub fn Machine.press_button(edit self) {
   require @phase is :aiming
 
@@ -90,16 +125,18 @@ pub fn Machine.step(edit self, built: Cabinet, stick: Stick = Stick {}) {
   @drive_gantry(built, stick)
   upward = @drive_winch(built)
   sideways = @swing(built)
+  @finish_tick(built, Pull { upward, sideways })
+}
+
+fn Machine.finish_tick(edit self, built: Cabinet, pull: Pull) {
   match @phase {
     :dropping => @lower(built)
     :closing => if @fingers_are_due(built) and not @close_fingers(built) { @phase = :lifting }
-    :lifting | :returning | :pausing(_) => @bring_home(built, Pull { upward, sideways })
+    :lifting | :returning | :pausing(_) => @bring_home(built, pull)
     :aiming | :opening | :finished => {}
   }
 
-  if @pile.hold is not none {
-    @weigh(built, Pull { upward, sideways, stretch: @stretch() })
-  }
+  if @pile.hold is not none { @weigh(built, Pull { ..pull, stretch: @stretch() }) }
 
   if not @pile.is_still() { @settle_prizes(built) }
 }
@@ -137,10 +174,7 @@ fn Machine.drive_winch(edit self, built: Cabinet) -> Int {
 // something to close, and it stops dead at whatever it hits.
 fn Machine.swing(edit self, built: Cabinet) -> Int {
   if @phase is :closing { return 0 }
-  if @phase is :dropping | :lifting {
-    length = built.shortest_cable + built.home.z * cell_size - @winch.position
-    @rope = Cable.new(length, built.swing_half_life_ms)
-  }
+  if @phase is :dropping | :lifting { @rope = @rope.with_length(built.cable_length(@winch)) }
 
   x = @swing_x.advance(@gantry_x, @rope)
   y = @swing_y.advance(@gantry_y, @rope)
@@ -171,7 +205,7 @@ inline fn Machine.shift(edit self, built: Cabinet, axis: Vector, cells: Int) -> 
 
 fn Machine.move_one_cell(edit self, built: Cabinet, step: Vector) -> Bool {
   next = @at.plus(step)
-  if not built.is_within_walls(built.claw.bounds.moved(next)) { return false }
+  if not built.is_on_rails(next) { return false }
 
   // A claw that a prize has fallen into can still get out sideways.
   if @is_blocked(built, next) and (step.z != 0 or not @is_blocked(built, @at)) { return false }
@@ -308,15 +342,19 @@ fn Machine.try_to_grip(edit self, built: Cabinet, pull: Pull) {
     if hold.grip.touching() == 0 or @is_blocked(built, @at) { continue }
     forces = hold.forces(built, pull)
     if forces.load <= forces.support {
-      @pile.grab(built, hold)
-      @has_gripped = true
-      @events.push(:gripped(hold, forces))
+      @grab(built, hold, forces)
       return
     }
 
     if @best_miss is some((_, best)) and not forces.is_better_than(best) { continue }
     @best_miss = (hold, forces)
   }
+}
+
+fn Machine.grab(edit self, built: Cabinet, hold: Hold, forces: Forces) {
+  @pile.grab(built, hold)
+  @has_gripped = true
+  @events.push(:gripped(hold, forces))
 }
 
 fn Machine.weigh(edit self, built: Cabinet, pull: Pull) {

@@ -1,10 +1,15 @@
 // Makes every attempt of a grid, each in the freshly stocked cabinet.
 import parallel
+import ./aim { Line }
 import ./cabinet { Cabinet }
-import ./grid { Grid, Point, Spacing }
+import ./descent { Descent }
+import ./feeler { Feeler }
+import ./grid { Grid, Point, Spacing, drops_per_point }
 import ./ledger { Record }
-import ./machine { Event, Machine, Stick }
+import ./machine { Event, Machine }
 import ./pile { Pile }
+import ./scout { Chart, Scout }
+import ./space { Vector, nearest_cell }
 
 // A core takes this many columns at a time.
 const strip_width = 7
@@ -22,12 +27,13 @@ pub type Survey {
 
 pub fn Survey.run(built: Cabinet, spacing: Spacing) -> Survey {
   plan = Grid.new(built, spacing)
+  course = Course.new(built, plan)
   strips = parallel.filled_by(plan.columns.size.ceil_div(strip_width), strip => {
     first = strip * strip_width
     end = min(first + strip_width, plan.columns.size)
     var records = List.filled(built.stock.size, Record {})
     var outcomes = List.filled((end - first) * plan.rows.size, Outcome {})
-    try_columns(built, plan, first, end, (point, drop, event) => {
+    course.try_columns(first, end, (point, drop, event) => {
       ledger.note(edit records, plan.number(point), drop, event)
       edit outcome = outcomes[(point.column - first) * plan.rows.size + point.row]
       if event is :won(_) { outcome.winning_drops |= u16(1) << drop }
@@ -51,25 +57,56 @@ pub fn Survey.outcome(self, point: Point) -> Outcome {
   @outcomes[point.column * @grid.rows.size + point.row]
 }
 
-// Tells `note` of each event in these columns, with its point and drop.
-fn try_columns(built: Cabinet, plan: Grid, first: Int, end: Int, note: fn(Point, Int, Event)) {
-  for column in first..end {
-    var above = Machine.new(built, Pile.new(built))
-    for _ in 0..plan.columns[column].ticks {
-      above.step(built, Stick { x: plan.columns[column].lean })
+// What's worked out once, for all the attempts.
+type Course { plan: read Grid, chart: Chart, drop: Descent, rows: List<Line>, stocked: Pile }
+
+fn Course.new(built: Cabinet, plan: Grid) -> Course {
+  chart = Chart.new(built)
+  rows = parallel.filled_by(plan.rows.size, row => Line.of_row(built, plan, row))
+  Course { plan, drop: Descent.new(chart), chart, rows, stocked: Pile.new(built) }
+}
+
+// Tells `note` of each event in these columns, with its point and drop. It leaves out touching
+// down, and grips that had no support.
+fn Course.try_columns(self, first: Int, end: Int, note: fn(Point, Int, Event)) {
+  built = @chart.built
+  columns = List.filled_by(end - first, index => Line.of_column(built, @plan, first + index))
+  var fingers = Feeler.new(), scouts = List<Scout>()
+  for row in 0..@rows.size {
+    scouts.clear()
+    for index, column in columns {
+      @aim(edit scouts, Point { column: first + index, row }, column)
     }
 
-    for row, stop in plan.rows {
-      point = Point { column, row }
-      var run = copy above
-      for _ in 0..stop.ticks { run.step(built, Stick { y: stop.lean }) }
-      for drop, wait in plan.waits {
-        while run.ticks < above.ticks + plan.ticks_to_rest(point) + wait { run.step(built) }
-        var branch = copy run
-        branch.press_button()
-        while not branch.is_decided() { branch.step(built) }
-        for event in branch.events[1..] { note(point, drop, event) }
+    @drop.lower(@chart, edit fingers, edit scouts)
+    for index, edit landed in scouts {
+      (point, drop) =
+        (Point { column: first + index / drops_per_point, row }, index % drops_per_point)
+      match landed.lift(@chart, edit fingers) {
+        :empty => {}
+        :too_weak(hold, forces) => note(point, drop, :too_weak(hold, forces))
+        :caught(caught) => {
+          var run = Machine.after(built, @stocked, caught)
+          while not run.is_decided() { run.step(built) }
+          for event in run.events { note(point, drop, event) }
+        }
       }
     }
+  }
+}
+
+// Adds a scout for each of the point's drops, as it is when the button is pressed.
+fn Course.aim(self, edit scouts: List<Scout>, point: Point, column: Line) {
+  ticks = @plan.ticks_to_rest(point)
+  (along_x, along_y) = (column.at(ticks), @rows[point.row].at(ticks))
+  for drop in 0..drops_per_point {
+    (swing_x, swing_y) = (along_x[drop], along_y[drop])
+    at = Vector {
+      x: nearest_cell(swing_x.position),
+      y: nearest_cell(swing_y.position),
+      z: @chart.built.home.z,
+    }
+
+    scouts.push(Scout { gantry: @plan.position(point), swing_x, swing_y, at })
   }
 }

@@ -10,7 +10,7 @@ const one_ball = "prize ball\ngrams 60\nfriction 50\nat 400 300\nball 80 80 80\n
 fn all_findings(built: Cabinet, plan: Grid) -> List<Tried> {
   var points =
     List.filled_by(plan.point_count(), number => Tried { at: plan.point(number), findings: [] })
-  try_columns(built, plan, 0, plan.columns.size, (point, drop, event) => {
+  Course.new(built, plan).try_columns(0, plan.columns.size, (point, drop, event) => {
     points[plan.number(point)].findings.push(Finding { drop, event })
   })
 
@@ -30,7 +30,9 @@ fn expect_replays_agree(built: Cabinet, plan: Grid, point: Tried) {
 
     expect dropped_from
       == (plan.columns[point.at.column].position, plan.rows[point.at.row].position)
-    expect run.events[1..] == point.findings.filter(it => it.drop == drop).map(it => it.event)
+    told =
+      run.events[1..].filter(event => not (event is :too_weak(_, forces) and forces.support == 0))
+    expect told == point.findings.filter(it => it.drop == drop).map(it => it.event)
   }
 }
 
@@ -41,6 +43,13 @@ test "every attempt of a survey replays the same" {
   points = all_findings(built, plan)
   expect points.count(point => point.findings.any(it => it.event is :won(_))) >= 4
   for point in points { expect_replays_agree(built, plan, point) }
+}
+
+test "so do those in a heap" {
+  set_time_limit(300s)
+  built = worlds.heap(each(700, 3000))
+  plan = Grid.new(built, 60)
+  for point in all_findings(built, plan) { expect_replays_agree(built, plan, point) }
 }
 
 test "so do those in any other cabinet" (world: World) {

@@ -74,6 +74,8 @@ pub fn Terrain.new(built: Cabinet) -> Terrain {
 
 pub fn Terrain.site(self, x: Int, y: Int) -> Int { y * @stride + x }
 
+pub fn Terrain.top(self, site: Int) -> i16 { max(@runs[site].high, 0) }
+
 // Returns what each finger would be in, with the claw at `at` and at the heights above it.
 pub simd fn Terrain.bands(self, at: Vector) -> [Band; finger_count] {
   var found: [Band; finger_count] = [[0; band_height]; finger_count]

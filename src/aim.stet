@@ -1,0 +1,73 @@
+// Where the claw is as each of a grid's drops begins. Until then it's above everything but the
+// walls, so its two directions are simulated apart: once for each column, and once for each row.
+import arrays
+import ./cabinet { Cabinet }
+import ./cable { Cable, Swing }
+import ./grid { Grid, Point, Stop, drops_per_point }
+import ./machine
+import ./motor { Motor }
+import ./space { cell_size }
+
+// One direction's swing at each of a point's drops.
+pub type Swings = [Swing; drops_per_point]
+
+// The swings along one column or row. They only depend on when the gantry comes to rest.
+pub type Line { ticks_to_rest: List<Int>, swings: List<Swings> }
+
+pub fn Line.of_column(built: Cabinet, plan: Grid, column: Int) -> Line {
+  rests = List.filled_by(plan.rows.size, row => plan.ticks_to_rest(Point { column, row }))
+  stop = plan.columns[column]
+  Line.new(built, plan, stop, built.rail_start.x, built.rail_end.x, stop.ticks, rests)
+}
+
+pub fn Line.of_row(built: Cabinet, plan: Grid, row: Int) -> Line {
+  rests = List.filled_by(plan.columns.size, column => plan.ticks_to_rest(Point { column, row }))
+  Line.new(built, plan, plan.rows[row], built.rail_start.y, built.rail_end.y, 0, rests)
+}
+
+pub fn Line.at(self, ticks_to_rest: Int) -> read Swings {
+  @swings[@ticks_to_rest.partition_point(ticks => ticks < ticks_to_rest)]
+}
+
+// `start` and `end` are the cells where the rail ends. This direction's move begins `head_start`
+// ticks before the second move does.
+fn Line.new(
+  built: Cabinet,
+  plan: Grid,
+  stop: Stop,
+  start: Int,
+  end: Int,
+  head_start: Int,
+  take rests: List<Int>,
+) -> Line {
+  rests.sort()
+  rests.dedup()
+  rope = Cable.new(built.shortest_cable, built.swing_half_life_ms)
+  home = built.home.x * cell_size  // The chute is square.
+  var gantry = Motor.at_rest(home), swing = Swing { position: home }
+  history = List.filled_by(
+    head_start + rests[rests.size - 1] + plan.waits[grid.patient] + 1,
+    tick => {
+      before = swing
+      machine.steer(
+        edit gantry,
+        if tick < stop.ticks { stop.lean } else { 0 },
+        start,
+        end,
+        built.gantry,
+      )
+      _ = swing.advance(gantry, rope)
+      cell = space.nearest_cell(swing.position)
+      if not start <= cell <= end {
+        swing = Swing { position: cell.clamp(start, end) * cell_size }
+      }
+
+      before
+    },
+  )
+
+  Line {
+    swings: rests.map(ticks => arrays.map(plan.waits, wait => history[head_start + ticks + wait])),
+    ticks_to_rest: copy rests[..],
+  }
+}
