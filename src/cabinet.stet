@@ -8,13 +8,10 @@ import ./motor { Limits, Motor }
 import ./prize { Prize }
 import ./setup { Settings }
 import ./shape { Shape }
-import ./space { Bounds, Vector, cell_mm, cell_size, mm, mm_per_second, mm_per_second_squared }
+import ./space { Bounds, Vector, cell_mm, cell_size, far, mm, mm_per_second, mm_per_second_squared }
 
 // How far below the floor a whole prize has to be to have cleared the chute, in cells.
 pub const chute_depth = 20
-
-// Farther than anything can move, in cells.
-const far = 1 << 20
 
 // `start` is the cell where the prize's origin is before the first attempt.
 pub data Stocked { prize: Prize, start: Vector }
@@ -38,7 +35,7 @@ pub type Cabinet {
   pub readonly finger_force: Size,  // in millinewtons
   pub readonly release_delay_ticks: Int,
   pub readonly stock: List<Stocked>,
-  solids: [Bounds; 4],
+  pub readonly solids: [Bounds; 4],  // the floor and the guard
 }
 
 pub table Misfit   | message: Str {

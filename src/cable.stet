@@ -1,13 +1,15 @@
 // The claw as a damped pendulum below the gantry. The angles are taken to be small, so each
 // direction swings by itself, and the claw's height doesn't depend on its swing.
 import ./motor { Motor }
-import ./space { gravity, tick_ms }
+import ./space { Length, gravity, tick_ms }
 
 // The fixed-point 1, for factors.
 const one = 1 << 24
 
+type Factor = Int where 0 <= it < one / 4
+
 // The factors that turn an offset and a speed into an acceleration.
-pub type Cable { stiffness: Int, damping: Int, centering: Int }
+pub type Cable { stiffness: Factor, damping: Factor, centering: Int }
 
 // `length` is in nanometers. A swing's size halves in each `half_life_ms`.
 pub fn Cable.new(length: Int, half_life_ms: Int) -> Cable {
@@ -41,7 +43,7 @@ pub fn period(length: Int) -> Int {
 }
 
 // The claw's place and speed in one direction, measured against the cabinet.
-pub data Swing { position: Int, speed: Int = 0 }
+pub data Swing { position: Length, speed: Length = 0 }
 
 // Runs for one tick, and returns the acceleration. Changing the speed before the position keeps a
 // swing from gaining energy.
@@ -51,4 +53,29 @@ pub fn Swing.advance(edit self, gantry: Motor, cable: Cable) -> Int {
   @speed += acceleration
   @position += @speed
   acceleration
+}
+
+pub const lanes = 64
+pub type Lanes = [i32; lanes]
+
+// Many swings in one direction, each measured from its own still gantry.
+pub data Flock { offsets: Lanes = [0; lanes], speeds: Lanes = [0; lanes] }
+
+// A flock after some ticks, with the least and the greatest offset that each swing had on the way.
+pub data Flight { end: Flock = Flock {}, least: Lanes = [0; lanes], greatest: Lanes = [0; lanes] }
+
+// Does `Swing.advance` in every lane, for a tick with each of the cables.
+pub simd fn Flock.fly(self, cables: [Cable], edit flight: Flight) {
+  var offsets = @offsets, speeds = @speeds, least = @offsets, greatest = @offsets
+  for cable in cables {
+    (stiffness, damping) = (i32(cable.stiffness), i32(cable.damping))
+    for k in 0..lanes {
+      speeds[k] -= i32((Int(offsets[k]) * Int(stiffness) + Int(speeds[k]) * Int(damping)) / one)
+      offsets[k] += speeds[k]
+      least[k] = min(least[k], offsets[k])
+      greatest[k] = max(greatest[k], offsets[k])
+    }
+  }
+
+  flight = Flight { end: Flock { offsets, speeds }, least, greatest }
 }

@@ -1,11 +1,11 @@
 import math { tau }
 import ./space { mm }
 
-type Length = Int where 100 <= it <= 2000
+type Millimeters = Int where 100 <= it <= 2000
 type HalfLife = Int where 500 <= it <= 20_000
 
 test "the swing follows the formula for a damped pendulum" (
-  length_mm: Length,
+  length_mm: Millimeters,
   half_life: HalfLife,
 ) {
   cable = Cable.new(length_mm * mm, half_life)
@@ -40,7 +40,7 @@ type WinchSpeed = Int where 0 <= it <= 1000
 
 test "a rising claw stays within its widest swing" (
   offset: Offset,
-  length_mm: Length,
+  length_mm: Millimeters,
   half_life: AnyHalfLife,
   speed: WinchSpeed,
 ) {
@@ -49,5 +49,33 @@ test "a rising claw stays within its widest swing" (
     length = max(length_mm * mm - tick * speed * space.mm_per_second, 100 * mm)
     _ = swing.advance(Motor.at_rest(0), Cable.new(length, half_life))
     expect swing.position.abs() <= widest_swing(offset.abs(), tick)
+  }
+}
+
+type Speed = Int where -30_000_000 <= it <= 30_000_000
+
+test "a flock's lanes swing as they would alone" (
+  offset: Offset,
+  speed: Speed,
+  length_mm: Millimeters,
+  half_life: AnyHalfLife,
+) {
+  cables = List.filled_by(8, tick => Cable.new((length_mm + tick) * mm, half_life))
+  var flock = Flock {}, flight = Flight {}
+  for k in 0..lanes {
+    (flock.offsets[k], flock.speeds[k]) = (i32(offset / (k + 1)), i32(speed - k))
+  }
+
+  flock.fly(cables, edit flight)
+  for k in 0..lanes {
+    var swing = Swing { position: flock.offsets[k], speed: flock.speeds[k] }
+    var path: List<Int> = [swing.position]
+    for cable in cables {
+      _ = swing.advance(Motor.at_rest(0), cable)
+      path.push(swing.position)
+    }
+
+    expect swing == Swing { position: flight.end.offsets[k], speed: flight.end.speeds[k] }
+    expect path.min() == Int(flight.least[k]) and path.max() == Int(flight.greatest[k])
   }
 }

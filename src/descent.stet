@@ -1,36 +1,156 @@
-// Lowers scouts until they touch down. The winch does the same in every drop, so it's only run
-// once.
-import ./cable { Cable }
+// Lowers scouts until they touch down. The winch does the same in every drop, so many scouts can
+// swing side by side in vector lanes. They go a stage at a time as if nothing were in their way,
+// and any that came near something does that stage again by itself.
+import ./cable { Cable, Flight, Flock, Lanes, Swing, lanes }
 import ./feeler { Feeler }
 import ./motor { Motor }
 import ./scout { Chart, Scout }
-import ./space { cell_size }
+import ./skyline { Skyline }
+import ./space { Bounds, Vector, cell_size, nearest_cell }
 
-// The cable, and the cell that the claw is lowered to.
-data Tick { rope: Cable, z: Int }
+const stage_ticks = 8
 
-pub type Descent { ticks: List<Tick> }
+// The width in cells of the square that most swings stay over for a stage.
+const patch = 8
+
+pub type Descent {
+  cables: List<Cable>,  // for each tick
+  heights: List<Int>,   // the claw's cell before each tick, and after the last
+  over_patches: Skyline,
+}
 
 pub fn Descent.new(chart: Chart) -> Descent {
-  var winch = Motor.at_rest(chart.built.home.z * cell_size), ticks = List<Tick>()
-  while not winch.rests_at(0) {
-    winch.seek(0, chart.built.winch)
-    rope = chart.rope.with_length(chart.built.cable_length(winch))
-    ticks.push(Tick { rope, z: winch.position.ceil_div(cell_size) })
+  built = chart.built
+  var winch = Motor.at_rest(built.home.z * cell_size)
+  var drop = Descent {
+    cables: [],
+    heights: [built.home.z],
+    over_patches: chart.contact.over_squares(patch),
   }
 
-  Descent { ticks }
+  while not winch.rests_at(0) {
+    winch.seek(0, built.winch)
+    drop.cables.push(chart.rope.with_length(built.cable_length(winch)))
+    drop.heights.push(winch.position.ceil_div(cell_size))
+  }
+
+  drop
+}
+
+// The scouts' swings in one direction, and the cells that each went through in the latest stage.
+type Direction {
+  gantry_cells: Lanes = [0; lanes],
+  gantry_excess: Lanes = [0; lanes],  // how far each gantry is past the start of its cell
+  start: Flock = Flock {},
+  flight: Flight = Flight {},
+  first_cells: Lanes = [0; lanes],
+  last_cells: Lanes = [0; lanes],
 }
 
 pub fn Descent.lower(self, chart: Chart, edit fingers: Feeler, edit scouts: [Scout]) {
-  for edit one in scouts { _ = lower_one(chart, edit fingers, edit one, @ticks) }
-}
+  require scouts.size <= lanes
 
-// Returns false if the scout is stopped.
-fn lower_one(chart: Chart, edit fingers: Feeler, edit one: Scout, ticks: [Tick]) -> Bool {
-  for tick in ticks {
-    if not one.lower(chart, edit fingers, tick.rope, tick.z) { return false }
+  var x = Direction {}, y = Direction {}, falling: u64 = 0
+  for lane, one in scouts {
+    x.set_gantry(lane, one.gantry.x)
+    y.set_gantry(lane, one.gantry.y)
+    x.set(lane, one.swing_x)
+    y.set(lane, one.swing_y)
+    falling |= u64(1) << lane
   }
 
-  true
+  for first in 0..@cables.size by stage_ticks {
+    if falling == 0 { break }
+    end = min(first + stage_ticks, @cables.size)
+    x.fly(@cables[first..end])
+    y.fly(@cables[first..end])
+    var near = if end == @cables.size {
+      falling
+    } else {
+      falling & @doubtful(chart, x, y, @heights[end])
+    }
+
+    while near != 0 {
+      lane = near.trailing_zeros()
+      near &= near - 1
+      if end < @cables.size and is_clear(chart, x, y, lane, @heights[end]) { continue }
+
+      edit one = scouts[lane]
+      (one.swing_x, one.swing_y) = (x.before_stage(lane), y.before_stage(lane))
+      one.at = Vector {
+        x: nearest_cell(one.swing_x.position),
+        y: nearest_cell(one.swing_y.position),
+        z: @heights[first],
+      }
+
+      if not one.lower(chart, edit fingers, @cables[first..end], @heights[first + 1..end + 1]) {
+        falling ^= u64(1) << lane
+      }
+
+      x.set(lane, one.swing_x)
+      y.set(lane, one.swing_y)
+    }
+  }
+}
+
+// Returns a bit for each lane, unless one patch shows that it met nothing down to the cell `z`.
+simd fn Descent.doubtful(self, chart: Chart, x: Direction, y: Direction, z: Int) -> u64 {
+  (start, end) = (chart.built.rail_start, chart.built.rail_end)
+  strays = x.strays(i32(start.x), i32(end.x)) | y.strays(i32(start.y), i32(end.y))
+  var found = strays
+  for lane in 0..lanes {
+    if (strays >> lane) & 1 == 0 {
+      found |= u64(Int(@over_patches.at(x.first_cells[lane], y.first_cells[lane]) > z)) << lane
+    }
+  }
+
+  found
+}
+
+fn is_clear(chart: Chart, x: Direction, y: Direction, lane: Int, z: Int) -> Bool {
+  first = Vector { x: x.first_cells[lane], y: y.first_cells[lane] }
+  last = Vector { x: x.last_cells[lane], y: y.last_cells[lane] }
+  chart.built.is_on_rails(first)
+    and chart.built.is_on_rails(last)
+    and chart.contact.highest(Bounds { low: first, high: last.plus(Vector { x: 1, y: 1 }) }) <= z
+}
+
+simd fn Direction.fly(edit self, cables: [Cable]) {
+  @start = @flight.end
+  @start.fly(cables, edit @flight)
+  for k in 0..lanes {
+    @first_cells[k] = @gantry_cells[k] + (@gantry_excess[k] + @flight.least[k]).floor_div(cell_size)
+    @last_cells[k] =
+      @gantry_cells[k] + (@gantry_excess[k] + @flight.greatest[k]).floor_div(cell_size)
+  }
+}
+
+// Returns a bit for each lane that left the rail, or swung wider than a patch.
+inline fn Direction.strays(self, start: i32, end: i32) -> u64 {
+  var found: u64 = 0
+  for k in 0..lanes {
+    (first, last) = (@first_cells[k], @last_cells[k])
+    found |= if (first < start) | (last > end) | (last - first >= patch) { u64(1) << k } else { 0 }
+  }
+
+  found
+}
+
+fn Direction.gantry(self, lane: Int) -> Int {
+  Int(@gantry_cells[lane]) * cell_size - cell_size / 2 + @gantry_excess[lane]
+}
+
+fn Direction.set_gantry(edit self, lane: Int, position: Int) {
+  @gantry_cells[lane] = i32(nearest_cell(position))
+  @gantry_excess[lane] = i32((position + cell_size / 2).floor_mod(cell_size))
+}
+
+fn Direction.before_stage(self, lane: Int) -> Swing {
+  Swing { position: @gantry(lane) + @start.offsets[lane], speed: @start.speeds[lane] }
+}
+
+// Says how a swing begins the next stage.
+fn Direction.set(edit self, lane: Int, swing: Swing) {
+  @flight.end.offsets[lane] = i32(swing.position - @gantry(lane))
+  @flight.end.speeds[lane] = i32(swing.speed)
 }

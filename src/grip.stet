@@ -77,6 +77,15 @@ pub fn Grip.load(self, grams: Int, pull: Pull) -> Int {
   twisted + pull.stretch * tension_per_cell
 }
 
+// Returns the greatest sum of accelerations whose load is within the support, if there's no
+// stretch.
+pub fn Grip.spare_pull(self, grams: Int, support: Size) -> Int {
+  require grams > 0
+
+  force = support * (lever / 1000) / ((lever + @off_center) / 1000)
+  force * (mm_per_second_squared * 1000) / grams - gravity
+}
+
 // Works out the grip on a prize whose origin is `offset` cells from the claw's.
 pub fn feel(grabber: Claw, openings: [Int; finger_count], prize: Prize, offset: Vector) -> Grip {
   feel_by(

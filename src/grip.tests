@@ -49,3 +49,17 @@ test "ten thousand of the heaviest prizes can be weighed at the wildest swing" {
   askew = Grip { ..no_contact, off_center: 440 * mm }
   expect askew.load(10_000 * 100_000, Pull { sideways: 29 * gravity }) == 9_810_000_000 * 30 * 12
 }
+
+type Support = Int where 0 <= it <= 900_000
+type OffCenter = Int where 0 <= it <= 440 * mm
+
+test "the spare pull is the most that a grip can take" (
+  grams: prize.Grams,
+  support: Support,
+  off_center: OffCenter,
+) {
+  askew = Grip { ..no_contact, off_center }
+  spare = askew.spare_pull(grams, support)
+  expect spare == -gravity or askew.load(grams, Pull { upward: spare }) <= support
+  expect askew.load(grams, Pull { upward: spare + 1 }) > support
+}

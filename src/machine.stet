@@ -4,6 +4,7 @@ import ./cabinet { Cabinet }
 import ./cable { Cable, Swing }
 import ./claw { finger_count }
 import ./grip { Pull }
+import ./leeway { Leeway }
 import ./motor { Limits, Motor }
 import ./pile { Forces, Hold, Pile }
 import ./space { Vector, cell_size }
@@ -139,6 +140,116 @@ fn Machine.finish_tick(edit self, built: Cabinet, pull: Pull) {
   if @pile.hold is not none { @weigh(built, Pull { ..pull, stretch: @stretch() }) }
 
   if not @pile.is_still() { @settle_prizes(built) }
+}
+
+// Has the same result as stepping until the attempt is decided.
+pub fn Machine.decide(edit self, built: Cabinet) {
+  var hemmed_in_at: Vector? = none
+  while not @is_decided() {
+    if @pile.hold is some(hold) and @at != hemmed_in_at and @phase is not :opening {
+      if @leeway(built) is some(room) {
+        @glide(built, room, hold.spare_pull(built))
+      } else {
+        hemmed_in_at = @at
+      }
+    }
+
+    @step(built)
+  }
+}
+
+fn Machine.leeway(self, built: Cabinet) -> Leeway? {
+  if @stretch() > 0 or not @pile.is_still() { return none }
+
+  // A rising claw seldom swings far, and there are fewer prizes to look at nearby.
+  var room = Leeway.of(if @phase is :lifting { 4 } else { 64 })
+  room.keep_within(built.claw.bounds.moved(@at), built.size)
+  if not @pile.make_room_for_load(built, edit room) { return none }
+  for finger, opening in @openings {
+    if not @pile.make_room(built, built.claw.finger(finger, opening), @at, edit room) {
+      return none
+    }
+  }
+
+  if @pile.make_room(built, built.claw.hub, @at, edit room) { room } else { none }
+}
+
+// Runs through the ticks in which a held prize is only moved. It stops before one that would end
+// the phase, leave the room or shake the prize loose.
+fn Machine.glide(edit self, built: Cabinet, room: Leeway, spare_pull: Int) {
+  home = built.home.times(cell_size)
+  var path = Glide.new(@swing_x, @swing_y, room.sweep(space.Bounds.of_cell(@at)))
+  var gantry_x = copy @gantry_x, gantry_y = copy @gantry_y, winch = copy @winch
+  match @phase {
+    :lifting => loop {
+      winch.seek(home.z, built.winch)
+      rope = @rope.with_length(built.cable_length(winch))
+      spare = spare_pull - (winch.speed - @winch.speed)
+      if winch.rests_at(home.z) or not path.advance(gantry_x, gantry_y, rope, spare) { break }
+      @winch = winch
+    }
+    :returning => loop {
+      gantry_x.seek(home.x, built.gantry)
+      gantry_y.seek(home.y, built.gantry)
+      if gantry_x.rests_at(home.x) and gantry_y.rests_at(home.y) { break }
+      if not path.advance(gantry_x, gantry_y, @rope, spare_pull) { break }
+      (@gantry_x, @gantry_y) = (gantry_x, gantry_y)
+    }
+    :pausing(ticks) => {
+      var left = ticks
+      while left > 1
+          and path.advance(Motor.at_rest(home.x), Motor.at_rest(home.y), @rope, spare_pull) {
+        left -= 1
+      }
+
+      @phase = :pausing(left)
+    }
+    else => {}
+  }
+
+  at = Vector {
+    x: space.nearest_cell(path.x.position),
+    y: space.nearest_cell(path.y.position),
+    z: @winch.position / cell_size,
+  }
+
+  @pile.move_load(at.minus(@at))
+  (@at, @swing_x, @swing_y) = (at, path.x, path.y)
+  @ticks += path.ticks
+}
+
+// A swing in both directions, which has to stay from `low` up to `high`.
+type Glide { x: Swing, y: Swing, low: Vector, high: Vector, ticks: Int = 0 }
+
+fn Glide.new(x: Swing, y: Swing, cells: space.Bounds) -> Glide {
+  half = Vector { x: cell_size / 2, y: cell_size / 2 }
+  Glide {
+    x,
+    y,
+    low: cells.low.times(cell_size).minus(half),
+    high: cells.high.times(cell_size).minus(half),
+  }
+}
+
+// Runs for one tick, unless that would go too far or accelerate by more than `spare`.
+inline fn Glide.advance(
+  edit self,
+  gantry_x: Motor,
+  gantry_y: Motor,
+  rope: Cable,
+  spare: Int,
+) -> Bool {
+  var x = copy @x, y = copy @y
+  (along_x, along_y) = (x.advance(gantry_x, rope), y.advance(gantry_y, rope))
+  if not (@low.x <= x.position < @high.x and @low.y <= y.position < @high.y) { return false }
+  if along_x.abs() + along_y.abs() > spare
+      and (spare < 0 or along_x * along_x + along_y * along_y > spare * spare) {
+    return false
+  }
+
+  (@x, @y) = (x, y)
+  @ticks += 1
+  true
 }
 
 fn Machine.drive_gantry(edit self, built: Cabinet, stick: Stick) {

@@ -1,9 +1,12 @@
 // A motor that moves along one line. The gantry has two, and the winch is a third.
+import ./space { Length, mm_per_second }
 
-// In nanometers per tick, and per tick per tick.
-pub data Limits { speed: Int, acceleration: Int } where speed > 0 and acceleration > 0
+// In nanometers per tick, or per tick per tick. No setting gives more than 1000 mm/s does.
+pub type Limit = Int where 0 < it <= 1000 * mm_per_second
 
-pub type Motor { pub readonly position: Int, pub readonly speed: Int }
+pub data Limits { speed: Limit, acceleration: Limit }
+
+pub type Motor { pub readonly position: Length, pub readonly speed: Length }
 
 pub fn Motor.at_rest(position: Int) -> Motor { Motor { position, speed: 0 } }
 
@@ -17,7 +20,7 @@ pub fn Motor.brake(edit self, limits: Limits) {
 }
 
 // Runs for one tick toward the target, as fast as it can while still being able to stop there.
-pub fn Motor.seek(edit self, target: Int, limits: Limits) {
+pub inline fn Motor.seek(edit self, target: Int, limits: Limits) {
   claim obeys(limits, old self, self)
 
   wanted = if target >= @position {
@@ -37,7 +40,18 @@ fn Motor.run(edit self, wanted: Int, limits: Limits) {
 }
 
 // `speed` is negative if the motor is moving away from its target.
-fn approach_speed(distance: Int, speed: Int, limits: Limits) -> Int {
+inline fn approach_speed(distance: Length, speed: Length, limits: Limits) -> Int {
+  tested claim same as plain_approach_speed
+
+  // Most of the time a motor is cruising far from its target, or has arrived. Those need no
+  // division.
+  ahead = speed + limits.acceleration
+  if speed == limits.speed and ahead * ahead <= 2 * limits.acceleration * distance { return speed }
+  if distance == 0 and speed == 0 { return 0 }
+  plain_approach_speed(distance, speed, limits)
+}
+
+fn plain_approach_speed(distance: Length, speed: Length, limits: Limits) -> Int {
   faster = min(speed + limits.acceleration, limits.speed)
   if faster <= 0 or can_stop(faster, distance, limits) { return faster }
   if speed > 0 and can_stop(speed, distance, limits) { return speed }

@@ -2,6 +2,7 @@
 import ./cabinet { Cabinet, chute_depth }
 import ./falling { Fall, Motion }
 import ./grip { Grip, Pull }
+import ./leeway { Leeway }
 import ./locator { Locator }
 import ./shape { Shape }
 import ./space { Bounds, Vector }
@@ -110,6 +111,33 @@ pub fn Pile.is_near(self, bounds: Bounds) -> Bool {
   bounds.low.z < @ceiling and @find_near(bounds, id => @is_loose(id)) is not none
 }
 
+// Shrinks the leeway so that `blocks` is false for the shape throughout it, or returns false if the
+// shape would be blocked just by rising.
+pub fn Pile.make_room(self, built: Cabinet, shape: Shape, at: Vector, edit room: Leeway) -> Bool {
+  box = shape.bounds.moved(at)
+  room.keep_within(box, built.size)
+  if box.low.z < built.guard_height {
+    for solid in built.solids {
+      if not room.avoid(box, solid) and shape.meets_box(at, solid) { return false }
+    }
+  }
+
+  box.low.z >= @ceiling
+    or @find_near(room.sweep(box), id => {
+      @is_loose(id)
+        and not room.avoid(box, @spots[id].bounds)
+        and shape.rises_into(at, built.prize(id).shape, @spots[id].bounds.low)
+    }) is none
+}
+
+// Does the same for all the prizes that are carried.
+pub fn Pile.make_room_for_load(self, built: Cabinet, edit room: Leeway) -> Bool {
+  @disturbed.all(
+    id => not @spots[id].place.is_carried()
+      or @make_room(built, built.prize(id).shape, @spots[id].bounds.low, edit room)
+  )
+}
+
 inline fn Pile.is_loose(self, id: Int) -> Bool { @spots[id].place is :loose(_) }
 
 // Returns the first prize that's wanted, of those whose bounds meet these.
@@ -199,6 +227,14 @@ pub fn Pile.carry(edit self, built: Cabinet, step: Vector) -> Bool {
     }
   }
 
+  @move_load(step)
+  true
+}
+
+// The caller has to know that nothing is in the way.
+pub fn Pile.move_load(edit self, step: Vector) {
+  claim @hold == old @hold
+
   may_leave_one_behind = @disturbed.any(id => @is_loose(id))
   for id in @disturbed {
     edit spot = @spots[id]
@@ -206,8 +242,6 @@ pub fn Pile.carry(edit self, built: Cabinet, step: Vector) -> Bool {
     if may_leave_one_behind and spot.bounds.low.z < @ceiling { stir(edit @stirred, spot.bounds) }
     spot.bounds = spot.bounds.moved(step)
   }
-
-  true
 }
 
 // The fingers leave the held prize, which falls at the next `bear`.
@@ -252,6 +286,12 @@ pub fn Hold.forces(self, built: Cabinet, pull: Pull) -> Forces {
     load: @grip.load(prize.grams + @rider_grams, pull),
     support: @grip.support(built.finger_force, prize.friction),
   }
+}
+
+// Returns the most that the claw's upward and sideways accelerations can add up to without a slip.
+pub fn Hold.spare_pull(self, built: Cabinet) -> Int {
+  prize = built.prize(@prize)
+  @grip.spare_pull(prize.grams + @rider_grams, @grip.support(built.finger_force, prize.friction))
 }
 
 // Moves the loose prizes for one tick. Adds to `stopped` each one that has just landed or been won.

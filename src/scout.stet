@@ -44,8 +44,23 @@ type Pose = [Openings; finger_count]
 
 pub type Lift = empty | too_weak(Hold, Forces) | caught(Catch)
 
-// Runs for one tick of a drop, to the cell `z`. Returns false if the claw is stopped above it.
-pub inline fn Scout.lower(
+// Runs a drop for a tick with each of the cables, to the cell in `heights` that goes with it.
+// Returns false if the claw is stopped.
+pub fn Scout.lower(
+  edit self,
+  chart: Chart,
+  edit fingers: Feeler,
+  cables: [Cable],
+  heights: [Int],
+) -> Bool {
+  for tick, rope in cables {
+    if not @lower_to(chart, edit fingers, rope, heights[tick]) { return false }
+  }
+
+  true
+}
+
+inline fn Scout.lower_to(
   edit self,
   chart: Chart,
   edit fingers: Feeler,

@@ -125,6 +125,34 @@ pub fn Shape.meets(self, at: Vector, other: Shape, other_at: Vector) -> Bool {
   false
 }
 
+// Returns true if this shape would meet the other at `at`, or anywhere straight above it.
+pub fn Shape.rises_into(self, at: Vector, other: Shape, other_at: Vector) -> Bool {
+  mine = @bounds.moved(at)
+  theirs = other.bounds.moved(other_at)
+  common = mine.and_above().common(theirs)
+  if common.is_empty() { return false }
+
+  depth = common.size().y
+  my_start = Vector { ..common.low.minus(mine.low), z: -mine.low.z }
+  their_start = Vector { ..common.low.minus(theirs.low), z: -theirs.low.z }
+  var swept = [u64(0); max_cells_across]
+  for z in mine.low.z..theirs.high.z {
+    if z < mine.high.z {
+      for y, row in @rows(my_start.raised(z), depth) { swept[y] |= row >> my_start.x }
+    }
+
+    if z < theirs.low.z { continue }
+    var shared: u64 = 0
+    for y, row in other.rows(their_start.raised(z), depth) {
+      shared |= swept[y] & (row >> their_start.x)
+    }
+
+    if shared != 0 { return true }
+  }
+
+  false
+}
+
 // Returns true if this shape, moved by `at`, has a cell in the box.
 pub fn Shape.meets_box(self, at: Vector, box: Bounds) -> Bool {
   mine = @bounds.moved(at)

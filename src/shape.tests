@@ -25,6 +25,22 @@ test "two shapes meet when they share a cell" (first: Dots, second: Dots, y: Nea
   }
 }
 
+test "a shape rises into what's level with one of its cells, or above it" (
+  first: Dots,
+  second: Dots,
+  y: Near,
+) {
+  (a, b) = (cells_of(first), cells_of(second))
+  for x in [-63, -31, -1, 0, 1, 62] {
+    for z in -4..=4 {
+      at = Vector { x, y, z }
+      expect Shape.of(a).rises_into(at, Shape.of(b), Vector {}) == a.any(
+        low => b.any(high => (low.x + x, low.y + y) == (high.x, high.y) and low.z + z <= high.z)
+      )
+    }
+  }
+}
+
 test "a shape meets a box that holds one of its cells" (dots: Dots, x: Shift, y: Near, z: Near) {
   cells = cells_of(dots)
   shape = Shape.of(cells)

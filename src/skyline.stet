@@ -62,6 +62,22 @@ fn Skyline.add_grips_on(edit self, built: Cabinet, land: Terrain, stocked: Stock
   @raise(corners(reach).moved(origin).common(corners(built.size)), second, origin.times(-1))
 }
 
+// Returns the highest in the square behind and to the right of each corner. `width` is a power
+// of 2.
+pub fn Skyline.over_squares(self, width: Int) -> Skyline {
+  whole = Vector { x: @stride, y: @heights.size / @stride }
+  var spread = copy self, done = 1
+  while done < width {
+    for shift in [Vector { x: done }, Vector { y: done }] {
+      spread.raise(Bounds { low: Vector {}, high: whole.minus(shift) }, copy spread, shift)
+    }
+
+    done *= 2
+  }
+
+  spread
+}
+
 fn corners(size: Vector) -> Bounds {
   Bounds { low: Vector {}, high: size.plus(Vector { x: 1, y: 1 }) }
 }

@@ -8,6 +8,12 @@ pub const mm = 1_000_000
 pub const cell_mm = 5
 pub const cell_size = cell_mm * mm
 
+// In nanometers. The largest cabinet is 2 m each way, so no place or speed comes near these limits.
+pub type Length = Int where -(1 << 33) <= it < 1 << 33
+
+// Farther than anything can move, in cells.
+pub const far = 1 << 20
+
 pub const tick_ms = 10
 
 // One mm/s in nanometers per tick, and one mm/s² in nanometers per tick per tick. Both are exact.
@@ -47,6 +53,8 @@ pub fn Bounds.size(self) -> Vector { @high.minus(@low) }
 pub fn Bounds.moved(self, by: Vector) -> Bounds {
   Bounds { low: @low.plus(by), high: @high.plus(by) }
 }
+
+pub fn Bounds.and_above(self) -> Bounds { Bounds { ..self, high: Vector { ..@high, z: far } } }
 
 pub fn Bounds.is_empty(self) -> Bool { @high.z <= @low.z or @high.x <= @low.x or @high.y <= @low.y }
 

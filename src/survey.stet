@@ -2,6 +2,7 @@
 import parallel
 import ./aim { Line }
 import ./cabinet { Cabinet }
+import ./cable
 import ./descent { Descent }
 import ./feeler { Feeler }
 import ./grid { Grid, Point, Spacing, drops_per_point }
@@ -11,8 +12,8 @@ import ./pile { Pile }
 import ./scout { Chart, Scout }
 import ./space { Vector, nearest_cell }
 
-// A core takes this many columns at a time.
-const strip_width = 7
+// A core takes this many columns at a time, so that one row's drops fill the vector lanes.
+const strip_width = cable.lanes / drops_per_point
 
 // What the drops at one point did. Bit n of `winning_drops` is set if drop n won something.
 pub data Outcome { winning_drops: u16 = 0, has_lifted: Bool = false }
@@ -69,6 +70,8 @@ fn Course.new(built: Cabinet, plan: Grid) -> Course {
 // Tells `note` of each event in these columns, with its point and drop. It leaves out touching
 // down, and grips that had no support.
 fn Course.try_columns(self, first: Int, end: Int, note: fn(Point, Int, Event)) {
+  require end - first <= strip_width
+
   built = @chart.built
   columns = List.filled_by(end - first, index => Line.of_column(built, @plan, first + index))
   var fingers = Feeler.new(), scouts = List<Scout>()
@@ -87,7 +90,7 @@ fn Course.try_columns(self, first: Int, end: Int, note: fn(Point, Int, Event)) {
         :too_weak(hold, forces) => note(point, drop, :too_weak(hold, forces))
         :caught(caught) => {
           var run = Machine.after(built, @stocked, caught)
-          while not run.is_decided() { run.step(built) }
+          run.decide(built)
           for event in run.events { note(point, drop, event) }
         }
       }

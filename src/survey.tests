@@ -10,9 +10,12 @@ const one_ball = "prize ball\ngrams 60\nfriction 50\nat 400 300\nball 80 80 80\n
 fn all_findings(built: Cabinet, plan: Grid) -> List<Tried> {
   var points =
     List.filled_by(plan.point_count(), number => Tried { at: plan.point(number), findings: [] })
-  Course.new(built, plan).try_columns(0, plan.columns.size, (point, drop, event) => {
-    points[plan.number(point)].findings.push(Finding { drop, event })
-  })
+  course = Course.new(built, plan)
+  for first in 0..plan.columns.size by strip_width {
+    course.try_columns(first, min(first + strip_width, plan.columns.size), (point, drop, event) => {
+      points[plan.number(point)].findings.push(Finding { drop, event })
+    })
+  }
 
   points
 }
