@@ -43,8 +43,8 @@ fn Line.new(
   rests.sort()
   rests.dedup()
   rope = Cable.new(built.shortest_cable, built.swing_half_life_ms)
-  home = built.home.x * cell_size  // The chute is square.
-  var gantry = Motor.at_rest(home), swing = Swing { position: home }
+  home = built.home.x  // The chute is square.
+  var gantry = Motor.at_rest(home * cell_size), swing = Swing.at_rest_in(home)
   history = List.filled_by(
     head_start + rests[rests.size - 1] + plan.waits[grid.patient] + 1,
     tick => {
@@ -58,9 +58,7 @@ fn Line.new(
       )
       _ = swing.advance(gantry, rope)
       cell = space.nearest_cell(swing.position)
-      if not start <= cell <= end {
-        swing = Swing { position: cell.clamp(start, end) * cell_size }
-      }
+      if not start <= cell <= end { swing = Swing.at_rest_in(cell.clamp(start, end)) }
 
       before
     },

@@ -1,15 +1,17 @@
 // The claw as a damped pendulum below the gantry. The angles are taken to be small, so each
 // direction swings by itself, and the claw's height doesn't depend on its swing.
 import ./motor { Motor }
-import ./space { Length, gravity, tick_ms }
+import ./space { cell_size, gravity, tick_ms }
 
 // The fixed-point 1, for factors.
 const one = 1 << 24
 
-type Factor = Int where 0 <= it < one / 4
+// A cable is at least 100 mm long, and its half-life at least 100 ms.
+type Stiffness = Int where 0 <= it < one / 64
+type Damping = Int where 0 <= it < one / 4
 
 // The factors that turn an offset and a speed into an acceleration.
-pub type Cable { stiffness: Factor, damping: Factor, centering: Int }
+pub type Cable { stiffness: Stiffness, damping: Damping, centering: u32 }
 
 // `length` is in nanometers. A swing's size halves in each `half_life_ms`.
 pub fn Cable.new(length: Int, half_life_ms: Int) -> Cable {
@@ -21,10 +23,14 @@ pub fn Cable.new(length: Int, half_life_ms: Int) -> Cable {
   // Dividing by this damps the mean of the speeds before and after a tick. Damping the earlier one
   // alone would make the swing too quick.
   centering = one + damping / 2
-  Cable { stiffness: 0, damping: damping * one / centering, centering }.with_length(length)
+  Cable { stiffness: 0, damping: damping * one / centering, centering: u32(centering) }.with_length(
+    length
+  )
 }
 
 pub fn Cable.with_length(self, length: Int) -> Cable {
+  require length >= 100 * space.mm
+
   Cable { ..self, stiffness: gravity * one / length * one / @centering }
 }
 
@@ -43,13 +49,15 @@ pub fn period(length: Int) -> Int {
 }
 
 // The claw's place and speed in one direction, measured against the cabinet.
-pub data Swing { position: Length, speed: Length = 0 }
+pub data Swing { position: i32, speed: i32 = 0 }
+
+pub fn Swing.at_rest_in(cell: Int) -> Swing { Swing { position: i32(cell * cell_size) } }
 
 // Runs for one tick, and returns the acceleration. Changing the speed before the position keeps a
 // swing from gaining energy.
-pub fn Swing.advance(edit self, gantry: Motor, cable: Cable) -> Int {
-  offset = gantry.position - @position
-  acceleration = (offset * cable.stiffness + (gantry.speed - @speed) * cable.damping) / one
+pub fn Swing.advance(edit self, gantry: Motor, cable: Cable) -> i32 {
+  (offset, lag) = (Int(gantry.position) - @position, Int(gantry.speed) - @speed)
+  acceleration = i32((offset * cable.stiffness + lag * cable.damping) / one)
   @speed += acceleration
   @position += @speed
   acceleration

@@ -1,11 +1,11 @@
 import math { tau }
 import ./space { mm }
 
-type Millimeters = Int where 100 <= it <= 2000
+type Length = Int where 100 <= it <= 2000
 type HalfLife = Int where 500 <= it <= 20_000
 
 test "the swing follows the formula for a damped pendulum" (
-  length_mm: Millimeters,
+  length_mm: Length,
   half_life: HalfLife,
 ) {
   cable = Cable.new(length_mm * mm, half_life)
@@ -40,11 +40,11 @@ type WinchSpeed = Int where 0 <= it <= 1000
 
 test "a rising claw stays within its widest swing" (
   offset: Offset,
-  length_mm: Millimeters,
+  length_mm: Length,
   half_life: AnyHalfLife,
   speed: WinchSpeed,
 ) {
-  var swing = Swing { position: offset }
+  var swing = Swing { position: i32(offset) }
   for tick in 1..=600 {
     length = max(length_mm * mm - tick * speed * space.mm_per_second, 100 * mm)
     _ = swing.advance(Motor.at_rest(0), Cable.new(length, half_life))
@@ -57,7 +57,7 @@ type Speed = Int where -30_000_000 <= it <= 30_000_000
 test "a flock's lanes swing as they would alone" (
   offset: Offset,
   speed: Speed,
-  length_mm: Millimeters,
+  length_mm: Length,
   half_life: AnyHalfLife,
 ) {
   cables = List.filled_by(8, tick => Cable.new((length_mm + tick) * mm, half_life))

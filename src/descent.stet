@@ -146,11 +146,11 @@ fn Direction.set_gantry(edit self, lane: Int, position: Int) {
 }
 
 fn Direction.before_stage(self, lane: Int) -> Swing {
-  Swing { position: @gantry(lane) + @start.offsets[lane], speed: @start.speeds[lane] }
+  Swing { position: i32(@gantry(lane) + @start.offsets[lane]), speed: @start.speeds[lane] }
 }
 
 // Says how a swing begins the next stage.
 fn Direction.set(edit self, lane: Int, swing: Swing) {
   @flight.end.offsets[lane] = i32(swing.position - @gantry(lane))
-  @flight.end.speeds[lane] = i32(swing.speed)
+  @flight.end.speeds[lane] = swing.speed
 }

@@ -12,10 +12,18 @@ pub data Fall { speed: Vector = Vector {}, travel: Vector = Vector {} }
 
 pub type Motion = lying | falling(Fall) | sliding(Side)
 
-// Returns how many cells a prize goes in a tick if nothing is in its way, and its fall after that.
-pub fn Fall.unhindered(self) -> (Vector, Fall) {
-  speed = @speed.raised(-gravity)
-  travel = @travel.plus(speed)
+// Returns true if the prize will keep going the way that it has so far, along each axis.
+pub fn Fall.is_steady(self) -> Bool {
+  max(@speed.z, @travel.z) <= 0 and @speed.x * @travel.x >= 0 and @speed.y * @travel.y >= 0
+}
+
+// Returns how many cells a prize goes in some ticks if nothing is in its way, and its fall after
+// that.
+pub fn Fall.unhindered(self, ticks: Int) -> (Vector, Fall) {
+  require ticks == 1 or (ticks > 1 and @is_steady())
+
+  speed = @speed.raised(-gravity * ticks)
+  travel = @travel.plus(@speed.times(ticks)).raised(-gravity * (ticks * (ticks + 1) / 2))
   step = Vector { x: travel.x / cell_size, y: travel.y / cell_size, z: travel.z / cell_size }
   (step, Fall { speed, travel: travel.minus(step.times(cell_size)) })
 }

@@ -3,11 +3,12 @@
 import ./cabinet { Cabinet }
 import ./cable { Cable, Swing }
 import ./claw { finger_count }
+import ./glide { Glide }
 import ./grip { Pull }
 import ./leeway { Leeway }
 import ./motor { Limits, Motor }
 import ./pile { Forces, Hold, Pile }
-import ./space { Vector, cell_size }
+import ./space { Bounds, Vector, cell_size }
 
 pub type Lean = Int where -1 <= it <= 1
 pub data Stick { x: Lean = 0, y: Lean = 0 }
@@ -75,8 +76,8 @@ pub fn Machine.new(built: Cabinet, take prizes: Pile) -> Machine {
     gantry_y: Motor.at_rest(home.y),
     winch: Motor.at_rest(home.z),
     rope: Cable.new(built.shortest_cable, built.swing_half_life_ms),
-    swing_x: Swing { position: home.x },
-    swing_y: Swing { position: home.y },
+    swing_x: Swing.at_rest_in(built.home.x),
+    swing_y: Swing.at_rest_in(built.home.y),
     at: built.home,
     openings: [built.claw.open; finger_count],
     pile: prizes,
@@ -84,7 +85,7 @@ pub fn Machine.new(built: Cabinet, take prizes: Pile) -> Machine {
 }
 
 // Takes over an attempt, and finishes its tick. The ticks and events are counted from there.
-pub fn Machine.after(built: Cabinet, take prizes: Pile, caught: Catch) -> Machine {
+fn Machine.after(built: Cabinet, take prizes: Pile, caught: Catch) -> Machine {
   var run = Machine {
     phase: :lifting,
     gantry_x: Motor.at_rest(caught.gantry.x),
@@ -110,12 +111,6 @@ pub fn Machine.press_button(edit self) {
   @phase = :dropping
 }
 
-// Returns true once no prize can move again in this attempt.
-pub fn Machine.is_decided(self) -> Bool {
-  if @pile.hold is not none or not @pile.is_still() { return false }
-  @has_gripped or @phase is not :aiming | :dropping | :closing | :lifting
-}
-
 // Runs for one tick. The stick only counts until the button is pressed.
 pub fn Machine.step(edit self, built: Cabinet, stick: Stick = Stick {}) {
   // The fingers never give up a prize before it's time to open them.
@@ -139,23 +134,34 @@ fn Machine.finish_tick(edit self, built: Cabinet, pull: Pull) {
 
   if @pile.hold is not none { @weigh(built, Pull { ..pull, stretch: @stretch() }) }
 
-  if not @pile.is_still() { @settle_prizes(built) }
+  if @pile.is_still() { return }
+  @settle_prizes(built)
+  if @pile.hold is none { @pry_fingers(built) }
 }
 
-// Has the same result as stepping until the attempt is decided.
-pub fn Machine.decide(edit self, built: Cabinet) {
-  var hemmed_in_at: Vector? = none
-  while not @is_decided() {
-    if @pile.hold is some(hold) and @at != hemmed_in_at and @phase is not :opening {
-      if @leeway(built) is some(room) {
-        @glide(built, room, hold.spare_pull(built))
+// Returns all the events of an attempt that has gripped a prize, without stepping through the ticks
+// in which nothing can happen.
+pub fn events_after(built: Cabinet, take prizes: Pile, caught: Catch) -> List<Event> {
+  var run = Machine.after(built, prizes, caught), hemmed_in_at: Vector? = none
+  while run.pile.hold is some(hold) {
+    if run.at != hemmed_in_at and run.phase is not :opening {
+      if run.leeway(built) is some(room) {
+        run.glide(built, room, hold.spare_pull(built))
       } else {
-        hemmed_in_at = @at
+        hemmed_in_at = run.at
       }
     }
 
-    @step(built)
+    run.step(built)
   }
+
+  // An attempt has one grip, and the claw stops nothing from falling, so it no longer matters.
+  while not run.pile.is_still() {
+    run.pile.skip_free_fall(built)
+    run.settle_prizes(built)
+  }
+
+  run.events
 }
 
 fn Machine.leeway(self, built: Cabinet) -> Leeway? {
@@ -177,32 +183,13 @@ fn Machine.leeway(self, built: Cabinet) -> Leeway? {
 // Runs through the ticks in which a held prize is only moved. It stops before one that would end
 // the phase, leave the room or shake the prize loose.
 fn Machine.glide(edit self, built: Cabinet, room: Leeway, spare_pull: Int) {
-  home = built.home.times(cell_size)
-  var path = Glide.new(@swing_x, @swing_y, room.sweep(space.Bounds.of_cell(@at)))
-  var gantry_x = copy @gantry_x, gantry_y = copy @gantry_y, winch = copy @winch
+  var path = Glide.new(@swing_x, @swing_y, room.sweep(Bounds.of_cell(@at)), spare_pull)
   match @phase {
-    :lifting => loop {
-      winch.seek(home.z, built.winch)
-      rope = @rope.with_length(built.cable_length(winch))
-      spare = spare_pull - (winch.speed - @winch.speed)
-      if winch.rests_at(home.z) or not path.advance(gantry_x, gantry_y, rope, spare) { break }
-      @winch = winch
-    }
-    :returning => loop {
-      gantry_x.seek(home.x, built.gantry)
-      gantry_y.seek(home.y, built.gantry)
-      if gantry_x.rests_at(home.x) and gantry_y.rests_at(home.y) { break }
-      if not path.advance(gantry_x, gantry_y, @rope, spare_pull) { break }
-      (@gantry_x, @gantry_y) = (gantry_x, gantry_y)
-    }
-    :pausing(ticks) => {
-      var left = ticks
-      while left > 1
-          and path.advance(Motor.at_rest(home.x), Motor.at_rest(home.y), @rope, spare_pull) {
-        left -= 1
-      }
-
-      @phase = :pausing(left)
+    :lifting => @ticks += path.lift(built, @gantry_x, @gantry_y, edit @winch, @rope)
+    :returning => @ticks += path.go_home(built, edit @gantry_x, edit @gantry_y, @rope)
+    :pausing(left) => {
+      ticks = path.hang(@gantry_x, @gantry_y, @rope, left - 1)
+      (@ticks, @phase) = (@ticks + ticks, :pausing(left - ticks))
     }
     else => {}
   }
@@ -215,41 +202,6 @@ fn Machine.glide(edit self, built: Cabinet, room: Leeway, spare_pull: Int) {
 
   @pile.move_load(at.minus(@at))
   (@at, @swing_x, @swing_y) = (at, path.x, path.y)
-  @ticks += path.ticks
-}
-
-// A swing in both directions, which has to stay from `low` up to `high`.
-type Glide { x: Swing, y: Swing, low: Vector, high: Vector, ticks: Int = 0 }
-
-fn Glide.new(x: Swing, y: Swing, cells: space.Bounds) -> Glide {
-  half = Vector { x: cell_size / 2, y: cell_size / 2 }
-  Glide {
-    x,
-    y,
-    low: cells.low.times(cell_size).minus(half),
-    high: cells.high.times(cell_size).minus(half),
-  }
-}
-
-// Runs for one tick, unless that would go too far or accelerate by more than `spare`.
-inline fn Glide.advance(
-  edit self,
-  gantry_x: Motor,
-  gantry_y: Motor,
-  rope: Cable,
-  spare: Int,
-) -> Bool {
-  var x = copy @x, y = copy @y
-  (along_x, along_y) = (x.advance(gantry_x, rope), y.advance(gantry_y, rope))
-  if not (@low.x <= x.position < @high.x and @low.y <= y.position < @high.y) { return false }
-  if along_x.abs() + along_y.abs() > spare
-      and (spare < 0 or along_x * along_x + along_y * along_y > spare * spare) {
-    return false
-  }
-
-  (@x, @y) = (x, y)
-  @ticks += 1
-  true
 }
 
 fn Machine.drive_gantry(edit self, built: Cabinet, stick: Stick) {
@@ -287,14 +239,14 @@ fn Machine.swing(edit self, built: Cabinet) -> Int {
   if @phase is :closing { return 0 }
   if @phase is :dropping | :lifting { @rope = @rope.with_length(built.cable_length(@winch)) }
 
-  x = @swing_x.advance(@gantry_x, @rope)
-  y = @swing_y.advance(@gantry_y, @rope)
+  x: Int = @swing_x.advance(@gantry_x, @rope)
+  y: Int = @swing_y.advance(@gantry_y, @rope)
   if not @shift(built, Vector { x: 1 }, space.nearest_cell(@swing_x.position) - @at.x) {
-    @swing_x = Swing { position: @at.x * cell_size }
+    @swing_x = Swing.at_rest_in(@at.x)
   }
 
   if not @shift(built, Vector { y: 1 }, space.nearest_cell(@swing_y.position) - @at.y) {
-    @swing_y = Swing { position: @at.y * cell_size }
+    @swing_y = Swing.at_rest_in(@at.y)
   }
 
   // Only a prize in the claw, or about to be, feels this, so the square root can often be saved.
@@ -497,6 +449,4 @@ fn Machine.settle_prizes(edit self, built: Cabinet) {
 
     @landings.clear()
   }
-
-  if @pile.hold is none { @pry_fingers(built) }
 }

@@ -1,14 +1,16 @@
 // A motor that moves along one line. The gantry has two, and the winch is a third.
-import ./space { Length, mm_per_second }
+import hint
+import ./space { mm_per_second }
 
 // In nanometers per tick, or per tick per tick. No setting gives more than 1000 mm/s does.
 pub type Limit = Int where 0 < it <= 1000 * mm_per_second
 
 pub data Limits { speed: Limit, acceleration: Limit }
 
-pub type Motor { pub readonly position: Length, pub readonly speed: Length }
+// The largest cabinet is 2 m each way, so its places fit in 32 bits.
+pub type Motor { pub readonly position: i32, pub readonly speed: i32 }
 
-pub fn Motor.at_rest(position: Int) -> Motor { Motor { position, speed: 0 } }
+pub fn Motor.at_rest(position: Int) -> Motor { Motor { position: i32(position), speed: 0 } }
 
 pub fn Motor.rests_at(self, position: Int) -> Bool { @speed == 0 and @position == position }
 
@@ -23,35 +25,46 @@ pub fn Motor.brake(edit self, limits: Limits) {
 pub inline fn Motor.seek(edit self, target: Int, limits: Limits) {
   claim obeys(limits, old self, self)
 
+  // Most of the time a motor is cruising far from its target, or has arrived.
+  if @can_cruise(i32(target), limits) {
+    @position += @speed
+  } else if not @rests_at(target) {
+    self = @approaching(target, limits)
+  }
+}
+
+// Stopping from a speed v takes less than (v + a)² / 2a, including one more tick at that speed.
+inline fn Motor.can_cruise(self, target: i32, limits: Limits) -> Bool {
+  room = 2 * limits.acceleration * (Int(target) - @position)
+  needed = (limits.speed + limits.acceleration) * (limits.speed + limits.acceleration)
+  (@speed == limits.speed and room >= needed) or (@speed == -limits.speed and room <= -needed)
+}
+
+// Returns the motor after a tick of `seek`, whatever its speed.
+fn Motor.approaching(self, target: Int, limits: Limits) -> Motor {
+  claim obeys(limits, self, result)
+
+  hint.no_inline()
   wanted = if target >= @position {
     approach_speed(target - @position, @speed, limits)
   } else {
     -approach_speed(@position - target, -@speed, limits)
   }
 
-  @run(wanted, limits)
+  var next = copy self
+  next.run(wanted, limits)
+  next
 }
 
 // Runs for one tick at the speed nearest to the wanted one that the limits allow.
 fn Motor.run(edit self, wanted: Int, limits: Limits) {
   allowed = wanted.clamp(-limits.speed, limits.speed)
-  @speed += (allowed - @speed).clamp(-limits.acceleration, limits.acceleration)
+  @speed += i32((allowed - @speed).clamp(-limits.acceleration, limits.acceleration))
   @position += @speed
 }
 
 // `speed` is negative if the motor is moving away from its target.
-inline fn approach_speed(distance: Length, speed: Length, limits: Limits) -> Int {
-  tested claim same as plain_approach_speed
-
-  // Most of the time a motor is cruising far from its target, or has arrived. Those need no
-  // division.
-  ahead = speed + limits.acceleration
-  if speed == limits.speed and ahead * ahead <= 2 * limits.acceleration * distance { return speed }
-  if distance == 0 and speed == 0 { return 0 }
-  plain_approach_speed(distance, speed, limits)
-}
-
-fn plain_approach_speed(distance: Length, speed: Length, limits: Limits) -> Int {
+fn approach_speed(distance: Int, speed: Int, limits: Limits) -> Int {
   faster = min(speed + limits.acceleration, limits.speed)
   if faster <= 0 or can_stop(faster, distance, limits) { return faster }
   if speed > 0 and can_stop(speed, distance, limits) { return speed }

@@ -11,7 +11,9 @@ test "a motor stops exactly at its target, without passing it" (
 
   // The time at full speed, and then the time to speed up and to slow down.
   for _ in 0..target.abs() / speed + 2 * speed / acceleration + 4 {
+    plainly = motor.approaching(target, limits)
     motor.seek(target, limits)
+    expect motor == plainly
     expect min(0, target) <= motor.position <= max(0, target)
   }
 

@@ -318,22 +318,44 @@ pub fn Pile.settle(edit self, built: Cabinet, edit stopped: List<Int>) {
 
 // Returns a loose prize's cell and motion after one tick.
 fn Pile.advance(self, built: Cabinet, id: Int, motion: Motion) -> (Vector, Motion) {
-  bounds = @spots[id].bounds
-  if motion is :falling(fall) {
-    (step, next) = fall.unhindered()
-    path = bounds.moved(step).around(Bounds { ..bounds, low: bounds.low.raised(-1) })
-    if built.is_open(path) and @find_near(path, other => @can_stop(other, id)) is none {
-      return (bounds.low.plus(step), :falling(next))
-    }
+  if motion is :falling(fall) and @free_fall(built, id, fall, 1) is some((bounds, next)) {
+    return (bounds.low, :falling(next))
   }
 
   falling.advance(
     built.prize(id),
-    bounds.low,
+    @spots[id].bounds.low,
     motion,
     (shape, at) => built.blocks(shape, at)
       or @prize_in_the_way(built, shape, at, other => @can_stop(other, id)) is not none,
   )
+}
+
+// Leaps over some ticks of `settle`, if only one prize can move and it's falling through thin air.
+pub fn Pile.skip_free_fall(edit self, built: Cabinet) {
+  claim @hold == old @hold
+
+  [id] = @disturbed else return
+  var ticks = 2
+  while @spots[id].place is :loose(:falling(fall)) and fall.is_steady() {
+    (bounds, next) = @free_fall(built, id, fall, ticks) else return
+    if bounds.high.z <= -chute_depth { return }
+    @spots[id] = Spot { bounds, place: :loose(:falling(next)) }
+    ticks *= 2
+  }
+}
+
+// Returns a prize's bounds and fall after some ticks, or none if it might touch something in them.
+fn Pile.free_fall(self, built: Cabinet, id: Int, fall: Fall, ticks: Int) -> (Bounds, Fall)? {
+  (step, next) = fall.unhindered(ticks)
+  start = @spots[id].bounds
+  var path = start.around(start.moved(step))
+  path.low.z -= 1  // Each tick begins by feeling for something underneath.
+  if not built.is_open(path) or @find_near(path, other => @can_stop(other, id)) is not none {
+    return none
+  }
+
+  (start.moved(step), next)
 }
 
 inline fn Pile.can_stop(self, id: Int, mover: Int) -> Bool {

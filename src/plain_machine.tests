@@ -35,8 +35,8 @@ pub fn Machine.new(built: Cabinet, take prizes: Pile) -> Machine {
     gantry_y: Motor.at_rest(home.y),
     winch: Motor.at_rest(home.z),
     rope: Cable.new(built.shortest_cable, built.swing_half_life_ms),
-    swing_x: Swing { position: home.x },
-    swing_y: Swing { position: home.y },
+    swing_x: Swing { position: i32(home.x) },
+    swing_y: Swing { position: i32(home.y) },
     at: built.home,
     openings: [built.claw.open; finger_count],
     pile: prizes,
@@ -47,12 +47,6 @@ pub fn Machine.press_button(edit self) {
   require @phase is :aiming
 
   @phase = :dropping
-}
-
-// Returns true once no prize can move again in this attempt.
-pub fn Machine.is_decided(self) -> Bool {
-  if @pile.hold is not none or not @pile.is_still() { return false }
-  @has_gripped or @phase is not :aiming | :dropping | :closing | :lifting
 }
 
 // Runs for one tick. The stick only counts until the button is pressed.
@@ -114,14 +108,14 @@ fn Machine.swing(edit self, built: Cabinet) -> Int {
     @rope = Cable.new(length, built.swing_half_life_ms)
   }
 
-  x = @swing_x.advance(@gantry_x, @rope)
-  y = @swing_y.advance(@gantry_y, @rope)
+  x: Int = @swing_x.advance(@gantry_x, @rope)
+  y: Int = @swing_y.advance(@gantry_y, @rope)
   if not @shift(built, Vector { x: 1 }, space.nearest_cell(@swing_x.position) - @at.x) {
-    @swing_x = Swing { position: @at.x * cell_size }
+    @swing_x = Swing { position: i32(@at.x * cell_size) }
   }
 
   if not @shift(built, Vector { y: 1 }, space.nearest_cell(@swing_y.position) - @at.y) {
-    @swing_y = Swing { position: @at.y * cell_size }
+    @swing_y = Swing { position: i32(@at.y * cell_size) }
   }
 
   // Only a prize in the claw, or about to be, feels this, so the square root can often be saved.

@@ -162,7 +162,7 @@ inline fn Scout.swing(
     nearest_cell(@swing_x.position) - @at.x,
     is_in_something,
   ) {
-    @swing_x = Swing { position: @at.x * cell_size }
+    @swing_x = Swing.at_rest_in(@at.x)
   }
 
   if not shift(
@@ -172,7 +172,7 @@ inline fn Scout.swing(
     nearest_cell(@swing_y.position) - @at.y,
     is_in_something,
   ) {
-    @swing_y = Swing { position: @at.y * cell_size }
+    @swing_y = Swing.at_rest_in(@at.y)
   }
 
   (x, y)

@@ -8,9 +8,6 @@ pub const mm = 1_000_000
 pub const cell_mm = 5
 pub const cell_size = cell_mm * mm
 
-// In nanometers. The largest cabinet is 2 m each way, so no place or speed comes near these limits.
-pub type Length = Int where -(1 << 33) <= it < 1 << 33
-
 // Farther than anything can move, in cells.
 pub const far = 1 << 20
 

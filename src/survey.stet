@@ -7,7 +7,7 @@ import ./descent { Descent }
 import ./feeler { Feeler }
 import ./grid { Grid, Point, Spacing, drops_per_point }
 import ./ledger { Record }
-import ./machine { Event, Machine }
+import ./machine { Event }
 import ./pile { Pile }
 import ./scout { Chart, Scout }
 import ./space { Vector, nearest_cell }
@@ -89,9 +89,9 @@ fn Course.try_columns(self, first: Int, end: Int, note: fn(Point, Int, Event)) {
         :empty => {}
         :too_weak(hold, forces) => note(point, drop, :too_weak(hold, forces))
         :caught(caught) => {
-          var run = Machine.after(built, @stocked, caught)
-          run.decide(built)
-          for event in run.events { note(point, drop, event) }
+          for event in machine.events_after(built, copy @stocked, caught) {
+            note(point, drop, event)
+          }
         }
       }
     }
