@@ -4,7 +4,7 @@
 import ./cable { Cable, Flight, Flock, Lanes, Swing, lanes }
 import ./feeler { Feeler }
 import ./motor { Motor }
-import ./scout { Chart, Scout }
+import ./scout { Axis, Chart, Scout }
 import ./skyline { Skyline }
 import ./space { Bounds, Vector, cell_size, nearest_cell }
 
@@ -15,7 +15,7 @@ const patch = 8
 
 pub type Descent {
   cables: List<Cable>,  // for each tick
-  heights: List<Int>,   // the claw's cell before each tick, and after the last
+  heights: List<u16>,   // the claw's cell before each tick, and after the last
   over_patches: Skyline,
 }
 
@@ -24,14 +24,14 @@ pub fn Descent.new(chart: Chart) -> Descent {
   var winch = Motor.at_rest(built.home.z * cell_size)
   var drop = Descent {
     cables: [],
-    heights: [built.home.z],
+    heights: [u16(built.home.z)],
     over_patches: chart.contact.over_squares(patch),
   }
 
   while not winch.rests_at(0) {
     winch.seek(0, built.winch)
     drop.cables.push(chart.rope.with_length(built.cable_length(winch)))
-    drop.heights.push(winch.position.ceil_div(cell_size))
+    drop.heights.push(u16(winch.position.ceil_div(cell_size)))
   }
 
   drop
@@ -52,10 +52,10 @@ pub fn Descent.lower(self, chart: Chart, edit fingers: Feeler, edit scouts: [Sco
 
   var x = Direction {}, y = Direction {}, falling: u64 = 0
   for lane, one in scouts {
-    x.set_gantry(lane, one.gantry.x)
-    y.set_gantry(lane, one.gantry.y)
-    x.set(lane, one.swing_x)
-    y.set(lane, one.swing_y)
+    x.set_gantry(lane, one.x.gantry)
+    y.set_gantry(lane, one.y.gantry)
+    x.set(lane, one.x.swing)
+    y.set(lane, one.y.swing)
     falling |= u64(1) << lane
   }
 
@@ -76,19 +76,13 @@ pub fn Descent.lower(self, chart: Chart, edit fingers: Feeler, edit scouts: [Sco
       if end < @cables.size and is_clear(chart, x, y, lane, @heights[end]) { continue }
 
       edit one = scouts[lane]
-      (one.swing_x, one.swing_y) = (x.before_stage(lane), y.before_stage(lane))
-      one.at = Vector {
-        x: nearest_cell(one.swing_x.position),
-        y: nearest_cell(one.swing_y.position),
-        z: @heights[first],
-      }
-
+      one = Scout { x: x.before_stage(lane), y: y.before_stage(lane), z: @heights[first] }
       if not one.lower(chart, edit fingers, @cables[first..end], @heights[first + 1..end + 1]) {
         falling ^= u64(1) << lane
       }
 
-      x.set(lane, one.swing_x)
-      y.set(lane, one.swing_y)
+      x.set(lane, one.x.swing)
+      y.set(lane, one.y.swing)
     }
   }
 }
@@ -96,15 +90,9 @@ pub fn Descent.lower(self, chart: Chart, edit fingers: Feeler, edit scouts: [Sco
 // Returns a bit for each lane, unless one patch shows that it met nothing down to the cell `z`.
 simd fn Descent.doubtful(self, chart: Chart, x: Direction, y: Direction, z: Int) -> u64 {
   (start, end) = (chart.built.rail_start, chart.built.rail_end)
-  strays = x.strays(i32(start.x), i32(end.x)) | y.strays(i32(start.y), i32(end.y))
-  var found = strays
-  for lane in 0..lanes {
-    if (strays >> lane) & 1 == 0 {
-      found |= u64(Int(@over_patches.at(x.first_cells[lane], y.first_cells[lane]) > z)) << lane
-    }
-  }
-
-  found
+  x.strays(i32(start.x), i32(end.x))
+    | y.strays(i32(start.y), i32(end.y))
+    | @over_patches.higher_than(i16(z), x.first_cells, y.first_cells)
 }
 
 fn is_clear(chart: Chart, x: Direction, y: Direction, lane: Int, z: Int) -> Bool {
@@ -145,8 +133,12 @@ fn Direction.set_gantry(edit self, lane: Int, position: Int) {
   @gantry_excess[lane] = i32((position + cell_size / 2).floor_mod(cell_size))
 }
 
-fn Direction.before_stage(self, lane: Int) -> Swing {
-  Swing { position: i32(@gantry(lane) + @start.offsets[lane]), speed: @start.speeds[lane] }
+fn Direction.before_stage(self, lane: Int) -> Axis {
+  gantry = @gantry(lane)
+  Axis.new(gantry, Swing {
+    position: i32(gantry + @start.offsets[lane]),
+    speed: @start.speeds[lane],
+  })
 }
 
 // Says how a swing begins the next stage.

@@ -7,75 +7,113 @@ import ./pile { Hold }
 import ./space { Vector }
 import ./terrain { Band, Openings, Terrain, band_height }
 
-const remembered = 1024
-const hint_count = 8192
+// What each finger would be in.
+pub type Contacts = [Openings; finger_count]
 
 type Bands = [Band; finger_count]
-type Slot = u16 where it < remembered
 
 const no_bands: Bands = [[0; band_height]; finger_count]
 
+const remembered = 1024
+const hint_count = 8192
+type Slot = u16 where it < remembered
+
+// A grip is felt for `slope_run` cells up and down, so one band serves for this many heights.
+const grip_levels = band_height - 2 * slope_run
+
+// The bands of each prize that two fingers could touch, at one place.
+type Grips { key: Int = -1, by_prize: List<(Int, Bands)> = [] }
+
 pub type Feeler {
-  hints: [Slot; hint_count] = [0; hint_count],  // the slot that a band was last put in
+  hints: [Slot; hint_count] = [0; hint_count],  // the slot that some bands were last put in
   keys: [Int; remembered] = [-1; remembered],
-  bands: [Bands; remembered] = [no_bands; remembered],
+  bands: List<Bands> = [],
   oldest: Slot = 0,
-  by_prize: List<(Int, Bands)> = [],  // scratch space
+  grips: List<Grips>,
 }
 
-pub fn Feeler.new() -> Box<Feeler> { Box.of(Feeler {}) }
+pub fn Feeler.new() -> Feeler { Feeler { grips: List.filled(512, Grips {}) } }
 
-// Returns what each finger would be in. The claw has to be inside the cabinet.
-pub inline fn Feeler.contacts(edit self, land: Terrain, at: Vector) -> [Openings; finger_count] {
-  level = at.z >> 4
-  key = land.site(at.x, at.y) * 32 + level
-  hint = (at.y & 31) * 256 + (at.x & 31) * 8 + (level & 7)
-  if @keys[@hints[hint]] != key {
-    @recall(land, Vector { ..at, z: level * band_height }, key, hint)
-  }
-
-  (found, z) = (@bands[@hints[hint]], at.z & (band_height - 1))
-  [found[0][z], found[1][z], found[2][z]]
+// The claw has to be inside the cabinet.
+pub inline fn Feeler.contacts(edit self, land: Terrain, x: u16, y: u16, z: u16) -> Contacts {
+  level = z / band_height
+  hint = y % 32 * 256 + x % 32 * 8 + level % 8
+  if @keys[@hints[hint]] != key_of(x, y, level) { @hints[hint] = @learn(land, x, y, level) }
+  found = @bands[@hints[hint]]
+  [found[0][z % band_height], found[1][z % band_height], found[2][z % band_height]]
 }
 
-fn Feeler.recall(edit self, land: Terrain, at: Vector, key: Int, hint: Int) {
-  @bands[@oldest] = land.bands(at)
-  @keys[@oldest] = key
-  @hints[hint] = @oldest
-  @oldest = (@oldest + 1) % remembered
+fn Feeler.learn(edit self, land: Terrain, x: u16, y: u16, level: u16) -> Slot {
+  slot = replace(edit @oldest, (@oldest + 1) % remembered)
+  found = land.bands(Vector { x, y, z: level * band_height })
+  if slot < @bands.size { @bands[slot] = found } else { @bands.push(found) }
+  @keys[slot] = key_of(x, y, level)
+  slot
 }
 
-// Returns the grip on each prize that two or more fingers touch, in the order of their ids.
-pub simd fn Feeler.holds(
+// Returns the first hold that's wanted, of those that two or more fingers have on a prize.
+pub fn Feeler.find_hold(
   edit self,
   built: Cabinet,
   land: Terrain,
   at: Vector,
   openings: [Int; finger_count],
-) -> List<Hold> {
-  @by_prize.clear()
-  for finger in 0..finger_count {
-    land.each_band(finger, at.raised(-slope_run), (owner, band) => {
-      index = @by_prize.find_where(((id, _)) => id == owner) else @by_prize.size
-      if index == @by_prize.size { @by_prize.push((owner, no_bands)) }
-      edit all = @by_prize[index].1[finger]
-      for z in 0..band_height { all[z] |= band[z] }
-    })
+  is_wanted: fn(Hold) -> Bool,
+) -> Hold? {
+  (x, y, level) = (u16(at.x), u16(at.y), u16(at.z) / grip_levels)
+  bottom = Int(level) * grip_levels - slope_run
+  edit known = @grips[y % 16 * 32 + x % 16 * 2 + level % 2]
+  if known.key != key_of(x, y, level) {
+    known.key = key_of(x, y, level)
+    known.learn(land, Vector { ..at, z: bottom })
   }
 
-  var found = List<Hold>()
-  for (id, bands) in @by_prize {
-    if id == terrain.guard { continue }
+  height = Int(u16(at.z) % grip_levels) + slope_run
+  for (id, bands) in known.by_prize {
     felt = grip.feel_by(
       built.claw,
       openings,
       built.prize(id),
       built.stock[id].start.minus(at),
-      (finger, opening, rise) => (bands[finger][slope_run + rise] >> opening) & 1 == 1,
+      (finger, opening, rise) => (bands[finger][height + rise] >> opening) & 1 == 1,
     )
-    if felt.touching() >= 2 { found.push(Hold { prize: id, grip: felt }) }
+    hold = Hold { prize: id, grip: felt }
+    if felt.touching() >= 2 and is_wanted(hold) { return hold }
   }
 
-  found.sort_by(hold => hold.prize)
-  found
+  none
 }
+
+simd fn Grips.learn(edit self, land: Terrain, at: Vector) {
+  @by_prize.clear()
+  for finger in 0..finger_count {
+    // Neighboring runs usually have the same owner.
+    var latest = terrain.guard, sum = no_bands[0]
+    land.each_band(finger, at, (owner, band) => {
+      if owner != latest {
+        @add(latest, finger, sum)
+        (latest, sum) = (owner, no_bands[0])
+      }
+
+      for z in 0..band_height { sum[z] |= band[z] }
+    })
+
+    @add(latest, finger, sum)
+  }
+
+  @by_prize.retain(((_, bands)) => bands.count(band => band != no_bands[0]) >= 2)
+}
+
+// Keeps the prizes in order.
+inline fn Grips.add(edit self, owner: Int, finger: Int, band: Band) {
+  if owner == terrain.guard { return }
+  index = @by_prize.count(((id, _)) => id < owner)
+  if index == @by_prize.size or @by_prize[index].0 != owner {
+    @by_prize.insert(index, (owner, no_bands))
+  }
+
+  edit sum = @by_prize[index].1[finger]
+  for z in 0..band_height { sum[z] |= band[z] }
+}
+
+inline fn key_of(x: u16, y: u16, level: u16) -> Int { (Int(level) << 32) | (Int(y) << 16) | Int(x) }

@@ -18,7 +18,7 @@ fn expect_feels_plainly(built: Cabinet, tries: Int) {
         z: max(stocked.start.z + size.z - rng.below(size.z + 10), 0),
       }
 
-      contacts = fingers.contacts(land, at)
+      contacts = fingers.contacts(land, u16(at.x), u16(at.y), u16(at.z))
       expect (contacts[0] & terrain.hub != 0) == prizes.blocks(built, built.claw.hub, at)
       var openings = [claw.closed; finger_count]
       for finger in 0..finger_count {
@@ -34,7 +34,13 @@ fn expect_feels_plainly(built: Cabinet, tries: Int) {
         grip: grip.feel(built.claw, openings, built.prize(id), built.stock[id].start.minus(at)),
       })
 
-      expect fingers.holds(built, land, at, openings) == all.filter(it => it.grip.touching() >= 2)
+      var offered = List<Hold>()
+      _ = fingers.find_hold(built, land, at, openings, hold => {
+        offered.push(hold)
+        false
+      })
+
+      expect offered == all.filter(it => it.grip.touching() >= 2)
     }
   }
 }

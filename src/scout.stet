@@ -5,7 +5,7 @@ import arrays
 import ./cabinet { Cabinet }
 import ./cable { Cable, Swing }
 import ./claw { finger_count }
-import ./feeler { Feeler }
+import ./feeler { Contacts, Feeler }
 import ./grip { Pull }
 import ./machine { Catch }
 import ./motor { Motor }
@@ -37,7 +37,14 @@ pub fn Chart.new(built: Cabinet) -> Chart {
   }
 }
 
-pub data Scout { gantry: Vector, swing_x: Swing, swing_y: Swing, at: Vector }
+// The claw in one direction. `cell` is the nearest to its swing's position.
+pub data Axis { gantry: i32, swing: Swing, cell: u16 }
+
+pub fn Axis.new(gantry: Int, swing: Swing) -> Axis {
+  Axis { gantry: i32(gantry), swing, cell: u16(nearest_cell(swing.position)) }
+}
+
+pub data Scout { x: Axis, y: Axis, z: u16 }
 
 // One bit for each finger's opening.
 type Pose = [Openings; finger_count]
@@ -51,94 +58,108 @@ pub fn Scout.lower(
   chart: Chart,
   edit fingers: Feeler,
   cables: [Cable],
-  heights: [Int],
+  heights: [u16],
 ) -> Bool {
+  (start, end) = (chart.built.rail_start, chart.built.rail_end)
+  var x = copy @x, y = copy @y, z = @z, is_free = true
   for tick, rope in cables {
-    if not @lower_to(chart, edit fingers, rope, heights[tick]) { return false }
+    _ = x.advance(
+      rope,
+      start.x,
+      end.x,
+      next => chart.is_open_claw_free(edit fingers, next, y.cell, z),
+    )
+    _ = y.advance(
+      rope,
+      start.y,
+      end.y,
+      next => chart.is_open_claw_free(edit fingers, x.cell, next, z),
+    )
+    while z > heights[tick] and chart.is_open_claw_free(edit fingers, x.cell, y.cell, z - 1) {
+      z -= 1
+    }
+
+    is_free = z == heights[tick]
+    if not is_free { break }
   }
 
-  true
+  self = Scout { x, y, z }
+  is_free
 }
 
-inline fn Scout.lower_to(
-  edit self,
-  chart: Chart,
-  edit fingers: Feeler,
-  rope: Cable,
-  z: Int,
-) -> Bool {
-  pose: Pose = [u32(1) << chart.built.claw.open; finger_count]
-  _ = @swing(
-    chart,
-    rope,
-    at => at.z < chart.contact.at(at.x, at.y)
-      and is_blocked(fingers.contacts(chart.land, at), pose),
-  )
-  top = chart.contact.at(@at.x, @at.y)
-  if @at.z >= top {
-    @at.z = max(z, top)
-    return z >= top
-  }
-
-  while @at.z > z {
-    if is_blocked(fingers.contacts(chart.land, @at.raised(-1)), pose) { return false }
-    @at.z -= 1
-  }
-
-  true
+inline fn Chart.is_open_claw_free(self, edit fingers: Feeler, x: u16, y: u16, z: u16) -> Bool {
+  top = @contact.at(x, y)
+  z >= top
+    or (z < top - 1
+      and not is_blocked(
+        fingers.contacts(@land, x, y, z),
+        [u32(1) << @built.claw.open; finger_count],
+      ))
 }
 
 // Closes a claw that has touched down, and raises it until it grips a prize or no longer could. A
 // miss with no support at all counts as empty.
-pub fn Scout.lift(edit self, chart: Chart, edit fingers: Feeler) -> Lift {
-  (built, land) = (chart.built, chart.land)
+pub fn Scout.lift(self, chart: Chart, edit fingers: Feeler) -> Lift {
   last_chance = chart.grips.highest(@range(chart))
-  if @at.z >= last_chance { return :empty }
+  if @z >= last_chance { return :empty }
 
-  var (pose, finger_travel) = close(built, fingers.contacts(land, @at))
-  var winch = Motor.at_rest(@at.z * cell_size), best = Lift.empty
-  (@swing_x.speed, @swing_y.speed) = (0, 0)
-  while @at.z < last_chance {
+  (built, land) = (chart.built, chart.land)
+  (start, end, top) = (built.rail_start, built.rail_end, built.home.z * cell_size)
+  widest = u32(1) << built.claw.open
+  var x = copy @x, y = copy @y, z = @z, here = fingers.contacts(land, x.cell, y.cell, z)
+  var (pose, finger_travel) = close(built, here)
+  var winch = Motor.at_rest(Int(z) * cell_size), best = Lift.empty
+  (x.swing.speed, y.swing.speed) = (0, 0)
+  while z < last_chance {
     before = winch.speed
-    winch.seek(built.home.z * cell_size, built.winch)
+    winch.seek(top, built.winch)
     rope = chart.rope.with_length(built.cable_length(winch))
-    (x, y) = @swing(chart, rope, at => is_blocked(fingers.contacts(land, at), pose))
-    while winch.position >= (@at.z + 1) * cell_size {
-      (here, above) = (fingers.contacts(land, @at), fingers.contacts(land, @at.raised(1)))
+    along_x = x.advance(
+      rope,
+      start.x,
+      end.x,
+      next => enter(edit here, fingers.contacts(land, next, y.cell, z), pose),
+    )
+    along_y = y.advance(
+      rope,
+      start.y,
+      end.y,
+      next => enter(edit here, fingers.contacts(land, x.cell, next, z), pose),
+    )
+    while winch.position >= (Int(z) + 1) * cell_size {
+      above = fingers.contacts(land, x.cell, y.cell, z + 1)
       if touching(here, above, pose) >= 2 and not is_blocked(here, pose) {
-        pull = Pull { upward: winch.speed - before, sideways: (x * x + y * y).isqrt() }
-        openings = arrays.map(pose, bit => bit.trailing_zeros())
-        for hold in fingers.holds(built, land, @at, openings) {
-          forces = hold.forces(built, pull)
-          if forces.load <= forces.support {
-            return :caught(Catch {
-              gantry: @gantry,
-              swing_x: @swing_x,
-              swing_y: @swing_y,
-              at: @at,
-              winch,
-              openings,
-              finger_travel,
-              hold,
-              pull,
-            })
-          }
+        at = Vector { x: x.cell, y: y.cell, z }
+        pull = Pull {
+          upward: winch.speed - before,
+          sideways: (along_x * along_x + along_y * along_y).isqrt(),
+        }
 
-          if best is :too_weak(_, earlier) and not forces.is_better_than(earlier) { continue }
-          if forces.support > 0 { best = :too_weak(hold, forces) }
+        openings = arrays.map(pose, bit => bit.trailing_zeros())
+        if fingers.find_hold(built, land, at, openings, it => try_hold(built, it, pull, edit best))
+            is some(hold) {
+          gantry = Vector { x: x.gantry, y: y.gantry }
+          return :caught(Catch {
+            gantry,
+            swing_x: x.swing,
+            swing_y: y.swing,
+            at,
+            winch,
+            openings,
+            finger_travel,
+            hold,
+            pull,
+          })
         }
       }
 
-      @at.z += 1
-      for finger in 0..finger_count {
-        pose[finger] = pried(pose[finger], above[finger], built.claw.open)
-      }
+      (z, here) = (z + 1, copy above)
+      for finger, edit bit in pose { bit = pried(bit, here[finger] & ~widest) }
     }
 
     finger_travel += built.finger_speed
     if finger_travel >= cell_size {
       finger_travel -= cell_size
-      here = fingers.contacts(land, @at)
       for finger, edit bit in pose { bit >>= Int((bit >> 1) & (here[finger] | hub) == 0) }
     }
   }
@@ -146,69 +167,56 @@ pub fn Scout.lift(edit self, chart: Chart, edit fingers: Feeler) -> Lift {
   best
 }
 
-// Returns the accelerations along x and y.
-inline fn Scout.swing(
-  edit self,
-  chart: Chart,
-  rope: Cable,
-  is_in_something: fn(Vector) -> Bool,
-) -> (Int, Int) {
-  x = @swing_x.advance(Motor.at_rest(@gantry.x), rope)
-  y = @swing_y.advance(Motor.at_rest(@gantry.y), rope)
-  if not shift(
-    edit @at,
-    chart.built,
-    Vector { x: 1 },
-    nearest_cell(@swing_x.position) - @at.x,
-    is_in_something,
-  ) {
-    @swing_x = Swing.at_rest_in(@at.x)
-  }
-
-  if not shift(
-    edit @at,
-    chart.built,
-    Vector { y: 1 },
-    nearest_cell(@swing_y.position) - @at.y,
-    is_in_something,
-  ) {
-    @swing_y = Swing.at_rest_in(@at.y)
-  }
-
-  (x, y)
+// Returns true if the hold bears its load. If not, it may become the best miss.
+fn try_hold(built: Cabinet, hold: Hold, pull: Pull, edit best: Lift) -> Bool {
+  forces = hold.forces(built, pull)
+  if forces.load <= forces.support { return true }
+  if best is :too_weak(_, earlier) and not forces.is_better_than(earlier) { return false }
+  if forces.support > 0 { best = :too_weak(hold, forces) }
+  false
 }
 
-inline fn shift(
-  edit at: Vector,
-  built: Cabinet,
-  axis: Vector,
-  cells: Int,
-  is_in_something: fn(Vector) -> Bool,
-) -> Bool {
-  for _ in 0..cells.abs() {
-    next = at.plus(axis.times(cells.sign()))
-    if not built.is_on_rails(next) or (is_in_something(next) and not is_in_something(at)) {
-      return false
+// Swings for a tick between the cells `start` and `end`, and returns the acceleration.
+inline fn Axis.advance(
+  edit self,
+  rope: Cable,
+  start: Int,
+  end: Int,
+  may_enter: fn(u16) -> Bool,
+) -> Int {
+  acceleration = @swing.advance(Motor.at_rest(@gantry), rope)
+  loop {
+    inside = @swing.position - Int(@cell) * cell_size + cell_size / 2
+    if 0 <= inside < cell_size { return acceleration }
+    next = Int(@cell) + if inside < 0 { -1 } else { 1 }
+    if start <= next <= end and may_enter(u16(next)) {
+      @cell = u16(next)
+    } else {
+      @swing = Swing.at_rest_in(@cell)
     }
-
-    at = next
   }
+}
 
+// Moves sideways, unless that's blocked. A claw that's already in something can go anywhere.
+inline fn enter(edit here: Contacts, there: Contacts, pose: Pose) -> Bool {
+  if is_blocked(there, pose) and not is_blocked(here, pose) { return false }
+  here = there
   true
 }
 
 // Returns an area that the claw stays over for a whole lift.
 fn Scout.range(self, chart: Chart) -> Bounds {
   (start, end) = (chart.built.rail_start, chart.built.rail_end)
-  (left, right) = cells_in_reach(@swing_x.position, @gantry.x, start.x, end.x, chart.longest_lift)
-  (front, back) = cells_in_reach(@swing_y.position, @gantry.y, start.y, end.y, chart.longest_lift)
+  (left, right) = cells_in_reach(@x, start.x, end.x, chart.longest_lift)
+  (front, back) = cells_in_reach(@y, start.y, end.y, chart.longest_lift)
   Bounds { low: Vector { x: left, y: front }, high: Vector { x: right + 1, y: back + 1 } }
 }
 
 // A claw that hits something starts again from the middle of its cell, which may be farther out
 // than it has swung yet. So this widens the range until that makes no difference.
-fn cells_in_reach(position: Int, gantry: Int, start: Int, end: Int, ticks: Int) -> (Int, Int) {
-  var offset = (position - gantry).abs()
+fn cells_in_reach(axis: Axis, start: Int, end: Int, ticks: Int) -> (Int, Int) {
+  gantry = Int(axis.gantry)
+  var offset = (axis.swing.position - gantry).abs()
   loop {
     reach = cable.widest_swing(offset, ticks)
     (low, high) = (max(nearest_cell(gantry - reach), start), min(nearest_cell(gantry + reach), end))
@@ -219,30 +227,22 @@ fn cells_in_reach(position: Int, gantry: Int, start: Int, end: Int, ticks: Int) 
 }
 
 // Returns the pose in which the fingers stall, and how far their motors are toward the next cell.
-fn close(built: Cabinet, contacts: [Openings; finger_count]) -> (Pose, Int) {
+fn close(built: Cabinet, contacts: Contacts) -> (Pose, Int) {
   narrower = (u32(1) << built.claw.open) - 1
   openings = arrays.map(contacts, blocked => ((blocked | hub) & narrower).bit_width())
   travel = (built.claw.open + 1 - min(min(openings[0], openings[1]), openings[2])) * cell_size
   (arrays.map(openings, opening => u32(1) << opening), travel.round_up(built.finger_speed) - travel)
 }
 
-// Returns the first opening from this one that's free, or else the widest. The sum's carry finds
-// it.
-inline fn pried(bit: Openings, contacts: Openings, widest: Int) -> Openings {
-  blocked = contacts & ~(u32(1) << widest)
-  (blocked + bit) & ~blocked
-}
+// Returns the first opening from this one that's free. The sum's carry finds it.
+inline fn pried(bit: Openings, blocked: Openings) -> Openings { (blocked + bit) & ~blocked }
 
-inline fn is_blocked(contacts: [Openings; finger_count], pose: Pose) -> Bool {
+inline fn is_blocked(contacts: Contacts, pose: Pose) -> Bool {
   (contacts[0] & (pose[0] | hub)) | (contacts[1] & pose[1]) | (contacts[2] & pose[2]) != 0
 }
 
 // Returns how many fingers something keeps from closing or from rising.
-inline fn touching(
-  here: [Openings; finger_count],
-  above: [Openings; finger_count],
-  pose: Pose,
-) -> Int {
+inline fn touching(here: Contacts, above: Contacts, pose: Pose) -> Int {
   var count = 0
   for finger, bit in pose {
     count += Int((here[finger] & ~hub & (bit >> 1)) | (above[finger] & bit) != 0)

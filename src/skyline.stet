@@ -1,20 +1,28 @@
 // How high the claw has to be in the freshly stocked cabinet for something to be impossible.
+import masks
 import ./cabinet { Cabinet, Stocked }
+import ./cable { Lanes, lanes }
 import ./claw { finger_count }
 import ./space { Bounds, Vector }
 import ./terrain { Terrain }
 
-// A height in cells for each corner of the floor, a row at a time.
-pub type Skyline { stride: Int, heights: List<i16> }
+// Heights are read this many at a time.
+const block = 16
+
+// A height in cells for each corner of the floor, a row at a time, and then a spare block.
+pub type Skyline { stride: u16, heights: List<i16> }
 
 fn Skyline.flat(size: Vector) -> Skyline {
-  Skyline { stride: size.x + 1, heights: List.filled((size.x + 1) * (size.y + 1), i16(0)) }
+  Skyline {
+    stride: u16(size.x + 1),
+    heights: List.filled((size.x + 1) * (size.y + 1) + block, i16(0)),
+  }
 }
 
 // From these heights up, the open claw isn't in anything.
 pub fn Skyline.of_contact(built: Cabinet, land: Terrain) -> Skyline {
   var tops = Skyline.flat(built.size), clear = Skyline.flat(built.size)
-  for site, edit height in tops.heights { height = land.top(site) }
+  for site, edit height in tops.heights[..tops.heights.size - block] { height = land.top(site) }
 
   rails = Bounds { low: built.rail_start, high: built.rail_end.plus(Vector { x: 1, y: 1 }) }
   for post in built.claw.hub_posts { clear.raise(rails, tops, post.foot) }
@@ -65,7 +73,7 @@ fn Skyline.add_grips_on(edit self, built: Cabinet, land: Terrain, stocked: Stock
 // Returns the highest in the square behind and to the right of each corner. `width` is a power
 // of 2.
 pub fn Skyline.over_squares(self, width: Int) -> Skyline {
-  whole = Vector { x: @stride, y: @heights.size / @stride }
+  whole = Vector { x: @stride, y: (@heights.size - block) / @stride }
   var spread = copy self, done = 1
   while done < width {
     for shift in [Vector { x: done }, Vector { y: done }] {
@@ -87,21 +95,44 @@ simd fn Skyline.raise(edit self, area: Bounds, other: Skyline, shift: Vector) {
   (width, lift) = (area.size().x, i16(shift.z))
   for y in area.low.y..area.high.y {
     (to, from) = (y * @stride + area.low.x, (y + shift.y) * other.stride + area.low.x + shift.x)
-    theirs = other.heights[from..from + width]
-    for x, edit height in @heights[to..to + width] { height = max(height, theirs[x] - lift) }
+    for first in 0..width by block {
+      (theirs, count) = (other.heights[from + first..from + first + block], i16(width - first))
+      edit mine = @heights[to + first..to + first + block]
+      var raised = [i16(0); block]
+      for x in 0..block {
+        raised[x] = max(mine[x], if i16(x) < count { theirs[x] - lift } else { 0 })
+      }
+
+      mine.copy_from(raised)
+    }
   }
 }
 
-pub inline fn Skyline.at(self, x: Int, y: Int) -> Int { @heights[y * @stride + x] }
+pub inline fn Skyline.at(self, x: u16, y: u16) -> Int { @heights[Int(y) * @stride + x] }
+
+// Returns a bit for each corner that's higher than `z`. The bits of those off the floor mean
+// nothing.
+pub inline fn Skyline.higher_than(self, z: i16, xs: Lanes, ys: Lanes) -> u64 {
+  var found = [i16(0); lanes]
+  for k in 0..lanes { found[k] = @heights.get(Int(ys[k]) * @stride + xs[k]) else 0 }
+  masks.bitmask_x64(k => found[k] > z)
+}
 
 // The area's own heights don't matter.
-pub fn Skyline.highest(self, area: Bounds) -> Int {
-  var top: i16 = 0
-  for y in area.low.y..area.high.y {
-    for height in @heights[y * @stride + area.low.x..y * @stride + area.high.x] {
-      top = max(top, height)
+pub simd fn Skyline.highest(self, area: Bounds) -> Int {
+  var tops = [i16(0); block]
+  for left in u16(area.low.x)..u16(area.high.x) by block {
+    count = i16(area.high.x - left)
+    for y in u16(area.low.y)..u16(area.high.y) {
+      first = Int(y) * @stride + left
+      row = @heights[first..first + block]
+      for x in 0..block {
+        tops[x] = max(tops[x], if i16(x) < count { row[x] } else { 0 })
+      }
     }
   }
 
+  var top: i16 = 0
+  for height in tops { top = max(top, height) }
   top
 }

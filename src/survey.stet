@@ -9,8 +9,7 @@ import ./grid { Grid, Point, Spacing, drops_per_point }
 import ./ledger { Record }
 import ./machine { Event }
 import ./pile { Pile }
-import ./scout { Chart, Scout }
-import ./space { Vector, nearest_cell }
+import ./scout { Axis, Chart, Scout }
 
 // A core takes this many columns at a time, so that one row's drops fill the vector lanes.
 const strip_width = cable.lanes / drops_per_point
@@ -82,7 +81,7 @@ fn Course.try_columns(self, first: Int, end: Int, note: fn(Point, Int, Event)) {
     }
 
     @drop.lower(@chart, edit fingers, edit scouts)
-    for index, edit landed in scouts {
+    for index, landed in scouts {
       (point, drop) =
         (Point { column: first + index / drops_per_point, row }, index % drops_per_point)
       match landed.lift(@chart, edit fingers) {
@@ -100,16 +99,10 @@ fn Course.try_columns(self, first: Int, end: Int, note: fn(Point, Int, Event)) {
 
 // Adds a scout for each of the point's drops, as it is when the button is pressed.
 fn Course.aim(self, edit scouts: List<Scout>, point: Point, column: Line) {
-  ticks = @plan.ticks_to_rest(point)
+  (gantry, ticks) = (@plan.position(point), @plan.ticks_to_rest(point))
   (along_x, along_y) = (column.at(ticks), @rows[point.row].at(ticks))
   for drop in 0..drops_per_point {
-    (swing_x, swing_y) = (along_x[drop], along_y[drop])
-    at = Vector {
-      x: nearest_cell(swing_x.position),
-      y: nearest_cell(swing_y.position),
-      z: @chart.built.home.z,
-    }
-
-    scouts.push(Scout { gantry: @plan.position(point), swing_x, swing_y, at })
+    (x, y) = (Axis.new(gantry.x, along_x[drop]), Axis.new(gantry.y, along_y[drop]))
+    scouts.push(Scout { x, y, z: u16(@chart.built.home.z) })
   }
 }
