@@ -1,8 +1,7 @@
 // What the SVG pictures share. They're drawn in millimeters.
-import markup
 import ./cabinet { Cabinet, chute_depth }
-import ./shape { Shape }
-import ./space { Bounds, Vector, cell_mm }
+import ./shape { Shape, take_run }
+import ./space { Vector, cell_mm }
 
 pub const margin = 30
 
@@ -17,24 +16,23 @@ pub fn View.down(self, point: Vector) -> Int {
   if self is :top { -point.y } else { -point.z }
 }
 
-pub fn picture(width: Int, height: Int, content: [Html]) -> Text {
-  whole: Html = """
+pub fn picture_start(width: Int, height: Int) -> Text {
+  """
     <svg xmlns="http://www.w3.org/2000/svg" viewBox="0 0 {width} {height}" font-family="sans-serif" font-size="16" fill="#222">
     <rect width="{width}" height="{height}" fill="#fff"/>
-    {Html.join(content)}
-    </svg>
 
     """
-  whole.xml()
 }
 
-// Puts the cabinet's origin at x and y in the picture, and draws the content over the cabinet.
-pub fn scene(built: Cabinet, view: View, x: Int, y: Int, content: [Html]) -> Html {
+pub const picture_end = "\n</svg>\n"
+
+// Puts the cabinet's origin at x and y in the picture. What follows is drawn over the cabinet.
+pub fn scene_start(built: Cabinet, view: View, x: Int, y: Int) -> Text {
   size = built.size.times(cell_mm)
   chute = built.chute_width * cell_mm
   guard = built.guard_height * cell_mm
   shaft = chute_depth * cell_mm
-  backdrop: Html = match view {
+  backdrop: Text = match view {
     :top => """
       <rect y="{-size.y}" width="{size.x}" height="{size.y}" fill="#f6f3ec" stroke="#666" stroke-width="2"/>
       <rect y="{-chute}" width="{chute}" height="{chute}" fill="#d5d9de"/>
@@ -50,33 +48,21 @@ pub fn scene(built: Cabinet, view: View, x: Int, y: Int, content: [Html]) -> Htm
       """
   }
 
-  "<g transform=\"translate({x} {y})\">\n{backdrop}\n{Html.join(content)}</g>\n"
+  "<g transform=\"translate({x} {y})\">\n{backdrop}\n"
 }
+
+pub const scene_end = "</g>\n"
 
 // Returns the path of a shape's outline, as one rectangle for each run of cells.
 pub fn silhouette(shape: Shape, view: View) -> Text {
   bounds = shape.bounds
   var path = ""
   for line in 0..if view is :top { bounds.high.y } else { bounds.high.z } {
-    var run = 0
-    for x in 0..=bounds.high.x {
-      ray = match view {
-        :top => Bounds {
-          low: Vector { x, y: line },
-          high: Vector { ..bounds.high, x: x + 1, y: line + 1 },
-        }
-        :front => Bounds {
-          low: Vector { x, z: line },
-          high: Vector { ..bounds.high, x: x + 1, z: line + 1 },
-        }
-      }
-
-      if shape.meets_box(Vector {}, ray) {
-        run += cell_mm
-      } else if run > 0 {
-        path.add("M{x * cell_mm} {-line * cell_mm}h{-run}v{-cell_mm}h{run}z")
-        run = 0
-      }
+    var cells = if view is :top { shape.row_from_above(line) } else { shape.row_from_front(line) }
+    while cells != 0 {
+      (first, count) = take_run(edit cells)
+      run = count * cell_mm
+      path.add("M{(first + count) * cell_mm} {-line * cell_mm}h{-run}v{-cell_mm}h{run}z")
     }
   }
 

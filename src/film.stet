@@ -1,41 +1,47 @@
-// A replay as an animated SVG picture, with the cabinet seen from the front and from above.
+// A replay as an animated SVG picture, with the cabinet seen from the front and from above. The
+// picture is over ten times the size of the film, so it's written out a piece at a time.
+//
+// A prize's name only ever goes in by way of an Html, which escapes it.
 import markup
 import ./cabinet { Cabinet, chute_depth }
-import ./claw { finger_count, hub_height }
 import ./drawing { View, margin }
 import ./machine { Machine }
 import ./pile { Pile }
-import ./space { Vector, cell_mm, cell_size, mm, tick_ms }
+import ./rig { Pen, Rig, longest_path }
+import ./space { Vector, cell_mm, tick_ms }
 import ./transcript
 
 const ticks_per_frame = 4
 const final_pause_ticks = 200
 
-// The values of one attribute, each with the tick at which it begins.
-type Track { changes: List<(Int, Text)> = [] }
+const piece_bytes = 32 * 1024
 
-// What moves in one view: the gantry, cable and claw as one path, and each prize's corner.
-type Reel { view: View, rig: Track = Track {}, prizes: List<Track> }
+// The values of something, each with the tick at which it begins.
+type Track<T> { ticks: List<Int> = [], values: List<T> = [] }
+
+fn Track.set<T: Equal>(edit self, tick: Int, take value: T) {
+  if @values.last() is some(last) and last == value { return }
+  @ticks.push(tick)
+  @values.push(value)
+}
 
 pub type Film {
   ticks: Int = 0,
   attempts: Int = 0,
   events_shown: Int = 0,  // in this attempt
-  front: Reel,
-  top: Reel,
-  visibilities: List<Track>,  // one for each prize
-  captions: Track = Track {},
+  rigs: Track<Rig> = Track {},
+  corners: List<Track<Vector>>,  // one for each prize
+  won_at: List<Int?>,
+  captions: Track<Text> = Track {},
 }
 
 pub fn Film.new(built: Cabinet) -> Film {
-  tracks = List.filled(built.stock.size, Track {})
   var film = Film {
-    front: Reel { view: :front, prizes: tracks },
-    top: Reel { view: :top, prizes: tracks },
-    visibilities: tracks,
+    corners: built.stock.map(stocked => Track { ticks: [0], values: [stocked.start] }),
+    won_at: List.filled(built.stock.size, none),
   }
 
-  film.add_frame(built, Machine.new(built, Pile.new(built)))
+  film.add_frame(Machine.new(built, Pile.new(built)))
   film
 }
 
@@ -57,105 +63,113 @@ pub fn Film.watch(edit self, built: Cabinet, now: Machine) {
   }
 
   @ticks += 1
-  if @ticks % ticks_per_frame == 0 or now.phase is :finished { @add_frame(built, now) }
+  if @ticks % ticks_per_frame == 0 or now.phase is :finished { @add_frame(now) }
 }
 
-fn Film.add_frame(edit self, built: Cabinet, now: Machine) {
-  @front.add_frame(built, now, @ticks)
-  @top.add_frame(built, now, @ticks)
-  for id, spot in now.pile.spots {
-    @visibilities[id].set(@ticks, if spot.place is :won { "hidden" } else { "visible" })
+fn Film.add_frame(edit self, now: Machine) {
+  @rigs.set(@ticks, Rig.of(now))
+  for id in now.pile.disturbed {
+    spot = now.pile.spots[id]
+    @corners[id].set(@ticks, spot.bounds.low)
+    if spot.place is :won and @won_at[id] is none { @won_at[id] = @ticks }
   }
 }
 
-fn Reel.add_frame(edit self, built: Cabinet, now: Machine, tick: Int) {
-  @rig.set(tick, rig_path(built, now, @view))
-  for id, spot in now.pile.spots {
-    @prizes[id].set(tick, drawing.corner(spot.bounds.low, @view))
-  }
-}
+fn Film.duration(self) -> Int { @ticks + final_pause_ticks }
 
-fn rig_path(built: Cabinet, now: Machine, view: View) -> Text {
-  gantry = Vector {
-    x: now.gantry_x.position,
-    y: now.gantry_y.position,
-    z: built.size.z * cell_size,
-  }
-
-  origin = now.at.times(cell_size)
-  hub = origin.raised((built.claw.length + hub_height) * cell_size)
-  var path = "M{point(gantry, view)}h-25h50M{point(gantry, view)}L{point(hub, view)}"
-  for finger in 0..finger_count {
-    path.add("M{point(hub, view)}")
-    for joint in built.claw.joints(finger, now.openings[finger]) {
-      path.add("L{point(origin.plus(joint), view)}")
-    }
-  }
-
-  path
-}
-
-fn point(position: Vector, view: View) -> Text { "{position.x / mm} {view.down(position) / mm}" }
-
-pub fn Film.draw(self, built: Cabinet) -> Text {
+pub fn Film.draw<E>(self, built: Cabinet, add: fn([u8]) fails E) {
   size = built.size.times(cell_mm)
-  duration = @ticks + final_pause_ticks
   floor = 2 * margin + max(size.y, size.z)
-  var content: List<Html> = [
-    drawing.scene(built, :front, margin, floor, @draw_reel(built, @front, duration)),
-    drawing.scene(built, :top, 2 * margin + size.x, floor, @draw_reel(built, @top, duration)),
-  ]
+  add(
+    drawing.picture_start(
+      max(2 * size.x + 3 * margin, 1300),
+      floor + chute_depth * cell_mm + margin,
+    )
+  )
+  for (view, left) in [(View.front, margin), (View.top, 2 * margin + size.x)] {
+    add(drawing.scene_start(built, view, left, floor))
+    for id in far_to_near(built, view) { add(@prize_path(built, id, view)) }
+    @draw_rig(built, view, add)
+    add(drawing.scene_end)
+  }
 
-  for index, (start, words) in @captions.changes {
-    var shown = Track {}
-    if start > 0 { shown.set(0, "hidden") }
-    shown.set(start, "visible")
-    if @captions.changes.get(index + 1) is some((end, _)) { shown.set(end, "hidden") }
-    content.push(
-      "<text x=\"{margin}\" y=\"{margin + 10}\" font-size=\"22\" visibility=\"hidden\">{words}{shown.animation(:visibility, duration)}</text>\n"
+  for index, words in @captions.values {
+    shown = @visibility(@captions.ticks[index], @captions.ticks.get(index + 1))
+    caption: Html = "{words}"
+    add(
+      "<text x=\"{margin}\" y=\"{margin + 10}\" font-size=\"22\" visibility=\"hidden\">{caption.xml()}{shown}</text>\n"
     )
   }
 
-  drawing.picture(
-    max(2 * size.x + 3 * margin, 1300),
-    floor + chute_depth * cell_mm + margin,
-    content,
-  )
+  add(drawing.picture_end)
 }
 
-fn Film.draw_reel(self, built: Cabinet, reel: Reel, duration: Int) -> List<Html> {
-  // The prizes that start farthest from the viewer are drawn first.
-  far_to_near = List.filled_by(built.stock.size, id => id).sorted_by(id => if reel.view is :top {
-    built.stock[id].start.z
-  } else {
-    -built.stock[id].start.y
-  })
+// The prizes that start farthest from the viewer are drawn first.
+fn far_to_near(built: Cabinet, view: View) -> List<Int> {
+  List
+    .filled_by(built.stock.size, id => id)
+    .sorted_by(id => if view is :top { built.stock[id].start.z } else { -built.stock[id].start.y })
+}
 
-  var parts = List<Html>()
-  for id in far_to_near {
-    track = reel.prizes[id]
-    parts.push("""
-      <path d="{drawing.silhouette(built.prize(id).shape, reel.view)}" transform="translate({track.first()})" fill="{drawing.color(id)}"><title>{built.prize(id).name}</title>
-      {track.animation(:position, duration)}
-      {@visibilities[id].animation(:visibility, duration)}</path>
-
-      """)
+fn Film.prize_path(self, built: Cabinet, id: Int, view: View) -> Text {
+  var places = Track<Text> {}
+  for index, cell in @corners[id].values {
+    places.set(@corners[id].ticks[index], drawing.corner(cell, view))
   }
 
-  parts.push("""
-    <path d="{reel.rig.first()}" fill="none" stroke="#333" stroke-width="6" stroke-linecap="round" stroke-linejoin="round">
-    {reel.rig.animation(:outline, duration)}</path>
+  title: Html = "<title>{built.prize(id).name}</title>"
+  """
+    <path d="{drawing.silhouette(built.prize(id).shape, view)}" transform="translate({places.values[0]})" fill="{drawing.color(id)}">{title.xml()}
+    {@animation(:position, places)}
+    {@visibility(0, @won_at[id])}</path>
 
+    """
+}
+
+fn Film.draw_rig<E>(self, built: Cabinet, view: View, add: fn([u8]) fails E) {
+  (pen, rigs, duration) = (Pen.new(built, view), @rigs.values, @duration())
+  var piece = List.filled(piece_bytes + longest_path, u8(0))
+  var size = pen.draw(rigs[0], edit piece[..longest_path])
+  add(`<path d="`)
+  add(piece[..size])
+  add("""
+    " fill="none" stroke="#333" stroke-width="6" stroke-linecap="round" stroke-linejoin="round">
+    {animation_start(:outline)}
     """)
-  parts
+  for index in 1..rigs.size {
+    if rigs[index].looks_like(rigs[index - 1], view) { continue }
+    if size >= piece_bytes { add(piece[..replace(edit size, 0)]) }
+    piece[size] = ';'
+    size += 1 + pen.draw(rigs[index], edit piece[size + 1..size + 1 + longest_path])
+  }
+
+  piece.truncate(size)
+  piece.extend(before_key_times)
+  for index in 0..rigs.size {
+    if index > 0 {
+      if rigs[index].looks_like(rigs[index - 1], view) { continue }
+      piece.push(';')
+    }
+
+    add_key_time(edit piece, @rigs.ticks[index], duration)
+    if piece.size >= piece_bytes {
+      add(piece)
+      piece.clear()
+    }
+  }
+
+  add(piece)
+  add("{@animation_end()}</path>\n")
 }
 
-fn Track.set(edit self, tick: Int, take value: Text) {
-  if @changes.last() is some((_, last)) and last == value { return }
-  @changes.push((tick, value))
+// Returns the animation of something that's seen from one tick until another.
+fn Film.visibility(self, start: Int, end: Int?) -> Text {
+  var shown = Track<Text> {}
+  if start > 0 { shown.set(0, "hidden") }
+  shown.set(start, "visible")
+  if end is some(tick) { shown.set(tick, "hidden") }
+  @animation(:visibility, shown)
 }
-
-fn Track.first(self) -> Str { @changes[0].1 }
 
 table Animated | opening: Str {
   position     | `animateTransform attributeName="transform" type="translate"`
@@ -163,13 +177,29 @@ table Animated | opening: Str {
   visibility   | `animate attributeName="visibility"`
 }
 
-// Html refuses data in an animation's values, so this isn't escaped. The tracks that come here hold
-// only numbers, path commands and fixed words. Captions, which have prizes' names, never do.
-fn Track.animation(self, animated: Animated, duration: Int) -> Html {
-  values = @changes.map(change => change.1).join(";")
-  fractions =
-    @changes.map(change => "0.{(change.0 * 100_000_000 / duration).zero_pad(8)}").join(";")
-  markup.any_html("""
-    <{animated.opening} values="{values}" keyTimes="{fractions}" dur="{duration * tick_ms}ms" calcMode="discrete" repeatCount="indefinite"/>
-    """)
+fn Film.animation(self, animated: Animated, track: Track<Text>) -> Text {
+  var times = List<u8>()
+  for index, tick in track.ticks {
+    if index > 0 { times.push(';') }
+    add_key_time(edit times, tick, @duration())
+  }
+
+  "{animation_start(animated)}{track.values.join(";")}{before_key_times}{times.utf8_lossy()}{@animation_end()}"
+}
+
+fn animation_start(animated: Animated) -> Text { "<{animated.opening} values=\"" }
+
+const before_key_times = `" keyTimes="`
+
+fn Film.animation_end(self) -> Text {
+  "\" dur=\"{@duration() * tick_ms}ms\" calcMode=\"discrete\" repeatCount=\"indefinite\"/>"
+}
+
+// Adds a fraction with eight decimal places. A leading 1 keeps their zeros, and then becomes the
+// point.
+fn add_key_time(edit out: List<u8>, tick: Int, duration: Int) {
+  out.push('0')
+  point = out.size
+  out.extend_number(100_000_000 + tick * 100_000_000 / duration, 10)
+  out[point] = '.'
 }

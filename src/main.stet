@@ -1,6 +1,7 @@
 // The claw command. This is the only module that reads or writes files.
 import cli
 import io
+import parallel
 import system
 import ./cabinet { Cabinet }
 import ./cabinet_file
@@ -61,10 +62,8 @@ fn refuse_to_overwrite(picture: cli.File?, input: Path?) {
   }
 }
 
-fn save(file: cli.File, picture: Str) {
-  io.save_or_print(file.path(), add => add(picture)) catch e {
-    fail Failure.write_failed("{e.unquoted()}")
-  }
+fn save(file: cli.File, draw: fn(fn([u8]) fails io.Error) fails io.Error) {
+  io.save_or_print(file.path(), draw) catch e { fail Failure.write_failed("{e.unquoted()}") }
 }
 
 fn play(cabinet_name: cli.File, recording_name: cli.FileOrDash, options: PlayOptions) {
@@ -77,7 +76,7 @@ fn play(cabinet_name: cli.File, recording_name: cli.FileOrDash, options: PlayOpt
 
   var movie = Film.new(built)
   told = transcript.replay(built, attempts, now => movie.watch(built, now))
-  save(file, movie.draw(built))
+  save(file, add => movie.draw(built, add))
   print(told)
 }
 
@@ -85,8 +84,11 @@ fn map(cabinet_name: cli.File, options: MapOptions) {
   built = read_cabinet(cabinet_name)
   refuse_to_overwrite(options.svg, cabinet_name.path())
   found = Survey.run(built, options.step)
-  verdicts = List.filled_by(built.stock.size, id => verdict.judge(found, id))
-  if options.svg is some(file) { save(file, map_picture.draw(built, found, verdicts)) }
+  verdicts = parallel.filled_by(built.stock.size, id => verdict.judge(found, id))
+  if options.svg is some(file) {
+    save(file, add => map_picture.draw(built, found, verdicts, add))
+  }
+
   print(report.text(built, found, verdicts))
 }
 

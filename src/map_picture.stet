@@ -16,37 +16,36 @@ const greens: [Str; drops_per_point] = [
 const lifted_only = "#f6c9a0"
 const line_height = 24
 
-pub fn draw(built: Cabinet, found: Survey, verdicts: [Verdict]) -> Text {
-  var floor = List<Html>()
+// A prize's name only ever goes in by way of an Html, which escapes it.
+pub fn draw<E>(built: Cabinet, found: Survey, verdicts: [Verdict], add: fn([u8]) fails E) {
+  width = max(built.size.x * cell_mm, 720) + 2 * margin
+  bottom = 2 * margin + built.size.y * cell_mm
+  add(drawing.picture_start(width, bottom + 3 * margin + verdicts.size * line_height))
+  add(
+    "<text x=\"{margin}\" y=\"{margin + 10}\" font-size=\"22\">Winning drop points, from {found.grid.attempt_count().with_commas()} attempts</text>\n"
+  )
+  add(drawing.scene_start(built, :top, margin, bottom))
   for stocked in built.stock {
-    floor.push(
+    add(
       "<path transform=\"translate({drawing.corner(stocked.start, :top)})\" d=\"{drawing.silhouette(stocked.prize.shape, :top)}\" fill=\"#a8a39a\"/>\n"
     )
   }
 
   for number in 0..found.grid.point_count() {
     point = found.grid.point(number)
-    if shade(found.outcome(point)) is some(fill) { floor.push(patch(found, point, fill)) }
+    if shade(found.outcome(point)) is some(fill) { add(patch(found, point, fill)) }
   }
 
-  for id, judged in verdicts { floor.push(marks(built, found, id, judged)) }
-
-  bottom = 2 * margin + built.size.y * cell_mm
-  var content: List<Html> = [
-    "<text x=\"{margin}\" y=\"{margin + 10}\" font-size=\"22\">Winning drop points, from {found.grid.attempt_count().with_commas()} attempts</text>\n",
-    drawing.scene(built, :top, margin, bottom, floor),
-    legend(bottom + margin),
-  ]
-
+  for id, judged in verdicts { add(marks(built, found, id, judged).xml()) }
+  add(drawing.scene_end)
+  add(legend(bottom + margin).xml())
   for id, judged in verdicts {
     y = bottom + 2 * margin + (id + 1) * line_height
-    content.push(
-      "<text x=\"{margin}\" y=\"{y}\" font-size=\"14\"><tspan font-weight=\"bold\">{built.prize(id).name}</tspan>: {report.summary(built, judged)}</text>\n"
-    )
+    line: Html = "<text x=\"{margin}\" y=\"{y}\" font-size=\"14\"><tspan font-weight=\"bold\">{built.prize(id).name}</tspan>: {report.summary(built, judged)}</text>\n"
+    add(line.xml())
   }
 
-  width = max(built.size.x * cell_mm, 720) + 2 * margin
-  drawing.picture(width, bottom + 3 * margin + verdicts.size * line_height, content)
+  add(drawing.picture_end)
 }
 
 fn shade(outcome: Outcome) -> Str? {
@@ -54,7 +53,7 @@ fn shade(outcome: Outcome) -> Str? {
   if wins > 0 { greens[wins - 1] } else if outcome.has_lifted { lifted_only } else { none }
 }
 
-fn patch(found: Survey, point: Point, fill: Str) -> Html {
+fn patch(found: Survey, point: Point, fill: Str) -> Text {
   area = found.grid.patch(point)
   (left, right, front, back) =
     (area.low.x / mm, area.high.x / mm, area.low.y / mm, area.high.y / mm)

@@ -36,7 +36,7 @@ pub type Pile {
 
   // The prizes that were carried since the last `tidy`, and all that rested on them, in order. The
   // others only rest on one another and the cabinet, so they can't move.
-  disturbed: List<Int> = [],
+  pub readonly disturbed: List<Int> = [],
 }
   // The claw holds just the prize that's marked as held.
   claim every id in 0..@spots.size { (@spots[id].place is :held) == is_holding(@hold, id) }

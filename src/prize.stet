@@ -43,11 +43,9 @@ fn mean_position(body: Shape) -> Vector {
     for y in 0..body.bounds.high.y {
       var row = body.row(y, z)
       while row != 0 {
-        first = row.trailing_zeros()
-        run = (~(row >> first)).trailing_zeros()
+        (first, run) = shape.take_run(edit row)
         sum = sum.plus(Vector { x: run * (2 * first + run - 1) / 2, y: run * y, z: run * z })
         count += run
-        row ^= shape.run_of_cells(first, run)
       }
     }
   }

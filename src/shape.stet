@@ -66,6 +66,16 @@ pub fn run_of_cells(first: Int, count: Int) -> u64 {
   if count == 0 { 0 } else { (u64.max_value() >> (max_cells_across - count)) << first }
 }
 
+// Clears a row's leftmost run of cells, and returns where it began and how many it had.
+pub fn take_run(edit row: u64) -> (Int, Int) {
+  require row != 0
+
+  first = row.trailing_zeros()
+  count = (~(row >> first)).trailing_zeros()
+  row ^= run_of_cells(first, count)
+  (first, count)
+}
+
 // Bit 0 is the leftmost cell of the bounds.
 pub fn Shape.row(self, y: Int, z: Int) -> u64 {
   if not (@bounds.low.y <= y < @bounds.high.y and @bounds.low.z <= z < @bounds.high.z) { return 0 }
@@ -76,6 +86,13 @@ pub fn Shape.row(self, y: Int, z: Int) -> u64 {
 pub fn Shape.row_from_above(self, y: Int) -> u64 {
   var cells: u64 = 0
   for z in @bounds.low.z..@bounds.high.z { cells |= @row(y, z) }
+  cells
+}
+
+// Returns the cells that any row has in this layer.
+pub fn Shape.row_from_front(self, z: Int) -> u64 {
+  var cells: u64 = 0
+  for y in @bounds.low.y..@bounds.high.y { cells |= @row(y, z) }
   cells
 }
 
