@@ -10,8 +10,13 @@ const one = 1 << 24
 type Stiffness = Int where 0 <= it < one / 64
 type Damping = Int where 0 <= it < one / 4
 
+// Multiplying a stiffness by one of these, rounded up, gives exactly what dividing would. The error
+// is under 2^18 / 2^43, and a quotient by less than 2^25 is never that close below a whole number.
+const reciprocal_one = 1 << 43
+type Reciprocal = Int where 0 <= it <= reciprocal_one
+
 // The factors that turn an offset and a speed into an acceleration.
-pub type Cable { stiffness: Stiffness, damping: Damping, centering: u32 }
+pub type Cable { stiffness: Stiffness, damping: Damping, per_centering: Reciprocal }
 
 // `length` is in nanometers. A swing's size halves in each `half_life_ms`.
 pub fn Cable.new(length: Int, half_life_ms: Int) -> Cable {
@@ -23,15 +28,14 @@ pub fn Cable.new(length: Int, half_life_ms: Int) -> Cable {
   // Dividing by this damps the mean of the speeds before and after a tick. Damping the earlier one
   // alone would make the swing too quick.
   centering = one + damping / 2
-  Cable { stiffness: 0, damping: damping * one / centering, centering: u32(centering) }.with_length(
-    length
-  )
+  per_centering = reciprocal_one.mul_div(one, centering, :ceiling) else panic("it's at most 1")
+  Cable { stiffness: 0, damping: damping * one / centering, per_centering }.with_length(length)
 }
 
 pub fn Cable.with_length(self, length: Int) -> Cable {
   require length >= 100 * space.mm
 
-  Cable { ..self, stiffness: gravity * one / length * one / @centering }
+  Cable { ..self, stiffness: gravity * one / length * @per_centering / reciprocal_one }
 }
 
 // Returns the farthest that a claw can swing from under a still gantry in some ticks, if it starts
@@ -52,6 +56,12 @@ pub fn period(length: Int) -> Int {
 pub data Swing { position: i32, speed: i32 = 0 }
 
 pub fn Swing.at_rest_in(cell: Int) -> Swing { Swing { position: i32(cell * cell_size) } }
+
+pub fn Swing.is_in(self, cell: Int) -> Bool {
+  claim result == (space.nearest_cell(@position) == cell)
+
+  0 <= @position - cell * cell_size + cell_size / 2 < cell_size
+}
 
 // Runs for one tick, and returns the acceleration. Changing the speed before the position keeps a
 // swing from gaining energy.

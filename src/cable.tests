@@ -79,3 +79,12 @@ test "a flock's lanes swing as they would alone" (
     expect path.min() == Int(flight.least[k]) and path.max() == Int(flight.greatest[k])
   }
 }
+
+type Nanometers = Int where 100 * mm <= it <= 2000 * mm
+
+test "a stiffness is what dividing gives" (length: Nanometers, half_life: AnyHalfLife) {
+  centering = one + one * 1_386_294 / 1_000_000 * tick_ms / half_life / 2
+  for longer in length..length + 100 * mm by 99_991 {
+    expect Cable.new(longer, half_life).stiffness == gravity * one / longer * one / centering
+  }
+}

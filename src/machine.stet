@@ -217,7 +217,7 @@ fn Machine.drive_gantry(edit self, built: Cabinet, stick: Stick) {
 }
 
 // Runs one of the gantry's motors for a tick. `start` and `end` are the cells where its rail ends.
-pub fn steer(edit gantry: Motor, lean: Lean, start: Int, end: Int, limits: Limits) {
+pub inline fn steer(edit gantry: Motor, lean: Lean, start: Int, end: Int, limits: Limits) {
   if lean == 0 {
     gantry.brake(limits)
   } else {
@@ -241,11 +241,13 @@ fn Machine.swing(edit self, built: Cabinet) -> Int {
 
   x: Int = @swing_x.advance(@gantry_x, @rope)
   y: Int = @swing_y.advance(@gantry_y, @rope)
-  if not @shift(built, Vector { x: 1 }, space.nearest_cell(@swing_x.position) - @at.x) {
+  if not @swing_x.is_in(@at.x)
+      and not @shift(built, Vector { x: 1 }, space.nearest_cell(@swing_x.position) - @at.x) {
     @swing_x = Swing.at_rest_in(@at.x)
   }
 
-  if not @shift(built, Vector { y: 1 }, space.nearest_cell(@swing_y.position) - @at.y) {
+  if not @swing_y.is_in(@at.y)
+      and not @shift(built, Vector { y: 1 }, space.nearest_cell(@swing_y.position) - @at.y) {
     @swing_y = Swing.at_rest_in(@at.y)
   }
 

@@ -18,26 +18,26 @@ pub fn Motor.rests_at(self, position: Int) -> Bool { @speed == 0 and @position =
 pub fn Motor.brake(edit self, limits: Limits) {
   claim obeys(limits, old self, self)
 
-  @run(0, limits)
+  if @speed != 0 { @run(0, limits) }
 }
 
 // Runs for one tick toward the target, as fast as it can while still being able to stop there.
 pub inline fn Motor.seek(edit self, target: Int, limits: Limits) {
   claim obeys(limits, old self, self)
 
-  // Most of the time a motor is cruising far from its target, or has arrived.
-  if @can_cruise(i32(target), limits) {
+  // Stopping from a speed v takes less than (v + a)² / 2a, including one more tick at that speed.
+  // Most of the time a motor has more room than that, or has arrived.
+  room = 2 * limits.acceleration * (Int(i32(target)) - @position)
+  plenty = (limits.speed + limits.acceleration) * (limits.speed + limits.acceleration)
+  if room >= plenty and 0 <= @speed <= limits.speed {
+    @speed = i32(min(@speed + limits.acceleration, limits.speed))
+    @position += @speed
+  } else if room <= -plenty and -limits.speed <= @speed <= 0 {
+    @speed = i32(max(@speed - limits.acceleration, -limits.speed))
     @position += @speed
   } else if not @rests_at(target) {
     self = @approaching(target, limits)
   }
-}
-
-// Stopping from a speed v takes less than (v + a)² / 2a, including one more tick at that speed.
-inline fn Motor.can_cruise(self, target: i32, limits: Limits) -> Bool {
-  room = 2 * limits.acceleration * (Int(target) - @position)
-  needed = (limits.speed + limits.acceleration) * (limits.speed + limits.acceleration)
-  (@speed == limits.speed and room >= needed) or (@speed == -limits.speed and room <= -needed)
 }
 
 // Returns the motor after a tick of `seek`, whatever its speed.

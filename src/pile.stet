@@ -89,6 +89,8 @@ pub fn Pile.new(built: Cabinet) -> Pile {
 pub fn Pile.tidy(edit self) {
   require @is_still(), @hold is none
 
+  if @disturbed.is_empty() { return }
+  @ceiling = @spots.map(spot => spot.bounds.high.z).max() else 0
   for id in @disturbed {
     @locator.file(id, if @spots[id].place is :won { none } else { @spots[id].bounds })
   }

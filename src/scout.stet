@@ -186,9 +186,8 @@ inline fn Axis.advance(
 ) -> Int {
   acceleration = @swing.advance(Motor.at_rest(@gantry), rope)
   loop {
-    inside = @swing.position - Int(@cell) * cell_size + cell_size / 2
-    if 0 <= inside < cell_size { return acceleration }
-    next = Int(@cell) + if inside < 0 { -1 } else { 1 }
+    if @swing.is_in(@cell) { return acceleration }
+    next = Int(@cell) + if @swing.position < Int(@cell) * cell_size { -1 } else { 1 }
     if start <= next <= end and may_enter(u16(next)) {
       @cell = u16(next)
     } else {

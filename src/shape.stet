@@ -5,8 +5,12 @@ import ./space { Bounds, Vector }
 // A row of cells has to fit in one mask.
 pub const max_cells_across = 64
 
+// Rows are compared this many at a time.
+const block = 8
+
 // `bounds` is the smallest box around the filled cells. The masks are stored a layer at a time from
-// the bottom, and within a layer from the front. Bit 0 of a mask is the box's leftmost cell.
+// the bottom, and within a layer from the front. Bit 0 of a mask is the box's leftmost cell. An
+// empty block follows them, so that a whole one can be read from any row.
 pub type Shape { pub readonly bounds: Bounds, masks: List<u64> }
 
 // The cells may repeat.
@@ -18,7 +22,7 @@ pub fn Shape.of(cells: [Vector]) -> Shape {
   size = bounds.size()
   if size.x > max_cells_across { panic("a shape is too wide for its masks") }
 
-  var masks = List.filled(size.y * size.z, u64(0))
+  var masks = List.filled(size.y * size.z + block, u64(0))
   for cell in cells {
     inside = cell.minus(bounds.low)
     masks[inside.z * size.y + inside.y] |= u64(1) << inside.x
@@ -31,7 +35,7 @@ pub fn Shape.of(cells: [Vector]) -> Shape {
 // least one cell has to be filled.
 pub fn Shape.of_rows(box: Bounds, row: fn(Int, Int) -> u64) -> Shape {
   size = box.size()
-  var masks = List.filled(size.y * size.z, u64(0)), columns: u64 = 0
+  var masks = List.filled(size.y * size.z + block, u64(0)), columns: u64 = 0
   var filled = Bounds { low: box.high, high: box.low }
   for z in box.low.z..box.high.z {
     for y in box.low.y..box.high.y {
@@ -58,6 +62,7 @@ pub fn Shape.of_rows(box: Bounds, row: fn(Int, Int) -> u64) -> Shape {
   }
 
   masks.truncate(kept)
+  masks.grow_by(block, 0)
   Shape { bounds: filled, masks }
 }
 
@@ -119,55 +124,80 @@ pub fn Shape.has(self, cell: Vector) -> Bool { @meets_box(Vector {}, Bounds.of_c
 pub fn Shape.cells(self) -> List<Vector> { @bounds.cells_where(cell => @has(cell)) }
 
 // Returns true if this shape, moved by `at`, shares a cell with the other, moved by `other_at`.
-pub fn Shape.meets(self, at: Vector, other: Shape, other_at: Vector) -> Bool {
-  mine = @bounds.moved(at)
-  theirs = other.bounds.moved(other_at)
-  common = mine.common(theirs)
+pub simd fn Shape.meets(self, at: Vector, other: Shape, other_at: Vector) -> Bool {
+  common = @bounds.moved(at).common(other.bounds.moved(other_at))
   if common.is_empty() { return false }
 
   size = common.size()
-  my_start = common.low.minus(mine.low)
-  their_start = common.low.minus(theirs.low)
-  for layer in 0..size.z {
-    my_rows = @rows(my_start.raised(layer), size.y)
-    their_rows = other.rows(their_start.raised(layer), size.y)
-    var shared: u64 = 0
-    for row in 0..size.y {
-      shared |= (my_rows[row] >> my_start.x) & (their_rows[row] >> their_start.x)
+  (mine, theirs) = (@window(common.low.minus(at)), other.window(common.low.minus(other_at)))
+  for front in 0..Int(u8(size.y)) by block {
+    var shared: Block = [0; block]
+    for layer in 0..u8(size.z) {
+      (my_rows, their_rows) = (mine.block(layer, front), theirs.block(layer, front))
+      for y in 0..block { shared[y] |= my_rows[y] & their_rows[y] }
     }
 
-    if shared != 0 { return true }
+    if has_cells(shared, size.y - front) { return true }
   }
 
   false
 }
 
 // Returns true if this shape would meet the other at `at`, or anywhere straight above it.
-pub fn Shape.rises_into(self, at: Vector, other: Shape, other_at: Vector) -> Bool {
-  mine = @bounds.moved(at)
-  theirs = other.bounds.moved(other_at)
-  common = mine.and_above().common(theirs)
+pub simd fn Shape.rises_into(self, at: Vector, other: Shape, other_at: Vector) -> Bool {
+  placed = @bounds.moved(at)
+  common = placed.and_above().common(other.bounds.moved(other_at))
   if common.is_empty() { return false }
 
-  depth = common.size().y
-  my_start = Vector { ..common.low.minus(mine.low), z: -mine.low.z }
-  their_start = Vector { ..common.low.minus(theirs.low), z: -theirs.low.z }
-  var swept = [u64(0); max_cells_across]
-  for z in mine.low.z..theirs.high.z {
-    if z < mine.high.z {
-      for y, row in @rows(my_start.raised(z), depth) { swept[y] |= row >> my_start.x }
+  size = common.size()
+  mine = @window(Vector { ..common.low.minus(at), z: @bounds.low.z })
+  theirs = other.window(common.low.minus(other_at))
+  (gap, height) = (common.low.z - placed.low.z, u8(placed.size().z))
+  for front in 0..Int(u8(size.y)) by block {
+    var swept: Block = [0; block], shared: Block = [0; block], risen: u8 = 0
+    for layer in 0..u8(size.z) {
+      while risen < height and Int(risen) - layer <= gap {
+        my_rows = mine.block(risen, front)
+        for y in 0..block { swept[y] |= my_rows[y] }
+        risen += 1
+      }
+
+      their_rows = theirs.block(layer, front)
+      for y in 0..block { shared[y] |= swept[y] & their_rows[y] }
     }
 
-    if z < theirs.low.z { continue }
-    var shared: u64 = 0
-    for y, row in other.rows(their_start.raised(z), depth) {
-      shared |= swept[y] & (row >> their_start.x)
-    }
-
-    if shared != 0 { return true }
+    if has_cells(shared, size.y - front) { return true }
   }
 
   false
+}
+
+type Block = [u64; block]
+
+// A shape's masks, as seen from one of its cells.
+type Window { masks: [u64], depth: u8, column: Int where 0 <= it < max_cells_across }
+
+inline fn Shape.window(self, cell: Vector) -> Window {
+  (start, depth) = (cell.minus(@bounds.low), @bounds.high.y - @bounds.low.y)
+  Window { masks: @masks[start.z * depth + start.y..], depth: u8(depth), column: start.x }
+}
+
+inline fn Window.block(self, layer: u8, front: Int) -> Block {
+  first = Int(layer) * @depth + front
+  rows = @masks[first..first + block]
+  var shifted: Block = [0; block]
+  for y in 0..block { shifted[y] = rows[y] >> @column }
+  shifted
+}
+
+// Looks only at the first `count` rows.
+inline fn has_cells(rows: Block, count: Int) -> Bool {
+  var cells: u64 = 0
+  for y in 0..block {
+    cells |= if y < count { rows[y] } else { 0 }
+  }
+
+  cells != 0
 }
 
 // Returns true if this shape, moved by `at`, has a cell in the box.
