@@ -11,7 +11,7 @@ import ./space { Bounds, Vector, cell_size, nearest_cell }
 const stage_ticks = 8
 
 // The width in cells of the square that most swings stay over for a stage.
-const patch = 8
+const patch = 4
 
 pub type Descent {
   cables: List<Cable>,  // for each tick

@@ -7,7 +7,7 @@ import ./glide { Glide }
 import ./grip { Pull }
 import ./leeway { Leeway }
 import ./motor { Limits, Motor }
-import ./pile { Forces, Hold, Pile }
+import ./pile { Forces, Hold, Pile, Tumble }
 import ./space { Bounds, Vector, cell_size }
 
 pub type Lean = Int where -1 <= it <= 1
@@ -139,9 +139,23 @@ fn Machine.finish_tick(edit self, built: Cabinet, pull: Pull) {
   if @pile.hold is none { @pry_fingers(built) }
 }
 
+// The events that followed some recent tumbles, each with the landings that were yet to be
+// reported. Neighboring attempts often set off the same one. They all have to begin with the same
+// pile.
+pub type Endings { known: Map<(Tumble, List<Int>), List<Event>> }
+
+pub fn Endings.new() -> Endings { Endings { known: Map() } }
+
+const remembered_endings = 128
+
 // Returns all the events of an attempt that has gripped a prize, without stepping through the ticks
 // in which nothing can happen.
-pub fn events_after(built: Cabinet, take prizes: Pile, caught: Catch) -> List<Event> {
+pub fn events_after(
+  built: Cabinet,
+  take prizes: Pile,
+  caught: Catch,
+  edit endings: Endings,
+) -> List<Event> {
   var run = Machine.after(built, prizes, caught), hemmed_in_at: Vector? = none
   while run.pile.hold is some(hold) {
     if run.at != hemmed_in_at and run.phase is not :opening {
@@ -157,11 +171,27 @@ pub fn events_after(built: Cabinet, take prizes: Pile, caught: Catch) -> List<Ev
 
   // An attempt has one grip, and the claw stops nothing from falling, so it no longer matters.
   while not run.pile.is_still() {
-    run.pile.skip_free_fall(built)
-    run.settle_prizes(built)
+    if run.pile.tumble() is some(tumble) {
+      if endings.known.size == remembered_endings { endings.known.clear() }
+      var events = replace(edit run.events, [])
+      events.extend(endings.known.get_or_insert_by((tumble, copy run.landings), () => {
+        while not run.pile.is_still() { run.let_fall(built) }
+        run.events
+      }))
+
+      return events
+    }
+
+    run.let_fall(built)
   }
 
   run.events
+}
+
+// Moves the loose prizes for a tick or more, and leaves the claw behind.
+fn Machine.let_fall(edit self, built: Cabinet) {
+  @pile.skip_free_fall(built)
+  @settle_prizes(built)
 }
 
 fn Machine.leeway(self, built: Cabinet) -> Leeway? {

@@ -25,6 +25,9 @@ pub fn Forces.is_better_than(self, other: Forces) -> Bool {
   @support * other.load > other.support * @load
 }
 
+// All that sets a pile apart from others that have only been disturbed since the same `tidy`.
+pub data Tumble { spots: List<(Int, Spot)>, stirred: Bounds }
+
 // A prize's id is its position in `spots`, and in the cabinet's stock.
 pub type Pile {
   pub readonly spots: List<Spot>,
@@ -331,6 +334,12 @@ fn Pile.advance(self, built: Cabinet, id: Int, motion: Motion) -> (Vector, Motio
     (shape, at) => built.blocks(shape, at)
       or @prize_in_the_way(built, shape, at, other => @can_stop(other, id)) is not none,
   )
+}
+
+// Returns none unless prizes are sliding and none is in the air, since speeds hardly ever recur.
+pub fn Pile.tumble(self) -> Tumble? {
+  if @disturbed.any(id => @spots[id].place is :loose(:falling(_))) { return none }
+  Tumble { spots: @disturbed.map(id => (id, @spots[id])), stirred: try @stirred }
 }
 
 // Leaps over some ticks of `settle`, if only one prize can move and it's falling through thin air.

@@ -7,7 +7,7 @@ import ./descent { Descent }
 import ./feeler { Feeler }
 import ./grid { Grid, Point, Spacing, drops_per_point }
 import ./ledger { Record }
-import ./machine { Event }
+import ./machine { Endings, Event }
 import ./pile { Pile }
 import ./scout { Axis, Chart, Scout }
 
@@ -73,7 +73,7 @@ fn Course.try_columns(self, first: Int, end: Int, note: fn(Point, Int, Event)) {
 
   built = @chart.built
   columns = List.filled_by(end - first, index => Line.of_column(built, @plan, first + index))
-  var fingers = Feeler.new(), scouts = List<Scout>()
+  var fingers = Feeler.new(), endings = Endings.new(), scouts = List<Scout>()
   for row in 0..@rows.size {
     scouts.clear()
     for index, column in columns {
@@ -88,7 +88,7 @@ fn Course.try_columns(self, first: Int, end: Int, note: fn(Point, Int, Event)) {
         :empty => {}
         :too_weak(hold, forces) => note(point, drop, :too_weak(hold, forces))
         :caught(caught) => {
-          for event in machine.events_after(built, copy @stocked, caught) {
+          for event in machine.events_after(built, copy @stocked, caught, edit endings) {
             note(point, drop, event)
           }
         }
