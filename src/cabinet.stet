@@ -128,9 +128,14 @@ pub fn Cabinet.prize(self, id: Int) -> read Prize { @stock[id].prize }
 
 // Returns true if the shape would be in a wall, the floor or the guard.
 pub fn Cabinet.blocks(self, shape: Shape, at: Vector) -> Bool {
-  bounds = shape.bounds.moved(at)
+  @blocks_part(shape, shape.bounds, at)
+}
+
+// Counts only the shape's cells in `part`, though none of that box may be in a wall.
+pub inline fn Cabinet.blocks_part(self, shape: Shape, part: Bounds, at: Vector) -> Bool {
+  bounds = part.moved(at)
   if @is_open(bounds) { return false }
-  not @is_within_walls(bounds) or @solids.any(solid => shape.meets_box(at, solid))
+  not @is_within_walls(bounds) or @solids.any(solid => shape.meets_box(at, solid.common(bounds)))
 }
 
 // Returns true if the box is clear of the walls, the floor and the guard.

@@ -56,7 +56,7 @@ pub fn parse(text: Str) -> Cabinet {
     fail Mistake { line: none, message: "the cabinet has no prizes" }
   }
 
-  for draft in drafts { draft.add_to(edit built) }
+  for edit draft in drafts { draft.add_to(edit built) }
   built
 }
 
@@ -143,11 +143,11 @@ fn Draft.add_part(edit self, line: Line, size: Vector, base: Vector, row: fn(Int
   @body = if @body is some(earlier) { earlier.joined(piece) } else { piece }
 }
 
-fn Draft.add_to(self, edit built: Cabinet) {
+fn Draft.add_to(edit self, edit built: Cabinet) {
   grams = @grams else fail @heading.mistake("this prize needs `grams N`")
   friction = @friction else fail @heading.mistake("this prize needs `friction N`")
   (x, y) = @place else fail @heading.mistake("this prize needs `at X Y`")
-  body = @body else fail @heading.mistake("this prize needs a box, ball, can or layer")
+  body = @body.take() else fail @heading.mistake("this prize needs a box, ball, can or layer")
   built.add_prize(Prize.new(@name, grams, friction, body), x, y) catch misfit {
     fail @heading.mistake("this prize can't go there: {misfit.message}")
   }

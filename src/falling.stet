@@ -4,8 +4,7 @@
 // Every prize comes to rest. It can only slide one way, until it's stopped or drops a cell, and
 // one that's lying still only starts again by dropping a cell.
 import ./prize { Prize, Side }
-import ./shape { Shape }
-import ./space { Vector, cell_size, gravity }
+import ./space { Bounds, Vector, cell_size, gravity }
 
 // `travel` is how far the prize has gone since it entered its cell, in nanometers.
 pub data Fall { speed: Vector = Vector {}, travel: Vector = Vector {} }
@@ -28,16 +27,17 @@ pub fn Fall.unhindered(self, ticks: Int) -> (Vector, Fall) {
   (step, Fall { speed, travel: travel.minus(step.times(cell_size)) })
 }
 
-// Returns a prize's cell and motion after one tick.
+// Returns a prize's cell and motion after one tick. `is_blocked` is asked about the part of the
+// prize that's within some bounds, with the prize at some cell.
 pub fn advance(
   prize: Prize,
   at: Vector,
   motion: Motion,
-  is_blocked: fn(Shape, Vector) -> Bool,
+  is_blocked: fn(Bounds, Vector) -> Bool,
 ) -> (Vector, Motion) {
-  if not is_blocked(prize.shape, at.raised(-1)) {
+  if not is_blocked(prize.shape.bounds, at.raised(-1)) {
     :falling(fall) = motion else return (at.raised(-1), :falling(Fall {}))
-    return fly(at, fall, cell => is_blocked(prize.shape, cell))
+    return fly(at, fall, cell => is_blocked(prize.shape.bounds, cell))
   }
 
   for side in Side.all {
@@ -51,7 +51,7 @@ pub fn advance(
     if may_slide
         and at.z != 0
         and not is_blocked(prize.half(side), at.raised(-1))
-        and not is_blocked(prize.shape, at.plus(side.step)) {
+        and not is_blocked(prize.shape.bounds, at.plus(side.step)) {
       return (at.plus(side.step), :sliding(side))
     }
   }

@@ -7,7 +7,12 @@ fn let_go(start: Vector, speed: Vector = Vector {}) -> (Vector, Int) {
   built = cabinet_file.parse("prize ball\ngrams 50\nfriction 50\nat 400 300\nball 60 60 60")
   var at = start, motion = Motion.falling(Fall { speed }), ticks = 0
   while motion is not :lying and at.z > -20 {
-    (at, motion) = advance(built.prize(0), at, motion, (shape, cell) => built.blocks(shape, cell))
+    (at, motion) = advance(
+      built.prize(0),
+      at,
+      motion,
+      (part, cell) => built.blocks_part(built.prize(0).shape, part, cell),
+    )
     ticks += 1
   }
 

@@ -27,12 +27,12 @@ type Grips { key: Int = -1, by_prize: List<(Int, Bands)> = [] }
 pub type Feeler {
   hints: [Slot; hint_count] = [0; hint_count],  // the slot that some bands were last put in
   keys: [Int; remembered] = [-1; remembered],
-  bands: List<Bands> = [],
+  bands: [Bands; remembered] = [no_bands; remembered],
   oldest: Slot = 0,
   grips: List<Grips>,
 }
 
-pub fn Feeler.new() -> Feeler { Feeler { grips: List.filled(512, Grips {}) } }
+pub fn Feeler.new() -> Feeler { Feeler { grips: List.filled(256, Grips {}) } }
 
 // The claw has to be inside the cabinet.
 pub inline fn Feeler.contacts(edit self, land: Terrain, x: u16, y: u16, z: u16) -> Contacts {
@@ -45,8 +45,7 @@ pub inline fn Feeler.contacts(edit self, land: Terrain, x: u16, y: u16, z: u16) 
 
 fn Feeler.learn(edit self, land: Terrain, x: u16, y: u16, level: u16) -> Slot {
   slot = replace(edit @oldest, (@oldest + 1) % remembered)
-  found = land.bands(Vector { x, y, z: level * band_height })
-  if slot < @bands.size { @bands[slot] = found } else { @bands.push(found) }
+  @bands[slot] = land.bands(Vector { x, y, z: level * band_height })
   @keys[slot] = key_of(x, y, level)
   slot
 }
@@ -62,7 +61,7 @@ pub fn Feeler.find_hold(
 ) -> Hold? {
   (x, y, level) = (u16(at.x), u16(at.y), u16(at.z) / grip_levels)
   bottom = Int(level) * grip_levels - slope_run
-  edit known = @grips[y % 16 * 32 + x % 16 * 2 + level % 2]
+  edit known = @grips[y % 8 * 32 + x % 16 * 2 + level % 2]
   if known.key != key_of(x, y, level) {
     known.key = key_of(x, y, level)
     known.learn(land, Vector { ..at, z: bottom })

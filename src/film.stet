@@ -25,11 +25,16 @@ fn Track.set<T: Equal>(edit self, tick: Int, take value: T) {
   @values.push(value)
 }
 
+// The frames of about a minute, each with the ticks since the reel's start.
+type Reel { start: Int, frames: List<(u16, Rig)> = [] }
+
+const reel_ticks = 8000
+
 pub type Film {
   ticks: Int = 0,
   attempts: Int = 0,
   events_shown: Int = 0,  // in this attempt
-  rigs: Track<Rig> = Track {},
+  reels: List<Reel> = [],
   corners: List<Track<Vector>>,  // one for each prize
   won_at: List<Int?>,
   captions: Track<Text> = Track {},
@@ -67,7 +72,11 @@ pub fn Film.watch(edit self, built: Cabinet, now: Machine) {
 }
 
 fn Film.add_frame(edit self, now: Machine) {
-  @rigs.set(@ticks, Rig.of(now))
+  if @ticks >= @reels.size * reel_ticks { @reels.push(Reel { start: @ticks }) }
+  edit reel = @reels[@reels.size - 1]
+  pose = Rig.of(now)
+  if reel.frames.last()?.1 != pose { reel.frames.push((u16(@ticks - reel.start), pose)) }
+
   for id in now.pile.disturbed {
     spot = now.pile.spots[id]
     @corners[id].set(@ticks, spot.bounds.low)
@@ -127,39 +136,47 @@ fn Film.prize_path(self, built: Cabinet, id: Int, view: View) -> Text {
 }
 
 fn Film.draw_rig<E>(self, built: Cabinet, view: View, add: fn([u8]) fails E) {
-  (pen, rigs, duration) = (Pen.new(built, view), @rigs.values, @duration())
+  pen = Pen.new(built, view)
   var piece = List.filled(piece_bytes + longest_path, u8(0))
-  var size = pen.draw(rigs[0], edit piece[..longest_path])
+  var size = pen.draw(@reels[0].frames[0].1, edit piece[..longest_path])
   add(`<path d="`)
   add(piece[..size])
   add("""
     " fill="none" stroke="#333" stroke-width="6" stroke-linecap="round" stroke-linejoin="round">
     {animation_start(:outline)}
     """)
-  for index in 1..rigs.size {
-    if rigs[index].looks_like(rigs[index - 1], view) { continue }
+  @each_change(view, (_, pose) => {
     if size >= piece_bytes { add(piece[..replace(edit size, 0)]) }
     piece[size] = ';'
-    size += 1 + pen.draw(rigs[index], edit piece[size + 1..size + 1 + longest_path])
-  }
+    size += 1 + pen.draw(pose, edit piece[size + 1..size + 1 + longest_path])
+  })
 
   piece.truncate(size)
   piece.extend(before_key_times)
-  for index in 0..rigs.size {
-    if index > 0 {
-      if rigs[index].looks_like(rigs[index - 1], view) { continue }
-      piece.push(';')
-    }
-
-    add_key_time(edit piece, @rigs.ticks[index], duration)
+  add_key_time(edit piece, 0, @duration())
+  @each_change(view, (tick, _) => {
     if piece.size >= piece_bytes {
       add(piece)
       piece.clear()
     }
-  }
+
+    piece.push(';')
+    add_key_time(edit piece, tick, @duration())
+  })
 
   add(piece)
   add("{@animation_end()}</path>\n")
+}
+
+// Shows each frame that looks different from the one before it, with its tick.
+fn Film.each_change<E>(self, view: View, show: fn(Int, Rig) fails E) {
+  var shown = @reels[0].frames[0].1
+  for reel in @reels {
+    for (ticks, pose) in reel.frames {
+      if not pose.looks_like(shown, view) { show(reel.start + ticks, pose) }
+      shown = pose
+    }
+  }
 }
 
 // Returns the animation of something that's seen from one tick until another.
@@ -195,11 +212,9 @@ fn Film.animation_end(self) -> Text {
   "\" dur=\"{@duration() * tick_ms}ms\" calcMode=\"discrete\" repeatCount=\"indefinite\"/>"
 }
 
-// Adds a fraction with eight decimal places. A leading 1 keeps their zeros, and then becomes the
-// point.
+// Adds a fraction with eight decimal places.
 fn add_key_time(edit out: List<u8>, tick: Int, duration: Int) {
-  out.push('0')
-  point = out.size
-  out.extend_number(100_000_000 + tick * 100_000_000 / duration, 10)
-  out[point] = '.'
+  places = tick * 100_000_000 / duration
+  out.extend("0.")
+  if places >= 10_000_000 { out.extend_number(places, 10) } else { out.extend(places.zero_pad(8)) }
 }

@@ -327,13 +327,14 @@ fn Pile.advance(self, built: Cabinet, id: Int, motion: Motion) -> (Vector, Motio
     return (bounds.low, :falling(next))
   }
 
-  falling.advance(
-    built.prize(id),
-    @spots[id].bounds.low,
-    motion,
-    (shape, at) => built.blocks(shape, at)
-      or @prize_in_the_way(built, shape, at, other => @can_stop(other, id)) is not none,
-  )
+  prize = built.prize(id)
+  falling.advance(prize, @spots[id].bounds.low, motion, (part, at) => {
+    built.blocks_part(prize.shape, part, at)
+      or @find_near(part.moved(at), other => {
+        @can_stop(other, id)
+          and prize.shape.part_meets(part, at, built.prize(other).shape, @spots[other].bounds.low)
+      }) is not none
+  })
 }
 
 // Returns none unless prizes are sliding and none is in the air, since speeds hardly ever recur.

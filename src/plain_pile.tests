@@ -127,10 +127,10 @@ pub fn Pile.settle(edit self, built: Cabinet, edit stopped: List<Int>) {
       built.prize(id),
       spot.bounds.low,
       motion,
-      (shape, cell) => is_blocked(
+      (part, cell) => is_blocked(
         built,
         @spots,
-        shape,
+        cut_out(built.prize(id).shape, part),
         cell,
         other => other != id and @spots[other].place is not :won,
       ),
@@ -144,6 +144,10 @@ pub fn Pile.settle(edit self, built: Cabinet, edit stopped: List<Int>) {
     @ceiling = max(@ceiling, bounds.high.z)
     if has_cleared or next is :lying { stopped.push(id) }
   }
+}
+
+fn cut_out(whole: Shape, part: Bounds) -> Shape {
+  if part == whole.bounds { whole } else { Shape.of(part.cells_where(cell => whole.has(cell))) }
 }
 
 fn is_blocked(

@@ -21,7 +21,6 @@ pub type Prize {
   pub readonly friction: Friction,
   pub readonly shape: Shape,
   pub readonly center_of_mass: Vector,  // in nanometers
-  halves: List<Shape>,
 }
 
 // The shape may be anywhere. The weight is spread evenly among its cells.
@@ -29,13 +28,23 @@ pub fn Prize.new(name: Str, grams: Grams, friction: Friction, take drawn: Shape)
   to_origin = drawn.bounds.low.times(-1)
   body = drawn.moved(to_origin)
   center_of_mass = mean_position(body)
-  halves = Side.all.map(side => body.part_in(half_of(body.bounds, side, center_of_mass)))
-  Prize { name, grams, friction, shape: body, center_of_mass, halves }
+  Prize { name, grams, friction, shape: body, center_of_mass }
 }
 
 // Returns the part of the prize on one side of its center of mass. The prize tips to that side if
 // nothing holds the part up.
-pub fn Prize.half(self, side: Side) -> read Shape { @halves[Int(side)] }
+pub fn Prize.half(self, side: Side) -> Bounds {
+  // A cell that the center of mass passes through or touches is on both sides.
+  var half = @shape.bounds
+  match side {
+    :left => half.high.x = @center_of_mass.x / cell_size + 1
+    :right => half.low.x = (@center_of_mass.x - 1) / cell_size
+    :front => half.high.y = @center_of_mass.y / cell_size + 1
+    :back => half.low.y = (@center_of_mass.y - 1) / cell_size
+  }
+
+  half
+}
 
 fn mean_position(body: Shape) -> Vector {
   var sum = Vector {}, count = 0
@@ -55,17 +64,4 @@ fn mean_position(body: Shape) -> Vector {
     y: sum.y * cell_size / count + cell_size / 2,
     z: sum.z * cell_size / count + cell_size / 2,
   }
-}
-
-// A cell that the center of mass passes through or touches is on both sides.
-fn half_of(whole: Bounds, side: Side, center: Vector) -> Bounds {
-  var half = whole
-  match side {
-    :left => half.high.x = center.x / cell_size + 1
-    :right => half.low.x = (center.x - 1) / cell_size
-    :front => half.high.y = center.y / cell_size + 1
-    :back => half.low.y = (center.y - 1) / cell_size
-  }
-
-  half
 }

@@ -2,6 +2,10 @@ import ./space { mm }
 
 fn row(xs: [Int]) -> List<Vector> { xs.map(x => Vector { x }) }
 
+fn Prize.cells_on(self, side: Side) -> List<Vector> {
+  @half(side).cells_where(cell => @shape.has(cell))
+}
+
 test "a prize is moved to its origin, and a repeated cell counts once" {
   prize = Prize.new("rod", 10, 50, Shape.of(row([-9, -8, -8, -8, -7, -6])))
   expect prize.shape.cells() == row([0, 1, 2, 3])
@@ -10,9 +14,9 @@ test "a prize is moved to its origin, and a repeated cell counts once" {
 
 test "a lopsided prize is split at its center of mass" {
   prize = Prize.new("club", 10, 50, Shape.of(row([0, 1, 2, 3, 4, 8])))
-  expect prize.half(:left).cells() == row([0, 1, 2, 3])
-  expect prize.half(:right).cells() == row([3, 4, 8])
-  expect prize.half(:front).cells() == prize.shape.cells()
+  expect prize.cells_on(:left) == row([0, 1, 2, 3])
+  expect prize.cells_on(:right) == row([3, 4, 8])
+  expect prize.cells_on(:front) == prize.shape.cells()
 }
 
 fn plain_mean(cells: [Vector], coordinate: fn(Vector) -> Int) -> Int {
@@ -42,7 +46,6 @@ test "a prize's center and halves are those of its cells" (dots: Dots) {
   }
 
   for side in Side.all {
-    expect prize.half(side)
-      == Shape.of(cells.filter(cell => is_on(side, cell, prize.center_of_mass)))
+    expect prize.cells_on(side) == cells.filter(cell => is_on(side, cell, prize.center_of_mass))
   }
 }

@@ -112,20 +112,24 @@ pub fn Shape.joined(self, other: Shape) -> Shape {
   Shape.of_rows(both, (y, z) => (@row(y, z) << mine) | (other.row(y, z) << theirs))
 }
 
-// The box has to hold one of the cells.
-pub fn Shape.part_in(self, box: Bounds) -> Shape {
-  common = @bounds.common(box)
-  columns = run_of_cells(0, common.size().x)
-  Shape.of_rows(common, (y, z) => (@row(y, z) >> (common.low.x - @bounds.low.x)) & columns)
-}
-
 pub fn Shape.has(self, cell: Vector) -> Bool { @meets_box(Vector {}, Bounds.of_cell(cell)) }
 
 pub fn Shape.cells(self) -> List<Vector> { @bounds.cells_where(cell => @has(cell)) }
 
 // Returns true if this shape, moved by `at`, shares a cell with the other, moved by `other_at`.
-pub simd fn Shape.meets(self, at: Vector, other: Shape, other_at: Vector) -> Bool {
-  common = @bounds.moved(at).common(other.bounds.moved(other_at))
+pub fn Shape.meets(self, at: Vector, other: Shape, other_at: Vector) -> Bool {
+  @part_meets(@bounds, at, other, other_at)
+}
+
+// Counts only this shape's cells in `part`, which has to be within its bounds.
+pub simd fn Shape.part_meets(
+  self,
+  part: Bounds,
+  at: Vector,
+  other: Shape,
+  other_at: Vector,
+) -> Bool {
+  common = part.moved(at).common(other.bounds.moved(other_at))
   if common.is_empty() { return false }
 
   size = common.size()
@@ -137,7 +141,7 @@ pub simd fn Shape.meets(self, at: Vector, other: Shape, other_at: Vector) -> Boo
       for y in 0..block { shared[y] |= my_rows[y] & their_rows[y] }
     }
 
-    if has_cells(shared, size.y - front) { return true }
+    if merged(shared, size.y - front) & run_of_cells(0, size.x) != 0 { return true }
   }
 
   false
@@ -166,7 +170,7 @@ pub simd fn Shape.rises_into(self, at: Vector, other: Shape, other_at: Vector) -
       for y in 0..block { shared[y] |= swept[y] & their_rows[y] }
     }
 
-    if has_cells(shared, size.y - front) { return true }
+    if merged(shared, size.y - front) != 0 { return true }
   }
 
   false
@@ -190,14 +194,14 @@ inline fn Window.block(self, layer: u8, front: Int) -> Block {
   shifted
 }
 
-// Looks only at the first `count` rows.
-inline fn has_cells(rows: Block, count: Int) -> Bool {
+// Returns the cells that any of the first `count` rows has.
+inline fn merged(rows: Block, count: Int) -> u64 {
   var cells: u64 = 0
   for y in 0..block {
     cells |= if y < count { rows[y] } else { 0 }
   }
 
-  cells != 0
+  cells
 }
 
 // Returns true if this shape, moved by `at`, has a cell in the box.

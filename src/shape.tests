@@ -25,6 +25,13 @@ test "two shapes meet when they share a cell" (first: Dots, second: Dots, y: Nea
   }
 }
 
+test "a part meets what one of its own cells does" (first: Dots, second: Dots, corners: Dots) {
+  (a, b) = (cells_of(first), cells_of(second))
+  part = Shape.of(a).bounds.common(Shape.of(cells_of(corners)).bounds)
+  expect Shape.of(a).part_meets(part, Vector {}, Shape.of(b), Vector {})
+    == part.cells_where(cell => a.has(cell)).any(cell => b.has(cell))
+}
+
 test "a shape rises into what's level with one of its cells, or above it" (
   first: Dots,
   second: Dots,

@@ -1,5 +1,6 @@
 // How high the claw has to be in the freshly stocked cabinet for something to be impossible.
 import masks
+import parallel
 import ./cabinet { Cabinet, Stocked }
 import ./cable { Lanes, lanes }
 import ./claw { finger_count }
@@ -37,9 +38,13 @@ pub fn Skyline.of_contact(built: Cabinet, land: Terrain) -> Skyline {
 
 // From these heights up, no two fingers can touch the same prize, so none can be gripped.
 pub fn Skyline.of_grips(built: Cabinet, land: Terrain) -> Skyline {
-  var clear = Skyline.flat(built.size)
-  for stocked in built.stock { clear.add_grips_on(built, land, stocked) }
-  clear
+  parallel.fold(
+    built.stock.size,
+    4,
+    Skyline.flat(built.size),
+    (edit clear, id) => clear.add_grips_on(built, land, built.stock[id]),
+    (edit clear, take other) => clear.raise(corners(built.size), other, Vector {}),
+  )
 }
 
 fn Skyline.add_grips_on(edit self, built: Cabinet, land: Terrain, stocked: Stocked) {
@@ -55,7 +60,7 @@ fn Skyline.add_grips_on(edit self, built: Cabinet, land: Terrain, stocked: Stock
   var fingers = List.filled(finger_count, Skyline.flat(reach))
   for finger, edit touched in fingers {
     for probe in land.probes[finger] {
-      shift = probe.corner.minus(margin)
+      shift = probe.corner().minus(margin)
       touched.raise(corners(size).moved(shift.times(-1)), tops, shift)
     }
   }

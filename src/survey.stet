@@ -49,7 +49,7 @@ pub fn Survey.run(built: Cabinet, spacing: Spacing) -> Survey {
     found.outcomes.extend(outcomes)
   }
 
-  for edit record in found.records { record.wins.sort() }
+  for edit record in found.records { record.wins.sort_by_int(attempt => attempt) }
   found
 }
 

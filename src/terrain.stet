@@ -33,12 +33,18 @@ const offset_count = band_height - lowest_offset
 // What one finger has above one site, which for each opening is one unbroken piece or nothing. The
 // tables are for each height of the claw above some level, from `lowest_offset`.
 pub type Probe {
-  pub readonly corner: Vector,  // from the claw's origin to the lowest of the pieces
-  pub readonly step: Int,       // the same, in sites
+  // From the claw's origin to the lowest of the pieces.
+  x: i16,
+  y: i16,
+  z: i16,
+  step: i32,  // the same, in sites
+
   openings: Openings = 0,
   starts_below: [Openings; offset_count] = [0; offset_count],
   ends_above: [Openings; offset_count] = [0; offset_count],
 }
+
+pub fn Probe.corner(self) -> Vector { Vector { x: @x, y: @y, z: @z } }
 
 pub type Terrain {
   pub readonly stride: Int,                // the number of sites in a row
@@ -93,12 +99,12 @@ pub simd fn Terrain.bands(self, at: Vector) -> [Band; finger_count] {
 
 // Passes on what one finger's band is made of: a part for each run, with the run's owner.
 pub inline fn Terrain.each_band(self, finger: Int, at: Vector, add: fn(Int, Band)) {
-  site = @site(at.x, at.y)
+  (site, bottom) = (Int(u32(@site(at.x, at.y))), Int(i16(at.z)))
   for probe in @probes[finger] {
     var run = @runs[site + probe.step]
-    while run.high > at.z + probe.corner.z {
-      below_top = table_band(probe.starts_below, at.z - run.high)
-      above_bottom = table_band(probe.ends_above, at.z - run.low)
+    while run.high > bottom + probe.z {
+      below_top = table_band(probe.starts_below, bottom - run.high)
+      above_bottom = table_band(probe.ends_above, bottom - run.low)
       var band: Band = [0; band_height]
       for z in 0..band_height { band[z] = below_top[z] & above_bottom[z] }
       add(run.owner, band)
@@ -167,10 +173,17 @@ fn add_part(edit probes: List<Probe>, posts: [claw.Post], opening: Openings, str
   for post in posts {
     step = post.foot.y * stride + post.foot.x
     index = probes.find_where(it => it.step == step and it.openings & opening == 0) else probes.size
-    if index == probes.size { probes.push(Probe { corner: post.foot, step }) }
+    if index == probes.size {
+      probes.push(Probe {
+        x: i16(post.foot.x),
+        y: i16(post.foot.y),
+        z: tallest_claw,
+        step: i32(step),
+      })
+    }
 
     edit probe = probes[index]
-    probe.corner.z = min(probe.corner.z, post.foot.z)
+    probe.z = min(probe.z, i16(post.foot.z))
     probe.openings |= opening
     for edit mask in probe.starts_below[..-post.foot.z - lowest_offset] { mask |= opening }
     for edit mask in probe.ends_above[1 - post.top - lowest_offset..] { mask |= opening }
