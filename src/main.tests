@@ -81,6 +81,14 @@ test "a map shows where a prize is won" with scenarios {
   })
 }
 
+test "a map doesn't show the part of a prize that hangs down the chute" with scenarios {
+  with_tool(() => {
+    hook = "prize hook\ngrams 9000\nfriction 0\nat 130 100\nbox 140 20 5\nbox 5 20 150 at 65 0 0\nbox 40 20 5 at 85 0 145"
+    scenarios.write_file("hook", hook)
+    expect run_command("map hook --step 40").stdout.contains("\n 100 # # # o . . ")
+  })
+}
+
 test "a map flags a prize that it never lifted" with scenarios {
   with_tool(() => {
     scenarios.write_file("brick", one_ball.replace("grams 60", "grams 900"))

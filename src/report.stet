@@ -61,7 +61,7 @@ fn symbol(outcome: Outcome) -> u8? {
   if outcome.has_lifted { '-' } else { none }
 }
 
-// Returns a symbol for each cell of the floor, a row at a time.
+// Returns a symbol for each cell of the floor, a row at a time. What's down the chute isn't shown.
 fn seen_from_above(built: Cabinet) -> List<u8> {
   var symbols = List<u8>.filled(built.size.x * built.size.y, '.')
   for y in 0..built.chute_width {
@@ -70,7 +70,7 @@ fn seen_from_above(built: Cabinet) -> List<u8> {
 
   for stocked in built.stock {
     for y in 0..stocked.prize.shape.bounds.high.y {
-      var cells = stocked.prize.shape.row_from_above(y)
+      var cells = stocked.prize.shape.row_from_above(y, lowest: -stocked.start.z)
       while cells != 0 {
         symbols[(stocked.start.y + y) * built.size.x + stocked.start.x + cells.trailing_zeros()] =
           'o'

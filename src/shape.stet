@@ -87,10 +87,10 @@ pub fn Shape.row(self, y: Int, z: Int) -> u64 {
   @rows(Vector { y, z }.minus(@bounds.low), 1)[0]
 }
 
-// Returns the cells that any layer has in this row.
-pub fn Shape.row_from_above(self, y: Int) -> u64 {
+// Returns the cells that any layer has in this row, from the layer `lowest` up.
+pub fn Shape.row_from_above(self, y: Int, lowest: Int = 0) -> u64 {
   var cells: u64 = 0
-  for z in @bounds.low.z..@bounds.high.z { cells |= @row(y, z) }
+  for z in max(lowest, @bounds.low.z)..@bounds.high.z { cells |= @row(y, z) }
   cells
 }
 

@@ -1,9 +1,12 @@
+import random
 import ./cabinet_file
 import ./grid { drops_per_point }
 import ./plain_verdict { Finding, Tried }
 import ./recording
+import ./setup { Setting }
+import ./space { mm }
 import ./verdict
-import ./worlds { World }
+import ./worlds { Extreme, Heft, Placed, Toy, World }
 
 const one_ball = "prize ball\ngrams 60\nfriction 50\nat 400 300\nball 80 80 80\n"
 
@@ -62,6 +65,29 @@ test "so do those in any other cabinet" (world: World) {
   points = all_findings(built, plan)
   for point in points.sorted_by(it => -it.findings.size).first_items(3) {
     expect_replays_agree(built, plan, point)
+  }
+}
+
+// This includes the points where the survey found nothing, which a scout may have given up on.
+test "so do all those near the prizes, whatever the settings" {
+  set_time_limit(300s)
+  var rng = random.new(each(0..12))
+  tweaks =
+    List.filled_by(3, _ => (Setting.all[rng.below(Setting.all.size)], Extreme.all[rng.below(2)]))
+  toys = List.filled_by(6, _ => Placed {
+    toy: Toy.all[rng.below(Toy.all.size)],
+    heft: Heft.all[rng.below(3)],
+    x: rng.below(121) - 60,
+    y: rng.below(121) - 60,
+  })
+
+  built = World { tweaks, toys }.build()
+  plan = Grid.new(built, 35)
+  for point in all_findings(built, plan) {
+    at = plan.position(point.at)
+    if 210 * mm <= at.x <= 330 * mm and 100 * mm <= at.y <= 220 * mm {
+      expect_replays_agree(built, plan, point)
+    }
   }
 }
 
