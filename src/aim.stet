@@ -1,6 +1,5 @@
 // Where the claw is as each of a grid's drops begins. Until then it's above everything but the
 // walls, so its two directions are simulated apart: once for each column, and once for each row.
-import arrays
 import ./cabinet { Cabinet }
 import ./cable { Cable, Swing }
 import ./grid { Grid, Point, Stop, drops_per_point }
@@ -64,8 +63,10 @@ fn Line.new(
     },
   )
 
-  Line {
-    swings: rests.map(ticks => arrays.map(plan.waits, wait => history[head_start + ticks + wait])),
-    ticks_to_rest: copy rests[..],
+  var swings = List<Swings>.filled(rests.size, [swing; drops_per_point])
+  for index, ticks in rests {
+    for drop, wait in plan.waits { swings[index][drop] = history[head_start + ticks + wait] }
   }
+
+  Line { ticks_to_rest: copy rests[..], swings }
 }

@@ -7,6 +7,10 @@ import ./space { Bounds, Vector, cell_size }
 
 pub const finger_count = 3
 
+pub inline fn for_each_finger<T>(make: fn(Int) -> T) -> [T; finger_count] {
+  [make(0), make(1), make(2)]
+}
+
 // An opening is the distance in cells from the axis to a fingertip.
 pub const closed = 1
 

@@ -1,7 +1,6 @@
 // The ticks in which a loaded claw only moves, without the rest of a Machine's step. Each way of
 // gliding returns how many ticks it ran. It stops before one that would bring its motors to rest,
 // take the claw out of its cells or shake the prize loose.
-import hint
 import ./cabinet { Cabinet }
 import ./cable { Cable, Swing }
 import ./motor { Motor }
@@ -27,7 +26,6 @@ pub fn Glide.lift(
   edit winch: Motor,
   rope: Cable,
 ) -> Int {
-  hint.no_inline()
   (top, limits) = (built.home.z * cell_size, built.winch)
   (still_x, still_y) = (Motor.at_rest(gantry_x.position), Motor.at_rest(gantry_y.position))
   var path = copy self, ticks = 0
@@ -55,7 +53,6 @@ pub fn Glide.go_home(
   edit gantry_y: Motor,
   rope: Cable,
 ) -> Int {
-  hint.no_inline()
   (home, limits, limit) = (built.home.times(cell_size), built.gantry, squared_limit(@spare_pull))
   var path = copy self, ticks = 0
   loop {
@@ -72,7 +69,6 @@ pub fn Glide.go_home(
 }
 
 pub fn Glide.hang(edit self, gantry_x: Motor, gantry_y: Motor, rope: Cable, most: Int) -> Int {
-  hint.no_inline()
   (still_x, still_y) = (Motor.at_rest(gantry_x.position), Motor.at_rest(gantry_y.position))
   limit = squared_limit(@spare_pull)
   var path = copy self, ticks = 0

@@ -1,5 +1,4 @@
 // A motor that moves along one line. The gantry has two, and the winch is a third.
-import hint
 import ./space { mm_per_second }
 
 // In nanometers per tick, or per tick per tick. No setting gives more than 1000 mm/s does.
@@ -44,7 +43,6 @@ pub inline fn Motor.seek(edit self, target: Int, limits: Limits) {
 fn Motor.approaching(self, target: Int, limits: Limits) -> Motor {
   claim obeys(limits, self, result)
 
-  hint.no_inline()
   wanted = if target >= @position {
     approach_speed(target - @position, @speed, limits)
   } else {

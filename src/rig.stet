@@ -1,11 +1,10 @@
 // The gantry, the cable and the claw as one SVG path. A replay has one for most of its frames, so
 // they're put together from numbers that were spelled out beforehand.
-import arrays
 import ./cabinet { Cabinet }
 import ./claw { finger_count, hub_height }
 import ./drawing { View }
 import ./machine { Machine }
-import ./space { cell_mm, mm }
+import ./space { Vector, cell_mm, mm }
 
 // In millimeters.
 pub type Rig { gantry_x: u16, gantry_y: u16, x: u16, y: u16, z: u16, openings: [u8; finger_count] }
@@ -17,7 +16,7 @@ pub fn Rig.of(now: Machine) -> Rig {
     x: u16(now.at.x * cell_mm),
     y: u16(now.at.y * cell_mm),
     z: u16(now.at.z * cell_mm),
-    openings: arrays.map(now.openings, opening => u8(opening)),
+    openings: claw.for_each_finger(finger => u8(now.openings[finger])),
   }
 }
 
@@ -46,6 +45,10 @@ const beam = Word.of("h-25h50")
 // In millimeters, to the right and up the picture.
 data Offset { right: i16, up: i16 }
 
+fn Offset.of(joint: Vector, view: View) -> Offset {
+  Offset { right: i16(joint.x.floor_div(mm)), up: i16((-view.down(joint)).floor_div(mm)) }
+}
+
 pub type Pen {
   view: View,
   gantry_height: u16,
@@ -61,16 +64,10 @@ pub fn Pen.new(built: Cabinet, view: View) -> Pen {
     view,
     gantry_height: u16(size.z),
     hub_rise: if view is :front { u16((built.claw.length + hub_height) * cell_mm) } else { 0 },
-    joints: List.filled_by(
-      (built.claw.open + 1) * finger_count,
-      pose => arrays.map(
-        built.claw.joints(pose % finger_count, pose / finger_count),
-        joint => Offset {
-          right: i16(joint.x.floor_div(mm)),
-          up: i16((-view.down(joint)).floor_div(mm)),
-        },
-      ),
-    ),
+    joints: List.filled_by((built.claw.open + 1) * finger_count, pose => {
+      joints = built.claw.joints(pose % finger_count, pose / finger_count)
+      [Offset.of(joints[0], view), Offset.of(joints[1], view), Offset.of(joints[2], view)]
+    }),
     rights: List.filled_by(size.x + 1, x => Word.of("L{x} ")),
     ups: List.filled_by(1 - view.down(size), up => Word.of("{-up}")),
   }

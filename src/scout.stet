@@ -1,10 +1,9 @@
 // An empty claw in the freshly stocked cabinet, with the gantry at rest. It moves just as a
 // Machine's does, but far more cheaply, because no prize can move until one is gripped. Most
 // attempts never get that far.
-import arrays
 import ./cabinet { Cabinet }
 import ./cable { Cable, Swing }
-import ./claw { finger_count }
+import ./claw { finger_count, for_each_finger }
 import ./feeler { Contacts, Feeler }
 import ./grip { Pull }
 import ./machine { Catch }
@@ -135,7 +134,7 @@ pub fn Scout.lift(self, chart: Chart, edit fingers: Feeler) -> Lift {
           sideways: (along_x * along_x + along_y * along_y).isqrt(),
         }
 
-        openings = arrays.map(pose, bit => bit.trailing_zeros())
+        openings = for_each_finger(finger => pose[finger].trailing_zeros())
         if fingers.find_hold(built, land, at, openings, it => try_hold(built, it, pull, edit best))
             is some(hold) {
           gantry = Vector { x: x.gantry, y: y.gantry }
@@ -228,9 +227,12 @@ fn cells_in_reach(axis: Axis, start: Int, end: Int, ticks: Int) -> (Int, Int) {
 // Returns the pose in which the fingers stall, and how far their motors are toward the next cell.
 fn close(built: Cabinet, contacts: Contacts) -> (Pose, Int) {
   narrower = (u32(1) << built.claw.open) - 1
-  openings = arrays.map(contacts, blocked => ((blocked | hub) & narrower).bit_width())
+  openings = for_each_finger(finger => ((contacts[finger] | hub) & narrower).bit_width())
   travel = (built.claw.open + 1 - min(min(openings[0], openings[1]), openings[2])) * cell_size
-  (arrays.map(openings, opening => u32(1) << opening), travel.round_up(built.finger_speed) - travel)
+  (
+    for_each_finger(finger => u32(1) << openings[finger]),
+    travel.round_up(built.finger_speed) - travel,
+  )
 }
 
 // Returns the first opening from this one that's free. The sum's carry finds it.
