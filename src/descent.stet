@@ -64,6 +64,8 @@ pub fn Descent.lower(self, chart: Chart, edit fingers: Feeler, edit scouts: [Sco
     end = min(first + stage_ticks, @cables.size)
     x.fly(@cables[first..end])
     y.fly(@cables[first..end])
+
+    // The last stage ends on the floor, where every scout that's left touches down.
     var near = if end == @cables.size {
       falling
     } else {

@@ -15,6 +15,10 @@ pub data Record {
 
 // `records` has one for each prize.
 pub fn note(edit records: [Record], point: Int, drop: Int, event: Event) {
+  claim every id in 0..records.size {
+    records[id].was_lifted == ((old records)[id].was_lifted or event == :lifted(id))
+  }
+
   attempt = point * drops_per_point + drop
   match event {
     :gripped(hold, _) => records[hold.prize].was_gripped = true
@@ -27,6 +31,8 @@ pub fn note(edit records: [Record], point: Int, drop: Int, event: Event) {
 
 // Adds what was found in another part of the survey.
 pub fn Record.merge(edit self, other: Record) {
+  claim @was_lifted == (old @was_lifted or other.was_lifted)
+
   @wins.extend(other.wins)
   @was_gripped = @was_gripped or other.was_gripped
   @was_lifted = @was_lifted or other.was_lifted

@@ -20,7 +20,7 @@ pub data Chart {
   contact: Skyline,
   grips: Skyline,
   rope: Cable,
-  longest_lift: Int,
+  longest_lift: Int,  // in ticks
 }
 
 pub fn Chart.new(built: Cabinet) -> Chart {
@@ -86,6 +86,8 @@ pub fn Scout.lower(
   is_free
 }
 
+// The cell just under the skyline is always blocked, so only those under an overhang have to be
+// felt.
 inline fn Chart.is_open_claw_free(self, edit fingers: Feeler, x: u16, y: u16, z: u16) -> Bool {
   top = @contact.at(x, y)
   z >= top

@@ -20,7 +20,8 @@ fn Skyline.flat(size: Vector) -> Skyline {
   }
 }
 
-// From these heights up, the open claw isn't in anything.
+// From these heights up, the open claw isn't in anything. One cell lower it is, unless that's below
+// the floor.
 pub fn Skyline.of_contact(built: Cabinet, land: Terrain) -> Skyline {
   var tops = Skyline.flat(built.size), clear = Skyline.flat(built.size)
   for site, edit height in tops.heights[..tops.heights.size - block] { height = land.top(site) }
