@@ -19,6 +19,12 @@ pub fn note(edit records: [Record], point: Int, drop: Int, event: Event) {
     records[id].was_lifted == ((old records)[id].was_lifted or event == :lifted(id))
   }
 
+  // A prize gets a win from its own `won` event and no other, and the win names that attempt.
+  claim every id, before in old records {
+    records[id].wins
+      == before.wins + if event == :won(id) { [point * drops_per_point + drop] } else { [] }
+  }
+
   attempt = point * drops_per_point + drop
   match event {
     :gripped(hold, _) => records[hold.prize].was_gripped = true
@@ -32,6 +38,7 @@ pub fn note(edit records: [Record], point: Int, drop: Int, event: Event) {
 // Adds what was found in another part of the survey.
 pub fn Record.merge(edit self, other: Record) {
   claim @was_lifted == (old @was_lifted or other.was_lifted)
+  claim @wins == old @wins + other.wins
 
   @wins.extend(other.wins)
   @was_gripped = @was_gripped or other.was_gripped

@@ -33,6 +33,11 @@ pub data Verdict {
 data Wins { number: Int, count: Int, last_drop: Int }
 
 pub fn judge(found: Survey, prize: Int) -> Verdict {
+  spec own = found.records[prize]
+  claim (result.flag is some(:never_lifted(_))) == not own.was_lifted
+  claim (result.flag is none) == (own.was_lifted and own.wins.size > 0)
+  claim result.wins == own.wins.size
+
   (plan, record) = (found.grid, found.records[prize])
   var by_point = List<Wins>()
   for attempts in record.wins.chunks_by(attempt => attempt / drops_per_point) {
