@@ -25,6 +25,8 @@ const grip_levels = band_height - 2 * slope_run
 type Grips { key: Int = -1, by_prize: List<(Int, Bands)> = [] }
 
 pub type Feeler {
+  built: read Cabinet,
+  land: read Terrain,
   hints: [Slot; hint_count] = [0; hint_count],  // the slot that some bands were last put in
   keys: [Int; remembered] = [-1; remembered],
   bands: [Bands; remembered] = [no_bands; remembered],
@@ -32,20 +34,22 @@ pub type Feeler {
   grips: List<Grips>,
 }
 
-pub fn Feeler.new() -> Feeler { Feeler { grips: List.filled(256, Grips {}) } }
+pub fn Feeler.new(built: Cabinet, land: Terrain) -> Feeler {
+  Feeler { built, land, grips: List.filled(256, Grips {}) }
+}
 
 // The claw has to be inside the cabinet.
-pub inline fn Feeler.contacts(edit self, land: Terrain, x: u16, y: u16, z: u16) -> Contacts {
+pub inline fn Feeler.contacts(edit self, x: u16, y: u16, z: u16) -> Contacts {
   level = z / band_height
   hint = y % 32 * 256 + x % 32 * 8 + level % 8
-  if @keys[@hints[hint]] != key_of(x, y, level) { @hints[hint] = @learn(land, x, y, level) }
+  if @keys[@hints[hint]] != key_of(x, y, level) { @hints[hint] = @learn(x, y, level) }
   found = @bands[@hints[hint]]
   [found[0][z % band_height], found[1][z % band_height], found[2][z % band_height]]
 }
 
-fn Feeler.learn(edit self, land: Terrain, x: u16, y: u16, level: u16) -> Slot {
+fn Feeler.learn(edit self, x: u16, y: u16, level: u16) -> Slot {
   slot = replace(edit @oldest, (@oldest + 1) % remembered)
-  @bands[slot] = land.bands(Vector { x, y, z: level * band_height })
+  @bands[slot] = @land.bands(Vector { x, y, z: level * band_height })
   @keys[slot] = key_of(x, y, level)
   slot
 }
@@ -53,8 +57,6 @@ fn Feeler.learn(edit self, land: Terrain, x: u16, y: u16, level: u16) -> Slot {
 // Returns the first hold that's wanted, of those that two or more fingers have on a prize.
 pub fn Feeler.find_hold(
   edit self,
-  built: Cabinet,
-  land: Terrain,
   at: Vector,
   openings: [Int; finger_count],
   is_wanted: fn(Hold) -> Bool,
@@ -64,16 +66,16 @@ pub fn Feeler.find_hold(
   edit known = @grips[y % 8 * 32 + x % 16 * 2 + level % 2]
   if known.key != key_of(x, y, level) {
     known.key = key_of(x, y, level)
-    known.learn(land, Vector { ..at, z: bottom })
+    known.learn(@land, Vector { ..at, z: bottom })
   }
 
   height = Int(u16(at.z) % grip_levels) + slope_run
   for (id, bands) in known.by_prize {
     felt = grip.feel_by(
-      built.claw,
+      @built.claw,
       openings,
-      built.prize(id),
-      built.stock[id].start.minus(at),
+      @built.prize(id),
+      @built.stock[id].start.minus(at),
       (finger, opening, rise) => (bands[finger][height + rise] >> opening) & 1 == 1,
     )
     hold = Hold { prize: id, grip: felt }

@@ -6,7 +6,7 @@ import ./worlds { World }
 // Closes the claw at some places around each prize.
 fn expect_feels_plainly(built: Cabinet, tries: Int) {
   (land, prizes) = (Terrain.new(built), Pile.new(built))
-  var fingers = Feeler.new(), rng = random.new(1)
+  var fingers = Feeler.new(built, land), rng = random.new(1)
   for stocked in built.stock {
     size = stocked.prize.shape.bounds.high
     for _ in 0..tries {
@@ -18,7 +18,7 @@ fn expect_feels_plainly(built: Cabinet, tries: Int) {
         z: max(stocked.start.z + size.z - rng.below(size.z + 10), 0),
       }
 
-      contacts = fingers.contacts(land, u16(at.x), u16(at.y), u16(at.z))
+      contacts = fingers.contacts(u16(at.x), u16(at.y), u16(at.z))
       expect (contacts[0] & terrain.hub != 0) == prizes.blocks(built, built.claw.hub, at)
       var openings = [claw.closed; finger_count]
       for finger in 0..finger_count {
@@ -35,7 +35,7 @@ fn expect_feels_plainly(built: Cabinet, tries: Int) {
       })
 
       var offered = List<Hold>()
-      _ = fingers.find_hold(built, land, at, openings, hold => {
+      _ = fingers.find_hold(at, openings, hold => {
         offered.push(hold)
         false
       })

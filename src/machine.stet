@@ -139,42 +139,41 @@ fn Machine.finish_tick(edit self, built: Cabinet, pull: Pull) {
   if @pile.hold is none { @pry_fingers(built) }
 }
 
-// The events that followed some recent tumbles, each with the landings that were yet to be
-// reported. Neighboring attempts often set off the same one. They all have to begin with the same
-// pile.
-pub type Endings { known: Map<(Tumble, List<Int>), List<Event>> }
+// Finishes attempts that have gripped a prize. Neighboring ones often set off the same tumble, so
+// it remembers the events that followed some, each with the landings that were yet to be reported.
+// A tumble only says how a pile differs from `stocked`, which is why every attempt gets its pile
+// from here.
+pub type Endings {
+  built: read Cabinet,
+  stocked: read Pile,
+  known: Map<(Tumble, List<Int>), List<Event>>,
+}
+  claim every method {
+    identical(@built, old @built) and identical(@stocked, old @stocked)
+  }
 
-pub fn Endings.new() -> Endings { Endings { known: Map() } }
+pub fn Endings.new(built: Cabinet, stocked: Pile) -> Endings {
+  Endings { built, stocked, known: Map() }
+}
 
 const remembered_endings = 128
 
 // Returns all the events of an attempt that has gripped a prize, without stepping through the ticks
 // in which nothing can happen.
-pub fn events_after(
-  built: Cabinet,
-  take prizes: Pile,
-  caught: Catch,
-  edit endings: Endings,
-) -> List<Event> {
-  var run = Machine.after(built, prizes, caught), hemmed_in_at: Vector? = none
-  while run.pile.hold is some(hold) {
-    if run.at != hemmed_in_at and run.phase is not :opening {
-      if run.leeway(built) is some(room) {
-        run.glide(built, room, hold.spare_pull(built))
-      } else {
-        hemmed_in_at = run.at
-      }
-    }
+pub fn Endings.events_after(edit self, caught: Catch) -> List<Event> {
+  // Every attempt that shares these memories begins with the same pile.
+  claim before Machine.after(_, prizes, _) { identical(prizes, old @stocked) }
 
-    run.step(built)
-  }
+  built = @built
+  var run = Machine.after(built, copy @stocked, caught)
+  run.carry_until_dropped(built)
 
   // An attempt has one grip, and the claw stops nothing from falling, so it no longer matters.
   while not run.pile.is_still() {
     if run.pile.tumble() is some(tumble) {
-      if endings.known.size == remembered_endings { endings.known.clear() }
+      if @known.size == remembered_endings { @known.clear() }
       var events = replace(edit run.events, [])
-      events.extend(endings.known.get_or_insert_by((tumble, copy run.landings), () => {
+      events.extend(@known.get_or_insert_by((tumble, copy run.landings), () => {
         while not run.pile.is_still() { run.let_fall(built) }
         run.events
       }))
@@ -186,6 +185,21 @@ pub fn events_after(
   }
 
   run.events
+}
+
+fn Machine.carry_until_dropped(edit self, built: Cabinet) {
+  var hemmed_in_at: Vector? = none
+  while @pile.hold is some(hold) {
+    if @at != hemmed_in_at and @phase is not :opening {
+      if @leeway(built) is some(room) {
+        @glide(built, room, hold.spare_pull(built))
+      } else {
+        hemmed_in_at = @at
+      }
+    }
+
+    @step(built)
+  }
 }
 
 // Moves the loose prizes for a tick or more, and leaves the claw behind.

@@ -92,10 +92,7 @@ inline fn Chart.is_open_claw_free(self, edit fingers: Feeler, x: u16, y: u16, z:
   top = @contact.at(x, y)
   z >= top
     or (z < top - 1
-      and not is_blocked(
-        fingers.contacts(@land, x, y, z),
-        [u32(1) << @built.claw.open; finger_count],
-      ))
+      and not is_blocked(fingers.contacts(x, y, z), [u32(1) << @built.claw.open; finger_count]))
 }
 
 // Closes a claw that has touched down, and raises it until it grips a prize or no longer could. A
@@ -104,10 +101,10 @@ pub fn Scout.lift(self, chart: Chart, edit fingers: Feeler) -> Lift {
   last_chance = chart.grips.highest(@range(chart))
   if @z >= last_chance { return :empty }
 
-  (built, land) = (chart.built, chart.land)
+  built = chart.built
   (start, end, top) = (built.rail_start, built.rail_end, built.home.z * cell_size)
   widest = u32(1) << built.claw.open
-  var x = copy @x, y = copy @y, z = @z, here = fingers.contacts(land, x.cell, y.cell, z)
+  var x = copy @x, y = copy @y, z = @z, here = fingers.contacts(x.cell, y.cell, z)
   var (pose, finger_travel) = close(built, here)
   var winch = Motor.at_rest(Int(z) * cell_size), best = Lift.empty
   (x.swing.speed, y.swing.speed) = (0, 0)
@@ -119,16 +116,16 @@ pub fn Scout.lift(self, chart: Chart, edit fingers: Feeler) -> Lift {
       rope,
       start.x,
       end.x,
-      next => enter(edit here, fingers.contacts(land, next, y.cell, z), pose),
+      next => enter(edit here, fingers.contacts(next, y.cell, z), pose),
     )
     along_y = y.advance(
       rope,
       start.y,
       end.y,
-      next => enter(edit here, fingers.contacts(land, x.cell, next, z), pose),
+      next => enter(edit here, fingers.contacts(x.cell, next, z), pose),
     )
     while winch.position >= (Int(z) + 1) * cell_size {
-      above = fingers.contacts(land, x.cell, y.cell, z + 1)
+      above = fingers.contacts(x.cell, y.cell, z + 1)
       if touching(here, above, pose) >= 2 and not is_blocked(here, pose) {
         at = Vector { x: x.cell, y: y.cell, z }
         pull = Pull {
@@ -137,7 +134,7 @@ pub fn Scout.lift(self, chart: Chart, edit fingers: Feeler) -> Lift {
         }
 
         openings = for_each_finger(finger => pose[finger].trailing_zeros())
-        if fingers.find_hold(built, land, at, openings, it => try_hold(built, it, pull, edit best))
+        if fingers.find_hold(at, openings, it => try_hold(built, it, pull, edit best))
             is some(hold) {
           gantry = Vector { x: x.gantry, y: y.gantry }
           return :caught(Catch {

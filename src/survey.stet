@@ -73,7 +73,8 @@ fn Course.try_columns(self, first: Int, end: Int, note: fn(Point, Int, Event)) {
 
   built = @chart.built
   columns = List.filled_by(end - first, index => Line.of_column(built, @plan, first + index))
-  var fingers = Feeler.new(), endings = Endings.new(), scouts = List<Scout>()
+  var fingers = Feeler.new(built, @chart.land), endings = Endings.new(built, @stocked)
+  var scouts = List<Scout>()
   for row in 0..@rows.size {
     scouts.clear()
     for index, column in columns {
@@ -88,9 +89,7 @@ fn Course.try_columns(self, first: Int, end: Int, note: fn(Point, Int, Event)) {
         :empty => {}
         :too_weak(hold, forces) => note(point, drop, :too_weak(hold, forces))
         :caught(caught) => {
-          for event in machine.events_after(built, copy @stocked, caught, edit endings) {
-            note(point, drop, event)
-          }
+          for event in endings.events_after(caught) { note(point, drop, event) }
         }
       }
     }
