@@ -13,30 +13,59 @@ pub data Record {
   closest: Miss? = none,  // the best miss that had some support, or the first of those that tie
 }
 
-// `records` has one for each prize.
-pub fn note(edit records: [Record], point: Int, drop: Int, event: Event) {
-  claim every id in 0..records.size {
-    records[id].was_lifted == ((old records)[id].was_lifted or event == :lifted(id))
-  }
+// `records` has one for each prize. `events` is all that was noted, which only proofs keep.
+pub type Ledger {
+  pub readonly records: List<Record>,
+  pub readonly events: ProofOnly<List<Event>> = proof_only([]),
+}
+  claim every id, record in @records { record.was_lifted == @events.has(:lifted(id)) }
+  claim every id, record in @records { record.wins.size == @events.count_of(:won(id)) }
+
+pub fn Ledger.new(prizes: Size) -> Ledger { Ledger { records: List.filled(prizes, Record {}) } }
+
+pub fn Ledger.note_all(edit self, point: Int, drop: Int, events: [Event]) {
+  claim @events == old @events + events
+
+  for event in events { @note(point, drop, event) }
+}
+
+fn Ledger.note(edit self, point: Int, drop: Int, event: Event) {
+  claim @events == old @events + [event] and @records.size == old @records.size
 
   // A prize gets a win from its own `won` event and no other, and the win names that attempt.
-  claim every id, before in old records {
-    records[id].wins
+  claim every id, before in old @records {
+    @records[id].wins
       == before.wins + if event == :won(id) { [point * drops_per_point + drop] } else { [] }
   }
 
   attempt = point * drops_per_point + drop
   match event {
-    :gripped(hold, _) => records[hold.prize].was_gripped = true
-    :too_weak(hold, forces) => records[hold.prize].note_miss(Miss { attempt, forces })
-    :lifted(id) => records[id].was_lifted = true
-    :won(id) => records[id].wins.push(u32(attempt))
+    :gripped(hold, _) => @records[hold.prize].was_gripped = true
+    :too_weak(hold, forces) => @records[hold.prize].note_miss(Miss { attempt, forces })
+    :lifted(id) => @records[id].was_lifted = true
+    :won(id) => @records[id].wins.push(u32(attempt))
     :touched_down | :slipped(_, _) | :released(_) | :landed(_) => {}
   }
+
+  @events = proof_only(@events + [event])
 }
 
 // Adds what was found in another part of the survey.
-pub fn Record.merge(edit self, other: Record) {
+pub fn Ledger.merge(edit self, other: Ledger) {
+  require other.records.size == @records.size
+  claim @events == old @events + other.events and @records.size == old @records.size
+
+  for id, record in other.records { @records[id].merge(record) }
+  @events = proof_only(@events + other.events)
+}
+
+pub fn Ledger.sort_wins(edit self) {
+  claim @events == old @events and @records.size == old @records.size
+
+  for edit record in @records { record.wins.sort_by_int(attempt => attempt) }
+}
+
+fn Record.merge(edit self, other: Record) {
   claim @was_lifted == (old @was_lifted or other.was_lifted)
   claim @wins == old @wins + other.wins
 

@@ -6,7 +6,7 @@ import ./cable
 import ./descent { Descent }
 import ./feeler { Feeler }
 import ./grid { Grid, Point, Spacing, drops_per_point }
-import ./ledger { Record }
+import ./ledger { Ledger }
 import ./machine { Endings, Event }
 import ./pile { Pile }
 import ./scout { Axis, Chart, Scout }
@@ -19,38 +19,22 @@ pub data Outcome { winning_drops: u16 = 0, has_lifted: Bool = false }
 
 pub fn Outcome.win_count(self) -> Int { @winning_drops.count_ones() }
 
+fn Outcome.note_all(edit self, drop: Int, events: [Event]) {
+  for event in events {
+    if event is :won(_) { @winning_drops |= u16(1) << drop }
+    if event is :lifted(_) { @has_lifted = true }
+  }
+}
+
 pub type Survey {
   pub readonly grid: Grid,
-  pub readonly records: List<Record>,  // one for each prize, with its wins in order
-  outcomes: List<Outcome>,             // a column at a time
+  pub readonly ledger: Ledger,  // with each prize's wins in order
+  outcomes: List<Outcome>,      // a column at a time
 }
 
 pub fn Survey.run(built: Cabinet, spacing: Spacing) -> Survey {
   plan = Grid.new(built, spacing)
-  course = Course.new(built, plan)
-  strips = parallel.filled_by(plan.columns.size.ceil_div(strip_width), strip => {
-    first = strip * strip_width
-    end = min(first + strip_width, plan.columns.size)
-    var records = List.filled(built.stock.size, Record {})
-    var outcomes = List.filled((end - first) * plan.rows.size, Outcome {})
-    course.try_columns(first, end, (point, drop, event) => {
-      ledger.note(edit records, plan.number(point), drop, event)
-      edit outcome = outcomes[(point.column - first) * plan.rows.size + point.row]
-      if event is :won(_) { outcome.winning_drops |= u16(1) << drop }
-      if event is :lifted(_) { outcome.has_lifted = true }
-    })
-
-    (records, outcomes)
-  })
-
-  var found = Survey { grid: plan, records: List.filled(built.stock.size, Record {}), outcomes: [] }
-  for (records, outcomes) in strips {
-    for id, record in records { found.records[id].merge(record) }
-    found.outcomes.extend(outcomes)
-  }
-
-  for edit record in found.records { record.wins.sort_by_int(attempt => attempt) }
-  found
+  Course.new(built, plan).try_all()
 }
 
 pub fn Survey.outcome(self, point: Point) -> Outcome {
@@ -66,33 +50,127 @@ fn Course.new(built: Cabinet, plan: Grid) -> Course {
   Course { plan, drop: Descent.new(chart), chart, rows, stocked: Pile.new(built) }
 }
 
-// Tells `note` of each event in these columns, with its point and drop. It leaves out touching
-// down, and grips that had no support.
-fn Course.try_columns(self, first: Int, end: Int, note: fn(Point, Int, Event)) {
-  require end - first <= strip_width
+fn Course.try_all(self) -> Survey {
+  // The survey has the events of every strip, and no others.
+  claim every event: Event {
+    result.ledger.events.has(event)
+      == any strip in 0..@strip_count() { @try_strip(strip).ledger.events.has(event) }
+  }
 
-  built = @chart.built
-  columns = List.filled_by(end - first, index => Line.of_column(built, @plan, first + index))
-  var fingers = Feeler.new(built, @chart.land), endings = Endings.new(built, @stocked)
-  var scouts = List<Scout>()
-  for row in 0..@rows.size {
-    scouts.clear()
-    for index, column in columns {
-      @aim(edit scouts, Point { column: first + index, row }, column)
+  strips = parallel.filled_by(@strip_count(), strip => @try_strip(strip))
+  var all = Ledger.new(@chart.built.stock.size), outcomes = List<Outcome>()
+  for done, strip in strips {
+    invariant every event: Event {
+      all.events.has(event) == any number in 0..done { strips[number].ledger.events.has(event) }
     }
 
-    @drop.lower(@chart, edit fingers, edit scouts)
-    for index, landed in scouts {
-      (point, drop) =
-        (Point { column: first + index / drops_per_point, row }, index % drops_per_point)
-      match landed.lift(@chart, edit fingers) {
-        :empty => {}
-        :too_weak(hold, forces) => note(point, drop, :too_weak(hold, forces))
-        :caught(caught) => {
-          for event in endings.events_after(caught) { note(point, drop, event) }
-        }
+    all.merge(strip.ledger)
+    outcomes.extend(strip.outcomes)
+  }
+
+  all.sort_wins()
+  Survey { grid: @plan, ledger: all, outcomes }
+}
+
+fn Course.strip_count(self) -> Int {
+  // Every column is in a strip.
+  claim every column in 0..@plan.columns.size {
+    strip = column / strip_width
+    strip < result and @columns_of(strip).0 <= column < @columns_of(strip).1
+  }
+
+  @plan.columns.size.ceil_div(strip_width)
+}
+
+fn Course.columns_of(self, strip: Int) -> (Int, Int) {
+  (strip * strip_width, min((strip + 1) * strip_width, @plan.columns.size))
+}
+
+type Strip { ledger: Ledger, outcomes: List<Outcome> }
+
+fn Course.try_strip(self, strip: Int) -> Strip {
+  // Every drop is made at each of the strip's points.
+  claim every row in 0..@plan.rows.size {
+    every column in @columns_of(strip).0..@columns_of(strip).1 {
+      every drop in 0..drops_per_point { Crew.finish(_, row, column, drop) called }
+    }
+  }
+
+  claim has_just_what_happened(result.ledger)
+
+  (first, end) = @columns_of(strip)
+  var crew = Crew.new(self, strip), found = Ledger.new(@chart.built.stock.size)
+  var outcomes = List.filled((end - first) * @plan.rows.size, Outcome {})
+  for row in 0..@plan.rows.size {
+    invariant has_just_what_happened(found)
+
+    crew.lower(row)
+    for column in first..end {
+      invariant has_just_what_happened(found)
+
+      for drop in 0..drops_per_point {
+        invariant has_just_what_happened(found)
+
+        events = crew.finish(row, column, drop)
+        found.note_all(@plan.number(Point { column, row }), drop, events)
+        outcomes[(column - first) * @plan.rows.size + row].note_all(drop, events)
       }
     }
+  }
+
+  Strip { ledger: found, outcomes }
+}
+
+spec fn has_just_what_happened(found: Ledger) -> Bool {
+  every event: Event {
+    found.events.has(event) == any Crew.finish returned events { events.has(event) }
+  }
+}
+
+// Makes the attempts of one strip, a row at a time.
+type Crew {
+  course: read Course,
+  first: Int,
+  columns: List<Line>,
+  fingers: Feeler,
+  endings: Endings,
+  row: Int? = none,
+  scouts: List<Scout> = [],  // those of `row`, which have touched down
+}
+
+fn Crew.new(course: Course, strip: Int) -> Crew {
+  built = course.chart.built
+  (first, end) = course.columns_of(strip)
+  Crew {
+    course,
+    first,
+    columns: List.filled_by(
+      end - first,
+      index => Line.of_column(built, course.plan, first + index),
+    ),
+    fingers: Feeler.new(built, course.chart.land),
+    endings: Endings.new(built, course.stocked),
+  }
+}
+
+fn Crew.lower(edit self, row: Int) {
+  @row = row
+  @scouts.clear()
+  for index, column in @columns {
+    @course.aim(edit @scouts, Point { column: @first + index, row }, column)
+  }
+
+  @course.drop.lower(@course.chart, edit @fingers, edit @scouts)
+}
+
+// Returns an attempt's events after it has touched down, apart from grips that had no support.
+fn Crew.finish(edit self, row: Int, column: Int, drop: Int) -> List<Event> {
+  require @row == row
+
+  match @scouts[(column - @first) * drops_per_point + drop].lift(@course.chart, edit @fingers) {
+    :empty => []
+    :too_weak(hold, forces) => [:too_weak(hold, forces)]
+    :caught(caught) => @endings.events_after(caught)
   }
 }
 

@@ -14,10 +14,19 @@ fn all_findings(built: Cabinet, plan: Grid) -> List<Tried> {
   var points =
     List.filled_by(plan.point_count(), number => Tried { at: plan.point(number), findings: [] })
   course = Course.new(built, plan)
-  for first in 0..plan.columns.size by strip_width {
-    course.try_columns(first, min(first + strip_width, plan.columns.size), (point, drop, event) => {
-      points[plan.number(point)].findings.push(Finding { drop, event })
-    })
+  for strip in 0..course.strip_count() {
+    var crew = Crew.new(course, strip)
+    for row in 0..plan.rows.size {
+      crew.lower(row)
+      for column in crew.first..crew.first + crew.columns.size {
+        edit tried = points[plan.number(Point { column, row })]
+        for drop in 0..drops_per_point {
+          for event in crew.finish(row, column, drop) {
+            tried.findings.push(Finding { drop, event })
+          }
+        }
+      }
+    }
   }
 
   points

@@ -33,12 +33,12 @@ pub data Verdict {
 data Wins { number: Int, count: Int, last_drop: Int }
 
 pub fn judge(found: Survey, prize: Int) -> Verdict {
-  spec own = found.records[prize]
-  claim (result.flag is some(:never_lifted(_))) == not own.was_lifted
-  claim (result.flag is none) == (own.was_lifted and own.wins.size > 0)
-  claim result.wins == own.wins.size
+  spec events = found.ledger.events
+  claim (result.flag is some(:never_lifted(_))) == not events.has(:lifted(prize))
+  claim (result.flag is none) == (events.has(:lifted(prize)) and events.has(:won(prize)))
+  claim result.wins == events.count_of(:won(prize))
 
-  (plan, record) = (found.grid, found.records[prize])
+  (plan, record) = (found.grid, found.ledger.records[prize])
   var by_point = List<Wins>()
   for attempts in record.wins.chunks_by(attempt => attempt / drops_per_point) {
     last = Int(attempts[attempts.size - 1])

@@ -11,7 +11,7 @@ fn verdict_on(file: Str) -> Verdict { judge(Survey.run(cabinet_file.parse(file),
 
 test "the margin is the distance to the nearest losing point, and no winning point has more" {
   found = Survey.run(cabinet_file.parse(ball(60)), 10)
-  (plan, wins) = (found.grid, found.records[0].wins.map(attempt => Int(attempt)))
+  (plan, wins) = (found.grid, found.ledger.records[0].wins.map(attempt => Int(attempt)))
   points = List.filled_by(plan.point_count(), number => plan.point(number))
   winners = points.filter(point => wins.has(9 * plan.number(point) + 8))
   losers = points.filter(point => not winners.has(point))
