@@ -6,7 +6,7 @@ import ./claw { finger_count }
 import ./glide { Glide }
 import ./grip { Pull }
 import ./leeway { Leeway }
-import ./motor { Limits, Motor }
+import ./motor { Limits, Motor, obeys }
 import ./pile { Forces, Hold, Pile, Tumble }
 import ./space { Bounds, Vector, cell_size }
 
@@ -67,8 +67,35 @@ pub type Machine {
   pub readonly pile: Pile,
   pub readonly events: List<Event> = [],
 }
+  claim @phase is :dropping | :lifting or @winch.speed == 0
+
+  // Other modules can only run the motors a tick at a time.
+  claim every pub method except [step] { @motors() == (old self).motors() }
+
+spec fn Machine.motors(self) -> (Motor, Motor, Motor) { (@gantry_x, @gantry_y, @winch) }
+
+// Returns true if each motor that has done its work is at rest where the next attempt starts it.
+pub spec fn Machine.is_parking(self, built: Cabinet) -> Bool {
+  match @phase {
+    :aiming | :dropping | :closing | :lifting => true
+    :returning => rests_in(@winch, built.home.z)
+    :pausing(_) | :opening | :finished => @is_parked(built)
+  }
+}
+
+pub spec fn Machine.is_parked(self, built: Cabinet) -> Bool {
+  rests_in(@gantry_x, built.home.x)
+    and rests_in(@gantry_y, built.home.y)
+    and rests_in(@winch, built.home.z)
+}
+
+spec fn rests_in(one: Motor, cell: Int) -> Bool {
+  one.speed == 0 and one.position == cell * cell_size
+}
 
 pub fn Machine.new(built: Cabinet, take prizes: Pile) -> Machine {
+  claim result.is_parked(built) and result.phase is :aiming
+
   prizes.tidy()
   home = built.home.times(cell_size)
   Machine {
@@ -115,6 +142,13 @@ pub fn Machine.press_button(edit self) {
 pub fn Machine.step(edit self, built: Cabinet, stick: Stick = Stick {}) {
   // The fingers never give up a prize before it's time to open them.
   claim if old @phase is not :opening { Pile.open_fingers never called }
+
+  // Each motor keeps to its limits, except that the cable goes slack as the claw lands.
+  claim obeys(built.gantry, old @gantry_x, @gantry_x)
+  claim obeys(built.gantry, old @gantry_y, @gantry_y)
+  claim obeys(built.winch, old @winch, @winch)
+    or (old @phase is :dropping and @phase is :closing and @winch.speed == 0)
+  claim if (old self).is_parking(built) { @is_parking(built) }
 
   @ticks += 1
   if @phase is :opening { @open_fingers(built) }
@@ -386,6 +420,8 @@ fn Machine.pry_fingers(edit self, built: Cabinet) {
 }
 
 fn Machine.open_fingers(edit self, built: Cabinet) {
+  proved require @phase is :opening
+
   if not @fingers_are_due(built) { return }
   @pile.open_fingers()
   if @pile.is_still() and @pile.hold is none and @openings.all(it => it == built.claw.open) {

@@ -77,7 +77,7 @@ fn can_stop(speed: Int, distance: Int, limits: Limits) -> Bool {
   (braking_ticks + 1) * (2 * speed - braking_ticks * limits.acceleration) <= 2 * distance
 }
 
-spec fn obeys(limits: Limits, before: Motor, after: Motor) -> Bool {
+pub spec fn obeys(limits: Limits, before: Motor, after: Motor) -> Bool {
   after.position == before.position + after.speed
     and -limits.acceleration <= after.speed - before.speed <= limits.acceleration
     and if -limits.speed <= before.speed <= limits.speed {

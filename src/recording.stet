@@ -61,6 +61,9 @@ pub fn Attempt.text(self) -> Text {
 
 // Plays the attempt to its end, and shows the machine to `watch` after each tick.
 pub fn Attempt.play(self, built: Cabinet, take prizes: Pile, watch: fn(Machine)) -> Machine {
+  // The motors end just as a new Machine's begin, so none jumps between two attempts.
+  claim result.is_parked(built)
+
   var run = Machine.new(built, prizes), move_ends_ms = 0
   for move in @moves {
     // The stick is read at the start of each tick, so times that fall between ticks don't drift.
