@@ -66,11 +66,20 @@ pub fn Swing.is_in(self, cell: Int) -> Bool {
 // Runs for one tick, and returns the acceleration. Changing the speed before the position keeps a
 // swing from gaining energy.
 pub fn Swing.advance(edit self, gantry: Motor, cable: Cable) -> i32 {
+  claim result == (old self).acceleration(gantry, cable)
+  claim @speed == old @speed + result and @position == old @position + @speed
+
   (offset, lag) = (Int(gantry.position) - @position, Int(gantry.speed) - @speed)
   acceleration = i32((offset * cable.stiffness + lag * cable.damping) / one)
   @speed += acceleration
   @position += @speed
   acceleration
+}
+
+pub spec fn Swing.acceleration(self, gantry: Motor, cable: Cable) -> Int {
+  opaque
+
+  ((gantry.position - @position) * cable.stiffness + (gantry.speed - @speed) * cable.damping) / one
 }
 
 pub const lanes = 64

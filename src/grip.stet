@@ -29,6 +29,13 @@ pub const no_contact = Grip { slopes: [none, none, none], off_center: 0 }
 // `stretch` is how many cells the claw lags behind the winch.
 pub data Pull { upward: Int = 0, sideways: Size = 0, stretch: Size = 0 } where upward > -gravity
 
+// Returns true if `sideways` is the size of an acceleration with these two parts, rounded down.
+pub spec fn is_sideways(sideways: Int, x: Int, y: Int) -> Bool {
+  opaque
+
+  sideways >= 0 and sideways * sideways <= x * x + y * y < (sideways + 1) * (sideways + 1)
+}
+
 // A finger bears what friction gives it, plus what it takes to wedge it open. A lone finger has
 // nothing to squeeze against.
 pub fn Grip.support(self, force: Size, friction: Friction) -> Int {

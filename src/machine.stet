@@ -7,7 +7,7 @@ import ./glide { Glide }
 import ./grip { Pull }
 import ./leeway { Leeway }
 import ./motor { Limits, Motor, obeys }
-import ./pile { Forces, Hold, Pile, Tumble }
+import ./pile { Forces, Hold, Pile, Tumble, is_overloaded }
 import ./space { Bounds, Vector, cell_size }
 
 pub type Lean = Int where -1 <= it <= 1
@@ -143,6 +143,16 @@ pub fn Machine.step(edit self, built: Cabinet, stick: Stick = Stick {}) {
   // The fingers never give up a prize before it's time to open them.
   claim if old @phase is not :opening { Pile.open_fingers never called }
 
+  claim @has_weighed(built)
+  claim @keeps_unless_overloaded(old @pile.hold)
+
+  // Each weighing uses this cabinet's grip, and the accelerations of this tick.
+  claim before Pile.bear(_, weighed_in, pull, _) {
+    identical(weighed_in, built)
+      and last Machine.drive_winch returned pull.upward
+      and last Machine.swing returned pull.sideways
+  }
+
   // Each motor keeps to its limits, except that the cable goes slack as the claw lands.
   claim obeys(built.gantry, old @gantry_x, @gantry_x)
   claim obeys(built.gantry, old @gantry_y, @gantry_y)
@@ -158,7 +168,26 @@ pub fn Machine.step(edit self, built: Cabinet, stick: Stick = Stick {}) {
   @finish_tick(built, Pull { upward, sideways })
 }
 
+// A prize that's still held has been weighed, and its load is within its support.
+spec fn Machine.has_weighed(self, built: Cabinet) -> Bool {
+  if @pile.hold is some(hold) {
+    last Pile.bear(_, _, pull, _) returned none
+      and pull.stretch == @stretch()
+      and not is_overloaded(built, hold, pull)
+  }
+}
+
+// A prize stays in the claw unless a weighing finds that its load exceeds its support.
+spec fn Machine.keeps_unless_overloaded(self, before: Hold?) -> Bool {
+  if before is some(hold) {
+    @pile.hold?.prize == hold.prize or Pile.bear returned some(_)
+  }
+}
+
 fn Machine.finish_tick(edit self, built: Cabinet, pull: Pull) {
+  claim @has_weighed(built)
+  claim @keeps_unless_overloaded(old @pile.hold)
+
   match @phase {
     :dropping => @lower(built)
     :closing => if @fingers_are_due(built) and not @close_fingers(built) { @phase = :lifting }
@@ -305,6 +334,8 @@ pub inline fn steer(edit gantry: Motor, lean: Lean, start: Int, end: Int, limits
 
 // Returns the upward acceleration.
 fn Machine.drive_winch(edit self, built: Cabinet) -> Int {
+  claim result == @winch.speed - old @winch.speed
+
   before = @winch.speed
   if @phase is :dropping { @winch.seek(0, built.winch) }
   if @phase is :lifting { @winch.seek(built.home.z * cell_size, built.winch) }
@@ -314,6 +345,15 @@ fn Machine.drive_winch(edit self, built: Cabinet) -> Int {
 // Returns the size of the sideways acceleration. The claw doesn't swing while it's resting on
 // something to close, and it stops dead at whatever it hits.
 fn Machine.swing(edit self, built: Cabinet) -> Int {
+  claim if (@pile.hold is not none and @phase is not :closing)
+      or (@phase is :lifting and @stretch() > 0) {
+    grip.is_sideways(
+      result,
+      (old @swing_x).acceleration(@gantry_x, @rope),
+      (old @swing_y).acceleration(@gantry_y, @rope),
+    )
+  }
+
   if @phase is :closing { return 0 }
   if @phase is :dropping | :lifting { @rope = @rope.with_length(built.cable_length(@winch)) }
 
@@ -339,6 +379,8 @@ fn Machine.swing(edit self, built: Cabinet) -> Int {
 
 // Moves the claw and what it holds along an axis, a cell at a time. Returns false if it's stopped.
 inline fn Machine.shift(edit self, built: Cabinet, axis: Vector, cells: Int) -> Bool {
+  claim @pile.hold == old @pile.hold
+
   for _ in 0..cells.abs() {
     if not @move_one_cell(built, axis.times(cells.sign())) { return false }
   }
@@ -432,7 +474,12 @@ fn Machine.open_fingers(edit self, built: Cabinet) {
 }
 
 fn Machine.bring_home(edit self, built: Cabinet, pull: Pull) {
-  while @stretch() > 0 and @rise(built, pull) {}
+  claim @keeps_unless_overloaded(old @pile.hold)
+
+  while @stretch() > 0 and @rise(built, pull) {
+    invariant @keeps_unless_overloaded(old @pile.hold)
+  }
+
   if @pile.hold is none and @fingers_are_due(built) { _ = @close_fingers(built) }
 
   home = built.home.times(cell_size)
@@ -456,6 +503,8 @@ fn Machine.stretch(self) -> Int { @winch.position / cell_size - @at.z }
 
 // Raises the claw by one cell, or returns false if it holds a prize that's snagged.
 fn Machine.rise(edit self, built: Cabinet, pull: Pull) -> Bool {
+  claim @keeps_unless_overloaded(old @pile.hold)
+
   if not @has_gripped { @try_to_grip(built, pull) }
   if @pile.take_on_riders(built) { @weigh(built, pull) }
   if @pile.hold is none {
@@ -474,6 +523,8 @@ fn Machine.rise(edit self, built: Cabinet, pull: Pull) -> Bool {
 
 // The rising fingers slide along a prize until they reach a place where they can bear it.
 fn Machine.try_to_grip(edit self, built: Cabinet, pull: Pull) {
+  claim if old @pile.hold is not none { @pile.hold == old @pile.hold }
+
   reach = built.claw.bounds.moved(@at)
   if not @pile.is_near(reach) { return }
   for id in 0..@pile.spots.size {

@@ -280,9 +280,10 @@ pub fn Pile.bear(edit self, built: Cabinet, pull: Pull, speed: Vector) -> Forces
   now
 }
 
-spec fn is_overloaded(built: Cabinet, hold: Hold, pull: Pull) -> Bool {
-  hold.grip.load(built.stock[hold.prize].prize.grams + hold.rider_grams, pull)
-    > hold.grip.support(built.finger_force, built.stock[hold.prize].prize.friction)
+pub spec fn is_overloaded(built: Cabinet, hold: Hold, pull: Pull) -> Bool {
+  built.stock.get(hold.prize) is some(stocked)
+    and hold.grip.load(stocked.prize.grams + hold.rider_grams, pull)
+      > hold.grip.support(built.finger_force, stocked.prize.friction)
 }
 
 pub fn Hold.forces(self, built: Cabinet, pull: Pull) -> Forces {
