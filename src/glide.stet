@@ -3,42 +3,93 @@
 // take the claw out of its cells or shake the prize loose.
 import ./cabinet { Cabinet }
 import ./cable { Cable, Swing }
-import ./motor { Motor }
-import ./space { Bounds, Vector, cell_size }
+import ./grip { Pull }
+import ./motor { Motor, obeys }
+import ./space { Bounds, Vector, cell_size, nearest_cell }
+
+// All that moves in a glide.
+pub data Parts { gantry_x: Motor, gantry_y: Motor, winch: Motor, x: Swing, y: Swing }
 
 pub type Glide {
-  pub readonly x: Swing,
-  pub readonly y: Swing,
-  room: Bounds,  // in nanometers
-  spare_pull: Int,
+  pub readonly now: Parts,
+  pub readonly built: read Cabinet,
+  pub readonly spare_pull: Int,
+  pub readonly cells: ProofOnly<Bounds>,
+  room: Bounds,  // the cells, in nanometers
+
+  // The parts at the start, and after each tick.
+  pub readonly trail: ProofOnly<List<Parts>>,
+}
+  claim @trail.size > 0 and @trail[@trail.size - 1] == @now
+  claim every tick in 1..@trail.size { keeps_to_limits(@built, @trail[tick - 1], @trail[tick]) }
+  claim every tick in 1..@trail.size { is_gentle(@spare_pull, @trail[tick - 1], @trail[tick]) }
+  claim every tick in 1..@trail.size { @trail[tick].is_over(@cells) }
+  claim @room.low.x == edge(@cells.low.x) and @room.high.x == edge(@cells.high.x)
+  claim @room.low.y == edge(@cells.low.y) and @room.high.y == edge(@cells.high.y)
+  claim every method {
+    identical(@built, old @built)
+      and @spare_pull == old @spare_pull
+      and @cells == old @cells
+      and @trail[0] == (old @trail)[0]
+  }
+
+pub spec fn keeps_to_limits(built: Cabinet, before: Parts, after: Parts) -> Bool {
+  obeys(built.gantry, before.gantry_x, after.gantry_x)
+    and obeys(built.gantry, before.gantry_y, after.gantry_y)
+    and obeys(built.winch, before.winch, after.winch)
 }
 
-pub fn Glide.new(x: Swing, y: Swing, cells: Bounds, spare_pull: Int) -> Glide {
+// Returns true if this is what the held prize feels in the tick from `before` to `after`.
+pub spec fn is_felt(pull: Pull, before: Parts, after: Parts) -> Bool {
+  pull.upward == after.winch.speed - before.winch.speed
+    and grip.is_sideways(
+      pull.sideways,
+      after.x.speed - before.x.speed,
+      after.y.speed - before.y.speed,
+    )
+    and pull.stretch == 0
+}
+
+pub spec fn is_gentle(spare_pull: Int, before: Parts, after: Parts) -> Bool {
+  opaque
+
+  every pull: Pull {
+    if is_felt(pull, before, after) { pull.upward + pull.sideways <= spare_pull }
+  }
+}
+
+pub spec fn Parts.is_over(self, cells: Bounds) -> Bool {
+  cells.low.x <= nearest_cell(@x.position) < cells.high.x
+    and cells.low.y <= nearest_cell(@y.position) < cells.high.y
+}
+
+spec fn edge(cell: Int) -> Int { cell * cell_size - cell_size / 2 }
+
+pub fn Glide.new(built: Cabinet, now: Parts, cells: Bounds, spare_pull: Int) -> Glide {
+  from built
+
   room = Bounds { low: cells.low.times(cell_size), high: cells.high.times(cell_size) }
-  Glide { x, y, room: room.moved(Vector { x: -cell_size / 2, y: -cell_size / 2 }), spare_pull }
+  Glide {
+    now,
+    built,
+    spare_pull,
+    cells: proof_only(cells),
+    room: room.moved(Vector { x: -cell_size / 2, y: -cell_size / 2 }),
+    trail: proof_only([now]),
+  }
 }
 
-pub fn Glide.lift(
-  edit self,
-  built: Cabinet,
-  gantry_x: Motor,
-  gantry_y: Motor,
-  edit winch: Motor,
-  rope: Cable,
-) -> Int {
-  (top, limits) = (built.home.z * cell_size, built.winch)
-  (still_x, still_y) = (Motor.at_rest(gantry_x.position), Motor.at_rest(gantry_y.position))
+pub fn Glide.lift(edit self, rope: Cable) -> Int {
+  require @now.gantry_x.speed == 0, @now.gantry_y.speed == 0
+  claim @trail.size == old @trail.size + result
+
+  (top, limits) = (@built.home.z * cell_size, @built.winch)
   var path = copy self, ticks = 0
   loop {
-    var next = copy winch
-    next.seek(top, limits)
-    if next.rests_at(top) { break }
-    limit = squared_limit(@spare_pull - (next.speed - winch.speed))
-    if not path.advance(still_x, still_y, rope.with_length(built.cable_length(next)), limit) {
-      break
-    }
-
-    winch = next
+    var next = copy path.now
+    next.winch.seek(top, limits)
+    if next.winch.rests_at(top) { break }
+    if not path.advance(next, rope.with_length(@built.cable_length(next.winch))) { break }
     ticks += 1
   }
 
@@ -46,21 +97,18 @@ pub fn Glide.lift(
   ticks
 }
 
-pub fn Glide.go_home(
-  edit self,
-  built: Cabinet,
-  edit gantry_x: Motor,
-  edit gantry_y: Motor,
-  rope: Cable,
-) -> Int {
-  (home, limits, limit) = (built.home.times(cell_size), built.gantry, squared_limit(@spare_pull))
+pub fn Glide.go_home(edit self, rope: Cable) -> Int {
+  proved require @now.winch.speed == 0
+  claim @trail.size == old @trail.size + result and @now.winch == old @now.winch
+
+  (home, limits) = (@built.home.times(cell_size), @built.gantry)
   var path = copy self, ticks = 0
   loop {
-    var x = copy gantry_x, y = copy gantry_y
-    x.seek(home.x, limits)
-    y.seek(home.y, limits)
-    if (x.rests_at(home.x) and y.rests_at(home.y)) or not path.advance(x, y, rope, limit) { break }
-    (gantry_x, gantry_y) = (x, y)
+    var next = copy path.now
+    next.gantry_x.seek(home.x, limits)
+    next.gantry_y.seek(home.y, limits)
+    if next.gantry_x.rests_at(home.x) and next.gantry_y.rests_at(home.y) { break }
+    if not path.advance(next, rope) { break }
     ticks += 1
   }
 
@@ -68,37 +116,48 @@ pub fn Glide.go_home(
   ticks
 }
 
-pub fn Glide.hang(edit self, gantry_x: Motor, gantry_y: Motor, rope: Cable, most: Int) -> Int {
-  (still_x, still_y) = (Motor.at_rest(gantry_x.position), Motor.at_rest(gantry_y.position))
-  limit = squared_limit(@spare_pull)
+pub fn Glide.hang(edit self, rope: Cable, most: Int) -> Int {
+  require @now.gantry_x.speed == 0, @now.gantry_y.speed == 0
+  proved require @now.winch.speed == 0
+  claim @trail.size == old @trail.size + result and @now.winch == old @now.winch
+
   var path = copy self, ticks = 0
-  while ticks < most and path.advance(still_x, still_y, rope, limit) { ticks += 1 }
+  while ticks < most and path.advance(path.now, rope) { ticks += 1 }
   self = path
   ticks
 }
 
-// Runs for one tick, unless that would leave the room or take the acceleration's square over
-// `limit`.
-inline fn Glide.advance(
-  edit self,
-  gantry_x: Motor,
-  gantry_y: Motor,
-  rope: Cable,
-  limit: Int,
-) -> Bool {
-  var x = copy @x, y = copy @y
-  (along_x, along_y) = (Int(x.advance(gantry_x, rope)), Int(y.advance(gantry_y, rope)))
-  if along_x * along_x + along_y * along_y > limit { return false }
-  if not (@room.low.x <= x.position < @room.high.x and @room.low.y <= y.position < @room.high.y) {
-    return false
-  }
+// Finishes a tick whose motors have run in `next`, unless that would leave the room or pull harder
+// than the grip can spare.
+inline fn Glide.advance(edit self, take next: Parts, rope: Cable) -> Bool {
+  proved require keeps_to_limits(@built, @now, next) and next.x == @now.x and next.y == @now.y
+  claim @trail.size == old @trail.size + Int(result)
 
-  (@x, @y) = (x, y)
+  along_x = Int(next.x.advance(next.gantry_x, rope))
+  along_y = Int(next.y.advance(next.gantry_y, rope))
+  upward = Int(next.winch.speed) - @now.winch.speed
+  if not is_within(along_x, along_y, @spare_pull - upward) { return false }
+  (x, y) = (next.x.position, next.y.position)
+  if not (@room.low.x <= x < @room.high.x and @room.low.y <= y < @room.high.y) { return false }
+
+  prove is_gentle(@spare_pull, @now, next)
+  @now = next
+  @trail = proof_only(@trail + [next])
   true
 }
 
-// A grip can have so much to spare that its square wouldn't fit, and then nothing is over the
-// limit.
+// Returns true only if an acceleration with these two parts is no greater than `spare`.
+inline fn is_within(x: Int, y: Int, spare: Int) -> Bool {
+  claim every sideways: Int {
+    if result and grip.is_sideways(sideways, x, y) { sideways <= spare }
+  }
+
+  x * x + y * y <= squared_limit(spare)
+}
+
+// A grip can have so much to spare that its square wouldn't fit. The limit is then lower than it
+// need be, though still far beyond any swing.
 inline fn squared_limit(spare: Int) -> Int {
-  if spare < 0 { -1 } else if spare > i32.max_value() { Int.max_value() } else { spare * spare }
+  most = min(spare, i32.max_value())
+  if spare < 0 { -1 } else { most * most }
 }

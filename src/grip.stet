@@ -77,6 +77,10 @@ pub fn Grip.load(self, grams: Int, pull: Pull) -> Int {
 
   // Nothing is weightless, so open fingers always let go.
   claim result > 0
+  claim result == @exact_load(grams, pull)
+
+  // Rounding never makes a prize lighter than its mass times its acceleration.
+  claim result * mm_per_second_squared * 1000 >= grams * (gravity + pull.upward + pull.sideways)
 
   // Dividing early keeps the products in range, even for a heavy stack.
   force = (grams * (gravity + pull.upward + pull.sideways)).ceil_div(mm_per_second_squared * 1000)
@@ -84,10 +88,24 @@ pub fn Grip.load(self, grams: Int, pull: Pull) -> Int {
   twisted + pull.stretch * tension_per_cell
 }
 
+// The load for any pull, even one that's too large for `load` to work out.
+pub spec fn Grip.exact_load(self, grams: Int, pull: Pull) -> Int {
+  opaque
+
+  force = (grams * (gravity + pull.upward + pull.sideways)).ceil_div(100_000)
+  (force * (40_000 + @off_center / 1000)).ceil_div(40_000) + 1000 * pull.stretch
+}
+
 // Returns the greatest sum of accelerations whose load is within the support, if there's no
 // stretch.
 pub fn Grip.spare_pull(self, grams: Int, support: Size) -> Int {
   require grams > 0
+
+  claim every pull: Pull {
+    if pull.stretch == 0 {
+      (@exact_load(grams, pull) <= support) == (pull.upward + pull.sideways <= result)
+    }
+  }
 
   force = support * (lever / 1000) / ((lever + @off_center) / 1000)
   force * (mm_per_second_squared * 1000) / grams - gravity

@@ -3,7 +3,7 @@
 import ./cabinet { Cabinet }
 import ./cable { Cable, Swing }
 import ./claw { finger_count }
-import ./glide { Glide }
+import ./glide { Glide, Parts }
 import ./grip { Pull }
 import ./leeway { Leeway }
 import ./motor { Limits, Motor, obeys }
@@ -254,11 +254,7 @@ fn Machine.carry_until_dropped(edit self, built: Cabinet) {
   var hemmed_in_at: Vector? = none
   while @pile.hold is some(hold) {
     if @at != hemmed_in_at and @phase is not :opening {
-      if @leeway(built) is some(room) {
-        @glide(built, room, hold.spare_pull(built))
-      } else {
-        hemmed_in_at = @at
-      }
+      if @leeway(built) is some(room) { _ = @glide(built, room, hold) } else { hemmed_in_at = @at }
     }
 
     @step(built)
@@ -288,27 +284,54 @@ fn Machine.leeway(self, built: Cabinet) -> Leeway? {
 }
 
 // Runs through the ticks in which a held prize is only moved. It stops before one that would end
-// the phase, leave the room or shake the prize loose.
-fn Machine.glide(edit self, built: Cabinet, room: Leeway, spare_pull: Int) {
-  var path = Glide.new(@swing_x, @swing_y, room.sweep(Bounds.of_cell(@at)), spare_pull)
+// the phase, leave the room or shake the prize loose. It returns the Glide's trail, for the claims.
+fn Machine.glide(edit self, built: Cabinet, room: Leeway, hold: Hold) -> ProofOnly<List<Parts>> {
+  proved require @pile.hold == hold
+  claim @pile.hold == hold
+
+  // The trail has every tick that's skipped.
+  claim result.size > 0 and result.size == @ticks - old @ticks + 1
+  claim result[0] == (old self).parts() and result[result.size - 1] == @parts()
+
+  // In each, the motors keep to their limits, and the load is within the support.
+  claim every tick in 1..result.size {
+    glide.keeps_to_limits(built, result[tick - 1], result[tick])
+  }
+
+  claim every tick in 1..result.size {
+    every pull: Pull {
+      if glide.is_felt(pull, result[tick - 1], result[tick]) {
+        not is_overloaded(built, hold, pull)
+      }
+    }
+  }
+
+  var path = Glide.new(built, @parts(), room.sweep(Bounds.of_cell(@at)), hold.spare_pull(built))
   match @phase {
-    :lifting => @ticks += path.lift(built, @gantry_x, @gantry_y, edit @winch, @rope)
-    :returning => @ticks += path.go_home(built, edit @gantry_x, edit @gantry_y, @rope)
+    :lifting => @ticks += path.lift(@rope)
+    :returning => @ticks += path.go_home(@rope)
     :pausing(left) => {
-      ticks = path.hang(@gantry_x, @gantry_y, @rope, left - 1)
+      ticks = path.hang(@rope, left - 1)
       (@ticks, @phase) = (@ticks + ticks, :pausing(left - ticks))
     }
     else => {}
   }
 
+  now = path.now
   at = Vector {
-    x: space.nearest_cell(path.x.position),
-    y: space.nearest_cell(path.y.position),
-    z: @winch.position / cell_size,
+    x: space.nearest_cell(now.x.position),
+    y: space.nearest_cell(now.y.position),
+    z: now.winch.position / cell_size,
   }
 
   @pile.move_load(at.minus(@at))
-  (@at, @swing_x, @swing_y) = (at, path.x, path.y)
+  (@gantry_x, @gantry_y, @winch) = (now.gantry_x, now.gantry_y, now.winch)
+  (@at, @swing_x, @swing_y) = (at, now.x, now.y)
+  path.trail
+}
+
+fn Machine.parts(self) -> Parts {
+  Parts { gantry_x: @gantry_x, gantry_y: @gantry_y, winch: @winch, x: @swing_x, y: @swing_y }
 }
 
 fn Machine.drive_gantry(edit self, built: Cabinet, stick: Stick) {

@@ -152,6 +152,28 @@ fn Machine.checked_step(edit self, built: Cabinet, stick: Stick = Stick {}) {
   }
 }
 
+// Sends a copy gliding ahead, as the map would. The checked steps have to catch up with it exactly.
+fn Machine.check_glide(self, built: Cabinet, edit ahead: Machine?) {
+  // The map only drops from a gantry that's at rest.
+  is_coasting = @phase is :lifting and (@gantry_x.speed != 0 or @gantry_y.speed != 0)
+  if ahead is none
+      and not is_coasting
+      and @pile.hold is some(hold)
+      and @leeway(built) is some(room) {
+    var glided = copy self
+    _ = glided.glide(built, room, hold)
+    ahead = glided
+  }
+
+  if ahead is some(glided) and glided.ticks == @ticks {
+    expect glided.parts() == @parts() and glided.at == @at and glided.phase == @phase
+    expect glided.openings == @openings and glided.finger_travel == @finger_travel
+    expect glided.pile.spots == @pile.spots and glided.pile.hold == @pile.hold
+    expect glided.events == @events and glided.landings == @landings
+    ahead = none
+  }
+}
+
 // Returns the machine at the end of the attempt.
 fn checked_attempt(built: Cabinet, take prizes: Pile, aim: Aim) -> Machine {
   var run = Machine.new(built, prizes)
@@ -170,10 +192,14 @@ fn checked_attempt(built: Cabinet, take prizes: Pile, aim: Aim) -> Machine {
 
   for _ in 0..aim.wait { run.checked_step(built) }
   run.press_button()
+  var glided: Machine? = none
   while run.phase is not :finished {
     run.checked_step(built)
+    run.check_glide(built, edit glided)
     expect run.ticks < 60_000
   }
+
+  expect glided is none
 
   // Nothing is left in the claw or in the air.
   for id, spot in run.pile.spots {

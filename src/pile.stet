@@ -282,7 +282,7 @@ pub fn Pile.bear(edit self, built: Cabinet, pull: Pull, speed: Vector) -> Forces
 
 pub spec fn is_overloaded(built: Cabinet, hold: Hold, pull: Pull) -> Bool {
   built.stock.get(hold.prize) is some(stocked)
-    and hold.grip.load(stocked.prize.grams + hold.rider_grams, pull)
+    and hold.grip.exact_load(stocked.prize.grams + hold.rider_grams, pull)
       > hold.grip.support(built.finger_force, stocked.prize.friction)
 }
 
@@ -296,6 +296,12 @@ pub fn Hold.forces(self, built: Cabinet, pull: Pull) -> Forces {
 
 // Returns the most that the claw's upward and sideways accelerations can add up to without a slip.
 pub fn Hold.spare_pull(self, built: Cabinet) -> Int {
+  claim every pull: Pull {
+    if pull.stretch == 0 and pull.upward + pull.sideways <= result {
+      not is_overloaded(built, self, pull)
+    }
+  }
+
   prize = built.prize(@prize)
   @grip.spare_pull(prize.grams + @rider_grams, @grip.support(built.finger_force, prize.friction))
 }
