@@ -59,6 +59,19 @@ pub type Pile {
     }
   }
 
+  // The shortcuts to the prizes are never out of date.
+  claim every spot in @spots {
+    if spot.place is :loose(_) { spot.bounds.high.z <= @ceiling }
+  }
+  claim every id, spot in @spots {
+    spot.place is :won or @locator.is_roaming(id) or @locator.has_filed(id, spot.bounds)
+  }
+
+  claim every id, spot in @spots {
+    if spot.place.is_carried() { @disturbed.has(id) }
+  }
+  claim every id in @disturbed { 0 <= id < @spots.size and @locator.is_roaming(id) }
+
   claim every method { @chute_width == old @chute_width }
 
   // No prize appears or disappears, and one that's won stays won.
@@ -108,11 +121,20 @@ fn stir(edit stirred: Bounds?, place: Bounds) { stirred = place.around(stirred e
 
 // Returns true if the shape would be in the cabinet's structure, or in a prize that isn't carried.
 pub fn Pile.blocks(self, built: Cabinet, shape: Shape, at: Vector) -> Bool {
+  claim result
+    == (built.blocks(shape, at) or any id, spot in @spots {
+      spot.place is :loose(_)
+        and spot.bounds.meets(shape.bounds.moved(at))
+        and shape.meets(at, built.prize(id).shape, spot.bounds.low)
+    })
+
   built.blocks(shape, at) or @prize_in_the_way(built, shape, at, id => @is_loose(id)) is not none
 }
 
 // Returns true if these bounds meet those of a loose prize.
 pub fn Pile.is_near(self, bounds: Bounds) -> Bool {
+  claim result == any spot in @spots { spot.place is :loose(_) and spot.bounds.meets(bounds) }
+
   bounds.low.z < @ceiling and @find_near(bounds, id => @is_loose(id)) is not none
 }
 
@@ -127,12 +149,16 @@ pub fn Pile.make_room(self, built: Cabinet, shape: Shape, at: Vector, edit room:
     }
   }
 
-  box.low.z >= @ceiling
-    or @find_near(room.sweep(box), id => {
-      @is_loose(id)
-        and not room.avoid(box, @spots[id].bounds)
-        and shape.rises_into(at, built.prize(id).shape, @spots[id].bounds.low)
-    }) is none
+  if box.low.z >= @ceiling { return true }
+  while @find_near(room.sweep(box), id => @is_loose(id)) is some(near) {
+    if room.avoid(box, @spots[near].bounds) { continue }
+    return @find_near(
+      room.sweep(box),
+      id => @is_loose(id) and shape.rises_into(at, built.prize(id).shape, @spots[id].bounds.low),
+    ) is none
+  }
+
+  true
 }
 
 // Does the same for all the prizes that are carried.
@@ -147,6 +173,22 @@ inline fn Pile.is_loose(self, id: Int) -> Bool { @spots[id].place is :loose(_) }
 
 // Returns the first prize that's wanted, of those whose bounds meet these.
 pub inline fn Pile.find_near(self, bounds: Bounds, is_wanted: fn(Int) -> Bool) -> Int? {
+  claim if result is some(id) {
+    0 <= id < @spots.size and @spots[id].bounds.meets(bounds) and is_wanted(id)
+  }
+
+  claim if result is none {
+    every id, spot in @spots {
+      spot.place is :won or not spot.bounds.meets(bounds) or not is_wanted(id)
+    }
+  }
+
+  prove every id, spot in @spots {
+    if spot.place is not :won and spot.bounds.meets(bounds) { @locator.offers(id, bounds) }
+  } by {
+    locator.offers_all_that_meet(@locator, id, spot.bounds, bounds)
+  }
+
   @locator.find(bounds, id => @spots[id].bounds.meets(bounds) and is_wanted(id))
 }
 
@@ -168,12 +210,17 @@ pub fn Pile.grab(edit self, built: Cabinet, hold: Hold) {
   require @hold is none, 0 <= hold.prize < @spots.size, @spots[hold.prize].place is :loose(:lying)
   claim @hold == hold
 
+  for id in @stack_on(built, hold.prize) { @disturb(id) }
   @spots[hold.prize].place = :held
   @hold = hold
-  for id in @stack_on(built, hold.prize) { @disturb(id) }
 }
 
 fn Pile.disturb(edit self, id: Int) {
+  require 0 <= id < @spots.size
+  claim every other: Int {
+    @disturbed.has(other) == (other == id or (old @disturbed).has(other))
+  }
+
   if @disturbed.has(id) { return }
   @disturbed.insert(@disturbed.count(other => other < id), id)
   @locator.let_roam(id)
@@ -181,6 +228,8 @@ fn Pile.disturb(edit self, id: Int) {
 
 // Returns a prize, and all the loose ones that it would push up if it rose.
 fn Pile.stack_on(self, built: Cabinet, bottom: Int) -> List<Int> {
+  claim result.has(bottom)
+
   var stack: List<Int> = [bottom], next = 0
   while next < stack.size {
     (shape, at) = (built.prize(stack[next]).shape, @spots[stack[next]].bounds.low.raised(1))
@@ -199,8 +248,8 @@ pub fn Pile.take_on_riders(edit self, built: Cabinet) -> Bool {
   hold = @hold else return false
   var grams = hold.rider_grams
   while @next_rider(built) is some(id) {
-    @spots[id].place = :riding
     @disturb(id)
+    @spots[id].place = :riding
     grams += built.prize(id).grams
   }
 
