@@ -37,6 +37,7 @@ pub type Cabinet {
   pub readonly stock: List<Stocked>,
   pub readonly solids: [Bounds; 4],  // the floor and the guard
 }
+  claim every solid in @solids { solid.high.z <= @guard_height }
 
 pub table Misfit   | message: Str {
   chute_too_wide   | "the chute has to be smaller than the cabinet's width and depth"

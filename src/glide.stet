@@ -10,6 +10,15 @@ import ./space { Bounds, Vector, cell_size, nearest_cell }
 // All that moves in a glide.
 pub data Parts { gantry_x: Motor, gantry_y: Motor, winch: Motor, x: Swing, y: Swing }
 
+// Returns the claw's cell.
+pub fn Parts.cell(self) -> Vector {
+  Vector {
+    x: nearest_cell(@x.position),
+    y: nearest_cell(@y.position),
+    z: @winch.position / cell_size,
+  }
+}
+
 pub type Glide {
   pub readonly now: Parts,
   pub readonly built: read Cabinet,
@@ -23,9 +32,10 @@ pub type Glide {
   claim @trail.size > 0 and @trail[@trail.size - 1] == @now
   claim every tick in 1..@trail.size { keeps_to_limits(@built, @trail[tick - 1], @trail[tick]) }
   claim every tick in 1..@trail.size { is_gentle(@spare_pull, @trail[tick - 1], @trail[tick]) }
-  claim every tick in 1..@trail.size { @trail[tick].is_over(@cells) }
+  claim every tick in 1..@trail.size { @trail[tick].is_in(@cells) }
   claim @room.low.x == edge(@cells.low.x) and @room.high.x == edge(@cells.high.x)
   claim @room.low.y == edge(@cells.low.y) and @room.high.y == edge(@cells.high.y)
+  claim @room.low.z == @cells.low.z * cell_size
   claim every method {
     identical(@built, old @built)
       and @spare_pull == old @spare_pull
@@ -58,9 +68,10 @@ pub spec fn is_gentle(spare_pull: Int, before: Parts, after: Parts) -> Bool {
   }
 }
 
-pub spec fn Parts.is_over(self, cells: Bounds) -> Bool {
-  cells.low.x <= nearest_cell(@x.position) < cells.high.x
-    and cells.low.y <= nearest_cell(@y.position) < cells.high.y
+// The cells go up forever.
+pub spec fn Parts.is_in(self, cells: Bounds) -> Bool {
+  at = @cell()
+  cells.low.x <= at.x < cells.high.x and cells.low.y <= at.y < cells.high.y and cells.low.z <= at.z
 }
 
 spec fn edge(cell: Int) -> Int { cell * cell_size - cell_size / 2 }
@@ -139,6 +150,7 @@ inline fn Glide.advance(edit self, take next: Parts, rope: Cable) -> Bool {
   if not is_within(along_x, along_y, @spare_pull - upward) { return false }
   (x, y) = (next.x.position, next.y.position)
   if not (@room.low.x <= x < @room.high.x and @room.low.y <= y < @room.high.y) { return false }
+  if next.winch.position < @room.low.z { return false }
 
   prove is_gentle(@spare_pull, @now, next)
   @now = next

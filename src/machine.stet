@@ -268,6 +268,8 @@ fn Machine.let_fall(edit self, built: Cabinet) {
 }
 
 fn Machine.leeway(self, built: Cabinet) -> Leeway? {
+  claim if result is some(room) { @has_room(built, room) }
+
   if @stretch() > 0 or not @pile.is_still() { return none }
 
   // A rising claw seldom swings far, and there are fewer prizes to look at nearby.
@@ -283,17 +285,32 @@ fn Machine.leeway(self, built: Cabinet) -> Leeway? {
   if @pile.make_room(built, built.claw.hub, @at, edit room) { room } else { none }
 }
 
+// Returns true if the cable isn't stretched, nothing is falling, and nothing is in the way of the
+// claw or its load throughout the leeway.
+spec fn Machine.has_room(self, built: Cabinet, room: Leeway) -> Bool {
+  @stretch() <= 0
+    and @pile.is_still()
+    and room.stays_inside(built.claw.bounds.moved(@at), built.size)
+    and @pile.has_room_for_load(built, room)
+    and @pile.has_room(built, built.claw.hub, @at, room)
+    and every finger, opening in @openings {
+      @pile.has_room(built, built.claw.finger(finger, opening), @at, room)
+    }
+}
+
 // Runs through the ticks in which a held prize is only moved. It stops before one that would end
 // the phase, leave the room or shake the prize loose. It returns the Glide's trail, for the claims.
 fn Machine.glide(edit self, built: Cabinet, room: Leeway, hold: Hold) -> ProofOnly<List<Parts>> {
-  proved require @pile.hold == hold
+  proved require @pile.hold == hold and @has_room(built, room)
   claim @pile.hold == hold
 
   // The trail has every tick that's skipped.
   claim result.size > 0 and result.size == @ticks - old @ticks + 1
   claim result[0] == (old self).parts() and result[result.size - 1] == @parts()
 
-  // In each, the motors keep to their limits, and the load is within the support.
+  // In each, the claw stays in its leeway, the motors keep to their limits, and the load is within
+  // the support.
+  claim every tick in 1..result.size { room.allows(result[tick].cell().minus(old @at)) }
   claim every tick in 1..result.size {
     glide.keeps_to_limits(built, result[tick - 1], result[tick])
   }
@@ -317,14 +334,8 @@ fn Machine.glide(edit self, built: Cabinet, room: Leeway, hold: Hold) -> ProofOn
     else => {}
   }
 
-  now = path.now
-  at = Vector {
-    x: space.nearest_cell(now.x.position),
-    y: space.nearest_cell(now.y.position),
-    z: now.winch.position / cell_size,
-  }
-
-  @pile.move_load(at.minus(@at))
+  (now, at) = (path.now, path.now.cell())
+  if not @pile.carry(built, at.minus(@at)) { panic("a glide ended inside something") }
   (@gantry_x, @gantry_y, @winch) = (now.gantry_x, now.gantry_y, now.winch)
   (@at, @swing_x, @swing_y) = (at, now.x, now.y)
   path.trail

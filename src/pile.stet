@@ -72,6 +72,15 @@ pub type Pile {
   }
   claim every id in @disturbed { 0 <= id < @spots.size and @locator.is_roaming(id) }
 
+  claim every id in @disturbed { @disturbed.count_of(id) == 1 }
+
+  // Only `carry` moves a prize that's carried.
+  claim every method except [carry] {
+    every id, spot in old @spots {
+      if spot.place.is_carried() { @spots[id].bounds == spot.bounds }
+    }
+  }
+
   claim every method { @chute_width == old @chute_width }
 
   // No prize appears or disappears, and one that's won stays won.
@@ -141,6 +150,9 @@ pub fn Pile.is_near(self, bounds: Bounds) -> Bool {
 // Shrinks the leeway so that `blocks` is false for the shape throughout it, or returns false if the
 // shape would be blocked just by rising.
 pub fn Pile.make_room(self, built: Cabinet, shape: Shape, at: Vector, edit room: Leeway) -> Bool {
+  claim room.is_within(old room)
+  claim if result { @has_room(built, shape, at, room) }
+
   box = shape.bounds.moved(at)
   room.keep_within(box, built.size)
   if box.low.z < built.guard_height {
@@ -161,12 +173,49 @@ pub fn Pile.make_room(self, built: Cabinet, shape: Shape, at: Vector, edit room:
   true
 }
 
+// Returns true if the shape's box stays inside the walls throughout the leeway, and out of every
+// solid and loose prize. Boxes may meet if it only goes straight up, and its masks say that it can.
+pub spec fn Pile.has_room(self, built: Cabinet, shape: Shape, at: Vector, room: Leeway) -> Bool {
+  box = shape.bounds.moved(at)
+  room.stays_inside(box, built.size)
+    and every solid in built.solids {
+      not room.reaches(box, solid) or (room.is_straight_up() and not shape.meets_box(at, solid))
+    }
+    and every id, spot in @spots {
+      if spot.place is :loose(_) and room.reaches(box, spot.bounds) {
+        room.is_straight_up() and not shape.rises_into(at, built.prize(id).shape, spot.bounds.low)
+      }
+    }
+}
+
+pub spec fn Pile.has_room_for_load(self, built: Cabinet, room: Leeway) -> Bool {
+  every id, spot in @spots {
+    if spot.place.is_carried() {
+      @has_room(built, built.prize(id).shape, spot.bounds.low, room)
+    }
+  }
+}
+
 // Does the same for all the prizes that are carried.
 pub fn Pile.make_room_for_load(self, built: Cabinet, edit room: Leeway) -> Bool {
-  @disturbed.all(
-    id => not @spots[id].place.is_carried()
-      or @make_room(built, built.prize(id).shape, @spots[id].bounds.low, edit room)
-  )
+  claim room.is_within(old room)
+  claim if result { @has_room_for_load(built, room) }
+
+  for done, id in @disturbed {
+    invariant room.is_within(old room)
+    invariant every other in @disturbed[..done] {
+      if @spots[other].place.is_carried() {
+        @has_room(built, built.prize(other).shape, @spots[other].bounds.low, room)
+      }
+    }
+
+    if @spots[id].place.is_carried()
+        and not @make_room(built, built.prize(id).shape, @spots[id].bounds.low, edit room) {
+      return false
+    }
+  }
+
+  true
 }
 
 inline fn Pile.is_loose(self, id: Int) -> Bool { @spots[id].place is :loose(_) }
@@ -269,9 +318,22 @@ fn Pile.next_rider(self, built: Cabinet) -> Int? {
   none
 }
 
-// Moves the held prize and its riders by one cell, or returns false if something is in their way.
+// Moves the held prize and its riders, or returns false if one would end up in something. This is
+// the only way that they move.
 pub fn Pile.carry(edit self, built: Cabinet, step: Vector) -> Bool {
   claim @hold == old @hold
+  claim result == every id, spot in old @spots {
+    if spot.place.is_carried() {
+      not (old self).blocks(built, built.prize(id).shape, spot.bounds.low.plus(step))
+    }
+  }
+
+  // They all go by that step or none does, and nothing else moves.
+  claim every id, spot in old @spots {
+    @spots[id].place == spot.place
+      and @spots[id].bounds
+        == if result and spot.place.is_carried() { spot.bounds.moved(step) } else { spot.bounds }
+  }
 
   for id in @disturbed {
     spot = @spots[id]
@@ -281,21 +343,26 @@ pub fn Pile.carry(edit self, built: Cabinet, step: Vector) -> Bool {
     }
   }
 
-  @move_load(step)
-  true
-}
-
-// The caller has to know that nothing is in the way.
-pub fn Pile.move_load(edit self, step: Vector) {
-  claim @hold == old @hold
-
   may_leave_one_behind = @disturbed.any(id => @is_loose(id))
-  for id in @disturbed {
+  for done, id in @disturbed {
+    invariant every other, before in old @spots {
+      @spots[other].place == before.place
+        and @spots[other].bounds
+          == if before.place.is_carried() and @disturbed[..done].has(other) {
+            before.bounds.moved(step)
+          } else {
+            before.bounds
+          }
+    }
+
+    prove not @disturbed[..done].has(id)
     edit spot = @spots[id]
     if not spot.place.is_carried() { continue }
     if may_leave_one_behind and spot.bounds.low.z < @ceiling { stir(edit @stirred, spot.bounds) }
     spot.bounds = spot.bounds.moved(step)
   }
+
+  true
 }
 
 // The fingers leave the held prize, which falls at the next `bear`.

@@ -1,4 +1,6 @@
+import random
 import ./cabinet_file
+import ./worlds { World }
 
 // Three fingers on straight sides, which bear 900 mN of a cube in the standard cabinet.
 const pinch = Grip { slopes: [0, 0, 0], off_center: 0 }
@@ -72,4 +74,29 @@ test "a prize is won only if it goes all the way down the chute" {
   pile.carry_by(built, Vector { y: -1 }, 28)
   expect pile.drop_and_wait(built) == [1] and pile.spots[1].place is :loose(:lying)
   expect pile.spots[1].bounds.low.z == 20
+}
+
+// The claims on `make_room` take the masks' word for a way that's straight up. This doesn't.
+test "nothing blocks a shape at any height of its leeway" (world: World, seed: u16) {
+  built = world.build()
+  pile = Pile.new(built)
+  var rng = random.new(Int(seed))
+  for stocked in built.stock {
+    body = stocked.prize.shape
+    for _ in 0..40 {
+      at = Vector { x: 25 + rng.below(40), y: 10 + rng.below(40), z: rng.below(30) - 8 }
+      if not built.is_within_walls(body.bounds.moved(at)) { continue }
+      var room = Leeway.of(6)
+      has_room = pile.make_room(built, body, at, edit room)
+      expect has_room == every z in 0..built.size.z { not pile.blocks(built, body, at.raised(z)) }
+      if not has_room { continue }
+      for x in [-room.left, room.right] {
+        for y in [-room.front, room.back] {
+          for z in 0..built.size.z {
+            expect not pile.blocks(built, body, at.plus(Vector { x, y, z }))
+          }
+        }
+      }
+    }
+  }
 }

@@ -27,10 +27,15 @@ pub fn Setting.allows(self, value: Int) -> Bool {
 }
 
 pub type Settings { given: Map<Setting, Int> }
+  claim every setting, value in @given { setting.allows(value) }
 
 pub fn Settings.standard() -> Settings { Settings { given: Map() } }
 
-pub fn Settings.get(self, setting: Setting) -> Int { @given.get(setting) else setting.standard }
+pub fn Settings.get(self, setting: Setting) -> Int {
+  claim setting.allows(result)
+
+  @given.get(setting) else setting.standard
+}
 
 pub fn Settings.is_given(self, setting: Setting) -> Bool { @given.has(setting) }
 

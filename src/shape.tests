@@ -1,4 +1,5 @@
 // The masks are compared with plain lists of cells.
+import random
 
 // Few coordinates, so that shapes often meet, and among them both ends of a full mask.
 type Column = Int where 0 <= it <= 5
@@ -43,6 +44,28 @@ test "a shape rises into what's level with one of its cells, or above it" (
       at = Vector { x, y, z }
       expect Shape.of(a).rises_into(at, Shape.of(b), Vector {}) == a.any(
         low => b.any(high => (low.x + x, low.y + y) == (high.x, high.y) and low.z + z <= high.z)
+      )
+    }
+  }
+}
+
+// Rows are compared in blocks of eight, and the dots above never fill one.
+test "deep shapes meet and rise into each other as their cells do" (seed: u16) {
+  var rng = random.new(Int(seed))
+  clouds = List.filled_by(2, _ => List.filled_by(12, _ => Vector {
+    x: rng.below(2),
+    y: rng.below(27),
+    z: rng.below(6),
+  }))
+
+  (a, b) = (Shape.of(clouds[0]), Shape.of(clouds[1]))
+  for y in -27..=27 {
+    for z in -7..=7 {
+      at = Vector { y, z }
+      moved = clouds[0].map(cell => cell.plus(at))
+      expect a.meets(at, b, Vector {}) == moved.any(cell => clouds[1].has(cell))
+      expect a.rises_into(at, b, Vector {}) == moved.any(
+        low => clouds[1].any(high => (low.x, low.y) == (high.x, high.y) and low.z <= high.z)
       )
     }
   }
