@@ -7,7 +7,7 @@ import ./glide { Glide, Parts }
 import ./grip { Pull }
 import ./leeway { Leeway }
 import ./motor { Limits, Motor, obeys }
-import ./pile { Forces, Hold, Pile, Tumble, is_overloaded }
+import ./pile { Forces, Hold, Pile, Spot, Tumble, is_overloaded }
 import ./space { Bounds, Vector, cell_size }
 
 pub type Lean = Int where -1 <= it <= 1
@@ -66,11 +66,24 @@ pub type Machine {
   landings: List<Int> = [],  // those that haven't been reported yet
   pub readonly pile: Pile,
   pub readonly events: List<Event> = [],
+  pub readonly start: ProofOnly<List<Spot>>,  // where the attempt found the prizes
 }
+  // There's one `won` event for each prize that this attempt has won, and none for any other.
+  claim @start.size == @pile.spots.size
+  claim every id: Int {
+    @events.count_of(:won(id)) == Int(is_won(@pile.spots, id)) - Int(is_won(@start, id))
+  }
+
+  // A prize has a `lifted` event exactly when the claw has raised it.
+  claim every id: Int { @events.has(:lifted(id)) == @pile.raised.has(id) }
+  claim every method { @start == old @start }
+
   claim @phase is :dropping | :lifting or @winch.speed == 0
 
   // Other modules can only run the motors a tick at a time.
   claim every pub method except [step] { @motors() == (old self).motors() }
+
+spec fn is_won(spots: [Spot], id: Int) -> Bool { 0 <= id < spots.size and spots[id].place is :won }
 
 spec fn Machine.motors(self) -> (Motor, Motor, Motor) { (@gantry_x, @gantry_y, @winch) }
 
@@ -94,7 +107,7 @@ spec fn rests_in(one: Motor, cell: Int) -> Bool {
 }
 
 pub fn Machine.new(built: Cabinet, take prizes: Pile) -> Machine {
-  claim result.is_parked(built) and result.phase is :aiming
+  claim result.is_parked(built) and result.phase is :aiming and result.start == prizes.spots
 
   prizes.tidy()
   home = built.home.times(cell_size)
@@ -107,12 +120,16 @@ pub fn Machine.new(built: Cabinet, take prizes: Pile) -> Machine {
     swing_y: Swing.at_rest_in(built.home.y),
     at: built.home,
     openings: [built.claw.open; finger_count],
+    start: proof_only(prizes.spots),
     pile: prizes,
   }
 }
 
 // Takes over an attempt, and finishes its tick. The ticks and events are counted from there.
 fn Machine.after(built: Cabinet, take prizes: Pile, caught: Catch) -> Machine {
+  claim result.start == prizes.spots
+
+  prizes.tidy()
   var run = Machine {
     phase: :lifting,
     gantry_x: Motor.at_rest(caught.gantry.x),
@@ -124,6 +141,7 @@ fn Machine.after(built: Cabinet, take prizes: Pile, caught: Catch) -> Machine {
     at: caught.at,
     openings: caught.openings,
     finger_travel: caught.finger_travel,
+    start: proof_only(prizes.spots),
     pile: prizes,
   }
 
@@ -156,8 +174,7 @@ pub fn Machine.step(edit self, built: Cabinet, stick: Stick = Stick {}) {
   // Each motor keeps to its limits, except that the cable goes slack as the claw lands.
   claim obeys(built.gantry, old @gantry_x, @gantry_x)
   claim obeys(built.gantry, old @gantry_y, @gantry_y)
-  claim obeys(built.winch, old @winch, @winch)
-    or (old @phase is :dropping and @phase is :closing and @winch.speed == 0)
+  claim obeys(built.winch, old @winch, @winch) or @has_just_landed(old @phase)
   claim if (old self).is_parking(built) { @is_parking(built) }
 
   @ticks += 1
@@ -166,6 +183,10 @@ pub fn Machine.step(edit self, built: Cabinet, stick: Stick = Stick {}) {
   upward = @drive_winch(built)
   sideways = @swing(built)
   @finish_tick(built, Pull { upward, sideways })
+}
+
+spec fn Machine.has_just_landed(self, before: Phase) -> Bool {
+  before is :dropping and @phase is :closing and @winch.speed == 0
 }
 
 // A prize that's still held has been weighed, and its load is within its support.
@@ -185,6 +206,13 @@ spec fn Machine.keeps_unless_overloaded(self, before: Hold?) -> Bool {
 }
 
 fn Machine.finish_tick(edit self, built: Cabinet, pull: Pull) {
+  claim before Pile.bear(_, weighed_in, felt, _) {
+    identical(weighed_in, built) and felt.upward == pull.upward and felt.sideways == pull.sideways
+  }
+
+  claim @gantry_x == old @gantry_x and @gantry_y == old @gantry_y
+  claim @winch == old @winch or @has_just_landed(old @phase)
+  claim if (old self).is_parking(built) { @is_parking(built) }
   claim @has_weighed(built)
   claim @keeps_unless_overloaded(old @pile.hold)
 
@@ -235,10 +263,11 @@ pub fn Endings.events_after(edit self, caught: Catch) -> List<Event> {
   while not run.pile.is_still() {
     if run.pile.tumble() is some(tumble) {
       if @known.size == remembered_endings { @known.clear() }
-      var events = replace(edit run.events, [])
+      var events = copy run.events
+      told = events.size
       events.extend(@known.get_or_insert_by((tumble, copy run.landings), () => {
         while not run.pile.is_still() { run.let_fall(built) }
-        run.events
+        copy run.events[told..]
       }))
 
       return events
@@ -335,7 +364,7 @@ fn Machine.glide(edit self, built: Cabinet, room: Leeway, hold: Hold) -> ProofOn
   }
 
   (now, at) = (path.now, path.now.cell())
-  if not @pile.carry(built, at.minus(@at)) { panic("a glide ended inside something") }
+  if not @carry(built, at.minus(@at)) { panic("a glide ended inside something") }
   (@gantry_x, @gantry_y, @winch) = (now.gantry_x, now.gantry_y, now.winch)
   (@at, @swing_x, @swing_y) = (at, now.x, now.y)
   path.trail
@@ -379,6 +408,7 @@ fn Machine.drive_winch(edit self, built: Cabinet) -> Int {
 // Returns the size of the sideways acceleration. The claw doesn't swing while it's resting on
 // something to close, and it stops dead at whatever it hits.
 fn Machine.swing(edit self, built: Cabinet) -> Int {
+  claim @motors() == (old self).motors() and @phase == old @phase
   claim if (@pile.hold is not none and @phase is not :closing)
       or (@phase is :lifting and @stretch() > 0) {
     grip.is_sideways(
@@ -428,9 +458,31 @@ fn Machine.move_one_cell(edit self, built: Cabinet, step: Vector) -> Bool {
 
   // A claw that a prize has fallen into can still get out sideways.
   if @is_blocked(built, next) and (step.z != 0 or not @is_blocked(built, @at)) { return false }
-  if @pile.hold is not none and not @pile.carry(built, step) { return false }
+  if @pile.hold is not none and not @carry(built, step) { return false }
   @at = next
   true
+}
+
+// Moves the claw's load, or returns false if it would end up in something.
+fn Machine.carry(edit self, built: Cabinet, step: Vector) -> Bool {
+  claim @pile.hold == old @pile.hold
+
+  if not @pile.carry(built, step) { return false }
+  if step.z > 0 { note_lifts(edit @events, @pile) }
+  true
+}
+
+fn note_lifts(edit events: List<Event>, prizes: Pile) {
+  claim every id: Int { events.count_of(:won(id)) == (old events).count_of(:won(id)) }
+  claim every id: Int {
+    events.has(:lifted(id))
+      == ((old events).has(:lifted(id))
+        or (0 <= id < prizes.spots.size and prizes.spots[id].place.is_carried()))
+  }
+
+  for id in prizes.disturbed {
+    if prizes.spots[id].place.is_carried() { events.push_unique(:lifted(id)) }
+  }
 }
 
 // Returns true if the claw would be in something other than what it carries.
@@ -508,6 +560,8 @@ fn Machine.open_fingers(edit self, built: Cabinet) {
 }
 
 fn Machine.bring_home(edit self, built: Cabinet, pull: Pull) {
+  claim @motors() == (old self).motors()
+  claim if (old self).is_parking(built) { @is_parking(built) }
   claim @keeps_unless_overloaded(old @pile.hold)
 
   while @stretch() > 0 and @rise(built, pull) {
@@ -537,6 +591,7 @@ fn Machine.stretch(self) -> Int { @winch.position / cell_size - @at.z }
 
 // Raises the claw by one cell, or returns false if it holds a prize that's snagged.
 fn Machine.rise(edit self, built: Cabinet, pull: Pull) -> Bool {
+  claim @motors() == (old self).motors() and @phase == old @phase
   claim @keeps_unless_overloaded(old @pile.hold)
 
   if not @has_gripped { @try_to_grip(built, pull) }
@@ -547,12 +602,7 @@ fn Machine.rise(edit self, built: Cabinet, pull: Pull) -> Bool {
     return true
   }
 
-  if not @move_one_cell(built, Vector { z: 1 }) { return false }
-  for id, spot in @pile.spots {
-    if spot.place.is_carried() { @events.push_unique(:lifted(id)) }
-  }
-
-  true
+  @move_one_cell(built, Vector { z: 1 })
 }
 
 // The rising fingers slide along a prize until they reach a place where they can bear it.
@@ -605,15 +655,34 @@ fn Machine.weigh(edit self, built: Cabinet, pull: Pull) {
 fn Machine.settle_prizes(edit self, built: Cabinet) {
   var stopped = List<Int>()
   @pile.settle(built, edit stopped)
-  for id in stopped {
-    if @pile.spots[id].place is :won { @events.push(:won(id)) } else { @landings.push_unique(id) }
+  note_stops(edit @events, edit @landings, @pile, stopped)
+}
+
+fn note_stops(edit events: List<Event>, edit landings: List<Int>, prizes: Pile, stopped: [Int]) {
+  claim adds_wins(old events, events, prizes, stopped)
+
+  for done, id in stopped {
+    invariant adds_wins(old events, events, prizes, stopped[..done])
+
+    if prizes.spots[id].place is :won { events.push(:won(id)) } else { landings.push_unique(id) }
   }
 
-  if @pile.is_still() {
-    for id in @landings {
-      if @pile.spots[id].place is :loose(_) { @events.push(:landed(id)) }
-    }
+  if not prizes.is_still() { return }
+  for id in landings {
+    invariant adds_wins(old events, events, prizes, stopped)
 
-    @landings.clear()
+    if prizes.spots[id].place is :loose(_) { events.push(:landed(id)) }
+  }
+
+  landings.clear()
+}
+
+// Returns true if the new events have a win for each won prize that stopped, and no lift.
+spec fn adds_wins(before: [Event], after: [Event], prizes: Pile, stopped: [Int]) -> Bool {
+  every id: Int {
+    after.has(:lifted(id)) == before.has(:lifted(id))
+      and after.count_of(:won(id))
+        == before.count_of(:won(id))
+          + if is_won(prizes.spots, id) { stopped.count_of(id) } else { 0 }
   }
 }

@@ -149,6 +149,11 @@ fn Machine.checked_step(edit self, built: Cabinet, stick: Stick = Stick {}) {
   for id, spot in @pile.spots {
     is_new_win = spot.place is :won and before.pile.spots[id].place is not :won
     expect news.count(event => event == :won(id)) == Int(is_new_win)
+
+    // No prize goes up unreported, even by being thrown. One may slip as soon as it's lifted.
+    has_risen = spot.bounds.low.z > before.pile.spots[id].bounds.low.z
+    if has_risen { expect @events.count(event => event == :lifted(id)) == 1 }
+    if news.has(:lifted(id)) { expect has_risen or @pile.hold is none }
   }
 }
 

@@ -40,6 +40,9 @@ pub type Pile {
   // The prizes that were carried since the last `tidy`, and all that rested on them, in order. The
   // others only rest on one another and the cabinet, so they can't move.
   pub readonly disturbed: List<Int> = [],
+
+  // The prizes that have gone up while they were carried, since the last `tidy`.
+  pub readonly raised: ProofOnly<List<Int>> = proof_only([]),
 }
   // The claw holds just the prize that's marked as held.
   claim every id in 0..@spots.size { (@spots[id].place is :held) == is_holding(@hold, id) }
@@ -91,6 +94,12 @@ pub type Pile {
     }
   }
 
+  claim every method except [settle] {
+    every id, spot in old @spots { (@spots[id].place is :won) == (spot.place is :won) }
+  }
+
+  claim every method except [tidy, carry] { @raised == old @raised }
+
   // Only `bear` can take a prize from the claw.
   claim every method except [bear] {
     if old @hold is some(hold) { is_holding(@hold, hold.prize) }
@@ -113,7 +122,9 @@ pub fn Pile.new(built: Cabinet) -> Pile {
 // Notes where the prizes have come to rest, so that later attempts can pass over them again.
 pub fn Pile.tidy(edit self) {
   require @is_still(), @hold is none
+  claim @spots == old @spots and @raised.is_empty()
 
+  @raised = proof_only([])
   if @disturbed.is_empty() { return }
   @ceiling = @spots.map(spot => spot.bounds.high.z).max() else 0
   for id in @disturbed {
@@ -328,6 +339,13 @@ pub fn Pile.carry(edit self, built: Cabinet, step: Vector) -> Bool {
     }
   }
 
+  // A prize joins `raised` exactly when it ends up higher than it was.
+  claim every id: Int {
+    @raised.has(id)
+      == ((old @raised).has(id)
+        or (0 <= id < @spots.size and @spots[id].bounds.low.z > (old @spots)[id].bounds.low.z))
+  }
+
   // They all go by that step or none does, and nothing else moves.
   claim every id, spot in old @spots {
     @spots[id].place == spot.place
@@ -341,6 +359,10 @@ pub fn Pile.carry(edit self, built: Cabinet, step: Vector) -> Bool {
         and @blocks(built, built.prize(id).shape, spot.bounds.low.plus(step)) {
       return false
     }
+  }
+
+  if step.z > 0 {
+    @raised = proof_only(@raised + @disturbed.filter(id => @spots[id].place.is_carried()))
   }
 
   may_leave_one_behind = @disturbed.any(id => @is_loose(id))
@@ -426,9 +448,25 @@ pub fn Hold.spare_pull(self, built: Cabinet) -> Int {
 pub fn Pile.settle(edit self, built: Cabinet, edit stopped: List<Int>) {
   claim @hold == old @hold
 
+  claim every id, spot in @spots {
+    if spot.place is :won {
+      stopped.count_of(id) == (old stopped).count_of(id) + Int((old @spots)[id].place is not :won)
+    }
+  }
+
   stirred = @stirred.take() else return
   touched = stirred.moved(Vector { z: 1 })
-  for id in @disturbed {
+  for done, id in @disturbed {
+    invariant every other, before in old @spots {
+      if before.place is :won or not @disturbed[..done].has(other) {
+        @spots[other] == before and stopped.count_of(other) == (old stopped).count_of(other)
+      } else {
+        @spots[other].place is not :won
+          or stopped.count_of(other) == (old stopped).count_of(other) + 1
+      }
+    }
+
+    prove not @disturbed[..done].has(id)
     spot = @spots[id]
     :loose(motion) = spot.place else continue
     if motion is :lying and not spot.bounds.meets(touched) { continue }

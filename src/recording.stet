@@ -64,6 +64,9 @@ pub fn Attempt.play(self, built: Cabinet, take prizes: Pile, watch: fn(Machine))
   // The motors end just as a new Machine's begin, so none jumps between two attempts.
   claim result.is_parked(built)
 
+  // Its events tell of wins since this pile.
+  claim result.start == prizes.spots
+
   var run = Machine.new(built, prizes), move_ends_ms = 0
   for move in @moves {
     // The stick is read at the start of each tick, so times that fall between ticks don't drift.
