@@ -1,14 +1,19 @@
 // The claw as a damped pendulum below the gantry. The angles are taken to be small, so each
 // direction swings by itself, and the claw's height doesn't depend on its swing.
+part cable_energy
+
 import ./motor { Motor }
 import ./space { cell_size, gravity, tick_ms }
 
 // The fixed-point 1, for factors.
 const one = 1 << 24
 
-// A cable is at least 100 mm long, and its half-life at least 100 ms.
-type Stiffness = Int where 0 <= it < one / 64
-type Damping = Int where 0 <= it < one / 4
+// A cable is 100 to 2000 mm long, and its half-life is 100 ms to 20 s. `widest_swing` needs these
+// limits.
+const least_stiffness = 7000
+const least_damping = 11_600
+type Stiffness = Int where least_stiffness <= it < one / 100
+type Damping = Int where least_damping <= it < one / 4
 
 // Multiplying a stiffness by one of these, rounded up, gives exactly what dividing would. The error
 // is under 2^18 / 2^43, and a quotient by less than 2^25 is never that close below a whole number.
@@ -29,22 +34,64 @@ pub fn Cable.new(length: Int, half_life_ms: Int) -> Cable {
   // alone would make the swing too quick.
   centering = one + damping / 2
   per_centering = reciprocal_one.mul_div(one, centering, :ceiling) else panic("it's at most 1")
-  Cable { stiffness: 0, damping: damping * one / centering, per_centering }.with_length(length)
+  Cable {
+    stiffness: least_stiffness,
+    damping: damping * one / centering,
+    per_centering,
+  }.with_length(length)
 }
 
 pub fn Cable.with_length(self, length: Int) -> Cable {
   require length >= 100 * space.mm
+  claim result.has_length(self, length)
 
   Cable { ..self, stiffness: gravity * one / length * @per_centering / reciprocal_one }
 }
 
-// Returns the farthest that a claw can swing from under a still gantry in some ticks, if it starts
-// at rest and its cable never gets longer.
-//
-// With an offset x, a speed v, a stiffness k and a damping d, a tick can only lower the energy
-// (1 - d/2)v²/k + x(x - v), and so can a rise in k. The settings keep k from 0.00045 to 0.01. So x
-// is at most 1.0014 times the energy's root, and a tick's rounding adds under 50 nm to that root.
-pub fn widest_swing(offset: Int, ticks: Int) -> Int { offset + offset / 512 + 50 * ticks }
+spec fn Cable.stiffness_at(self, length: Int) -> Int {
+  opaque
+
+  gravity * one / max(length, 1) * @per_centering / reciprocal_one
+}
+
+pub spec fn Cable.is_no_longer_than(self, other: Cable) -> Bool {
+  @stiffness >= other.stiffness and @damping == other.damping
+}
+
+// Returns true if this is what `rope.with_length(length)` gives.
+pub spec fn Cable.has_length(self, rope: Cable, length: Int) -> Bool {
+  @stiffness == rope.stiffness_at(length) and @damping == rope.damping
+}
+
+pub proof fn shorter_is_stiffer(rope: Cable, long: Cable, more: Int, short: Cable, less: Int) {
+  require long.has_length(rope, more), short.has_length(rope, less), 0 < less <= more
+  claim short.is_no_longer_than(long)
+
+  prove gravity * one / more <= gravity * one / less
+
+  mul_monotonic(gravity * one / more, gravity * one / less, rope.per_centering)
+}
+
+// The most that one tick's rounding adds to a swing's energy, in nm².
+pub const rounding_gain = 1_750_000
+
+// Returns how much the rounding of some ticks can widen a swing.
+pub fn drift(ticks: Size) -> Size {
+  claim result * result >= rounding_gain * ticks
+
+  (rounding_gain * ticks).isqrt() + 1
+}
+
+// Returns the farthest that a claw can swing from under a still gantry, if it starts at rest within
+// `offset` and its cable never gets longer. cable_energy.stet has the reasons.
+pub fn widest_swing(offset: Size, drifted: Size) -> Size {
+  claim 300 * (offset * offset + drifted * drifted) <= 299 * result * result
+
+  root = offset + drifted
+  widest = root + root / 512 + 1
+  proof product_grows(513 * root, 513 * root, 512 * widest, 512 * widest)
+  widest
+}
 
 // Returns how many ticks a swing takes to go there and back.
 pub fn period(length: Int) -> Int {

@@ -1,4 +1,5 @@
 import math { tau }
+import ./setup { Setting }
 import ./space { mm }
 
 type Length = Int where 100 <= it <= 2000
@@ -48,8 +49,17 @@ test "a rising claw stays within its widest swing" (
   for tick in 1..=600 {
     length = max(length_mm * mm - tick * speed * space.mm_per_second, 100 * mm)
     _ = swing.advance(Motor.at_rest(0), Cable.new(length, half_life))
-    expect swing.position.abs() <= widest_swing(offset.abs(), tick)
+    expect swing.position.abs() <= widest_swing(offset.abs(), drift(tick))
+    expect swing.position.abs() <= offset.abs() + offset.abs() / 512 + 50 * tick
   }
+}
+
+test "every cable that the settings allow is one that the widest swing is proved for" {
+  cable = Cable.new(
+    each(Setting.cable_length.low, Setting.height.high) * mm,
+    each(Setting.swing_half_life.low, Setting.swing_half_life.high),
+  )
+  expect least_stiffness <= cable.stiffness < one / 100 and least_damping <= cable.damping
 }
 
 type Speed = Int where -30_000_000 <= it <= 30_000_000

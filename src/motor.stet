@@ -6,6 +6,9 @@ pub type Limit = Int where 0 < it <= 1000 * mm_per_second
 
 pub data Limits { speed: Limit, acceleration: Limit }
 
+// Returns the speed that a motor reaches in one tick from rest.
+pub fn Limits.crawl(self) -> Limit { min(@speed, @acceleration) }
+
 // The largest cabinet is 2 m each way, so its places fit in 32 bits.
 pub type Motor { pub readonly position: i32, pub readonly speed: i32 }
 
@@ -23,6 +26,11 @@ pub fn Motor.brake(edit self, limits: Limits) {
 // Runs for one tick toward the target, as fast as it can while still being able to stop there.
 pub inline fn Motor.seek(edit self, target: Int, limits: Limits) {
   claim obeys(limits, old self, self)
+
+  // Once it's on its way up to the target, it doesn't dawdle or turn back.
+  claim if old @position < target and (old @speed == 0 or old @speed >= limits.crawl()) {
+    @speed >= limits.crawl() or @position >= target
+  }
 
   // Stopping from a speed v takes less than (v + a)² / 2a, including one more tick at that speed.
   // Most of the time a motor has more room than that, or has arrived.

@@ -1,8 +1,10 @@
 // An empty claw in the freshly stocked cabinet, with the gantry at rest. It moves just as a
 // Machine's does, but far more cheaply, because no prize can move until one is gripped. Most
 // attempts never get that far.
+part scout_range
+
 import ./cabinet { Cabinet }
-import ./cable { Cable, Swing }
+import ./cable { Cable, Swing, rounding_gain }
 import ./claw { finger_count, for_each_finger }
 import ./feeler { Contacts, Feeler }
 import ./grip { Pull }
@@ -14,25 +16,28 @@ import ./space { Bounds, Vector, cell_size, nearest_cell }
 import ./terrain { Openings, Terrain, hub }
 
 // What all the scouts of a survey share.
-pub data Chart {
-  built: read Cabinet,
-  land: Terrain,
-  contact: Skyline,
+pub type Chart {
+  pub readonly built: read Cabinet,
+  pub readonly land: Terrain,
+  pub readonly contact: Skyline,
+  pub readonly rope: Cable,
   grips: Skyline,
-  rope: Cable,
-  longest_lift: Int,  // in ticks
+  drift: Size,  // how much rounding can widen a swing in one lift
 }
+  claim @drift * @drift >= rounding_gain * longest_lift(@built)
+
+// In ticks.
+spec fn longest_lift(built: Cabinet) -> Int { built.home.z * cell_size / built.winch.crawl() + 1 }
 
 pub fn Chart.new(built: Cabinet) -> Chart {
   land = Terrain.new(built)
-  winch = built.winch
   Chart {
     built,
     contact: Skyline.of_contact(built, land),
     grips: Skyline.of_grips(built, land),
     land,
     rope: Cable.new(built.shortest_cable, built.swing_half_life_ms),
-    longest_lift: built.home.z * cell_size / winch.speed + 2 * winch.speed / winch.acceleration + 4,
+    drift: cable.drift(built.home.z * cell_size / built.winch.crawl() + 1),
   }
 }
 
@@ -98,8 +103,33 @@ inline fn Chart.is_open_claw_free(self, edit fingers: Feeler, x: u16, y: u16, z:
 // Closes a claw that has touched down, and raises it until it grips a prize or no longer could. A
 // miss with no support at all counts as empty.
 pub fn Scout.lift(self, chart: Chart, edit fingers: Feeler) -> Lift {
-  last_chance = chart.grips.highest(@range(chart))
-  if @z >= last_chance { return :empty }
+  // It only gives up at the top, or once it's above the skyline of grips throughout its range.
+  claim last Scout.lift_to(_, _, _, height, range) returned lifted
+    and lifted == result
+    and every x in range.x.low..=range.x.high {
+      every y in range.y.low..=range.y.high {
+        height == chart.built.home.z or chart.grips.is_at_most(x, y, height)
+      }
+    }
+
+  range = @range(chart)
+  last_chance = min(chart.grips.highest(range.area()), chart.built.home.z)
+  @lift_to(chart, edit fingers, last_chance, proof_only(range))
+}
+
+fn Scout.lift_to(
+  self,
+  chart: Chart,
+  edit fingers: Feeler,
+  height: Int,
+  range: ProofOnly<Range>,
+) -> Lift {
+  proved require height <= chart.built.home.z and range.fits(self, chart)
+
+  // However high it's asked to go, it feels for grips only within its range.
+  claim before Feeler.find_hold(_, at, _, _) { range.x.has(at.x) and range.y.has(at.y) }
+
+  if @z >= height { return :empty }
 
   built = chart.built
   (start, end, top) = (built.rail_start, built.rail_end, built.home.z * cell_size)
@@ -107,8 +137,24 @@ pub fn Scout.lift(self, chart: Chart, edit fingers: Feeler) -> Lift {
   var x = copy @x, y = copy @y, z = @z, here = fingers.contacts(x.cell, y.cell, z)
   var (pose, finger_travel) = close(built, here)
   var winch = Motor.at_rest(Int(z) * cell_size), best = Lift.empty
+  var rope = chart.rope.with_length(built.cable_length(winch))
   (x.swing.speed, y.swing.speed) = (0, 0)
-  while z < last_chance {
+  spec var ticks = 0
+  proof {
+    holds_at_first(range.x, x, rope)
+    holds_at_first(range.y, y, rope)
+  }
+
+  while z < height {
+    invariant winch.position < (z + 1) * cell_size and ticks >= 0
+    invariant rope.has_length(chart.rope, built.shortest_cable + top - winch.position)
+    invariant winch.position >= top
+      or (winch.position >= ticks * built.winch.crawl()
+        and (winch.speed == 0 or winch.speed >= built.winch.crawl()))
+    invariant range.x.holds(x, rope, ticks) and range.y.holds(y, rope, ticks)
+
+    prove ticks < longest_lift(built) by { quotient_bound(top, built.winch.crawl(), ticks) }
+    spec (last_x, last_y, long, length) = (x, y, rope, built.shortest_cable + top - winch.position)
     before = winch.speed
     winch.seek(top, built.winch)
     rope = chart.rope.with_length(built.cable_length(winch))
@@ -124,6 +170,20 @@ pub fn Scout.lift(self, chart: Chart, edit fingers: Feeler) -> Lift {
       end.y,
       next => enter(edit here, fingers.contacts(x.cell, next, z), pose),
     )
+    proof {
+      cable.shorter_is_stiffer(
+        chart.rope,
+        long,
+        length,
+        rope,
+        built.shortest_cable + top - winch.position,
+      )
+      tick = Tick { ticks, long, short: rope, drift: chart.drift }
+      holds_after_tick(range.x, last_x, x, start.x, end.x, tick)
+      holds_after_tick(range.y, last_y, y, start.y, end.y, tick)
+    }
+
+    spec ticks += 1
     while winch.position >= (Int(z) + 1) * cell_size {
       above = fingers.contacts(x.cell, y.cell, z + 1)
       if touching(here, above, pose) >= 2 and not is_blocked(here, pose) {
@@ -182,8 +242,12 @@ inline fn Axis.advance(
   end: Int,
   may_enter: fn(u16) -> Bool,
 ) -> Int {
+  claim @follows(old self, rope, start, end)
+
   acceleration = @swing.advance(Motor.at_rest(@gantry), rope)
   loop {
+    invariant @follows(old self, rope, start, end)
+
     if @swing.is_in(@cell) { return acceleration }
     next = Int(@cell) + if @swing.position < Int(@cell) * cell_size { -1 } else { 1 }
     if start <= next <= end and may_enter(u16(next)) {
@@ -199,28 +263,6 @@ inline fn enter(edit here: Contacts, there: Contacts, pose: Pose) -> Bool {
   if is_blocked(there, pose) and not is_blocked(here, pose) { return false }
   here = there
   true
-}
-
-// Returns an area that the claw stays over for a whole lift.
-fn Scout.range(self, chart: Chart) -> Bounds {
-  (start, end) = (chart.built.rail_start, chart.built.rail_end)
-  (left, right) = cells_in_reach(@x, start.x, end.x, chart.longest_lift)
-  (front, back) = cells_in_reach(@y, start.y, end.y, chart.longest_lift)
-  Bounds { low: Vector { x: left, y: front }, high: Vector { x: right + 1, y: back + 1 } }
-}
-
-// A claw that hits something starts again from the middle of its cell, which may be farther out
-// than it has swung yet. So this widens the range until that makes no difference.
-fn cells_in_reach(axis: Axis, start: Int, end: Int, ticks: Int) -> (Int, Int) {
-  gantry = Int(axis.gantry)
-  var offset = (axis.swing.position - gantry).abs()
-  loop {
-    reach = cable.widest_swing(offset, ticks)
-    (low, high) = (max(nearest_cell(gantry - reach), start), min(nearest_cell(gantry + reach), end))
-    restart = max(gantry - low * cell_size, high * cell_size - gantry)
-    if restart <= offset { return (low, high) }
-    offset = restart
-  }
 }
 
 // Returns the pose in which the fingers stall, and how far their motors are toward the next cell.

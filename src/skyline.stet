@@ -116,6 +116,10 @@ simd fn Skyline.raise(edit self, area: Bounds, other: Skyline, shift: Vector) {
 
 pub inline fn Skyline.at(self, x: u16, y: u16) -> Int { @heights[Int(y) * @stride + x] }
 
+pub spec fn Skyline.is_at_most(self, x: Int, y: Int, z: Int) -> Bool {
+  @heights.get(y * @stride + x) is some(height) and height <= z
+}
+
 // Returns a bit for each corner that's higher than `z`. The bits of those off the floor mean
 // nothing.
 pub inline fn Skyline.higher_than(self, z: i16, xs: Lanes, ys: Lanes) -> u64 {
@@ -126,10 +130,24 @@ pub inline fn Skyline.higher_than(self, z: i16, xs: Lanes, ys: Lanes) -> u64 {
 
 // The area's own heights don't matter.
 pub simd fn Skyline.highest(self, area: Bounds) -> Int {
+  claim every x in area.low.x..area.high.x {
+    every y in area.low.y..area.high.y { @is_at_most(x, y, result) }
+  }
+
   var tops = [i16(0); block]
   for left in u16(area.low.x)..u16(area.high.x) by block {
+    invariant every x in area.low.x..min(Int(left), area.high.x) {
+      every y in area.low.y..area.high.y { @is_at_most(x, y, tops[(x - area.low.x) % block]) }
+    }
+
+    spec earlier = tops
     count = i16(area.high.x - left)
     for y in u16(area.low.y)..u16(area.high.y) {
+      invariant every lane in 0..block { tops[lane] >= earlier[lane] }
+      invariant every x in Int(left)..min(left + block, area.high.x) {
+        every done in area.low.y..y { @is_at_most(x, done, tops[x - left]) }
+      }
+
       first = Int(y) * @stride + left
       row = @heights[first..first + block]
       for x in 0..block {
