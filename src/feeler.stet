@@ -33,6 +33,17 @@ pub type Feeler {
   oldest: Slot = 0,
   grips: List<Grips>,
 }
+  // All that's remembered is what the terrain would say again.
+  claim every slot in 0..remembered {
+    @keys[slot] == -1 or @bands[slot] == @land.bands(place_of(@keys[slot], band_height, 0))
+  }
+
+  claim every known in @grips {
+    known.key == -1
+      or known.by_prize == grips_at(@land, place_of(known.key, grip_levels, -slope_run))
+  }
+
+  claim every method { identical(@land, old @land) }
 
 pub fn Feeler.new(built: Cabinet, land: Terrain) -> Feeler {
   Feeler { built, land, grips: List.filled(256, Grips {}) }
@@ -40,6 +51,10 @@ pub fn Feeler.new(built: Cabinet, land: Terrain) -> Feeler {
 
 // The claw has to be inside the cabinet.
 pub inline fn Feeler.contacts(edit self, x: u16, y: u16, z: u16) -> Contacts {
+  claim every finger in 0..finger_count {
+    result[finger] == @land.bands(Vector { x, y, z: z - z % band_height })[finger][z % band_height]
+  }
+
   level = z / band_height
   hint = y % 32 * 256 + x % 32 * 8 + level % 8
   if @keys[@hints[hint]] != key_of(x, y, level) { @hints[hint] = @learn(x, y, level) }
@@ -48,6 +63,8 @@ pub inline fn Feeler.contacts(edit self, x: u16, y: u16, z: u16) -> Contacts {
 }
 
 fn Feeler.learn(edit self, x: u16, y: u16, level: u16) -> Slot {
+  claim @keys[result] == key_of(x, y, level)
+
   slot = replace(edit @oldest, (@oldest + 1) % remembered)
   @bands[slot] = @land.bands(Vector { x, y, z: level * band_height })
   @keys[slot] = key_of(x, y, level)
@@ -61,16 +78,9 @@ pub fn Feeler.find_hold(
   openings: [Int; finger_count],
   is_wanted: fn(Hold) -> Bool,
 ) -> Hold? {
-  (x, y, level) = (u16(at.x), u16(at.y), u16(at.z) / grip_levels)
-  bottom = Int(level) * grip_levels - slope_run
-  edit known = @grips[y % 8 * 32 + x % 16 * 2 + level % 2]
-  if known.key != key_of(x, y, level) {
-    known.key = key_of(x, y, level)
-    known.learn(@land, Vector { ..at, z: bottom })
-  }
-
+  slot = @recall_grips(u16(at.x), u16(at.y), u16(at.z) / grip_levels)
   height = Int(u16(at.z) % grip_levels) + slope_run
-  for (id, bands) in known.by_prize {
+  for (id, bands) in @grips[slot].by_prize {
     felt = grip.feel_by(
       @built.claw,
       openings,
@@ -85,24 +95,40 @@ pub fn Feeler.find_hold(
   none
 }
 
-simd fn Grips.learn(edit self, land: Terrain, at: Vector) {
-  @by_prize.clear()
+// Returns the slot that has the grips at this place.
+inline fn Feeler.recall_grips(edit self, x: u16, y: u16, level: u16) -> Size {
+  claim result < @grips.size
+    and @grips[result].by_prize
+      == grips_at(@land, Vector { x, y, z: level * grip_levels - slope_run })
+
+  slot = y % 8 * 32 + x % 16 * 2 + level % 2
+  if @grips[slot].key != key_of(x, y, level) {
+    by_prize = grips_at(@land, Vector { x, y, z: Int(level) * grip_levels - slope_run })
+    @grips[slot] = Grips { key: key_of(x, y, level), by_prize }
+  }
+
+  slot
+}
+
+simd fn grips_at(land: Terrain, at: Vector) -> List<(Int, Bands)> {
+  var found = Grips {}
   for finger in 0..finger_count {
     // Neighboring runs usually have the same owner.
     var latest = terrain.guard, sum = no_bands[0]
     land.each_band(finger, at, (owner, band) => {
       if owner != latest {
-        @add(latest, finger, sum)
+        found.add(latest, finger, sum)
         (latest, sum) = (owner, no_bands[0])
       }
 
       for z in 0..band_height { sum[z] |= band[z] }
     })
 
-    @add(latest, finger, sum)
+    found.add(latest, finger, sum)
   }
 
-  @by_prize.retain(((_, bands)) => bands.count(band => band != no_bands[0]) >= 2)
+  found.by_prize.retain(((_, bands)) => bands.count(band => band != no_bands[0]) >= 2)
+  found.by_prize
 }
 
 // Keeps the prizes in order.
@@ -117,4 +143,13 @@ inline fn Grips.add(edit self, owner: Int, finger: Int, band: Band) {
   for z in 0..band_height { sum[z] |= band[z] }
 }
 
-inline fn key_of(x: u16, y: u16, level: u16) -> Int { (Int(level) << 32) | (Int(y) << 16) | Int(x) }
+inline fn key_of(x: u16, y: u16, level: u16) -> Int { (Int(level) << 32) + (Int(y) << 16) + Int(x) }
+
+// Undoes `key_of`, for levels of this height that start at `bottom`.
+spec fn place_of(key: Int, height: u8, bottom: i8) -> Vector {
+  Vector {
+    x: key % (1 << 16),
+    y: key / (1 << 16) % (1 << 16),
+    z: key / (1 << 32) % (1 << 16) * height + bottom,
+  }
+}

@@ -76,6 +76,7 @@ pub type Machine {
 
   // A prize has a `lifted` event exactly when the claw has raised it.
   claim every id: Int { @events.has(:lifted(id)) == @pile.raised.has(id) }
+  claim every id, spot in @pile.spots { @pile.disturbed.has(id) or spot == @start[id] }
   claim every method { @start == old @start }
 
   claim @phase is :dropping | :lifting or @winch.speed == 0
@@ -261,22 +262,30 @@ pub fn Endings.events_after(edit self, caught: Catch) -> List<Event> {
 
   // An attempt has one grip, and the claw stops nothing from falling, so it no longer matters.
   while not run.pile.is_still() {
-    if run.pile.tumble() is some(tumble) {
-      if @known.size == remembered_endings { @known.clear() }
-      var events = copy run.events
-      told = events.size
-      events.extend(@known.get_or_insert_by((tumble, copy run.landings), () => {
-        while not run.pile.is_still() { run.let_fall(built) }
-        copy run.events[told..]
-      }))
-
-      return events
-    }
-
+    if run.pile.tumble() is some(tumble) { return @finish_tumble(run, tumble) }
     run.let_fall(built)
   }
 
   run.events
+}
+
+fn Endings.finish_tumble(edit self, take run: Machine, take tumble: Tumble) -> List<Event> {
+  // The tumble has each prize that isn't as it was stocked, so equal tumbles mean equal piles.
+  proved require run.pile.spots.size == @stocked.spots.size
+  proved require every id, spot in run.pile.spots {
+    spot == @stocked.spots[id] or tumble.spots.has((id, spot))
+  }
+
+  built = @built
+  if @known.size == remembered_endings { @known.clear() }
+  var events = copy run.events
+  told = events.size
+  events.extend(@known.get_or_insert_by((tumble, copy run.landings), () => {
+    while not run.pile.is_still() { run.let_fall(built) }
+    copy run.events[told..]
+  }))
+
+  events
 }
 
 fn Machine.carry_until_dropped(edit self, built: Cabinet) {

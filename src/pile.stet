@@ -77,6 +77,13 @@ pub type Pile {
 
   claim every id in @disturbed { @disturbed.count_of(id) == 1 }
 
+  // Only a prize that's disturbed can change.
+  claim every method except [tidy] {
+    every id, spot in old @spots {
+      @disturbed.has(id) or (@spots[id] == spot and not (old @disturbed).has(id))
+    }
+  }
+
   // Only `carry` moves a prize that's carried.
   claim every method except [carry] {
     every id, spot in old @spots {
@@ -500,6 +507,10 @@ fn Pile.advance(self, built: Cabinet, id: Int, motion: Motion) -> (Vector, Motio
 
 // Returns none unless prizes are sliding and none is in the air, since speeds hardly ever recur.
 pub fn Pile.tumble(self) -> Tumble? {
+  claim if result is some(found) {
+    @stirred == found.stirred and found.spots == @disturbed.map(id => (id, @spots[id]))
+  }
+
   if @disturbed.any(id => @spots[id].place is :loose(:falling(_))) { return none }
   Tumble { spots: @disturbed.map(id => (id, @spots[id])), stirred: try @stirred }
 }
