@@ -232,6 +232,14 @@ test "no attempt breaks a rule" (world: World, aims: Aims) {
   for aim in aims { prizes = checked_attempt(built, prizes, aim).pile }
 }
 
+test "nor does one in an odd cabinet" (seed: u32, aims: Aims) {
+  set_time_limit(300s)
+  built = worlds.odd(seed)
+  var prizes = Pile.new(built)
+  expect_apart(built, prizes)
+  for aim in aims { prizes = checked_attempt(built, prizes, aim).pile }
+}
+
 // Generated values lean toward extremes, where little is won. These are spread evenly.
 test "a busy evening breaks no rule, and has every kind of event" {
   set_time_limit(300s)

@@ -53,3 +53,8 @@ test "the same goes for any other cabinet" (world: World) {
   set_time_limit(300s)
   _ = expect_shortcuts_change_nothing(world.build(), 60)
 }
+
+test "and for an odd one" (seed: u32) {
+  set_time_limit(300s)
+  _ = expect_shortcuts_change_nothing(worlds.odd(seed), 20)
+}

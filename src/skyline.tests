@@ -52,3 +52,8 @@ test "so are any other cabinet's" (world: World) {
   set_time_limit(300s)
   expect_skylines_are_exact(world.build())
 }
+
+test "so are an odd one's" (seed: u32) {
+  set_time_limit(300s)
+  expect_skylines_are_exact(worlds.odd(seed))
+}

@@ -32,8 +32,10 @@ fn all_findings(built: Cabinet, plan: Grid) -> List<Tried> {
   points
 }
 
-// The plain version plays each recording from its text, on one core and to its very end.
-fn expect_replays_agree(built: Cabinet, plan: Grid, point: Tried) {
+// The plain version plays each recording from its text, on one core and to its very end. This
+// returns the events of all those replays.
+fn expect_replays_agree(built: Cabinet, plan: Grid, point: Tried) -> List<Event> {
+  var events = List<Event>()
   for drop in 0..drops_per_point {
     attempt = recording.parse(plan.attempt(point.at, drop).text())[0]
     var dropped_from = (0, 0)
@@ -48,7 +50,10 @@ fn expect_replays_agree(built: Cabinet, plan: Grid, point: Tried) {
     told =
       run.events[1..].filter(event => not (event is :too_weak(_, forces) and forces.support == 0))
     expect told == point.findings.filter(it => it.drop == drop).map(it => it.event)
+    events.extend(run.events)
   }
+
+  events
 }
 
 test "every attempt of a survey replays the same" {
@@ -57,14 +62,14 @@ test "every attempt of a survey replays the same" {
   plan = Grid.new(built, 40)
   points = all_findings(built, plan)
   expect points.count(point => point.findings.any(it => it.event is :won(_))) >= 4
-  for point in points { expect_replays_agree(built, plan, point) }
+  for point in points { _ = expect_replays_agree(built, plan, point) }
 }
 
 test "so do those in a heap" {
   set_time_limit(300s)
   built = worlds.heap(each(700, 3000))
   plan = Grid.new(built, 60)
-  for point in all_findings(built, plan) { expect_replays_agree(built, plan, point) }
+  for point in all_findings(built, plan) { _ = expect_replays_agree(built, plan, point) }
 }
 
 test "so do those in any other cabinet" (world: World) {
@@ -73,7 +78,7 @@ test "so do those in any other cabinet" (world: World) {
   plan = Grid.new(built, if max(built.size.x, built.size.y) > 120 { 180 } else { 85 })
   points = all_findings(built, plan)
   for point in points.sorted_by(it => -it.findings.size).first_items(3) {
-    expect_replays_agree(built, plan, point)
+    _ = expect_replays_agree(built, plan, point)
   }
 }
 
@@ -95,7 +100,7 @@ test "so do all those near the prizes, whatever the settings" {
   for point in all_findings(built, plan) {
     at = plan.position(point.at)
     if 210 * mm <= at.x <= 330 * mm and 100 * mm <= at.y <= 220 * mm {
-      expect_replays_agree(built, plan, point)
+      _ = expect_replays_agree(built, plan, point)
     }
   }
 }
@@ -123,4 +128,36 @@ test "so do any other cabinet's" (world: World) {
   set_time_limit(300s)
   built = world.build()
   expect_records_are_enough(built, if max(built.size.x, built.size.y) > 120 { 180 } else { 60 })
+}
+
+// The expected flags come from replays alone, without the survey's own list of events.
+test "in an odd cabinet, a prize is flagged just if no replay lifts or wins it" (seed: u32) {
+  set_time_limit(300s)
+  built = worlds.odd(seed)
+  found = Survey.run(built, 90)
+  var events = List<Event>()
+  for point in all_findings(built, found.grid) {
+    events.extend(expect_replays_agree(built, found.grid, point))
+  }
+
+  for id in 0..built.stock.size {
+    judged = verdict.judge(found, id)
+    expect (judged.flag is some(:never_lifted(_))) == not events.has(:lifted(id))
+    expect (judged.flag is none) == (events.has(:lifted(id)) and events.has(:won(id)))
+    expect judged.wins == events.count(event => event == :won(id))
+  }
+}
+
+test "odd cabinets have plenty of prizes with each kind of flag, and with none" {
+  set_time_limit(300s)
+  var flags = List<verdict.Flag?>()
+  for seed in 0..200 {
+    built = worlds.odd(u32(seed))
+    found = Survey.run(built, 90)
+    for id in 0..built.stock.size { flags.push(verdict.judge(found, id).flag) }
+  }
+
+  expect flags.count(flag => flag is none) >= 20
+  expect flags.count(flag => flag == :never_won) >= 20
+  expect flags.count(flag => flag is some(:never_lifted(_))) >= 20
 }

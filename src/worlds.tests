@@ -1,9 +1,11 @@
 // Generated cabinets, for tests of the whole machine. The prizes are put close together, so that
 // they stack, snag and fall on one another.
+import random
 import ./cabinet { Cabinet }
 import ./cabinet_file
 import ./prize { Prize }
 import ./setup { Setting, Settings }
+import ./shape { Shape }
 
 pub table Toy | parts: Str {
   ball        | "ball 60 60 60"
@@ -47,16 +49,53 @@ pub fn World.build(self) -> Cabinet {
 
   var built = Cabinet.new(chosen)
   for id, placed in @toys {
-    body = cabinet_file.parse("prize toy\ngrams 1\nfriction 0\nat 400 300\n{placed.toy.parts}")
-      .prize(0).shape
     _ = built.add_prize(
-      Prize.new("toy{id}", placed.heft.grams, 60, body),
+      Prize.new("toy{id}", placed.heft.grams, 60, shape_of(placed.toy.parts)),
       middle_x + placed.x,
       middle_y + placed.y,
     ) catch _ {}
   }
 
   built
+}
+
+// A World only has round or extreme numbers. In this small cabinet, any setting may be anywhere in
+// its range, and each prize has a shape, a weight and a friction of its own.
+pub fn odd(seed: u32) -> Cabinet {
+  var rng = random.new(Int(seed)), chosen = Settings.standard()
+  for setting in Setting.all {
+    is_floor = setting is :width | :depth
+    if not is_floor and rng.below(3) == 0 { continue }
+
+    // Low values are as likely as high ones, however wide the range.
+    span = if is_floor { 250 } else { (setting.high - setting.low) >> rng.below(6) }
+    var next = chosen
+    next.set(setting, setting.low + rng.below(span / setting.multiple + 1) * setting.multiple)
+    _ = Cabinet.new(next) catch _ { continue }
+    chosen = next
+  }
+
+  var built = Cabinet.new(chosen)
+  for id in 0..14 {
+    var parts = ""
+    for _ in 0..=rng.below(3) {
+      sizes = List.filled_by(3, _ => "{5 + 5 * rng.below(18)}")
+      place = List.filled_by(3, _ => "{5 * rng.below(10)}")
+      parts.add("{["ball", "box", "can"][rng.below(3)]} {sizes.join(" ")} at {place.join(" ")}\n")
+    }
+
+    _ = built.add_prize(
+      Prize.new("toy{id}", 1 + rng.below(120), rng.below(201), shape_of(parts)),
+      rng.below(chosen.get(:width)),
+      rng.below(chosen.get(:depth)),
+    ) catch cabinet.Misfit(_) {}
+  }
+
+  built
+}
+
+fn shape_of(parts: Str) -> Shape {
+  cabinet_file.parse("prize toy\ngrams 1\nfriction 0\nat 400 300\n{parts}").prize(0).shape
 }
 
 const heap_file: Str = embed "../examples/heap.cabinet"
