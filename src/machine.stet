@@ -129,6 +129,7 @@ pub fn Machine.new(built: Cabinet, take prizes: Pile) -> Machine {
 // Takes over an attempt, and finishes its tick. The ticks and events are counted from there.
 fn Machine.after(built: Cabinet, take prizes: Pile, caught: Catch) -> Machine {
   claim result.start == prizes.spots
+  claim result.has_weighed(built)
 
   prizes.tidy()
   var run = Machine {
