@@ -508,7 +508,7 @@ fn Pile.advance(self, built: Cabinet, id: Int, motion: Motion) -> (Vector, Motio
 // Returns none unless prizes are sliding and none is in the air, since speeds hardly ever recur.
 pub fn Pile.tumble(self) -> Tumble? {
   claim if result is some(found) {
-    @stirred == found.stirred and found.spots == @disturbed.map(id => (id, @spots[id]))
+    @stirred == found.stirred and every id in @disturbed { found.spots.has((id, @spots[id])) }
   }
 
   if @disturbed.any(id => @spots[id].place is :loose(:falling(_))) { return none }

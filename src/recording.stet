@@ -69,9 +69,13 @@ pub fn Attempt.play(self, built: Cabinet, take prizes: Pile, watch: fn(Machine))
 
   var run = Machine.new(built, prizes), move_ends_ms = 0
   for move in @moves {
+    invariant run.is_parking(built)
+
     // The stick is read at the start of each tick, so times that fall between ticks don't drift.
     move_ends_ms += move.ms
     while run.ticks * tick_ms < move_ends_ms {
+      invariant run.is_parking(built)
+
       run.step(built, move.stick)
       watch(run)
     }
@@ -79,6 +83,8 @@ pub fn Attempt.play(self, built: Cabinet, take prizes: Pile, watch: fn(Machine))
 
   run.press_button()
   while run.phase is not :finished {
+    invariant run.is_parking(built)
+
     run.step(built)
     watch(run)
   }
