@@ -66,10 +66,6 @@ pub spec fn Cable.has_length(self, rope: Cable, length: Int) -> Bool {
 pub proof fn shorter_is_stiffer(rope: Cable, long: Cable, more: Int, short: Cable, less: Int) {
   require long.has_length(rope, more), short.has_length(rope, less), 0 < less <= more
   claim short.is_no_longer_than(long)
-
-  prove gravity * one / more <= gravity * one / less
-
-  mul_monotonic(gravity * one / more, gravity * one / less, rope.per_centering)
 }
 
 // The most that one tick's rounding adds to a swing's energy, in nm².
@@ -88,9 +84,7 @@ pub fn widest_swing(offset: Size, drifted: Size) -> Size {
   claim 300 * (offset * offset + drifted * drifted) <= 299 * result * result
 
   root = offset + drifted
-  widest = root + root / 512 + 1
-  proof product_grows(513 * root, 513 * root, 512 * widest, 512 * widest)
-  widest
+  root + root / 512 + 1
 }
 
 // Returns how many ticks a swing takes to go there and back.

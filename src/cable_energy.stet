@@ -21,7 +21,6 @@ pub proof fn calm_at_rest(swing: Swing, gantry: Int, rope: Cable, offset: Int, m
 
   x = swing.position - gantry
   prove x * x <= most
-  mul_monotonic(x * x, most, rope.stiffness)
 }
 
 pub proof fn calm_when_shortened(swing: Swing, gantry: Int, long: Cable, short: Cable, most: Int) {
@@ -29,9 +28,7 @@ pub proof fn calm_when_shortened(swing: Swing, gantry: Int, long: Cable, short: 
   claim swing.is_calm(gantry, short, most)
 
   (x, v) = (swing.position - gantry, Int(swing.speed))
-  mul_nonnegative(2 * one - long.damping, v * v)
   prove most - x * (x - v) >= 0
-  mul_monotonic(long.stiffness, short.stiffness, most - x * (x - v))
 }
 
 // After a tick the swing is within `widest`. If it's then `after`, it has gained little energy.
@@ -54,7 +51,6 @@ pub proof fn calm_after_tick(
   }
 
   (x, k, d) = (before.position - gantry.position, rope.stiffness, rope.damping)
-  unfold before.acceleration(gantry, rope)
   tick_adds_little(x, before.speed, speed - before.speed, k, d)
   little_energy_is_near(x + speed, speed, k, d, most + rounding_gain, widest)
 }
@@ -63,9 +59,9 @@ proof fn tick_adds_little(x: Int, v: Int, a: Int, k: Stiffness, d: Damping) {
   require -one < a * one + x * k + v * d < one
   claim energy(x + v + a, v + a, k, d) <= energy(x, v, k, d) + 2 * k * rounding_gain
 
-  // The rounding adds in proportion to the speed, but the damping takes in proportion to its
-  // square.
   (error, sum) = (a * one + x * k + v * d, 2 * v + a)
+
+  // Rounding adds in proportion to the speed, but damping takes in proportion to its square.
   prove energy(x + v + a, v + a, k, d) == energy(x, v, k, d) + 2 * error * sum - d * sum * sum
   damping_wins(error, sum, d)
 }
@@ -75,9 +71,6 @@ proof fn damping_wins(error: Int, sum: Int, d: Damping) {
   claim 2 * error * sum - d * sum * sum <= 2 * least_stiffness * rounding_gain
 
   prove error * sum <= one * sum.abs()
-
-  mul_monotonic(least_damping, d, sum * sum)
-  square_is_nonnegative(least_damping * sum.abs() - one)
 }
 
 proof fn little_energy_is_near(x: Int, v: Int, k: Stiffness, d: Damping, most: Int, widest: Size) {
@@ -86,16 +79,12 @@ proof fn little_energy_is_near(x: Int, v: Int, k: Stiffness, d: Damping, most: I
 
   energy_is_most_of_square(x, v, k, d)
   prove 299 * x * x * k <= 300 * most * k
-  scaling_keeps_order(299 * x * x, 300 * most, k)
-  prove x * x <= widest * widest
 }
 
 proof fn energy_is_most_of_square(x: Int, v: Int, k: Stiffness, d: Damping) {
   claim 150 * energy(x, v, k, d) >= 299 * k * x * x
 
   square_is_nonnegative(x - 150 * v)
-  mul_nonnegative(k, (x - 150 * v) * (x - 150 * v))
-  mul_monotonic(150 * k, 2 * one - d, v * v)
 }
 
 proof fn square_is_nonnegative(n: Int) { claim n * n >= 0 }

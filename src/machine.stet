@@ -679,8 +679,6 @@ fn note_stops(edit events: List<Event>, edit landings: List<Int>, prizes: Pile, 
 
   if not prizes.is_still() { return }
   for id in landings {
-    invariant adds_wins(old events, events, prizes, stopped)
-
     if prizes.spots[id].place is :loose(_) { events.push(:landed(id)) }
   }
 

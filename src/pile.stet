@@ -531,6 +531,10 @@ pub fn Pile.skip_free_fall(edit self, built: Cabinet) {
 
 // Returns a prize's bounds and fall after some ticks, or none if it might touch something in them.
 fn Pile.free_fall(self, built: Cabinet, id: Int, fall: Fall, ticks: Int) -> (Bounds, Fall)? {
+  claim if result is some((bounds, _)) and fall.speed.z <= 0 and fall.travel.z <= 0 {
+    bounds.high.z <= @spots[id].bounds.high.z
+  }
+
   (step, next) = fall.unhindered(ticks)
   start = @spots[id].bounds
   var path = start.around(start.moved(step))

@@ -74,8 +74,6 @@ pub fn Attempt.play(self, built: Cabinet, take prizes: Pile, watch: fn(Machine))
     // The stick is read at the start of each tick, so times that fall between ticks don't drift.
     move_ends_ms += move.ms
     while run.ticks * tick_ms < move_ends_ms {
-      invariant run.is_parking(built)
-
       run.step(built, move.stick)
       watch(run)
     }

@@ -140,20 +140,18 @@ fn Scout.lift_to(
   var rope = chart.rope.with_length(built.cable_length(winch))
   (x.swing.speed, y.swing.speed) = (0, 0)
   spec var ticks = 0
-  proof {
-    holds_at_first(range.x, x, rope)
-    holds_at_first(range.y, y, rope)
-  }
 
   while z < height {
     invariant winch.position < (z + 1) * cell_size and ticks >= 0
-    invariant rope.has_length(chart.rope, built.shortest_cable + top - winch.position)
+
+    // The winch rises at every tick, so a lift has at most `longest_lift` of them.
     invariant winch.position >= top
       or (winch.position >= ticks * built.winch.crawl()
         and (winch.speed == 0 or winch.speed >= built.winch.crawl()))
+
+    // The swing only has the energy that it began with, and what rounding has added since.
     invariant range.x.holds(x, rope, ticks) and range.y.holds(y, rope, ticks)
 
-    prove ticks < longest_lift(built) by { quotient_bound(top, built.winch.crawl(), ticks) }
     spec (last_x, last_y, long, length) = (x, y, rope, built.shortest_cable + top - winch.position)
     before = winch.speed
     winch.seek(top, built.winch)
@@ -246,8 +244,6 @@ inline fn Axis.advance(
 
   acceleration = @swing.advance(Motor.at_rest(@gantry), rope)
   loop {
-    invariant @follows(old self, rope, start, end)
-
     if @swing.is_in(@cell) { return acceleration }
     next = Int(@cell) + if @swing.position < Int(@cell) * cell_size { -1 } else { 1 }
     if start <= next <= end and may_enter(u16(next)) {

@@ -90,14 +90,6 @@ spec fn Axis.follows(self, before: Axis, rope: Cable, start: Int, end: Int) -> B
       or (@swing.position == @cell * cell_size and @swing.speed == 0))
 }
 
-proof fn holds_at_first(reach: Reach, axis: Axis, rope: Cable) {
-  require reach.has(axis.cell), axis.swing.speed == 0
-  require -reach.offset <= axis.swing.position - axis.gantry <= reach.offset
-  claim reach.holds(axis, rope, 0)
-
-  cable.calm_at_rest(axis.swing, axis.gantry, rope, reach.offset, reach.most_energy(0))
-}
-
 // The tick after `ticks` others, in which the cable goes from `long` to `short`.
 spec data Tick { ticks: Int, long: Cable, short: Cable, drift: Int }
 
@@ -116,10 +108,8 @@ proof fn holds_after_tick(
   claim reach.holds(after, tick.short, tick.ticks + 1)
 
   (gantry, most) = (Motor.at_rest(before.gantry), reach.most_energy(tick.ticks))
-  prove reach.most_energy(tick.ticks + 1) == most + rounding_gain
   cable.calm_when_shortened(before.swing, before.gantry, tick.long, tick.short, most)
   cable.calm_after_tick(before.swing, after.swing, gantry, tick.short, most, reach.widest)
-  prove reach.has(after.cell)
   if after.swing.speed == 0 and after.swing.position == after.cell * cell_size {
     cable.calm_at_rest(after.swing, after.gantry, tick.short, reach.offset, most + rounding_gain)
   }

@@ -136,10 +136,6 @@ pub simd fn Skyline.highest(self, area: Bounds) -> Int {
 
   var tops = [i16(0); block]
   for left in u16(area.low.x)..u16(area.high.x) by block {
-    invariant every x in area.low.x..min(Int(left), area.high.x) {
-      every y in area.low.y..area.high.y { @is_at_most(x, y, tops[(x - area.low.x) % block]) }
-    }
-
     spec earlier = tops
     count = i16(area.high.x - left)
     for y in u16(area.low.y)..u16(area.high.y) {

@@ -59,11 +59,7 @@ fn Course.try_all(self) -> Survey {
 
   strips = parallel.filled_by(@strip_count(), strip => @try_strip(strip))
   var all = Ledger.new(@chart.built.stock.size), outcomes = List<Outcome>()
-  for done, strip in strips {
-    invariant every event: Event {
-      all.events.has(event) == any number in 0..done { strips[number].ledger.events.has(event) }
-    }
-
+  for strip in strips {
     all.merge(strip.ledger)
     outcomes.extend(strip.outcomes)
   }
@@ -102,15 +98,9 @@ fn Course.try_strip(self, strip: Int) -> Strip {
   var crew = Crew.new(self, strip), found = Ledger.new(@chart.built.stock.size)
   var outcomes = List.filled((end - first) * @plan.rows.size, Outcome {})
   for row in 0..@plan.rows.size {
-    invariant has_just_what_happened(found)
-
     crew.lower(row)
     for column in first..end {
-      invariant has_just_what_happened(found)
-
       for drop in 0..drops_per_point {
-        invariant has_just_what_happened(found)
-
         events = crew.finish(row, column, drop)
         found.note_all(@plan.number(Point { column, row }), drop, events)
         outcomes[(column - first) * @plan.rows.size + row].note_all(drop, events)
