@@ -76,6 +76,8 @@ pub type Machine {
 
   // A prize has a `lifted` event exactly when the claw has raised it.
   claim every id: Int { @events.has(:lifted(id)) == @pile.raised.has(id) }
+
+  // Only the prizes that it has disturbed have changed.
   claim every id, spot in @pile.spots { @pile.disturbed.has(id) or spot == @start[id] }
   claim every method { @start == old @start }
 
@@ -172,6 +174,8 @@ pub fn Machine.step(edit self, built: Cabinet, stick: Stick = Stick {}) {
       and last Machine.drive_winch returned pull.upward
       and last Machine.swing returned pull.sideways
   }
+
+  claim before Machine.weigh(now, _, pull) { pull.stretch == 0 or pull.stretch == now.stretch() }
 
   // Each motor keeps to its limits, except that the cable goes slack as the claw lands.
   claim obeys(built.gantry, old @gantry_x, @gantry_x)

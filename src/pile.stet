@@ -107,6 +107,11 @@ pub type Pile {
 
   claim every method except [tidy, carry] { @raised == old @raised }
 
+  // A grip neither weakens nor tightens until the fingers open.
+  claim every method except [open_fingers] {
+    if old @hold is some(before) and @hold is some(after) { after.grip == before.grip }
+  }
+
   // Only `bear` can take a prize from the claw.
   claim every method except [bear] {
     if old @hold is some(hold) { is_holding(@hold, hold.prize) }
