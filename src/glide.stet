@@ -19,6 +19,11 @@ pub fn Parts.cell(self) -> Vector {
   }
 }
 
+// A loop runs faster if the compiler can see that these have no speed.
+inline fn Parts.still_gantry(self) -> (Motor, Motor) {
+  (Motor.at_rest(@gantry_x.position), Motor.at_rest(@gantry_y.position))
+}
+
 pub type Glide {
   pub readonly now: Parts,
   pub readonly built: read Cabinet,
@@ -95,9 +100,10 @@ pub fn Glide.lift(edit self, rope: Cable) -> Int {
   claim @trail.size == old @trail.size + result
 
   (top, limits) = (@built.home.z * cell_size, @built.winch)
+  (gantry_x, gantry_y) = @now.still_gantry()
   var path = copy self, ticks = 0
   loop {
-    var next = copy path.now
+    var next = Parts { ..path.now, gantry_x, gantry_y }
     next.winch.seek(top, limits)
     if next.winch.rests_at(top) { break }
     if not path.advance(next, rope.with_length(@built.cable_length(next.winch))) { break }
@@ -132,8 +138,9 @@ pub fn Glide.hang(edit self, rope: Cable, most: Int) -> Int {
   proved require @now.winch.speed == 0
   claim @trail.size == old @trail.size + result and @now.winch == old @now.winch
 
+  (gantry_x, gantry_y) = @now.still_gantry()
   var path = copy self, ticks = 0
-  while ticks < most and path.advance(path.now, rope) { ticks += 1 }
+  while ticks < most and path.advance(Parts { ..path.now, gantry_x, gantry_y }, rope) { ticks += 1 }
   self = path
   ticks
 }
