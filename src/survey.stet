@@ -33,6 +33,8 @@ pub type Survey {
 }
 
 pub fn Survey.run(built: Cabinet, spacing: Spacing) -> Survey {
+  claim last Course.try_all returned found and identical(result, found)
+
   plan = Grid.new(built, spacing)
   Course.new(built, plan).try_all()
 }
