@@ -56,6 +56,16 @@ test "a prize that's pinned under a heavy one is gripped but never lifted" {
     and forces.load > 9400 > forces.support > 0
 }
 
+test "two prizes that lock together as they're let go still fall down the chute" {
+  // The oar is off balance on the boat's stern, and slides into a slot that fits it exactly.
+  boat = "box 60 40 20\nbox 10 40 10 at -25 0 20\nbox 10 40 25 at 20 0 20\nbox 10 40 5 at 15 0 40"
+  events = events_of("""
+    prize boat\ngrams 30\nfriction 50\nat 400 300\n{boat}
+    prize oar\ngrams 5\nfriction 50\nat 390 300\nbox 40 20 10
+    """)
+  expect events.has(:released(0)) and events.has(:won(0)) and events.has(:won(1))
+}
+
 test "a hard stop on the way home shakes a heavy prize loose" {
   jerky = "gantry_acceleration 5000\ngantry_speed 600\ncable_length 100\n"
   built = cabinet_file.parse(jerky + ball(grams: 130))
