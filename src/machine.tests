@@ -129,6 +129,23 @@ fn expect_apart(built: Cabinet, prizes: Pile) {
   }
 }
 
+// Nothing is left in the claw or in the air: the cabinet holds up each prize, or one that does.
+fn expect_grounded(built: Cabinet, prizes: Pile) {
+  var grounded = List<Int>()
+  for _ in prizes.spots {
+    for id, spot in prizes.spots {
+      if spot.place != :loose(:lying) or grounded.has(id) { continue }
+      (body, below) = (built.prize(id).shape, spot.bounds.low.raised(-1))
+      is_on_prize = grounded.any(
+        under => body.meets(below, built.prize(under).shape, prizes.spots[under].bounds.low)
+      )
+      if is_on_prize or built.blocks(body, below) { grounded.push(id) }
+    }
+  }
+
+  for id, spot in prizes.spots { expect spot.place is :won or grounded.has(id) }
+}
+
 fn Machine.checked_step(edit self, built: Cabinet, stick: Stick = Stick {}) {
   before = copy self
   @step(built, stick)
@@ -215,23 +232,7 @@ fn checked_attempt(built: Cabinet, take prizes: Pile, aim: Aim) -> Machine {
   }
 
   expect glided is none
-
-  // Nothing is left in the claw or in the air.
-  for id, spot in run.pile.spots {
-    if spot.place is :won { continue }
-    expect spot.place == :loose(:lying)
-    below = spot.bounds.low.raised(-1)
-    var is_supported = built.blocks(built.prize(id).shape, below)
-    for other, under in run.pile.spots {
-      if other != id
-          and built.prize(id).shape.meets(below, built.prize(other).shape, under.bounds.low) {
-        is_supported = true
-      }
-    }
-
-    expect is_supported
-  }
-
+  expect_grounded(built, run.pile)
   run
 }
 
@@ -247,6 +248,13 @@ test "nor does one in an odd cabinet" (seed: u32, aims: Aims) {
   built = worlds.odd(seed)
   var prizes = Pile.new(built)
   expect_apart(built, prizes)
+  for aim in aims { prizes = checked_attempt(built, prizes, aim).pile }
+}
+
+test "nor does one whose prizes fit into each other" (seed: u32, aims: Aims) {
+  set_time_limit(300s)
+  built = worlds.slotted(seed)
+  var prizes = Pile.new(built)
   for aim in aims { prizes = checked_attempt(built, prizes, aim).pile }
 }
 

@@ -76,3 +76,11 @@ test "so is every tick in any other cabinet" (world: World, presses: Presses) {
   written = presses.map(((x, y, wait)) => "right:{550 + x / 2} back:{y / 2} wait:{wait} drop")
   expect_plays_plainly(world.build(), parse(written.join("\n")))
 }
+
+test "and in one whose prizes fit into each other" (seed: u32, wait: Press) {
+  set_time_limit(300s)
+  expect_plays_plainly(
+    worlds.slotted(seed),
+    parse("right:1500 back:1000 wait:{wait} drop\n".repeat(2)),
+  )
+}

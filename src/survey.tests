@@ -82,6 +82,15 @@ test "so do those in any other cabinet" (world: World) {
   }
 }
 
+test "so do those whose prizes fit into each other" (seed: u32) {
+  set_time_limit(300s)
+  built = worlds.slotted(seed)
+  plan = Grid.new(built, 100)
+  for point in all_findings(built, plan) {
+    if not point.findings.is_empty() { _ = expect_replays_agree(built, plan, point) }
+  }
+}
+
 // This includes the points where the survey found nothing, which a scout may have given up on.
 test "so do all those near the prizes, whatever the settings" {
   set_time_limit(300s)

@@ -3,9 +3,10 @@
 import random
 import ./cabinet { Cabinet }
 import ./cabinet_file
-import ./prize { Prize }
+import ./prize { Prize, Side }
 import ./setup { Setting, Settings }
 import ./shape { Shape }
+import ./space { Vector }
 
 pub table Toy | parts: Str {
   ball        | "ball 60 60 60"
@@ -92,6 +93,35 @@ pub fn odd(seed: u32) -> Cabinet {
   }
 
   built
+}
+
+// The second prize lies off balance on the first, and slides toward a slot in it as soon as they're
+// let go. The slot often fits exactly. They may have a rider, and may be too heavy to get home.
+pub fn slotted(seed: u32) -> Cabinet {
+  var rng = random.new(Int(seed)), built = Cabinet.new(Settings.standard())
+  (way, thickness) = (Side.all[rng.below(4)].step, 5 + 5 * rng.below(3))
+  gap = thickness + 5 * Int(rng.below(4) == 0)
+  boat = slab(way, 60, 20, 0, 0)
+    + slab(way, 10, 10, -25, 20)
+    + slab(way, 10, 10 + gap, 20, 20)
+    + slab(way, 10, 5, 15, 30 + gap)
+  var toys: List<(Text, Int)> = [(boat, 0), (slab(way, 40, thickness, 0, 0), -10)]
+  if rng.below(2) == 0 {
+    toys.push((Toy.all[rng.below(Toy.all.size)].parts, rng.below(41) - 20))
+  }
+
+  for id, (parts, along) in toys {
+    toy = Prize.new("toy{id}", 1 + rng.below(50), 60, shape_of(parts))
+    built.add_prize(toy, 400 + along * way.x, 300 + along * way.y)
+  }
+
+  built
+}
+
+// Returns a box that's 40 mm across. Its length and its place are measured along `way`.
+fn slab(way: Vector, length: Int, height: Int, along: Int, z: Int) -> Text {
+  (width, depth) = if way.x != 0 { (length, 40) } else { (40, length) }
+  "box {width} {depth} {height} at {along * way.x} {along * way.y} {z}\n"
 }
 
 fn shape_of(parts: Str) -> Shape {
