@@ -19,7 +19,7 @@
    slack as the claw lands doesn't count.
 6. The map tells the truth: replaying any of its attempts gives the same result, and a prize is
    flagged only if no attempt lifted it.
-7. Every attempt ends.
+7. Every attempt ends, with no prize left in the air.
 
 ## Other rules
 - The machine takes no money and keeps no score, so there's nothing that could change the grip.
@@ -37,6 +37,7 @@
 - If a held prize is snagged, each 5 mm that the winch takes in adds 1 N to its load.
 - A prize doesn't bounce, and the claw doesn't stop it from falling. If it lands with nothing under
   its center of mass, it slides off, unless it's on the floor.
+- Prizes that have locked together, so that each rests on another, sink slowly as one.
 - A prize that's stuck in the chute or on the guard stays there for the next attempt.
 - Prizes are stocked in the file's order, each lowered straight down, and stay as they're put even
   if they're off balance. One that would go down the chute or reach the parked claw is refused.

@@ -470,7 +470,7 @@ pub fn Pile.settle(edit self, built: Cabinet, edit stopped: List<Int>) {
   touched = stirred.moved(Vector { z: 1 })
   for done, id in @disturbed {
     invariant every other, before in old @spots {
-      if before.place is :won or not @disturbed[..done].has(other) {
+      if before.place is not :loose(_) or not @disturbed[..done].has(other) {
         @spots[other] == before and stopped.count_of(other) == (old stopped).count_of(other)
       } else {
         @spots[other].place is not :won
@@ -491,6 +491,47 @@ pub fn Pile.settle(edit self, built: Cabinet, edit stopped: List<Int>) {
     stir(edit @stirred, spot.bounds)
     @ceiling = max(@ceiling, bounds.high.z)
     if has_cleared or next is :lying { stopped.push(id) }
+  }
+
+  if @is_still() { @sink_together(@hanging(built)) }
+}
+
+// Returns the prizes that rest on nothing but one another. One that has slid into a tight slot both
+// rests on its owner and holds it up, so neither can fall first.
+fn Pile.hanging(self, built: Cabinet) -> List<Int> {
+  claim every id in result { @disturbed.has(id) and @is_loose(id) }
+
+  var found = @disturbed.filter(
+    id => @is_loose(id)
+      and not built.blocks(built.prize(id).shape, @spots[id].bounds.low.raised(-1))
+  )
+  while found.find_where(id => @rests_outside(built, id, found)) is some(index) {
+    _ = found.remove(index)
+  }
+
+  found
+}
+
+// Returns true if the prize rests on one that isn't in the group.
+fn Pile.rests_outside(self, built: Cabinet, id: Int, group: [Int]) -> Bool {
+  (shape, below) = (built.prize(id).shape, @spots[id].bounds.low.raised(-1))
+  @prize_in_the_way(built, shape, below, other => @can_stop(other, id) and not group.has(other))
+    is not none
+}
+
+fn Pile.sink_together(edit self, group: [Int]) {
+  proved require every id in group { @disturbed.has(id) and @is_loose(id) }
+  claim @hold == old @hold and @disturbed == old @disturbed
+  claim every id, spot in old @spots {
+    if group.has(id) { @is_loose(id) } else { @spots[id] == spot }
+  }
+
+  for id in group {
+    stir(edit @stirred, @spots[id].bounds)
+    @spots[id] = Spot {
+      bounds: @spots[id].bounds.moved(Vector { z: -1 }),
+      place: :loose(:falling(Fall {})),
+    }
   }
 }
 

@@ -144,6 +144,28 @@ pub fn Pile.settle(edit self, built: Cabinet, edit stopped: List<Int>) {
     @ceiling = max(@ceiling, bounds.high.z)
     if has_cleared or next is :lying { stopped.push(id) }
   }
+
+  if @is_still() { @sink_together(built) }
+}
+
+// Lowers the largest group of loose prizes that can all go down a cell at once.
+fn Pile.sink_together(edit self, built: Cabinet) {
+  var stays = @spots.map(spot => spot.place.is_carried()), has_changed = true
+  while replace(edit has_changed, false) {
+    for id, spot in @spots {
+      if spot.place is :won or stays[id] { continue }
+      below = spot.bounds.low.raised(-1)
+      if is_blocked(built, @spots, built.prize(id).shape, below, other => stays[other]) {
+        (stays[id], has_changed) = (true, true)
+      }
+    }
+  }
+
+  for id, edit spot in @spots {
+    if spot.place is :won or stays[id] { continue }
+    stir(edit @stirred, spot.bounds)
+    spot = Spot { bounds: spot.bounds.moved(Vector { z: -1 }), place: :loose(:falling(Fall {})) }
+  }
 }
 
 fn cut_out(whole: Shape, part: Bounds) -> Shape {
