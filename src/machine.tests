@@ -66,6 +66,13 @@ test "two prizes that lock together as they're let go still fall down the chute"
   expect events.has(:released(0)) and events.has(:won(0)) and events.has(:won(1))
 }
 
+test "a ball that lands in a ladle hanging down the chute isn't won" {
+  // Its handle is hooked over the guard, and its bowl is 200 mm below the floor.
+  ladle = "box 190 190 5\nbox 5 20 305 at 90 0 0\nbox 30 20 5 at 105 0 300"
+  events = events_of(ball() + "prize ladle\ngrams 500\nfriction 50\nat 110 100\n{ladle}")
+  expect events is [_, :gripped(_, _), :lifted(0), :released(0), :landed(0)]
+}
+
 test "a hard stop on the way home shakes a heavy prize loose" {
   jerky = "gantry_acceleration 5000\ngantry_speed 600\ncable_length 100\n"
   built = cabinet_file.parse(jerky + ball(grams: 130))
