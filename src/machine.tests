@@ -1,6 +1,7 @@
 import random
 import ./cabinet_file
-import ./worlds { Heft, Placed, Toy, World }
+import ./shape
+import ./worlds { Heft, Placed, Toy, Trap, World }
 
 fn ball(grams: Int = 60) -> Text {
   "prize ball\ngrams {grams}\nfriction 50\nat 400 300\nball 80 80 80\n"
@@ -153,6 +154,18 @@ fn expect_grounded(built: Cabinet, prizes: Pile) {
   for id, spot in prizes.spots { expect spot.place is :won or grounded.has(id) }
 }
 
+// Nothing that's still in the cabinet or its chute could stop a prize that has just been won.
+fn expect_way_out(built: Cabinet, prizes: Pile, winner: Int) {
+  (body, at) = (built.prize(winner).shape, prizes.spots[winner].bounds.low)
+  for fallen in 1..=shape.max_cells_across {
+    expect not built.blocks(body, at.raised(-fallen))
+    for id, spot in prizes.spots {
+      expect spot.bounds.high.z * space.cell_mm <= -100
+        or not body.meets(at.raised(-fallen), built.prize(id).shape, spot.bounds.low)
+    }
+  }
+}
+
 fn Machine.checked_step(edit self, built: Cabinet, stick: Stick = Stick {}) {
   before = copy self
   @step(built, stick)
@@ -183,6 +196,7 @@ fn Machine.checked_step(edit self, built: Cabinet, stick: Stick = Stick {}) {
   for id, spot in @pile.spots {
     is_new_win = spot.place is :won and before.pile.spots[id].place is not :won
     expect news.count(event => event == :won(id)) == Int(is_new_win)
+    if is_new_win { expect_way_out(built, @pile, id) }
 
     // No prize goes up unreported, even by being thrown. One may slip as soon as it's lifted.
     has_risen = spot.bounds.low.z > before.pile.spots[id].bounds.low.z
@@ -258,11 +272,29 @@ test "nor does one in an odd cabinet" (seed: u32, aims: Aims) {
   for aim in aims { prizes = checked_attempt(built, prizes, aim).pile }
 }
 
-test "nor does one whose prizes fit into each other" (seed: u32, aims: Aims) {
+test "nor does one whose prizes trap each other" (trap: Trap, aims: Aims) {
   set_time_limit(300s)
-  built = worlds.slotted(seed)
+  built = trap.build()
   var prizes = Pile.new(built)
   for aim in aims { prizes = checked_attempt(built, prizes, aim).pile }
+}
+
+test "a ladle in the chute lets some prizes through and catches others, within the rules" {
+  set_time_limit(300s)
+  var wins = 0, catches = 0
+  for seed in 0..60 {
+    built = Trap.plugged(u32(seed)).build()
+    var prizes = Pile.new(built)
+    for target in reverse 1..built.stock.size {
+      prizes =
+        checked_attempt(built, prizes, Aim { target: u8(target), x: 0, y: 0, wait: 100 }).pile
+    }
+
+    wins += prizes.spots.count(spot => spot.place is :won)
+    catches += prizes.spots.count(spot => spot.place is :loose(_) and spot.bounds.high.z <= -20)
+  }
+
+  expect wins >= 10 and catches >= 10
 }
 
 // Generated values lean toward extremes, where little is won. These are spread evenly.

@@ -2,7 +2,7 @@ import ./cabinet_file
 import ./lines { Mistake }
 import ./plain_machine
 import ./plain_pile
-import ./worlds { World }
+import ./worlds { Trap, World }
 
 test "what's written reads back the same" (attempts: List<Attempt>) {
   expect parse(attempts.map(attempt => attempt.text()).join("\n")) == attempts
@@ -77,10 +77,7 @@ test "so is every tick in any other cabinet" (world: World, presses: Presses) {
   expect_plays_plainly(world.build(), parse(written.join("\n")))
 }
 
-test "and in one whose prizes fit into each other" (seed: u32, wait: Press) {
+test "and in one whose prizes trap each other" (trap: Trap, wait: Press) {
   set_time_limit(300s)
-  expect_plays_plainly(
-    worlds.slotted(seed),
-    parse("right:1500 back:1000 wait:{wait} drop\n".repeat(2)),
-  )
+  expect_plays_plainly(trap.build(), parse("right:1500 back:1000 wait:{wait} drop\n".repeat(2)))
 }

@@ -6,7 +6,7 @@ import ./recording
 import ./setup { Setting }
 import ./space { mm }
 import ./verdict
-import ./worlds { Extreme, Heft, Placed, Toy, World }
+import ./worlds { Extreme, Heft, Placed, Toy, Trap, World }
 
 const one_ball = "prize ball\ngrams 60\nfriction 50\nat 400 300\nball 80 80 80\n"
 
@@ -82,9 +82,9 @@ test "so do those in any other cabinet" (world: World) {
   }
 }
 
-test "so do those whose prizes fit into each other" (seed: u32) {
+test "so do those whose prizes trap each other" (trap: Trap) {
   set_time_limit(300s)
-  built = worlds.slotted(seed)
+  built = trap.build()
   plan = Grid.new(built, 100)
   for point in all_findings(built, plan) {
     if not point.findings.is_empty() { _ = expect_replays_agree(built, plan, point) }

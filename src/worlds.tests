@@ -95,9 +95,19 @@ pub fn odd(seed: u32) -> Cabinet {
   built
 }
 
+// Cabinets that chance would hardly ever come up with.
+pub type Trap = slotted(u32) | plugged(u32)
+
+pub fn Trap.build(self) -> Cabinet {
+  match self {
+    :slotted(seed) => slotted(seed)
+    :plugged(seed) => plugged(seed)
+  }
+}
+
 // The second prize lies off balance on the first, and slides toward a slot in it as soon as they're
 // let go. The slot often fits exactly. They may have a rider, and may be too heavy to get home.
-pub fn slotted(seed: u32) -> Cabinet {
+fn slotted(seed: u32) -> Cabinet {
   var rng = random.new(Int(seed)), built = Cabinet.new(Settings.standard())
   (way, thickness) = (Side.all[rng.below(4)].step, 5 + 5 * rng.below(3))
   gap = thickness + 5 * Int(rng.below(4) == 0)
@@ -116,6 +126,29 @@ pub fn slotted(seed: u32) -> Cabinet {
   }
 
   built
+}
+
+// The first prize is a ladle, which hangs down the chute from the guard. Its bowl may have a hole
+// that's big enough for some of the others.
+fn plugged(seed: u32) -> Cabinet {
+  var rng = random.new(Int(seed))
+  handle = 150 + 5 * rng.below(34)
+  side = 95 - 10 * rng.below(8)
+  var file = """
+    height 1000
+    guard_height {5 + 5 * rng.below(20)}
+    prize ladle\ngrams 500\nfriction 50\nat 110 100
+    box 190 {side} 5 at 0 {side / 10 * 5 - 95} 0
+    box 190 {side} 5 at 0 {90 - side / 10 * 5} 0
+    box 5 190 {handle} at 90 0 0
+    box 30 20 5 at 105 0 {handle}
+    """
+  for id in 0..3 {
+    file.add("\nprize toy{id}\ngrams 10\nfriction 60\nat {390 + rng.below(21)} 300\n")
+    file.add(Toy.all[rng.below(Toy.all.size)].parts)
+  }
+
+  cabinet_file.parse(file)
 }
 
 // Returns a box that's 40 mm across. Its length and its place are measured along `way`.
