@@ -38,6 +38,8 @@
 - A prize doesn't bounce, and the claw doesn't stop it from falling. If it lands with nothing under
   its center of mass, it slides off, unless it's on the floor.
 - Prizes that have locked together, so that each rests on another, sink slowly as one.
+- A prize has cleared the chute once its top is 100 mm below the floor, and it's wholly below every
+  prize that reaches higher. So one that's caught by a prize hanging down the chute isn't won.
 - A prize that's stuck in the chute or on the guard stays there for the next attempt.
 - Prizes are stocked in the file's order, each lowered straight down, and stay as they're put even
   if they're off balance. One that would go down the chute or reach the parked claw is refused.

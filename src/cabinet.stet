@@ -10,7 +10,7 @@ import ./setup { Settings }
 import ./shape { Shape }
 import ./space { Bounds, Vector, cell_mm, cell_size, far, mm, mm_per_second, mm_per_second_squared }
 
-// How far below the floor a whole prize has to be to have cleared the chute, in cells.
+// How far below the floor a whole prize has to be before it can be won, in cells.
 pub const chute_depth = 20
 
 // `start` is the cell where the prize's origin is before the first attempt.

@@ -486,7 +486,9 @@ pub fn Pile.settle(edit self, built: Cabinet, edit stopped: List<Int>) {
     if motion is :lying and next is :lying { continue }
 
     bounds = spot.bounds.moved(at.minus(spot.bounds.low))
-    has_cleared = bounds.high.z <= -chute_depth and cabinet.is_over_chute(bounds, @chute_width)
+    has_cleared = bounds.high.z <= -chute_depth
+      and cabinet.is_over_chute(bounds, @chute_width)
+      and not @has_another_across(id, bounds.high.z)
     @spots[id] = Spot { bounds, place: if has_cleared { :won } else { :loose(next) } }
     stir(edit @stirred, spot.bounds)
     @ceiling = max(@ceiling, bounds.high.z)
@@ -494,6 +496,16 @@ pub fn Pile.settle(edit self, built: Cabinet, edit stopped: List<Int>) {
   }
 
   if @is_still() { @sink_together(@hanging(built)) }
+}
+
+// Returns true if another prize is partly above this height and partly below it. That one may be
+// hanging down the chute, and could still catch a prize whose top is at this height.
+fn Pile.has_another_across(self, id: Int, z: Int) -> Bool {
+  for other, spot in @spots {
+    if @can_stop(other, id) and spot.bounds.low.z < z < spot.bounds.high.z { return true }
+  }
+
+  false
 }
 
 // Returns the prizes that rest on nothing but one another. One that has slid into a tight slot both

@@ -138,7 +138,11 @@ pub fn Pile.settle(edit self, built: Cabinet, edit stopped: List<Int>) {
     if motion is :lying and next is :lying { continue }
 
     bounds = spot.bounds.moved(at.minus(spot.bounds.low))
-    has_cleared = bounds.high.z <= -chute_depth and cabinet.is_over_chute(bounds, @chute_width)
+    @spots[id].bounds = bounds
+    higher = @spots.filter(other => other.place is not :won and other.bounds.high.z > bounds.high.z)
+    has_cleared = bounds.high.z <= -chute_depth
+      and cabinet.is_over_chute(bounds, @chute_width)
+      and higher.all(other => other.bounds.low.z >= bounds.high.z)
     @spots[id] = Spot { bounds, place: if has_cleared { :won } else { :loose(next) } }
     stir(edit @stirred, spot.bounds)
     @ceiling = max(@ceiling, bounds.high.z)
