@@ -74,6 +74,18 @@ test "a ball that lands in a ladle hanging down the chute isn't won" {
   expect events is [_, :gripped(_, _), :lifted(0), :released(0), :landed(0)]
 }
 
+test "a claw that's snagged until its fingers open rises once it's empty" {
+  // The fingers close on a pea that's under the roof of a shelter.
+  built = cabinet_file.parse("""
+    finger_force 100000
+    prize pea\ngrams 5\nfriction 50\nat 400 300\nball 30 30 30
+    prize shelter\ngrams 100000\nfriction 0\nat 400 300\ncan 60 60 5 at 0 0 55\nbox 5 5 55 at 0 -25 0
+    """)
+  run = attempt(built, Pile.new(built))
+  expect run.events is [_, :gripped(_, _), :lifted(0), :released(0), :landed(0)]
+  expect run.at.z == built.home.z
+}
+
 test "a hard stop on the way home shakes a heavy prize loose" {
   jerky = "gantry_acceleration 5000\ngantry_speed 600\ncable_length 100\n"
   built = cabinet_file.parse(jerky + ball(grams: 130))
