@@ -188,6 +188,11 @@ fn Machine.checked_step(edit self, built: Cabinet, stick: Stick = Stick {}) {
   expect built.is_within_walls(built.claw.bounds.moved(@at)) and 0 <= @at.z <= built.home.z
   if @pile.spots != before.pile.spots { expect_apart(built, @pile) }
 
+  // An empty claw keeps up with the winch, whatever is in its way.
+  if before.pile.hold is none and not news.any(event => event is :gripped(_, _)) {
+    expect (@at.z * cell_size - @winch.position).abs() < cell_size
+  }
+
   // A prize that's held really is in the fingers that are said to bear it.
   if @pile.hold is some(hold) and @at != before.at {
     offset = @pile.spots[hold.prize].bounds.low.minus(@at)

@@ -96,12 +96,13 @@ pub fn odd(seed: u32) -> Cabinet {
 }
 
 // Cabinets that chance would hardly ever come up with.
-pub type Trap = slotted(u32) | plugged(u32)
+pub type Trap = slotted(u32) | plugged(u32) | sheltered(u32)
 
 pub fn Trap.build(self) -> Cabinet {
   match self {
     :slotted(seed) => slotted(seed)
     :plugged(seed) => plugged(seed)
+    :sheltered(seed) => sheltered(seed)
   }
 }
 
@@ -149,6 +150,21 @@ fn plugged(seed: u32) -> Cabinet {
   }
 
   cabinet_file.parse(file)
+}
+
+// Fingers that close on the first prize are under the second one's roof. They may be strong enough
+// to hold on however hard the winch pulls.
+fn sheltered(seed: u32) -> Cabinet {
+  var rng = random.new(Int(seed))
+  (width, height) = (50 + 5 * rng.below(8), 40 + 5 * rng.below(9))
+  cabinet_file.parse("""
+    finger_force {100_000 >> rng.below(4)}
+    finger_speed {10 + rng.below(491)}
+    prize pea\ngrams 5\nfriction 50\nat 400 300\nball 30 30 30
+    prize shelter\ngrams 100000\nfriction 0\nat 400 300
+    can {width} {width} 5 at 0 0 {height}
+    box 5 5 {height} at 0 -25 0
+    """)
 }
 
 // Returns a box that's 40 mm across. Its length and its place are measured along `way`.
