@@ -34,7 +34,8 @@
 - A prize on top of the held one rides along and adds to its load. It counts as lifted, and can be
   won in the same attempt.
 - A prize counts as lifted once it has risen 5 mm.
-- If a held prize is snagged, each 5 mm that the winch takes in adds 1 N to its load.
+- If a held prize or its claw is snagged, each 5 mm that the winch takes in adds 1 N to its load. If
+  the grip bears all of that, the gantry still goes home, and the fingers open wherever the claw is.
 - A prize doesn't bounce, and the claw doesn't stop it from falling. If it lands with nothing under
   its center of mass, it slides off, unless it's on the floor.
 - Prizes that have locked together, so that each rests on another, sink slowly as one.

@@ -226,7 +226,10 @@ fn Machine.finish_tick(edit self, built: Cabinet, pull: Pull) {
     :dropping => @lower(built)
     :closing => if @fingers_are_due(built) and not @close_fingers(built) { @phase = :lifting }
     :lifting | :returning | :pausing(_) => @bring_home(built, pull)
-    :aiming | :opening | :finished => {}
+
+    // A claw that was snagged until it let go springs up.
+    :opening => if @pile.hold is none { @at.z += @stretch() }
+    :aiming | :finished => {}
   }
 
   if @pile.hold is not none { @weigh(built, Pull { ..pull, stretch: @stretch() }) }

@@ -60,7 +60,8 @@ pub fn Machine.step(edit self, built: Cabinet, stick: Stick = Stick {}) {
     :dropping => @lower(built)
     :closing => if @fingers_are_due(built) and not @close_fingers(built) { @phase = :lifting }
     :lifting | :returning | :pausing(_) => @bring_home(built, Pull { upward, sideways })
-    :aiming | :opening | :finished => {}
+    :opening => if @pile.hold is none { @at.z = built.home.z }
+    :aiming | :finished => {}
   }
 
   if @pile.hold is not none {
