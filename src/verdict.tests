@@ -50,3 +50,9 @@ test "a prize that can't be won is flagged with the reason" {
   oar = verdict_on(toy("oar", 20, "400 300", "ball 60 60 60\nbox 300 10 10 at 0 0 25"))
   expect oar.flag == :never_won and oar.wins == 0 and oar.sweet_spot is none
 }
+
+test "a prize's best grip counts even if the fingers go on to take the one above it" {
+  stack =
+    toy("weight", 900, "400 300", "can 40 40 30") + toy("ball", 10, "400 300", "ball 60 60 60")
+  expect verdict_on(stack).flag is some(:never_lifted(:too_heavy(_)))
+}
