@@ -7,6 +7,7 @@ import ./machine { Event, Lean, Phase, Stick }
 import ./motor { Limits, Motor }
 import ./pile { Forces, Hold }
 import ./plain_pile { Pile }
+import ./recording { Attempt }
 import ./space { Vector, cell_size }
 
 pub type Machine {
@@ -26,6 +27,7 @@ pub type Machine {
   landings: List<Int> = [],  // those that haven't been reported yet
   pub readonly pile: Pile,
   pub readonly events: List<Event> = [],
+  pub readonly tries: List<(Hold, Forces)> = [],  // every grip that the rising fingers had
 }
 
 pub fn Machine.new(built: Cabinet, take prizes: Pile) -> Machine {
@@ -41,6 +43,19 @@ pub fn Machine.new(built: Cabinet, take prizes: Pile) -> Machine {
     openings: [built.claw.open; finger_count],
     pile: prizes,
   }
+}
+
+// Plays a whole attempt in the freshly stocked cabinet.
+pub fn play(built: Cabinet, attempt: Attempt) -> Machine {
+  var run = Machine.new(built, Pile.new(built)), ms = 0
+  for move in attempt.moves {
+    ms += move.ms
+    while run.ticks * space.tick_ms < ms { run.step(built, move.stick) }
+  }
+
+  run.press_button()
+  while run.phase is not :finished { run.step(built) }
+  run
 }
 
 pub fn Machine.press_button(edit self) {
@@ -274,6 +289,7 @@ fn Machine.try_to_grip(edit self, built: Cabinet, pull: Pull) {
 
     if hold.grip.touching() == 0 or @is_blocked(built, @at) { continue }
     forces = hold.forces(built, pull)
+    @tries.push((hold, forces))
     if forces.load <= forces.support {
       @pile.grab(hold)
       @has_gripped = true

@@ -1,6 +1,8 @@
 import random
 import ./cabinet_file
 import ./grid { drops_per_point }
+import ./pile { Forces, Hold }
+import ./plain_machine
 import ./plain_verdict { Finding, Tried }
 import ./recording
 import ./setup { Setting }
@@ -155,6 +157,40 @@ test "in an odd cabinet, a prize is flagged just if no replay lifts or wins it" 
     expect (judged.flag is none) == (events.has(:lifted(id)) and events.has(:won(id)))
     expect judged.wins == events.count(event => event == :won(id))
   }
+}
+
+// The expected reasons come from every grip that the plain machine tries, and not from any events.
+fn expect_true_reasons(built: Cabinet, spacing: Spacing) {
+  found = Survey.run(built, spacing)
+  var tries = List<(Hold, Forces)>()
+  for number in 0..found.grid.point_count() {
+    for drop in 0..drops_per_point {
+      tries.extend(
+        plain_machine.play(built, found.grid.attempt(found.grid.point(number), drop)).tries
+      )
+    }
+  }
+
+  for id in 0..built.stock.size {
+    some(:never_lifted(obstacle)) = verdict.judge(found, id).flag else continue
+    grips =
+      tries.filter(((hold, forces)) => hold.prize == id and forces.support > 0).map(it => it.1)
+    expect (obstacle is :out_of_reach) == grips.is_empty()
+    expect (obstacle is :pinned) == grips.any(forces => forces.load <= forces.support)
+    if obstacle is :too_heavy(best) {
+      expect grips.has(best) and not grips.any(forces => forces.is_better_than(best))
+    }
+  }
+}
+
+test "in a heap, the reason that a prize was never lifted is true" {
+  set_time_limit(300s)
+  expect_true_reasons(worlds.heap(700), 90)
+}
+
+test "and so it is in an odd cabinet" (seed: u32) {
+  set_time_limit(300s)
+  expect_true_reasons(worlds.odd(seed), 90)
 }
 
 test "odd cabinets have plenty of prizes with each kind of flag, and with none" {
