@@ -28,7 +28,7 @@ pub type Phase =
 pub type Event =
   | touched_down
   | gripped(Hold, Forces)
-  | too_weak(Hold, Forces)  // the best grip of a lift in which none held
+  | too_weak(Hold, Forces)  // in a game, the best grip of a lift in which none held
   | lifted(Int)
   | slipped(Int, Forces)
   | released(Int)

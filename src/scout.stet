@@ -53,7 +53,8 @@ pub data Scout { x: Axis, y: Axis, z: u16 }
 // One bit for each finger's opening.
 type Pose = [Openings; finger_count]
 
-pub type Lift = empty | too_weak(Hold, Forces) | caught(Catch)
+// `misses` has the best grip on each prize that the fingers slid off, unless it had no support.
+pub data Lift { misses: List<(Hold, Forces)> = [], caught: Catch? = none }
 
 // Runs a drop for a tick with each of the cables, to the cell in `heights` that goes with it.
 // Returns false if the claw is stopped.
@@ -100,8 +101,7 @@ inline fn Chart.is_open_claw_free(self, edit fingers: Feeler, x: u16, y: u16, z:
       and not is_blocked(fingers.contacts(x, y, z), [u32(1) << @built.claw.open; finger_count]))
 }
 
-// Closes a claw that has touched down, and raises it until it grips a prize or no longer could. A
-// miss with no support at all counts as empty.
+// Closes a claw that has touched down, and raises it until it grips a prize or no longer could.
 pub fn Scout.lift(self, chart: Chart, edit fingers: Feeler) -> Lift {
   // It only gives up at the top, or once it's above the skyline of grips throughout its range.
   claim last Scout.lift_to(_, _, _, height, range) returned lifted
@@ -129,14 +129,14 @@ fn Scout.lift_to(
   // However high it's asked to go, it feels for grips only within its range.
   claim before Feeler.find_hold(_, at, _, _) { range.x.has(at.x) and range.y.has(at.y) }
 
-  if @z >= height { return :empty }
+  if @z >= height { return Lift {} }
 
   built = chart.built
   (start, end, top) = (built.rail_start, built.rail_end, built.home.z * cell_size)
   widest = u32(1) << built.claw.open
   var x = copy @x, y = copy @y, z = @z, here = fingers.contacts(x.cell, y.cell, z)
   var (pose, finger_travel) = close(built, here)
-  var winch = Motor.at_rest(Int(z) * cell_size), best = Lift.empty
+  var winch = Motor.at_rest(Int(z) * cell_size), lift = Lift {}
   var rope = chart.rope.with_length(built.cable_length(winch))
   (x.swing.speed, y.swing.speed) = (0, 0)
   spec var ticks = 0
@@ -192,10 +192,9 @@ fn Scout.lift_to(
         }
 
         openings = for_each_finger(finger => pose[finger].trailing_zeros())
-        if fingers.find_hold(at, openings, it => try_hold(built, it, pull, edit best))
-            is some(hold) {
+        if fingers.find_hold(at, openings, it => lift.try_hold(built, it, pull)) is some(hold) {
           gantry = Vector { x: x.gantry, y: y.gantry }
-          return :caught(Catch {
+          lift.caught = Catch {
             gantry,
             swing_x: x.swing,
             swing_y: y.swing,
@@ -205,7 +204,9 @@ fn Scout.lift_to(
             finger_travel,
             hold,
             pull,
-          })
+          }
+
+          return lift
         }
       }
 
@@ -220,15 +221,19 @@ fn Scout.lift_to(
     }
   }
 
-  best
+  lift
 }
 
-// Returns true if the hold bears its load. If not, it may become the best miss.
-fn try_hold(built: Cabinet, hold: Hold, pull: Pull, edit best: Lift) -> Bool {
+// Returns true if the hold bears its load. If not, it may become its prize's best miss.
+fn Lift.try_hold(edit self, built: Cabinet, hold: Hold, pull: Pull) -> Bool {
   forces = hold.forces(built, pull)
   if forces.load <= forces.support { return true }
-  if best is :too_weak(_, earlier) and not forces.is_better_than(earlier) { return false }
-  if forces.support > 0 { best = :too_weak(hold, forces) }
+  if @misses.find_where(((earlier, _)) => earlier.prize == hold.prize) is some(index) {
+    if forces.is_better_than(@misses[index].1) { @misses[index] = (hold, forces) }
+  } else if forces.support > 0 {
+    @misses.push((hold, forces))
+  }
+
   false
 }
 

@@ -34,7 +34,7 @@ fn expect_shortcuts_change_nothing(built: Cabinet, per_prize: Int) -> Int {
     lift = landed.lift(chart, edit fingers)
     expect lift
       == landed.lift_to(chart, edit fingers, built.home.z, proof_only(landed.range(chart)))
-    :caught(caught) = lift else continue
+    caught = lift.caught else continue
     var forgetful = Endings.new(built, stocked)
     events = forgetful.events_after(caught)
     for _ in 0..2 { expect endings.events_after(caught) == events }

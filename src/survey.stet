@@ -155,15 +155,15 @@ fn Crew.lower(edit self, row: Int) {
   @course.drop.lower(@course.chart, edit @fingers, edit @scouts)
 }
 
-// Returns an attempt's events after it has touched down, apart from grips that had no support.
+// Returns an attempt's events after it has touched down. Where a replay tells of one weak grip at
+// most, this has the best on each prize, since each gets a verdict of its own.
 fn Crew.finish(edit self, row: Int, column: Int, drop: Int) -> List<Event> {
   require @row == row
 
-  match @scouts[(column - @first) * drops_per_point + drop].lift(@course.chart, edit @fingers) {
-    :empty => []
-    :too_weak(hold, forces) => [:too_weak(hold, forces)]
-    :caught(caught) => @endings.events_after(caught)
-  }
+  lift = @scouts[(column - @first) * drops_per_point + drop].lift(@course.chart, edit @fingers)
+  var events = lift.misses.map(((hold, forces)) => Event.too_weak(hold, forces))
+  if lift.caught is some(caught) { events.append(@endings.events_after(caught)) }
+  events
 }
 
 // Adds a scout for each of the point's drops, as it is when the button is pressed.

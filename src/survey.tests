@@ -34,6 +34,20 @@ fn all_findings(built: Cabinet, plan: Grid) -> List<Tried> {
   points
 }
 
+// The map has a weak grip for each prize. A replay has the best of them, unless one held.
+fn expect_same_story(told: [Event], mapped: [Event]) {
+  expect told.filter(it => it is not :too_weak(_, _))
+    == mapped.filter(it => it is not :too_weak(_, _))
+  if told is [:too_weak(_, best)] and best.support > 0 {
+    expect mapped.has(told[0])
+    expect not mapped.any(it => it is :too_weak(_, forces) and forces.is_better_than(best))
+  } else if told is [:gripped(_, _), ..] {
+    expect not told.any(it => it is :too_weak(_, _))
+  } else {
+    expect mapped.is_empty()
+  }
+}
+
 // The plain version plays each recording from its text, on one core and to its very end. This
 // returns the events of all those replays.
 fn expect_replays_agree(built: Cabinet, plan: Grid, point: Tried) -> List<Event> {
@@ -49,9 +63,10 @@ fn expect_replays_agree(built: Cabinet, plan: Grid, point: Tried) -> List<Event>
 
     expect dropped_from
       == (plan.columns[point.at.column].position, plan.rows[point.at.row].position)
-    told =
-      run.events[1..].filter(event => not (event is :too_weak(_, forces) and forces.support == 0))
-    expect told == point.findings.filter(it => it.drop == drop).map(it => it.event)
+    expect_same_story(
+      run.events[1..],
+      point.findings.filter(it => it.drop == drop).map(it => it.event),
+    )
     events.extend(run.events)
   }
 

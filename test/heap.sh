@@ -1,6 +1,6 @@
 #!/bin/sh
-# Runs the built program, $PROGRAM, on the full cabinet. The checksums are of what the program wrote
-# before it was tuned, when it stepped every attempt as src/plain_machine.tests does.
+# Runs the built program, $PROGRAM, on the full cabinet. The checksums catch any change in what it
+# writes, so compare the output with an earlier build's before you take them again.
 set -eu
 examples=$(dirname "$0")/../examples
 
@@ -12,9 +12,9 @@ expect_map() {
   [ "$(cat text picture | cksum)" = "$2" ]
 }
 
-expect_map 400 '115388134 192988'
-expect_map 700 '1097661662 301664'
-expect_map 1000 '2853609693 400333'
+expect_map 400 '704288211 192988'
+expect_map 700 '3975763094 301664'
+expect_map 1000 '3779414773 400333'
 expect_map 1500 '1252443260 489815'
 
 set_force 1000
