@@ -33,3 +33,32 @@ test "a patient drop on a long, heavily damped cable lands under the gantry" {
   expect landing(built, plan.attempt(point, patient)).x
     == space.nearest_cell(plan.position(point).x)
 }
+
+type CableCells = Int where 20 <= it <= 200
+type Degrees = Int where 0 <= it < 360
+
+test "a patient drop waits until a hundredth of any swing is left" (
+  cells: CableCells,
+  phase: Degrees,
+) {
+  for half_life in [100, 120, 150, 200, 250, 320, 400, 460, 600, 1000, 3000, 20_000] {
+    built = cabinet_file.parse(
+      "height 1400\ncable_length {5 * cells}\nswing_half_life {half_life}\n{one_ball}"
+    )
+    (rope, wait) =
+      (cable.Cable.new(built.shortest_cable, half_life), Grid.new(built, 500).waits[patient])
+
+    // Without damping, it would swing 100 mm.
+    (angle, frequency) =
+      (F64(phase).to_radians(), (F64(space.gravity) / F64(built.shortest_cable)).sqrt())
+    var swing = cable.Swing {
+      position: i32((1e8 * angle.cos()).to_int() else panic("it's finite")),
+      speed: i32((1e8 * frequency * angle.sin()).to_int() else panic("it's finite")),
+    }
+
+    for tick in 0..wait + 300 {
+      if tick >= wait { expect swing.position.abs() <= mm }
+      _ = swing.advance(Motor.at_rest(0), rope)
+    }
+  }
+}
