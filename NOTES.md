@@ -26,6 +26,8 @@
 - The claw starts each attempt open and still, above the middle of the chute.
 - The stick is read every 10 ms, and is ignored once the button is pressed. The gantry brakes by
   itself at the ends of its rails.
+- A very short `swing_half_life` makes the claw creep back without swinging, which takes longer than
+  the setting says. The map's patient drop always waits until a hundredth of the swing or less is left.
 - The claw drops until any part of it touches something, or its fingertips reach floor level.
 - The claw stops dead at what it swings into. It swings no nearer to a wall than it could when open.
 - An empty claw always rises. It scrapes past anything that opening its fingers can't get around.

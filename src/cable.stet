@@ -93,6 +93,13 @@ pub fn period(length: Int) -> Int {
   (length * four_pi_squared_thousandths / (1000 * gravity)).isqrt()
 }
 
+// Returns a time in milliseconds that's enough for a swing to halve, in the long run. A heavily
+// damped claw doesn't swing but creeps, and then the more damping there is, the longer it takes:
+// up to 2 (ln 2)² length / (gravity × half-life), where 2 (ln 2)² is a little under 1.
+pub fn halving_ms(length: Int, half_life_ms: Int) -> Int {
+  max(half_life_ms, length * tick_ms * tick_ms / (gravity * half_life_ms))
+}
+
 // The claw's place and speed in one direction, measured against the cabinet.
 pub data Swing { position: i32, speed: i32 = 0 }
 

@@ -8,11 +8,11 @@ import ./recording { Attempt, Move }
 import ./space { Bounds, Vector, cell_size, mm, tick_ms }
 
 // The rushed drops are spread over the first swing after the gantry stops. The last drop is the
-// patient one, which waits until the swing has shrunk to 1/256 of its size.
+// patient one, which waits until the swing has shrunk to about 1/256 of its size.
 pub const rushed_drops = 8
 pub const patient = rushed_drops
 pub const drops_per_point = rushed_drops + 1
-const patient_half_lives = 8
+const patient_halvings = 8
 
 pub type Spacing = Int where 5 <= it <= 500
 
@@ -37,7 +37,8 @@ pub fn Grid.new(built: Cabinet, spacing: Spacing) -> Grid {
     waits[drop] = drop * cable.period(built.shortest_cable) / rushed_drops
   }
 
-  waits[patient] = max(patient_half_lives * built.swing_half_life_ms / tick_ms, waits[patient - 1])
+  halving_ms = cable.halving_ms(built.shortest_cable, built.swing_half_life_ms)
+  waits[patient] = max(patient_halvings * halving_ms / tick_ms, waits[patient - 1])
   Grid { spacing, columns, rows, waits }
 }
 
