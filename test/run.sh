@@ -19,3 +19,10 @@ code=0
 "$PROGRAM" play missing - 2> err < /dev/null || code=$?
 [ "$code" = 2 ]
 grep -qF 'no such file or folder' err
+
+# A picture doesn't replace a recording that comes in on standard input.
+cp "$examples/evening.moves" moves
+code=0
+"$PROGRAM" play "$examples/fair.cabinet" - --svg moves < moves > replay 2> err || code=$?
+cmp moves "$examples/evening.moves"
+[ "$code" = 2 ]
