@@ -26,3 +26,26 @@ code=0
 "$PROGRAM" play "$examples/fair.cabinet" - --svg moves < moves > replay 2> err || code=$?
 cmp moves "$examples/evening.moves"
 [ "$code" = 2 ]
+
+# Nor does it replace any other input, whatever either is called.
+cp "$examples/fair.cabinet" cabinet
+for input in cabinet moves; do
+  ln -s $input soft-$input
+  ln $input hard-$input
+  for picture in $input ./$input soft-$input hard-$input; do
+    for recording in moves - /dev/stdin; do
+      code=0
+      "$PROGRAM" play cabinet $recording --svg $picture < moves > replay 2> err || code=$?
+      [ "$code" = 2 ]
+      grep -qF 'would overwrite the input' err
+    done
+  done
+done
+cmp cabinet "$examples/fair.cabinet"
+cmp moves "$examples/evening.moves"
+
+# Any other file is replaced.
+echo stale > picture
+"$PROGRAM" play cabinet - --svg picture < moves > replay
+grep -qF '2 prizes won in 5 attempts' replay
+grep -qF '<svg' picture
