@@ -35,9 +35,24 @@ MapOptions is cli.Cli { step as "--step MM", svg as "--svg FILE" }
 
 type Failure = bad_input(Text) | write_failed(Text)
 
-fn read_text(path: Path?) -> Text {
-  bytes = (io.reader_or_stdin(path).read_all()) catch e { fail Failure.bad_input("{e.unquoted()}") }
+// Every input is read here, so the picture can't replace any. No path means standard input.
+fn read_text(path: Path?, picture: cli.File?) -> Text {
+  (bytes, source) = read_input(path) catch e { fail Failure.bad_input("{e.unquoted()}") }
+  if picture is some(file) and source is some(input) {
+    target = io.stat(file.path()) catch e { fail Failure.bad_input("{e.unquoted()}") }
+    if target is some(output) and output.is_same_file(input) {
+      fail Failure.bad_input("--svg would overwrite the input {file.text()}")
+    }
+  }
+
   bytes.utf8_lossy()
+}
+
+// Also says which file it was, unless standard input is a pipe or a terminal.
+fn read_input(path: Path?) -> (List<u8>, io.Stat?) {
+  if path is some(name) { return (io.reader(name).read_all(), io.stat(name)) }
+  file = io.open_stdin() else return (io.read_stdin(), none)
+  (file.read_all(), file.stat())
 }
 
 fn bad_file(name: Str, mistake: Mistake) -> Failure {
@@ -45,8 +60,8 @@ fn bad_file(name: Str, mistake: Mistake) -> Failure {
   :bad_input("{name}{line}: {mistake.message}")
 }
 
-fn read_cabinet(file: cli.File) -> Cabinet {
-  text = read_text(file.path())
+fn read_cabinet(file: cli.File, picture: cli.File?) -> Cabinet {
+  text = read_text(file.path(), picture)
   cabinet_file.parse(text) catch mistake { fail bad_file(file.text(), mistake) }
 }
 
@@ -54,24 +69,14 @@ fn print(text: Str) {
   io.with_stdout(add => add(text)) catch e { fail Failure.write_failed("output was lost: {e}") }
 }
 
-fn refuse_to_overwrite(picture: cli.File?, input: Path?) {
-  (some(file), some(path)) = (picture, input) else return
-  is_input = io.is_same_file(file.path(), path) catch e { fail Failure.bad_input("{e.unquoted()}") }
-  if is_input {
-    fail Failure.bad_input("--svg would overwrite the input {file.text()}")
-  }
-}
-
 fn save(file: cli.File, draw: fn(fn([u8]) fails io.Error) fails io.Error) {
   io.save_or_print(file.path(), draw) catch e { fail Failure.write_failed("{e.unquoted()}") }
 }
 
 fn play(cabinet_name: cli.File, recording_name: cli.FileOrDash, options: PlayOptions) {
-  built = read_cabinet(cabinet_name)
-  text = read_text(recording_name.path())
+  built = read_cabinet(cabinet_name, options.svg)
+  text = read_text(recording_name.path(), options.svg)
   attempts = recording.parse(text) catch mistake { fail bad_file(recording_name.text(), mistake) }
-  refuse_to_overwrite(options.svg, cabinet_name.path())
-  refuse_to_overwrite(options.svg, recording_name.path())
   file = options.svg else return print(transcript.replay(built, attempts, _ => {}))
 
   var movie = Film.new(built)
@@ -81,8 +86,7 @@ fn play(cabinet_name: cli.File, recording_name: cli.FileOrDash, options: PlayOpt
 }
 
 fn map(cabinet_name: cli.File, options: MapOptions) {
-  built = read_cabinet(cabinet_name)
-  refuse_to_overwrite(options.svg, cabinet_name.path())
+  built = read_cabinet(cabinet_name, options.svg)
   found = Survey.run(built, options.step)
   verdicts = parallel.filled_by(built.stock.size, id => verdict.judge(found, id))
   if options.svg is some(file) {
