@@ -49,3 +49,9 @@ echo stale > picture
 "$PROGRAM" play cabinet - --svg picture < moves > replay
 grep -qF '2 prizes won in 5 attempts' replay
 grep -qF '<svg' picture
+
+# Output that can't be written exits with 3.
+ln -s loop loop
+code=0
+"$PROGRAM" map cabinet --svg loop > map 2> err || code=$?
+[ "$code" = 3 ]
