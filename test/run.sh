@@ -52,6 +52,10 @@ grep -qF '<svg' picture
 
 # Output that can't be written exits with 3.
 ln -s loop loop
-code=0
-"$PROGRAM" map cabinet --svg loop > map 2> err || code=$?
-[ "$code" = 3 ]
+for command in 'map cabinet' 'play cabinet moves'; do
+  for picture in "$(printf '%0300d' 0)" loop loop/picture cabinet/picture missing/picture .; do
+    code=0
+    "$PROGRAM" $command --svg "$picture" > text 2> err || code=$?
+    [ "$code" = 3 ]
+  done
+done
