@@ -39,7 +39,7 @@ type Failure = bad_input(Text) | write_failed(Text)
 fn read_text(path: Path?, picture: cli.File?) -> Text {
   (bytes, source) = read_input(path) catch e { fail Failure.bad_input("{e.unquoted()}") }
   if picture is some(file) and source is some(input) {
-    target = io.stat(file.path()) catch e { fail Failure.bad_input("{e.unquoted()}") }
+    target = io.stat(file.path()) catch e { fail Failure.write_failed("{e.unquoted()}") }
     if target is some(output) and output.is_same_file(input) {
       fail Failure.bad_input("--svg would overwrite the input {file.text()}")
     }
