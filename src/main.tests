@@ -128,6 +128,14 @@ test "a replay can be drawn, and a prize's name can't add markup" with scenarios
   })
 }
 
+test "a prize's name can't hide its flag from a terminal" with scenarios {
+  with_tool(() => {
+    brick = one_ball.replace("grams 60", "grams 900")
+    scenarios.write_file("sly", brick.replace("prize ball", "prize ball\u{1b}[8m"))
+    expect not run_command("map sly --step 40").stdout.contains("\u{1b}")
+  })
+}
+
 test "a picture never replaces an input, and one that can't be saved is an error" with scenarios {
   with_tool(() => {
     expect run_command("map ball --svg ball") == refusal("--svg would overwrite the input ball")
