@@ -2,6 +2,9 @@
 import ./shape { Shape }
 import ./space { Bounds, Vector, cell_size }
 
+// Names are printed as they are, so none may have a character that a terminal would act on.
+pub type Name = Text where not it.char_list().any(symbol => symbol.is_unsafe_to_print())
+
 pub type Grams = Int where 1 <= it <= 100_000
 
 // The coefficient of friction between a finger and a prize, in hundredths.
@@ -16,7 +19,7 @@ pub table Side | step: Vector {
 
 // A prize's origin is the lower front left corner of its bounds.
 pub type Prize {
-  pub readonly name: Text,
+  pub readonly name: Name,
   pub readonly grams: Grams,
   pub readonly friction: Friction,
   pub readonly shape: Shape,
