@@ -44,6 +44,7 @@
 - A prize has cleared the chute once its top is 100 mm below the floor, and it's wholly below every
   prize that reaches higher. So one that's caught by a prize hanging down the chute isn't won.
 - A prize that's stuck in the chute or on the guard stays there for the next attempt.
+- A prize's name is one word, with no control characters or direction marks.
 - Prizes are stocked in the file's order, each lowered straight down, and stay as they're put even
   if they're off balance. One that would go down the chute or reach the parked claw is refused.
 - The map's attempts move right or left first, and then back or front. Its grid passes through the
@@ -52,3 +53,4 @@
   any attempt. That load leaves out what lies on the prize. A replay only tells of an attempt's best
   grip, and only if none held.
 - A flagged prize isn't an error, so `map` still exits with 0.
+- `--svg` refuses to replace an input, even one that's redirected to standard input with `<`.

@@ -1,7 +1,7 @@
 // Reads a cabinet file, whose format is in README.md.
 import ./cabinet { Cabinet }
 import ./lines { Line, Mistake }
-import ./prize { Friction, Grams, Prize }
+import ./prize { Friction, Grams, Name, Prize }
 import ./setup { Setting, Settings }
 import ./shape { Shape, max_cells_across }
 import ./space { Bounds, Vector, cell_mm }
@@ -11,7 +11,7 @@ const max_prize_mm = max_cells_across * cell_mm
 // A prize whose lines are still being read.
 type Draft {
   heading: Line,
-  name: Text,
+  name: Name,
   grams: Grams? = none,
   friction: Friction? = none,
   place: (Int, Int)? = none,
@@ -32,7 +32,9 @@ pub fn parse(text: Str) -> Cabinet {
     if Setting.from_name(line.words[0]) is some(setting) {
       read_setting(edit settings, setting, line)
     } else if line.words[0] == "prize" {
-      [_, name] = line.words else fail line.mistake("expected `prize NAME`, with a one-word name")
+      [_, word] = line.words else fail line.mistake("expected `prize NAME`, with a one-word name")
+      name = Name.of(word)
+        else fail line.mistake("a name can't have control characters or direction marks")
       if drafts.any(draft => draft.name == name) {
         fail line.mistake("another prize has this name")
       }

@@ -40,6 +40,8 @@ test "a mistake is reported with its line" {
   expect complaint("width 600 mm") == "1: expected one number, in mm"
   expect complaint("grams 5") == "1: expected a setting or `prize NAME`, but found `grams`"
   expect complaint("width 200").starts_with("0: the chute has to be smaller")
+  expect complaint("prize a\u{8}") == "1: a name can't have control characters or direction marks"
+  expect complaint(heading.replace("toy", "Bär🧸") + "box 5 5 5") == "accepted"
   expect complaint("prize toy") == "1: this prize needs `grams N`"
   expect complaint("prize toy\ngrams 0") == "2: grams has to be a whole number from 1 to 100000"
   expect complaint(heading) == "1: this prize needs a box, ball, can or layer"

@@ -27,7 +27,7 @@ pub type Prize {
 }
 
 // The shape may be anywhere. The weight is spread evenly among its cells.
-pub fn Prize.new(name: Str, grams: Grams, friction: Friction, take drawn: Shape) -> Prize {
+pub fn Prize.new(take name: Name, grams: Grams, friction: Friction, take drawn: Shape) -> Prize {
   to_origin = drawn.bounds.low.times(-1)
   body = drawn.moved(to_origin)
   center_of_mass = mean_position(body)
