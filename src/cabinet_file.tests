@@ -15,6 +15,15 @@ test "settings and details are read, and comments are skipped" {
   expect read.stock[0].start == Vector { x: 78, y: 59 }
 }
 
+test "each motor gets its own limits, in nanometers and ticks" {
+  read = parse("""
+    gantry_speed 11\ngantry_acceleration 52\nwinch_speed 13\nwinch_acceleration 54
+    {heading}box 5 5 5
+    """)
+  expect (read.gantry.speed, read.gantry.acceleration) == (110_000, 5200)
+  expect (read.winch.speed, read.winch.acceleration) == (130_000, 5400)
+}
+
 test "solids have about the right volume" {
   expect cells_of("box 100 50 200").size == 20 * 10 * 40
   expect (cells_of("ball 100 50 200").size - 4189).abs() < 80

@@ -122,6 +122,25 @@ test "the grip is the same after any number of wins and losses" (plays: List<Boo
   expect attempt(built, prizes).events == attempt(built, Pile.new(built)).events
 }
 
+type FingerSpeed = Int where 10 <= it <= 500
+
+test "the fingers close and open at their speed, to within a cell" (speed: FingerSpeed) {
+  built = cabinet_file.parse("finger_speed {speed}\n" + ball())
+  var run = Machine.new(built, Pile.new(built))
+  run.press_button()
+  for phase in [Phase.closing, Phase.opening] {
+    while run.phase != phase { run.step(built) }
+    (start, openings) = (run.ticks, copy run.openings)
+    while run.phase == phase {
+      run.step(built)
+      driven_mm = speed * (run.ticks - start) / 100
+      for finger, opening in run.openings {
+        expect (5 * (opening - openings[finger]).abs() - min(driven_mm, 75)).abs() <= 5
+      }
+    }
+  }
+}
+
 // The rest of this file watches whole attempts for a broken rule, at every tick.
 
 type Wait = Int where 0 <= it <= 100
