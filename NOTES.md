@@ -6,9 +6,15 @@
 - SPEC.md doesn't say whether prizes can turn. Here they can't, since a turned prize would need new
   bit masks. One that's off balance slides off its perch instead.
 - SPEC.md doesn't say whether the claw can push prizes. Here it can't: a finger stalls at what it
-  touches, and never nudges a prize to the middle. So aim may matter more than in a real cabinet.
+  touches, and never nudges a prize to the middle. So aim may matter more than in a real cabinet,
+  and even the lightest prize that lies over a finger holds a loaded claw down.
 - "Never managed to lift" is taken to mean in the map's attempts. A finer grid, another route or
   winning a neighbor first might still lift a flagged prize.
+- SPEC.md doesn't say what becomes of a prize that's stocked off balance. Here it stays until a grip
+  on a prize under it slips, even if nothing rose. It can then slide down the chute, so the map shows
+  its wins and also flags it as never lifted. Should such stocking be refused, or settled first?
+- SPEC.md doesn't limit the winch's force. Here it winds in all the way even if the claw is snagged.
+  Should it stall instead?
 
 ## Rules that must always hold
 1. The grip is the same every time. Earlier wins and takings never change it.
@@ -27,7 +33,7 @@
 - The stick is read every 10 ms, and is ignored once the button is pressed. The gantry brakes by
   itself at the ends of its rails.
 - A very short `swing_half_life` makes the claw creep back without swinging, which takes longer than
-  the setting says. The map's patient drop always waits until a hundredth of the swing or less is left.
+  the setting says. The map's patient drop always waits until at most 1% of the swing is left.
 - The claw drops until any part of it touches something, or its fingertips reach floor level.
 - The claw stops dead at what it swings into. It swings no nearer to a wall than it could when open.
 - An empty claw always rises. It scrapes past anything that opening its fingers can't get around.
@@ -39,7 +45,8 @@
 - If a held prize or its claw is snagged, each 5 mm that the winch takes in adds 1 N to its load. If
   the grip bears all of that, the gantry still goes home, and the fingers open wherever the claw is.
 - A prize doesn't bounce, and the claw doesn't stop it from falling. If it lands with nothing under
-  its center of mass, it slides off, unless it's on the floor.
+  its center of mass, it slides off, unless it's on the floor. It slides one way only until it falls
+  again, so it may be left off balance against something.
 - Prizes that have locked together, so that each rests on another, sink slowly as one.
 - A prize has cleared the chute once its top is 100 mm below the floor, and it's wholly below every
   prize that reaches higher. So one that's caught by a prize hanging down the chute isn't won.
