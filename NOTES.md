@@ -1,20 +1,7 @@
 # Notes
 
 ## Open questions
-- SPEC.md gives no measurements of a real cabinet. The standard settings and the model of a grip
-  are plausible, but nobody has calibrated them. Should they be fitted to the fair's machine?
-- SPEC.md doesn't say whether prizes can turn. Here they can't, since a turned prize would need new
-  bit masks. One that's off balance slides off its perch instead.
-- SPEC.md doesn't say whether the claw can push prizes. Here it can't: a finger stalls at what it
-  touches, and never nudges a prize to the middle. So aim may matter more than in a real cabinet,
-  and even the lightest prize that lies over a finger holds a loaded claw down.
-- "Never managed to lift" is taken to mean in the map's attempts. A finer grid, another route or
-  winning a neighbor first might still lift a flagged prize.
-- SPEC.md doesn't say what becomes of a prize that's stocked off balance. Here it stays until a grip
-  on a prize under it slips, even if nothing rose. It can then slide down the chute, so the map shows
-  its wins and also flags it as never lifted. Should such stocking be refused, or settled first?
-- SPEC.md doesn't limit the winch's force. Here it winds in all the way even if the claw is snagged.
-  Should it stall instead?
+None. The earlier ones are settled, and README.md gives them as limits.
 
 ## Rules that must always hold
 1. The grip is the same every time. Earlier wins and takings never change it.
@@ -26,6 +13,10 @@
 6. The map tells the truth: replaying any of its attempts gives the same result, and a prize is
    flagged only if no attempt lifted it.
 7. Every attempt ends, with no prize left in the air.
+8. The crowd's report tells the truth: replaying the evenings' recordings with `play`, at the same
+   force, gives exactly the wins and lifts that it counted.
+9. No prize counts twice in an evening, and nobody aims at one that's won or buried.
+10. A force's results never depend on the other forces listed.
 
 ## Other rules
 - The machine takes no money and keeps no score, so there's nothing that could change the grip.
@@ -61,3 +52,8 @@
   grip, and only if none held.
 - A flagged prize isn't an error, so `map` still exits with 0.
 - `--svg` refuses to replace an input, even one that's redirected to standard input with `<`.
+- `--force` replaces the cabinet's `finger_force`, whose line still has to be valid. Like any option
+  that's given twice, only the last counts.
+- A crowd's turn counts whatever it lifts or wins, even if the player aimed at something else.
+- A prize that's out of the gantry's reach, or stuck in the chute, is still aimed at if it's in view.
+- A player aims at a prize's middle as `play` prints it, which is rounded down to a millimeter.
