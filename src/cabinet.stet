@@ -6,7 +6,7 @@
 import ./claw { Claw }
 import ./motor { Limits, Motor }
 import ./prize { Prize }
-import ./setup { Settings }
+import ./setup { Force, Settings }
 import ./shape { Shape }
 import ./space { Bounds, Vector, cell_mm, cell_size, far, mm, mm_per_second, mm_per_second_squared }
 
@@ -88,6 +88,11 @@ pub fn Cabinet.new(settings: Settings) -> Cabinet {
     stock: [],
     solids: floor_and_guard(chute_width, guard_height),
   }
+}
+
+// Nothing else in a cabinet is worked out from the force, so this is as if its file gave it.
+pub fn Cabinet.with_force(take self, force: Force) -> Cabinet {
+  Cabinet { ..self, finger_force: force }
 }
 
 // Lowers a prize straight down, with its middle over the given point in millimeters, until it rests

@@ -11,6 +11,7 @@ import ./lines { Mistake }
 import ./map_picture
 import ./recording
 import ./report
+import ./setup { Force }
 import ./survey { Survey }
 import ./transcript
 import ./verdict
@@ -22,16 +23,21 @@ type Command =
 
 data PlayOptions {
   svg: cli.File?,  // also draw an animated replay in this file
+  force: Force?,   // use this finger force in place of the cabinet's
 }
 
 data MapOptions {
   step: Spacing = 10,  // millimeters between drop points
   svg: cli.File?,      // also draw the map in this file
+  force: Force?,       // use this finger force in place of the cabinet's
 }
 
 Command is cli.Cli
-PlayOptions is cli.Cli { svg as "--svg FILE" }
-MapOptions is cli.Cli { step as "--step MM", svg as "--svg FILE" }
+PlayOptions is cli.Cli { svg as "--svg FILE", force as "--force MN" }
+
+MapOptions is cli.Cli {
+  step as "--step MM", svg as "--svg FILE", force as "--force MN"
+}
 
 type Failure = bad_input(Text) | write_failed(Text)
 
@@ -60,9 +66,10 @@ fn bad_file(name: Str, mistake: Mistake) -> Failure {
   :bad_input("{name}{line}: {mistake.message}")
 }
 
-fn read_cabinet(file: cli.File, picture: cli.File?) -> Cabinet {
+fn read_cabinet(file: cli.File, picture: cli.File?, force: Force?) -> Cabinet {
   text = read_text(file.path(), picture)
-  cabinet_file.parse(text) catch mistake { fail bad_file(file.text(), mistake) }
+  built = cabinet_file.parse(text) catch mistake { fail bad_file(file.text(), mistake) }
+  if force is some(chosen) { built.with_force(chosen) } else { built }
 }
 
 fn print(text: Str) {
@@ -74,7 +81,7 @@ fn save(file: cli.File, draw: fn(fn([u8]) fails io.Error) fails io.Error) {
 }
 
 fn play(cabinet_name: cli.File, recording_name: cli.FileOrDash, options: PlayOptions) {
-  built = read_cabinet(cabinet_name, options.svg)
+  built = read_cabinet(cabinet_name, options.svg, options.force)
   text = read_text(recording_name.path(), options.svg)
   attempts = recording.parse(text) catch mistake { fail bad_file(recording_name.text(), mistake) }
   file = options.svg else return print(transcript.replay(built, attempts, _ => {}))
@@ -86,7 +93,7 @@ fn play(cabinet_name: cli.File, recording_name: cli.FileOrDash, options: PlayOpt
 }
 
 fn map(cabinet_name: cli.File, options: MapOptions) {
-  built = read_cabinet(cabinet_name, options.svg)
+  built = read_cabinet(cabinet_name, options.svg, options.force)
   found = Survey.run(built, options.step)
   verdicts = parallel.filled_by(built.stock.size, id => verdict.judge(found, id))
   if options.svg is some(file) {

@@ -4,10 +4,21 @@ import server/scenarios { CommandResult, run_command, start_command }
 const one_ball = "prize ball\ngrams 60\nfriction 50\nat 300 100\nball 80 80 80\n"
 const on_target = "right:1000 wait:9000 drop\n"
 
+// The bun is on the egg, and the slab is on the coin.
+const stacked = """
+  finger_force 900
+  prize egg\ngrams 40\nfriction 70\nat 330 120\nball 60 60 60
+  prize bun\ngrams 40\nfriction 80\nat 330 120\nball 80 80 60
+  prize coin\ngrams 10\nfriction 50\nat 400 350\ncan 30 30 10
+  prize slab\ngrams 9000\nfriction 20\nat 400 350\nbox 160 160 30
+  prize plum\ngrams 120\nfriction 50\nat 130 350\nball 70 70 70
+  """
+
 fn with_tool(scene: fn()) {
   files: [(Str, [u8])] = [
     ("ball", one_ball),
     ("twice", on_target + on_target),
+    ("stacked", stacked),
     ("narrow", "\nwidth 3"),
   ]
   scenarios.run(main, autostart: false, files: files, scene)
@@ -163,5 +174,108 @@ test "a reader that goes away ends the tool with 141" with scenarios {
     process = start_command("play ball twice")
     process.close_output()
     expect process.wait_for_exit(1m) == 141
+  })
+}
+
+test "a replay can have another force" with scenarios {
+  with_tool(() => {
+    moves = """
+      right:1323 back:185 drop # novice for bun
+      right:1474 back:1223 wait:6000 drop # expert for slab
+      right:231 back:1187 drop # novice for plum
+      right:1510 back:1271 wait:6000 drop # expert for slab
+      """
+    expect run_command("play stacked - --force 1500", input: moves) == CommandResult {
+      stdout: """
+        attempt 1: right:1323 back:185 drop
+            2.99 s  the claw stops at 405, 115, 35 mm up
+            5.38 s  slid off bun, at best with 1 finger, 42 mm off center: load 951 mN, support 0 mN
+           10.64 s  no win
+
+        attempt 2: right:1474 back:1223 wait:6000 drop
+           10.16 s  the claw stops at 405, 345, 40 mm up
+           17.91 s  no win
+
+        attempt 3: right:231 back:1187 drop
+            3.15 s  the claw stops at 170, 360, on the floor
+            4.15 s  grips plum with 2 fingers, 11 mm off center: load 1717 mN, support 2250 mN
+            4.15 s  lifts plum
+           10.01 s  lets go of plum
+           10.33 s  plum clears the chute
+           10.76 s  WIN: plum
+
+        attempt 4: right:1510 back:1271 wait:6000 drop
+           10.25 s  the claw stops at 410, 355, 40 mm up
+           18.05 s  no win
+
+        1 prize won in 4 attempts
+          egg: at 330, 120, on the floor
+          bun: at 330, 120, 60 mm up
+          coin: at 400, 350, on the floor
+          slab: at 400, 350, 10 mm up
+          plum: won
+
+        """,
+    }
+  })
+}
+
+test "a map can have another force" with scenarios {
+  with_tool(() => {
+    expect run_command("map stacked --step 50 --force 400") == CommandResult {
+      stdout: """
+        990 attempts: 11 by 10 drop points, 50 mm apart, with 8 rushed drops and a patient one at each
+
+         415 . . . . . . o o o . .
+         400 . . . . . . o o o . .
+         350 . o o . . . o o o . .
+         300 . . . . . . o o o . .
+         250 . . . . . . . . . . .
+         200 . . . . . . . . . . .
+         150 # # # . . 3 5 . . . .
+         100 # # # . . 9 7 . . . .
+          50 # # # . . . . . . . .
+          45 # # # . . . . . . . .
+             75        300       525
+
+        1-9 drops that win   - lifted, never won   o over a prize   # over the chute
+
+        prize  wins  sweet spot      area     aim margin  rushed wins
+        egg       0
+        bun      24    300, 100  75.0 cm²  50 mm, 250 ms          75%
+        coin      0
+        slab      0
+        plum      0
+
+        Recordings that win:
+          bun  right:1000 wait:24140 drop
+
+        Flagged:
+          egg: NEVER LIFTED. It was gripped, but something holds it down.
+          coin: NEVER LIFTED. The fingers never got a grip on it.
+          slab: NEVER LIFTED. The fingers never got a grip on it.
+          plum: NEVER LIFTED. The best grip had load 1530 mN, support 1200 mN.
+
+        """,
+    }
+  })
+}
+
+test "--force is as if the cabinet gave it, and takes one value in its range" with scenarios {
+  with_tool(() => {
+    for command in ["play ball twice", "map ball --step 100"] {
+      for force in [0, 250, 100_000] {
+        scenarios.write_file("given", "finger_force {force}\n{one_ball}")
+        expect run_command("{command} --force {force}")
+          == CommandResult { stdout: run_command(command.replace("ball", "given")).stdout }
+      }
+
+      for force in ["-1", "100001", "400,700", "firm"] {
+        refused = run_command("{command} --force {force}")
+        expect refused.exit_code == 2
+          and refused.stdout == ""
+          and refused.stderr.contains("--force")
+      }
+    }
   })
 }

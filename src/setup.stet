@@ -1,6 +1,8 @@
 // The numbers that describe a machine, as its organizer gives them.
 import ./space { cell_mm }
 
+const max_force = 100_000
+
 // The ranges keep the fixed-point arithmetic inside 64 bits and the swing stable. The winch can't
 // pull down as hard as gravity does, and a finger moves at most one cell in a tick.
 pub table Setting     | standard: Int | low: Int | high: Int | multiple: Int | unit: Str {
@@ -18,9 +20,12 @@ pub table Setting     | standard: Int | low: Int | high: Int | multiple: Int | u
   finger_length       | 110           | 50       | 300       | cell_mm       | "mm"
   finger_reach        | 80            | 30       | 150       | cell_mm       | "mm"
   finger_speed        | 100           | 10       | 500       | 1             | "mm/s"
-  finger_force        | 600           | 0        | 100_000   | 1             | "mN"
+  finger_force        | 600           | 0        | max_force | 1             | "mN"
   release_delay       | 3000          | 0        | 60_000    | 1             | "ms"
 }
+
+// Of each finger, in millinewtons.
+pub type Force = Int where 0 <= it <= max_force
 
 pub fn Setting.allows(self, value: Int) -> Bool {
   @low <= value <= @high and value % @multiple == 0
