@@ -2,9 +2,10 @@
 // walls, so its two directions are simulated apart: once for each column, and once for each row.
 import ./cabinet { Cabinet }
 import ./cable { Cable, Swing }
-import ./grid { Grid, Point, Stop, drops_per_point }
+import ./grid { Grid, Point, drops_per_point }
 import ./machine
 import ./motor { Motor }
+import ./rail { Stop }
 import ./space { cell_size }
 
 // One direction's swing at each of a point's drops.

@@ -2,8 +2,8 @@
 // joystick: right or left, then back or front, then a wait.
 import ./cabinet { Cabinet }
 import ./cable
-import ./machine { Lean, Stick }
-import ./motor { Limits, Motor }
+import ./machine { Stick }
+import ./rail { Rail, Rails, Stop }
 import ./recording { Attempt, Move }
 import ./space { Bounds, Vector, cell_size, mm, tick_ms }
 
@@ -16,10 +16,6 @@ const patient_halvings = 8
 
 pub type Spacing = Int where 5 <= it <= 500
 
-// Holding the stick one way for `ticks` brings the gantry to rest at `position`, `coast_ticks`
-// after the stick is let go.
-pub data Stop { position: Int, lean: Lean, ticks: Int, coast_ticks: Int }
-
 pub data Point { column: Int, row: Int }
 
 pub type Grid {
@@ -30,8 +26,9 @@ pub type Grid {
 }
 
 pub fn Grid.new(built: Cabinet, spacing: Spacing) -> Grid {
-  columns = stops(built.home.x, built.rail_start.x, built.rail_end.x, built.gantry, spacing)
-  rows = stops(built.home.y, built.rail_start.y, built.rail_end.y, built.gantry, spacing)
+  rails = Rails.new(built)
+  columns = stops(built.home.x, built.rail_start.x, built.rail_end.x, rails.x, spacing)
+  rows = stops(built.home.y, built.rail_start.y, built.rail_end.y, rails.y, spacing)
   var waits = [0; drops_per_point]
   for drop in 0..rushed_drops {
     waits[drop] = drop * cable.period(built.shortest_cable) / rushed_drops
@@ -91,32 +88,13 @@ pub fn Grid.attempt_count(self) -> Int { @point_count() * drops_per_point }
 
 // Returns the gantry's nearest stop to each line of a grid that passes through its home, and to
 // each end of its rail. A prize by a wall may only be in reach from there.
-fn stops(home: Int, start: Int, end: Int, limits: Limits, spacing: Spacing) -> List<Stop> {
-  var reachable = List<Stop>()
-  for (lean, last) in [(-1, start), (1, end)] {
-    var gantry = Motor.at_rest(home * cell_size), ticks = 0
-    loop {
-      var coasting = copy gantry, coast_ticks = 0
-      while coasting.speed != 0 {
-        coasting.brake(limits)
-        coast_ticks += 1
-      }
-
-      reachable.push(Stop { position: coasting.position, lean, ticks, coast_ticks })
-      if coasting.position == last * cell_size { break }
-      machine.steer(edit gantry, lean, start, end, limits)
-      ticks += 1
-    }
-  }
-
+fn stops(home: Int, start: Int, end: Int, along: Rail, spacing: Spacing) -> List<Stop> {
   gap = spacing * mm
   first = home * cell_size - (home - start) * cell_size / gap * gap
   var lines: List<Int> = [start * cell_size]
   for line in first..=end * cell_size by gap { lines.push(line) }
   lines.push(end * cell_size)
-  var nearest = lines.map(
-    line => reachable.min_by(stop => (stop.position - line).abs()) else panic("home is a stop")
-  )
+  var nearest = lines.map(line => along.nearest(line))
   nearest.dedup_by(stop => stop.position)
   nearest
 }

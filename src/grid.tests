@@ -1,4 +1,5 @@
 import ./cabinet_file
+import ./motor { Motor }
 import ./pile { Pile }
 
 const one_ball = "prize ball\ngrams 60\nfriction 50\nat 400 300\nball 80 80 80\n"
