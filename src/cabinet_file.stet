@@ -1,7 +1,7 @@
 // Reads a cabinet file, whose format is in README.md.
 import ./cabinet { Cabinet }
-import ./lines { Line, Mistake }
-import ./prize { Friction, Grams, Name, Prize }
+import ./lines { Line, Mistake, Name }
+import ./prize { Friction, Grams, Prize }
 import ./setup { Setting, Settings }
 import ./shape { Shape, max_cells_across }
 import ./space { Bounds, Vector, cell_mm }
@@ -33,8 +33,7 @@ pub fn parse(text: Str) -> Cabinet {
       read_setting(edit settings, setting, line)
     } else if line.words[0] == "prize" {
       [_, word] = line.words else fail line.mistake("expected `prize NAME`, with a one-word name")
-      name = Name.of(word)
-        else fail line.mistake("a name can't have control characters or direction marks")
+      name = line.read_name(word)
       if drafts.any(draft => draft.name == name) {
         fail line.mistake("another prize has this name")
       }

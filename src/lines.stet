@@ -1,9 +1,12 @@
-// What cabinet files and recordings have in common: lines of words, with comments after a #.
+// What the input files have in common: lines of words, with comments after a #.
 
 // `line` is none if the mistake isn't on any one line.
 pub data Mistake { line: Int?, message: Text }
 
 pub data Line { number: Int, words: List<Text> }
+
+// Names are printed as they are, so none may have a character that a terminal would act on.
+pub type Name = Text where not it.char_list().any(symbol => symbol.is_unsafe_to_print())
 
 // Leaves out the lines that have no words.
 pub fn split(text: Str) -> List<Line> {
@@ -18,6 +21,10 @@ pub fn split(text: Str) -> List<Line> {
 }
 
 pub fn Line.mistake(self, message: Str) -> Mistake { Mistake { line: @number, message } }
+
+pub fn Line.read_name(self, word: Str) -> Name {
+  Name.of(word) else fail @mistake("a name can't have control characters or direction marks")
+}
 
 // Reads one of this line's words as a number. `what` names it in the message if it's refused.
 pub fn Line.read_number(self, word: Str, what: Str, low: Int, high: Int, multiple: Int = 1) -> Int {

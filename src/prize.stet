@@ -1,9 +1,7 @@
 // What never changes about a prize: its shape, its weight and its surface.
+import ./lines { Name }
 import ./shape { Shape }
 import ./space { Bounds, Vector, cell_size }
-
-// Names are printed as they are, so none may have a character that a terminal would act on.
-pub type Name = Text where not it.char_list().any(symbol => symbol.is_unsafe_to_print())
 
 pub type Grams = Int where 1 <= it <= 100_000
 
