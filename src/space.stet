@@ -47,6 +47,11 @@ pub fn Bounds.of_cell(cell: Vector) -> Bounds {
 
 pub fn Bounds.size(self) -> Vector { @high.minus(@low) }
 
+// Returns x and y, rounded down to whole millimeters.
+pub fn Bounds.middle_mm(self) -> (Int, Int) {
+  ((@low.x + @high.x) * cell_mm / 2, (@low.y + @high.y) * cell_mm / 2)
+}
+
 pub fn Bounds.moved(self, by: Vector) -> Bounds {
   Bounds { low: @low.plus(by), high: @high.plus(by) }
 }

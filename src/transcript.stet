@@ -69,8 +69,8 @@ pub fn forces_text(forces: Forces) -> Text { "load {forces.load} mN, support {fo
 
 // Gives the middle of the bounds, as a cabinet file does.
 fn place(bounds: Bounds) -> Text {
-  middle = bounds.low.plus(bounds.high)
-  "at {middle.x * cell_mm / 2}, {middle.y * cell_mm / 2}, {height(bounds.low.z)}"
+  (x, y) = bounds.middle_mm()
+  "at {x}, {y}, {height(bounds.low.z)}"
 }
 
 fn height(cells: Int) -> Text {
