@@ -1,0 +1,105 @@
+// One evening at a stall: players take turns at a freshly stocked cabinet.
+import ./cabinet { Cabinet }
+import ./machine { Event, Stick }
+import ./pile { Pile }
+import ./players { Player, Players }
+import ./rail { Rail, Rails }
+import ./recording { Attempt, Move }
+import ./sight
+import ./space { Bounds, mm, tick_ms }
+
+// How many turns or evenings there are, or which evening it is.
+pub type Count = Int where 1 <= it <= 1000
+
+// What's the same every evening.
+pub type Stall {
+  pub readonly built: read Cabinet,
+  pub readonly queue: read Players,
+  pub readonly turns: Count,
+  rails: Rails,
+}
+
+pub fn Stall.new(built: Cabinet, queue: Players, turns: Count) -> Stall {
+  Stall { built, queue, turns, rails: Rails.new(built) }
+}
+
+// `player` is a place in the queue, and `target` is a prize's id.
+pub data Turn { player: Int, target: Int, attempt: Attempt, events: List<Event> }
+
+pub type Evening {
+  pub readonly turns: List<Turn> = [],
+  pub readonly seen: List<Bool>,  // for each prize, whether a turn began with it in view
+  prizes: Pile,
+  chance: Chance,
+}
+
+pub fn Evening.play(stall: Stall, number: Count) -> Evening {
+  var night = Evening {
+    seen: List.filled(stall.built.stock.size, false),
+    prizes: Pile.new(stall.built),
+    chance: Chance { number },
+  }
+
+  while night.turns.size < stall.turns and night.prizes.spots.any(spot => spot.place is not :won) {
+    night.take_turn(stall)
+  }
+
+  night
+}
+
+fn Evening.take_turn(edit self, stall: Stall) {
+  choices = sight.in_view(@prizes)
+  for id in choices { @seen[id] = true }
+
+  player = @turns.size % stall.queue.size
+  target = choices[@chance.below(choices.size)]
+  attempt = aim(stall.rails, stall.queue[player], @prizes.spots[target].bounds, edit @chance)
+  run = attempt.play(stall.built, @prizes, _ => {})
+  @turns.push(Turn { player, target, attempt, events: run.events })
+  @prizes = run.pile
+}
+
+fn aim(rails: Rails, player: Player, target: Bounds, edit chance: Chance) -> Attempt {
+  (x, y) = target.middle_mm()
+  right = ideal_hold_ms(rails.x, x) + chance.either_way(player.error_ms)
+  back = ideal_hold_ms(rails.y, y) + chance.either_way(player.error_ms)
+  moves: List<Move> = [
+    Move { stick: Stick { x: right.sign() }, ms: right.abs() },
+    Move { stick: Stick { y: back.sign() }, ms: back.abs() },
+    Move { stick: Stick {}, ms: player.wait_ms },
+  ]
+
+  Attempt { moves: moves.filter(move => move.ms > 0) }
+}
+
+// It's negative for left or front.
+fn ideal_hold_ms(along: Rail, place_mm: Int) -> Int {
+  stop = along.nearest(place_mm * mm)
+  stop.lean * stop.ticks * tick_ms
+}
+
+// Returns a recording that `play` can read.
+pub fn Evening.recording(self, stall: Stall) -> Text {
+  var text = ""
+  for turn in @turns {
+    (player, prize) = (stall.queue[turn.player].name, stall.built.prize(turn.target).name)
+    text.add("{turn.attempt.text()} # {player} for {prize}\n")
+  }
+
+  text
+}
+
+// README.md gives this generator, so that anyone can work out an evening's draws.
+type Chance { number: Int where 0 <= it < modulus }
+
+const modulus = 2_147_483_647
+
+fn Chance.below(edit self, limit: Int) -> Int {
+  require limit > 0
+
+  @number = @number * 48_271 % modulus
+  @number % limit
+}
+
+// This makes a draw even if `most` is 0.
+fn Chance.either_way(edit self, most: Size) -> Int { @below(2 * most + 1) - most }

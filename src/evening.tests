@@ -1,0 +1,118 @@
+import ./cabinet_file
+import ./machine { Machine }
+import ./worlds { Trap, World }
+
+test "chance is the minimal standard generator" {
+  // The C++ standard gives this value for minstd_rand.
+  var chance = Chance { number: 1 }
+  for _ in 1..10_000 { _ = chance.below(1) }
+  expect chance.below(modulus) == 399_268_537
+}
+
+test "a move of 0 ms is left out" {
+  // The ladle hangs down the chute, with its middle just to the right of the parked claw.
+  built = cabinet_file.parse("""
+    prize ladle\ngrams 500\nfriction 0\nat 110 100
+    box 190 190 5\nbox 5 20 305 at 90 0 0\nbox 30 20 5 at 105 0 300
+    """)
+  queue = players.parse("ann 0 0")
+  stall = Stall.new(built, queue, 1)
+  expect Evening.play(stall, 1).recording(stall) == "right:90 drop # ann for ladle\n"
+}
+
+// The rest of this file compares evenings with a plain version of their rules.
+
+fn plain_middle(box: Bounds) -> (Int, Int) {
+  (5 * box.low.x + 5 * box.size().x / 2, 5 * box.low.y + 5 * box.size().y / 2)
+}
+
+fn plain_view(prizes: Pile) -> List<Int> {
+  unwon =
+    List.filled_by(prizes.spots.size, id => id).filter(id => prizes.spots[id].place is not :won)
+  unwon.filter(id => not unwon.any(other => {
+    (own, box) = (prizes.spots[id].bounds, prizes.spots[other].bounds)
+    (x, y) = plain_middle(own)
+    box.high.z > own.high.z
+      and 5 * box.low.x < x < 5 * box.high.x
+      and 5 * box.low.y < y < 5 * box.high.y
+  }))
+}
+
+// Tries ever longer holds on the whole machine, until the gantry has run out of rail.
+fn plain_hold(built: Cabinet, axis: Stick, place: Int) -> Int {
+  way = if place < 5 * built.home.x { -1 } else { 1 }
+  var run = Machine.new(built, Pile.new(built))
+  var best = 0, least_miss = (place - 5 * built.home.x).abs() * mm
+  loop {
+    run.step(built, Stick { x: way * axis.x, y: way * axis.y })
+    var gantry = if axis.x == 1 { copy run.gantry_x } else { copy run.gantry_y }
+    if gantry.speed == 0 { return best }
+    while gantry.speed != 0 { gantry.brake(built.gantry) }
+    miss = (gantry.position - place * mm).abs()
+    if miss < least_miss { (best, least_miss) = (10 * way * run.ticks, miss) }
+  }
+}
+
+fn plain_draw(edit number: Int, below: Int) -> Int {
+  number = number * 48271 % 2147483647
+  number % below
+}
+
+fn plain_move(ms: Int, positive: Str, negative: Str) -> Text {
+  if ms > 0 { "{positive}:{ms} " } else if ms < 0 { "{negative}:{-ms} " } else { "" }
+}
+
+// Returns how many prizes were won, and how many were dug out.
+fn expect_plain_evening(built: Cabinet, turns: Count, evening: Count) -> (Int, Int) {
+  queue = players.parse("exact 0 3000\nhasty 60 0\nwild 1500 5")
+  var prizes = Pile.new(built), number: Int = evening, text = "", events = List<List<Event>>()
+  var seen = List.filled(built.stock.size, false)
+  for turn in 0..turns {
+    (player, view) = (queue[turn % 3], plain_view(prizes))
+    if view.is_empty() { break }
+    for id in view { seen[id] = true }
+    target = view[plain_draw(edit number, view.size)]
+    (x, y) = plain_middle(prizes.spots[target].bounds)
+    error = player.error_ms
+    right = plain_hold(built, Stick { x: 1 }, x) + plain_draw(edit number, 2 * error + 1) - error
+    back = plain_hold(built, Stick { y: 1 }, y) + plain_draw(edit number, 2 * error + 1) - error
+    line = plain_move(right, "right", "left")
+      + plain_move(back, "back", "front")
+      + plain_move(player.wait_ms, "wait", "")
+      + "drop # {player.name} for {built.prize(target).name}\n"
+    run = recording.parse(line)[0].play(built, prizes, _ => {})
+    text.add(line)
+    events.push(run.events)
+    prizes = run.pile
+  }
+
+  stall = Stall.new(built, queue, turns)
+  night = Evening.play(stall, evening)
+  expect night.recording(stall) == text
+  expect night.turns.map(turn => turn.events) == events and night.seen == seen
+  (
+    prizes.spots.count(spot => spot.place is :won),
+    seen.count(it => it) - plain_view(Pile.new(built)).size,
+  )
+}
+
+test "an evening at the full cabinet is the plain one, as prizes are won and dug out" {
+  set_time_limit(300s)
+  (won, dug_out) = expect_plain_evening(worlds.heap(5000), 150, 1000)
+  expect won >= 5 and dug_out >= 5
+}
+
+test "so is one at any other cabinet" (world: World, evening: Count) {
+  set_time_limit(300s)
+  _ = expect_plain_evening(world.build(), 5, evening)
+}
+
+test "and at an odd one" (seed: u32, evening: Count) {
+  set_time_limit(300s)
+  _ = expect_plain_evening(worlds.odd(seed), 5, evening)
+}
+
+test "and at one whose prizes trap each other" (trap: Trap, evening: Count) {
+  set_time_limit(300s)
+  _ = expect_plain_evening(trap.build(), 5, evening)
+}
