@@ -5,10 +5,14 @@ import parallel
 import system
 import ./cabinet { Cabinet }
 import ./cabinet_file
+import ./crowd
+import ./crowd_report
+import ./evening { Count }
 import ./film { Film }
 import ./grid { Spacing }
 import ./lines { Mistake }
 import ./map_picture
+import ./players
 import ./recording
 import ./report
 import ./setup { Force }
@@ -20,6 +24,7 @@ import ./verdict
 type Command =
   | play(cabinet: cli.File, recording: cli.FileOrDash, PlayOptions)  // replay joystick recordings
   | map(cabinet: cli.File, MapOptions)  // try every drop point, and judge each prize
+  | crowd(cabinet: cli.File, players: cli.File, CrowdOptions)  // play whole evenings with a crowd
 
 data PlayOptions {
   svg: cli.File?,  // also draw an animated replay in this file
@@ -32,12 +37,19 @@ data MapOptions {
   force: Force?,       // use this finger force in place of the cabinet's
 }
 
+data CrowdOptions {
+  turns: Count = 100,    // the most turns in an evening
+  evenings: Count = 20,  // how many evenings to play
+}
+
 Command is cli.Cli
 PlayOptions is cli.Cli { svg as "--svg FILE", force as "--force MN" }
 
 MapOptions is cli.Cli {
   step as "--step MM", svg as "--svg FILE", force as "--force MN"
 }
+
+CrowdOptions is cli.Cli { turns as "--turns N", evenings as "--evenings N" }
 
 type Failure = bad_input(Text) | write_failed(Text)
 
@@ -103,10 +115,20 @@ fn map(cabinet_name: cli.File, options: MapOptions) {
   print(report.text(built, found, verdicts))
 }
 
+fn play_evenings(cabinet_name: cli.File, players_name: cli.File, options: CrowdOptions) {
+  built = read_cabinet(cabinet_name, picture: none, force: none)
+  text = read_text(players_name.path(), picture: none)
+  queue = players.parse(text) catch mistake { fail bad_file(players_name.text(), mistake) }
+  tallies = crowd.compare(built, queue, options.turns, options.evenings, [built.finger_force])
+  print(crowd_report.text(built, queue, tallies))
+}
+
 fn run(command: Command) {
   match command {
     :play(cabinet_name, recording_name, options) => play(cabinet_name, recording_name, options)
     :map(cabinet_name, options) => map(cabinet_name, options)
+    :crowd(cabinet_name, players_name, options) =>
+      play_evenings(cabinet_name, players_name, options)
   }
 }
 

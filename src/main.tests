@@ -14,11 +14,20 @@ const stacked = """
   prize plum\ngrams 120\nfriction 50\nat 130 350\nball 70 70 70
   """
 
+const spread = """
+  prize ball\ngrams 60\nfriction 50\nat 320 100\nball 80 80 80
+  prize soda\ngrams 70\nfriction 60\nat 90 330\ncan 60 60 90
+  prize speaker\ngrams 320\nfriction 30\nat 350 380\nbox 80 60 60
+  prize marble\ngrams 20\nfriction 40\nat 575 475\nball 40 40 40
+  """
+
 fn with_tool(scene: fn()) {
   files: [(Str, [u8])] = [
     ("ball", one_ball),
     ("twice", on_target + on_target),
     ("stacked", stacked),
+    ("spread", spread),
+    ("pair", "# name, error, wait\nnovice 300 0\n\nexpert 30 6000  # waits out the swing\n"),
     ("narrow", "\nwidth 3"),
   ]
   scenarios.run(main, autostart: false, files: files, scene)
@@ -278,4 +287,59 @@ test "--force is as if the cabinet gave it, and takes one value in its range" wi
       }
     }
   })
+}
+
+test "a crowd's report has each player's share, and the prizes that were never won" with scenarios {
+  with_tool(() => {
+    expect run_command("crowd spread pair --turns 7 --evenings 3") == CommandResult {
+      stdout: """
+        force  novice  expert  fewest  mean  most
+          600    0.0%   33.3%       0   1.0     2
+
+        Never won at 600 mN:
+          speaker: aimed 3, lifted 0
+          marble: aimed 13, lifted 0
+
+        """,
+    }
+  })
+}
+
+test "an evening ends once everything is won, even if some haven't played" with scenarios {
+  with_tool(() => {
+    scenarios.write_file(
+      "tin",
+      """
+        finger_force 3000
+        prize tin\ngrams 50\nfriction 90\nat 350 300\ncan 70 70 60
+        prize dice\ngrams 5\nfriction 50\nat 350 300\nbox 20 20 20
+        """,
+    )
+    scenarios.write_file("three", "steady 0 9000\nquick 0 0\nlate 100 500\n")
+    expect run_command("crowd tin three") == CommandResult {
+      stdout: """
+        force  steady  quick  late  fewest  mean  most
+         3000  100.0%      -     -       2   2.0     2
+
+        """,
+    }
+  })
+}
+
+test "a crowd's bad input is refused" with scenarios {
+  with_tool(() => {
+    scenarios.write_file("twins", "novice 300 0\nexpert 30 6000\nnovice 200 0\n")
+    scenarios.write_file("nobody", "# closed\n")
+    expect run_command("crowd spread twins") == refusal("twins:3: another player has this name")
+    expect run_command("crowd spread nobody") == refusal("nobody: there are no players")
+    expect run_command("crowd spread missing") == refusal("missing: no such file or folder")
+    for option in ["--turns", "--evenings"] {
+      for count in [0, 1001] { expect_bad_option("{option} {count}", option) }
+    }
+  })
+}
+
+fn expect_bad_option(options: Str, named: Str) {
+  refused = run_command("crowd spread pair {options}")
+  expect refused.exit_code == 2 and refused.stdout == "" and refused.stderr.contains(named)
 }
