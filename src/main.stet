@@ -40,6 +40,30 @@ data MapOptions {
 data CrowdOptions {
   turns: Count = 100,    // the most turns in an evening
   evenings: Count = 20,  // how many evenings to play
+  forces: ForceList?,    // the finger forces to compare, in place of the cabinet's
+}
+
+const max_forces = 20
+
+type ForceList { all: List<Force> }
+
+ForceList is Shown {
+  fn text(self) -> Text { @all.map(force => "{force}").join(",") }
+}
+
+ForceList is FromText {
+  misfit = "has to be up to 20 different whole numbers from 0 to 100000, with commas between"
+
+  fn read(text: Str) -> ForceList? {
+    var all = List<Force>()
+    for word in text.split(',') {
+      force = try Force.of(try word.to_int())
+      if all.has(force) or all.size == max_forces { return none }
+      all.push(force)
+    }
+
+    ForceList { all }
+  }
 }
 
 Command is cli.Cli
@@ -49,7 +73,9 @@ MapOptions is cli.Cli {
   step as "--step MM", svg as "--svg FILE", force as "--force MN"
 }
 
-CrowdOptions is cli.Cli { turns as "--turns N", evenings as "--evenings N" }
+CrowdOptions is cli.Cli {
+  turns as "--turns N", evenings as "--evenings N", forces as "--force MN,MN,..."
+}
 
 type Failure = bad_input(Text) | write_failed(Text)
 
@@ -119,7 +145,8 @@ fn play_evenings(cabinet_name: cli.File, players_name: cli.File, options: CrowdO
   built = read_cabinet(cabinet_name, picture: none, force: none)
   text = read_text(players_name.path(), picture: none)
   queue = players.parse(text) catch mistake { fail bad_file(players_name.text(), mistake) }
-  tallies = crowd.compare(built, queue, options.turns, options.evenings, [built.finger_force])
+  forces: List<Force> = options.forces?.all else [built.finger_force]
+  tallies = crowd.compare(built, queue, options.turns, options.evenings, forces)
   print(crowd_report.text(built, queue, tallies))
 }
 

@@ -343,3 +343,45 @@ fn expect_bad_option(options: Str, named: Str) {
   refused = run_command("crowd spread pair {options}")
   expect refused.exit_code == 2 and refused.stdout == "" and refused.stderr.contains(named)
 }
+
+test "forces are compared in the order given" with scenarios {
+  with_tool(() => {
+    expect run_command("crowd stacked pair --turns 6 --force 1500,0,400") == CommandResult {
+      stdout: """
+        force  novice  expert  fewest  mean  most
+         1500   16.6%   41.6%       0   2.4     3
+            0    0.0%    0.0%       0   0.0     0
+          400   10.0%   16.6%       0   0.8     2
+
+        Never won at 1500 mN:
+          coin: aimed 0, lifted 0, always buried
+          slab: aimed 64, lifted 0
+
+        Never won at 0 mN:
+          egg: aimed 0, lifted 0, always buried
+          bun: aimed 38, lifted 0
+          coin: aimed 0, lifted 0, always buried
+          slab: aimed 36, lifted 0
+          plum: aimed 46, lifted 0
+
+        Never won at 400 mN:
+          coin: aimed 0, lifted 0, always buried
+          slab: aimed 37, lifted 0
+          plum: aimed 47, lifted 0
+
+        """,
+    }
+  })
+}
+
+test "a crowd takes up to 20 different forces" with scenarios {
+  with_tool(() => {
+    twenty = List.filled_by(20, index => "{100_000 - index}").join(",")
+    expect run_command("crowd spread pair --turns 1 --evenings 1 --force {twenty}").stdout
+        .count("Never won")
+      == 20
+    for forces in ["{twenty},5", "400,700,0400", "100001", "5,-1", "5,", ",5", "5,,6", "", "firm"] {
+      expect_bad_option("--force={forces}", "--force")
+    }
+  })
+}
