@@ -32,8 +32,7 @@ pub fn compare(
 const batch_size = 64
 
 fn Tally.at(force: Force, built: Cabinet, queue: Players, turns: Count, evenings: Count) -> Tally {
-  adjusted = built.with_force(force)
-  stall = Stall.new(adjusted, queue, turns)
+  stall = Stall.new(built, force, queue, turns)
   var tally = Tally {
     force,
     scores: List.filled(queue.size, Score {}),

@@ -5,6 +5,7 @@ import ./pile { Pile }
 import ./players { Player, Players }
 import ./rail { Rail, Rails }
 import ./recording { Attempt, Move }
+import ./setup { Force }
 import ./sight
 import ./space { Bounds, mm, tick_ms }
 
@@ -13,14 +14,14 @@ pub type Count = Int where 1 <= it <= 1000
 
 // What's the same every evening.
 pub type Stall {
-  pub readonly built: read Cabinet,
+  pub readonly built: Cabinet,
   pub readonly queue: read Players,
   pub readonly turns: Count,
   rails: Rails,
 }
 
-pub fn Stall.new(built: Cabinet, queue: Players, turns: Count) -> Stall {
-  Stall { built, queue, turns, rails: Rails.new(built) }
+pub fn Stall.new(built: Cabinet, force: Force, queue: Players, turns: Count) -> Stall {
+  Stall { built: built.with_force(force), queue, turns, rails: Rails.new(built) }
 }
 
 // `player` is a place in the queue, and `target` is a prize's id.

@@ -16,7 +16,7 @@ test "a move of 0 ms is left out" {
     box 190 190 5\nbox 5 20 305 at 90 0 0\nbox 30 20 5 at 105 0 300
     """)
   queue = players.parse("ann 0 0")
-  stall = Stall.new(built, queue, 1)
+  stall = Stall.new(built, built.finger_force, queue, 1)
   expect Evening.play(stall, 1).recording(stall) == "right:90 drop # ann for ladle\n"
 }
 
@@ -86,7 +86,7 @@ fn expect_plain_evening(built: Cabinet, turns: Count, evening: Count) -> (Int, I
     prizes = run.pile
   }
 
-  stall = Stall.new(built, queue, turns)
+  stall = Stall.new(built, built.finger_force, queue, turns)
   night = Evening.play(stall, evening)
   expect night.recording(stall) == text
   expect night.turns.map(turn => turn.events) == events and night.seen == seen

@@ -7,7 +7,7 @@ import ./cabinet { Cabinet }
 import ./cabinet_file
 import ./crowd
 import ./crowd_report
-import ./evening { Count }
+import ./evening { Count, Evening, Stall }
 import ./film { Film }
 import ./grid { Spacing }
 import ./lines { Mistake }
@@ -41,6 +41,7 @@ data CrowdOptions {
   turns: Count = 100,    // the most turns in an evening
   evenings: Count = 20,  // how many evenings to play
   forces: ForceList?,    // the finger forces to compare, in place of the cabinet's
+  record: Count?,        // print this evening's recording in place of the report
 }
 
 const max_forces = 20
@@ -74,7 +75,10 @@ MapOptions is cli.Cli {
 }
 
 CrowdOptions is cli.Cli {
-  turns as "--turns N", evenings as "--evenings N", forces as "--force MN,MN,..."
+  turns as "--turns N",
+  evenings as "--evenings N",
+  forces as "--force MN,MN,...",
+  record as "--record K"
 }
 
 type Failure = bad_input(Text) | write_failed(Text)
@@ -146,6 +150,16 @@ fn play_evenings(cabinet_name: cli.File, players_name: cli.File, options: CrowdO
   text = read_text(players_name.path(), picture: none)
   queue = players.parse(text) catch mistake { fail bad_file(players_name.text(), mistake) }
   forces: List<Force> = options.forces?.all else [built.finger_force]
+  if options.record is some(number) {
+    [force] = forces else fail Failure.bad_input("--record can't be used with several forces")
+    if number > options.evenings {
+      fail Failure.bad_input("--record has to be one of the evenings, from 1 to {options.evenings}")
+    }
+
+    stall = Stall.new(built, force, queue, options.turns)
+    return print(Evening.play(stall, number).recording(stall))
+  }
+
   tallies = crowd.compare(built, queue, options.turns, options.evenings, forces)
   print(crowd_report.text(built, queue, tallies))
 }

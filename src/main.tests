@@ -385,3 +385,47 @@ test "a crowd takes up to 20 different forces" with scenarios {
     }
   })
 }
+
+test "an evening can be recorded" with scenarios {
+  with_tool(() => {
+    expect run_command("crowd spread pair --turns 10 --record 2") == CommandResult {
+      stdout: """
+        right:1065 back:1122 drop # novice for speaker
+        right:2252 back:1682 wait:6000 drop # expert for marble
+        right:2256 back:1568 drop # novice for marble
+        right:2277 back:1715 wait:6000 drop # expert for marble
+        right:2134 back:1704 drop # novice for marble
+        right:2252 back:1705 wait:6000 drop # expert for marble
+        right:2327 back:1752 drop # novice for marble
+        right:1261 back:1384 wait:6000 drop # expert for speaker
+        right:2284 back:1571 drop # novice for marble
+        left:108 back:1139 wait:6000 drop # expert for soda
+
+        """,
+    }
+  })
+}
+
+test "a recording is of one of the evenings, at one force" with scenarios {
+  with_tool(() => {
+    for options in [
+      "--force 400,700 --record 1",
+      "--record 0",
+      "--record 21",
+      "--evenings 3 --record 4",
+    ] {
+      expect_bad_option(options, "--record")
+    }
+
+    expect run_command("crowd spread pair --turns 1 --record 20").stdout.lines().size == 1
+  })
+}
+
+test "a recording is made at the force that's given" with scenarios {
+  with_tool(() => {
+    scenarios.write_file("limp", stacked.replace("finger_force 900", "finger_force 0"))
+    recorded = run_command("crowd stacked pair --force 0 --record 1")
+    expect recorded == run_command("crowd limp pair --record 1")
+    expect recorded != run_command("crowd stacked pair --record 1")
+  })
+}
