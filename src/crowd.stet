@@ -25,6 +25,12 @@ pub fn compare(
   evenings: Count,
   forces: [Force],
 ) -> List<Tally> {
+  // No tally depends on the other forces.
+  claim result.size == forces.size
+  claim every index, force in forces {
+    identical(result[index], Tally.at(force, built, queue, turns, evenings))
+  }
+
   forces.map(force => Tally.at(force, built, queue, turns, evenings))
 }
 

@@ -1,6 +1,6 @@
 // One evening at a stall: players take turns at a freshly stocked cabinet.
 import ./cabinet { Cabinet }
-import ./machine { Event, Stick }
+import ./machine { Event, Stick, is_won }
 import ./pile { Pile }
 import ./players { Player, Players }
 import ./rail { Rail, Rails }
@@ -33,6 +33,14 @@ pub type Evening {
   prizes: Pile,
   chance: Chance,
 }
+  // The turns have one win for each prize that has cleared the chute, and none for any other.
+  claim every id: Int {
+    count_events(@turns, :won(id)) == Int(is_won(@prizes.spots, id))
+  }
+
+pub spec fn count_events(turns: [Turn], event: Event) -> Int {
+  turns.sum(turn => turn.events.count_of(event))
+}
 
 pub fn Evening.play(stall: Stall, number: Count) -> Evening {
   var night = Evening {
@@ -49,6 +57,22 @@ pub fn Evening.play(stall: Stall, number: Count) -> Evening {
 }
 
 fn Evening.take_turn(edit self, stall: Stall) {
+  // Nobody aims at a prize that's won or buried.
+  claim @turns.last() is some(turn)
+    and @turns == old @turns + [turn]
+    and sight.is_in_view(old @prizes.spots, turn.target)
+
+  // The turn is played as `play` would, with the prizes where the last one left them.
+  claim before Attempt.play(_, played_in, found, _) {
+    identical(played_in, stall.built) and identical(found, old @prizes)
+  }
+
+  claim last Attempt.play(played, _, _, _) returned ended
+    and @turns.last() is some(turn)
+    and turn.attempt == played
+    and turn.events == ended.events
+    and identical(@prizes, ended.pile)
+
   choices = sight.in_view(@prizes)
   for id in choices { @seen[id] = true }
 

@@ -86,7 +86,9 @@ pub type Machine {
   // Other modules can only run the motors a tick at a time.
   claim every pub method except [step] { @motors() == (old self).motors() }
 
-spec fn is_won(spots: [Spot], id: Int) -> Bool { 0 <= id < spots.size and spots[id].place is :won }
+pub spec fn is_won(spots: [Spot], id: Int) -> Bool {
+  0 <= id < spots.size and spots[id].place is :won
+}
 
 spec fn Machine.motors(self) -> (Motor, Motor, Motor) { (@gantry_x, @gantry_y, @winch) }
 
