@@ -21,11 +21,15 @@ pub type Stall {
 }
 
 pub fn Stall.new(built: Cabinet, force: Force, queue: Players, turns: Count) -> Stall {
+  claim result.built.finger_force == force
+
   Stall { built: built.with_force(force), queue, turns, rails: Rails.new(built) }
 }
 
 // `player` is a place in the queue, and `target` is a prize's id.
 pub data Turn { player: Int, target: Int, attempt: Attempt, events: List<Event> }
+
+pub fn Turn.wins(self) -> Int { @events.count(event => event is :won(_)) }
 
 pub type Evening {
   pub readonly turns: List<Turn> = [],
