@@ -103,9 +103,7 @@ fn Tally.add(edit self, night: Evening) {
 fn note_players(edit scores: [Score], turns: [Turn]) {
   claim adds_to_scores(old scores, scores, turns)
 
-  for done, turn in turns {
-    invariant adds_to_scores(old scores, scores, turns[..done])
-
+  for turn in turns {
     scores[turn.player].turns += 1
     scores[turn.player].winning_turns += Int(turn.wins() > 0)
   }
