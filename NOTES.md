@@ -1,7 +1,11 @@
 # Notes
 
 ## Open questions
-None. The earlier ones are settled, and README.md gives them as limits.
+- What should the map do about a `time_limit`? The ticket doesn't say, but rule 6 means that it can't
+  ignore one. So it makes the same attempts as ever, and the timer cuts them off as it would in
+  `play`. A point that the gantry can't reach in time then shows what's won where the claw did drop,
+  and counts toward the area, the aim margin and the sweet spot. Should such points be marked, or
+  left out?
 
 ## Rules that must always hold
 1. The grip is the same every time. Earlier wins and takings never change it.
@@ -17,14 +21,19 @@ None. The earlier ones are settled, and README.md gives them as limits.
    force, gives exactly the wins and lifts that it counted.
 9. No prize counts twice in an evening, and nobody aims at one that's won or buried.
 10. A force's results never depend on the other forces listed.
+11. No player gets longer than the `time_limit` to aim or wait.
+12. With no limit, or one that no attempt goes over, the timer changes no answer and costs no time.
 
 ## Other rules
 - The machine takes no money and keeps no score, so there's nothing that could change the grip.
 - The claw starts each attempt open and still, above the middle of the chute.
 - The stick is read every 10 ms, and is ignored once the button is pressed. The gantry brakes by
   itself at the ends of its rails.
+- If time runs out during a move, the gantry coasts to a stop as the claw drops, just as it does when
+  the button is pressed. An animated replay has `time is up` as a caption, like any other event.
 - A very short `swing_half_life` makes the claw creep back without swinging, which takes longer than
-  the setting says. The map's patient drop always waits until at most 1% of the swing is left.
+  the setting says. The map's patient drop waits until at most 1% of the swing is left, unless its
+  time runs out first.
 - The claw drops until any part of it touches something, or its fingertips reach floor level.
 - The claw stops dead at what it swings into. It swings no nearer to a wall than it could when open.
 - An empty claw always rises. It scrapes past anything that opening its fingers can't get around.
@@ -47,6 +56,7 @@ None. The earlier ones are settled, and README.md gives them as limits.
   if they're off balance. One that would go down the chute or reach the parked claw is refused.
 - The map's attempts move right or left first, and then back or front. Its grid passes through the
   claw's home and includes the rails' ends, and each point is the nearest that the stick can reach.
+- The map prints its winning recordings in full, even those that the timer cuts off.
 - A flagged prize's best grip is the one that bore the largest share of its load, at any height in
   any attempt. That load leaves out what lies on the prize. A replay only tells of an attempt's best
   grip, and only if none held.
