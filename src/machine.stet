@@ -35,6 +35,17 @@ pub type Event =
   | landed(Int)
   | won(Int)
 
+// The best grip on each prize that the fingers slid off, unless it had no support.
+pub type Misses = List<(Hold, Forces)>
+
+pub inline fn note_miss(edit misses: Misses, hold: Hold, forces: Forces) {
+  if misses.find_where(((earlier, _)) => earlier.prize == hold.prize) is some(index) {
+    if forces.is_better_than(misses[index].1) { misses[index] = (hold, forces) }
+  } else if forces.support > 0 {
+    misses.push((hold, forces))
+  }
+}
+
 // An attempt at the moment that its rising fingers first bear a prize, which is partway through a
 // tick. The gantry is at rest.
 pub data Catch {
@@ -63,6 +74,7 @@ pub type Machine {
   finger_travel: Int = 0,  // how far the finger motors are toward their next cell
   has_gripped: Bool = false,
   best_miss: (Hold, Forces)? = none,
+  pub readonly misses: Misses = [],
   landings: List<Int> = [],  // those that haven't been reported yet
   pub readonly pile: Pile,
   pub readonly events: List<Event> = [],
@@ -645,6 +657,7 @@ fn Machine.try_to_grip(edit self, built: Cabinet, pull: Pull) {
       return
     }
 
+    note_miss(edit @misses, hold, forces)
     if @best_miss is some((_, best)) and not forces.is_better_than(best) { continue }
     @best_miss = (hold, forces)
   }

@@ -8,9 +8,9 @@ import ./cable { Cable, Swing, rounding_gain }
 import ./claw { finger_count, for_each_finger }
 import ./feeler { Contacts, Feeler }
 import ./grip { Pull }
-import ./machine { Catch }
+import ./machine { Catch, Misses }
 import ./motor { Motor }
-import ./pile { Forces, Hold }
+import ./pile { Hold }
 import ./skyline { Skyline }
 import ./space { Bounds, Vector, cell_size, nearest_cell }
 import ./terrain { Openings, Terrain, hub }
@@ -53,8 +53,7 @@ pub data Scout { x: Axis, y: Axis, z: u16 }
 // One bit for each finger's opening.
 type Pose = [Openings; finger_count]
 
-// `misses` has the best grip on each prize that the fingers slid off, unless it had no support.
-pub data Lift { misses: List<(Hold, Forces)> = [], caught: Catch? = none }
+pub data Lift { misses: Misses = [], caught: Catch? = none }
 
 // Runs a drop for a tick with each of the cables, to the cell in `heights` that goes with it.
 // Returns false if the claw is stopped.
@@ -228,12 +227,7 @@ fn Scout.lift_to(
 fn Lift.try_hold(edit self, built: Cabinet, hold: Hold, pull: Pull) -> Bool {
   forces = hold.forces(built, pull)
   if forces.load <= forces.support { return true }
-  if @misses.find_where(((earlier, _)) => earlier.prize == hold.prize) is some(index) {
-    if forces.is_better_than(@misses[index].1) { @misses[index] = (hold, forces) }
-  } else if forces.support > 0 {
-    @misses.push((hold, forces))
-  }
-
+  machine.note_miss(edit @misses, hold, forces)
   false
 }
 

@@ -63,10 +63,10 @@ fn expect_replays_agree(built: Cabinet, plan: Grid, point: Tried) -> List<Event>
 
     expect dropped_from
       == (plan.columns[point.at.column].position, plan.rows[point.at.row].position)
-    expect_same_story(
-      run.events[1..],
-      point.findings.filter(it => it.drop == drop).map(it => it.event),
-    )
+    mapped = point.findings.filter(it => it.drop == drop).map(it => it.event)
+    expect_same_story(run.events[1..], mapped)
+    expect mapped.filter(it => it is :too_weak(_, _))
+      == run.misses.map(((hold, forces)) => Event.too_weak(hold, forces))
     events.extend(run.events)
   }
 
