@@ -34,6 +34,7 @@ pub type Cabinet {
   pub readonly finger_speed: Int,   // in nanometers per tick
   pub readonly finger_force: Size,  // in millinewtons
   pub readonly release_delay_ticks: Int,
+  pub readonly time_limit_ticks: Int?,  // for each attempt's moves and waits
   pub readonly stock: List<Stocked>,
   pub readonly solids: [Bounds; 4],  // the floor and the guard
 }
@@ -70,6 +71,7 @@ pub fn Cabinet.new(settings: Settings) -> Cabinet {
   if not is_over_chute(parked, chute_width) { fail Misfit.chute_too_narrow }
   if home.z <= guard_height { fail Misfit.claw_too_low }
 
+  time_limit = settings.get(:time_limit)
   Cabinet {
     size,
     chute_width,
@@ -85,6 +87,7 @@ pub fn Cabinet.new(settings: Settings) -> Cabinet {
     finger_speed: settings.get(:finger_speed) * mm_per_second,
     finger_force: settings.get(:finger_force),
     release_delay_ticks: settings.get(:release_delay).ceil_div(space.tick_ms),
+    time_limit_ticks: if time_limit == 0 { none } else { time_limit / space.tick_ms },
     stock: [],
     solids: floor_and_guard(chute_width, guard_height),
   }
@@ -129,6 +132,9 @@ pub fn Cabinet.add_prize(edit self, take prize: Prize, x: Int, y: Int) {
   if at.z + size.z > @home.z { fail Misfit.prize_too_high }
   @stock.push(Stocked { prize, start: at })
 }
+
+// Returns true if a player may aim and wait for this long.
+pub fn Cabinet.is_in_time(self, ticks: Int) -> Bool { ticks <= (@time_limit_ticks else ticks) }
 
 pub fn Cabinet.prize(self, id: Int) -> read Prize { @stock[id].prize }
 

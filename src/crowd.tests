@@ -46,6 +46,13 @@ test "a tally of the full cabinet is what the replays show" {
   expect tally.hauls.sum() >= 5 and tally.fates.any(fate => fate.lifted > 0 and fate.won == 0)
 }
 
+test "so is one with a timer, which changes who wins" {
+  set_time_limit(300s)
+  tally = expect_true_tally(worlds.heap(1500, time_limit: 2000), 40, 4)
+  expect tally.hauls.sum() >= 5
+  expect tally.scores != compare(worlds.heap(1500), players.parse(three), 40, 4, [1500])[0].scores
+}
+
 test "so is one of several batches, in which a turn can win two prizes" {
   set_time_limit(300s)
   built = cabinet_file.parse("""

@@ -44,7 +44,7 @@ fn Ledger.note(edit self, point: Int, drop: Int, event: Event) {
     :too_weak(hold, forces) => @records[hold.prize].note_miss(Miss { attempt, forces })
     :lifted(id) => @records[id].was_lifted = true
     :won(id) => @records[id].wins.push(u32(attempt))
-    :touched_down | :slipped(_, _) | :released(_) | :landed(_) => {}
+    :time_up | :touched_down | :slipped(_, _) | :released(_) | :landed(_) => {}
   }
 
   @events = proof_only(@events + [event])

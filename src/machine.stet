@@ -26,6 +26,7 @@ pub type Phase =
 
 // An Int is a prize's id.
 pub type Event =
+  | time_up
   | touched_down
   | gripped(Hold, Forces)
   | too_weak(Hold, Forces)  // in a game, the best grip of a lift in which none held
@@ -174,7 +175,7 @@ pub fn Machine.press_button(edit self) {
   @phase = :dropping
 }
 
-// Runs for one tick. The stick only counts until the button is pressed.
+// Runs for one tick. The stick only counts until the button is pressed, or the time is up.
 pub fn Machine.step(edit self, built: Cabinet, stick: Stick = Stick {}) {
   // The fingers never give up a prize before it's time to open them.
   claim if old @phase is not :opening { Pile.open_fingers never called }
@@ -198,11 +199,18 @@ pub fn Machine.step(edit self, built: Cabinet, stick: Stick = Stick {}) {
   claim if (old self).is_parking(built) { @is_parking(built) }
 
   @ticks += 1
+  if @phase is :aiming and not built.is_in_time(@ticks) { @call_time() }
   if @phase is :opening { @open_fingers(built) }
   @drive_gantry(built, stick)
   upward = @drive_winch(built)
   sideways = @swing(built)
   @finish_tick(built, Pull { upward, sideways })
+}
+
+// A player may press the button at the very limit, so this waits until the next tick begins.
+fn Machine.call_time(edit self) {
+  @events.push(:time_up)
+  @press_button()
 }
 
 spec fn Machine.has_just_landed(self, before: Phase) -> Bool {

@@ -429,3 +429,161 @@ test "a recording is made at the force that's given" with scenarios {
     expect recorded != run_command("crowd stacked pair --record 1")
   })
 }
+
+const stall = """
+  prize ball\ngrams 60\nfriction 50\nat 320 100\nball 80 80 80
+  prize soda\ngrams 70\nfriction 60\nat 90 330\ncan 60 60 90
+  prize duck\ngrams 35\nfriction 60\nat 450 350\nball 70 70 70
+  """
+
+fn with_timer(limit: Int, scene: fn()) {
+  with_tool(() => {
+    scenarios.write_file("stall", "time_limit {limit}\n{stall}")
+    scene()
+  })
+}
+
+test "the claw drops when time is up, even partway through a move" with scenarios {
+  with_timer(2500, () => {
+    moves = "right:1100 wait:9000 left:800 drop\nright:1750 back:1250 wait:4000 drop\nleft:50 back:1150 drop\n"
+    expect run_command("play stall -", input: moves) == CommandResult {
+      stdout: """
+        attempt 1: right:1100 wait:9000 left:800 drop
+            2.50 s  time is up
+            4.23 s  the claw stops at 315, 100, on the floor
+            4.88 s  grips ball with 3 fingers, 2 mm off center: load 687 mN, support 1800 mN
+            4.88 s  lifts ball
+           10.76 s  lets go of ball
+           11.08 s  ball clears the chute
+           11.21 s  WIN: ball
+
+        attempt 2: right:1750 back:1250 wait:4000 drop
+            2.50 s  time is up
+            3.86 s  the claw stops at 430, 280, 65 mm up
+           11.81 s  no win
+
+        attempt 3: left:50 back:1150 drop
+            2.93 s  the claw stops at 95, 350, on the floor
+            3.99 s  grips soda with 3 fingers, 11 mm off center: load 922 mN, support 1080 mN
+            3.99 s  lifts soda
+            9.70 s  lets go of soda
+           10.01 s  soda clears the chute
+           10.35 s  WIN: soda
+
+        2 prizes won in 3 attempts
+          ball: won
+          soda: won
+          duck: at 450, 350, on the floor
+
+        """,
+    }
+  })
+}
+
+test "an attempt that takes exactly the limit is in time" with scenarios {
+  with_timer(3000, () => {
+    moves = "right:600 wait:2400 drop\nright:600 wait:2401 drop\n"
+    expect run_command("play stall -", input: moves) == CommandResult {
+      stdout: """
+        attempt 1: right:600 wait:2400 drop
+            4.73 s  the claw stops at 215, 100, on the floor
+           11.78 s  no win
+
+        attempt 2: right:600 wait:2401 drop
+            3.00 s  time is up
+            4.73 s  the claw stops at 215, 100, on the floor
+           11.78 s  no win
+
+        0 prizes won in 2 attempts
+          ball: at 320, 100, on the floor
+          soda: at 90, 330, on the floor
+          duck: at 450, 350, on the floor
+
+        """,
+    }
+  })
+}
+
+test "a limit of 0 is no limit" with scenarios {
+  with_timer(0, () => {
+    moves = "right:1100 wait:700000 drop\n"
+    expect run_command("play stall -", input: moves) == CommandResult {
+      stdout: """
+        attempt 1: right:1100 wait:700000 drop
+          702.83 s  the claw stops at 320, 100, on the floor
+          703.43 s  grips ball with 3 fingers, 0 mm off center: load 649 mN, support 1800 mN
+          703.43 s  lifts ball
+          709.31 s  lets go of ball
+          709.63 s  ball clears the chute
+          709.76 s  WIN: ball
+
+        1 prize won in 1 attempt
+          ball: won
+          soda: at 90, 330, on the floor
+          duck: at 450, 350, on the floor
+
+        """,
+    }
+  })
+}
+
+test "a bad limit is refused, and so is a bad word after the time is up" with scenarios {
+  with_timer(1000, () => {
+    scenarios.write_file("uneven", "width 600\ntime_limit 2505\n{stall}")
+    expect run_command("play uneven -", input: "drop\n")
+      == refusal("uneven:2: time_limit has to be a multiple of 10 from 0 to 600000")
+
+    scenarios.write_file("late", "drop\nwait:2000 up:100 drop\n")
+    expect run_command("play stall late") == refusal(
+      "late:2: expected a move such as right:500, left+back:200 or wait:100, but found `up:100`"
+    )
+  })
+}
+
+test "an animated replay shows the timer's drop, and adds only a caption" with scenarios {
+  with_timer(1100, () => {
+    _ = run_command("play stall - --svg late.svg", input: "right:5000 back:300 drop")
+    _ = run_command("play stall - --svg cut.svg", input: "right:1100 drop")
+    late = scenarios.read_file("late.svg") else panic("the replay wasn't saved")
+    cut = scenarios.read_file("cut.svg") else panic("the replay wasn't saved")
+    expect late.lines().filter(line => not line.contains(">Attempt 1"))
+      == cut.lines().filter(line => not line.contains(">Attempt 1"))
+    expect late.contains("Attempt 1: time is up") and late.count("<text") == cut.count("<text") + 1
+  })
+}
+
+test "a crowd plays against the timer" with scenarios {
+  with_timer(2500, () => {
+    expect run_command("crowd stall pair --turns 6 --evenings 10 --force 600,1500")
+      == CommandResult {
+        stdout: """
+          force  novice  expert  fewest  mean  most
+            600    3.3%   50.0%       1   1.6     2
+           1500   10.0%   43.3%       1   1.6     2
+
+          Never won at 600 mN:
+            duck: aimed 30, lifted 0
+
+          Never won at 1500 mN:
+            duck: aimed 32, lifted 0
+
+          """,
+      }
+  })
+}
+
+test "a crowd doesn't hurry, and its moves are recorded in full" with scenarios {
+  with_timer(2500, () => {
+    expect run_command("crowd stall pair --turns 6 --record 3") == CommandResult {
+      stdout: """
+        right:1273 back:65 drop # novice for ball
+        left:106 back:1123 wait:6000 drop # expert for soda
+        right:1181 front:63 drop # novice for ball
+        right:1760 back:1271 wait:6000 drop # expert for duck
+        right:1330 front:128 drop # novice for ball
+        right:1074 back:9 wait:6000 drop # expert for ball
+
+        """,
+    }
+  })
+}

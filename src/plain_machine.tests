@@ -45,22 +45,33 @@ pub fn Machine.new(built: Cabinet, take prizes: Pile) -> Machine {
   }
 }
 
-// Plays a whole attempt in the freshly stocked cabinet.
-pub fn play(built: Cabinet, attempt: Attempt) -> Machine {
-  var run = Machine.new(built, Pile.new(built)), ms = 0
+// Returns the stick at each tick before the drop, and whether the recording was cut off there.
+pub fn read_sticks(built: Cabinet, attempt: Attempt) -> (List<Stick>, Bool) {
+  var sticks = List<Stick>(), ms = 0
   for move in attempt.moves {
     ms += move.ms
-    while run.ticks * space.tick_ms < ms { run.step(built, move.stick) }
+    sticks.grow_to(ms.ceil_div(space.tick_ms), move.stick)
   }
 
-  run.press_button()
+  limit = built.time_limit_ticks else return (sticks, false)
+  sticks.truncate(limit)
+  (sticks, ms > limit * space.tick_ms)
+}
+
+// Plays a whole attempt in the freshly stocked cabinet.
+pub fn play(built: Cabinet, attempt: Attempt) -> Machine {
+  var run = Machine.new(built, Pile.new(built))
+  (sticks, is_cut_off) = read_sticks(built, attempt)
+  for stick in sticks { run.step(built, stick) }
+  run.begin_drop(is_cut_off)
   while run.phase is not :finished { run.step(built) }
   run
 }
 
-pub fn Machine.press_button(edit self) {
+pub fn Machine.begin_drop(edit self, is_cut_off: Bool) {
   require @phase is :aiming
 
+  if is_cut_off { @events.push(:time_up) }
   @phase = :dropping
 }
 

@@ -12,7 +12,7 @@ pub type Milliseconds = Int where 0 <= it <= an_hour_ms
 // The stick is held one way for a time.
 pub data Move { stick: Stick, ms: Milliseconds }
 
-// The button is pressed as the last move ends.
+// The button is pressed as the last move ends, unless the time has run out by then.
 pub data Attempt { moves: List<Move> }
 
 table stick_name(x: machine.Lean, y: machine.Lean) -> Str {
@@ -73,13 +73,13 @@ pub fn Attempt.play(self, built: Cabinet, take prizes: Pile, watch: fn(Machine))
 
     // The stick is read at the start of each tick, so times that fall between ticks don't drift.
     move_ends_ms += move.ms
-    while run.ticks * tick_ms < move_ends_ms {
+    while run.phase is :aiming and run.ticks * tick_ms < move_ends_ms {
       run.step(built, move.stick)
       watch(run)
     }
   }
 
-  run.press_button()
+  if run.phase is :aiming { run.press_button() }
   while run.phase is not :finished {
     invariant run.is_parking(built)
 

@@ -28,8 +28,10 @@ test "a mistake is reported with its line" {
   }
 }
 
-fn aiming_ticks(line: Str) -> Int {
-  built = cabinet_file.parse("prize toy\ngrams 9\nfriction 9\nat 400 300\nbox 5 5 5")
+const toy = "prize toy\ngrams 9\nfriction 9\nat 400 300\nbox 5 5 5"
+
+fn aiming_ticks(line: Str, time_limit: Int = 0) -> Int {
+  built = cabinet_file.parse("time_limit {time_limit}\n{toy}")
   var ticks = 0
   _ = parse(line)[0].play(built, Pile.new(built), run => ticks += Int(run.phase is :aiming))
   ticks
@@ -40,18 +42,33 @@ test "moves that fall between ticks add up" {
   expect aiming_ticks("right:15 ".repeat(10) + "drop") == 15
 }
 
+test "the timer counts every move and wait, however they're split" {
+  expect aiming_ticks("right:15 ".repeat(10) + "drop", time_limit: 100) == 10
+  expect aiming_ticks("wait:0 left:1 wait:3600000 back:5 drop", time_limit: 10) == 1
+  expect aiming_ticks("wait:3600000 drop", time_limit: 600_000) == 60_000
+  expect aiming_ticks("wait:90 drop", time_limit: 100) == 9
+}
+
+test "time is only up for an attempt that adds up to more than the limit" {
+  built = cabinet_file.parse("time_limit 100\n{toy}")
+  for (moves, is_late) in [
+    ("", false),
+    ("right:95 wait:5 left:0", false),
+    ("right:95 wait:6", true),
+    ("right:100 wait:0 left:1", true),
+  ] {
+    run = parse("{moves} drop")[0].play(built, Pile.new(built), _ => {})
+    expect run.events.has(:time_up) == is_late
+  }
+}
+
 fn expect_plays_plainly(built: Cabinet, attempts: [Attempt]) {
   var prizes = Pile.new(built), plain_prizes = plain_pile.Pile.new(built)
   for attempt in attempts {
-    var sticks = List<Stick>(), ms = 0
-    for move in attempt.moves {
-      ms += move.ms
-      sticks.grow_to(ms.ceil_div(tick_ms), move.stick)
-    }
-
+    (sticks, is_cut_off) = plain_machine.read_sticks(built, attempt)
     var plain = plain_machine.Machine.new(built, plain_prizes)
     run = attempt.play(built, prizes, now => {
-      if plain.ticks == sticks.size { plain.press_button() }
+      if plain.ticks == sticks.size { plain.begin_drop(is_cut_off) }
       plain.step(built, sticks.get(plain.ticks) else Stick {})
       expect (now.phase, now.at, now.openings) == (plain.phase, plain.at, plain.openings)
       expect (now.gantry_x, now.gantry_y, now.winch)
@@ -80,4 +97,17 @@ test "so is every tick in any other cabinet" (world: World, presses: Presses) {
 test "and in one whose prizes trap each other" (trap: Trap, wait: Press) {
   set_time_limit(300s)
   expect_plays_plainly(trap.build(), parse("right:1500 back:1000 wait:{wait} drop\n".repeat(2)))
+}
+
+test "with a timer, every tick of a day's play is that of the recording cut off" {
+  set_time_limit(300s)
+  expect_plays_plainly(worlds.heap(1500, each(10, 1500, 3000)), parse(worlds.day).first_items(40))
+}
+
+type Ticks = Int where 1 <= it <= 300
+
+test "and so it is in an odd cabinet" (seed: u32, limit: Ticks, presses: Presses) {
+  set_time_limit(300s)
+  written = presses.map(((x, y, wait)) => "right:{x} wait:{wait} left+back:{y} drop")
+  expect_plays_plainly(worlds.odd(seed, 10 * limit), parse(written.join("\n")))
 }

@@ -1,5 +1,5 @@
 // The numbers that describe a machine, as its organizer gives them.
-import ./space { cell_mm }
+import ./space { cell_mm, tick_ms }
 
 const max_force = 100_000
 
@@ -22,6 +22,7 @@ pub table Setting     | standard: Int | low: Int | high: Int | multiple: Int | u
   finger_speed        | 100           | 10       | 500       | 1             | "mm/s"
   finger_force        | 600           | 0        | max_force | 1             | "mN"
   release_delay       | 3000          | 0        | 60_000    | 1             | "ms"
+  time_limit          | 0             | 0        | 600_000   | tick_ms       | "ms"
 }
 
 // Of each finger, in millinewtons.

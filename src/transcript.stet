@@ -13,7 +13,9 @@ pub fn replay(built: Cabinet, attempts: [Attempt], watch: fn(Machine)) -> Text {
     var told = 0
     run = attempt.play(built, prizes, now => {
       for event in now.events[told..] {
-        text.add("{seconds(now.ticks).pad_start(8)} s  {describe(built, now, event)}\n")
+        // Time runs out as a tick begins. The other events are timed by its end.
+        ticks = if event is :time_up { now.ticks - 1 } else { now.ticks }
+        text.add("{seconds(ticks).pad_start(8)} s  {describe(built, now, event)}\n")
       }
 
       told = now.events.size
@@ -46,6 +48,7 @@ pub fn replay(built: Cabinet, attempts: [Attempt], watch: fn(Machine)) -> Text {
 
 pub fn describe(built: Cabinet, now: Machine, event: Event) -> Text {
   match event {
+    :time_up => "time is up"
     :touched_down => {
       "the claw stops at {now.at.x * cell_mm}, {now.at.y * cell_mm}, {height(now.at.z)}"
     }

@@ -39,8 +39,9 @@ const middle_x = 270
 const middle_y = 160
 
 // A setting or a prize that the program would refuse is left out, and the rest are kept.
-pub fn World.build(self) -> Cabinet {
+pub fn World.build(self, time_limit: Int = 0) -> Cabinet {
   var chosen = Settings.standard()
+  chosen.set(:time_limit, time_limit)
   for (setting, extreme) in @tweaks {
     var next = chosen
     next.set(setting, if extreme is :lowest { setting.low } else { setting.high })
@@ -61,10 +62,13 @@ pub fn World.build(self) -> Cabinet {
 }
 
 // A World only has round or extreme numbers. In this small cabinet, any setting may be anywhere in
-// its range, and each prize has a shape, a weight and a friction of its own.
-pub fn odd(seed: u32) -> Cabinet {
+// its range, and each prize has a shape, a weight and a friction of its own. The test chooses the
+// time limit, since few in its range would end a move.
+pub fn odd(seed: u32, time_limit: Int = 0) -> Cabinet {
   var rng = random.new(Int(seed)), chosen = Settings.standard()
+  chosen.set(:time_limit, time_limit)
   for setting in Setting.all {
+    if setting is :time_limit { continue }
     is_floor = setting is :width | :depth
     if not is_floor and rng.below(3) == 0 { continue }
 
@@ -180,6 +184,6 @@ fn shape_of(parts: Str) -> Shape {
 const heap_file: Str = embed "../examples/heap.cabinet"
 pub const day: Str = embed "../examples/day.moves"
 
-pub fn heap(finger_force: Int) -> Cabinet {
-  cabinet_file.parse("finger_force {finger_force}\n{heap_file}")
+pub fn heap(finger_force: Int, time_limit: Int = 0) -> Cabinet {
+  cabinet_file.parse("finger_force {finger_force}\ntime_limit {time_limit}\n{heap_file}")
 }
