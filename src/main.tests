@@ -587,3 +587,56 @@ test "a crowd doesn't hurry, and its moves are recorded in full" with scenarios 
     }
   })
 }
+
+test "a limit that no attempt goes over leaves the map as it was" with scenarios {
+  with_timer(600_000, () => {
+    expect run_command("map stall --step 50") == CommandResult {
+      stdout: """
+        990 attempts: 11 by 10 drop points, 50 mm apart, with 8 rushed drops and a patient one at each
+
+         415 . . . . . . . . . . .
+         400 . . . . . . . . 2 . .
+         350 6 5 . . . . . 2 9 . .
+         300 - 2 . . . . . . . . .
+         250 . . . . . . . . . . .
+         200 . . . . . . . . . . .
+         150 # # # . . 3 3 . . . .
+         100 # # # . . 9 6 . . . .
+          50 # # # . . . . . . . .
+          45 # # # . . . . . . . .
+             75        300       525
+
+        1-9 drops that win   - lifted, never won   o over a prize   # over the chute
+
+        prize  wins  sweet spot      area     aim margin  rushed wins
+        ball     21    300, 100  50.0 cm²  50 mm, 250 ms          81%
+        soda     13     75, 350  25.0 cm²  50 mm, 250 ms          56%
+        duck     13    450, 350  25.0 cm²  50 mm, 250 ms         100%
+
+        Recordings that win:
+          ball  right:1000 wait:24140 drop
+          soda  left:260 back:1250 wait:24140 drop
+          duck  right:1750 back:1250 wait:24140 drop
+
+        """,
+    }
+  })
+}
+
+test "the map flags a prize that's out of reach in the time, and its recordings win"
+    with scenarios {
+  with_timer(1500, () => {
+    expect run_command("map stall --step 50").stdout.ends_with("""
+      Recordings that win:
+        ball  right:1000 wait:24140 drop
+        soda  back:1000 wait:140 drop
+
+      Flagged:
+        duck: NEVER LIFTED. The fingers never got a grip on it.
+
+      """)
+    for (name, moves) in [("ball", "right:1000 wait:24140"), ("soda", "back:1000 wait:140")] {
+      expect run_command("play stall -", input: "{moves} drop").stdout.contains("WIN: {name}")
+    }
+  })
+}

@@ -7,8 +7,9 @@ import ./descent { Descent }
 import ./feeler { Feeler }
 import ./grid { Grid, Point, Spacing, drops_per_point }
 import ./ledger { Ledger }
-import ./machine { Endings, Event }
+import ./machine { Endings, Event, Misses }
 import ./pile { Pile }
+import ./recording { Attempt }
 import ./scout { Axis, Chart, Scout }
 
 // A core takes this many columns at a time, so that one row's drops fill the vector lanes.
@@ -160,10 +161,25 @@ fn Crew.lower(edit self, row: Int) {
 fn Crew.finish(edit self, row: Int, column: Int, drop: Int) -> List<Event> {
   require @row == row
 
+  (plan, point) = (@course.plan, Point { column, row })
+  ticks = plan.columns[column].ticks + plan.ticks_to_rest(point) + plan.waits[drop]
+  if not @course.chart.built.is_in_time(ticks) { return @course.replay(plan.attempt(point, drop)) }
+
   lift = @scouts[(column - @first) * drops_per_point + drop].lift(@course.chart, edit @fingers)
-  var events = lift.misses.map(((hold, forces)) => Event.too_weak(hold, forces))
+  var events = weak_grips(lift.misses)
   if lift.caught is some(caught) { events.append(@endings.events_after(caught)) }
   events
+}
+
+// Steps the whole machine through an attempt, and returns its events as `Crew.finish` does.
+fn Course.replay(self, attempt: Attempt) -> List<Event> {
+  run = attempt.play(@chart.built, @stocked, _ => {})
+  weak_grips(run.misses)
+    + run.events.filter(event => event is not :time_up | :touched_down | :too_weak(_, _))
+}
+
+fn weak_grips(misses: Misses) -> List<Event> {
+  misses.map(((hold, forces)) => Event.too_weak(hold, forces))
 }
 
 // Adds a scout for each of the point's drops, as it is when the button is pressed.

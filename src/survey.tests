@@ -56,15 +56,19 @@ fn expect_replays_agree(built: Cabinet, plan: Grid, point: Tried) -> List<Event>
     attempt = recording.parse(plan.attempt(point.at, drop).text())[0]
     var dropped_from = (0, 0)
     run = attempt.play(built, Pile.new(built), now => {
-      if now.events.size == 1 and now.phase is :closing {
+      if now.phase is :closing {
         dropped_from = (now.gantry_x.position, now.gantry_y.position)
       }
     })
 
-    expect dropped_from
-      == (plan.columns[point.at.column].position, plan.rows[point.at.row].position)
+    // The first drop is as soon as the gantry stops, so it's late just if the gantry is.
+    if not plain_machine.read_sticks(built, plan.attempt(point.at, 0)).1 {
+      expect dropped_from
+        == (plan.columns[point.at.column].position, plan.rows[point.at.row].position)
+    }
+
     mapped = point.findings.filter(it => it.drop == drop).map(it => it.event)
-    expect_same_story(run.events[1..], mapped)
+    expect_same_story(run.events.filter(it => it is not :time_up)[1..], mapped)
     expect mapped.filter(it => it is :too_weak(_, _))
       == run.misses.map(((hold, forces)) => Event.too_weak(hold, forces))
     events.extend(run.events)
@@ -159,7 +163,10 @@ test "so do any other cabinet's" (world: World) {
 // The expected flags come from replays alone, without the survey's own list of events.
 test "in an odd cabinet, a prize is flagged just if no replay lifts or wins it" (seed: u32) {
   set_time_limit(300s)
-  built = worlds.odd(seed)
+  expect_true_flags(worlds.odd(seed))
+}
+
+fn expect_true_flags(built: Cabinet) {
   found = Survey.run(built, 90)
   var events = List<Event>()
   for point in all_findings(built, found.grid) {
@@ -220,4 +227,52 @@ test "odd cabinets have plenty of prizes with each kind of flag, and with none" 
   expect flags.count(flag => flag is none) >= 20
   expect flags.count(flag => flag == :never_won) >= 20
   expect flags.count(flag => flag is some(:never_lifted(_))) >= 20
+}
+
+// These limits end the first move, the second, the rushed drops' waits and the patient one's.
+test "with a timer, every attempt in a heap replays the same" {
+  set_time_limit(300s)
+  built = worlds.heap(1500, time_limit: each(10, 1100, 2000, 3000, 9000))
+  plan = Grid.new(built, 70)
+  for point in all_findings(built, plan) { _ = expect_replays_agree(built, plan, point) }
+}
+
+test "so does one whose gantry comes to rest within a tick of the limit" {
+  set_time_limit(300s)
+  built = cabinet_file.parse("time_limit {10 * each(262..267)}\n{one_ball}")
+  plan = Grid.new(built, 100)
+  points = all_findings(built, plan)
+  expect plan.attempt(Point { column: 4, row: 3 }, 0).text() == "right:1500 back:1000 wait:140 drop"
+  expect points.any(point => point.findings.any(it => it.event is :won(_)))
+  for point in points { _ = expect_replays_agree(built, plan, point) }
+}
+
+test "so do those whose gantry is still coasting as the claw rises" {
+  set_time_limit(300s)
+  built = cabinet_file.parse("""
+    time_limit {each(2000, 2500, 4000)}\ngantry_acceleration 50\nfinger_force 3000
+    winch_speed 1000\nwinch_acceleration 5000\nfinger_speed 500
+    prize ball\ngrams 60\nfriction 50\nat 270 110\nball 80 80 80
+    """)
+  plan = Grid.new(built, 60)
+  points = all_findings(built, plan)
+  expect points.any(point => point.findings.any(it => it.event is :won(_)))
+  for point in points { _ = expect_replays_agree(built, plan, point) }
+}
+
+type Ticks = Int where 1 <= it <= 500
+
+test "with a timer, an odd cabinet's flags are those of its replays" (seed: u32, limit: Ticks) {
+  set_time_limit(300s)
+  expect_true_flags(worlds.odd(seed, 10 * limit))
+}
+
+test "and their reasons are true" (seed: u32, limit: Ticks) {
+  set_time_limit(300s)
+  expect_true_reasons(worlds.odd(seed, 10 * limit), 90)
+}
+
+test "and so are those in a heap" {
+  set_time_limit(300s)
+  expect_true_reasons(worlds.heap(700, time_limit: 2000), 90)
 }
