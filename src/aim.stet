@@ -2,7 +2,7 @@
 // walls, so its two directions are simulated apart: once for each column, and once for each row.
 import ./cabinet { Cabinet }
 import ./cable { Cable, Swing }
-import ./grid { Grid, Point, drops_per_point }
+import ./grid { Grid, Point, Timing, drops_per_point }
 import ./machine
 import ./motor { Motor }
 import ./rail { Stop }
@@ -11,22 +11,22 @@ import ./space { cell_size }
 // One direction's swing at each of a point's drops.
 pub type Swings = [Swing; drops_per_point]
 
-// The swings along one column or row. They only depend on when the gantry comes to rest.
-pub type Line { ticks_to_rest: List<Int>, swings: List<Swings> }
+// The swings along one column or row. They only depend on each point's timing.
+pub type Line { timings: List<Timing>, swings: List<Swings> }
 
 pub fn Line.of_column(built: Cabinet, plan: Grid, column: Int) -> Line {
-  rests = List.filled_by(plan.rows.size, row => plan.ticks_to_rest(Point { column, row }))
+  points = List.filled_by(plan.rows.size, row => Point { column, row })
   stop = plan.columns[column]
-  Line.new(built, plan, stop, built.rail_start.x, built.rail_end.x, stop.ticks, rests)
+  Line.new(built, plan, stop, built.rail_start.x, built.rail_end.x, stop.ticks, points)
 }
 
 pub fn Line.of_row(built: Cabinet, plan: Grid, row: Int) -> Line {
-  rests = List.filled_by(plan.columns.size, column => plan.ticks_to_rest(Point { column, row }))
-  Line.new(built, plan, plan.rows[row], built.rail_start.y, built.rail_end.y, 0, rests)
+  points = List.filled_by(plan.columns.size, column => Point { column, row })
+  Line.new(built, plan, plan.rows[row], built.rail_start.y, built.rail_end.y, 0, points)
 }
 
-pub fn Line.at(self, ticks_to_rest: Int) -> read Swings {
-  @swings[@ticks_to_rest.partition_point(ticks => ticks < ticks_to_rest)]
+pub fn Line.at(self, timing: Timing) -> read Swings {
+  @swings[@timings.partition_point(other => other < timing)]
 }
 
 // `start` and `end` are the cells where the rail ends. This direction's move begins `head_start`
@@ -38,36 +38,39 @@ fn Line.new(
   start: Int,
   end: Int,
   head_start: Int,
-  take rests: List<Int>,
+  points: [Point],
 ) -> Line {
-  rests.sort()
-  rests.dedup()
+  var timings = points.filter_map(point => plan.timing(built, point))
+  timings.sort()
+  timings.dedup()
+  last_drop = timings.map(it => it.ticks_to_rest + it.longest_wait).max()
+    else return Line { timings: [], swings: [] }
   rope = Cable.new(built.shortest_cable, built.swing_half_life_ms)
   home = built.home.x  // The chute is square.
   var gantry = Motor.at_rest(home * cell_size), swing = Swing.at_rest_in(home)
-  history = List.filled_by(
-    head_start + rests[rests.size - 1] + plan.waits[grid.patient] + 1,
-    tick => {
-      before = swing
-      machine.steer(
-        edit gantry,
-        if tick < stop.ticks { stop.lean } else { 0 },
-        start,
-        end,
-        built.gantry,
-      )
-      _ = swing.advance(gantry, rope)
-      cell = space.nearest_cell(swing.position)
-      if not start <= cell <= end { swing = Swing.at_rest_in(cell.clamp(start, end)) }
+  history = List.filled_by(head_start + last_drop + 1, tick => {
+    before = swing
+    machine.steer(
+      edit gantry,
+      if tick < stop.ticks { stop.lean } else { 0 },
+      start,
+      end,
+      built.gantry,
+    )
+    _ = swing.advance(gantry, rope)
+    cell = space.nearest_cell(swing.position)
+    if not start <= cell <= end { swing = Swing.at_rest_in(cell.clamp(start, end)) }
 
-      before
-    },
-  )
+    before
+  })
 
-  var swings = List<Swings>.filled(rests.size, [swing; drops_per_point])
-  for index, ticks in rests {
-    for drop, wait in plan.waits { swings[index][drop] = history[head_start + ticks + wait] }
+  var swings = List<Swings>.filled(timings.size, [swing; drops_per_point])
+  for index, timing in timings {
+    for drop, wait in plan.waits {
+      swings[index][drop] =
+        history[head_start + timing.ticks_to_rest + min(wait, timing.longest_wait)]
+    }
   }
 
-  Line { ticks_to_rest: copy rests[..], swings }
+  Line { timings: copy timings[..], swings }
 }

@@ -18,6 +18,12 @@ pub type Spacing = Int where 5 <= it <= 500
 
 pub data Point { column: Int, row: Int }
 
+// A point's gantry is at rest this many ticks after its second move begins. None of its drops waits
+// longer than `longest_wait` from then.
+pub data Timing { ticks_to_rest: Int, longest_wait: Int }
+
+Timing is Ordered
+
 pub type Grid {
   pub readonly spacing: Spacing,  // in millimeters
   pub readonly columns: List<Stop>,
@@ -52,6 +58,18 @@ pub fn Grid.point(self, number: Int) -> Point {
 pub fn Grid.ticks_to_rest(self, point: Point) -> Int {
   row = @rows[point.row]
   max(row.ticks + row.coast_ticks, @columns[point.column].coast_ticks)
+}
+
+// Returns none if the time is up before the gantry is at rest.
+pub fn Grid.timing(self, built: Cabinet, point: Point) -> Timing? {
+  ticks_to_rest = @ticks_to_rest(point)
+  limit = built.time_limit_ticks else return Timing { ticks_to_rest, longest_wait: @waits[patient] }
+  left = limit - @columns[point.column].ticks - ticks_to_rest
+  if left < 0 {
+    none
+  } else {
+    Timing { ticks_to_rest, longest_wait: min(@waits[patient], left) }
+  }
 }
 
 // Returns the joystick recording of one of the attempts.

@@ -5,7 +5,7 @@ import ./cabinet { Cabinet }
 import ./cable
 import ./descent { Descent }
 import ./feeler { Feeler }
-import ./grid { Grid, Point, Spacing, drops_per_point }
+import ./grid { Grid, Point, Spacing, Timing, drops_per_point }
 import ./ledger { Ledger }
 import ./machine { Endings, Event, Misses }
 import ./pile { Pile }
@@ -128,7 +128,8 @@ type Crew {
   fingers: Feeler,
   endings: Endings,
   row: Int? = none,
-  scouts: List<Scout> = [],  // those of `row`, which have touched down
+  scouted: List<Int> = [],   // the columns where the gantry is at rest in time, in `row`
+  scouts: List<Scout> = [],  // those of each such column, which have touched down
 }
 
 fn Crew.new(course: Course, strip: Int) -> Crew {
@@ -148,9 +149,13 @@ fn Crew.new(course: Course, strip: Int) -> Crew {
 
 fn Crew.lower(edit self, row: Int) {
   @row = row
+  @scouted.clear()
   @scouts.clear()
   for index, column in @columns {
-    @course.aim(edit @scouts, Point { column: @first + index, row }, column)
+    point = Point { column: @first + index, row }
+    timing = @course.plan.timing(@course.chart.built, point) else continue
+    @scouted.push(point.column)
+    @course.aim(edit @scouts, point, timing, column)
   }
 
   @course.drop.lower(@course.chart, edit @fingers, edit @scouts)
@@ -161,11 +166,10 @@ fn Crew.lower(edit self, row: Int) {
 fn Crew.finish(edit self, row: Int, column: Int, drop: Int) -> List<Event> {
   require @row == row
 
-  (plan, point) = (@course.plan, Point { column, row })
-  ticks = plan.columns[column].ticks + plan.ticks_to_rest(point) + plan.waits[drop]
-  if not @course.chart.built.is_in_time(ticks) { return @course.replay(plan.attempt(point, drop)) }
-
-  lift = @scouts[(column - @first) * drops_per_point + drop].lift(@course.chart, edit @fingers)
+  // A scout can't drop from a moving gantry.
+  index = @scouted.find(column)
+    else return @course.replay(@course.plan.attempt(Point { column, row }, drop))
+  lift = @scouts[index * drops_per_point + drop].lift(@course.chart, edit @fingers)
   var events = weak_grips(lift.misses)
   if lift.caught is some(caught) { events.append(@endings.events_after(caught)) }
   events
@@ -182,10 +186,10 @@ fn weak_grips(misses: Misses) -> List<Event> {
   misses.map(((hold, forces)) => Event.too_weak(hold, forces))
 }
 
-// Adds a scout for each of the point's drops, as it is when the button is pressed.
-fn Course.aim(self, edit scouts: List<Scout>, point: Point, column: Line) {
-  (gantry, ticks) = (@plan.position(point), @plan.ticks_to_rest(point))
-  (along_x, along_y) = (column.at(ticks), @rows[point.row].at(ticks))
+// Adds a scout for each of the point's drops, as it is when the drop begins.
+fn Course.aim(self, edit scouts: List<Scout>, point: Point, timing: Timing, column: Line) {
+  gantry = @plan.position(point)
+  (along_x, along_y) = (column.at(timing), @rows[point.row].at(timing))
   for drop in 0..drops_per_point {
     (x, y) = (Axis.new(gantry.x, along_x[drop]), Axis.new(gantry.y, along_y[drop]))
     scouts.push(Scout { x, y, z: u16(@chart.built.home.z) })
