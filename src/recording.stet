@@ -59,6 +59,20 @@ pub fn Attempt.text(self) -> Text {
   line + "drop"
 }
 
+// Returns as much of the attempt as the cabinet's timer allows.
+pub fn Attempt.cut_off(self, built: Cabinet) -> Attempt {
+  limit = built.time_limit_ticks else return self
+  var moves = List<Move>(), left_ms = limit * tick_ms
+  for move in @moves {
+    if left_ms == 0 { break }
+    ms = min(move.ms, left_ms)
+    moves.push(Move { ..move, ms })
+    left_ms -= ms
+  }
+
+  Attempt { moves }
+}
+
 // Plays the attempt to its end, and shows the machine to `watch` after each tick.
 pub fn Attempt.play(self, built: Cabinet, take prizes: Pile, watch: fn(Machine)) -> Machine {
   // The motors end just as a new Machine's begin, so none jumps between two attempts.

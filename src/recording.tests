@@ -62,6 +62,19 @@ test "time is only up for an attempt that adds up to more than the limit" {
   }
 }
 
+test "an attempt is cut off at the limit, with no empty move left over" {
+  for (limit, kept) in [
+    (0, "right:95 back:5 wait:20 drop"),
+    (90, "right:90 drop"),
+    (100, "right:95 back:5 drop"),
+    (110, "right:95 back:5 wait:10 drop"),
+    (130, "right:95 back:5 wait:20 drop"),
+  ] {
+    built = cabinet_file.parse("time_limit {limit}\n{toy}")
+    expect parse("right:95 back:5 wait:20 drop")[0].cut_off(built).text() == kept
+  }
+}
+
 fn expect_plays_plainly(built: Cabinet, attempts: [Attempt]) {
   var prizes = Pile.new(built), plain_prizes = plain_pile.Pile.new(built)
   for attempt in attempts {

@@ -130,6 +130,7 @@ type Crew {
   row: Int? = none,
   scouted: List<Int> = [],   // the columns where the gantry is at rest in time, in `row`
   scouts: List<Scout> = [],  // those of each such column, which have touched down
+  replays: Map<Attempt, List<Event>> = Map(),
 }
 
 fn Crew.new(course: Course, strip: Int) -> Crew {
@@ -167,19 +168,22 @@ fn Crew.finish(edit self, row: Int, column: Int, drop: Int) -> List<Event> {
   require @row == row
 
   // A scout can't drop from a moving gantry.
-  index = @scouted.find(column)
-    else return @course.replay(@course.plan.attempt(Point { column, row }, drop))
+  index = @scouted.find(column) else return @replay(Point { column, row }, drop)
   lift = @scouts[index * drops_per_point + drop].lift(@course.chart, edit @fingers)
   var events = weak_grips(lift.misses)
   if lift.caught is some(caught) { events.append(@endings.events_after(caught)) }
   events
 }
 
-// Steps the whole machine through an attempt, and returns its events as `Crew.finish` does.
-fn Course.replay(self, attempt: Attempt) -> List<Event> {
-  run = attempt.play(@chart.built, @stocked, _ => {})
-  weak_grips(run.misses)
-    + run.events.filter(event => event is not :time_up | :touched_down | :too_weak(_, _))
+// Finishes an attempt by stepping the whole machine. Many are the same once they're cut off.
+fn Crew.replay(edit self, point: Point, drop: Int) -> List<Event> {
+  (built, stocked) = (@course.chart.built, @course.stocked)
+  attempt = @course.plan.attempt(point, drop).cut_off(built)
+  @replays.get_or_insert_by(attempt, () => {
+    run = attempt.play(built, copy stocked, _ => {})
+    weak_grips(run.misses)
+      + run.events.filter(event => event is not :touched_down | :too_weak(_, _))
+  })
 }
 
 fn weak_grips(misses: Misses) -> List<Event> {
