@@ -34,7 +34,7 @@ pub type Cabinet {
   pub readonly finger_speed: Int,   // in nanometers per tick
   pub readonly finger_force: Size,  // in millinewtons
   pub readonly release_delay_ticks: Int,
-  pub readonly time_limit_ticks: Int?,  // for each attempt's moves and waits
+  pub readonly time_limit_ticks: Size?,  // for each attempt's moves and waits
   pub readonly stock: List<Stocked>,
   pub readonly solids: [Bounds; 4],  // the floor and the guard
 }
@@ -51,6 +51,10 @@ pub table Misfit   | message: Str {
 
 // Returns a cabinet with no prizes.
 pub fn Cabinet.new(settings: Settings) -> Cabinet {
+  claim if succeeds {
+    every ms: Int { result.is_late(ms) == (0 < settings.get(:time_limit) < ms) }
+  }
+
   size = Vector {
     x: settings.get(:width) / cell_mm,
     y: settings.get(:depth) / cell_mm,
@@ -135,6 +139,11 @@ pub fn Cabinet.add_prize(edit self, take prize: Prize, x: Int, y: Int) {
 
 // Returns true if a player may aim and wait for this long.
 pub fn Cabinet.is_in_time(self, ticks: Int) -> Bool { ticks <= (@time_limit_ticks else ticks) }
+
+// Returns true if there's a time limit, and these milliseconds are over it.
+pub spec fn Cabinet.is_late(self, ms: Int) -> Bool {
+  @time_limit_ticks is some(limit) and ms > limit * space.tick_ms
+}
 
 pub fn Cabinet.prize(self, id: Int) -> read Prize { @stock[id].prize }
 

@@ -62,6 +62,15 @@ pub fn Grid.ticks_to_rest(self, point: Point) -> Int {
 
 // Returns none if the time is up before the gantry is at rest.
 pub fn Grid.timing(self, built: Cabinet, point: Point) -> Timing? {
+  // A wait is only shortened to end at the limit.
+  spec at_rest = @columns[point.column].ticks + @ticks_to_rest(point)
+  claim (result is none) == built.is_late(at_rest * tick_ms)
+  claim if result is some(found) {
+    ends = at_rest + found.longest_wait
+    not built.is_late(ends * tick_ms)
+      and (found.longest_wait == @waits[patient] or built.is_late((ends + 1) * tick_ms))
+  }
+
   ticks_to_rest = @ticks_to_rest(point)
   limit = built.time_limit_ticks else return Timing { ticks_to_rest, longest_wait: @waits[patient] }
   left = limit - @columns[point.column].ticks - ticks_to_rest

@@ -8,7 +8,7 @@ import ./grip { Pull }
 import ./leeway { Leeway }
 import ./motor { Limits, Motor, obeys }
 import ./pile { Forces, Hold, Pile, Spot, Tumble, is_overloaded }
-import ./space { Bounds, Vector, cell_size }
+import ./space { Bounds, Vector, cell_size, tick_ms }
 
 pub type Lean = Int where -1 <= it <= 1
 pub data Stick { x: Lean = 0, y: Lean = 0 }
@@ -96,6 +96,15 @@ pub type Machine {
 
   claim @phase is :dropping | :lifting or @winch.speed == 0
 
+  // Only the timer says that the time is up, and only it or the button ends the aiming.
+  claim every method except [step, carry_until_dropped, call_time] {
+    @events.has(:time_up) == (old @events).has(:time_up)
+  }
+
+  claim every method except [step, carry_until_dropped, call_time, press_button] {
+    (@phase is :aiming) == (old @phase is :aiming)
+  }
+
   // Other modules can only run the motors a tick at a time.
   claim every pub method except [step] { @motors() == (old self).motors() }
 
@@ -126,6 +135,7 @@ spec fn rests_in(one: Motor, cell: Int) -> Bool {
 
 pub fn Machine.new(built: Cabinet, take prizes: Pile) -> Machine {
   claim result.is_parked(built) and result.phase is :aiming and result.start == prizes.spots
+  claim result.ticks == 0 and result.events.is_empty()
 
   prizes.tidy()
   home = built.home.times(cell_size)
@@ -198,12 +208,25 @@ pub fn Machine.step(edit self, built: Cabinet, stick: Stick = Stick {}) {
   claim obeys(built.winch, old @winch, @winch) or @has_just_landed(old @phase)
   claim if (old self).is_parking(built) { @is_parking(built) }
 
+  // A player may go on aiming until the limit, and no longer. The stick does nothing after that.
+  claim @ticks == old @ticks + 1
+  claim (@phase is :aiming) == (old @phase is :aiming and not built.is_late(@ticks * tick_ms))
+  claim @events.has(:time_up)
+    == ((old @events).has(:time_up) or (old @phase is :aiming and @phase is not :aiming))
+  claim before steer(_, lean, _, _, _) {
+    lean == 0 or not built.is_late((old @ticks + 1) * tick_ms)
+  }
+
   @ticks += 1
   if @phase is :aiming and not built.is_in_time(@ticks) { @call_time() }
   if @phase is :opening { @open_fingers(built) }
+  prove if (old self).is_parking(built) { @is_parking(built) }
+  prove (@phase is :aiming) == (old @phase is :aiming and not built.is_late(@ticks * tick_ms))
   @drive_gantry(built, stick)
   upward = @drive_winch(built)
   sideways = @swing(built)
+  prove if (old self).is_parking(built) { @is_parking(built) }
+  prove @pile.hold?.prize == (old @pile.hold)?.prize
   @finish_tick(built, Pull { upward, sideways })
 }
 
@@ -213,8 +236,9 @@ fn Machine.call_time(edit self) {
   @press_button()
 }
 
+// A claw that the timer drops may land in that same tick.
 spec fn Machine.has_just_landed(self, before: Phase) -> Bool {
-  before is :dropping and @phase is :closing and @winch.speed == 0
+  before is :aiming | :dropping and @phase is :closing and @winch.speed == 0
 }
 
 // A prize that's still held has been weighed, and its load is within its support.
@@ -238,7 +262,7 @@ fn Machine.finish_tick(edit self, built: Cabinet, pull: Pull) {
     identical(weighed_in, built) and felt.upward == pull.upward and felt.sideways == pull.sideways
   }
 
-  claim @gantry_x == old @gantry_x and @gantry_y == old @gantry_y
+  claim @gantry_x == old @gantry_x and @gantry_y == old @gantry_y and @ticks == old @ticks
   claim @winch == old @winch or @has_just_landed(old @phase)
   claim if (old self).is_parking(built) { @is_parking(built) }
   claim @has_weighed(built)
@@ -512,6 +536,7 @@ fn Machine.carry(edit self, built: Cabinet, step: Vector) -> Bool {
 }
 
 fn note_lifts(edit events: List<Event>, prizes: Pile) {
+  claim events.has(:time_up) == (old events).has(:time_up)
   claim every id: Int { events.count_of(:won(id)) == (old events).count_of(:won(id)) }
   claim every id: Int {
     events.has(:lifted(id))
@@ -542,6 +567,8 @@ fn Machine.is_in_the_clear(self, built: Cabinet, at: Vector) -> Bool {
 }
 
 fn Machine.lower(edit self, built: Cabinet) {
+  proved require @phase is :dropping
+
   is_free = @shift(built, Vector { z: 1 }, @winch.position.ceil_div(cell_size) - @at.z)
   if is_free and not @winch.rests_at(0) { return }
 
@@ -588,6 +615,7 @@ fn Machine.pry_fingers(edit self, built: Cabinet) {
 
 fn Machine.open_fingers(edit self, built: Cabinet) {
   proved require @phase is :opening
+  claim @phase is :opening | :finished and @motors() == (old self).motors()
 
   if not @fingers_are_due(built) { return }
   @pile.open_fingers()
@@ -700,6 +728,7 @@ fn Machine.settle_prizes(edit self, built: Cabinet) {
 
 fn note_stops(edit events: List<Event>, edit landings: List<Int>, prizes: Pile, stopped: [Int]) {
   claim adds_wins(old events, events, prizes, stopped)
+  claim events.has(:time_up) == (old events).has(:time_up)
 
   for done, id in stopped {
     invariant adds_wins(old events, events, prizes, stopped[..done])

@@ -59,6 +59,17 @@ pub fn Attempt.text(self) -> Text {
   line + "drop"
 }
 
+spec fn total_ms(moves: [Move]) -> Int { moves.sum(move => move.ms) }
+
+// Returns true if the player is still in time, or else was stopped in moves that last `ms`.
+spec fn is_timed(run: Machine, built: Cabinet, ms: Int) -> Bool {
+  if run.phase is :aiming {
+    not run.events.has(:time_up) and not built.is_late(run.ticks * tick_ms)
+  } else {
+    run.events.has(:time_up) and built.is_late(ms)
+  }
+}
+
 // Returns as much of the attempt as the cabinet's timer allows.
 pub fn Attempt.cut_off(self, built: Cabinet) -> Attempt {
   limit = built.time_limit_ticks else return self
@@ -81,13 +92,27 @@ pub fn Attempt.play(self, built: Cabinet, take prizes: Pile, watch: fn(Machine))
   // Its events tell of wins since this pile.
   claim result.start == prizes.spots
 
+  // The time is up just if the moves and waits add up to more than the limit.
+  claim result.events.has(:time_up) == built.is_late(total_ms(@moves))
+
+  // Nobody is still aiming or waiting after the limit.
+  claim before Machine.step(now, stepped_in, _) {
+    identical(stepped_in, built)
+      and not (now.phase is :aiming and built.is_late(now.ticks * tick_ms))
+  }
+
   var run = Machine.new(built, prizes), move_ends_ms = 0
-  for move in @moves {
+  for done, move in @moves {
     invariant run.is_parking(built)
+    invariant move_ends_ms == total_ms(@moves[..done])
+    invariant (run.phase is :aiming) == not built.is_late(move_ends_ms)
+    invariant is_timed(run, built, move_ends_ms)
 
     // The stick is read at the start of each tick, so times that fall between ticks don't drift.
     move_ends_ms += move.ms
     while run.phase is :aiming and run.ticks * tick_ms < move_ends_ms {
+      invariant is_timed(run, built, move_ends_ms)
+
       run.step(built, move.stick)
       watch(run)
     }
@@ -95,7 +120,7 @@ pub fn Attempt.play(self, built: Cabinet, take prizes: Pile, watch: fn(Machine))
 
   if run.phase is :aiming { run.press_button() }
   while run.phase is not :finished {
-    invariant run.is_parking(built)
+    invariant run.is_parking(built) and run.phase is not :aiming
 
     run.step(built)
     watch(run)
