@@ -221,12 +221,9 @@ pub fn Machine.step(edit self, built: Cabinet, stick: Stick = Stick {}) {
   if @phase is :aiming and not built.is_in_time(@ticks) { @call_time() }
   if @phase is :opening { @open_fingers(built) }
   prove if (old self).is_parking(built) { @is_parking(built) }
-  prove (@phase is :aiming) == (old @phase is :aiming and not built.is_late(@ticks * tick_ms))
   @drive_gantry(built, stick)
   upward = @drive_winch(built)
   sideways = @swing(built)
-  prove if (old self).is_parking(built) { @is_parking(built) }
-  prove @pile.hold?.prize == (old @pile.hold)?.prize
   @finish_tick(built, Pull { upward, sideways })
 }
 

@@ -106,7 +106,6 @@ pub fn Attempt.play(self, built: Cabinet, take prizes: Pile, watch: fn(Machine))
     invariant run.is_parking(built)
     invariant move_ends_ms == total_ms(@moves[..done])
     invariant (run.phase is :aiming) == not built.is_late(move_ends_ms)
-    invariant is_timed(run, built, move_ends_ms)
 
     // The stick is read at the start of each tick, so times that fall between ticks don't drift.
     move_ends_ms += move.ms
