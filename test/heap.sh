@@ -21,3 +21,9 @@ set_force 1000
 "$PROGRAM" play cabinet "$examples/day.moves" --svg picture > text
 [ "$(cat text picture | cksum)" = '738281577 28383499' ]
 "$PROGRAM" play cabinet "$examples/day.moves" | cmp - text
+
+# A timer that no attempt runs out of changes nothing.
+echo 'time_limit 600000' >> cabinet
+"$PROGRAM" play cabinet "$examples/day.moves" | cmp - text
+"$PROGRAM" map cabinet --step 5 --svg picture > text
+[ "$(cat text picture | cksum)" = '3779414773 400333' ]

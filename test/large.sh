@@ -22,6 +22,20 @@ echo 'right+back:3600000 drop' >> moves
 "$PROGRAM" play crowded moves > replay
 grep -q '^[1-9][0-9]* prizes won in 1,\{0,1\}001 attempts' replay
 
+# With a timer, the finest map's recordings still win, including those that it cuts off.
+{ echo 'time_limit 10000'; cat crowded; } > timed
+"$PROGRAM" map timed --step 5 > map
+grep ' drop$' map | while read -r prize recording; do
+  echo "$recording" | "$PROGRAM" play timed - > replay
+  grep -q "^  $prize: won" replay
+  cat replay
+done > replays
+grep -qF '10.00 s  time is up' replays
+
+{ echo 'time_limit 600000'; cat crowded; } > timed
+"$PROGRAM" play timed moves > replay
+[ "$(grep 'time is up' replay)" = '  600.00 s  time is up' ]
+
 giant() { printf 'prize giant\ngrams %d\nfriction 200\nat 1500 1500\nball %s\n' "$1" "$2"; }
 
 {
