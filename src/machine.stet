@@ -233,7 +233,7 @@ fn Machine.call_time(edit self) {
   @press_button()
 }
 
-// A claw that the timer drops may land in that same tick.
+// The timer's drop begins in a tick that was `aiming` before it.
 spec fn Machine.has_just_landed(self, before: Phase) -> Bool {
   before is :aiming | :dropping and @phase is :closing and @winch.speed == 0
 }
