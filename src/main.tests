@@ -640,3 +640,14 @@ test "the map flags a prize that's out of reach in the time, and its recordings 
     }
   })
 }
+
+const fair: Str = embed "../examples/fair.cabinet"
+
+test "the map wins nothing at a point that's out of reach in the time" with scenarios {
+  with_tool(() => {
+    scenarios.write_file("fair", "time_limit 1000\n{fair}")
+    row = run_command("map fair").stdout.lines().first_where(line => line.starts_with("ball "))
+      else panic("the ball has no row")
+    expect row.contains("  260, 140  ") and row.contains(" 6.9 cm²")
+  })
+}
