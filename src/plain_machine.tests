@@ -58,6 +58,14 @@ pub fn read_sticks(built: Cabinet, attempt: Attempt) -> (List<Stick>, Bool) {
   (sticks, ms > limit * space.tick_ms)
 }
 
+// Returns where the gantry coasts to, after as much of the attempt as the timer allows.
+pub fn gantry_stop(built: Cabinet, attempt: Attempt) -> Vector {
+  var run = Machine.new(built, Pile.new(built))
+  for stick in read_sticks(built, attempt).0 { run.step(built, stick) }
+  while run.gantry_x.speed != 0 or run.gantry_y.speed != 0 { run.step(built) }
+  Vector { x: run.gantry_x.position, y: run.gantry_y.position }
+}
+
 // Plays a whole attempt in the freshly stocked cabinet.
 pub fn play(built: Cabinet, attempt: Attempt) -> Machine {
   var run = Machine.new(built, Pile.new(built))

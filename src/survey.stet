@@ -11,6 +11,7 @@ import ./machine { Endings, Event, Misses }
 import ./pile { Pile }
 import ./recording { Attempt }
 import ./scout { Axis, Chart, Scout }
+import ./space
 
 // A core takes this many columns at a time, so that one row's drops fill the vector lanes.
 const strip_width = cable.lanes / drops_per_point
@@ -95,6 +96,8 @@ fn Course.try_strip(self, strip: Int) -> Strip {
     }
   }
 
+  // None is made at a point that the gantry can't reach in time.
+  claim before Crew.finish(_, row, column, _) { @can_reach(row, column) }
   claim has_just_what_happened(result.ledger)
 
   (first, end) = @columns_of(strip)
@@ -112,6 +115,12 @@ fn Course.try_strip(self, strip: Int) -> Strip {
   }
 
   Strip { ledger: found, outcomes }
+}
+
+spec fn Course.can_reach(self, row: Int, column: Int) -> Bool {
+  @plan.columns.get(column) is some(first)
+    and @plan.rows.get(row) is some(second)
+    and not @chart.built.is_late((first.ticks + second.ticks) * space.tick_ms)
 }
 
 spec fn has_just_what_happened(found: Ledger) -> Bool {

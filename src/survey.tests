@@ -5,6 +5,7 @@ import ./pile { Forces, Hold }
 import ./plain_machine
 import ./plain_verdict { Finding, Tried }
 import ./recording
+import ./report
 import ./setup { Setting }
 import ./space { mm }
 import ./verdict
@@ -275,4 +276,25 @@ test "and their reasons are true" (seed: u32, limit: Ticks) {
 test "and so are those in a heap" {
   set_time_limit(300s)
   expect_true_reasons(worlds.heap(700, time_limit: 2000), 90)
+}
+
+// This asks where the gantry really goes, and doesn't add up any moves.
+fn gets_to(built: Cabinet, plan: Grid, point: Point) -> Bool {
+  plain_machine.gantry_stop(built, plan.attempt(point, 0)) == plan.position(point)
+}
+
+test "the map counts drops at just the points that the gantry gets to" (seed: u32, limit: Ticks) {
+  set_time_limit(300s)
+  built = worlds.odd(seed, 10 * limit)
+  found = Survey.run(built, 45)
+  points = List.filled_by(found.grid.point_count(), number => found.grid.point(number))
+  missed = points.filter(point => not gets_to(built, found.grid, point))
+  for point in missed { expect found.outcome(point) == Outcome {} }
+  for record in found.ledger.records {
+    for win in record.wins { expect not missed.has(found.grid.point(Int(win) / 9)) }
+    if record.closest is some(miss) { expect not missed.has(found.grid.point(miss.attempt / 9)) }
+  }
+
+  attempts = 9 * (points.size - missed.size)
+  expect report.text(built, found, []).starts_with("{attempts.with_commas()} attempts")
 }
