@@ -1,11 +1,7 @@
 # Notes
 
 ## Open questions
-- What should the map do about a `time_limit`? The ticket doesn't say, but rule 6 means that it can't
-  ignore one. So it makes the same attempts as ever, and the timer cuts them off as it would in
-  `play`. A point that the gantry can't reach in time then shows what's won where the claw did drop,
-  and counts toward the area, the aim margin and the sweet spot. Should such points be marked, or
-  left out?
+None.
 
 ## Rules that must always hold
 1. The grip is the same every time. Earlier wins and takings never change it.
@@ -23,6 +19,7 @@
 10. A force's results never depend on the other forces listed.
 11. No player gets longer than the `time_limit` to aim or wait.
 12. With no limit, or one that no attempt goes over, the timer changes no answer and costs no time.
+13. The map counts a drop only at a point that the gantry can reach in time.
 
 ## Other rules
 - The machine takes no money and keeps no score, so there's nothing that could change the grip.

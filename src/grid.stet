@@ -54,6 +54,21 @@ pub fn Grid.point(self, number: Int) -> Point {
   Point { column: number % @columns.size, row: number / @columns.size }
 }
 
+// Returns true if the point's two moves are within the time limit. The gantry then gets there, even
+// if it's still coasting as the claw drops. Only these points have attempts.
+pub fn Grid.is_in_reach(self, built: Cabinet, point: Point) -> Bool {
+  built.is_in_time(@columns[point.column].ticks + @rows[point.row].ticks)
+}
+
+pub fn Grid.count_in_reach(self, built: Cabinet) -> Int {
+  var count = 0
+  for row in 0..@rows.size {
+    for column in 0..@columns.size { count += Int(@is_in_reach(built, Point { column, row })) }
+  }
+
+  count
+}
+
 // Returns the ticks from the start of the second move until the gantry is at rest.
 pub fn Grid.ticks_to_rest(self, point: Point) -> Int {
   row = @rows[point.row]
@@ -111,7 +126,7 @@ fn span(line: [Stop], index: Int) -> (Int, Int) {
   ((before.position + line[index].position) / 2, (line[index].position + after.position) / 2)
 }
 
-pub fn Grid.attempt_count(self) -> Int { @point_count() * drops_per_point }
+pub fn Grid.attempt_count(self, built: Cabinet) -> Int { @count_in_reach(built) * drops_per_point }
 
 // Returns the gantry's nearest stop to each line of a grid that passes through its home, and to
 // each end of its rail. A prize by a wall may only be in reach from there.

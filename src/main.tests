@@ -651,3 +651,26 @@ test "the map wins nothing at a point that's out of reach in the time" with scen
     expect row.contains("  260, 140  ") and row.contains(" 6.9 cm²")
   })
 }
+
+test "a point whose moves take exactly the limit is in reach, and any farther is an x"
+    with scenarios {
+  with_timer(1000, () => {
+    expect run_command("map stall --step 100").stdout.starts_with("""
+      99 attempts: 7 by 6 drop points, 100 mm apart, with 8 rushed drops and a patient one at each
+
+       415 x x x x x x x
+       400 x x x x x x x
+       300 x 9 x x x x x
+       200 . . . x x x x
+       100 # # . 9 x x x
+        45 # # . x x x x
+           75        500
+
+      1-9 drops that win   - lifted, never won   o over a prize   # over the chute   x out of reach in 1000 ms
+
+      prize  wins  sweet spot      area     aim margin  rushed wins
+      ball      9    300, 100  77.5 cm²  55 mm, 275 ms         100%
+      soda      9    100, 300  62.5 cm²  25 mm, 125 ms         100%
+      """)
+  })
+}

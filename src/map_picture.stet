@@ -22,7 +22,7 @@ pub fn draw<E>(built: Cabinet, found: Survey, verdicts: [Verdict], add: fn([u8])
   bottom = 2 * margin + built.size.y * cell_mm
   add(drawing.picture_start(width, bottom + 3 * margin + verdicts.size * line_height))
   add(
-    "<text x=\"{margin}\" y=\"{margin + 10}\" font-size=\"22\">Winning drop points, from {found.grid.attempt_count().with_commas()} attempts</text>\n"
+    "<text x=\"{margin}\" y=\"{margin + 10}\" font-size=\"22\">Winning drop points, from {found.grid.attempt_count(built).with_commas()} attempts</text>\n"
   )
   add(drawing.scene_start(built, :top, margin, bottom))
   for stocked in built.stock {

@@ -1,7 +1,7 @@
 // A survey as text: the map of drop points, and the verdict on each prize.
 import unicode
 import ./cabinet { Cabinet }
-import ./grid { Point, rushed_drops }
+import ./grid { Grid, Point, rushed_drops }
 import ./space { cell_size, mm }
 import ./survey { Outcome, Survey }
 import ./transcript
@@ -9,10 +9,12 @@ import ./verdict { Flag, Verdict }
 
 // `verdicts` has one for each prize, in order.
 pub fn text(built: Cabinet, found: Survey, verdicts: [Verdict]) -> Text {
-  var out = "{found.grid.attempt_count().with_commas()} attempts: {found.grid.columns.size} by {found.grid.rows.size} drop points, {found.grid.spacing} mm apart, "
+  var out = "{found.grid.attempt_count(built).with_commas()} attempts: {found.grid.columns.size} by {found.grid.rows.size} drop points, {found.grid.spacing} mm apart, "
   out.add("with {rushed_drops} rushed drops and a patient one at each\n\n")
   out.add(drawn_map(built, found))
-  out.add("\n1-9 drops that win   - lifted, never won   o over a prize   # over the chute\n\n")
+  out.add("\n1-9 drops that win   - lifted, never won   o over a prize   # over the chute")
+  if reach_note(built, found.grid) is some(note) { out.add("   x {note}") }
+  out.add("\n\n")
   out.add(measures(built, found, verdicts))
 
   var tries = List<List<Text>>()
@@ -33,6 +35,13 @@ pub fn text(built: Cabinet, found: Survey, verdicts: [Verdict]) -> Text {
   out
 }
 
+// Explains the points that are out of reach, if there are any.
+pub fn reach_note(built: Cabinet, plan: Grid) -> Text? {
+  limit = try built.time_limit_ticks
+  if plan.count_in_reach(built) == plan.point_count() { return none }
+  "out of reach in {limit * space.tick_ms} ms"
+}
+
 // The back of the cabinet is at the top.
 fn drawn_map(built: Cabinet, found: Survey) -> Text {
   (plan, scenery) = (found.grid, seen_from_above(built))
@@ -40,9 +49,12 @@ fn drawn_map(built: Cabinet, found: Survey) -> Text {
   for row, y in reverse plan.rows {
     out.add("{millimeters(y.position)}".pad_start(4))
     for column, x in plan.columns {
+      point = Point { column, row }
       below = scenery[y.position / cell_size * built.size.x + x.position / cell_size]
       out.push(' ')
-      out.push(symbol(found.outcome(Point { column, row })) else below)
+      out.push(
+        if plan.is_in_reach(built, point) { symbol(found.outcome(point)) else below } else { 'x' }
+      )
     }
 
     out.add("\n")

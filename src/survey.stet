@@ -89,14 +89,12 @@ fn Course.columns_of(self, strip: Int) -> (Int, Int) {
 type Strip { ledger: Ledger, outcomes: List<Outcome> }
 
 fn Course.try_strip(self, strip: Int) -> Strip {
-  // Every drop is made at each of the strip's points.
+  // Every drop is made at each of the strip's points that the gantry can reach in time.
   claim every row in 0..@plan.rows.size {
-    every column in @columns_of(strip).0..@columns_of(strip).1 {
-      every drop in 0..drops_per_point { Crew.finish(_, row, column, drop) called }
-    }
+    every column in @columns_of(strip).0..@columns_of(strip).1 { @is_covered(row, column) }
   }
 
-  // None is made at a point that the gantry can't reach in time.
+  // None is made anywhere else.
   claim before Crew.finish(_, row, column, _) { @can_reach(row, column) }
   claim has_just_what_happened(result.ledger)
 
@@ -104,9 +102,20 @@ fn Course.try_strip(self, strip: Int) -> Strip {
   var crew = Crew.new(self, strip), found = Ledger.new(@chart.built.stock.size)
   var outcomes = List.filled((end - first) * @plan.rows.size, Outcome {})
   for row in 0..@plan.rows.size {
+    invariant has_just_what_happened(found)
+    invariant every done in 0..row {
+      every column in first..end { @is_covered(done, column) }
+    }
+
     crew.lower(row)
     for column in first..end {
+      invariant has_just_what_happened(found)
+      invariant every done in first..column { @is_covered(row, done) }
+
+      if not @plan.is_in_reach(@chart.built, Point { column, row }) { continue }
       for drop in 0..drops_per_point {
+        invariant every done in 0..drop { Crew.finish(_, row, column, done) called }
+
         events = crew.finish(row, column, drop)
         found.note_all(@plan.number(Point { column, row }), drop, events)
         outcomes[(column - first) * @plan.rows.size + row].note_all(drop, events)
@@ -121,6 +130,12 @@ spec fn Course.can_reach(self, row: Int, column: Int) -> Bool {
   @plan.columns.get(column) is some(first)
     and @plan.rows.get(row) is some(second)
     and not @chart.built.is_late((first.ticks + second.ticks) * space.tick_ms)
+}
+
+spec fn Course.is_covered(self, row: Int, column: Int) -> Bool {
+  if @can_reach(row, column) {
+    every drop in 0..drops_per_point { Crew.finish(_, row, column, drop) called }
+  }
 }
 
 spec fn has_just_what_happened(found: Ledger) -> Bool {
@@ -184,7 +199,7 @@ fn Crew.finish(edit self, row: Int, column: Int, drop: Int) -> List<Event> {
   events
 }
 
-// Finishes an attempt by stepping the whole machine. Many are the same once they're cut off.
+// Finishes an attempt by stepping the whole machine. A point's are the same once they're cut off.
 fn Crew.replay(edit self, point: Point, drop: Int) -> List<Event> {
   (built, stocked) = (@course.chart.built, @course.stocked)
   attempt = @course.plan.attempt(point, drop).cut_off(built)

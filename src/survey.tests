@@ -13,6 +13,17 @@ import ./worlds { Extreme, Heft, Placed, Toy, Trap, World }
 
 const one_ball = "prize ball\ngrams 60\nfriction 50\nat 400 300\nball 80 80 80\n"
 
+// This asks where the gantry really goes, and doesn't add up any moves.
+fn gets_to(built: Cabinet, plan: Grid, point: Point) -> Bool {
+  plain_machine.gantry_stop(built, plan.attempt(point, 0)) == plan.position(point)
+}
+
+// Returns the drops that the map should make at a point.
+fn drops_at(built: Cabinet, plan: Grid, point: Point) -> List<Int> {
+  if built.time_limit_ticks is not none and not gets_to(built, plan, point) { return [] }
+  List.filled_by(drops_per_point, drop => drop)
+}
+
 fn all_findings(built: Cabinet, plan: Grid) -> List<Tried> {
   var points =
     List.filled_by(plan.point_count(), number => Tried { at: plan.point(number), findings: [] })
@@ -23,7 +34,7 @@ fn all_findings(built: Cabinet, plan: Grid) -> List<Tried> {
       crew.lower(row)
       for column in crew.first..crew.first + crew.columns.size {
         edit tried = points[plan.number(Point { column, row })]
-        for drop in 0..drops_per_point {
+        for drop in drops_at(built, plan, tried.at) {
           for event in crew.finish(row, column, drop) {
             tried.findings.push(Finding { drop, event })
           }
@@ -53,7 +64,7 @@ fn expect_same_story(told: [Event], mapped: [Event]) {
 // returns the events of all those replays.
 fn expect_replays_agree(built: Cabinet, plan: Grid, point: Tried) -> List<Event> {
   var events = List<Event>()
-  for drop in 0..drops_per_point {
+  for drop in drops_at(built, plan, point.at) {
     attempt = recording.parse(plan.attempt(point.at, drop).text())[0]
     var dropped_from = (0, 0)
     run = attempt.play(built, Pile.new(built), now => {
@@ -187,10 +198,9 @@ fn expect_true_reasons(built: Cabinet, spacing: Spacing) {
   found = Survey.run(built, spacing)
   var tries = List<(Hold, Forces)>()
   for number in 0..found.grid.point_count() {
-    for drop in 0..drops_per_point {
-      tries.extend(
-        plain_machine.play(built, found.grid.attempt(found.grid.point(number), drop)).tries
-      )
+    point = found.grid.point(number)
+    for drop in drops_at(built, found.grid, point) {
+      tries.extend(plain_machine.play(built, found.grid.attempt(point, drop)).tries)
     }
   }
 
@@ -276,11 +286,6 @@ test "and their reasons are true" (seed: u32, limit: Ticks) {
 test "and so are those in a heap" {
   set_time_limit(300s)
   expect_true_reasons(worlds.heap(700, time_limit: 2000), 90)
-}
-
-// This asks where the gantry really goes, and doesn't add up any moves.
-fn gets_to(built: Cabinet, plan: Grid, point: Point) -> Bool {
-  plain_machine.gantry_stop(built, plan.attempt(point, 0)) == plan.position(point)
 }
 
 test "the map counts drops at just the points that the gantry gets to" (seed: u32, limit: Ticks) {
