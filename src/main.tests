@@ -674,3 +674,31 @@ test "a point whose moves take exactly the limit is in reach, and any farther is
       """)
   })
 }
+
+test "the picture shades the points that are out of reach, and says so" with scenarios {
+  with_timer(1000, () => {
+    _ = run_command("map stall --step 100 --svg map.svg")
+    picture = scenarios.read_file("map.svg") else panic("the map wasn't saved")
+    expect picture.contains("from 99 attempts") and picture.contains(">out of reach in 1000 ms<")
+
+    // These are the x's of the test above, from the front row.
+    runs = [
+      "M250 -45H525V-72H250z",
+      "M350 -72H525V-150H350z",
+      "M250 -150H525V-250H250z",
+      "M75 -250H87V-350H75zM150 -250H525V-350H150z",
+      "M75 -350H525V-407H75z",
+      "M75 -407H525V-415H75z",
+    ]
+    expect picture.contains("<path d=\"{runs.join("")}\" fill=\"#3b4a6b\" fill-opacity=\"0.3\"/>")
+    expect picture.count(`fill="#3b4a6b"`) == 2 and picture.count(`fill="#a8a39a"`) == 3
+  })
+}
+
+test "a limit that leaves every point in reach adds no shade or legend" with scenarios {
+  with_timer(5000, () => {
+    expect not run_command("map stall --step 100 --svg map.svg").stdout.contains("out of reach")
+    picture = scenarios.read_file("map.svg") else panic("the map wasn't saved")
+    expect not picture.contains("out of reach") and not picture.contains("#3b4a6b")
+  })
+}

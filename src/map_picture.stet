@@ -2,7 +2,7 @@
 import markup
 import ./cabinet { Cabinet }
 import ./drawing { margin }
-import ./grid { Point, drops_per_point }
+import ./grid { Grid, Point, drops_per_point }
 import ./report
 import ./space { cell_mm, mm }
 import ./survey { Outcome, Survey }
@@ -16,9 +16,16 @@ const greens: [Str; drops_per_point] = [
 const lifted_only = "#f6c9a0"
 const line_height = 24
 
+// Prizes show through it.
+const out_of_reach = `fill="#3b4a6b" fill-opacity="0.3"`
+
 // A prize's name only ever goes in by way of an Html, which escapes it.
 pub fn draw<E>(built: Cabinet, found: Survey, verdicts: [Verdict], add: fn([u8]) fails E) {
-  width = max(built.size.x * cell_mm, 720) + 2 * margin
+  reach_note = report.reach_note(built, found.grid)
+
+  // There's more to say if some points are out of reach.
+  text_width = if reach_note is none { 720 } else { 1000 }
+  width = max(built.size.x * cell_mm, text_width) + 2 * margin
   bottom = 2 * margin + built.size.y * cell_mm
   add(drawing.picture_start(width, bottom + 3 * margin + verdicts.size * line_height))
   add(
@@ -36,9 +43,11 @@ pub fn draw<E>(built: Cabinet, found: Survey, verdicts: [Verdict], add: fn([u8])
     if shade(found.outcome(point)) is some(fill) { add(patch(found, point, fill)) }
   }
 
+  if reach_note is not none { add(reach_shade(built, found.grid)) }
   for id, judged in verdicts { add(marks(built, found, id, judged).xml()) }
   add(drawing.scene_end)
   add(legend(bottom + margin).xml())
+  if reach_note is some(note) { add(reach_legend(bottom + margin, note)) }
   for id, judged in verdicts {
     y = bottom + 2 * margin + (id + 1) * line_height
     line: Html = "<text x=\"{margin}\" y=\"{y}\" font-size=\"14\"><tspan font-weight=\"bold\">{built.prize(id).name}</tspan>: {report.summary(built, judged)}</text>\n"
@@ -58,6 +67,22 @@ fn patch(found: Survey, point: Point, fill: Str) -> Text {
   (left, right, front, back) =
     (area.low.x / mm, area.high.x / mm, area.low.y / mm, area.high.y / mm)
   "<rect x=\"{left}\" y=\"{-back}\" width=\"{right - left}\" height=\"{back - front}\" fill=\"{fill}\" opacity=\"0.8\"/>\n"
+}
+
+// Covers the points that are out of reach, with one rectangle for each run of them in a row.
+fn reach_shade(built: Cabinet, plan: Grid) -> Text {
+  var path = ""
+  for row in 0..plan.rows.size {
+    points = List.filled_by(plan.columns.size, column => Point { column, row })
+    for run in points.chunks_by(point => plan.is_in_reach(built, point)) {
+      if plan.is_in_reach(built, run[0]) { continue }
+      area = plan.patch(run[0]).around(plan.patch(run[run.size - 1]))
+      (left, right) = (area.low.x / mm, area.high.x / mm)
+      path.add("M{left} {-area.low.y / mm}H{right}V{-area.high.y / mm}H{left}z")
+    }
+  }
+
+  "<path d=\"{path}\" {out_of_reach}/>\n"
 }
 
 // Returns a prize's name, which is red if it's flagged, and a ring on its sweet spot.
@@ -92,6 +117,16 @@ fn legend(y: Int) -> Html {
     <text>1</text>{swatches}<text x="154">{drops_per_point} drops win</text>
     <rect x="280" y="-14" width="16" height="16" fill="{lifted_only}"/><text x="304">lifted, never won</text>
     <circle cx="476" cy="-6" r="4" fill="#fff" stroke="#222" stroke-width="2"/><text x="490">sweet spot</text>
+    </g>
+
+    """
+}
+
+// This goes to the right of the rest of the legend.
+fn reach_legend(y: Int, note: Str) -> Text {
+  """
+    <g transform="translate({margin} {y})">
+    <rect x="610" y="-14" width="16" height="16" {out_of_reach}/><text x="634">{note}</text>
     </g>
 
     """
