@@ -71,7 +71,7 @@ fn obstacle(points: [Tried], prize: Int) -> Obstacle {
     }
   }
 
-  if best is some(forces) and forces.support > 0 { :too_heavy(forces) } else { :out_of_reach }
+  if best is some(forces) and forces.support > 0 { :too_heavy(forces) } else { :no_grip }
 }
 
 // `is_safe` says for each point whether its patient drop wins.

@@ -138,7 +138,7 @@ fn rushed_text(judged: Verdict) -> Text {
 
 fn flag_text(flag: Flag) -> Text {
   match flag {
-    :never_lifted(:out_of_reach) => "NEVER LIFTED. The fingers never got a grip on it."
+    :never_lifted(:no_grip) => "NEVER LIFTED. The fingers never got a grip on it."
     :never_lifted(:too_heavy(forces)) =>
       "NEVER LIFTED. The best grip had {transcript.forces_text(forces)}."
     :never_lifted(:pinned) => "NEVER LIFTED. It was gripped, but something holds it down."

@@ -208,7 +208,7 @@ fn expect_true_reasons(built: Cabinet, spacing: Spacing) {
     some(:never_lifted(obstacle)) = verdict.judge(found, id).flag else continue
     grips =
       tries.filter(((hold, forces)) => hold.prize == id and forces.support > 0).map(it => it.1)
-    expect (obstacle is :out_of_reach) == grips.is_empty()
+    expect (obstacle is :no_grip) == grips.is_empty()
     expect (obstacle is :pinned) == grips.any(forces => forces.load <= forces.support)
     if obstacle is :too_heavy(best) {
       expect grips.has(best) and not grips.any(forces => forces.is_better_than(best))

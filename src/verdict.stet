@@ -6,7 +6,7 @@ import ./space { Vector, mm }
 import ./survey { Survey }
 
 // Why a prize was never lifted. `too_heavy` has the forces of the grip that came closest.
-pub type Obstacle = out_of_reach | too_heavy(Forces) | pinned
+pub type Obstacle = no_grip | too_heavy(Forces) | pinned
 
 pub type Flag = never_lifted(Obstacle) | never_won
 
@@ -75,7 +75,7 @@ fn flag(record: Record) -> Flag? {
 
 fn obstacle(record: Record) -> Obstacle {
   if record.was_gripped { return :pinned }
-  if record.closest is some(miss) { :too_heavy(miss.forces) } else { :out_of_reach }
+  if record.closest is some(miss) { :too_heavy(miss.forces) } else { :no_grip }
 }
 
 fn sweet_spot(plan: Grid, by_point: [Wins], edge: [Vector]) -> SweetSpot? {

@@ -44,7 +44,7 @@ test "a prize that can't be won is flagged with the reason" {
     and forces.load > 4905
   expect verdict_on(ball(60) + toy("lid", 900, "400 300", "can 20 20 10")).flag
     == :never_lifted(:pinned)
-  expect verdict_on(toy("pea", 5, "590 490", "ball 20 20 20")).flag == :never_lifted(:out_of_reach)
+  expect verdict_on(toy("pea", 5, "590 490", "ball 20 20 20")).flag == :never_lifted(:no_grip)
 
   // It's longer than the chute is wide.
   oar = verdict_on(toy("oar", 20, "400 300", "ball 60 60 60\nbox 300 10 10 at 0 0 25"))
