@@ -702,3 +702,174 @@ test "a limit that leaves every point in reach adds no shade or legend" with sce
     expect not picture.contains("out of reach") and not picture.contains("#3b4a6b")
   })
 }
+
+const speaker = "prize speaker\ngrams 320\nfriction 30\nat 300 280\nbox 80 60 60\n"
+
+test "a flag says how long it takes to reach a prize, just if that's over the limit"
+    with scenarios {
+  with_tool(() => {
+    scenarios.write_file("stall", "time_limit 1900\n{stall}\n{speaker}")
+    expect run_command("map stall --step 50") == CommandResult {
+      stdout: """
+        522 attempts: 11 by 10 drop points, 50 mm apart, with 8 rushed drops and a patient one at each
+
+         415 x . x x x x x x x x x
+         400 . . . x x x x x x x x
+         350 7 7 . . x x x x x x x
+         300 - 1 . . . x x x x x x
+         250 . . . . . o x x x x x
+         200 . . . . . . . x x x x
+         150 # # # . . 6 . . x x x
+         100 # # # . . 9 7 . . x x
+          50 # # # . . . . . x x x
+          45 # # # . . . . x x x x
+             75        300       525
+
+        1-9 drops that win   - lifted, never won   o over a prize   # over the chute   x out of reach in 1900 ms
+
+        prize    wins  sweet spot      area     aim margin  rushed wins
+        ball       22    300, 100  75.0 cm²  50 mm, 250 ms          79%
+        soda       15     75, 350  25.0 cm²  50 mm, 250 ms          75%
+        duck        0
+        speaker     0
+
+        Recordings that win:
+          ball  right:1000 wait:24140 drop
+          soda  left:260 back:1250 wait:24140 drop
+
+        Flagged:
+          duck: NEVER LIFTED. The fingers never got a grip on it. Reaching it one way at a time takes 3000 ms.
+          speaker: NEVER LIFTED. The best grip had load 4220 mN, support 540 mN.
+
+        """,
+    }
+  })
+}
+
+test "a finer map is an x even over a prize or the chute" with scenarios {
+  with_timer(1000, () => {
+    expect run_command("map stall --step 25") == CommandResult {
+      stdout: """
+        666 attempts: 19 by 17 drop points, 25 mm apart, with 8 rushed drops and a patient one at each
+
+         415 x x x x x x x x x x x x x x x x x x x
+         400 x x x x x x x x x x x x x x x x x x x
+         374 x x x x x x x x x x x x x x x x x x x
+         350 x x x x x x x x x x x x x x x x x x x
+         324 x x x x x x x x x x x x x x x x x x x
+         300 x 9 x x x x x x x x x x x x x x x x x
+         274 x . . x x x x x x x x x x x x x x x x
+         250 x . . . x x x x x x x x x x x x x x x
+         224 . . . . . x x x x x x x x x x x x x x
+         200 . . . . . . x x x x x x x x x x x x x
+         174 # # # # # . . x x x x x x x x x x x x
+         150 # # # # # . . . x x x x x x x x x x x
+         125 # # # # # . . . 9 x x x x x x x x x x
+         100 # # # # # . . . . 9 x x x x x x x x x
+          75 # # # # # . . . . x x x x x x x x x x
+          50 # # # # # . . . x x x x x x x x x x x
+          45 # # # # # . x x x x x x x x x x x x x
+             75        200       324       450
+
+        1-9 drops that win   - lifted, never won   o over a prize   # over the chute   x out of reach in 1000 ms
+
+        prize  wins  sweet spot      area     aim margin  rushed wins
+        ball     18    300, 100  12.5 cm²  24 mm, 120 ms         100%
+        soda      9    100, 300   6.2 cm²  24 mm, 120 ms         100%
+        duck      0
+
+        Recordings that win:
+          ball  right:1000 wait:24140 drop
+          soda  back:1000 wait:24140 drop
+
+        Flagged:
+          duck: NEVER LIFTED. The fingers never got a grip on it. Reaching it one way at a time takes 3000 ms.
+
+        """,
+    }
+  })
+}
+
+test "with the shortest limit, only the claw's home is in reach" with scenarios {
+  with_timer(10, () => {
+    expect run_command("map stall --step 100") == CommandResult {
+      stdout: """
+        9 attempts: 7 by 6 drop points, 100 mm apart, with 8 rushed drops and a patient one at each
+
+         415 x x x x x x x
+         400 x x x x x x x
+         300 x x x x x x x
+         200 x x x x x x x
+         100 x # x x x x x
+          45 x x x x x x x
+             75        500
+
+        1-9 drops that win   - lifted, never won   o over a prize   # over the chute   x out of reach in 10 ms
+
+        prize  wins  sweet spot  area  aim margin  rushed wins
+        ball      0
+        soda      0
+        duck      0
+
+        Flagged:
+          ball: NEVER LIFTED. The fingers never got a grip on it. Reaching it one way at a time takes 1100 ms.
+          soda: NEVER LIFTED. The fingers never got a grip on it. Reaching it one way at a time takes 1230 ms.
+          duck: NEVER LIFTED. The fingers never got a grip on it. Reaching it one way at a time takes 3000 ms.
+
+        """,
+    }
+  })
+}
+
+test "a limit that only cuts off waits adds nothing to a flag" with scenarios {
+  with_tool(() => {
+    scenarios.write_file("stall", "time_limit 5000\n{stall}\n{speaker}")
+    expect run_command("map stall --step 50") == CommandResult {
+      stdout: """
+        990 attempts: 11 by 10 drop points, 50 mm apart, with 8 rushed drops and a patient one at each
+
+         415 . . . . . . . . . . .
+         400 . . . . . . . . 2 . .
+         350 6 5 . . . . . . 9 . .
+         300 - 2 . . . o . . . . .
+         250 . . . . . o . . . . .
+         200 . . . . . . . . . . .
+         150 # # # . . 3 3 . . . .
+         100 # # # . . 9 6 . . . .
+          50 # # # . . . . . . . .
+          45 # # # . . . . . . . .
+             75        300       525
+
+        1-9 drops that win   - lifted, never won   o over a prize   # over the chute
+
+        prize    wins  sweet spot      area     aim margin  rushed wins
+        ball       21    300, 100  50.0 cm²  50 mm, 250 ms          81%
+        soda       13     75, 350  25.0 cm²  50 mm, 250 ms          56%
+        duck       11    450, 350  25.0 cm²  50 mm, 250 ms         100%
+        speaker     0
+
+        Recordings that win:
+          ball  right:1000 wait:24140 drop
+          soda  left:260 back:1250 wait:24140 drop
+          duck  right:1750 back:1250 wait:24140 drop
+
+        Flagged:
+          speaker: NEVER LIFTED. The best grip had load 3698 mN, support 540 mN.
+
+        """,
+    }
+  })
+}
+
+test "a prize that a diagonal move wins in time has the sentence, in the picture too"
+    with scenarios {
+  with_tool(() => {
+    scenarios.write_file("fair", "time_limit 2000\n{fair}")
+    flag = "NEVER LIFTED. The fingers never got a grip on it. Reaching it one way at a time takes 2860 ms."
+    expect run_command("map fair --svg map.svg").stdout.contains("\n  bear: {flag}\n")
+    picture = scenarios.read_file("map.svg") else panic("the map wasn't saved")
+    expect picture.contains(">bear</tspan>: {flag}</text>")
+    expect run_command("play fair -", input: "right+back:1000 right:740 drop").stdout
+      .contains("WIN: bear")
+  })
+}
