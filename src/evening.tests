@@ -1,5 +1,5 @@
 import ./cabinet_file
-import ./machine { Machine }
+import ./plain_machine
 import ./worlds { Trap, World }
 
 test "chance is the minimal standard generator" {
@@ -38,21 +38,6 @@ fn plain_view(prizes: Pile) -> List<Int> {
   }))
 }
 
-// Tries ever longer holds on the whole machine, until the gantry has run out of rail.
-fn plain_hold(built: Cabinet, axis: Stick, place: Int) -> Int {
-  way = if place < 5 * built.home.x { -1 } else { 1 }
-  var run = Machine.new(built, Pile.new(built))
-  var best = 0, least_miss = (place - 5 * built.home.x).abs() * mm
-  loop {
-    run.step(built, Stick { x: way * axis.x, y: way * axis.y })
-    var gantry = if axis.x == 1 { copy run.gantry_x } else { copy run.gantry_y }
-    if gantry.speed == 0 { return best }
-    while gantry.speed != 0 { gantry.brake(built.gantry) }
-    miss = (gantry.position - place * mm).abs()
-    if miss < least_miss { (best, least_miss) = (10 * way * run.ticks, miss) }
-  }
-}
-
 fn plain_draw(edit number: Int, below: Int) -> Int {
   number = number * 48271 % 2147483647
   number % below
@@ -74,8 +59,8 @@ fn expect_plain_evening(built: Cabinet, turns: Count, evening: Count) -> (Int, I
     target = view[plain_draw(edit number, view.size)]
     (x, y) = plain_middle(prizes.spots[target].bounds)
     error = player.error_ms
-    right = plain_hold(built, Stick { x: 1 }, x) + plain_draw(edit number, 2 * error + 1) - error
-    back = plain_hold(built, Stick { y: 1 }, y) + plain_draw(edit number, 2 * error + 1) - error
+    right = plain_machine.best_hold_ms(built, Stick { x: 1 }, x) + plain_draw(edit number, 2 * error + 1) - error
+    back = plain_machine.best_hold_ms(built, Stick { y: 1 }, y) + plain_draw(edit number, 2 * error + 1) - error
     line = plain_move(right, "right", "left")
       + plain_move(back, "back", "front")
       + plain_move(player.wait_ms, "wait", "")

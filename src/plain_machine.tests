@@ -8,7 +8,7 @@ import ./motor { Limits, Motor }
 import ./pile { Forces, Hold }
 import ./plain_pile { Pile }
 import ./recording { Attempt }
-import ./space { Vector, cell_size }
+import ./space { Vector, cell_size, mm }
 
 pub type Machine {
   pub readonly phase: Phase = :aiming,
@@ -64,6 +64,22 @@ pub fn gantry_stop(built: Cabinet, attempt: Attempt) -> Vector {
   for stick in read_sticks(built, attempt).0 { run.step(built, stick) }
   while run.gantry_x.speed != 0 or run.gantry_y.speed != 0 { run.step(built) }
   Vector { x: run.gantry_x.position, y: run.gantry_y.position }
+}
+
+// Returns the hold that stops the gantry nearest to a place, which is negative for left or front. It
+// tries ever longer ones on the whole machine, until the gantry has run out of rail.
+pub fn best_hold_ms(built: Cabinet, axis: Stick, place: Int) -> Int {
+  way = if place < 5 * built.home.x { -1 } else { 1 }
+  var run = Machine.new(built, Pile.new(built))
+  var best = 0, least_miss = (place - 5 * built.home.x).abs() * mm
+  loop {
+    run.step(built, Stick { x: way * axis.x, y: way * axis.y })
+    var gantry = if axis.x == 1 { copy run.gantry_x } else { copy run.gantry_y }
+    if gantry.speed == 0 { return best }
+    while gantry.speed != 0 { gantry.brake(built.gantry) }
+    miss = (gantry.position - place * mm).abs()
+    if miss < least_miss { (best, least_miss) = (10 * way * run.ticks, miss) }
+  }
 }
 
 // Plays a whole attempt in the freshly stocked cabinet.

@@ -1,6 +1,7 @@
 import random
 import ./cabinet_file
 import ./grid { drops_per_point }
+import ./machine { Stick }
 import ./pile { Forces, Hold }
 import ./plain_machine
 import ./plain_verdict { Finding, Tried }
@@ -302,4 +303,25 @@ test "the map counts drops at just the points that the gantry gets to" (seed: u3
 
   attempts = 9 * (points.size - missed.size)
   expect report.text(built, found, []).starts_with("{attempts.with_commas()} attempts")
+}
+
+test "a flag gives an exact player's time to its prize, just if that's too long" (
+  seed: u32,
+  limit: Ticks,
+) {
+  set_time_limit(300s)
+  built = worlds.odd(seed, 10 * limit)
+  found = Survey.run(built, 90)
+  verdicts = List.filled_by(built.stock.size, id => verdict.judge(found, id))
+  printed = report.text(built, found, verdicts).lines().map(line => "{line}")
+  for id, judged in verdicts {
+    (x, y) = built.stock[id].bounds().middle_mm()
+    ms = plain_machine.best_hold_ms(built, Stick { x: 1 }, x).abs()
+      + plain_machine.best_hold_ms(built, Stick { y: 1 }, y).abs()
+    in_text = printed.first_where(line => line.starts_with("  {built.prize(id).name}: ")) else ""
+    for words in [in_text, report.summary(built, judged)] {
+      expect words.cut_text(". Reaching it one way at a time takes ").1
+        == if judged.flag is not none and ms > 10 * limit { "{ms} ms." } else { none }
+    }
+  }
 }
