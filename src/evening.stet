@@ -3,11 +3,11 @@ import ./cabinet { Cabinet }
 import ./machine { Event, Stick, is_won }
 import ./pile { Pile }
 import ./players { Player, Players }
-import ./rail { Rail, Rails }
+import ./rail { Rails }
 import ./recording { Attempt, Move }
 import ./setup { Force }
 import ./sight
-import ./space { Bounds, mm, tick_ms }
+import ./space { Bounds }
 
 // How many turns or evenings there are, or which evening it is.
 pub type Count = Int where 1 <= it <= 1000
@@ -89,9 +89,9 @@ fn Evening.take_turn(edit self, stall: Stall) {
 }
 
 fn aim(rails: Rails, player: Player, target: Bounds, edit chance: Chance) -> Attempt {
-  (x, y) = target.middle_mm()
-  right = ideal_hold_ms(rails.x, x) + chance.either_way(player.error_ms)
-  back = ideal_hold_ms(rails.y, y) + chance.either_way(player.error_ms)
+  (ideal_right, ideal_back) = rails.ideal_holds_ms(target)
+  right = ideal_right + chance.either_way(player.error_ms)
+  back = ideal_back + chance.either_way(player.error_ms)
   moves: List<Move> = [
     Move { stick: Stick { x: right.sign() }, ms: right.abs() },
     Move { stick: Stick { y: back.sign() }, ms: back.abs() },
@@ -99,12 +99,6 @@ fn aim(rails: Rails, player: Player, target: Bounds, edit chance: Chance) -> Att
   ]
 
   Attempt { moves: moves.filter(move => move.ms > 0) }
-}
-
-// It's negative for left or front.
-fn ideal_hold_ms(along: Rail, place_mm: Int) -> Int {
-  stop = along.nearest(place_mm * mm)
-  stop.lean * stop.ticks * tick_ms
 }
 
 // Returns a recording that `play` can read.

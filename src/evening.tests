@@ -59,8 +59,12 @@ fn expect_plain_evening(built: Cabinet, turns: Count, evening: Count) -> (Int, I
     target = view[plain_draw(edit number, view.size)]
     (x, y) = plain_middle(prizes.spots[target].bounds)
     error = player.error_ms
-    right = plain_machine.best_hold_ms(built, Stick { x: 1 }, x) + plain_draw(edit number, 2 * error + 1) - error
-    back = plain_machine.best_hold_ms(built, Stick { y: 1 }, y) + plain_draw(edit number, 2 * error + 1) - error
+    right = plain_machine.best_hold_ms(built, Stick { x: 1 }, x)
+      + plain_draw(edit number, 2 * error + 1)
+      - error
+    back = plain_machine.best_hold_ms(built, Stick { y: 1 }, y)
+      + plain_draw(edit number, 2 * error + 1)
+      - error
     line = plain_move(right, "right", "left")
       + plain_move(back, "back", "front")
       + plain_move(player.wait_ms, "wait", "")

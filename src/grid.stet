@@ -26,6 +26,7 @@ Timing is Ordered
 
 pub type Grid {
   pub readonly spacing: Spacing,  // in millimeters
+  pub readonly rails: Rails,
   pub readonly columns: List<Stop>,
   pub readonly rows: List<Stop>,
   pub readonly waits: [Int; drops_per_point],  // the ticks from the gantry's stop to each drop
@@ -42,7 +43,7 @@ pub fn Grid.new(built: Cabinet, spacing: Spacing) -> Grid {
 
   halving_ms = cable.halving_ms(built.shortest_cable, built.swing_half_life_ms)
   waits[patient] = max(patient_halvings * halving_ms / tick_ms, waits[patient - 1])
-  Grid { spacing, columns, rows, waits }
+  Grid { spacing, rails, columns, rows, waits }
 }
 
 pub fn Grid.point_count(self) -> Int { @columns.size * @rows.size }

@@ -137,7 +137,7 @@ fn play(cabinet_name: cli.File, recording_name: cli.FileOrDash, options: PlayOpt
 fn map(cabinet_name: cli.File, options: MapOptions) {
   built = read_cabinet(cabinet_name, options.svg, options.force)
   found = Survey.run(built, options.step)
-  verdicts = parallel.filled_by(built.stock.size, id => verdict.judge(found, id))
+  verdicts = parallel.filled_by(built.stock.size, id => verdict.judge(built, found, id))
   if options.svg is some(file) {
     save(file, add => map_picture.draw(built, found, verdicts, add))
   }

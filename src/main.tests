@@ -632,7 +632,7 @@ test "the map flags a prize that's out of reach in the time, and its recordings 
         soda  back:1000 wait:140 drop
 
       Flagged:
-        duck: NEVER LIFTED. The fingers never got a grip on it.
+        duck: NEVER LIFTED. The fingers never got a grip on it. Reaching it one way at a time takes 3000 ms.
 
       """)
     for (name, moves) in [("ball", "right:1000 wait:24140"), ("soda", "back:1000 wait:140")] {

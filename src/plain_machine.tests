@@ -66,8 +66,8 @@ pub fn gantry_stop(built: Cabinet, attempt: Attempt) -> Vector {
   Vector { x: run.gantry_x.position, y: run.gantry_y.position }
 }
 
-// Returns the hold that stops the gantry nearest to a place, which is negative for left or front. It
-// tries ever longer ones on the whole machine, until the gantry has run out of rail.
+// Returns the hold that stops the gantry nearest to a place, which is negative for left or front.
+// It tries ever longer ones on the whole machine, until the gantry has run out of rail.
 pub fn best_hold_ms(built: Cabinet, axis: Stick, place: Int) -> Int {
   way = if place < 5 * built.home.x { -1 } else { 1 }
   var run = Machine.new(built, Pile.new(built))

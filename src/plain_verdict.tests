@@ -1,7 +1,9 @@
 // The plain version of verdict.stet, which judges from every event of every attempt.
+import ./cabinet { Cabinet }
 import ./grid { Grid, Point, patient }
-import ./machine { Event }
+import ./machine { Event, Stick }
 import ./pile { Forces }
+import ./plain_machine
 import ./space { mm }
 import ./verdict { Flag, Obstacle, SweetSpot, Verdict }
 
@@ -15,7 +17,14 @@ pub fn distance(plan: Grid, first: Point, second: Point) -> Int {
   (gap.x * gap.x + gap.y * gap.y).isqrt()
 }
 
-pub fn judge(plan: Grid, points: [Tried], prize: Int) -> Verdict {
+// Adds up the two moves that a crowd's player with no error would make to a prize, as it's stocked.
+pub fn reach_ms(built: Cabinet, prize: Int) -> Int {
+  (x, y) = built.stock[prize].bounds().middle_mm()
+  plain_machine.best_hold_ms(built, Stick { x: 1 }, x).abs()
+    + plain_machine.best_hold_ms(built, Stick { y: 1 }, y).abs()
+}
+
+pub fn judge(built: Cabinet, plan: Grid, points: [Tried], prize: Int) -> Verdict {
   is_safe = points.map(point => winning_drops(point, prize).has(patient))
   patient_wins = is_safe.count(safe => safe)
   var wins = 0, wins_there = 0, area = 0
@@ -29,6 +38,8 @@ pub fn judge(plan: Grid, points: [Tried], prize: Int) -> Verdict {
     }
   }
 
+  ms = reach_ms(built, prize)
+  is_late = built.time_limit_ticks is some(limit) and ms > 10 * limit
   Verdict {
     wins,
     patient_wins,
@@ -36,6 +47,7 @@ pub fn judge(plan: Grid, points: [Tried], prize: Int) -> Verdict {
     rushed_wins_there: wins_there - patient_wins,
     sweet_spot: sweet_spot(plan, points, prize, is_safe),
     flag: flag(points, prize),
+    late_reach_ms: if is_late and flag(points, prize) is not none { ms } else { none },
   }
 }
 

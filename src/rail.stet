@@ -2,7 +2,7 @@
 import ./cabinet { Cabinet }
 import ./machine { Lean }
 import ./motor { Limits, Motor }
-import ./space { cell_size }
+import ./space { Bounds, cell_size, mm, tick_ms }
 
 // Holding the stick one way for `ticks` brings the gantry to rest at `position`, `coast_ticks`
 // after the stick is let go.
@@ -17,6 +17,14 @@ pub fn Rails.new(built: Cabinet) -> Rails {
     x: Rail.new(built.home.x, built.rail_start.x, built.rail_end.x, built.gantry),
     y: Rail.new(built.home.y, built.rail_start.y, built.rail_end.y, built.gantry),
   }
+}
+
+// Returns how long a player with no error holds the stick to the right and then to the back, to
+// stop over the middle of these bounds. A time is negative for left or front.
+pub fn Rails.ideal_holds_ms(self, target: Bounds) -> (Int, Int) {
+  (x, y) = target.middle_mm()
+  (right, back) = (@x.nearest(x * mm), @y.nearest(y * mm))
+  (right.lean * right.ticks * tick_ms, back.lean * back.ticks * tick_ms)
 }
 
 // `start` and `end` are the cells where the rail ends.

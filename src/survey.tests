@@ -1,7 +1,6 @@
 import random
 import ./cabinet_file
 import ./grid { drops_per_point }
-import ./machine { Stick }
 import ./pile { Forces, Hold }
 import ./plain_machine
 import ./plain_verdict { Finding, Tried }
@@ -152,7 +151,7 @@ fn expect_records_are_enough(built: Cabinet, spacing: Spacing) {
   found = Survey.run(built, spacing)
   points = all_findings(built, found.grid)
   for id in 0..built.stock.size {
-    expect verdict.judge(found, id) == plain_verdict.judge(found.grid, points, id)
+    expect verdict.judge(built, found, id) == plain_verdict.judge(built, found.grid, points, id)
   }
 
   for point in points {
@@ -165,6 +164,11 @@ fn expect_records_are_enough(built: Cabinet, spacing: Spacing) {
 test "a heap's records give the verdicts that all its events would" {
   set_time_limit(300s)
   expect_records_are_enough(worlds.heap(1000), 35)
+}
+
+test "so do they with a timer" {
+  set_time_limit(300s)
+  expect_records_are_enough(worlds.heap(1000, time_limit: 2000), 35)
 }
 
 test "so do any other cabinet's" (world: World) {
@@ -187,7 +191,7 @@ fn expect_true_flags(built: Cabinet) {
   }
 
   for id in 0..built.stock.size {
-    judged = verdict.judge(found, id)
+    judged = verdict.judge(built, found, id)
     expect (judged.flag is some(:never_lifted(_))) == not events.has(:lifted(id))
     expect (judged.flag is none) == (events.has(:lifted(id)) and events.has(:won(id)))
     expect judged.wins == events.count(event => event == :won(id))
@@ -206,7 +210,7 @@ fn expect_true_reasons(built: Cabinet, spacing: Spacing) {
   }
 
   for id in 0..built.stock.size {
-    some(:never_lifted(obstacle)) = verdict.judge(found, id).flag else continue
+    some(:never_lifted(obstacle)) = verdict.judge(built, found, id).flag else continue
     grips =
       tries.filter(((hold, forces)) => hold.prize == id and forces.support > 0).map(it => it.1)
     expect (obstacle is :no_grip) == grips.is_empty()
@@ -233,7 +237,7 @@ test "odd cabinets have plenty of prizes with each kind of flag, and with none" 
   for seed in 0..200 {
     built = worlds.odd(u32(seed))
     found = Survey.run(built, 90)
-    for id in 0..built.stock.size { flags.push(verdict.judge(found, id).flag) }
+    for id in 0..built.stock.size { flags.push(verdict.judge(built, found, id).flag) }
   }
 
   expect flags.count(flag => flag is none) >= 20
@@ -312,12 +316,10 @@ test "a flag gives an exact player's time to its prize, just if that's too long"
   set_time_limit(300s)
   built = worlds.odd(seed, 10 * limit)
   found = Survey.run(built, 90)
-  verdicts = List.filled_by(built.stock.size, id => verdict.judge(found, id))
+  verdicts = List.filled_by(built.stock.size, id => verdict.judge(built, found, id))
   printed = report.text(built, found, verdicts).lines().map(line => "{line}")
   for id, judged in verdicts {
-    (x, y) = built.stock[id].bounds().middle_mm()
-    ms = plain_machine.best_hold_ms(built, Stick { x: 1 }, x).abs()
-      + plain_machine.best_hold_ms(built, Stick { y: 1 }, y).abs()
+    ms = plain_verdict.reach_ms(built, id)
     in_text = printed.first_where(line => line.starts_with("  {built.prize(id).name}: ")) else ""
     for words in [in_text, report.summary(built, judged)] {
       expect words.cut_text(". Reaching it one way at a time takes ").1

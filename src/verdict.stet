@@ -1,8 +1,9 @@
 // What a survey says about one prize: whether it can be won, and how much aim and timing matter.
+import ./cabinet { Cabinet }
 import ./grid { Grid, Point, drops_per_point, patient }
 import ./ledger { Record }
 import ./pile { Forces }
-import ./space { Vector, mm }
+import ./space { Vector, mm, tick_ms }
 import ./survey { Survey }
 
 // Why a prize was never lifted. `too_heavy` has the forces of the grip that came closest.
@@ -27,12 +28,15 @@ pub data Verdict {
   rushed_wins_there: Int,  // counts only the points where the patient drop wins
   sweet_spot: SweetSpot?,
   flag: Flag?,
+
+  // How long a flagged prize takes to reach one way at a time, if that's over the time limit.
+  late_reach_ms: Int?,
 }
 
 // The drops that won a prize at one point.
 data Wins { number: Int, count: Int, last_drop: Int }
 
-pub fn judge(found: Survey, prize: Int) -> Verdict {
+pub fn judge(built: Cabinet, found: Survey, prize: Int) -> Verdict {
   spec events = found.ledger.events
   claim (result.flag is some(:never_lifted(_))) == not events.has(:lifted(prize))
   claim (result.flag is none) == (events.has(:lifted(prize)) and events.has(:won(prize)))
@@ -55,13 +59,15 @@ pub fn judge(found: Survey, prize: Int) -> Verdict {
     patch.x * patch.y
   })
 
+  flagged = flag(record)
   Verdict {
     wins: record.wins.size,
     patient_wins: safe.size,
     area: area / (mm * mm),
     rushed_wins_there: safe.sum(wins => wins.count - 1),
     sweet_spot: sweet_spot(plan, by_point, losing_edge(plan, safe)),
-    flag: flag(record),
+    flag: flagged,
+    late_reach_ms: if flagged is none { none } else { late_reach_ms(built, plan, prize) },
   }
 }
 
@@ -76,6 +82,13 @@ fn flag(record: Record) -> Flag? {
 fn obstacle(record: Record) -> Obstacle {
   if record.was_gripped { return :pinned }
   if record.closest is some(miss) { :too_heavy(miss.forces) } else { :no_grip }
+}
+
+fn late_reach_ms(built: Cabinet, plan: Grid, prize: Int) -> Int? {
+  limit = try built.time_limit_ticks
+  (right, back) = plan.rails.ideal_holds_ms(built.stock[prize].bounds())
+  ms = right.abs() + back.abs()
+  if ms > limit * tick_ms { ms } else { none }
 }
 
 fn sweet_spot(plan: Grid, by_point: [Wins], edge: [Vector]) -> SweetSpot? {

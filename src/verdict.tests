@@ -7,17 +7,21 @@ fn toy(name: Str, grams: Int, place: Str, parts: Str) -> Text {
 
 fn ball(grams: Int) -> Text { toy("ball", grams, "400 300", "ball 80 80 80") }
 
-fn verdict_on(file: Str) -> Verdict { judge(Survey.run(cabinet_file.parse(file), 20), 0) }
+fn verdict_on(file: Str) -> Verdict {
+  built = cabinet_file.parse(file)
+  judge(built, Survey.run(built, 20), 0)
+}
 
 test "the margin is the distance to the nearest losing point, and no winning point has more" {
-  found = Survey.run(cabinet_file.parse(ball(60)), 10)
+  built = cabinet_file.parse(ball(60))
+  found = Survey.run(built, 10)
   (plan, wins) = (found.grid, found.ledger.records[0].wins.map(attempt => Int(attempt)))
   points = List.filled_by(plan.point_count(), number => plan.point(number))
   winners = points.filter(point => wins.has(9 * plan.number(point) + 8))
   losers = points.filter(point => not winners.has(point))
   margins = winners.map(winner => losers.map(loser => distance(plan, winner, loser)).min() else 0)
 
-  verdict = judge(found, 0)
+  verdict = judge(built, found, 0)
   spot = verdict.sweet_spot else panic("the ball can be won")
   expect spot.margin == margins.max() and spot.drop == patient and verdict.flag is none
   expect (plan.position(spot.point).x - 400 * mm).abs() <= 20 * mm
@@ -55,4 +59,16 @@ test "a prize's best grip counts even if the fingers go on to take the one above
   stack =
     toy("weight", 900, "400 300", "can 40 40 30") + toy("ball", 10, "400 300", "ball 60 60 60")
   expect verdict_on(stack).flag is some(:never_lifted(:too_heavy(_)))
+}
+
+test "any flag has the time to reach its prize, unless that's within the limit" {
+  // The moves to 400, 300 take 1500 and 1000 ms.
+  expect verdict_on("time_limit 2500\n" + ball(500)).late_reach_ms is none
+  expect verdict_on("time_limit 2490\n" + ball(500)).late_reach_ms == 2500
+  expect verdict_on("time_limit 2490\n" + ball(60))
+    is Verdict { flag: none, late_reach_ms: none, .. }
+
+  oar = toy("oar", 20, "400 300", "ball 60 60 60\nbox 300 10 10 at 0 0 25")
+  expect verdict_on("time_limit 2490\n" + oar)
+    is Verdict { flag: some(:never_won), late_reach_ms: some(2500), .. }
 }
