@@ -873,3 +873,35 @@ test "a prize that a diagonal move wins in time has the sentence, in the picture
       .contains("WIN: bear")
   })
 }
+
+// The toy is off balance on the stand, and the brick is on the toy.
+const perched = """
+  winch_speed 1000\nwinch_acceleration 5000
+  prize stand\ngrams 500\nfriction 60\nat 400 300\nbox 40 30 100
+  prize toy\ngrams 20\nfriction 60\nat 430 300\nball 80 40 40
+  prize brick\ngrams 500\nfriction 60\nat 370 300\nbox 70 20 40
+  """
+
+test "a prize on one that slips at once only falls" with scenarios {
+  with_tool(() => {
+    scenarios.write_file("stack", perched)
+    expect run_command("play stack -", input: "right:1600 back:950 wait:24140 drop\n")
+      == CommandResult {
+        stdout: """
+          attempt 1: right:1600 back:950 wait:24140 drop
+             27.15 s  the claw stops at 420, 290, 35 mm up
+             28.08 s  grips toy with 2 fingers, 23 mm off center: load 470 mN, support 720 mN
+             28.08 s  toy slips: load 12172 mN, support 720 mN
+             28.37 s  toy comes to rest at 460, 300, on the floor
+             28.37 s  brick comes to rest at 345, 300, on the floor
+             33.95 s  no win
+
+          0 prizes won in 1 attempt
+            stand: at 400, 300, on the floor
+            toy: at 460, 300, on the floor
+            brick: at 345, 300, on the floor
+
+          """,
+      }
+  })
+}
