@@ -11,6 +11,10 @@ pub data Fall { speed: Vector = Vector {}, travel: Vector = Vector {} }
 
 pub type Motion = lying | falling(Fall) | sliding(Side)
 
+pub spec fn Motion.is_upward(self) -> Bool {
+  self is :falling(fall) and (fall.speed.z > 0 or fall.travel.z > 0)
+}
+
 // Returns true if the prize will keep going the way that it has so far, along each axis.
 pub fn Fall.is_steady(self) -> Bool {
   max(@speed.z, @travel.z) <= 0 and @speed.x * @travel.x >= 0 and @speed.y * @travel.y >= 0
@@ -36,6 +40,9 @@ pub fn advance(
   motion: Motion,
   is_blocked: fn(Bounds, Vector) -> Bool,
 ) -> (Vector, Motion) {
+  // Nothing here sends a prize up.
+  claim if not motion.is_upward() { result.0.z <= at.z and not result.1.is_upward() }
+
   if not is_blocked(prize.shape.bounds, at.raised(-1)) {
     :falling(fall) = motion else return (at.raised(-1), :falling(Fall {}))
     return fly(at, fall, cell => is_blocked(prize.shape.bounds, cell))

@@ -90,6 +90,15 @@ pub type Machine {
   // A prize has a `lifted` event exactly when the claw has raised it.
   claim every id: Int { @events.has(:lifted(id)) == @pile.raised.has(id) }
 
+  // No prize rises without one, whether it's carried or thrown, and no such event is taken back.
+  claim every method {
+    every id, spot in old @pile.spots {
+      if @pile.spots[id].bounds.low.z > spot.bounds.low.z or (old @events).has(:lifted(id)) {
+        @events.has(:lifted(id))
+      }
+    }
+  }
+
   // Only the prizes that it has disturbed have changed.
   claim every id, spot in @pile.spots { @pile.disturbed.has(id) or spot == @start[id] }
   claim every method { @start == old @start }

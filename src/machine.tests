@@ -237,6 +237,7 @@ fn Machine.checked_step(edit self, built: Cabinet, stick: Stick = Stick {}) {
     // No prize goes up unreported, even by being thrown. One may slip as soon as it's lifted.
     has_risen = spot.bounds.low.z > before.pile.spots[id].bounds.low.z
     if has_risen { expect @events.count(event => event == :lifted(id)) == 1 }
+    if spot.place is :loose(:falling(fall)) and fall.speed.z > 0 { expect @events.has(:lifted(id)) }
     if news.has(:lifted(id)) { expect has_risen or @pile.hold is none }
   }
 }
@@ -331,6 +332,20 @@ test "a ladle in the chute lets some prizes through and catches others, within t
   }
 
   expect wins >= 10 and catches >= 10
+}
+
+test "with a fast winch, stacks that slip keep to the rules, whether or not they were lifted" {
+  set_time_limit(300s)
+  var slips = List<Bool>()
+  for seed in 0..200 {
+    built = Trap.perched(u32(seed)).build()
+    aim = Aim { target: 1, x: seed % 21 - 10, y: seed % 23 - 11, wait: 100 }
+    events = checked_attempt(built, Pile.new(built), aim).events
+    if events.any(event => event is :slipped(_, _)) { slips.push(events.has(:lifted(1))) }
+  }
+
+  expect slips.count(was_lifted => was_lifted) >= 10
+  expect slips.count(was_lifted => not was_lifted) >= 10
 }
 
 // Generated values lean toward extremes, where little is won. These are spread evenly.

@@ -107,6 +107,17 @@ pub type Pile {
 
   claim every method except [tidy, carry] { @raised == old @raised }
 
+  // No prize goes up, or has any upward speed, unless the claw has raised it.
+  claim every method {
+    every id, spot in old @spots {
+      if @spots[id].bounds.low.z > spot.bounds.low.z { @raised.has(id) }
+    }
+  }
+
+  claim every id, spot in @spots {
+    if spot.place is :loose(motion) and motion.is_upward() { @raised.has(id) and @disturbed.has(id) }
+  }
+
   // A grip neither weakens nor tightens until the fingers open.
   claim every method except [open_fingers] {
     if old @hold is some(before) and @hold is some(after) { after.grip == before.grip }
@@ -134,6 +145,7 @@ pub fn Pile.new(built: Cabinet) -> Pile {
 // Notes where the prizes have come to rest, so that later attempts can pass over them again.
 pub fn Pile.tidy(edit self) {
   require @is_still(), @hold is none
+  require @disturbed.all(id => @spots[id].place is not :loose(:falling(_)))
   claim @spots == old @spots and @raised.is_empty()
 
   @raised = proof_only([])

@@ -100,13 +100,14 @@ pub fn odd(seed: u32, time_limit: Int = 0) -> Cabinet {
 }
 
 // Cabinets that chance would hardly ever come up with.
-pub type Trap = slotted(u32) | plugged(u32) | sheltered(u32)
+pub type Trap = slotted(u32) | plugged(u32) | sheltered(u32) | perched(u32)
 
 pub fn Trap.build(self) -> Cabinet {
   match self {
     :slotted(seed) => slotted(seed)
     :plugged(seed) => plugged(seed)
     :sheltered(seed) => sheltered(seed)
+    :perched(seed) => perched(seed)
   }
 }
 
@@ -168,6 +169,18 @@ fn sheltered(seed: u32) -> Cabinet {
     prize shelter\ngrams 100000\nfriction 0\nat 400 300
     can {width} {width} 5 at 0 0 {height}
     box 5 5 {height} at 0 -25 0
+    """)
+}
+
+// The second prize is off balance on the first, and the third is on the second. The winch is fast,
+// and the grip often can't bear both.
+fn perched(seed: u32) -> Cabinet {
+  var rng = random.new(Int(seed))
+  cabinet_file.parse("""
+    winch_speed {300 + rng.below(701)}\nwinch_acceleration 5000
+    prize stand\ngrams 500\nfriction 60\nat 380 300\nbox 40 30 {50 + 5 * rng.below(15)}
+    prize toy\ngrams 20\nfriction 60\nat {405 + rng.below(11)} 300\nball 80 40 40
+    prize rider\ngrams {1 + rng.below(500)}\nfriction 60\nat {345 + rng.below(21)} 300\nbox 70 20 40
     """)
 }
 
