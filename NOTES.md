@@ -20,6 +20,7 @@ None.
 11. No player gets longer than the `time_limit` to aim or wait.
 12. With no limit, or one that no attempt goes over, the timer changes no answer and costs no time.
 13. The map counts a drop only at a point that the gantry can reach in time.
+14. No prize rises unless the replay says that it was lifted.
 
 ## Other rules
 - The machine takes no money and keeps no score, so there's nothing that could change the grip.
@@ -39,6 +40,8 @@ None.
 - A prize on top of the held one rides along and adds to its load. It counts as lifted, and can be
   won in the same attempt.
 - A prize counts as lifted once it has risen 5 mm.
+- When a grip slips, each prize that it carried falls with the claw's speed. One that this attempt
+  hasn't lifted gets none of the upward part, whether it was held or riding.
 - If a held prize or its claw is snagged, each 5 mm that the winch takes in adds 1 N to its load. If
   the grip bears all of that, the gantry still goes home, and the fingers open wherever the claw is.
 - A prize doesn't bounce, and the claw doesn't stop it from falling. If it lands with nothing under

@@ -42,7 +42,7 @@ pub type Pile {
   pub readonly disturbed: List<Int> = [],
 
   // The prizes that have gone up while they were carried, since the last `tidy`.
-  pub readonly raised: ProofOnly<List<Int>> = proof_only([]),
+  pub readonly raised: List<Int> = [],
 }
   // The claw holds just the prize that's marked as held.
   claim every id in 0..@spots.size { (@spots[id].place is :held) == is_holding(@hold, id) }
@@ -115,7 +115,9 @@ pub type Pile {
   }
 
   claim every id, spot in @spots {
-    if spot.place is :loose(motion) and motion.is_upward() { @raised.has(id) and @disturbed.has(id) }
+    if spot.place is :loose(motion) and motion.is_upward() {
+      @raised.has(id) and @disturbed.has(id)
+    }
   }
 
   // A grip neither weakens nor tightens until the fingers open.
@@ -148,7 +150,7 @@ pub fn Pile.tidy(edit self) {
   require @disturbed.all(id => @spots[id].place is not :loose(:falling(_)))
   claim @spots == old @spots and @raised.is_empty()
 
-  @raised = proof_only([])
+  @raised.clear()
   if @disturbed.is_empty() { return }
   @ceiling = @spots.map(spot => spot.bounds.high.z).max() else 0
   for id in @disturbed {
@@ -386,7 +388,15 @@ pub fn Pile.carry(edit self, built: Cabinet, step: Vector) -> Bool {
   }
 
   if step.z > 0 {
-    @raised = proof_only(@raised + @disturbed.filter(id => @spots[id].place.is_carried()))
+    for done, id in @disturbed {
+      invariant every other: Int {
+        @raised.has(other)
+          == ((old @raised).has(other)
+            or (@disturbed[..done].has(other) and @spots[other].place.is_carried()))
+      }
+
+      if @spots[id].place.is_carried() { @raised.push_unique(id) }
+    }
   }
 
   may_leave_one_behind = @disturbed.any(id => @is_loose(id))
@@ -418,8 +428,8 @@ pub fn Pile.open_fingers(edit self) {
   if @hold is some(hold) { @hold = Hold { ..hold, grip: grip.no_contact } }
 }
 
-// Weighs the held prize against its grip. If it slips, it falls with the claw's speed, and this
-// returns the forces that made it slip.
+// Weighs the held prize against its grip. If it slips, this returns the forces that made it slip.
+// It and its riders then fall with the claw's speed, which only throws up those that it has raised.
 pub fn Pile.bear(edit self, built: Cabinet, pull: Pull, speed: Vector) -> Forces? {
   claim if old @hold is some(hold) {
     if is_overloaded(built, hold, pull) { @hold is none } else { @hold == hold }
@@ -431,9 +441,10 @@ pub fn Pile.bear(edit self, built: Cabinet, pull: Pull, speed: Vector) -> Forces
   hold = try @hold
   now = hold.forces(built, pull)
   if now.load <= now.support { return none }
-  for edit spot in @spots {
+  for id, edit spot in @spots {
     if not spot.place.is_carried() { continue }
-    spot.place = :loose(:falling(Fall { speed }))
+    z = if @raised.has(id) { speed.z } else { 0 }
+    spot.place = :loose(:falling(Fall { speed: Vector { ..speed, z } }))
     stir(edit @stirred, spot.bounds)
     @ceiling = max(@ceiling, spot.bounds.high.z)
   }

@@ -55,6 +55,20 @@ test "a whole stack rides on the held prize, and adds to its load" {
   expect not pile.carry(built, Vector { x: 1 })
 }
 
+test "a slip throws up a prize that was raised, but not a rider that it has only just met" {
+  built = cabinet_file.parse("""
+    {cube("a", 300, 300)}
+    prize shelf\ngrams 900\nfriction 50\nat 320 300\nbox 10 50 60 at 45 0 0\nbox 100 50 10 at 0 0 60
+    """)
+  var pile = Pile.new(built)
+  pile.grab(built, Hold { prize: 0, grip: pinch })
+  pile.carry_by(built, Vector { z: 1 }, 2)
+  expect pile.take_on_riders(built)
+  expect pile.bear(built, Pull {}, Vector { x: 1, y: 2, z: 3 }) is not none
+  expect pile.spots[0].place == :loose(:falling(Fall { speed: Vector { x: 1, y: 2, z: 3 } }))
+  expect pile.spots[1].place == :loose(:falling(Fall { speed: Vector { x: 1, y: 2 } }))
+}
+
 test "a prize is won only if it goes all the way down the chute" {
   built = cabinet_file.parse(
     cube("a", 300, 100)

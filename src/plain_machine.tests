@@ -339,13 +339,13 @@ fn Machine.try_to_grip(edit self, built: Cabinet, pull: Pull) {
 
 fn Machine.weigh(edit self, built: Cabinet, pull: Pull) {
   hold = @pile.hold else panic("only a held prize is weighed")
-  speed = Vector {
+  speeds = List.filled_by(@pile.spots.size, id => Vector {
     x: @swing_x.speed,
     y: @swing_y.speed,
-    z: if pull.stretch == 0 { @winch.speed } else { 0 },
-  }
+    z: if pull.stretch == 0 and @events.has(:lifted(id)) { @winch.speed } else { 0 },
+  })
 
-  forces = @pile.bear(built, pull, speed) else return
+  forces = @pile.bear(built, pull, speeds) else return
   @events.push(
     if hold.grip.touching() == 0 { :released(hold.prize) } else { :slipped(hold.prize, forces) }
   )

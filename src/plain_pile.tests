@@ -98,15 +98,15 @@ pub fn Pile.open_fingers(edit self) {
   if @hold is some(hold) { @hold = Hold { ..hold, grip: grip.no_contact } }
 }
 
-// Weighs the held prize against its grip. If it slips, it falls with the claw's speed, and this
-// returns the forces that made it slip.
-pub fn Pile.bear(edit self, built: Cabinet, pull: Pull, speed: Vector) -> Forces? {
+// Weighs the held prize against its grip. If it slips, each prize that was carried falls with
+// the speed for its id, and this returns the forces that made it slip.
+pub fn Pile.bear(edit self, built: Cabinet, pull: Pull, speeds: [Vector]) -> Forces? {
   hold = try @hold
   now = hold.forces(built, pull)
   if now.load <= now.support { return none }
-  for edit spot in @spots {
+  for id, edit spot in @spots {
     if not spot.place.is_carried() { continue }
-    spot.place = :loose(:falling(Fall { speed }))
+    spot.place = :loose(:falling(Fall { speed: speeds[id] }))
     stir(edit @stirred, spot.bounds)
     @ceiling = max(@ceiling, spot.bounds.high.z)
   }

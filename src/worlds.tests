@@ -172,13 +172,15 @@ fn sheltered(seed: u32) -> Cabinet {
     """)
 }
 
-// The second prize is off balance on the first, and the third is on the second. The winch is fast,
-// and the grip often can't bear both.
+// The second prize is off balance on the first, and the third is on the second, or on a post that
+// holds it just above. The winch is fast, and the grip often can't bear both.
 fn perched(seed: u32) -> Cabinet {
   var rng = random.new(Int(seed))
+  height = 50 + 5 * rng.below(15)
   cabinet_file.parse("""
     winch_speed {300 + rng.below(701)}\nwinch_acceleration 5000
-    prize stand\ngrams 500\nfriction 60\nat 380 300\nbox 40 30 {50 + 5 * rng.below(15)}
+    prize stand\ngrams 500\nfriction 60\nat 370 300\nbox 40 30 {height}
+    box 10 30 {height + 5 * rng.below(12)} at -35 0 0
     prize toy\ngrams 20\nfriction 60\nat {405 + rng.below(11)} 300\nball 80 40 40
     prize rider\ngrams {1 + rng.below(500)}\nfriction 60\nat {345 + rng.below(21)} 300\nbox 70 20 40
     """)
