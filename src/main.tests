@@ -905,3 +905,17 @@ test "a prize on one that slips at once only falls" with scenarios {
       }
   })
 }
+
+const example_evening: Str = embed "../examples/evening.moves"
+
+test "the animation has a caption for each grip, which it shares with the lift" with scenarios {
+  with_tool(() => {
+    scenarios.write_file("fair", fair)
+    told = run_command("play fair - --svg play.svg", input: example_evening).stdout
+    picture = scenarios.read_file("play.svg") else panic("the replay wasn't saved")
+    expect told.count(" grips ") == 4 and picture.count(" grips ") == 4
+    expect picture.contains(
+      ">Attempt 1: grips ball with 3 fingers, 2 mm off center: load 701 mN, support 1500 mN; lifts ball<"
+    )
+  })
+}
