@@ -59,11 +59,10 @@ pub fn Film.watch(edit self, built: Cabinet, now: Machine) {
   }
 
   if now.events.size > @events_shown {
-    news = now.events[@events_shown..]
-    @captions.set(
-      @ticks,
-      "Attempt {@attempts}: {transcript.describe(built, now, news[news.size - 1])}",
-    )
+    // A long caption may run off the picture, so the prizes that come to rest go last.
+    news = now.events[@events_shown..].sorted_by(event => event is :landed(_))
+    words = news.map(event => transcript.describe(built, now, event))
+    @captions.set(@ticks, "Attempt {@attempts}: {words.join("; ")}")
     @events_shown = now.events.size
   }
 

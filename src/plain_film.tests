@@ -49,10 +49,10 @@ pub fn Film.watch(edit self, built: Cabinet, now: Machine) {
 
   if now.events.size > @events_shown {
     news = now.events[@events_shown..]
-    @captions.set(
-      @ticks,
-      "Attempt {@attempts}: {transcript.describe(built, now, news[news.size - 1])}",
-    )
+    in_order =
+      news.filter(event => event is not :landed(_)) + news.filter(event => event is :landed(_))
+    words = in_order.map(event => transcript.describe(built, now, event))
+    @captions.set(@ticks, "Attempt {@attempts}: {words.join("; ")}")
     @events_shown = now.events.size
   }
 

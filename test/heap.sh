@@ -19,7 +19,7 @@ expect_map 1500 '1252443260 489815'
 
 set_force 1000
 "$PROGRAM" play cabinet "$examples/day.moves" --svg picture > text
-[ "$(cat text picture | cksum)" = '738281577 28383499' ]
+[ "$(cat text picture | cksum)" = '3416503376 28384698' ]
 "$PROGRAM" play cabinet "$examples/day.moves" | cmp - text
 
 # A timer that no attempt runs out of changes nothing.
