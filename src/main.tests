@@ -919,3 +919,61 @@ test "the animation has a caption for each grip, which it shares with the lift" 
     )
   })
 }
+
+test "a recording's lines can end with a lone CR" with scenarios {
+  with_tool(() => {
+    scenarios.write_file("stall", stall)
+    moves = "# my evening\rright:1100 wait:9000 drop # for the ball\r\rleft:50 back:1150 drop\r"
+    expect run_command("play stall -", input: moves) == CommandResult {
+      stdout: """
+        attempt 1: right:1100 wait:9000 drop
+           11.83 s  the claw stops at 320, 100, on the floor
+           12.43 s  grips ball with 3 fingers, 0 mm off center: load 650 mN, support 1800 mN
+           12.43 s  lifts ball
+           18.31 s  lets go of ball
+           18.63 s  ball clears the chute
+           18.76 s  WIN: ball
+
+        attempt 2: left:50 back:1150 drop
+            2.93 s  the claw stops at 95, 350, on the floor
+            3.99 s  grips soda with 3 fingers, 11 mm off center: load 922 mN, support 1080 mN
+            3.99 s  lifts soda
+            9.70 s  lets go of soda
+           10.01 s  soda clears the chute
+           10.35 s  WIN: soda
+
+        2 prizes won in 2 attempts
+          ball: won
+          soda: won
+          duck: at 450, 350, on the floor
+
+        """,
+    }
+  })
+}
+
+test "so can those of a cabinet and of its players" with scenarios {
+  with_tool(() => {
+    scenarios.write_file(
+      "stall",
+      "# my stall\nfinger_force 900 # strong\n{stall}\n".replace("\n", "\r"),
+    )
+    scenarios.write_file("two", "# name, error, wait\rnovice 300 0\rexpert 30 6000\r")
+    expect run_command("crowd stall two --turns 6 --evenings 4") == CommandResult {
+      stdout: """
+        force  novice  expert  fewest  mean  most
+          900   20.0%  100.0%       3   3.0     3
+
+        """,
+    }
+  })
+}
+
+test "a mistake's line number counts every kind of line end" with scenarios {
+  with_tool(() => {
+    scenarios.write_file("mixed", "# one\r\ndrop\r\rdrop\nup:100 drop\r")
+    expect run_command("play ball mixed") == refusal(
+      "mixed:5: expected a move such as right:500, left+back:200 or wait:100, but found `up:100`"
+    )
+  })
+}
