@@ -8,10 +8,11 @@ pub data Line { number: Int, words: List<Text> }
 // Names are printed as they are, so none may have a character that a terminal would act on.
 pub type Name = Text where not it.char_list().any(symbol => symbol.is_unsafe_to_print())
 
-// Leaves out the lines that have no words.
+// A line ends with LF, CR LF or a lone CR. This leaves out the lines that have no words.
 pub fn split(text: Str) -> List<Line> {
+  with_lf = text.trim_prefix("\u{feff}").replace("\r\n", "\n").replace("\r", "\n")
   var found = List<Line>()
-  for index, line in text.trim_prefix("\u{feff}").lines() {
+  for index, line in with_lf.lines() {
     (content, _) = line.cut('#')
     words: List<Text> = content.words().map(word => "{word}")
     if not words.is_empty() { found.push(Line { number: index + 1, words }) }
