@@ -690,8 +690,8 @@ test "the picture shades the points that are out of reach, and says so" with sce
       "M75 -350H525V-407H75z",
       "M75 -407H525V-415H75z",
     ]
-    expect picture.contains("<path d=\"{runs.join("")}\" fill=\"#3b4a6b\" fill-opacity=\"0.3\"/>")
-    expect picture.count(`fill="#3b4a6b"`) == 2 and picture.count(`fill="#a8a39a"`) == 3
+    expect picture.contains("<path d=\"{runs.join("")}\" fill=\"#8e4a9e\" fill-opacity=\"0.3\"/>")
+    expect picture.count(`fill="#8e4a9e"`) == 2 and picture.count(`fill="#a8a39a"`) == 3
   })
 }
 
@@ -699,7 +699,7 @@ test "a limit that leaves every point in reach adds no shade or legend" with sce
   with_timer(5000, () => {
     expect not run_command("map stall --step 100 --svg map.svg").stdout.contains("out of reach")
     picture = scenarios.read_file("map.svg") else panic("the map wasn't saved")
-    expect not picture.contains("out of reach") and not picture.contains("#3b4a6b")
+    expect not picture.contains("out of reach") and not picture.contains("#8e4a9e")
   })
 }
 

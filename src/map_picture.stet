@@ -17,7 +17,7 @@ const lifted_only = "#f6c9a0"
 const line_height = 24
 
 // Prizes show through it.
-const out_of_reach = `fill="#3b4a6b" fill-opacity="0.3"`
+const out_of_reach = `fill="#8e4a9e" fill-opacity="0.3"`
 
 // A prize's name only ever goes in by way of an Html, which escapes it.
 pub fn draw<E>(built: Cabinet, found: Survey, verdicts: [Verdict], add: fn([u8]) fails E) {
