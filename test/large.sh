@@ -24,13 +24,22 @@ grep -q '^[1-9][0-9]* prizes won in 1,\{0,1\}001 attempts' replay
 
 # With a timer, the finest map's recordings still win, including those that it cuts off.
 { echo 'time_limit 10000'; cat crowded; } > timed
-"$PROGRAM" map timed --step 5 > map
+"$PROGRAM" map timed --step 5 --svg map.svg > map
+for output in map map.svg; do
+  grep -qF 'out of reach in 10000 ms' $output
+  grep -qF 'Reaching it one way at a time takes' $output
+done
 grep ' drop$' map | while read -r prize recording; do
   echo "$recording" | "$PROGRAM" play timed - > replay
   grep -q "^  $prize: won" replay
   cat replay
 done > replays
 grep -qF '10.00 s  time is up' replays
+
+# Lines that end with a lone CR read the same.
+tr '\n' '\r' < crowded > crowded-cr
+tr '\n' '\r' < moves | "$PROGRAM" play crowded-cr - > replay-cr
+"$PROGRAM" play crowded moves | cmp - replay-cr
 
 { echo 'time_limit 600000'; cat crowded; } > timed
 "$PROGRAM" play timed moves > replay
