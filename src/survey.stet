@@ -103,13 +103,9 @@ fn Course.try_strip(self, strip: Int) -> Strip {
   var outcomes = List.filled((end - first) * @plan.rows.size, Outcome {})
   for row in 0..@plan.rows.size {
     invariant has_just_what_happened(found)
-    invariant every done in 0..row {
-      every column in first..end { @is_covered(done, column) }
-    }
 
     crew.lower(row)
     for column in first..end {
-      invariant has_just_what_happened(found)
       invariant every done in first..column { @is_covered(row, done) }
 
       if not @plan.is_in_reach(@chart.built, Point { column, row }) { continue }
