@@ -56,6 +56,8 @@ None.
   if they're off balance. One that would go down the chute or reach the parked claw is refused.
 - The map's attempts move right or left first, and then back or front. Its grid passes through the
   claw's home and includes the rails' ends, and each point is the nearest that the stick can reach.
+- A point is in reach even if time runs out as the gantry coasts to it. Its nine drops then all begin
+  at the limit.
 - The map prints its winning recordings in full, even those that the timer cuts off.
 - A flagged prize's best grip is the one that bore the largest share of its load, at any height in
   any attempt. That load leaves out what lies on the prize. A replay only tells of an attempt's best
