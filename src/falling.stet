@@ -24,7 +24,9 @@ pub fn Fall.is_steady(self) -> Bool {
 // that.
 pub fn Fall.unhindered(self, ticks: Int) -> (Vector, Fall) {
   require ticks == 1 or (ticks > 1 and @is_steady())
-  claim if @speed.z <= 0 and @travel.z <= 0 { result.0.z <= 0 }
+  claim if @speed.z <= 0 and @travel.z <= 0 {
+    result.0.z <= 0 and result.1.speed.z <= 0 and result.1.travel.z <= 0
+  }
 
   speed = @speed.raised(-gravity * ticks)
   travel = @travel.plus(@speed.times(ticks)).raised(-gravity * (ticks * (ticks + 1) / 2))

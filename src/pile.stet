@@ -612,8 +612,10 @@ pub fn Pile.skip_free_fall(edit self, built: Cabinet) {
 
 // Returns a prize's bounds and fall after some ticks, or none if it might touch something in them.
 fn Pile.free_fall(self, built: Cabinet, id: Int, fall: Fall, ticks: Int) -> (Bounds, Fall)? {
-  claim if result is some((bounds, _)) and fall.speed.z <= 0 and fall.travel.z <= 0 {
+  claim if result is some((bounds, after)) and fall.speed.z <= 0 and fall.travel.z <= 0 {
     bounds.high.z <= @spots[id].bounds.high.z
+      and bounds.low.z <= @spots[id].bounds.low.z
+      and not Motion.falling(after).is_upward()
   }
 
   (step, next) = fall.unhindered(ticks)
