@@ -61,13 +61,12 @@ pub fn Grid.is_in_reach(self, built: Cabinet, point: Point) -> Bool {
   built.is_in_time(@columns[point.column].ticks + @rows[point.row].ticks)
 }
 
-pub fn Grid.count_in_reach(self, built: Cabinet) -> Int {
-  var count = 0
-  for row in 0..@rows.size {
-    for column in 0..@columns.size { count += Int(@is_in_reach(built, Point { column, row })) }
-  }
-
-  count
+// The rails' ends take the longest to reach.
+pub fn Grid.is_all_in_reach(self, built: Cabinet) -> Bool {
+  [0, @columns.size - 1].all(column => [0, @rows.size - 1].all(row => @is_in_reach(built, Point {
+    column,
+    row,
+  })))
 }
 
 // Returns the ticks from the start of the second move until the gantry is at rest.
@@ -127,7 +126,14 @@ fn span(line: [Stop], index: Int) -> (Int, Int) {
   ((before.position + line[index].position) / 2, (line[index].position + after.position) / 2)
 }
 
-pub fn Grid.attempt_count(self, built: Cabinet) -> Int { @count_in_reach(built) * drops_per_point }
+pub fn Grid.attempt_count(self, built: Cabinet) -> Int {
+  var points = 0
+  for row in 0..@rows.size {
+    for column in 0..@columns.size { points += Int(@is_in_reach(built, Point { column, row })) }
+  }
+
+  points * drops_per_point
+}
 
 // Returns the gantry's nearest stop to each line of a grid that passes through its home, and to
 // each end of its rail. A prize by a wall may only be in reach from there.

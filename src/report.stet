@@ -40,7 +40,7 @@ pub fn text(built: Cabinet, found: Survey, verdicts: [Verdict]) -> Text {
 // Explains the points that are out of reach, if there are any.
 pub fn reach_note(built: Cabinet, plan: Grid) -> Text? {
   limit = try built.time_limit_ticks
-  if plan.count_in_reach(built) == plan.point_count() { return none }
+  if plan.is_all_in_reach(built) { return none }
   "out of reach in {limit * space.tick_ms} ms"
 }
 

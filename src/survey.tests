@@ -305,6 +305,7 @@ test "the map counts drops at just the points that the gantry gets to" (seed: u3
     if record.closest is some(miss) { expect not missed.has(found.grid.point(miss.attempt / 9)) }
   }
 
+  expect found.grid.is_all_in_reach(built) == missed.is_empty()
   attempts = 9 * (points.size - missed.size)
   expect report.text(built, found, []).starts_with("{attempts.with_commas()} attempts")
 }

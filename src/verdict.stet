@@ -85,6 +85,8 @@ fn obstacle(record: Record) -> Obstacle {
 }
 
 fn late_reach_ms(built: Cabinet, plan: Grid, prize: Int) -> Int? {
+  // A slow gantry has many stops to search.
+  if plan.is_all_in_reach(built) { return none }
   limit = try built.time_limit_ticks
   (right, back) = plan.rails.ideal_holds_ms(built.stock[prize].bounds())
   ms = right.abs() + back.abs()
