@@ -10,12 +10,14 @@ pub type Name = Text where not it.char_list().any(symbol => symbol.is_unsafe_to_
 
 // A line ends with LF, CR LF or a lone CR. This leaves out the lines that have no words.
 pub fn split(text: Str) -> List<Line> {
-  with_lf = text.trim_prefix("\u{feff}").replace("\r\n", "\n").replace("\r", "\n")
-  var found = List<Line>()
-  for index, line in with_lf.lines() {
-    (content, _) = line.cut('#')
-    words: List<Text> = content.words().map(word => "{word}")
-    if not words.is_empty() { found.push(Line { number: index + 1, words }) }
+  var found = List<Line>(), number = 0
+  for up_to_lf in text.trim_prefix("\u{feff}").lines() {
+    for line in up_to_lf.split('\r') {
+      number += 1
+      (content, _) = line.cut('#')
+      words: List<Text> = content.words().map(word => "{word}")
+      if not words.is_empty() { found.push(Line { number, words }) }
+    }
   }
 
   found
