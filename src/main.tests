@@ -977,3 +977,237 @@ test "a mistake's line number counts every kind of line end" with scenarios {
     )
   })
 }
+
+test "a replay tells of a prize that rides along, and of both wins" with scenarios {
+  with_tool(() => {
+    file = """
+      prize ball\ngrams 60\nfriction 50\nat 400 300\nball 80 80 80
+      prize lid\ngrams 20\nfriction 50\nat 400 300\ncan 20 20 10
+      """
+    scenarios.write_file("stall", file)
+    expect run_command("play stall -", input: "right:1500 back:1000 wait:20000 drop\n")
+      == CommandResult {
+        stdout: """
+          attempt 1: right:1500 back:1000 wait:20000 drop
+             24.23 s  the claw stops at 400, 300, on the floor
+             24.83 s  grips ball with 3 fingers, 0 mm off center: load 649 mN, support 1800 mN
+             24.83 s  lifts ball
+             24.83 s  lifts lid
+             31.11 s  lets go of ball
+             31.43 s  ball clears the chute
+             31.48 s  lid clears the chute
+             31.56 s  WIN: ball, lid
+
+          2 prizes won in 1 attempt
+            ball: won
+            lid: won
+
+          """,
+      }
+  })
+}
+
+test "a replay tells of a prize that's caught down the chute" with scenarios {
+  with_tool(() => {
+    file = """
+      prize ball\ngrams 60\nfriction 50\nat 400 300\nball 80 80 80
+      prize ladle\ngrams 500\nfriction 50\nat 110 100\nbox 190 190 5\nbox 5 20 305 at 90 0 0\nbox 30 20 5 at 105 0 300
+      """
+    scenarios.write_file("stall", file)
+    expect run_command("play stall -", input: "right:1500 back:1000 wait:20000 drop\n")
+      == CommandResult {
+        stdout: """
+          attempt 1: right:1500 back:1000 wait:20000 drop
+             24.23 s  the claw stops at 400, 300, on the floor
+             24.83 s  grips ball with 3 fingers, 0 mm off center: load 649 mN, support 1800 mN
+             24.83 s  lifts ball
+             31.11 s  lets go of ball
+             31.46 s  ball comes to rest at 90, 100, 195 mm down the chute
+             31.56 s  no win
+
+          0 prizes won in 1 attempt
+            ball: at 90, 100, 195 mm down the chute
+            ladle: at 112, 100, 200 mm down the chute
+
+          """,
+      }
+  })
+}
+
+test "a map flags a prize that's lifted but never won, and marks one that only rushed drops win"
+    with scenarios {
+  with_tool(() => {
+    file = """
+      prize oar\ngrams 20\nfriction 50\nat 400 300\nball 60 60 60\nbox 300 10 10 at 0 0 25
+      prize ring\ngrams 30\nfriction 60\nat 150 380\nlayer 20 40\n.oo.\no..o\no..o\n.oo.
+      prize plum\ngrams 125\nfriction 50\nat 425 85\nball 70 70 70
+      """
+    scenarios.write_file("stall", file)
+    expect run_command("map stall --step 50") == CommandResult {
+      stdout: """
+        990 attempts: 11 by 10 drop points, 50 mm apart, with 8 rushed drops and a patient one at each
+
+         415 . . 8 . . . . . . . .
+         400 . . 9 1 . . . . . . .
+         350 . . 4 3 . - . - . - .
+         300 . . . . - - - - - - -
+         250 . . . . . . . - . . .
+         200 . . . . . . . . . . .
+         150 # # # . . . . . . . .
+         100 # # # . . . . 2 o . .
+          50 # # # . . . . . . . .
+          45 # # # . . . . . . . .
+             75        300       525
+
+        1-9 drops that win   - lifted, never won   o over a prize   # over the chute
+
+        prize  wins  sweet spot      area     aim margin  rushed wins
+        oar       0
+        ring     25    150, 400  45.0 cm²  50 mm, 250 ms          75%
+        plum      2    400, 100   0.0 cm²           none   only these
+
+        Recordings that win:
+          ring  right:250 back:1500 wait:24140 drop
+          plum  right:1500 wait:1010 drop
+
+        Flagged:
+          oar: NEVER WON. It was lifted, but never cleared the chute.
+
+        """,
+    }
+  })
+}
+
+test "a replay tells of just the best of its weak grips" with scenarios {
+  with_tool(() => {
+    file = """
+      prize base\ngrams 400\nfriction 50\nat 400 300\ncan 60 60 40
+      prize top\ngrams 300\nfriction 50\nat 400 300\nball 60 60 60
+      """
+    scenarios.write_file("stall", file)
+    expect run_command("play stall -", input: "right:1500 back:1000 wait:24140 drop\n")
+      == CommandResult {
+        stdout: """
+          attempt 1: right:1500 back:1000 wait:24140 drop
+             28.37 s  the claw stops at 400, 300, on the floor
+             30.60 s  slid off top, at best with 3 fingers, 0 mm off center: load 2944 mN, support 1350 mN
+             36.02 s  no win
+
+          0 prizes won in 1 attempt
+            base: at 400, 300, on the floor
+            top: at 400, 300, 40 mm up
+
+          """,
+      }
+  })
+}
+
+test "a map gives each prize in a stack its own best grip" with scenarios {
+  with_tool(() => {
+    file = """
+      prize base\ngrams 400\nfriction 50\nat 400 300\ncan 60 60 40
+      prize top\ngrams 300\nfriction 50\nat 400 300\nball 60 60 60
+      """
+    scenarios.write_file("stall", file)
+    expect run_command("map stall --step 100") == CommandResult {
+      stdout: """
+        378 attempts: 7 by 6 drop points, 100 mm apart, with 8 rushed drops and a patient one at each
+
+         415 . . . . . . .
+         400 . . . . . . .
+         300 . . . . o . .
+         200 . . . . . . .
+         100 # # . . . . .
+          45 # # . . . . .
+             75        500
+
+        1-9 drops that win   - lifted, never won   o over a prize   # over the chute
+
+        prize  wins  sweet spot  area  aim margin  rushed wins
+        base      0
+        top       0
+
+        Flagged:
+          base: NEVER LIFTED. The best grip had load 3925 mN, support 900 mN.
+          top: NEVER LIFTED. The best grip had load 2944 mN, support 1350 mN.
+
+        """,
+    }
+  })
+}
+
+test "a replay tells of a slip on the way home" with scenarios {
+  with_tool(() => {
+    file = """
+      gantry_acceleration 5000\ngantry_speed 600\ncable_length 100
+      prize ball\ngrams 130\nfriction 50\nat 400 300\nball 80 80 80
+      """
+    scenarios.write_file("stall", file)
+    expect run_command("play stall -", input: "right:500 back:330 wait:20000 drop\n")
+      == CommandResult {
+        stdout: """
+          attempt 1: right:500 back:330 wait:20000 drop
+             23.16 s  the claw stops at 400, 295, on the floor
+             23.80 s  grips ball with 3 fingers, 1 mm off center: load 1466 mN, support 1650 mN
+             23.80 s  lifts ball
+             26.07 s  ball slips: load 1675 mN, support 1650 mN
+             26.40 s  ball comes to rest at 380, 285, on the floor
+             30.39 s  no win
+
+          0 prizes won in 1 attempt
+            ball: at 380, 285, on the floor
+
+          """,
+      }
+  })
+}
+
+test "each diagonal move goes to its own corner" with scenarios {
+  with_tool(() => {
+    file = """
+      prize ball\ngrams 60\nfriction 50\nat 400 300\nball 80 80 80
+      """
+    scenarios.write_file("stall", file)
+    moves = """
+      right+back:9000 wait:20000 drop
+      left+front:9000 wait:20000 drop
+      right+front:9000 wait:20000 drop
+      left+back:9000 wait:20000 drop
+      """
+    expect run_command("play stall -", input: moves) == CommandResult {
+      stdout: """
+        attempt 1: right+back:9000 wait:20000 drop
+           30.73 s  the claw stops at 525, 415, on the floor
+           39.33 s  no win
+
+        attempt 2: left+front:9000 wait:20000 drop
+           30.73 s  the claw stops at 75, 45, on the floor
+           37.48 s  no win
+
+        attempt 3: right+front:9000 wait:20000 drop
+           30.73 s  the claw stops at 525, 45, on the floor
+           39.33 s  no win
+
+        attempt 4: left+back:9000 wait:20000 drop
+           30.73 s  the claw stops at 75, 415, on the floor
+           38.78 s  no win
+
+        0 prizes won in 4 attempts
+          ball: at 400, 300, on the floor
+
+        """,
+    }
+  })
+}
+
+test "a prize that would reach the parked claw is refused" with scenarios {
+  with_tool(() => {
+    file = """
+      prize crate\ngrams 900\nfriction 50\nat 400 300\nbox 100 100 200
+      prize vase\ngrams 90\nfriction 50\nat 400 300\ncan 60 60 175
+      """
+    scenarios.write_file("stall", file)
+    expect run_command("play stall -", input: "drop\n")
+      == refusal("stall:6: this prize can't go there: it would stick up into the claw's path")
+  })
+}
