@@ -9,6 +9,7 @@ import ./prize { Prize }
 import ./setup { Force, Settings }
 import ./shape { Shape }
 import ./space { Bounds, Vector, cell_mm, cell_size, far, mm, mm_per_second, mm_per_second_squared }
+import ./timer { Timer }
 
 // How far below the floor a whole prize has to be before it can be won, in cells.
 pub const chute_depth = 20
@@ -34,7 +35,7 @@ pub type Cabinet {
   pub readonly finger_speed: Int,   // in nanometers per tick
   pub readonly finger_force: Size,  // in millinewtons
   pub readonly release_delay_ticks: Int,
-  pub readonly time_limit_ticks: Size?,  // for each attempt's moves and waits
+  pub readonly timer: Timer,
   pub readonly stock: List<Stocked>,
   pub readonly solids: [Bounds; 4],  // the floor and the guard
 }
@@ -52,7 +53,9 @@ pub table Misfit   | message: Str {
 // Returns a cabinet with no prizes.
 pub fn Cabinet.new(settings: Settings) -> Cabinet {
   claim if succeeds {
-    every ms: Int { result.is_late(ms) == (0 < settings.get(:time_limit) < ms) }
+    every ms: Int {
+      result.timer.is_late(ms) == (0 < settings.get(:time_limit) < ms)
+    }
   }
 
   size = Vector {
@@ -75,7 +78,6 @@ pub fn Cabinet.new(settings: Settings) -> Cabinet {
   if not is_over_chute(parked, chute_width) { fail Misfit.chute_too_narrow }
   if home.z <= guard_height { fail Misfit.claw_too_low }
 
-  time_limit = settings.get(:time_limit)
   Cabinet {
     size,
     chute_width,
@@ -91,7 +93,7 @@ pub fn Cabinet.new(settings: Settings) -> Cabinet {
     finger_speed: settings.get(:finger_speed) * mm_per_second,
     finger_force: settings.get(:finger_force),
     release_delay_ticks: settings.get(:release_delay).ceil_div(space.tick_ms),
-    time_limit_ticks: if time_limit == 0 { none } else { time_limit / space.tick_ms },
+    timer: Timer.of_ms(settings.get(:time_limit)),
     stock: [],
     solids: floor_and_guard(chute_width, guard_height),
   }
@@ -135,14 +137,6 @@ pub fn Cabinet.add_prize(edit self, take prize: Prize, x: Int, y: Int) {
 
   if at.z + size.z > @home.z { fail Misfit.prize_too_high }
   @stock.push(Stocked { prize, start: at })
-}
-
-// Returns true if a player may aim and wait for this long.
-pub fn Cabinet.is_in_time(self, ticks: Int) -> Bool { ticks <= (@time_limit_ticks else ticks) }
-
-// Returns true if there's a time limit, and these milliseconds are over it.
-pub spec fn Cabinet.is_late(self, ms: Int) -> Bool {
-  @time_limit_ticks is some(limit) and ms > limit * space.tick_ms
 }
 
 pub fn Cabinet.prize(self, id: Int) -> read Prize { @stock[id].prize }

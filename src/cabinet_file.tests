@@ -26,10 +26,10 @@ test "each motor gets its own limits, in nanometers and ticks" {
 
 test "a time limit is a multiple of 10 ms, and 0 means none" {
   toy = heading + "box 5 5 5"
-  expect parse(toy).time_limit_ticks is none
-  expect parse("time_limit 0\n{toy}").time_limit_ticks is none
-  expect parse("time_limit 10\n{toy}").time_limit_ticks == 1
-  expect parse("time_limit 600000\n{toy}").time_limit_ticks == 60_000
+  expect parse(toy).timer.limit_ticks is none
+  expect parse("time_limit 0\n{toy}").timer.limit_ticks is none
+  expect parse("time_limit 10\n{toy}").timer.limit_ticks == 1
+  expect parse("time_limit 600000\n{toy}").timer.limit_ticks == 60_000
   expect complaint("time_limit {each("-10", "5", "600010", "2.5", "soon")}")
     == "1: time_limit has to be a multiple of 10 from 0 to 600000"
   expect complaint("time_limit 0\ntime_limit 0") == "2: time_limit is given twice"

@@ -58,7 +58,7 @@ pub fn Grid.point(self, number: Int) -> Point {
 // Returns true if the point's two moves are within the time limit. The gantry then gets there, even
 // if it's still coasting as the claw drops. Only these points have attempts.
 pub fn Grid.is_in_reach(self, built: Cabinet, point: Point) -> Bool {
-  built.is_in_time(@columns[point.column].ticks + @rows[point.row].ticks)
+  built.timer.allows(@columns[point.column].ticks + @rows[point.row].ticks)
 }
 
 // The rails' ends take the longest to reach.
@@ -79,21 +79,17 @@ pub fn Grid.ticks_to_rest(self, point: Point) -> Int {
 pub fn Grid.timing(self, built: Cabinet, point: Point) -> Timing? {
   // A wait is only shortened to end at the limit.
   spec at_rest = @columns[point.column].ticks + @ticks_to_rest(point)
-  claim (result is none) == built.is_late(at_rest * tick_ms)
+  claim (result is none) == built.timer.is_late(at_rest * tick_ms)
   claim if result is some(found) {
     ends = at_rest + found.longest_wait
-    not built.is_late(ends * tick_ms)
-      and (found.longest_wait == @waits[patient] or built.is_late((ends + 1) * tick_ms))
+    not built.timer.is_late(ends * tick_ms)
+      and (found.longest_wait == @waits[patient] or built.timer.is_late((ends + 1) * tick_ms))
   }
 
   ticks_to_rest = @ticks_to_rest(point)
-  limit = built.time_limit_ticks else return Timing { ticks_to_rest, longest_wait: @waits[patient] }
-  left = limit - @columns[point.column].ticks - ticks_to_rest
-  if left < 0 {
-    none
-  } else {
-    Timing { ticks_to_rest, longest_wait: min(@waits[patient], left) }
-  }
+  stopped = @columns[point.column].ticks + ticks_to_rest
+  if not built.timer.allows(stopped) { return none }
+  Timing { ticks_to_rest, longest_wait: built.timer.cut_short(stopped + @waits[patient]) - stopped }
 }
 
 // Returns the joystick recording of one of the attempts.

@@ -219,15 +219,15 @@ pub fn Machine.step(edit self, built: Cabinet, stick: Stick = Stick {}) {
 
   // A player may go on aiming until the limit, and no longer. The stick does nothing after that.
   claim @ticks == old @ticks + 1
-  claim (@phase is :aiming) == (old @phase is :aiming and not built.is_late(@ticks * tick_ms))
+  claim (@phase is :aiming) == (old @phase is :aiming and not built.timer.is_late(@ticks * tick_ms))
   claim @events.has(:time_up)
     == ((old @events).has(:time_up) or (old @phase is :aiming and @phase is not :aiming))
   claim before steer(_, lean, _, _, _) {
-    lean == 0 or not built.is_late((old @ticks + 1) * tick_ms)
+    lean == 0 or not built.timer.is_late((old @ticks + 1) * tick_ms)
   }
 
   @ticks += 1
-  if @phase is :aiming and not built.is_in_time(@ticks) { @call_time() }
+  if @phase is :aiming and not built.timer.allows(@ticks) { @call_time() }
   if @phase is :opening { @open_fingers(built) }
   prove if (old self).is_parking(built) { @is_parking(built) }
   @drive_gantry(built, stick)

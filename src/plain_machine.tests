@@ -53,7 +53,7 @@ pub fn read_sticks(built: Cabinet, attempt: Attempt) -> (List<Stick>, Bool) {
     sticks.grow_to(ms.ceil_div(space.tick_ms), move.stick)
   }
 
-  limit = built.time_limit_ticks else return (sticks, false)
+  limit = built.timer.limit_ticks else return (sticks, false)
   sticks.truncate(limit)
   (sticks, ms > limit * space.tick_ms)
 }

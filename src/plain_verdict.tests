@@ -39,7 +39,7 @@ pub fn judge(built: Cabinet, plan: Grid, points: [Tried], prize: Int) -> Verdict
   }
 
   ms = reach_ms(built, prize)
-  is_late = built.time_limit_ticks is some(limit) and ms > 10 * limit
+  is_late = built.timer.limit_ticks is some(limit) and ms > 10 * limit
   Verdict {
     wins,
     patient_wins,

@@ -4,6 +4,7 @@ import ./lines { Line }
 import ./machine { Machine, Stick }
 import ./pile { Pile }
 import ./space { tick_ms }
+import ./timer { Timer }
 
 const an_hour_ms = 3_600_000
 
@@ -64,16 +65,16 @@ spec fn total_ms(moves: [Move]) -> Int { moves.sum(move => move.ms) }
 // Returns true if the player is still in time, or else was stopped in moves that last `ms`.
 spec fn is_timed(run: Machine, built: Cabinet, ms: Int) -> Bool {
   if run.phase is :aiming {
-    not run.events.has(:time_up) and not built.is_late(run.ticks * tick_ms)
+    not run.events.has(:time_up) and not built.timer.is_late(run.ticks * tick_ms)
   } else {
-    run.events.has(:time_up) and built.is_late(ms)
+    run.events.has(:time_up) and built.timer.is_late(ms)
   }
 }
 
-// Returns as much of the attempt as the cabinet's timer allows.
-pub fn Attempt.cut_off(self, built: Cabinet) -> Attempt {
-  limit = built.time_limit_ticks else return self
-  var moves = List<Move>(), left_ms = limit * tick_ms
+// Returns as much of the attempt as the timer allows.
+pub fn Attempt.cut_off(self, clock: Timer) -> Attempt {
+  ticks = @moves.sum(move => move.ms).ceil_div(tick_ms)
+  var moves = List<Move>(), left_ms = clock.cut_short(ticks) * tick_ms
   for move in @moves {
     if left_ms == 0 { break }
     ms = min(move.ms, left_ms)
@@ -93,19 +94,19 @@ pub fn Attempt.play(self, built: Cabinet, take prizes: Pile, watch: fn(Machine))
   claim result.start == prizes.spots
 
   // The time is up just if the moves and waits add up to more than the limit.
-  claim result.events.has(:time_up) == built.is_late(total_ms(@moves))
+  claim result.events.has(:time_up) == built.timer.is_late(total_ms(@moves))
 
   // Nobody is still aiming or waiting after the limit.
   claim before Machine.step(now, stepped_in, _) {
     identical(stepped_in, built)
-      and not (now.phase is :aiming and built.is_late(now.ticks * tick_ms))
+      and not (now.phase is :aiming and built.timer.is_late(now.ticks * tick_ms))
   }
 
   var run = Machine.new(built, prizes), move_ends_ms = 0
   for done, move in @moves {
     invariant run.is_parking(built)
     invariant move_ends_ms == total_ms(@moves[..done])
-    invariant (run.phase is :aiming) == not built.is_late(move_ends_ms)
+    invariant (run.phase is :aiming) == not built.timer.is_late(move_ends_ms)
 
     // The stick is read at the start of each tick, so times that fall between ticks don't drift.
     move_ends_ms += move.ms

@@ -71,7 +71,7 @@ test "an attempt is cut off at the limit, with no empty move left over" {
     (130, "right:95 back:5 wait:20 drop"),
   ] {
     built = cabinet_file.parse("time_limit {limit}\n{toy}")
-    expect parse("right:95 back:5 wait:20 drop")[0].cut_off(built).text() == kept
+    expect parse("right:95 back:5 wait:20 drop")[0].cut_off(built.timer).text() == kept
   }
 }
 

@@ -39,9 +39,8 @@ pub fn text(built: Cabinet, found: Survey, verdicts: [Verdict]) -> Text {
 
 // Explains the points that are out of reach, if there are any.
 pub fn reach_note(built: Cabinet, plan: Grid) -> Text? {
-  limit = try built.time_limit_ticks
   if plan.is_all_in_reach(built) { return none }
-  "out of reach in {limit * space.tick_ms} ms"
+  "out of reach in {try built.timer.limit_ms()} ms"
 }
 
 // The back of the cabinet is at the top.

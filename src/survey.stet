@@ -125,7 +125,7 @@ fn Course.try_strip(self, strip: Int) -> Strip {
 spec fn Course.can_reach(self, row: Int, column: Int) -> Bool {
   @plan.columns.get(column) is some(first)
     and @plan.rows.get(row) is some(second)
-    and not @chart.built.is_late((first.ticks + second.ticks) * space.tick_ms)
+    and not @chart.built.timer.is_late((first.ticks + second.ticks) * space.tick_ms)
 }
 
 spec fn Course.is_covered(self, row: Int, column: Int) -> Bool {
@@ -198,7 +198,7 @@ fn Crew.finish(edit self, row: Int, column: Int, drop: Int) -> List<Event> {
 // Finishes an attempt by stepping the whole machine. A point's are the same once they're cut off.
 fn Crew.replay(edit self, point: Point, drop: Int) -> List<Event> {
   (built, stocked) = (@course.chart.built, @course.stocked)
-  attempt = @course.plan.attempt(point, drop).cut_off(built)
+  attempt = @course.plan.attempt(point, drop).cut_off(built.timer)
   @replays.get_or_insert_by(attempt, () => {
     run = attempt.play(built, copy stocked, _ => {})
     weak_grips(run.misses)

@@ -20,7 +20,7 @@ fn gets_to(built: Cabinet, plan: Grid, point: Point) -> Bool {
 
 // Returns the drops that the map should make at a point.
 fn drops_at(built: Cabinet, plan: Grid, point: Point) -> List<Int> {
-  if built.time_limit_ticks is not none and not gets_to(built, plan, point) { return [] }
+  if built.timer.limit_ticks is not none and not gets_to(built, plan, point) { return [] }
   List.filled_by(drops_per_point, drop => drop)
 }
 

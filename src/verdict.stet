@@ -87,10 +87,9 @@ fn obstacle(record: Record) -> Obstacle {
 fn late_reach_ms(built: Cabinet, plan: Grid, prize: Int) -> Int? {
   // A slow gantry has many stops to search.
   if plan.is_all_in_reach(built) { return none }
-  limit = try built.time_limit_ticks
   (right, back) = plan.rails.ideal_holds_ms(built.stock[prize].bounds())
   ms = right.abs() + back.abs()
-  if ms > limit * tick_ms { ms } else { none }
+  if built.timer.allows(ms / tick_ms) { none } else { ms }
 }
 
 fn sweet_spot(plan: Grid, by_point: [Wins], edge: [Vector]) -> SweetSpot? {
