@@ -40,7 +40,8 @@ fn Line.new(
   head_start: Int,
   points: [Point],
 ) -> Line {
-  var timings = points.filter_map(point => plan.timing(built, point))
+  var timings =
+    points.filter_map(point => if plan.arrival(point) is :at_rest(timing) { timing } else { none })
   timings.sort()
   timings.dedup()
   last_drop = timings.map(it => it.ticks_to_rest + it.longest_wait).max()

@@ -6,6 +6,7 @@ import ./machine { Stick }
 import ./rail { Rail, Rails, Stop }
 import ./recording { Attempt, Move }
 import ./space { Bounds, Vector, cell_size, mm, tick_ms }
+import ./timer { Timer }
 
 // The rushed drops are spread over the first swing after the gantry stops. The last drop is the
 // patient one, which waits until the swing has shrunk to about 1/256 of its size.
@@ -24,15 +25,24 @@ pub data Timing { ticks_to_rest: Int, longest_wait: Int }
 
 Timing is Ordered
 
+// How far the gantry gets toward a point before the time is up.
+pub type Arrival =
+  | out_of_reach     // The two moves are over the limit, so the point has no attempts.
+  | coasting         // It gets there, but is still moving as all the drops begin, at the limit.
+  | at_rest(Timing)  // It stops there in time, as it always does if there's no limit.
+
 pub type Grid {
   pub readonly spacing: Spacing,  // in millimeters
   pub readonly rails: Rails,
   pub readonly columns: List<Stop>,
   pub readonly rows: List<Stop>,
   pub readonly waits: [Int; drops_per_point],  // the ticks from the gantry's stop to each drop
+  pub readonly timer: Timer,
 }
 
 pub fn Grid.new(built: Cabinet, spacing: Spacing) -> Grid {
+  claim result.timer == built.timer
+
   rails = Rails.new(built)
   columns = stops(built.home.x, built.rail_start.x, built.rail_end.x, rails.x, spacing)
   rows = stops(built.home.y, built.rail_start.y, built.rail_end.y, rails.y, spacing)
@@ -43,7 +53,7 @@ pub fn Grid.new(built: Cabinet, spacing: Spacing) -> Grid {
 
   halving_ms = cable.halving_ms(built.shortest_cable, built.swing_half_life_ms)
   waits[patient] = max(patient_halvings * halving_ms / tick_ms, waits[patient - 1])
-  Grid { spacing, rails, columns, rows, waits }
+  Grid { spacing, rails, columns, rows, waits, timer: built.timer }
 }
 
 pub fn Grid.point_count(self) -> Int { @columns.size * @rows.size }
@@ -55,41 +65,32 @@ pub fn Grid.point(self, number: Int) -> Point {
   Point { column: number % @columns.size, row: number / @columns.size }
 }
 
-// Returns true if the point's two moves are within the time limit. The gantry then gets there, even
-// if it's still coasting as the claw drops. Only these points have attempts.
-pub fn Grid.is_in_reach(self, built: Cabinet, point: Point) -> Bool {
-  built.timer.allows(@columns[point.column].ticks + @rows[point.row].ticks)
-}
+pub fn Grid.arrival(self, point: Point) -> Arrival {
+  spec moved = @columns[point.column].ticks + @rows[point.row].ticks
+  spec at_rest = @columns[point.column].ticks + @ticks_to_rest(point)
+  claim (result is :out_of_reach) == @timer.is_late(moved * tick_ms)
+  claim (result is :at_rest(_)) == not @timer.is_late(at_rest * tick_ms)
 
-// The rails' ends take the longest to reach.
-pub fn Grid.is_all_in_reach(self, built: Cabinet) -> Bool {
-  [0, @columns.size - 1].all(column => [0, @rows.size - 1].all(row => @is_in_reach(built, Point {
-    column,
-    row,
-  })))
+  // A wait is only shortened to end at the limit.
+  claim if result is :at_rest(found) {
+    ends = at_rest + found.longest_wait
+    not @timer.is_late(ends * tick_ms)
+      and (found.longest_wait == @waits[patient] or @timer.is_late((ends + 1) * tick_ms))
+  }
+
+  first_move = @columns[point.column].ticks
+  if not @timer.allows(first_move + @rows[point.row].ticks) { return :out_of_reach }
+  ticks_to_rest = @ticks_to_rest(point)
+  stopped = first_move + ticks_to_rest
+  if not @timer.allows(stopped) { return :coasting }
+  last_drop = @timer.cut_short(stopped + @waits[patient])
+  :at_rest(Timing { ticks_to_rest, longest_wait: last_drop - stopped })
 }
 
 // Returns the ticks from the start of the second move until the gantry is at rest.
-pub fn Grid.ticks_to_rest(self, point: Point) -> Int {
+fn Grid.ticks_to_rest(self, point: Point) -> Int {
   row = @rows[point.row]
   max(row.ticks + row.coast_ticks, @columns[point.column].coast_ticks)
-}
-
-// Returns none if the time is up before the gantry is at rest.
-pub fn Grid.timing(self, built: Cabinet, point: Point) -> Timing? {
-  // A wait is only shortened to end at the limit.
-  spec at_rest = @columns[point.column].ticks + @ticks_to_rest(point)
-  claim (result is none) == built.timer.is_late(at_rest * tick_ms)
-  claim if result is some(found) {
-    ends = at_rest + found.longest_wait
-    not built.timer.is_late(ends * tick_ms)
-      and (found.longest_wait == @waits[patient] or built.timer.is_late((ends + 1) * tick_ms))
-  }
-
-  ticks_to_rest = @ticks_to_rest(point)
-  stopped = @columns[point.column].ticks + ticks_to_rest
-  if not built.timer.allows(stopped) { return none }
-  Timing { ticks_to_rest, longest_wait: built.timer.cut_short(stopped + @waits[patient]) - stopped }
 }
 
 // Returns the joystick recording of one of the attempts.
@@ -120,15 +121,6 @@ pub fn Grid.patch(self, point: Point) -> Bounds {
 fn span(line: [Stop], index: Int) -> (Int, Int) {
   (before, after) = (line[max(index - 1, 0)], line[min(index + 1, line.size - 1)])
   ((before.position + line[index].position) / 2, (line[index].position + after.position) / 2)
-}
-
-pub fn Grid.attempt_count(self, built: Cabinet) -> Int {
-  var points = 0
-  for row in 0..@rows.size {
-    for column in 0..@columns.size { points += Int(@is_in_reach(built, Point { column, row })) }
-  }
-
-  points * drops_per_point
 }
 
 // Returns the gantry's nearest stop to each line of a grid that passes through its home, and to

@@ -1,6 +1,7 @@
 import ./cabinet_file
 import ./motor { Motor }
 import ./pile { Pile }
+import ./survey { Survey }
 
 const one_ball = "prize ball\ngrams 60\nfriction 50\nat 400 300\nball 80 80 80\n"
 
@@ -11,12 +12,27 @@ test "the grid covers the rails, on both sides of home" {
     == [15, 20, 30, 40, 50, 60, 70, 80, 90, 100, 105]
   expect plan.rows.map(stop => space.nearest_cell(stop.position))
     == [9, 10, 20, 30, 40, 50, 60, 70, 80, 83]
-  expect plan.attempt_count(built) == 11 * 10 * 9
+  expect Survey.run(built, 50).attempt_count == 11 * 10 * 9
   expect plan.attempt(plan.point(13), patient).text() == "right:250 front:250 wait:24140 drop"
   expect plan.attempt(plan.point(23), 0).text() == "drop"
   points = List.filled_by(plan.point_count(), number => plan.point(number))
   expect points.sum(point => plan.patch(point).size().x * plan.patch(point).size().y)
     == 450 * mm * 370 * mm
+}
+
+test "a point is out of reach, then coasted to, then at rest, as the limit grows" {
+  // Its moves take 2500 ms, and the gantry then coasts for 140 ms.
+  for (limit, expected) in [
+    (2490, Arrival.out_of_reach),
+    (2500, :coasting),
+    (2630, :coasting),
+    (2640, :at_rest(Timing { ticks_to_rest: 114, longest_wait: 0 })),
+    (3000, :at_rest(Timing { ticks_to_rest: 114, longest_wait: 36 })),
+    (0, :at_rest(Timing { ticks_to_rest: 114, longest_wait: 2400 })),
+  ] {
+    plan = Grid.new(cabinet_file.parse("time_limit {limit}\n{one_ball}"), 100)
+    expect plan.arrival(Point { column: 4, row: 3 }) == expected
+  }
 }
 
 fn landing(built: Cabinet, attempt: Attempt) -> Vector {

@@ -2,7 +2,7 @@
 import markup
 import ./cabinet { Cabinet }
 import ./drawing { margin }
-import ./grid { Grid, Point, drops_per_point }
+import ./grid { Point, drops_per_point }
 import ./report
 import ./space { cell_mm, mm }
 import ./survey { Outcome, Survey }
@@ -21,7 +21,7 @@ const out_of_reach = `fill="#8e4a9e" fill-opacity="0.3"`
 
 // A prize's name only ever goes in by way of an Html, which escapes it.
 pub fn draw<E>(built: Cabinet, found: Survey, verdicts: [Verdict], add: fn([u8]) fails E) {
-  reach_note = report.reach_note(built, found.grid)
+  reach_note = report.reach_note(found)
 
   // There's more to say if some points are out of reach.
   text_width = if reach_note is none { 720 } else { 1000 }
@@ -29,7 +29,7 @@ pub fn draw<E>(built: Cabinet, found: Survey, verdicts: [Verdict], add: fn([u8])
   bottom = 2 * margin + built.size.y * cell_mm
   add(drawing.picture_start(width, bottom + 3 * margin + verdicts.size * line_height))
   add(
-    "<text x=\"{margin}\" y=\"{margin + 10}\" font-size=\"22\">Winning drop points, from {found.grid.attempt_count(built).with_commas()} attempts</text>\n"
+    "<text x=\"{margin}\" y=\"{margin + 10}\" font-size=\"22\">Winning drop points, from {found.attempt_count.with_commas()} attempts</text>\n"
   )
   add(drawing.scene_start(built, :top, margin, bottom))
   for stocked in built.stock {
@@ -40,10 +40,12 @@ pub fn draw<E>(built: Cabinet, found: Survey, verdicts: [Verdict], add: fn([u8])
 
   for number in 0..found.grid.point_count() {
     point = found.grid.point(number)
-    if shade(found.outcome(point)) is some(fill) { add(patch(found, point, fill)) }
+    if found.outcome(point) is some(outcome) and shade(outcome) is some(fill) {
+      add(patch(found, point, fill))
+    }
   }
 
-  if reach_note is not none { add(reach_shade(built, found.grid)) }
+  if reach_note is not none { add(reach_shade(found)) }
   for id, judged in verdicts { add(marks(built, found, id, judged).xml()) }
   add(drawing.scene_end)
   add(legend(bottom + margin).xml())
@@ -70,12 +72,13 @@ fn patch(found: Survey, point: Point, fill: Str) -> Text {
 }
 
 // Covers the points that are out of reach, with one rectangle for each run of them in a row.
-fn reach_shade(built: Cabinet, plan: Grid) -> Text {
+fn reach_shade(found: Survey) -> Text {
+  plan = found.grid
   var path = ""
   for row in 0..plan.rows.size {
     points = List.filled_by(plan.columns.size, column => Point { column, row })
-    for run in points.chunks_by(point => plan.is_in_reach(built, point)) {
-      if plan.is_in_reach(built, run[0]) { continue }
+    for run in points.chunks_by(point => found.outcome(point) is none) {
+      if found.outcome(run[0]) is not none { continue }
       area = plan.patch(run[0]).around(plan.patch(run[run.size - 1]))
       (left, right) = (area.low.x / mm, area.high.x / mm)
       path.add("M{left} {-area.low.y / mm}H{right}V{-area.high.y / mm}H{left}z")

@@ -6,7 +6,7 @@ import ./space { Bounds, cell_size, mm, tick_ms }
 
 // Holding the stick one way for `ticks` brings the gantry to rest at `position`, `coast_ticks`
 // after the stick is let go.
-pub data Stop { position: Int, lean: Lean, ticks: Int, coast_ticks: Int }
+pub data Stop { position: Int, lean: Lean, ticks: Int, coast_ticks: Size }
 
 pub type Rail { stops: List<Stop> }
 

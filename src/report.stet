@@ -1,7 +1,7 @@
 // A survey as text: the map of drop points, and the verdict on each prize.
 import unicode
 import ./cabinet { Cabinet }
-import ./grid { Grid, Point, rushed_drops }
+import ./grid { Point, rushed_drops }
 import ./space { cell_size, mm }
 import ./survey { Outcome, Survey }
 import ./transcript
@@ -9,11 +9,11 @@ import ./verdict { Flag, Verdict }
 
 // `verdicts` has one for each prize, in order.
 pub fn text(built: Cabinet, found: Survey, verdicts: [Verdict]) -> Text {
-  var out = "{found.grid.attempt_count(built).with_commas()} attempts: {found.grid.columns.size} by {found.grid.rows.size} drop points, {found.grid.spacing} mm apart, "
+  var out = "{found.attempt_count.with_commas()} attempts: {found.grid.columns.size} by {found.grid.rows.size} drop points, {found.grid.spacing} mm apart, "
   out.add("with {rushed_drops} rushed drops and a patient one at each\n\n")
   out.add(drawn_map(built, found))
   out.add("\n1-9 drops that win   - lifted, never won   o over a prize   # over the chute")
-  if reach_note(built, found.grid) is some(note) { out.add("   x {note}") }
+  if reach_note(found) is some(note) { out.add("   x {note}") }
   out.add("\n\n")
   out.add(measures(built, found, verdicts))
 
@@ -38,9 +38,8 @@ pub fn text(built: Cabinet, found: Survey, verdicts: [Verdict]) -> Text {
 }
 
 // Explains the points that are out of reach, if there are any.
-pub fn reach_note(built: Cabinet, plan: Grid) -> Text? {
-  if plan.is_all_in_reach(built) { return none }
-  "out of reach in {try built.timer.limit_ms()} ms"
+pub fn reach_note(found: Survey) -> Text? {
+  found.reach_limit_ms().map(limit => "out of reach in {limit} ms")
 }
 
 // The back of the cabinet is at the top.
@@ -53,9 +52,7 @@ fn drawn_map(built: Cabinet, found: Survey) -> Text {
       point = Point { column, row }
       below = scenery[y.position / cell_size * built.size.x + x.position / cell_size]
       out.push(' ')
-      out.push(
-        if plan.is_in_reach(built, point) { symbol(found.outcome(point)) else below } else { 'x' }
-      )
+      out.push(if found.outcome(point) is some(outcome) { symbol(outcome) else below } else { 'x' })
     }
 
     out.add("\n")

@@ -31,7 +31,8 @@ fn Outcome.note_all(edit self, drop: Int, events: [Event]) {
 pub type Survey {
   pub readonly grid: Grid,
   pub readonly ledger: Ledger,  // with each prize's wins in order
-  outcomes: List<Outcome>,      // a column at a time
+  pub readonly attempt_count: Int,
+  outcomes: List<Outcome?>,  // for each point, by its number
 }
 
 pub fn Survey.run(built: Cabinet, spacing: Spacing) -> Survey {
@@ -41,14 +42,21 @@ pub fn Survey.run(built: Cabinet, spacing: Spacing) -> Survey {
   Course.new(built, plan).try_all()
 }
 
-pub fn Survey.outcome(self, point: Point) -> Outcome {
-  @outcomes[point.column * @grid.rows.size + point.row]
+// Returns none if the point is out of reach.
+pub fn Survey.outcome(self, point: Point) -> Outcome? { @outcomes[@grid.number(point)] }
+
+// Returns the time limit, if it puts any point out of reach.
+pub fn Survey.reach_limit_ms(self) -> Int? {
+  if @attempt_count < @grid.point_count() * drops_per_point { @grid.timer.limit_ms() } else { none }
 }
 
 // What's worked out once, for all the attempts.
 type Course { plan: read Grid, chart: Chart, drop: Descent, rows: List<Line>, stocked: Pile }
+  claim @plan.timer == @chart.built.timer
 
 fn Course.new(built: Cabinet, plan: Grid) -> Course {
+  proved require plan.timer == built.timer
+
   chart = Chart.new(built)
   rows = parallel.filled_by(plan.rows.size, row => Line.of_row(built, plan, row))
   Course { plan, drop: Descent.new(chart), chart, rows, stocked: Pile.new(built) }
@@ -62,14 +70,17 @@ fn Course.try_all(self) -> Survey {
   }
 
   strips = parallel.filled_by(@strip_count(), strip => @try_strip(strip))
-  var all = Ledger.new(@chart.built.stock.size), outcomes = List<Outcome>()
-  for strip in strips {
-    all.merge(strip.ledger)
-    outcomes.extend(strip.outcomes)
+  var all = Ledger.new(@chart.built.stock.size)
+  for strip in strips { all.merge(strip.ledger) }
+  all.sort_wins()
+
+  var outcomes = List<Outcome?>()
+  for row in 0..@plan.rows.size {
+    for strip in strips { outcomes.extend(strip.outcomes.chunk(row, strip.width)) }
   }
 
-  all.sort_wins()
-  Survey { grid: @plan, ledger: all, outcomes }
+  attempt_count = outcomes.count(outcome => outcome is not none) * drops_per_point
+  Survey { grid: @plan, ledger: all, attempt_count, outcomes }
 }
 
 fn Course.strip_count(self) -> Int {
@@ -86,7 +97,8 @@ fn Course.columns_of(self, strip: Int) -> (Int, Int) {
   (strip * strip_width, min((strip + 1) * strip_width, @plan.columns.size))
 }
 
-type Strip { ledger: Ledger, outcomes: List<Outcome> }
+// The outcomes are a row at a time, with `width` in each.
+type Strip { ledger: Ledger, width: Int, outcomes: List<Outcome?> }
 
 fn Course.try_strip(self, strip: Int) -> Strip {
   // Every drop is made at each of the strip's points that the gantry can reach in time.
@@ -100,7 +112,7 @@ fn Course.try_strip(self, strip: Int) -> Strip {
 
   (first, end) = @columns_of(strip)
   var crew = Crew.new(self, strip), found = Ledger.new(@chart.built.stock.size)
-  var outcomes = List.filled((end - first) * @plan.rows.size, Outcome {})
+  var outcomes = List<Outcome?>()
   for row in 0..@plan.rows.size {
     invariant has_just_what_happened(found)
 
@@ -108,18 +120,26 @@ fn Course.try_strip(self, strip: Int) -> Strip {
     for column in first..end {
       invariant every done in first..column { @is_covered(row, done) }
 
-      if not @plan.is_in_reach(@chart.built, Point { column, row }) { continue }
+      point = Point { column, row }
+      if @plan.arrival(point) is :out_of_reach {
+        outcomes.push(none)
+        continue
+      }
+
+      var outcome = Outcome {}
       for drop in 0..drops_per_point {
         invariant every done in 0..drop { Crew.finish(_, row, column, done) called }
 
         events = crew.finish(row, column, drop)
-        found.note_all(@plan.number(Point { column, row }), drop, events)
-        outcomes[(column - first) * @plan.rows.size + row].note_all(drop, events)
+        found.note_all(@plan.number(point), drop, events)
+        outcome.note_all(drop, events)
       }
+
+      outcomes.push(outcome)
     }
   }
 
-  Strip { ledger: found, outcomes }
+  Strip { ledger: found, width: end - first, outcomes }
 }
 
 spec fn Course.can_reach(self, row: Int, column: Int) -> Bool {
@@ -148,8 +168,8 @@ type Crew {
   fingers: Feeler,
   endings: Endings,
   row: Int? = none,
-  scouted: List<Int> = [],   // the columns where the gantry is at rest in time, in `row`
-  scouts: List<Scout> = [],  // those of each such column, which have touched down
+  scouts: List<Scout> = [],      // one for each of the row's drops from a gantry at rest
+  first_scouts: List<Int> = [],  // where each column's begin
   replays: Map<Attempt, List<Event>> = Map(),
 }
 
@@ -168,15 +188,17 @@ fn Crew.new(course: Course, strip: Int) -> Crew {
   }
 }
 
+// Lowers all of a row's scouts together, until they touch down.
 fn Crew.lower(edit self, row: Int) {
   @row = row
-  @scouted.clear()
   @scouts.clear()
+  @first_scouts.clear()
   for index, column in @columns {
     point = Point { column: @first + index, row }
-    timing = @course.plan.timing(@course.chart.built, point) else continue
-    @scouted.push(point.column)
-    @course.aim(edit @scouts, point, timing, column)
+    @first_scouts.push(@scouts.size)
+    if @course.plan.arrival(point) is :at_rest(timing) {
+      @course.aim(edit @scouts, point, timing, column)
+    }
   }
 
   @course.drop.lower(@course.chart, edit @fingers, edit @scouts)
@@ -187,9 +209,17 @@ fn Crew.lower(edit self, row: Int) {
 fn Crew.finish(edit self, row: Int, column: Int, drop: Int) -> List<Event> {
   require @row == row
 
-  // A scout can't drop from a moving gantry.
-  index = @scouted.find(column) else return @replay(Point { column, row }, drop)
-  lift = @scouts[index * drops_per_point + drop].lift(@course.chart, edit @fingers)
+  point = Point { column, row }
+  match @course.plan.arrival(point) {
+    :at_rest(_) => @lift(@first_scouts[column - @first] + drop)
+    :coasting => @replay(point, drop)  // A scout can't drop from a moving gantry.
+    :out_of_reach => panic("a point that's out of reach has no attempts")
+  }
+}
+
+// Finishes an attempt from where its scout touched down.
+fn Crew.lift(edit self, index: Int) -> List<Event> {
+  lift = @scouts[index].lift(@course.chart, edit @fingers)
   var events = weak_grips(lift.misses)
   if lift.caught is some(caught) { events.append(@endings.events_after(caught)) }
   events
@@ -198,7 +228,7 @@ fn Crew.finish(edit self, row: Int, column: Int, drop: Int) -> List<Event> {
 // Finishes an attempt by stepping the whole machine. A point's are the same once they're cut off.
 fn Crew.replay(edit self, point: Point, drop: Int) -> List<Event> {
   (built, stocked) = (@course.chart.built, @course.stocked)
-  attempt = @course.plan.attempt(point, drop).cut_off(built.timer)
+  attempt = @course.plan.attempt(point, drop).cut_off(@course.plan.timer)
   @replays.get_or_insert_by(attempt, () => {
     run = attempt.play(built, copy stocked, _ => {})
     weak_grips(run.misses)

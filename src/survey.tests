@@ -156,8 +156,10 @@ fn expect_records_are_enough(built: Cabinet, spacing: Spacing) {
 
   for point in points {
     winners = point.findings.filter(it => it.event is :won(_)).map(it => it.drop)
-    expect found.outcome(point.at).win_count() == Set.of(winners).size
-    expect found.outcome(point.at).has_lifted == point.findings.any(it => it.event is :lifted(_))
+    expect (found.outcome(point.at) is none) == drops_at(built, found.grid, point.at).is_empty()
+    outcome = found.outcome(point.at) else continue
+    expect outcome.win_count() == Set.of(winners).size
+    expect outcome.has_lifted == point.findings.any(it => it.event is :lifted(_))
   }
 }
 
@@ -299,13 +301,13 @@ test "the map counts drops at just the points that the gantry gets to" (seed: u3
   found = Survey.run(built, 45)
   points = List.filled_by(found.grid.point_count(), number => found.grid.point(number))
   missed = points.filter(point => not gets_to(built, found.grid, point))
-  for point in missed { expect found.outcome(point) == Outcome {} }
+  expect points.filter(point => found.outcome(point) is none) == missed
   for record in found.ledger.records {
     for win in record.wins { expect not missed.has(found.grid.point(Int(win) / 9)) }
     if record.closest is some(miss) { expect not missed.has(found.grid.point(miss.attempt / 9)) }
   }
 
-  expect found.grid.is_all_in_reach(built) == missed.is_empty()
+  expect found.reach_limit_ms() == if missed.is_empty() { none } else { 10 * limit }
   attempts = 9 * (points.size - missed.size)
   expect report.text(built, found, []).starts_with("{attempts.with_commas()} attempts")
 }

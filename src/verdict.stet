@@ -67,7 +67,7 @@ pub fn judge(built: Cabinet, found: Survey, prize: Int) -> Verdict {
     rushed_wins_there: safe.sum(wins => wins.count - 1),
     sweet_spot: sweet_spot(plan, by_point, losing_edge(plan, safe)),
     flag: flagged,
-    late_reach_ms: if flagged is none { none } else { late_reach_ms(built, plan, prize) },
+    late_reach_ms: if flagged is none { none } else { late_reach_ms(built, found, prize) },
   }
 }
 
@@ -84,10 +84,10 @@ fn obstacle(record: Record) -> Obstacle {
   if record.closest is some(miss) { :too_heavy(miss.forces) } else { :no_grip }
 }
 
-fn late_reach_ms(built: Cabinet, plan: Grid, prize: Int) -> Int? {
-  // A slow gantry has many stops to search.
-  if plan.is_all_in_reach(built) { return none }
-  (right, back) = plan.rails.ideal_holds_ms(built.stock[prize].bounds())
+fn late_reach_ms(built: Cabinet, found: Survey, prize: Int) -> Int? {
+  // If every point is in reach then so is the prize, and a slow gantry has many stops to search.
+  if found.reach_limit_ms() is none { return none }
+  (right, back) = found.grid.rails.ideal_holds_ms(built.stock[prize].bounds())
   ms = right.abs() + back.abs()
   if built.timer.allows(ms / tick_ms) { none } else { ms }
 }

@@ -27,7 +27,7 @@ test "the margin is the distance to the nearest losing point, and no winning poi
   expect (plan.position(spot.point).x - 400 * mm).abs() <= 20 * mm
   expect (plan.position(spot.point).y - 300 * mm).abs() <= 20 * mm
   expect verdict.patient_wins == winners.size and verdict.area == 100 * winners.size
-  expect verdict.wins == points.sum(point => found.outcome(point).win_count())
+  expect verdict.wins == points.sum(point => found.outcome(point)?.win_count() else 0)
   expect verdict.rushed_wins_there
     == wins.count(attempt => attempt % 9 < 8 and winners.has(plan.point(attempt / 9)))
 }
