@@ -5,7 +5,7 @@ import ./machine { Event, Stick }
 import ./pile { Forces }
 import ./plain_machine
 import ./space { mm }
-import ./verdict { Flag, Obstacle, SweetSpot, Verdict }
+import ./verdict { Flag, Obstacle, Reason, SweetSpot, Verdict }
 
 // `drop` says which of a point's drops the event was in.
 pub data Finding { drop: Int, event: Event }
@@ -40,14 +40,14 @@ pub fn judge(built: Cabinet, plan: Grid, points: [Tried], prize: Int) -> Verdict
 
   ms = reach_ms(built, prize)
   is_late = built.timer.limit_ticks is some(limit) and ms > 10 * limit
+  late_reach_ms: Int? = if is_late { ms } else { none }
   Verdict {
     wins,
     patient_wins,
     area: area / (mm * mm),
     rushed_wins_there: wins_there - patient_wins,
     sweet_spot: sweet_spot(plan, points, prize, is_safe),
-    flag: flag(points, prize),
-    late_reach_ms: if is_late and flag(points, prize) is not none { ms } else { none },
+    flag: reason_to_flag(points, prize).map(reason => Flag { reason, late_reach_ms }),
   }
 }
 
@@ -59,7 +59,7 @@ fn winning_drops(point: Tried, prize: Int) -> List<Int> {
   })
 }
 
-fn flag(points: [Tried], prize: Int) -> Flag? {
+fn reason_to_flag(points: [Tried], prize: Int) -> Reason? {
   if not points.any(point => point.findings.any(it => it.event == :lifted(prize))) {
     return :never_lifted(obstacle(points, prize))
   }

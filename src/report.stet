@@ -29,9 +29,7 @@ pub fn text(built: Cabinet, found: Survey, verdicts: [Verdict]) -> Text {
 
   if verdicts.any(judged => judged.flag is not none) { out.add("\nFlagged:\n") }
   for id, judged in verdicts {
-    if judged.flag is some(flag) {
-      out.add("  {built.prize(id).name}: {flag_text(flag, judged.late_reach_ms)}\n")
-    }
+    if judged.flag is some(flag) { out.add("  {built.prize(id).name}: {flag_text(flag)}\n") }
   }
 
   out
@@ -114,7 +112,7 @@ fn measures(built: Cabinet, found: Survey, verdicts: [Verdict]) -> Text {
 
 // Returns a verdict as one sentence.
 pub fn summary(built: Cabinet, judged: Verdict) -> Text {
-  if judged.flag is some(flag) { return flag_text(flag, judged.late_reach_ms) }
+  if judged.flag is some(flag) { return flag_text(flag) }
   if judged.patient_wins == 0 { return "only won by a swinging claw" }
   margin = margin_text(built, judged.sweet_spot?.margin)
   "won over {area_text(judged.area)}; aim margin {margin}; {rushed_text(judged)} of rushed drops win there"
@@ -134,8 +132,8 @@ fn rushed_text(judged: Verdict) -> Text {
   "{100 * judged.rushed_wins_there / (rushed_drops * judged.patient_wins)}%"
 }
 
-fn flag_text(flag: Flag, late_reach_ms: Int?) -> Text {
-  reason: Text = match flag {
+fn flag_text(flag: Flag) -> Text {
+  reason: Text = match flag.reason {
     :never_lifted(:no_grip) => "NEVER LIFTED. The fingers never got a grip on it."
     :never_lifted(:too_heavy(forces)) =>
       "NEVER LIFTED. The best grip had {transcript.forces_text(forces)}."
@@ -143,7 +141,7 @@ fn flag_text(flag: Flag, late_reach_ms: Int?) -> Text {
     :never_won => "NEVER WON. It was lifted, but never cleared the chute."
   }
 
-  ms = late_reach_ms else return reason
+  ms = flag.late_reach_ms else return reason
   "{reason} Reaching it one way at a time takes {ms} ms."
 }
 

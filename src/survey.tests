@@ -194,7 +194,7 @@ fn expect_true_flags(built: Cabinet) {
 
   for id in 0..built.stock.size {
     judged = verdict.judge(built, found, id)
-    expect (judged.flag is some(:never_lifted(_))) == not events.has(:lifted(id))
+    expect (judged.flag?.reason is some(:never_lifted(_))) == not events.has(:lifted(id))
     expect (judged.flag is none) == (events.has(:lifted(id)) and events.has(:won(id)))
     expect judged.wins == events.count(event => event == :won(id))
   }
@@ -212,7 +212,7 @@ fn expect_true_reasons(built: Cabinet, spacing: Spacing) {
   }
 
   for id in 0..built.stock.size {
-    some(:never_lifted(obstacle)) = verdict.judge(built, found, id).flag else continue
+    some(:never_lifted(obstacle)) = verdict.judge(built, found, id).flag?.reason else continue
     grips =
       tries.filter(((hold, forces)) => hold.prize == id and forces.support > 0).map(it => it.1)
     expect (obstacle is :no_grip) == grips.is_empty()
@@ -235,11 +235,11 @@ test "and so it is in an odd cabinet" (seed: u32) {
 
 test "odd cabinets have plenty of prizes with each kind of flag, and with none" {
   set_time_limit(300s)
-  var flags = List<verdict.Flag?>()
+  var flags = List<verdict.Reason?>()
   for seed in 0..200 {
     built = worlds.odd(u32(seed))
     found = Survey.run(built, 90)
-    for id in 0..built.stock.size { flags.push(verdict.judge(built, found, id).flag) }
+    for id in 0..built.stock.size { flags.push(verdict.judge(built, found, id).flag?.reason) }
   }
 
   expect flags.count(flag => flag is none) >= 20

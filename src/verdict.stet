@@ -9,7 +9,14 @@ import ./survey { Survey }
 // Why a prize was never lifted. `too_heavy` has the forces of the grip that came closest.
 pub type Obstacle = no_grip | too_heavy(Forces) | pinned
 
-pub type Flag = never_lifted(Obstacle) | never_won
+pub type Reason = never_lifted(Obstacle) | never_won
+
+pub data Flag {
+  reason: Reason,
+
+  // How long the prize takes to reach one way at a time, if that's over the time limit.
+  late_reach_ms: Int?,
+}
 
 // The winning attempt that's the most forgiving.
 pub data SweetSpot {
@@ -28,9 +35,6 @@ pub data Verdict {
   rushed_wins_there: Int,  // counts only the points where the patient drop wins
   sweet_spot: SweetSpot?,
   flag: Flag?,
-
-  // How long a flagged prize takes to reach one way at a time, if that's over the time limit.
-  late_reach_ms: Int?,
 }
 
 // The drops that won a prize at one point.
@@ -38,7 +42,7 @@ data Wins { number: Int, count: Int, last_drop: Int }
 
 pub fn judge(built: Cabinet, found: Survey, prize: Int) -> Verdict {
   spec events = found.ledger.events
-  claim (result.flag is some(:never_lifted(_))) == not events.has(:lifted(prize))
+  claim (result.flag?.reason is some(:never_lifted(_))) == not events.has(:lifted(prize))
   claim (result.flag is none) == (events.has(:lifted(prize)) and events.has(:won(prize)))
   claim result.wins == events.count_of(:won(prize))
 
@@ -59,19 +63,18 @@ pub fn judge(built: Cabinet, found: Survey, prize: Int) -> Verdict {
     patch.x * patch.y
   })
 
-  flagged = flag(record)
   Verdict {
     wins: record.wins.size,
     patient_wins: safe.size,
     area: area / (mm * mm),
     rushed_wins_there: safe.sum(wins => wins.count - 1),
     sweet_spot: sweet_spot(plan, by_point, losing_edge(plan, safe)),
-    flag: flagged,
-    late_reach_ms: if flagged is none { none } else { late_reach_ms(built, found, prize) },
+    flag: reason_to_flag(record)
+      .map(reason => Flag { reason, late_reach_ms: late_reach_ms(built, found, prize) }),
   }
 }
 
-fn flag(record: Record) -> Flag? {
+fn reason_to_flag(record: Record) -> Reason? {
   claim (result is some(:never_lifted(_))) == not record.was_lifted
   claim (result is none) == (record.was_lifted and record.wins.size > 0)
 

@@ -44,31 +44,31 @@ test "timing matters less if the swing dies away sooner" {
 }
 
 test "a prize that can't be won is flagged with the reason" {
-  expect verdict_on(ball(500)).flag is some(:never_lifted(:too_heavy(forces)))
+  expect verdict_on(ball(500)).flag?.reason is some(:never_lifted(:too_heavy(forces)))
     and forces.load > 4905
-  expect verdict_on(ball(60) + toy("lid", 900, "400 300", "can 20 20 10")).flag
+  expect verdict_on(ball(60) + toy("lid", 900, "400 300", "can 20 20 10")).flag?.reason
     == :never_lifted(:pinned)
-  expect verdict_on(toy("pea", 5, "590 490", "ball 20 20 20")).flag == :never_lifted(:no_grip)
+  expect verdict_on(toy("pea", 5, "590 490", "ball 20 20 20")).flag?.reason
+    == :never_lifted(:no_grip)
 
   // It's longer than the chute is wide.
   oar = verdict_on(toy("oar", 20, "400 300", "ball 60 60 60\nbox 300 10 10 at 0 0 25"))
-  expect oar.flag == :never_won and oar.wins == 0 and oar.sweet_spot is none
+  expect oar.flag?.reason == :never_won and oar.wins == 0 and oar.sweet_spot is none
 }
 
 test "a prize's best grip counts even if the fingers go on to take the one above it" {
   stack =
     toy("weight", 900, "400 300", "can 40 40 30") + toy("ball", 10, "400 300", "ball 60 60 60")
-  expect verdict_on(stack).flag is some(:never_lifted(:too_heavy(_)))
+  expect verdict_on(stack).flag?.reason is some(:never_lifted(:too_heavy(_)))
 }
 
 test "any flag has the time to reach its prize, unless that's within the limit" {
   // The moves to 400, 300 take 1500 and 1000 ms.
-  expect verdict_on("time_limit 2500\n" + ball(500)).late_reach_ms is none
-  expect verdict_on("time_limit 2490\n" + ball(500)).late_reach_ms == 2500
-  expect verdict_on("time_limit 2490\n" + ball(60))
-    is Verdict { flag: none, late_reach_ms: none, .. }
+  expect verdict_on("time_limit 2500\n" + ball(500)).flag is some(Flag { late_reach_ms: none, .. })
+  expect verdict_on("time_limit 2490\n" + ball(500)).flag?.late_reach_ms == 2500
+  expect verdict_on("time_limit 2490\n" + ball(60)).flag is none
 
   oar = toy("oar", 20, "400 300", "ball 60 60 60\nbox 300 10 10 at 0 0 25")
-  expect verdict_on("time_limit 2490\n" + oar)
-    is Verdict { flag: some(:never_won), late_reach_ms: some(2500), .. }
+  expect verdict_on("time_limit 2490\n" + oar).flag
+    == Flag { reason: :never_won, late_reach_ms: 2500 }
 }
