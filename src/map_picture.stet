@@ -16,16 +16,18 @@ const greens: [Str; drops_per_point] = [
 const lifted_only = "#f6c9a0"
 const line_height = 24
 
-// Prizes show through it.
-const out_of_reach = `fill="#8e4a9e" fill-opacity="0.3"`
+// Prizes show through the shade on the points that are out of reach.
+const out_of_reach = "#8e4a9e"
+const out_of_reach_opacity = "0.3"
+
+// The room for the legend and the verdicts under it. Both say more if some points are out of reach.
+const text_width = 720
+const text_width_with_reach = 1000
 
 // A prize's name only ever goes in by way of an Html, which escapes it.
 pub fn draw<E>(built: Cabinet, found: Survey, verdicts: [Verdict], add: fn([u8]) fails E) {
-  reach_note = report.reach_note(found)
-
-  // There's more to say if some points are out of reach.
-  text_width = if reach_note is none { 720 } else { 1000 }
-  width = max(built.size.x * cell_mm, text_width) + 2 * margin
+  legend = Legend.new(found)
+  width = max(built.size.x * cell_mm, legend.width) + 2 * margin
   bottom = 2 * margin + built.size.y * cell_mm
   add(drawing.picture_start(width, bottom + 3 * margin + verdicts.size * line_height))
   add(
@@ -45,11 +47,10 @@ pub fn draw<E>(built: Cabinet, found: Survey, verdicts: [Verdict], add: fn([u8])
     }
   }
 
-  if reach_note is not none { add(reach_shade(found)) }
+  add(reach_shade(found))
   for id, judged in verdicts { add(marks(built, found, id, judged).xml()) }
   add(drawing.scene_end)
-  add(legend(bottom + margin).xml())
-  if reach_note is some(note) { add(reach_legend(bottom + margin, note)) }
+  add(legend.draw(bottom + margin).xml())
   for id, judged in verdicts {
     y = bottom + 2 * margin + (id + 1) * line_height
     line: Html = "<text x=\"{margin}\" y=\"{y}\" font-size=\"14\"><tspan font-weight=\"bold\">{built.prize(id).name}</tspan>: {report.summary(built, judged)}</text>\n"
@@ -85,7 +86,8 @@ fn reach_shade(found: Survey) -> Text {
     }
   }
 
-  "<path d=\"{path}\" {out_of_reach}/>\n"
+  if path.is_empty() { return "" }
+  "<path d=\"{path}\" fill=\"{out_of_reach}\" fill-opacity=\"{out_of_reach_opacity}\"/>\n"
 }
 
 // Returns a prize's name, which is red if it's flagged, and a ring on its sweet spot.
@@ -107,7 +109,24 @@ fn marks(built: Cabinet, found: Survey, id: Int, judged: Verdict) -> Html {
   html
 }
 
-fn legend(y: Int) -> Html {
+// The keys to what's drawn, in one row. Each has its own place along it.
+type Legend { width: Int, keys: List<Html> }
+
+fn Legend.new(found: Survey) -> Legend {
+  note = report.reach_note(found) else return Legend { width: text_width, keys: [drop_keys()] }
+  Legend { width: text_width_with_reach, keys: [drop_keys(), reach_key(note)] }
+}
+
+fn Legend.draw(self, y: Int) -> Html {
+  var html: Html = ""
+  for key in @keys {
+    html.add("<g transform=\"translate({margin} {y})\">\n{key}\n</g>\n")
+  }
+
+  html
+}
+
+fn drop_keys() -> Html {
   var swatches = List<Html>()
   for index, fill in greens {
     swatches.push(
@@ -116,21 +135,14 @@ fn legend(y: Int) -> Html {
   }
 
   """
-    <g transform="translate({margin} {y})">
     <text>1</text>{swatches}<text x="154">{drops_per_point} drops win</text>
     <rect x="280" y="-14" width="16" height="16" fill="{lifted_only}"/><text x="304">lifted, never won</text>
     <circle cx="476" cy="-6" r="4" fill="#fff" stroke="#222" stroke-width="2"/><text x="490">sweet spot</text>
-    </g>
-
     """
 }
 
-// This goes to the right of the rest of the legend.
-fn reach_legend(y: Int, note: Str) -> Text {
+fn reach_key(note: Str) -> Html {
   """
-    <g transform="translate({margin} {y})">
-    <rect x="610" y="-14" width="16" height="16" {out_of_reach}/><text x="634">{note}</text>
-    </g>
-
+    <rect x="610" y="-14" width="16" height="16" fill="{out_of_reach}" fill-opacity="{out_of_reach_opacity}"/><text x="634">{note}</text>
     """
 }
