@@ -1,7 +1,7 @@
 // An empty claw in the freshly stocked cabinet, with the gantry at rest. It moves just as a
 // Machine's does, but far more cheaply, because no prize can move until one is gripped. Most
 // attempts never get that far.
-part scout_range
+part scout_ascent, scout_range
 
 import ./cabinet { Cabinet }
 import ./cable { Cable, Swing, rounding_gain }
@@ -49,9 +49,6 @@ pub fn Axis.new(gantry: Int, swing: Swing) -> Axis {
 }
 
 pub data Scout { x: Axis, y: Axis, z: u16 }
-
-// One bit for each finger's opening.
-type Pose = [Openings; finger_count]
 
 pub data Lift { misses: Misses = [], caught: Catch? = none }
 
@@ -130,105 +127,30 @@ fn Scout.lift_to(
 
   if @z >= height { return Lift {} }
 
-  built = chart.built
-  (start, end, top) = (built.rail_start, built.rail_end, built.home.z * cell_size)
-  widest = u32(1) << built.claw.open
-  var x = copy @x, y = copy @y, z = @z, here = fingers.contacts(x.cell, y.cell, z)
-  var (pose, finger_travel) = close(built, here)
-  var winch = Motor.at_rest(Int(z) * cell_size), lift = Lift {}
-  var rope = chart.rope.with_length(built.cable_length(winch))
-  (x.swing.speed, y.swing.speed) = (0, 0)
+  var rising = Ascent.new(self, chart, edit fingers), lift = Lift {}
   spec var ticks = 0
+  while rising.z < height {
+    invariant not rising.is_behind_winch() and range.holds(rising, chart, ticks)
 
-  while z < height {
-    invariant winch.position < (z + 1) * cell_size and ticks >= 0
-
-    // The winch rises at every tick, so a lift has at most `longest_lift` of them.
-    invariant winch.position >= top
-      or (winch.position >= ticks * built.winch.crawl()
-        and (winch.speed == 0 or winch.speed >= built.winch.crawl()))
-
-    // The swing only has the energy that it began with, and what rounding has added since.
-    invariant range.x.holds(x, rope, ticks) and range.y.holds(y, rope, ticks)
-
-    spec (last_x, last_y, long, length) = (x, y, rope, built.shortest_cable + top - winch.position)
-    before = winch.speed
-    winch.seek(top, built.winch)
-    rope = chart.rope.with_length(built.cable_length(winch))
-    along_x = x.advance(
-      rope,
-      start.x,
-      end.x,
-      next => enter(edit here, fingers.contacts(next, y.cell, z), pose),
-    )
-    along_y = y.advance(
-      rope,
-      start.y,
-      end.y,
-      next => enter(edit here, fingers.contacts(x.cell, next, z), pose),
-    )
-    proof {
-      cable.shorter_is_stiffer(
-        chart.rope,
-        long,
-        length,
-        rope,
-        built.shortest_cable + top - winch.position,
-      )
-      tick = Tick { ticks, long, short: rope, drift: chart.drift }
-      holds_after_tick(range.x, last_x, x, start.x, end.x, tick)
-      holds_after_tick(range.y, last_y, y, start.y, end.y, tick)
-    }
-
+    spec before = rising
+    jolt = rising.swing(chart, edit fingers)
+    proof still_holds(range, before, rising, chart, ticks)
     spec ticks += 1
-    while winch.position >= (Int(z) + 1) * cell_size {
-      above = fingers.contacts(x.cell, y.cell, z + 1)
-      if touching(here, above, pose) >= 2 and not is_blocked(here, pose) {
-        at = Vector { x: x.cell, y: y.cell, z }
-        pull = Pull {
-          upward: winch.speed - before,
-          sideways: (along_x * along_x + along_y * along_y).isqrt(),
-        }
 
-        openings = for_each_finger(finger => pose[finger].trailing_zeros())
-        if fingers.find_hold(at, openings, it => lift.try_hold(built, it, pull)) is some(hold) {
-          gantry = Vector { x: x.gantry, y: y.gantry }
-          lift.caught = Catch {
-            gantry,
-            swing_x: x.swing,
-            swing_y: y.swing,
-            at,
-            winch,
-            openings,
-            finger_travel,
-            hold,
-            pull,
-          }
-
-          return lift
-        }
+    while rising.is_behind_winch() {
+      above = fingers.contacts(rising.x.cell, rising.y.cell, rising.z + 1)
+      if rising.could_grip(above)
+          and rising.try_to_grip(chart.built, edit fingers, jolt, edit lift) {
+        return lift
       }
 
-      (z, here) = (z + 1, copy above)
-      for finger, edit bit in pose { bit = pried(bit, here[finger] & ~widest) }
+      rising.rise(chart.built, above)
     }
 
-    finger_travel += built.finger_speed
-    if finger_travel >= cell_size {
-      finger_travel -= cell_size
-      for finger, edit bit in pose { bit >>= Int((bit >> 1) & (here[finger] | hub) == 0) }
-    }
+    rising.close_fingers(chart.built)
   }
 
   lift
-}
-
-// Returns true if the hold bears its load. If not, it may become its prize's best miss.
-fn Lift.try_hold(edit self, built: Cabinet, hold: Hold, pull: Pull) -> Bool {
-  forces = hold.forces(built, pull)
-  if forces.load <= forces.support { return true }
-  machine.note_miss(edit @misses, hold, forces)
-  false
 }
 
 // Swings for a tick between the cells `start` and `end`, and returns the acceleration.
@@ -238,7 +160,7 @@ inline fn Axis.advance(
   start: Int,
   end: Int,
   may_enter: fn(u16) -> Bool,
-) -> Int {
+) -> i32 {
   claim @follows(old self, rope, start, end)
 
   acceleration = @swing.advance(Motor.at_rest(@gantry), rope)
@@ -251,39 +173,4 @@ inline fn Axis.advance(
       @swing = Swing.at_rest_in(@cell)
     }
   }
-}
-
-// Moves sideways, unless that's blocked. A claw that's already in something can go anywhere.
-inline fn enter(edit here: Contacts, there: Contacts, pose: Pose) -> Bool {
-  if is_blocked(there, pose) and not is_blocked(here, pose) { return false }
-  here = there
-  true
-}
-
-// Returns the pose in which the fingers stall, and how far their motors are toward the next cell.
-fn close(built: Cabinet, contacts: Contacts) -> (Pose, Int) {
-  narrower = (u32(1) << built.claw.open) - 1
-  openings = for_each_finger(finger => ((contacts[finger] | hub) & narrower).bit_width())
-  travel = (built.claw.open + 1 - min(min(openings[0], openings[1]), openings[2])) * cell_size
-  (
-    for_each_finger(finger => u32(1) << openings[finger]),
-    travel.round_up(built.finger_speed) - travel,
-  )
-}
-
-// Returns the first opening from this one that's free. The sum's carry finds it.
-inline fn pried(bit: Openings, blocked: Openings) -> Openings { (blocked + bit) & ~blocked }
-
-inline fn is_blocked(contacts: Contacts, pose: Pose) -> Bool {
-  (contacts[0] & (pose[0] | hub)) | (contacts[1] & pose[1]) | (contacts[2] & pose[2]) != 0
-}
-
-// Returns how many fingers something keeps from closing or from rising.
-inline fn touching(here: Contacts, above: Contacts, pose: Pose) -> Int {
-  var count = 0
-  for finger, bit in pose {
-    count += Int((here[finger] & ~hub & (bit >> 1)) | (above[finger] & bit) != 0)
-  }
-
-  count
 }

@@ -90,6 +90,46 @@ spec fn Axis.follows(self, before: Axis, rope: Cable, start: Int, end: Int) -> B
       or (@swing.position == @cell * cell_size and @swing.speed == 0))
 }
 
+// Returns true if all is as it should be after these ticks of a lift. The winch rises at every
+// tick, so there are at most `longest_lift` of them. The swing only has the energy that it began
+// with, and what rounding has added since.
+spec fn Range.holds(self, now: Ascent, chart: Chart, ticks: Int) -> Bool {
+  ticks >= 0
+    and now.is_winding_in(chart, ticks)
+    and @x.holds(now.x, now.rope, ticks)
+    and @y.holds(now.y, now.rope, ticks)
+}
+
+spec fn Ascent.is_winding_in(self, chart: Chart, ticks: Int) -> Bool {
+  (top, crawl) = (chart.built.home.z * cell_size, chart.built.winch.crawl())
+  @rope.has_length(chart.rope, @length(chart))
+    and (@winch.position >= top
+      or (@winch.position >= ticks * crawl and (@winch.speed == 0 or @winch.speed >= crawl)))
+}
+
+spec fn Ascent.length(self, chart: Chart) -> Int {
+  chart.built.shortest_cable + chart.built.home.z * cell_size - @winch.position
+}
+
+proof fn still_holds(range: Range, before: Ascent, after: Ascent, chart: Chart, ticks: Int) {
+  spec (start, end) = (chart.built.rail_start, chart.built.rail_end)
+
+  require range.holds(before, chart, ticks), before.winch.position < chart.built.home.z * cell_size
+  require range.x.is_closed(before.x.gantry, start.x, end.x), range.x.covers_swing(chart.drift)
+  require range.y.is_closed(before.y.gantry, start.y, end.y), range.y.covers_swing(chart.drift)
+  require after.is_winding_in(chart, ticks + 1), 0 < after.length(chart) <= before.length(chart)
+  require after.x.follows(before.x, after.rope, start.x, end.x)
+  require after.y.follows(before.y, after.rope, start.y, end.y)
+
+  claim range.holds(after, chart, ticks + 1)
+
+  (long, short) = (before.rope, after.rope)
+  cable.shorter_is_stiffer(chart.rope, long, before.length(chart), short, after.length(chart))
+  tick = Tick { ticks, long, short, drift: chart.drift }
+  holds_after_tick(range.x, before.x, after.x, start.x, end.x, tick)
+  holds_after_tick(range.y, before.y, after.y, start.y, end.y, tick)
+}
+
 // The tick after `ticks` others, in which the cable goes from `long` to `short`.
 spec data Tick { ticks: Int, long: Cable, short: Cable, drift: Int }
 
