@@ -19,6 +19,11 @@ pub type Spacing = Int where 5 <= it <= 500
 
 pub data Point { column: Int, row: Int }
 
+// One of a grid's attempts. `point` is its point's number, and they're ordered by that first.
+pub data AttemptId { point: u32, drop: u8 }
+
+AttemptId is Ordered
+
 // A point's gantry is at rest this many ticks after its second move begins. None of its drops waits
 // longer than `longest_wait` from then.
 pub data Timing { ticks_to_rest: Int, longest_wait: Int }

@@ -1,13 +1,13 @@
 // What a survey remembers about each prize. It's all that a verdict needs.
-import ./grid { drops_per_point }
+import ./grid { AttemptId }
 import ./machine { Event }
 import ./pile { Forces }
 
-// A grip that was too weak. Attempts are numbered by their point, and then by their drop.
-pub data Miss { attempt: Int, forces: Forces }
+// A grip that was too weak.
+pub data Miss { attempt: AttemptId, forces: Forces }
 
 pub data Record {
-  wins: List<u32> = [],  // the attempts that won the prize
+  wins: List<AttemptId> = [],  // the attempts that won the prize
   was_gripped: Bool = false,
   was_lifted: Bool = false,
   closest: Miss? = none,  // the best miss that had some support, or the first of those that tie
@@ -23,27 +23,25 @@ pub type Ledger {
 
 pub fn Ledger.new(prizes: Size) -> Ledger { Ledger { records: List.filled(prizes, Record {}) } }
 
-pub fn Ledger.note_all(edit self, point: Int, drop: Int, events: [Event]) {
+pub fn Ledger.note_all(edit self, attempt: AttemptId, events: [Event]) {
   claim @events == old @events + events
 
-  for event in events { @note(point, drop, event) }
+  for event in events { @note(attempt, event) }
 }
 
-fn Ledger.note(edit self, point: Int, drop: Int, event: Event) {
+fn Ledger.note(edit self, attempt: AttemptId, event: Event) {
   claim @events == old @events + [event] and @records.size == old @records.size
 
   // A prize gets a win from its own `won` event and no other, and the win names that attempt.
   claim every id, before in old @records {
-    @records[id].wins
-      == before.wins + if event == :won(id) { [point * drops_per_point + drop] } else { [] }
+    @records[id].wins == before.wins + if event == :won(id) { [attempt] } else { [] }
   }
 
-  attempt = point * drops_per_point + drop
   match event {
     :gripped(hold, _) => @records[hold.prize].was_gripped = true
     :too_weak(hold, forces) => @records[hold.prize].note_miss(Miss { attempt, forces })
     :lifted(id) => @records[id].was_lifted = true
-    :won(id) => @records[id].wins.push(u32(attempt))
+    :won(id) => @records[id].wins.push(attempt)
     :time_up | :touched_down | :slipped(_, _) | :released(_) | :landed(_) => {}
   }
 
@@ -59,10 +57,11 @@ pub fn Ledger.merge(edit self, other: Ledger) {
   @events = proof_only(@events + other.events)
 }
 
+// A point's wins are noted together and in order, so they only have to be sorted by point.
 pub fn Ledger.sort_wins(edit self) {
   claim @events == old @events and @records.size == old @records.size
 
-  for edit record in @records { record.wins.sort_by_int(attempt => attempt) }
+  for edit record in @records { record.wins.sort_by_int(attempt => attempt.point) }
 }
 
 fn Record.merge(edit self, other: Record) {

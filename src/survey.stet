@@ -5,7 +5,7 @@ import ./cabinet { Cabinet }
 import ./cable
 import ./descent { Descent }
 import ./feeler { Feeler }
-import ./grid { Grid, Point, Spacing, Timing, drops_per_point }
+import ./grid { AttemptId, Grid, Point, Spacing, Timing, drops_per_point }
 import ./ledger { Ledger }
 import ./machine { Endings, Event, Misses }
 import ./pile { Pile }
@@ -131,7 +131,7 @@ fn Course.try_strip(self, strip: Int) -> Strip {
         invariant every done in 0..drop { Crew.finish(_, row, column, done) called }
 
         events = crew.finish(row, column, drop)
-        found.note_all(@plan.number(point), drop, events)
+        found.note_all(AttemptId { point: u32(@plan.number(point)), drop: u8(drop) }, events)
         outcome.note_all(drop, events)
       }
 

@@ -303,8 +303,8 @@ test "the map counts drops at just the points that the gantry gets to" (seed: u3
   missed = points.filter(point => not gets_to(built, found.grid, point))
   expect points.filter(point => found.outcome(point) is none) == missed
   for record in found.ledger.records {
-    for win in record.wins { expect not missed.has(found.grid.point(Int(win) / 9)) }
-    if record.closest is some(miss) { expect not missed.has(found.grid.point(miss.attempt / 9)) }
+    for win in record.wins { expect not missed.has(found.grid.point(win.point)) }
+    if record.closest is some(miss) { expect not missed.has(found.grid.point(miss.attempt.point)) }
   }
 
   expect found.reach_limit_ms() == if missed.is_empty() { none } else { 10 * limit }

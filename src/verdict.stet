@@ -1,6 +1,6 @@
 // What a survey says about one prize: whether it can be won, and how much aim and timing matter.
 import ./cabinet { Cabinet }
-import ./grid { Grid, Point, drops_per_point, patient }
+import ./grid { Grid, Point, patient }
 import ./ledger { Record }
 import ./pile { Forces }
 import ./space { Vector, mm, tick_ms }
@@ -48,13 +48,9 @@ pub fn judge(built: Cabinet, found: Survey, prize: Int) -> Verdict {
 
   (plan, record) = (found.grid, found.ledger.records[prize])
   var by_point = List<Wins>()
-  for attempts in record.wins.chunks_by(attempt => attempt / drops_per_point) {
-    last = Int(attempts[attempts.size - 1])
-    by_point.push(Wins {
-      number: last / drops_per_point,
-      count: attempts.size,
-      last_drop: last % drops_per_point,
-    })
+  for attempts in record.wins.chunks_by(attempt => attempt.point) {
+    last = attempts[attempts.size - 1]
+    by_point.push(Wins { number: last.point, count: attempts.size, last_drop: last.drop })
   }
 
   safe = by_point.filter(wins => wins.last_drop == patient)

@@ -1,4 +1,5 @@
 import ./cabinet_file
+import ./grid { AttemptId }
 import ./plain_verdict { distance }
 
 fn toy(name: Str, grams: Int, place: Str, parts: Str) -> Text {
@@ -15,9 +16,9 @@ fn verdict_on(file: Str) -> Verdict {
 test "the margin is the distance to the nearest losing point, and no winning point has more" {
   built = cabinet_file.parse(ball(60))
   found = Survey.run(built, 10)
-  (plan, wins) = (found.grid, found.ledger.records[0].wins.map(attempt => Int(attempt)))
+  (plan, wins) = (found.grid, found.ledger.records[0].wins)
   points = List.filled_by(plan.point_count(), number => plan.point(number))
-  winners = points.filter(point => wins.has(9 * plan.number(point) + 8))
+  winners = points.filter(point => wins.has(AttemptId { point: u32(plan.number(point)), drop: 8 }))
   losers = points.filter(point => not winners.has(point))
   margins = winners.map(winner => losers.map(loser => distance(plan, winner, loser)).min() else 0)
 
@@ -29,7 +30,7 @@ test "the margin is the distance to the nearest losing point, and no winning poi
   expect verdict.patient_wins == winners.size and verdict.area == 100 * winners.size
   expect verdict.wins == points.sum(point => found.outcome(point)?.win_count() else 0)
   expect verdict.rushed_wins_there
-    == wins.count(attempt => attempt % 9 < 8 and winners.has(plan.point(attempt / 9)))
+    == wins.count(attempt => attempt.drop < 8 and winners.has(plan.point(attempt.point)))
 }
 
 test "a heavier ball needs better aim" {
