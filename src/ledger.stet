@@ -3,14 +3,11 @@ import ./grid { AttemptId }
 import ./machine { Event }
 import ./pile { Forces }
 
-// A grip that was too weak.
-pub data Miss { attempt: AttemptId, forces: Forces }
-
 pub data Record {
   wins: List<AttemptId> = [],  // the attempts that won the prize
   was_gripped: Bool = false,
   was_lifted: Bool = false,
-  closest: Miss? = none,  // the best miss that had some support, or the first of those that tie
+  closest: (AttemptId, Forces)? = none,  // the best miss of any attempt
 }
 
 // `records` has one for each prize. `events` is all that was noted, which only proofs keep.
@@ -39,7 +36,7 @@ fn Ledger.note(edit self, attempt: AttemptId, event: Event) {
 
   match event {
     :gripped(hold, _) => @records[hold.prize].was_gripped = true
-    :too_weak(hold, forces) => @records[hold.prize].note_miss(Miss { attempt, forces })
+    :too_weak(hold, forces) => @records[hold.prize].keep_closest(attempt, forces)
     :lifted(id) => @records[id].was_lifted = true
     :won(id) => @records[id].wins.push(attempt)
     :time_up | :touched_down | :slipped(_, _) | :released(_) | :landed(_) => {}
@@ -71,14 +68,15 @@ fn Record.merge(edit self, other: Record) {
   @wins.extend(other.wins)
   @was_gripped = @was_gripped or other.was_gripped
   @was_lifted = @was_lifted or other.was_lifted
-  if other.closest is some(miss) { @note_miss(miss) }
+  if other.closest is some((attempt, forces)) { @keep_closest(attempt, forces) }
 }
 
-fn Record.note_miss(edit self, miss: Miss) {
-  if miss.forces.support == 0 { return }
-  if @closest is some(best) and not miss.forces.is_better_than(best.forces) {
-    if best.forces.is_better_than(miss.forces) or best.attempt < miss.attempt { return }
+// Each attempt's Misses has chosen its own best, so this only chooses among attempts. Strips aren't
+// merged in the attempts' order, which is why a tie has to look at which came first.
+fn Record.keep_closest(edit self, attempt: AttemptId, forces: Forces) {
+  if @closest is some((other, best)) and not forces.is_better_than(best) {
+    if best.is_better_than(forces) or other < attempt { return }
   }
 
-  @closest = miss
+  @closest = (attempt, forces)
 }

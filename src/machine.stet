@@ -9,6 +9,7 @@ import ./cabinet { Cabinet }
 import ./cable { Cable, Swing }
 import ./claw { finger_count }
 import ./grip { Pull }
+import ./miss { Miss, Misses }
 import ./motor { Limits, Motor, obeys }
 import ./pile { Forces, Hold, Pile, Spot, is_overloaded }
 import ./space { Vector, cell_size, tick_ms }
@@ -39,17 +40,6 @@ pub type Event =
   | landed(Int)
   | won(Int)
 
-// The best grip on each prize that the fingers slid off, unless it had no support.
-pub type Misses = List<(Hold, Forces)>
-
-pub inline fn note_miss(edit misses: Misses, hold: Hold, forces: Forces) {
-  if misses.find_where(((earlier, _)) => earlier.prize == hold.prize) is some(index) {
-    if forces.is_better_than(misses[index].1) { misses[index] = (hold, forces) }
-  } else if forces.support > 0 {
-    misses.push((hold, forces))
-  }
-}
-
 pub type Machine {
   pub readonly phase: Phase = :aiming,
   pub readonly ticks: Int = 0,
@@ -63,8 +53,7 @@ pub type Machine {
   pub readonly openings: [Int; finger_count],
   finger_travel: Int = 0,  // how far the finger motors are toward their next cell
   has_gripped: Bool = false,
-  best_miss: (Hold, Forces)? = none,
-  pub readonly misses: Misses = [],
+  pub readonly misses: Misses = Misses.new(),
   landings: List<Int> = [],  // those that haven't been reported yet
   pub readonly pile: Pile,
   pub readonly events: List<Event> = [],
@@ -457,8 +446,8 @@ fn Machine.bring_home(edit self, built: Cabinet, pull: Pull) {
   home = built.home.times(cell_size)
   match @phase {
     :lifting if @winch.rests_at(home.z) => {
-      if not @has_gripped and @best_miss is some((hold, forces)) {
-        @events.push(:too_weak(hold, forces))
+      if not @has_gripped and @misses.best() is some(best) {
+        @events.push(:too_weak(best.hold, best.forces))
       }
 
       @phase = :returning
@@ -510,9 +499,7 @@ fn Machine.try_to_grip(edit self, built: Cabinet, pull: Pull) {
       return
     }
 
-    note_miss(edit @misses, hold, forces)
-    if @best_miss is some((_, best)) and not forces.is_better_than(best) { continue }
-    @best_miss = (hold, forces)
+    @misses.note(Miss { hold, forces })
   }
 }
 

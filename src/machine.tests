@@ -144,10 +144,10 @@ test "the fingers close and open at their speed, to within a cell" (speed: Finge
 // The rest of this file watches whole attempts for a broken rule, at every tick.
 
 type Wait = Int where 0 <= it <= 100
-type Miss = Int where -25 <= it <= 25
+type AimError = Int where -25 <= it <= 25
 
 // An attempt at one of the prizes, which is off by x and y millimeters.
-data Aim { target: u8, x: Miss, y: Miss, wait: Wait }
+data Aim { target: u8, x: AimError, y: AimError, wait: Wait }
 type Aims = List<Aim> where 1 <= it.size <= 3
 
 fn expect_within_limits(before: Motor, after: Motor, limits: Limits) {

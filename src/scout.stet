@@ -8,7 +8,8 @@ import ./cable { Cable, Swing, rounding_gain }
 import ./claw { finger_count, for_each_finger }
 import ./feeler { Contacts, Feeler }
 import ./grip { Pull }
-import ./machine { Catch, Misses }
+import ./machine { Catch }
+import ./miss { Miss, Misses }
 import ./motor { Motor }
 import ./pile { Hold }
 import ./skyline { Skyline }
@@ -50,7 +51,7 @@ pub fn Axis.new(gantry: Int, swing: Swing) -> Axis {
 
 pub data Scout { x: Axis, y: Axis, z: u16 }
 
-pub data Lift { misses: Misses = [], caught: Catch? = none }
+pub data Lift { misses: Misses = Misses.new(), caught: Catch? = none }
 
 // Runs a drop for a tick with each of the cables, to the cell in `heights` that goes with it.
 // Returns false if the claw is stopped.

@@ -97,7 +97,7 @@ fn Ascent.try_to_grip(
 fn Lift.try_hold(edit self, built: Cabinet, hold: Hold, pull: Pull) -> Bool {
   forces = hold.forces(built, pull)
   if forces.load <= forces.support { return true }
-  machine.note_miss(edit @misses, hold, forces)
+  @misses.note(Miss { hold, forces })
   false
 }
 

@@ -7,7 +7,8 @@ import ./descent { Descent }
 import ./feeler { Feeler }
 import ./grid { AttemptId, Grid, Point, Spacing, Timing, drops_per_point }
 import ./ledger { Ledger }
-import ./machine { Endings, Event, Misses }
+import ./machine { Endings, Event }
+import ./miss { Misses }
 import ./pile { Pile }
 import ./recording { Attempt }
 import ./scout { Axis, Chart, Scout }
@@ -237,7 +238,11 @@ fn Crew.replay(edit self, point: Point, drop: Int) -> List<Event> {
 }
 
 fn weak_grips(misses: Misses) -> List<Event> {
-  misses.map(((hold, forces)) => Event.too_weak(hold, forces))
+  misses.by_prize.filter_map(it => if it.counts_on_map() {
+    Event.too_weak(it.hold, it.forces)
+  } else {
+    none
+  })
 }
 
 // Adds a scout for each of the point's drops, as it is when the drop begins.

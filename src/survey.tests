@@ -82,7 +82,9 @@ fn expect_replays_agree(built: Cabinet, plan: Grid, point: Tried) -> List<Event>
     mapped = point.findings.filter(it => it.drop == drop).map(it => it.event)
     expect_same_story(run.events.filter(it => it is not :time_up)[1..], mapped)
     expect mapped.filter(it => it is :too_weak(_, _))
-      == run.misses.map(((hold, forces)) => Event.too_weak(hold, forces))
+      == run.misses.by_prize
+        .filter(it => it.forces.support > 0)
+        .map(it => Event.too_weak(it.hold, it.forces))
     events.extend(run.events)
   }
 
@@ -304,7 +306,9 @@ test "the map counts drops at just the points that the gantry gets to" (seed: u3
   expect points.filter(point => found.outcome(point) is none) == missed
   for record in found.ledger.records {
     for win in record.wins { expect not missed.has(found.grid.point(win.point)) }
-    if record.closest is some(miss) { expect not missed.has(found.grid.point(miss.attempt.point)) }
+    if record.closest is some((attempt, _)) {
+      expect not missed.has(found.grid.point(attempt.point))
+    }
   }
 
   expect found.reach_limit_ms() == if missed.is_empty() { none } else { 10 * limit }

@@ -80,7 +80,7 @@ fn reason_to_flag(record: Record) -> Reason? {
 
 fn obstacle(record: Record) -> Obstacle {
   if record.was_gripped { return :pinned }
-  if record.closest is some(miss) { :too_heavy(miss.forces) } else { :no_grip }
+  if record.closest is some((_, forces)) { :too_heavy(forces) } else { :no_grip }
 }
 
 fn late_reach_ms(built: Cabinet, found: Survey, prize: Int) -> Int? {
