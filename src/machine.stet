@@ -336,23 +336,10 @@ fn Machine.move_one_cell(edit self, built: Cabinet, step: Vector) -> Bool {
 fn Machine.carry(edit self, built: Cabinet, step: Vector) -> Bool {
   claim @pile.hold == old @pile.hold
 
+  known = @pile.raised.size
   if not @pile.carry(built, step) { return false }
-  if step.z > 0 { note_lifts(edit @events, @pile) }
+  for id in @pile.raised[known..] { @events.push(:lifted(id)) }
   true
-}
-
-fn note_lifts(edit events: List<Event>, prizes: Pile) {
-  claim events.has(:time_up) == (old events).has(:time_up)
-  claim every id: Int { events.count_of(:won(id)) == (old events).count_of(:won(id)) }
-  claim every id: Int {
-    events.has(:lifted(id))
-      == ((old events).has(:lifted(id))
-        or (0 <= id < prizes.spots.size and prizes.spots[id].place.is_carried()))
-  }
-
-  for id in prizes.disturbed {
-    if prizes.spots[id].place.is_carried() { events.push_unique(:lifted(id)) }
-  }
 }
 
 // Returns true if the claw would be in something other than what it carries.

@@ -41,7 +41,7 @@ pub type Pile {
   // others only rest on one another and the cabinet, so they can't move.
   pub readonly disturbed: List<Int> = [],
 
-  // The prizes that have gone up while they were carried, since the last `tidy`.
+  // The prizes that have gone up while they were carried, since the last `tidy`, in that order.
   pub readonly raised: List<Int> = [],
 }
   // The claw holds just the prize that's marked as held.
@@ -365,7 +365,8 @@ pub fn Pile.carry(edit self, built: Cabinet, step: Vector) -> Bool {
     }
   }
 
-  // A prize joins `raised` exactly when it ends up higher than it was.
+  // A prize joins the end of `raised` exactly when it ends up higher than it was.
+  claim @raised.size >= old @raised.size and @raised[..old @raised.size] == old @raised
   claim every id: Int {
     @raised.has(id)
       == ((old @raised).has(id)
