@@ -1,10 +1,10 @@
 // One evening at a stall: players take turns at a freshly stocked cabinet.
 import ./cabinet { Cabinet }
-import ./machine { Event, Stick, is_won }
+import ./machine { Event, is_won }
 import ./pile { Pile }
 import ./players { Player, Players }
 import ./rail { Rails }
-import ./recording { Attempt, Move }
+import ./recording { Attempt }
 import ./setup { Force }
 import ./sight
 import ./space { Bounds }
@@ -92,13 +92,7 @@ fn aim(rails: Rails, player: Player, target: Bounds, edit chance: Chance) -> Att
   (ideal_right, ideal_back) = rails.ideal_holds_ms(target)
   right = ideal_right + chance.either_way(player.error_ms)
   back = ideal_back + chance.either_way(player.error_ms)
-  moves: List<Move> = [
-    Move { stick: Stick { x: right.sign() }, ms: right.abs() },
-    Move { stick: Stick { y: back.sign() }, ms: back.abs() },
-    Move { stick: Stick {}, ms: player.wait_ms },
-  ]
-
-  Attempt { moves: moves.filter(move => move.ms > 0) }
+  Attempt.one_way_at_a_time(right, back, player.wait_ms)
 }
 
 // Returns a recording that `play` can read.

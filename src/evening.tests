@@ -59,10 +59,10 @@ fn expect_plain_evening(built: Cabinet, turns: Count, evening: Count) -> (Int, I
     target = view[plain_draw(edit number, view.size)]
     (x, y) = plain_middle(prizes.spots[target].bounds)
     error = player.error_ms
-    right = plain_machine.best_hold_ms(built, Stick { x: 1 }, x)
+    right = plain_machine.best_hold_ms(built, machine.Stick { x: 1 }, x)
       + plain_draw(edit number, 2 * error + 1)
       - error
-    back = plain_machine.best_hold_ms(built, Stick { y: 1 }, y)
+    back = plain_machine.best_hold_ms(built, machine.Stick { y: 1 }, y)
       + plain_draw(edit number, 2 * error + 1)
       - error
     line = plain_move(right, "right", "left")

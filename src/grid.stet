@@ -2,9 +2,8 @@
 // joystick: right or left, then back or front, then a wait.
 import ./cabinet { Cabinet }
 import ./cable
-import ./machine { Stick }
 import ./rail { Rail, Rails, Stop }
-import ./recording { Attempt, Move }
+import ./recording { Attempt }
 import ./space { Bounds, Vector, cell_size, mm, tick_ms }
 import ./timer { Timer }
 
@@ -101,13 +100,8 @@ fn Grid.ticks_to_rest(self, point: Point) -> Int {
 // Returns the joystick recording of one of the attempts.
 pub fn Grid.attempt(self, point: Point, drop: Int) -> Attempt {
   (column, row) = (@columns[point.column], @rows[point.row])
-  moves: List<Move> = [
-    Move { stick: Stick { x: column.lean }, ms: column.ticks * tick_ms },
-    Move { stick: Stick { y: row.lean }, ms: row.ticks * tick_ms },
-    Move { stick: Stick {}, ms: (@ticks_to_rest(point) - row.ticks + @waits[drop]) * tick_ms },
-  ]
-
-  Attempt { moves: moves.filter(move => move.ms > 0) }
+  wait = @ticks_to_rest(point) - row.ticks + @waits[drop]
+  Attempt.one_way_at_a_time(column.hold_ms(), row.hold_ms(), wait * tick_ms)
 }
 
 // Returns where the gantry stops for a point, in nanometers.

@@ -8,6 +8,9 @@ import ./space { Bounds, cell_size, mm, tick_ms }
 // after the stick is let go.
 pub data Stop { position: Int, lean: Lean, ticks: Int, coast_ticks: Size }
 
+// The time is negative for left or front.
+pub fn Stop.hold_ms(self) -> Int { @lean * @ticks * tick_ms }
+
 pub type Rail { stops: List<Stop> }
 
 pub data Rails { x: Rail, y: Rail }
@@ -23,8 +26,7 @@ pub fn Rails.new(built: Cabinet) -> Rails {
 // stop over the middle of these bounds. A time is negative for left or front.
 pub fn Rails.ideal_holds_ms(self, target: Bounds) -> (Int, Int) {
   (x, y) = target.middle_mm()
-  (right, back) = (@x.nearest(x * mm), @y.nearest(y * mm))
-  (right.lean * right.ticks * tick_ms, back.lean * back.ticks * tick_ms)
+  (@x.nearest(x * mm).hold_ms(), @y.nearest(y * mm).hold_ms())
 }
 
 // `start` and `end` are the cells where the rail ends.

@@ -16,6 +16,18 @@ pub data Move { stick: Stick, ms: Milliseconds }
 // The button is pressed as the last move ends, unless the time has run out by then.
 pub data Attempt { moves: List<Move> }
 
+// Returns how the map and the crowd aim: right, then back, then a wait. A time is negative for left
+// or front, and a move of 0 ms is left out.
+pub fn Attempt.one_way_at_a_time(right_ms: Int, back_ms: Int, wait_ms: Milliseconds) -> Attempt {
+  moves: List<Move> = [
+    Move { stick: Stick { x: right_ms.sign() }, ms: right_ms.abs() },
+    Move { stick: Stick { y: back_ms.sign() }, ms: back_ms.abs() },
+    Move { stick: Stick {}, ms: wait_ms },
+  ]
+
+  Attempt { moves: moves.filter(move => move.ms > 0) }
+}
+
 table stick_name(x: machine.Lean, y: machine.Lean) -> Str {
   0  | 0  => "wait"
   -1 | 0  => "left"

@@ -17,6 +17,12 @@ test "a line is an attempt" {
   ]
 }
 
+test "aiming one way at a time leaves out the moves that take no time" {
+  expect Attempt.one_way_at_a_time(30, -20, 10).text() == "right:30 front:20 wait:10 drop"
+  expect Attempt.one_way_at_a_time(-30, 0, 0).text() == "left:30 drop"
+  expect Attempt.one_way_at_a_time(0, 20, 0).text() == "back:20 drop"
+}
+
 test "a mistake is reported with its line" {
   expect parse("drop\nright:5") fails Mistake {
     line: some(2),
