@@ -82,9 +82,8 @@ pub fn Grid.arrival(self, point: Point) -> Arrival {
       and (found.longest_wait == @waits[patient] or @timer.is_late((ends + 1) * tick_ms))
   }
 
-  first_move = @columns[point.column].ticks
+  (first_move, ticks_to_rest) = (@columns[point.column].ticks, @ticks_to_rest(point))
   if not @timer.allows(first_move + @rows[point.row].ticks) { return :out_of_reach }
-  ticks_to_rest = @ticks_to_rest(point)
   stopped = first_move + ticks_to_rest
   if not @timer.allows(stopped) { return :coasting }
   last_drop = @timer.cut_short(stopped + @waits[patient])
