@@ -1,6 +1,7 @@
 import ./cabinet_file
 import ./players
 import ./recording
+import ./toys { ball, lid, toy }
 import ./transcript
 import ./worlds { Trap, World }
 
@@ -55,11 +56,7 @@ test "so is one with a timer, which changes who wins" {
 
 test "so is one of several batches, in which a turn can win two prizes" {
   set_time_limit(300s)
-  built = cabinet_file.parse("""
-    prize ball\ngrams 60\nfriction 50\nat 400 300\nball 80 80 80
-    prize lid\ngrams 20\nfriction 50\nat 400 300\ncan 20 20 10
-    prize plum\ngrams 60\nfriction 50\nat 130 350\nball 70 70 70
-    """)
+  built = cabinet_file.parse(ball() + lid(20) + toy("plum", 60, "130 350", "ball 70 70 70"))
   tally = expect_true_tally(built, 2, 2 * batch_size + 1)
   expect tally.hauls.sum() > tally.scores.sum(score => score.winning_turns)
 }

@@ -1,5 +1,6 @@
 import ./cabinet_file
 import ./plain_machine
+import ./toys
 import ./worlds { Trap, World }
 
 test "chance is the minimal standard generator" {
@@ -10,11 +11,8 @@ test "chance is the minimal standard generator" {
 }
 
 test "a move of 0 ms is left out" {
-  // The ladle hangs down the chute, with its middle just to the right of the parked claw.
-  built = cabinet_file.parse("""
-    prize ladle\ngrams 500\nfriction 0\nat 110 100
-    box 190 190 5\nbox 5 20 305 at 90 0 0\nbox 30 20 5 at 105 0 300
-    """)
+  // The ladle's middle is just to the right of the parked claw.
+  built = cabinet_file.parse(toys.ladle())
   queue = players.parse("ann 0 0")
   stall = Stall.new(built, built.finger_force, queue, 1)
   expect Evening.play(stall, 1).recording(stall) == "right:90 drop # ann for ladle\n"

@@ -2,11 +2,10 @@ import ./cabinet_file
 import ./motor { Motor }
 import ./pile { Pile }
 import ./survey { Survey }
-
-const one_ball = "prize ball\ngrams 60\nfriction 50\nat 400 300\nball 80 80 80\n"
+import ./toys { ball }
 
 test "the grid covers the rails, on both sides of home" {
-  built = cabinet_file.parse(one_ball)
+  built = cabinet_file.parse(ball())
   plan = Grid.new(built, 50)
   expect plan.columns.map(stop => space.nearest_cell(stop.position))
     == [15, 20, 30, 40, 50, 60, 70, 80, 90, 100, 105]
@@ -30,7 +29,7 @@ test "a point is out of reach, then coasted to, then at rest, as the limit grows
     (3000, :at_rest(Timing { ticks_to_rest: 114, longest_wait: 36 })),
     (0, :at_rest(Timing { ticks_to_rest: 114, longest_wait: 2400 })),
   ] {
-    plan = Grid.new(cabinet_file.parse("time_limit {limit}\n{one_ball}"), 100)
+    plan = Grid.new(cabinet_file.parse("time_limit {limit}\n{ball()}"), 100)
     expect plan.arrival(Point { column: 4, row: 3 }) == expected
   }
 }
@@ -45,7 +44,7 @@ test "a patient drop on a long, heavily damped cable lands under the gantry" {
   built = cabinet_file.parse("""
     swing_half_life 100\ncable_length 1000\nheight 1400
     gantry_speed 1000\ngantry_acceleration 5000\nwinch_speed 1000\nwinch_acceleration 5000
-    {one_ball}
+    {ball()}
     """)
   (plan, point) = (Grid.new(built, 100), Point { column: 4, row: 3 })
   expect landing(built, plan.attempt(point, patient)).x
@@ -61,7 +60,7 @@ test "a patient drop waits until a hundredth of any swing is left" (
 ) {
   for half_life in [100, 120, 150, 200, 250, 320, 400, 460, 600, 1000, 3000, 20_000] {
     built = cabinet_file.parse(
-      "height 1400\ncable_length {5 * cells}\nswing_half_life {half_life}\n{one_ball}"
+      "height 1400\ncable_length {5 * cells}\nswing_half_life {half_life}\n{ball()}"
     )
     (rope, wait) =
       (cable.Cable.new(built.shortest_cable, half_life), Grid.new(built, 500).waits[patient])

@@ -1,11 +1,8 @@
 import random
 import ./cabinet_file
 import ./shape
-import ./worlds { Heft, Placed, Toy, Trap, World }
-
-fn ball(grams: Int = 60) -> Text {
-  "prize ball\ngrams {grams}\nfriction 50\nat 400 300\nball 80 80 80\n"
-}
+import ./toys { ball, ladle, lid }
+import ./worlds { Heft, Trap, World }
 
 // With the standard gantry, this stops at x and y, in millimeters.
 fn attempt(
@@ -42,10 +39,6 @@ test "the fingers slide off a heavy ball, and leave it where it was" {
   expect run.pile.spots == Pile.new(built).spots
 }
 
-fn lid(grams: Int) -> Text {
-  "prize lid\ngrams {grams}\nfriction 50\nat 400 300\ncan 20 20 10\n"
-}
-
 test "a light prize on top rides along, and is won too" {
   expect events_of(ball() + lid(20))
     is [_, :gripped(_, _), :lifted(0), :lifted(1), :released(0), :won(0), :won(1)]
@@ -68,9 +61,7 @@ test "two prizes that lock together as they're let go still fall down the chute"
 }
 
 test "a ball that lands in a ladle hanging down the chute isn't won" {
-  // Its handle is hooked over the guard, and its bowl is 200 mm below the floor.
-  ladle = "box 190 190 5\nbox 5 20 305 at 90 0 0\nbox 30 20 5 at 105 0 300"
-  events = events_of(ball() + "prize ladle\ngrams 500\nfriction 50\nat 110 100\n{ladle}")
+  events = events_of(ball() + ladle())
   expect events is [_, :gripped(_, _), :lifted(0), :released(0), :landed(0)]
 }
 
@@ -353,14 +344,7 @@ test "a busy evening breaks no rule, and has every kind of event" {
   set_time_limit(300s)
   var rng = random.new(1), events = List<Event>()
   for _ in 0..150 {
-    toys = List.filled_by(5, _ => Placed {
-      toy: Toy.all[rng.below(Toy.all.size)],
-      heft: Heft.all[rng.below(Heft.all.size)],
-      x: rng.below(121) - 60,
-      y: rng.below(121) - 60,
-    })
-
-    built = World { tweaks: [], toys }.build()
+    built = World { tweaks: [], toys: worlds.scatter(edit rng, 5, Heft.all) }.build()
     var prizes = Pile.new(built)
     for target in 0..6 {
       aim = Aim {

@@ -1,7 +1,9 @@
 // These tests run the real main on a simulated machine.
 import server/scenarios { CommandResult, run_command, start_command }
+import ./toys { ball, ladle, lid, oar }
 
-const one_ball = "prize ball\ngrams 60\nfriction 50\nat 300 100\nball 80 80 80\n"
+// Where the ball is in the file "ball", and a recording that wins it.
+const near = "300 100"
 const on_target = "right:1000 wait:9000 drop\n"
 
 // The bun is on the egg, and the slab is on the coin.
@@ -14,6 +16,12 @@ const stacked = """
   prize plum\ngrams 120\nfriction 50\nat 130 350\nball 70 70 70
   """
 
+// Both are too heavy to lift.
+const tower = """
+  prize base\ngrams 400\nfriction 50\nat 400 300\ncan 60 60 40
+  prize top\ngrams 300\nfriction 50\nat 400 300\nball 60 60 60
+  """
+
 const spread = """
   prize ball\ngrams 60\nfriction 50\nat 320 100\nball 80 80 80
   prize soda\ngrams 70\nfriction 60\nat 90 330\ncan 60 60 90
@@ -23,7 +31,7 @@ const spread = """
 
 fn with_tool(scene: fn()) {
   files: [(Str, [u8])] = [
-    ("ball", one_ball),
+    ("ball", ball(place: near)),
     ("twice", on_target + on_target),
     ("stacked", stacked),
     ("spread", spread),
@@ -111,7 +119,7 @@ test "a map doesn't show the part of a prize that hangs down the chute" with sce
 
 test "a map flags a prize that it never lifted" with scenarios {
   with_tool(() => {
-    scenarios.write_file("brick", one_ball.replace("grams 60", "grams 900"))
+    scenarios.write_file("brick", ball(900, near))
     printed = run_command("map brick --step 40").stdout
     expect printed.ends_with(
       "\nFlagged:\n  ball: NEVER LIFTED. The best grip had load 9730 mN, support 1800 mN.\n"
@@ -122,7 +130,7 @@ test "a map flags a prize that it never lifted" with scenarios {
 
 test "a map can be drawn, with a patch for each winning point" with scenarios {
   with_tool(() => {
-    scenarios.write_file("odd", one_ball.replace("prize ball", "prize <b>&"))
+    scenarios.write_file("odd", ball(place: near).replace("prize ball", "prize <b>&"))
     expect run_command("map odd --step 40 --svg map.svg") == run_command("map odd --step 40")
     picture = scenarios.read_file("map.svg") else panic("the map wasn't saved")
     expect picture.starts_with("<svg")
@@ -135,7 +143,7 @@ test "a map can be drawn, with a patch for each winning point" with scenarios {
 
 test "a replay can be drawn, and a prize's name can't add markup" with scenarios {
   with_tool(() => {
-    scenarios.write_file("odd", one_ball.replace("prize ball", "prize <b>&"))
+    scenarios.write_file("odd", ball(place: near).replace("prize ball", "prize <b>&"))
     expect run_command("play odd twice --svg play.svg") == run_command("play odd twice")
     picture = scenarios.read_file("play.svg") else panic("the replay wasn't saved")
     expect picture.contains("Attempt 1: &lt;b&gt;&amp; clears the chute")
@@ -150,7 +158,7 @@ test "a replay can be drawn, and a prize's name can't add markup" with scenarios
 
 test "a prize's name can't hide its flag from a terminal" with scenarios {
   with_tool(() => {
-    brick = one_ball.replace("grams 60", "grams 900")
+    brick = ball(900, near)
     scenarios.write_file("sly", brick.replace("prize ball", "prize ball\u{1b}[8m"))
     expect not run_command("map sly --step 40").stdout.contains("\u{1b}")
   })
@@ -161,7 +169,7 @@ test "a picture never replaces an input, and one that can't be saved is an error
     expect run_command("map ball --svg ball") == refusal("--svg would overwrite the input ball")
     expect run_command("play ball twice --svg twice")
       == refusal("--svg would overwrite the input twice")
-    expect scenarios.read_file("ball") == one_ball
+    expect scenarios.read_file("ball") == ball(place: near)
     expect run_command("map ball --step 500 --svg nowhere/map.svg").exit_code == 3
   })
 }
@@ -274,7 +282,7 @@ test "--force is as if the cabinet gave it, and takes one value in its range" wi
   with_tool(() => {
     for command in ["play ball twice", "map ball --step 100"] {
       for force in [0, 250, 100_000] {
-        scenarios.write_file("given", "finger_force {force}\n{one_ball}")
+        scenarios.write_file("given", "finger_force {force}\n{ball(place: near)}")
         expect run_command("{command} --force {force}")
           == CommandResult { stdout: run_command(command.replace("ball", "given")).stdout }
       }
@@ -980,11 +988,7 @@ test "a mistake's line number counts every kind of line end" with scenarios {
 
 test "a replay tells of a prize that rides along, and of both wins" with scenarios {
   with_tool(() => {
-    file = """
-      prize ball\ngrams 60\nfriction 50\nat 400 300\nball 80 80 80
-      prize lid\ngrams 20\nfriction 50\nat 400 300\ncan 20 20 10
-      """
-    scenarios.write_file("stall", file)
+    scenarios.write_file("stall", ball() + lid(20))
     expect run_command("play stall -", input: "right:1500 back:1000 wait:20000 drop\n")
       == CommandResult {
         stdout: """
@@ -1009,11 +1013,7 @@ test "a replay tells of a prize that rides along, and of both wins" with scenari
 
 test "a replay tells of a prize that's caught down the chute" with scenarios {
   with_tool(() => {
-    file = """
-      prize ball\ngrams 60\nfriction 50\nat 400 300\nball 80 80 80
-      prize ladle\ngrams 500\nfriction 50\nat 110 100\nbox 190 190 5\nbox 5 20 305 at 90 0 0\nbox 30 20 5 at 105 0 300
-      """
-    scenarios.write_file("stall", file)
+    scenarios.write_file("stall", ball() + ladle())
     expect run_command("play stall -", input: "right:1500 back:1000 wait:20000 drop\n")
       == CommandResult {
         stdout: """
@@ -1038,7 +1038,7 @@ test "a map flags a prize that's lifted but never won, and marks one that only r
     with scenarios {
   with_tool(() => {
     file = """
-      prize oar\ngrams 20\nfriction 50\nat 400 300\nball 60 60 60\nbox 300 10 10 at 0 0 25
+      {oar()}
       prize ring\ngrams 30\nfriction 60\nat 150 380\nlayer 20 40\n.oo.\no..o\no..o\n.oo.
       prize plum\ngrams 125\nfriction 50\nat 425 85\nball 70 70 70
       """
@@ -1080,11 +1080,7 @@ test "a map flags a prize that's lifted but never won, and marks one that only r
 
 test "a replay tells of just the best of its weak grips" with scenarios {
   with_tool(() => {
-    file = """
-      prize base\ngrams 400\nfriction 50\nat 400 300\ncan 60 60 40
-      prize top\ngrams 300\nfriction 50\nat 400 300\nball 60 60 60
-      """
-    scenarios.write_file("stall", file)
+    scenarios.write_file("stall", tower)
     expect run_command("play stall -", input: "right:1500 back:1000 wait:24140 drop\n")
       == CommandResult {
         stdout: """
@@ -1104,11 +1100,7 @@ test "a replay tells of just the best of its weak grips" with scenarios {
 
 test "a map gives each prize in a stack its own best grip" with scenarios {
   with_tool(() => {
-    file = """
-      prize base\ngrams 400\nfriction 50\nat 400 300\ncan 60 60 40
-      prize top\ngrams 300\nfriction 50\nat 400 300\nball 60 60 60
-      """
-    scenarios.write_file("stall", file)
+    scenarios.write_file("stall", tower)
     expect run_command("map stall --step 100") == CommandResult {
       stdout: """
         378 attempts: 7 by 6 drop points, 100 mm apart, with 8 rushed drops and a patient one at each
@@ -1138,11 +1130,10 @@ test "a map gives each prize in a stack its own best grip" with scenarios {
 
 test "a replay tells of a slip on the way home" with scenarios {
   with_tool(() => {
-    file = """
-      gantry_acceleration 5000\ngantry_speed 600\ncable_length 100
-      prize ball\ngrams 130\nfriction 50\nat 400 300\nball 80 80 80
-      """
-    scenarios.write_file("stall", file)
+    scenarios.write_file(
+      "stall",
+      "gantry_acceleration 5000\ngantry_speed 600\ncable_length 100\n" + ball(130),
+    )
     expect run_command("play stall -", input: "right:500 back:330 wait:20000 drop\n")
       == CommandResult {
         stdout: """
@@ -1164,10 +1155,7 @@ test "a replay tells of a slip on the way home" with scenarios {
 
 test "each diagonal move goes to its own corner" with scenarios {
   with_tool(() => {
-    file = """
-      prize ball\ngrams 60\nfriction 50\nat 400 300\nball 80 80 80
-      """
-    scenarios.write_file("stall", file)
+    scenarios.write_file("stall", ball())
     moves = """
       right+back:9000 wait:20000 drop
       left+front:9000 wait:20000 drop

@@ -8,10 +8,9 @@ import ./recording
 import ./report
 import ./setup { Setting }
 import ./space { mm }
+import ./toys { ball }
 import ./verdict
-import ./worlds { Extreme, Heft, Placed, Toy, Trap, World }
-
-const one_ball = "prize ball\ngrams 60\nfriction 50\nat 400 300\nball 80 80 80\n"
+import ./worlds { Extreme, Trap, World }
 
 // This asks where the gantry really goes, and doesn't add up any moves.
 fn gets_to(built: Cabinet, plan: Grid, point: Point) -> Bool {
@@ -92,8 +91,7 @@ fn expect_replays_agree(built: Cabinet, plan: Grid, point: Tried) -> List<Event>
 }
 
 test "every attempt of a survey replays the same" {
-  built =
-    cabinet_file.parse(one_ball + "prize can\ngrams 80\nfriction 60\nat 300 300\ncan 55 55 90")
+  built = cabinet_file.parse(ball() + "prize can\ngrams 80\nfriction 60\nat 300 300\ncan 55 55 90")
   plan = Grid.new(built, 40)
   points = all_findings(built, plan)
   expect points.count(point => point.findings.any(it => it.event is :won(_))) >= 4
@@ -132,14 +130,7 @@ test "so do all those near the prizes, whatever the settings" {
   var rng = random.new(each(0..12))
   tweaks =
     List.filled_by(3, _ => (Setting.all[rng.below(Setting.all.size)], Extreme.all[rng.below(2)]))
-  toys = List.filled_by(6, _ => Placed {
-    toy: Toy.all[rng.below(Toy.all.size)],
-    heft: Heft.all[rng.below(3)],
-    x: rng.below(121) - 60,
-    y: rng.below(121) - 60,
-  })
-
-  built = World { tweaks, toys }.build()
+  built = World { tweaks, toys: worlds.scatter(edit rng, 6, [:feather, :light, :middle]) }.build()
   plan = Grid.new(built, 35)
   for point in all_findings(built, plan) {
     at = plan.position(point.at)
@@ -259,7 +250,7 @@ test "with a timer, every attempt in a heap replays the same" {
 
 test "so does one whose gantry comes to rest within a tick of the limit" {
   set_time_limit(300s)
-  built = cabinet_file.parse("time_limit {10 * each(262..267)}\n{one_ball}")
+  built = cabinet_file.parse("time_limit {10 * each(262..267)}\n{ball()}")
   plan = Grid.new(built, 100)
   points = all_findings(built, plan)
   expect plan.attempt(Point { column: 4, row: 3 }, 0).text() == "right:1500 back:1000 wait:140 drop"
@@ -272,7 +263,7 @@ test "so do those whose gantry is still coasting as the claw rises" {
   built = cabinet_file.parse("""
     time_limit {each(2000, 2500, 4000)}\ngantry_acceleration 50\nfinger_force 3000
     winch_speed 1000\nwinch_acceleration 5000\nfinger_speed 500
-    prize ball\ngrams 60\nfriction 50\nat 270 110\nball 80 80 80
+    {ball(place: "270 110")}
     """)
   plan = Grid.new(built, 60)
   points = all_findings(built, plan)

@@ -1,12 +1,7 @@
 import ./cabinet_file
 import ./grid { AttemptId }
 import ./plain_verdict { distance }
-
-fn toy(name: Str, grams: Int, place: Str, parts: Str) -> Text {
-  "prize {name}\ngrams {grams}\nfriction 50\nat {place}\n{parts}\n"
-}
-
-fn ball(grams: Int) -> Text { toy("ball", grams, "400 300", "ball 80 80 80") }
+import ./toys { ball, lid, oar, toy }
 
 fn verdict_on(file: Str) -> Verdict {
   built = cabinet_file.parse(file)
@@ -47,14 +42,12 @@ test "timing matters less if the swing dies away sooner" {
 test "a prize that can't be won is flagged with the reason" {
   expect verdict_on(ball(500)).flag?.reason is some(:never_lifted(:too_heavy(forces)))
     and forces.load > 4905
-  expect verdict_on(ball(60) + toy("lid", 900, "400 300", "can 20 20 10")).flag?.reason
-    == :never_lifted(:pinned)
+  expect verdict_on(ball(60) + lid(900)).flag?.reason == :never_lifted(:pinned)
   expect verdict_on(toy("pea", 5, "590 490", "ball 20 20 20")).flag?.reason
     == :never_lifted(:no_grip)
 
-  // It's longer than the chute is wide.
-  oar = verdict_on(toy("oar", 20, "400 300", "ball 60 60 60\nbox 300 10 10 at 0 0 25"))
-  expect oar.flag?.reason == :never_won and oar.wins == 0 and oar.sweet_spot is none
+  too_long = verdict_on(oar())
+  expect too_long.flag?.reason == :never_won and too_long.wins == 0 and too_long.sweet_spot is none
 }
 
 test "a prize's best grip counts even if the fingers go on to take the one above it" {
@@ -68,8 +61,6 @@ test "any flag has the time to reach its prize, unless that's within the limit" 
   expect verdict_on("time_limit 2500\n" + ball(500)).flag is some(Flag { late_reach_ms: none, .. })
   expect verdict_on("time_limit 2490\n" + ball(500)).flag?.late_reach_ms == 2500
   expect verdict_on("time_limit 2490\n" + ball(60)).flag is none
-
-  oar = toy("oar", 20, "400 300", "ball 60 60 60\nbox 300 10 10 at 0 0 25")
-  expect verdict_on("time_limit 2490\n" + oar).flag
+  expect verdict_on("time_limit 2490\n" + oar()).flag
     == Flag { reason: :never_won, late_reach_ms: 2500 }
 }

@@ -34,6 +34,16 @@ pub type Tweaks = List<(Setting, Extreme)> where it.size <= 3
 pub type Toys = List<Placed> where 1 <= it.size <= 6
 pub data World { tweaks: Tweaks, toys: Toys }
 
+// Generated values lean toward extremes. These are spread evenly.
+pub fn scatter(edit rng: random.Rng, count: Int, hefts: [Heft]) -> Toys {
+  List.filled_by(count, _ => Placed {
+    toy: Toy.all[rng.below(Toy.all.size)],
+    heft: hefts[rng.below(hefts.size)],
+    x: rng.below(121) - 60,
+    y: rng.below(121) - 60,
+  })
+}
+
 // In millimeters. Prizes go around this point, which is near enough for some to be on the guard.
 const middle_x = 270
 const middle_y = 160
