@@ -12,6 +12,9 @@ import ./toys { ball }
 import ./verdict
 import ./worlds { Extreme, Trap, World }
 
+// A time limit that may end any move or wait in an odd cabinet.
+type Ticks = Int where 1 <= it <= 500
+
 // This asks where the gantry really goes, and doesn't add up any moves.
 fn gets_to(built: Cabinet, plan: Grid, point: Point) -> Bool {
   plain_machine.gantry_stop(built, plan.attempt(point, 0)) == plan.position(point)
@@ -44,6 +47,8 @@ fn all_findings(built: Cabinet, plan: Grid) -> List<Tried> {
 
   points
 }
+
+// Each attempt, against its replay.
 
 // The map has a weak grip for each prize. A replay has the best of them, unless one held.
 fn expect_same_story(told: [Event], mapped: [Event]) {
@@ -98,14 +103,17 @@ test "every attempt of a survey replays the same" {
   for point in points { _ = expect_replays_agree(built, plan, point) }
 }
 
-test "so do those in a heap" {
+// The limits end the first move, the second, the rushed drops' waits and the patient one's.
+test "a survey's attempts replay the same in a heap, with or without a timer" {
   set_time_limit(300s)
-  built = worlds.heap(each(700, 3000))
-  plan = Grid.new(built, 60)
+  limit = each(0, 10, 1100, 2000, 3000, 9000)
+  (force, spacing) = if limit == 0 { (each(700, 3000), 60) } else { (1500, 70) }
+  built = worlds.heap(force, limit)
+  plan = Grid.new(built, spacing)
   for point in all_findings(built, plan) { _ = expect_replays_agree(built, plan, point) }
 }
 
-test "so do those in any other cabinet" (world: World) {
+test "a survey's attempts replay the same in any cabinet" (world: World) {
   set_time_limit(300s)
   built = world.build()
   plan = Grid.new(built, if max(built.size.x, built.size.y) > 120 { 180 } else { 85 })
@@ -115,7 +123,7 @@ test "so do those in any other cabinet" (world: World) {
   }
 }
 
-test "so do those whose prizes trap each other" (trap: Trap) {
+test "a survey's attempts replay the same when prizes trap each other" (trap: Trap) {
   set_time_limit(300s)
   built = trap.build()
   plan = Grid.new(built, 100)
@@ -125,7 +133,7 @@ test "so do those whose prizes trap each other" (trap: Trap) {
 }
 
 // This includes the points where the survey found nothing, which a scout may have given up on.
-test "so do all those near the prizes, whatever the settings" {
+test "all of a survey's attempts near the prizes replay the same, at extreme settings" {
   set_time_limit(300s)
   var rng = random.new(each(0..12))
   tweaks =
@@ -139,6 +147,50 @@ test "so do all those near the prizes, whatever the settings" {
     }
   }
 }
+
+test "a survey's attempts replay the same if the gantry stops within a tick of the limit" {
+  set_time_limit(300s)
+  built = cabinet_file.parse("time_limit {10 * each(262..267)}\n{ball()}")
+  plan = Grid.new(built, 100)
+  points = all_findings(built, plan)
+  expect plan.attempt(Point { column: 4, row: 3 }, 0).text() == "right:1500 back:1000 wait:140 drop"
+  expect points.any(point => point.findings.any(it => it.event is :won(_)))
+  for point in points { _ = expect_replays_agree(built, plan, point) }
+}
+
+test "a survey's attempts replay the same if the gantry still coasts as the claw rises" {
+  set_time_limit(300s)
+  built = cabinet_file.parse("""
+    time_limit {each(2000, 2500, 4000)}\ngantry_acceleration 50\nfinger_force 3000
+    winch_speed 1000\nwinch_acceleration 5000\nfinger_speed 500
+    {ball(place: "270 110")}
+    """)
+  plan = Grid.new(built, 60)
+  points = all_findings(built, plan)
+  expect points.any(point => point.findings.any(it => it.event is :won(_)))
+  for point in points { _ = expect_replays_agree(built, plan, point) }
+}
+
+test "the map counts drops at just the points that the gantry gets to" (seed: u32, limit: Ticks) {
+  set_time_limit(300s)
+  built = worlds.odd(seed, 10 * limit)
+  found = Survey.run(built, 45)
+  points = List.filled_by(found.grid.point_count(), number => found.grid.point(number))
+  missed = points.filter(point => not gets_to(built, found.grid, point))
+  expect points.filter(point => found.outcome(point) is none) == missed
+  for record in found.ledger.records {
+    for win in record.wins { expect not missed.has(found.grid.point(win.point)) }
+    if record.closest is some((attempt, _)) {
+      expect not missed.has(found.grid.point(attempt.point))
+    }
+  }
+
+  expect found.reach_limit_ms() == if missed.is_empty() { none } else { 10 * limit }
+  attempts = 9 * (points.size - missed.size)
+  expect report.text(built, found, []).starts_with("{attempts.with_commas()} attempts")
+}
+
+// The verdicts, against the plain ones.
 
 fn expect_records_are_enough(built: Cabinet, spacing: Spacing) {
   found = Survey.run(built, spacing)
@@ -156,28 +208,20 @@ fn expect_records_are_enough(built: Cabinet, spacing: Spacing) {
   }
 }
 
-test "a heap's records give the verdicts that all its events would" {
+test "a heap's records give the verdicts that all its events would, with or without a timer" {
   set_time_limit(300s)
-  expect_records_are_enough(worlds.heap(1000), 35)
+  expect_records_are_enough(worlds.heap(1000, time_limit: each(0, 2000)), 35)
 }
 
-test "so do they with a timer" {
-  set_time_limit(300s)
-  expect_records_are_enough(worlds.heap(1000, time_limit: 2000), 35)
-}
-
-test "so do any other cabinet's" (world: World) {
+test "any cabinet's records give the verdicts that all its events would" (world: World) {
   set_time_limit(300s)
   built = world.build()
   expect_records_are_enough(built, if max(built.size.x, built.size.y) > 120 { 180 } else { 60 })
 }
 
-// The expected flags come from replays alone, without the survey's own list of events.
-test "in an odd cabinet, a prize is flagged just if no replay lifts or wins it" (seed: u32) {
-  set_time_limit(300s)
-  expect_true_flags(worlds.odd(seed))
-}
+// Flags.
 
+// The expected flags come from replays alone, without the survey's own list of events.
 fn expect_true_flags(built: Cabinet) {
   found = Survey.run(built, 90)
   var events = List<Event>()
@@ -191,6 +235,28 @@ fn expect_true_flags(built: Cabinet) {
     expect (judged.flag is none) == (events.has(:lifted(id)) and events.has(:won(id)))
     expect judged.wins == events.count(event => event == :won(id))
   }
+}
+
+test "in an odd cabinet, a prize is flagged just if no replay lifts or wins it" (
+  seed: u32,
+  limit: Ticks,
+) {
+  set_time_limit(300s)
+  for time_limit in [0, 10 * limit] { expect_true_flags(worlds.odd(seed, time_limit)) }
+}
+
+test "odd cabinets have plenty of prizes with each kind of flag, and with none" {
+  set_time_limit(300s)
+  var flags = List<verdict.Reason?>()
+  for seed in 0..200 {
+    built = worlds.odd(u32(seed))
+    found = Survey.run(built, 90)
+    for id in 0..built.stock.size { flags.push(verdict.judge(built, found, id).flag?.reason) }
+  }
+
+  expect flags.count(flag => flag is none) >= 20
+  expect flags.count(flag => flag == :never_won) >= 20
+  expect flags.count(flag => flag is some(:never_lifted(_))) >= 20
 }
 
 // The expected reasons come from every grip that the plain machine tries, and not from any events.
@@ -218,93 +284,15 @@ fn expect_true_reasons(built: Cabinet, spacing: Spacing) {
 
 test "in a heap, the reason that a prize was never lifted is true" {
   set_time_limit(300s)
-  expect_true_reasons(worlds.heap(700), 90)
+  expect_true_reasons(worlds.heap(700, time_limit: each(0, 2000)), 90)
 }
 
-test "and so it is in an odd cabinet" (seed: u32) {
+test "in an odd cabinet, the reason that a prize was never lifted is true" (
+  seed: u32,
+  limit: Ticks,
+) {
   set_time_limit(300s)
-  expect_true_reasons(worlds.odd(seed), 90)
-}
-
-test "odd cabinets have plenty of prizes with each kind of flag, and with none" {
-  set_time_limit(300s)
-  var flags = List<verdict.Reason?>()
-  for seed in 0..200 {
-    built = worlds.odd(u32(seed))
-    found = Survey.run(built, 90)
-    for id in 0..built.stock.size { flags.push(verdict.judge(built, found, id).flag?.reason) }
-  }
-
-  expect flags.count(flag => flag is none) >= 20
-  expect flags.count(flag => flag == :never_won) >= 20
-  expect flags.count(flag => flag is some(:never_lifted(_))) >= 20
-}
-
-// These limits end the first move, the second, the rushed drops' waits and the patient one's.
-test "with a timer, every attempt in a heap replays the same" {
-  set_time_limit(300s)
-  built = worlds.heap(1500, time_limit: each(10, 1100, 2000, 3000, 9000))
-  plan = Grid.new(built, 70)
-  for point in all_findings(built, plan) { _ = expect_replays_agree(built, plan, point) }
-}
-
-test "so does one whose gantry comes to rest within a tick of the limit" {
-  set_time_limit(300s)
-  built = cabinet_file.parse("time_limit {10 * each(262..267)}\n{ball()}")
-  plan = Grid.new(built, 100)
-  points = all_findings(built, plan)
-  expect plan.attempt(Point { column: 4, row: 3 }, 0).text() == "right:1500 back:1000 wait:140 drop"
-  expect points.any(point => point.findings.any(it => it.event is :won(_)))
-  for point in points { _ = expect_replays_agree(built, plan, point) }
-}
-
-test "so do those whose gantry is still coasting as the claw rises" {
-  set_time_limit(300s)
-  built = cabinet_file.parse("""
-    time_limit {each(2000, 2500, 4000)}\ngantry_acceleration 50\nfinger_force 3000
-    winch_speed 1000\nwinch_acceleration 5000\nfinger_speed 500
-    {ball(place: "270 110")}
-    """)
-  plan = Grid.new(built, 60)
-  points = all_findings(built, plan)
-  expect points.any(point => point.findings.any(it => it.event is :won(_)))
-  for point in points { _ = expect_replays_agree(built, plan, point) }
-}
-
-type Ticks = Int where 1 <= it <= 500
-
-test "with a timer, an odd cabinet's flags are those of its replays" (seed: u32, limit: Ticks) {
-  set_time_limit(300s)
-  expect_true_flags(worlds.odd(seed, 10 * limit))
-}
-
-test "and their reasons are true" (seed: u32, limit: Ticks) {
-  set_time_limit(300s)
-  expect_true_reasons(worlds.odd(seed, 10 * limit), 90)
-}
-
-test "and so are those in a heap" {
-  set_time_limit(300s)
-  expect_true_reasons(worlds.heap(700, time_limit: 2000), 90)
-}
-
-test "the map counts drops at just the points that the gantry gets to" (seed: u32, limit: Ticks) {
-  set_time_limit(300s)
-  built = worlds.odd(seed, 10 * limit)
-  found = Survey.run(built, 45)
-  points = List.filled_by(found.grid.point_count(), number => found.grid.point(number))
-  missed = points.filter(point => not gets_to(built, found.grid, point))
-  expect points.filter(point => found.outcome(point) is none) == missed
-  for record in found.ledger.records {
-    for win in record.wins { expect not missed.has(found.grid.point(win.point)) }
-    if record.closest is some((attempt, _)) {
-      expect not missed.has(found.grid.point(attempt.point))
-    }
-  }
-
-  expect found.reach_limit_ms() == if missed.is_empty() { none } else { 10 * limit }
-  attempts = 9 * (points.size - missed.size)
-  expect report.text(built, found, []).starts_with("{attempts.with_commas()} attempts")
+  for time_limit in [0, 10 * limit] { expect_true_reasons(worlds.odd(seed, time_limit), 90) }
 }
 
 test "a flag gives an exact player's time to its prize, just if that's too long" (
