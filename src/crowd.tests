@@ -47,26 +47,26 @@ test "a tally of the full cabinet is what the replays show" {
   expect tally.hauls.sum() >= 5 and tally.fates.any(fate => fate.lifted > 0 and fate.won == 0)
 }
 
-test "so is one with a timer, which changes who wins" {
+test "a tally with a timer is what the replays show, and the timer changes who wins" {
   set_time_limit(300s)
   tally = expect_true_tally(worlds.heap(1500, time_limit: 2000), 40, 4)
   expect tally.hauls.sum() >= 5
   expect tally.scores != compare(worlds.heap(1500), players.parse(three), 40, 4, [1500])[0].scores
 }
 
-test "so is one of several batches, in which a turn can win two prizes" {
+test "a tally of several batches is what the replays show, even if a turn wins two prizes" {
   set_time_limit(300s)
   built = cabinet_file.parse(ball() + lid(20) + toy("plum", 60, "130 350", "ball 70 70 70"))
   tally = expect_true_tally(built, 2, 2 * batch_size + 1)
   expect tally.hauls.sum() > tally.scores.sum(score => score.winning_turns)
 }
 
-test "and one of any other cabinet" (world: World) {
+test "a tally of any cabinet is what the replays show" (world: World) {
   set_time_limit(300s)
   _ = expect_true_tally(world.build(), 3, 2)
 }
 
-test "and of one whose prizes trap each other" (trap: Trap) {
+test "a tally is what the replays show when prizes trap each other" (trap: Trap) {
   set_time_limit(300s)
   _ = expect_true_tally(trap.build(), 3, 2)
 }

@@ -89,17 +89,17 @@ test "an evening at the full cabinet is the plain one, as prizes are won and dug
   expect won >= 5 and dug_out >= 5
 }
 
-test "so is one at any other cabinet" (world: World, evening: Count) {
+test "an evening at any cabinet is the plain one" (world: World, evening: Count) {
   set_time_limit(300s)
   _ = expect_plain_evening(world.build(), 5, evening)
 }
 
-test "and at an odd one" (seed: u32, evening: Count) {
+test "an evening at an odd cabinet is the plain one" (seed: u32, evening: Count) {
   set_time_limit(300s)
   _ = expect_plain_evening(worlds.odd(seed), 5, evening)
 }
 
-test "and at one whose prizes trap each other" (trap: Trap, evening: Count) {
+test "an evening is the plain one when prizes trap each other" (trap: Trap, evening: Count) {
   set_time_limit(300s)
   _ = expect_plain_evening(trap.build(), 5, evening)
 }

@@ -47,9 +47,11 @@ fn expect_feels_plainly(built: Cabinet, tries: Int) {
 
 test "the terrain of a heap feels like its prizes" { expect_feels_plainly(worlds.heap(600), 30) }
 
-test "so does any other" (world: World) { expect_feels_plainly(world.build(), 30) }
+test "the terrain of any cabinet feels like its prizes" (world: World) {
+  expect_feels_plainly(world.build(), 30)
+}
 
-test "so does that of the widest prize" {
+test "the terrain of the widest prize feels like that prize" {
   expect_feels_plainly(
     cabinet_file.parse("prize bar\ngrams 9\nfriction 9\nat 300 300\nbox 320 20 60"),
     1000,

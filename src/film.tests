@@ -20,7 +20,11 @@ test "a heap's film is the plain one" {
 
 type Press = Int where 0 <= it <= 600
 
-test "so is any other cabinet's, from corner to corner" (world: World, x: Press, y: Press) {
+test "any cabinet's film is the plain one, from corner to corner" (
+  world: World,
+  x: Press,
+  y: Press,
+) {
   set_time_limit(300s)
   moves = "right:{550 + x} back:{y} drop\nleft+front:900 drop\nright+back:10000 drop"
   expect_drawn_plainly(world.build(), recording.parse(moves))
@@ -62,12 +66,15 @@ test "the captions of a day's play tell all that its text does" {
   )
 }
 
-test "so do those in any other cabinet" (world: World, x: Press, y: Press) {
+test "the captions in any cabinet tell all that the text does" (world: World, x: Press, y: Press) {
   set_time_limit(300s)
   expect_all_captioned(world.build(), recording.parse("right:{550 + x} back:{y} drop\n".repeat(2)))
 }
 
-test "and in one whose prizes trap each other" (trap: Trap, wait: Press) {
+test "the captions tell all that the text does when prizes trap each other" (
+  trap: Trap,
+  wait: Press,
+) {
   set_time_limit(300s)
   expect_all_captioned(
     trap.build(),

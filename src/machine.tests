@@ -292,7 +292,7 @@ test "no attempt breaks a rule" (world: World, aims: Aims) {
   for aim in aims { prizes = checked_attempt(built, prizes, aim).pile }
 }
 
-test "nor does one in an odd cabinet" (seed: u32, aims: Aims) {
+test "no attempt in an odd cabinet breaks a rule" (seed: u32, aims: Aims) {
   set_time_limit(300s)
   built = worlds.odd(seed)
   var prizes = Pile.new(built)
@@ -300,7 +300,7 @@ test "nor does one in an odd cabinet" (seed: u32, aims: Aims) {
   for aim in aims { prizes = checked_attempt(built, prizes, aim).pile }
 }
 
-test "nor does one whose prizes trap each other" (trap: Trap, aims: Aims) {
+test "no attempt breaks a rule when prizes trap each other" (trap: Trap, aims: Aims) {
   set_time_limit(300s)
   built = trap.build()
   var prizes = Pile.new(built)

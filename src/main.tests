@@ -135,7 +135,7 @@ test "a recording's lines can end with a lone CR" with scenarios {
   })
 }
 
-test "so can those of a cabinet and of its players" with scenarios {
+test "the lines of a cabinet and of its players can end with a lone CR" with scenarios {
   with_tool(() => {
     scenarios.write_file(
       "stall",

@@ -243,7 +243,7 @@ test "a point whose moves take exactly the limit is in reach, and any farther is
   })
 }
 
-test "a finer map is an x even over a prize or the chute" with scenarios {
+test "a point that's out of reach is an x, even over a prize or the chute" with scenarios {
   with_timer(1000, () => {
     expect run_command("map stall --step 25") == CommandResult {
       stdout: """
@@ -428,7 +428,7 @@ test "a limit that only cuts off waits adds nothing to a flag" with scenarios {
   })
 }
 
-test "a prize that a diagonal move wins in time has the sentence, in the picture too"
+test "a flag gives the time to reach a prize that a diagonal move wins, in the picture too"
     with scenarios {
   with_tool(() => {
     scenarios.write_file("fair", "time_limit 2000\n{fair}")
@@ -456,7 +456,7 @@ test "a map can be drawn, with a patch for each winning point" with scenarios {
   })
 }
 
-test "the picture shades the points that are out of reach, and says so" with scenarios {
+test "a map's picture shades the points that are out of reach, and says so" with scenarios {
   with_timer(1000, () => {
     _ = run_command("map stall --step 100 --svg map.svg")
     picture = scenarios.read_file("map.svg") else panic("the map wasn't saved")

@@ -107,13 +107,13 @@ test "every tick of a day's play is the plain machine's" {
 type Press = Int where 0 <= it <= 1200
 type Presses = List<(Press, Press, Press)> where 1 <= it.size <= 3
 
-test "so is every tick in any other cabinet" (world: World, presses: Presses) {
+test "every tick in any cabinet is the plain machine's" (world: World, presses: Presses) {
   set_time_limit(300s)
   written = presses.map(((x, y, wait)) => "right:{550 + x / 2} back:{y / 2} wait:{wait} drop")
   expect_plays_plainly(world.build(), parse(written.join("\n")))
 }
 
-test "and in one whose prizes trap each other" (trap: Trap, wait: Press) {
+test "every tick is the plain machine's when prizes trap each other" (trap: Trap, wait: Press) {
   set_time_limit(300s)
   expect_plays_plainly(trap.build(), parse("right:1500 back:1000 wait:{wait} drop\n".repeat(2)))
 }
@@ -125,7 +125,11 @@ test "with a timer, every tick of a day's play is that of the recording cut off"
 
 type Ticks = Int where 1 <= it <= 300
 
-test "and so it is in an odd cabinet" (seed: u32, limit: Ticks, presses: Presses) {
+test "with a timer, every tick in an odd cabinet is that of the recording cut off" (
+  seed: u32,
+  limit: Ticks,
+  presses: Presses,
+) {
   set_time_limit(300s)
   written = presses.map(((x, y, wait)) => "right:{x} wait:{wait} left+back:{y} drop")
   expect_plays_plainly(worlds.odd(seed, 10 * limit), parse(written.join("\n")))

@@ -49,12 +49,16 @@ test "in a heap, giving up early loses nothing, and nor does remembering tumbles
   expect expect_shortcuts_change_nothing(worlds.heap(each(500, 3000)), 300) >= 200
 }
 
-test "the same goes for any other cabinet" (world: World) {
+test "in any cabinet, giving up early loses nothing, and nor does remembering tumbles" (
+  world: World,
+) {
   set_time_limit(300s)
   _ = expect_shortcuts_change_nothing(world.build(), 60)
 }
 
-test "and for an odd one" (seed: u32) {
+test "in an odd cabinet, giving up early loses nothing, and nor does remembering tumbles" (
+  seed: u32,
+) {
   set_time_limit(300s)
   _ = expect_shortcuts_change_nothing(worlds.odd(seed), 20)
 }

@@ -48,12 +48,12 @@ test "a heap's skylines are just where touching stops" {
   expect_skylines_are_exact(worlds.heap(600))
 }
 
-test "so are any other cabinet's" (world: World) {
+test "any cabinet's skylines are just where touching stops" (world: World) {
   set_time_limit(300s)
   expect_skylines_are_exact(world.build())
 }
 
-test "so are an odd one's" (seed: u32) {
+test "an odd cabinet's skylines are just where touching stops" (seed: u32) {
   set_time_limit(300s)
   expect_skylines_are_exact(worlds.odd(seed))
 }
