@@ -12,26 +12,26 @@ import ./space { cell_size }
 pub type Swings = [Swing; drops_per_point]
 
 // The swings along one column or row. They only depend on each point's timing.
-pub type Line { timings: List<Timing>, swings: List<Swings> }
+pub type SwingTable { timings: List<Timing>, swings: List<Swings> }
 
-pub fn Line.of_column(built: Cabinet, plan: Grid, column: Int) -> Line {
+pub fn SwingTable.of_column(built: Cabinet, plan: Grid, column: Int) -> SwingTable {
   points = List.filled_by(plan.rows.size, row => Point { column, row })
   stop = plan.columns[column]
-  Line.new(built, plan, stop, built.rail_start.x, built.rail_end.x, stop.ticks, points)
+  SwingTable.new(built, plan, stop, built.rail_start.x, built.rail_end.x, stop.ticks, points)
 }
 
-pub fn Line.of_row(built: Cabinet, plan: Grid, row: Int) -> Line {
+pub fn SwingTable.of_row(built: Cabinet, plan: Grid, row: Int) -> SwingTable {
   points = List.filled_by(plan.columns.size, column => Point { column, row })
-  Line.new(built, plan, plan.rows[row], built.rail_start.y, built.rail_end.y, 0, points)
+  SwingTable.new(built, plan, plan.rows[row], built.rail_start.y, built.rail_end.y, 0, points)
 }
 
-pub fn Line.at(self, timing: Timing) -> read Swings {
+pub fn SwingTable.at(self, timing: Timing) -> read Swings {
   @swings[@timings.partition_point(other => other < timing)]
 }
 
 // `start` and `end` are the cells where the rail ends. This direction's move begins `head_start`
 // ticks before the second move does.
-fn Line.new(
+fn SwingTable.new(
   built: Cabinet,
   plan: Grid,
   stop: Stop,
@@ -39,13 +39,13 @@ fn Line.new(
   end: Int,
   head_start: Int,
   points: [Point],
-) -> Line {
+) -> SwingTable {
   var timings =
     points.filter_map(point => if plan.arrival(point) is :at_rest(timing) { timing } else { none })
   timings.sort()
   timings.dedup()
   last_drop = timings.map(it => it.ticks_to_rest + it.longest_wait).max()
-    else return Line { timings: [], swings: [] }
+    else return SwingTable { timings: [], swings: [] }
   rope = Cable.new(built.shortest_cable, built.swing_half_life_ms)
   home = built.home.x  // The chute is square.
   var gantry = Motor.at_rest(home * cell_size), swing = Swing.at_rest_in(home)
@@ -73,5 +73,5 @@ fn Line.new(
     }
   }
 
-  Line { timings: copy timings[..], swings }
+  SwingTable { timings: copy timings[..], swings }
 }

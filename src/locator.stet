@@ -9,12 +9,17 @@ const ids_per_page = 64
 type Slab = Int where 0 <= it < slab_count
 type Bit = Int where 0 <= it < ids_per_page
 
-type Axis {
+type SlabIndex {
   starts_by: [u64; slab_count] = [0; slab_count],
   reaches: [u64; slab_count] = [0; slab_count],
 }
 
-type Page { x: Axis = Axis {}, y: Axis = Axis {}, z: Axis = Axis {}, roaming: u64 = 0 }
+type Page {
+  x: SlabIndex = SlabIndex {},
+  y: SlabIndex = SlabIndex {},
+  z: SlabIndex = SlabIndex {},
+  roaming: u64 = 0,
+}
 
 pub type Locator { pages: List<Page> }
 
@@ -42,7 +47,7 @@ spec fn Page.has_filed(self, bit: Int, bounds: Bounds) -> Bool {
     and @z.has_filed(bit, bounds.low.z, bounds.high.z)
 }
 
-spec fn Axis.has_filed(self, bit: Int, low: Int, high: Int) -> Bool {
+spec fn SlabIndex.has_filed(self, bit: Int, low: Int, high: Int) -> Bool {
   every index in 0..slab_count {
     (index < slab_of(low) or has_bit(@starts_by[index], bit))
       and (index > slab_of(high - 1) or has_bit(@reaches[index], bit))
@@ -61,7 +66,7 @@ spec fn Page.offers(self, bit: Int, box: Bounds) -> Bool {
       and @z.offers(bit, box.low.z, box.high.z))
 }
 
-spec fn Axis.offers(self, bit: Int, low: Int, high: Int) -> Bool {
+spec fn SlabIndex.offers(self, bit: Int, low: Int, high: Int) -> Bool {
   has_bit(@starts_by[slab_of(high - 1)], bit) and has_bit(@reaches[slab_of(low)], bit)
 }
 
@@ -170,7 +175,7 @@ inline fn with_bit(mask: u64, bit: Bit, is_set: Bool) -> u64 {
   if is_set { mask | (u64(1) << bit) } else { mask & ~(u64(1) << bit) }
 }
 
-fn Axis.file(edit self, bit: Bit, span: (Int, Int)?) {
+fn SlabIndex.file(edit self, bit: Bit, span: (Int, Int)?) {
   claim if span is some((low, high)) { @has_filed(bit, low, high) }
   claim every index in 0..slab_count { @keeps_others(old self, index, bit) }
 
@@ -181,7 +186,7 @@ fn Axis.file(edit self, bit: Bit, span: (Int, Int)?) {
   }
 }
 
-spec fn Axis.keeps_others(self, before: Axis, index: Slab, bit: Int) -> Bool {
+spec fn SlabIndex.keeps_others(self, before: SlabIndex, index: Slab, bit: Int) -> Bool {
   every other in 0..ids_per_page {
     other == bit
       or (has_bit(@starts_by[index], other) == has_bit(before.starts_by[index], other)
@@ -189,7 +194,7 @@ spec fn Axis.keeps_others(self, before: Axis, index: Slab, bit: Int) -> Bool {
   }
 }
 
-inline fn Axis.overlapping(self, low: Int, high: Int) -> u64 {
+inline fn SlabIndex.overlapping(self, low: Int, high: Int) -> u64 {
   @starts_by[slab(high - 1)] & @reaches[slab(low)]
 }
 

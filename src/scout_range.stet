@@ -3,9 +3,9 @@ part of scout
 
 // The cells from `low` to `high` in one direction. The claw only comes to a dead stop within
 // `offset` of the gantry, and only swings within `widest`.
-data Reach { low: Int, high: Int, offset: Size, widest: Size }
+data Extent { low: Int, high: Int, offset: Size, widest: Size }
 
-data Range { x: Reach, y: Reach }
+data Range { x: Extent, y: Extent }
 
 fn Range.area(self) -> Bounds {
   Bounds { low: Vector { x: @x.low, y: @y.low }, high: Vector { x: @x.high + 1, y: @y.high + 1 } }
@@ -16,12 +16,12 @@ fn Scout.range(self, chart: Chart) -> Range {
   claim result.fits(self, chart)
 
   (start, end) = (chart.built.rail_start, chart.built.rail_end)
-  Range { x: @x.reach(start.x, end.x, chart.drift), y: @y.reach(start.y, end.y, chart.drift) }
+  Range { x: @x.extent(start.x, end.x, chart.drift), y: @y.extent(start.y, end.y, chart.drift) }
 }
 
 // A claw that hits something starts again from the middle of its cell, which may be farther out
 // than it has swung yet. So this widens the range until that makes no difference.
-fn Axis.reach(self, start: Int, end: Int, drift: Size) -> Reach {
+fn Axis.extent(self, start: Int, end: Int, drift: Size) -> Extent {
   require start <= @cell <= end, @swing.is_in(@cell)
   claim result.fits(self, start, end, drift)
 
@@ -32,26 +32,26 @@ fn Axis.reach(self, start: Int, end: Int, drift: Size) -> Reach {
     (low, high) =
       (max(nearest_cell(gantry - widest), start), min(nearest_cell(gantry + widest), end))
     restart = max(gantry - low * cell_size, high * cell_size - gantry)
-    if restart <= offset { return Reach { low, high, offset, widest } }
+    if restart <= offset { return Extent { low, high, offset, widest } }
     offset = restart
   }
 }
 
-spec fn Reach.has(self, cell: Int) -> Bool { @low <= cell <= @high }
+spec fn Extent.has(self, cell: Int) -> Bool { @low <= cell <= @high }
 
 spec fn Range.fits(self, landed: Scout, chart: Chart) -> Bool {
   (start, end) = (chart.built.rail_start, chart.built.rail_end)
   @x.fits(landed.x, start.x, end.x, chart.drift) and @y.fits(landed.y, start.y, end.y, chart.drift)
 }
 
-spec fn Reach.fits(self, landed: Axis, start: Int, end: Int, drift: Int) -> Bool {
+spec fn Extent.fits(self, landed: Axis, start: Int, end: Int, drift: Int) -> Bool {
   @has(landed.cell)
     and -@offset <= landed.swing.position - landed.gantry <= @offset
     and @covers_swing(drift)
     and @is_closed(landed.gantry, start, end)
 }
 
-spec fn Reach.covers_swing(self, drift: Int) -> Bool {
+spec fn Extent.covers_swing(self, drift: Int) -> Bool {
   opaque
 
   300 * (@offset * @offset + drift * drift) <= 299 * @widest * @widest
@@ -59,19 +59,19 @@ spec fn Reach.covers_swing(self, drift: Int) -> Bool {
 
 // Returns true if the widest swing stays in the cells, and a stop in any of them is within
 // `offset`.
-spec fn Reach.is_closed(self, gantry: Int, start: Int, end: Int) -> Bool {
+spec fn Extent.is_closed(self, gantry: Int, start: Int, end: Int) -> Bool {
   (@low <= start or @low * cell_size - cell_size / 2 <= gantry - @widest)
     and (@high >= end or gantry + @widest < @high * cell_size + cell_size / 2)
     and gantry - @offset <= @low * cell_size
     and @high * cell_size <= gantry + @offset
 }
 
-// Returns true if the claw is in reach, with no more energy than it could have after these ticks.
-spec fn Reach.holds(self, axis: Axis, rope: Cable, ticks: Int) -> Bool {
+// Returns true if the claw is in these cells, with no more energy than these ticks could give it.
+spec fn Extent.holds(self, axis: Axis, rope: Cable, ticks: Int) -> Bool {
   @has(axis.cell) and axis.swing.is_calm(axis.gantry, rope, @most_energy(ticks))
 }
 
-spec fn Reach.most_energy(self, ticks: Int) -> Int {
+spec fn Extent.most_energy(self, ticks: Int) -> Int {
   opaque
 
   @offset * @offset + rounding_gain * ticks
@@ -134,23 +134,23 @@ proof fn still_holds(range: Range, before: Ascent, after: Ascent, chart: Chart, 
 spec data Tick { ticks: Int, long: Cable, short: Cable, drift: Int }
 
 proof fn holds_after_tick(
-  reach: Reach,
+  extent: Extent,
   before: Axis,
   after: Axis,
   start: Int,
   end: Int,
   tick: Tick,
 ) {
-  require reach.is_closed(before.gantry, start, end), reach.covers_swing(tick.drift)
-  require reach.holds(before, tick.long, tick.ticks), tick.short.is_no_longer_than(tick.long)
+  require extent.is_closed(before.gantry, start, end), extent.covers_swing(tick.drift)
+  require extent.holds(before, tick.long, tick.ticks), tick.short.is_no_longer_than(tick.long)
   require after.follows(before, tick.short, start, end)
   require rounding_gain * (tick.ticks + 1) <= tick.drift * tick.drift, tick.ticks >= 0
-  claim reach.holds(after, tick.short, tick.ticks + 1)
+  claim extent.holds(after, tick.short, tick.ticks + 1)
 
-  (gantry, most) = (Motor.at_rest(before.gantry), reach.most_energy(tick.ticks))
+  (gantry, most) = (Motor.at_rest(before.gantry), extent.most_energy(tick.ticks))
   cable.calm_when_shortened(before.swing, before.gantry, tick.long, tick.short, most)
-  cable.calm_after_tick(before.swing, after.swing, gantry, tick.short, most, reach.widest)
+  cable.calm_after_tick(before.swing, after.swing, gantry, tick.short, most, extent.widest)
   if after.swing.speed == 0 and after.swing.position == after.cell * cell_size {
-    cable.calm_at_rest(after.swing, after.gantry, tick.short, reach.offset, most + rounding_gain)
+    cable.calm_at_rest(after.swing, after.gantry, tick.short, extent.offset, most + rounding_gain)
   }
 }

@@ -1,6 +1,6 @@
 // Makes every attempt of a grid, each in the freshly stocked cabinet.
 import parallel
-import ./aim { Line }
+import ./aim { SwingTable }
 import ./cabinet { Cabinet }
 import ./cable
 import ./descent { Descent }
@@ -52,14 +52,14 @@ pub fn Survey.reach_limit_ms(self) -> Int? {
 }
 
 // What's worked out once, for all the attempts.
-type Course { plan: read Grid, chart: Chart, drop: Descent, rows: List<Line>, stocked: Pile }
+type Course { plan: read Grid, chart: Chart, drop: Descent, rows: List<SwingTable>, stocked: Pile }
   claim @plan.timer == @chart.built.timer
 
 fn Course.new(built: Cabinet, plan: Grid) -> Course {
   proved require plan.timer == built.timer
 
   chart = Chart.new(built)
-  rows = parallel.filled_by(plan.rows.size, row => Line.of_row(built, plan, row))
+  rows = parallel.filled_by(plan.rows.size, row => SwingTable.of_row(built, plan, row))
   Course { plan, drop: Descent.new(chart), chart, rows, stocked: Pile.new(built) }
 }
 
@@ -165,7 +165,7 @@ spec fn has_just_what_happened(found: Ledger) -> Bool {
 type Crew {
   course: read Course,
   first: Int,
-  columns: List<Line>,
+  columns: List<SwingTable>,
   fingers: Feeler,
   endings: Endings,
   row: Int? = none,
@@ -182,7 +182,7 @@ fn Crew.new(course: Course, strip: Int) -> Crew {
     first,
     columns: List.filled_by(
       end - first,
-      index => Line.of_column(built, course.plan, first + index),
+      index => SwingTable.of_column(built, course.plan, first + index),
     ),
     fingers: Feeler.new(built, course.chart.land),
     endings: Endings.new(built, course.stocked),
@@ -246,7 +246,7 @@ fn weak_grips(misses: Misses) -> List<Event> {
 }
 
 // Adds a scout for each of the point's drops, as it is when the drop begins.
-fn Course.aim(self, edit scouts: List<Scout>, point: Point, timing: Timing, column: Line) {
+fn Course.aim(self, edit scouts: List<Scout>, point: Point, timing: Timing, column: SwingTable) {
   gantry = @plan.position(point)
   (along_x, along_y) = (column.at(timing), @rows[point.row].at(timing))
   for drop in 0..drops_per_point {
