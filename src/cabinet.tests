@@ -1,8 +1,9 @@
+import ./cells { cells_where }
 import ./setup { Setting }
 
 fn cube(side: Int) -> Prize {
   bounds = Bounds { low: Vector {}, high: Vector { x: side, y: side, z: side } }
-  Prize.new("cube", 50, 50, Shape.of(bounds.cells_where(_ => true)))
+  Prize.new("cube", 50, 50, Shape.of(cells_where(bounds, _ => true)))
 }
 
 fn with_setting(setting: Setting, value: Int) -> Cabinet {

@@ -1,6 +1,8 @@
+import ./cells { cells_in, cells_where }
+
 const heading = "prize toy\ngrams 40\nfriction 70\nat 400 300\n"
 
-fn cells_of(parts: Str) -> List<Vector> { parse(heading + parts).prize(0).shape.cells() }
+fn cells_of(parts: Str) -> List<Vector> { cells_in(parse(heading + parts).prize(0).shape) }
 
 fn complaint(text: Str) -> Text {
   _ = parse(text) catch mistake { return "{mistake.line else 0}: {mistake.message}" }
@@ -105,5 +107,5 @@ test "a solid's masks hold the cells that are inside it" (solid: Solid, x: Span,
   size = Vector { x, y, z }
   box = Bounds { low: Vector {}, high: size }
   expect Shape.of_rows(box, (row, layer) => solid.row(size, row, layer))
-    == Shape.of(box.cells_where(cell => solid.has(size, cell)))
+    == Shape.of(cells_where(box, cell => solid.has(size, cell)))
 }

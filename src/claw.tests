@@ -1,3 +1,5 @@
+import ./cells { has_cell }
+
 type Length = Int where 10 <= it <= 60
 type Reach = Int where 6 <= it <= 30
 
@@ -23,8 +25,8 @@ test "every finger reaches from its tip to the hub without a gap" (length: Lengt
 test "a fingertip moves in a cell at a time" {
   claw = Claw.new(22, 16)
   for opening in closed..=16 {
-    expect claw.finger(0, opening).has(Vector { y: opening })
-    expect not claw.finger(0, opening).has(Vector { y: opening - 2 })
+    expect has_cell(claw.finger(0, opening), Vector { y: opening })
+    expect not has_cell(claw.finger(0, opening), Vector { y: opening - 2 })
   }
 }
 

@@ -1,5 +1,6 @@
 // The plain version of pile.stet, which looks at every prize each time. It's kept slow on purpose.
 import ./cabinet { Cabinet, chute_depth }
+import ./cells { cells_where, has_cell }
 import ./falling { Fall }
 import ./grip { Pull }
 import ./pile { Forces, Hold, Spot }
@@ -173,7 +174,11 @@ fn Pile.sink_together(edit self, built: Cabinet) {
 }
 
 fn cut_out(whole: Shape, part: Bounds) -> Shape {
-  if part == whole.bounds { whole } else { Shape.of(part.cells_where(cell => whole.has(cell))) }
+  if part == whole.bounds {
+    whole
+  } else {
+    Shape.of(cells_where(part, cell => has_cell(whole, cell)))
+  }
 }
 
 fn is_blocked(

@@ -112,10 +112,6 @@ pub fn Shape.joined(self, other: Shape) -> Shape {
   Shape.of_rows(both, (y, z) => (@row(y, z) << mine) | (other.row(y, z) << theirs))
 }
 
-pub fn Shape.has(self, cell: Vector) -> Bool { @meets_box(Vector {}, Bounds.of_cell(cell)) }
-
-pub fn Shape.cells(self) -> List<Vector> { @bounds.cells_where(cell => @has(cell)) }
-
 // Returns true if this shape, moved by `at`, shares a cell with the other, moved by `other_at`.
 pub fn Shape.meets(self, at: Vector, other: Shape, other_at: Vector) -> Bool {
   @part_meets(@bounds, at, other, other_at)

@@ -1,5 +1,6 @@
 // The masks are compared with plain lists of cells.
 import random
+import ./cells { cells_in, cells_where }
 
 // Few coordinates, so that shapes often meet, and among them both ends of a full mask.
 type Column = Int where 0 <= it <= 5
@@ -13,7 +14,7 @@ fn cells_of(dots: [Dot]) -> List<Vector> {
 }
 
 test "a shape has just the cells that it was made of" (dots: Dots) {
-  expect Set.of(Shape.of(cells_of(dots)).cells()) == Set.of(cells_of(dots))
+  expect Set.of(cells_in(Shape.of(cells_of(dots)))) == Set.of(cells_of(dots))
 }
 
 test "two shapes meet when they share a cell" (first: Dots, second: Dots, y: Near, z: Near) {
@@ -30,7 +31,7 @@ test "a part meets what one of its own cells does" (first: Dots, second: Dots, c
   (a, b) = (cells_of(first), cells_of(second))
   part = Shape.of(a).bounds.common(Shape.of(cells_of(corners)).bounds)
   expect Shape.of(a).part_meets(part, Vector {}, Shape.of(b), Vector {})
-    == part.cells_where(cell => a.has(cell)).any(cell => b.has(cell))
+    == cells_where(part, cell => a.has(cell)).any(cell => b.has(cell))
 }
 
 test "a shape rises into what's level with one of its cells, or above it" (
@@ -88,7 +89,7 @@ test "joined shapes have the cells of both" (first: Dots, second: Dots) {
 
 test "a peg inside a ring doesn't meet it" {
   square = Bounds { low: Vector {}, high: Vector { x: 3, y: 3, z: 1 } }
-  ring = Shape.of(square.cells_where(cell => cell != Vector { x: 1, y: 1 }))
+  ring = Shape.of(cells_where(square, cell => cell != Vector { x: 1, y: 1 }))
   peg = Shape.of([Vector {}])
   expect not ring.meets(Vector {}, peg, Vector { x: 1, y: 1 })
   expect ring.meets(Vector {}, peg, Vector { x: 2, y: 1 })

@@ -1,9 +1,10 @@
 // The skylines are compared with the claw's and the prizes' own masks, at every place on the rails.
+import ./cells { cells_where }
 import ./plain_pile { Pile }
 import ./worlds { World }
 
 fn rail_cells(built: Cabinet) -> List<Vector> {
-  Bounds.of_cell(built.rail_start).around(Bounds.of_cell(built.rail_end)).cells_where(_ => true)
+  cells_where(Bounds.of_cell(built.rail_start).around(Bounds.of_cell(built.rail_end)), _ => true)
 }
 
 // Returns true if the finger could be in the prize, at some opening and from this height up. A

@@ -79,19 +79,6 @@ pub fn Bounds.around(self, other: Bounds) -> Bounds {
   Bounds { low: lowest(@low, other.low), high: highest(@high, other.high) }
 }
 
-pub fn Bounds.cells_where(self, is_wanted: fn(Vector) -> Bool) -> List<Vector> {
-  var cells = List<Vector>()
-  for z in @low.z..@high.z {
-    for y in @low.y..@high.y {
-      for x in @low.x..@high.x {
-        if is_wanted(Vector { x, y, z }) { cells.push(Vector { x, y, z }) }
-      }
-    }
-  }
-
-  cells
-}
-
 fn lowest(a: Vector, b: Vector) -> Vector {
   Vector { x: min(a.x, b.x), y: min(a.y, b.y), z: min(a.z, b.z) }
 }
