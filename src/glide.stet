@@ -101,16 +101,15 @@ pub fn Glide.lift(edit self, rope: Cable) -> Int {
 
   (top, limits) = (@built.home.z * cell_size, @built.winch)
   (gantry_x, gantry_y) = @now.still_gantry()
-  var path = copy self, ticks = 0
+  var ticks = 0
   loop {
-    var next = Parts { ..path.now, gantry_x, gantry_y }
+    var next = Parts { ..@now, gantry_x, gantry_y }
     next.winch.seek(top, limits)
     if next.winch.rests_at(top) { break }
-    if not path.advance(next, rope.with_length(@built.cable_length(next.winch))) { break }
+    if not @advance(next, rope.with_length(@built.cable_length(next.winch))) { break }
     ticks += 1
   }
 
-  self = path
   ticks
 }
 
@@ -119,17 +118,16 @@ pub fn Glide.go_home(edit self, rope: Cable) -> Int {
   claim @trail.size == old @trail.size + result and @now.winch == old @now.winch
 
   (home, limits) = (@built.home.times(cell_size), @built.gantry)
-  var path = copy self, ticks = 0
+  var ticks = 0
   loop {
-    var next = copy path.now
+    var next = copy @now
     next.gantry_x.seek(home.x, limits)
     next.gantry_y.seek(home.y, limits)
     if next.gantry_x.rests_at(home.x) and next.gantry_y.rests_at(home.y) { break }
-    if not path.advance(next, rope) { break }
+    if not @advance(next, rope) { break }
     ticks += 1
   }
 
-  self = path
   ticks
 }
 
@@ -139,9 +137,8 @@ pub fn Glide.hang(edit self, rope: Cable, most: Int) -> Int {
   claim @trail.size == old @trail.size + result and @now.winch == old @now.winch
 
   (gantry_x, gantry_y) = @now.still_gantry()
-  var path = copy self, ticks = 0
-  while ticks < most and path.advance(Parts { ..path.now, gantry_x, gantry_y }, rope) { ticks += 1 }
-  self = path
+  var ticks = 0
+  while ticks < most and @advance(Parts { ..@now, gantry_x, gantry_y }, rope) { ticks += 1 }
   ticks
 }
 

@@ -11,6 +11,9 @@ pub type Name = Text where not it.char_list().any(symbol => symbol.is_unsafe_to_
 // A line ends with LF, CR LF or a lone CR. This leaves out the lines that have no words.
 pub fn split(text: Str) -> List<Line> {
   var found = List<Line>(), number = 0
+
+  // `lines` only splits at LF and CR LF, so any CR that's left is a lone one. Replacing those first
+  // would copy the file, which nearly doubles the time to read a large one.
   for up_to_lf in text.trim_prefix("\u{feff}").lines() {
     for line in up_to_lf.split('\r') {
       number += 1

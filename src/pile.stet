@@ -233,7 +233,8 @@ pub spec fn Pile.has_room_for_load(self, built: Cabinet, room: Leeway) -> Bool {
   }
 }
 
-// Does the same for all the prizes that are carried.
+// Shrinks the leeway for each prize that's carried, as `make_room` does for one shape. Returns
+// false if one would be blocked just by rising.
 pub fn Pile.make_room_for_load(self, built: Cabinet, edit room: Leeway) -> Bool {
   claim room.is_within(old room)
   claim if result { @has_room_for_load(built, room) }
