@@ -18,17 +18,11 @@ pub spec fn Swing.is_calm(self, gantry: Int, rope: Cable, most: Int) -> Bool {
 pub proof fn calm_at_rest(swing: Swing, gantry: Int, rope: Cable, offset: Int, most: Int) {
   require swing.speed == 0, -offset <= swing.position - gantry <= offset, offset * offset <= most
   claim swing.is_calm(gantry, rope, most)
-
-  x = swing.position - gantry
-  prove x * x <= most
 }
 
 pub proof fn calm_when_shortened(swing: Swing, gantry: Int, long: Cable, short: Cable, most: Int) {
   require swing.is_calm(gantry, long, most), short.is_no_longer_than(long)
   claim swing.is_calm(gantry, short, most)
-
-  (x, v) = (swing.position - gantry, Int(swing.speed))
-  prove most - x * (x - v) >= 0
 }
 
 // After a tick the swing is within `widest`. If it's then `after`, it has gained little energy.
