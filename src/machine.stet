@@ -147,7 +147,8 @@ pub fn Machine.press_button(edit self) {
 }
 
 // Runs for one tick. The stick only counts until the button is pressed, or the time is up.
-pub fn Machine.step(edit self, built: Cabinet, stick: Stick = Stick {}) {
+// It's inline because a call at every tick costs `play` and `crowd` about 3%.
+pub inline fn Machine.step(edit self, built: Cabinet, stick: Stick = Stick {}) {
   // The fingers never give up a prize before it's time to open them.
   claim if old @phase is not :opening { Pile.open_fingers never called }
 
