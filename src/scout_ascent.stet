@@ -2,8 +2,6 @@
 // finger openings. Those that run at every tick are inline, since this is the map's busiest loop.
 part of scout
 
-import hint
-
 // One bit for each finger's opening.
 type Pose = [Openings; finger_count]
 
@@ -72,9 +70,6 @@ fn Ascent.try_to_grip(
   jolt: Jolt,
   edit lift: Lift,
 ) -> Bool {
-  // If this is inlined, the compiler does some of its work ahead of time, at every tick.
-  hint.no_inline()
-
   (at, pull) = (Vector { x: @x.cell, y: @y.cell, z: @z }, jolt.pull())
   openings = for_each_finger(finger => @pose[finger].trailing_zeros())
   hold = fingers.find_hold(at, openings, it => lift.try_hold(built, it, pull)) else return false
